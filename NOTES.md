@@ -1,0 +1,27 @@
+# Notes
+
+## Open questions
+- **Is every difference a contradiction?** Today it is: a venue that says "in storage" contradicts a member who saw the work on the wall, even months before. It lasts until one of them reports again and they agree, so a venue can stay first just after a visit.
+- **Does a venue's "gone" report a work missing?** Today it does, even if the venue says that it was sold, since only the painter knows whether they were paid.
+- **Who closes a matter for a painter who has left or died?** Today nobody can, not even a coordinator.
+
+## Rules that must always hold
+Who may see and do what:
+- A **visitor** sees only the sign-in form. Nobody joins without an invitation.
+- A **venue's contact** sees only the works that are with their venue now, and says whether each is on the wall, in storage or gone. They never see what members found or wrote, so their word is their own.
+- A **member** sees every work, its history and every venue. They add and correct venues, and record what they see on a visit.
+- A **painter** is the member who added a work. Only they can change its details, leave it at a venue, or say that it's back, sold or lost.
+- A **coordinator** is a member who also invites people, gives them roles and disables them.
+
+What always holds:
+1. A venue's confirmation never resets the days since a member saw a painting.
+2. While a painting is at a venue, only a member who sees it resets those days. Looking and not finding it doesn't.
+3. Only a venue's own contact speaks for it.
+4. A work is flagged missing when its venue says that it's gone, or a member can't find it.
+5. A work reported missing stays flagged until a member finds it or its painter closes the matter. A sighting from before the report isn't a find.
+6. Venues that have a contradiction come first for the next visit. Within each group, the one whose paintings have the most days unseen in total comes first.
+7. A painting's history is never rewritten, and each entry is in its author's name.
+
+## Other rules
+- A day is a calendar day in Haiti, wherever the reader is.
+- Leaving a work at a venue counts as seeing it, so its days start then.
