@@ -1,0 +1,51 @@
+// The directory of venues.
+import fields
+import icons { Icon }
+import messages { translate }
+import extra/data_table { DataTable }
+import ../../src/venues { ListedVenue }
+import ./layout { Shell }
+import ./venue_forms { NewVenueDialog }
+import ./words
+
+data Row { id: Text, name: Text, kind: Text, town: Text }
+
+Row is fields.Fields
+
+fn Row.new(listed: ListedVenue) -> Row {
+  Row {
+    id: listed.id,
+    name: listed.details.name,
+    kind: words.venue_kind(listed.details.kind),
+    town: listed.details.town,
+  }
+}
+
+view VenuesScreen() at "/" in Shell {
+  live listed = await Server.venues.list()
+  live columns = [
+    data_table.column("name", translate("Venue")),
+    data_table.column("kind", translate("Kind"), filter: true),
+    data_table.column("town", translate("Town"), filter: true),
+  ]
+  live table =
+    data_table.table(@listed.map(it => Row(it)), row => row.id, @columns, default_sort: "name")
+  var is_adding = false
+
+  <title>{translate("Venues")}</title>
+  <header>
+    <hgroup>
+      <h1>{translate("Venues")}</h1>
+      <p>{translate("The hotels, restaurants and shops that show our work.")}</p>
+    </hgroup>
+    <button class="primary" on.click={@is_adding = true}>
+      <Icon name={icons.plus}/>{translate("Add a venue")}
+    </button>
+  </header>
+  <DataTable
+    table={@table}
+    label={translate("Venues")}
+    empty={translate("There are no venues yet.")}
+  />
+  if @is_adding { <NewVenueDialog on.close={@is_adding = false}/> }
+}
