@@ -24,6 +24,8 @@ pub type State {
   // By user id. Show these to others, and not email addresses.
   pub names: store.Table<Text, UserName> = store.Table(),
   pub venues: store.Table<Text, Venue, store.InMemory, VenueIndexes> = store.Table(),  // by id
+  // the id of each contact's venue, by user id
+  pub contacts: store.Table<Text, Text> = store.Table(),
 }
 
 pub State is store.Tables
@@ -35,27 +37,35 @@ pub const store_options: saved_state.Options = saved_state.Options {
   members: members.Options {
     token_transport: :cookie,
     names: :confirmed_emails,
-    // So that an admin who leaves can be removed by another. Any admin can then demote or disable
-    // the rest, so say that in your README.
-    top_role: Role.admin.rank(),
+    // So that a coordinator who leaves can be removed by another.
+    top_role: Role.coordinator.rank(),
   },
 }
 
 pub State is saved_state.Stored {
   keeps_members = true
   keeps_jobs = true
-  staff_role = Role.staff.rank()  // The lowest rank for an export that takes `Staff`.
+  staff_role = Role.coordinator.rank()  // The lowest rank for an export that takes `Staff`.
 
-  // This runs after every change, whichever mutation, job or sign-up made it. If a rule is broken,
-  // nothing is saved. To add a rule, copy one of these, and test it in state.tests.
+  // This runs after every change, and nothing is saved if a rule is broken. Each `proved require`
+  // has `stet prove` show that no mutation can break that rule.
   fn rules(before: State, after: State, edit tx: saved_state.Tx) {
-    // A new table won't compile until it's listed here. Give it a rule, or write `name: _`.
-    State { names, venues: _ } = after
+    State { names, venues, contacts } = after
+    is_coordinator = tx.role >= Role.coordinator.rank()
 
-    only_own_name = names.all_changes(before.names, (member_id, _, _) => member_id == tx.user_id)
-    tx.guard_rule(
-      "only staff can set someone else's name",
-      only_own_name or tx.role >= Role.staff.rank(),
+    only_own_name =
+      names.all_changes(before.names, (id, _, _) => id == tx.user_id or is_coordinator)
+    tx.guard_rule("only a coordinator sets someone else's name", only_own_name)
+
+    by_coordinator = contacts.all_changes(before.contacts, (_, _, _) => is_coordinator)
+    kept_contacts = tx.keeps_rule("only a coordinator says who speaks for a venue", by_coordinator)
+    proved require kept_contacts
+
+    by_member = venues.all_changes(
+      before.venues,
+      (_, _, venue) => roles.is_member(tx.role) and venue is not none,
     )
+    kept_venues = tx.keeps_rule("only members change a venue, and nobody removes one", by_member)
+    proved require kept_venues
   }
 }

@@ -1,13 +1,17 @@
 import test_tabs { css }
-import server/scenarios
-import ./account { joined }
+import server/scenarios { TestClient }
 import ./main { play }
+import ./people { invited }
 
 with scenarios
 
+pub fn add_venue(member: TestClient, name: Str) -> Text {
+  member.send(Server.venues.add(VenueDetails { name, town: "Jacmel" }))
+}
+
 test "a member adds a venue, but not the same one twice" with test_tabs {
   play(() => {
-    tab = joined("ann").open_tab("/")
+    tab = invited("ann").open_tab("/")
     for name in ["Hôtel Flamboyant", " hôtel FLAMBOYANT"] {
       tab.click("Add a venue")
       tab.type("Name", name)

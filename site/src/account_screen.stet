@@ -1,44 +1,62 @@
 // A user's own account.
-import ../../src/account
+import editing { Draft }
+import messages { translate }
+import widgets/toasts
+import ../../src/account { UserName }
 import ./forms { Field }
 import ./layout { Shell }
 
 view AccountScreen() at "/account" in Shell {
-  live is_staff = await Server.account.is_staff()
-  var is_changed = false
+  live me = await Server.account.me()
 
-  <title>"Your account"</title>
-  <nav class="row">
-    <a href="/">"Back"</a>
-    if @is_staff { <a href="/people">"People"</a> }
-  </nav>
-  <h1>"Your account"</h1>
+  <title>{translate("Your account")}</title>
+  <h1>{translate("Your account")}</h1>
+  <div class="columns">
+    <NameForm name={@me.name}/>
+    <PasswordForm/>
+  </div>
+}
+
+view NameForm(name: UserName) {
+  var draft = Draft.of(name)
+
+  <form
+    class="card"
+    edits={edit @draft}
+    key={1}
+    on.submit={
+      await Server.account.rename(form)
+      toasts.show(translate("Your name has been changed."), kind: :success)
+    }
+  >
+    <Field label={translate("Your name")} value={edit @draft} required autocomplete="name"/>
+    <button>{translate("Change name")}</button>
+  </form>
+}
+
+view PasswordForm() {
   <form
     class="card"
     on.submit={
-      @is_changed = false
       await Server.account.change_password(form)
       form.reset()
-      @is_changed = true
+      toasts.show(translate("Your password has been changed."), kind: :success)
     }
   >
     <Field
-      label="Current password"
+      label={translate("Current password")}
       name="old_password"
       type="password"
       required
       autocomplete="current-password"
     />
     <Field
-      label="New password"
+      label={translate("New password")}
       name="new_password"
       type="password"
       required
       autocomplete="new-password"
     />
-    <button class="primary">"Change password"</button>
-    <p role="status">
-      if @is_changed { "Your password has been changed." }
-    </p>
+    <button>{translate("Change password")}</button>
   </form>
 }

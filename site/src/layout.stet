@@ -2,8 +2,11 @@
 import avatar { Avatar }
 import icons { Icon }
 import messages { translate }
+import router
 import widgets/menus
+import widgets/toasts
 import ../../src/account
+import ../../src/roles { Role }
 import ./sign_in { SignInAgain }
 
 // Goes around every screen.
@@ -25,7 +28,7 @@ pub view Doorway(children: view()) in Layout {
 
 // Goes around the screens that need an account.
 pub view Shell(children: view()) in Layout {
-  live name = await Server.account.my_name()
+  live me = await Server.account.me()
 
   task live { await Server.follow_changes() }
 
@@ -34,10 +37,27 @@ pub view Shell(children: view()) in Layout {
       <a class="brand" href="/">
         <Icon name={icons.palette}/>{translate("Where My Paintings Hang")}
       </a>
-      <AccountMenu name={@name}/>
+      if @me.role is not :contact { <MemberNav role={@me.role}/> }
+      <AccountMenu name={@me.name}/>
     </header>
     <main class="flow">children()</main>
   </div>
+  <toasts.ToastList/>
+}
+
+view MemberNav(role: Role) {
+  <nav>
+    <a href="/" aria-current={current("")}><Icon name={icons.store}/>{translate("Venues")}</a>
+    if role is :coordinator {
+      <a href="/people" aria-current={current("people")}>
+        <Icon name={icons.users}/>{translate("People")}
+      </a>
+    }
+  </nav>
+}
+
+fn current(section: Str) -> Literal? {
+  if (router.segments().first() else "") == section { "page" } else { none }
 }
 
 view AccountMenu(name: Str) {

@@ -2,7 +2,7 @@
 import editing { Draft }
 import messages { translate }
 import ../../src/venue { VenueDetails, VenueKind }
-import ../../src/venues
+import ../../src/venues { VenueChoice }
 import ./forms { Field, FormButtons, FormDialog }
 import ./words
 
@@ -39,4 +39,11 @@ view VenueFields(edit draft: Draft<VenueDetails>) {
   </div>
   <Field label={translate("Address or directions")} value={edit @draft.directions}/>
   <Field label={translate("Phone")} type="tel" value={edit @draft.phone}/>
+}
+
+pub view VenueOptions(venues: List<VenueChoice>) {
+  <option value="">{translate("Choose a venue")}</option>
+  for venue in venues {
+    <option value={venue.id}>"{venue.name}, {venue.town}"</option>
+  }
 }
