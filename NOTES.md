@@ -25,3 +25,6 @@ What always holds:
 ## Other rules
 - A day is a calendar day in Haiti, wherever the reader is.
 - Leaving a work at a venue counts as seeing it, so its days start then.
+- A visit may be recorded late. It then doesn't replace a newer one, and "not found" raises no flag if the work has been seen since.
+- A sighting on the very day that a work was last reported missing clears the flag only if it's recorded that day.
+- A venue is due to confirm a work 30 days after it last did, or after the work was left.

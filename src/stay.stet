@@ -1,0 +1,87 @@
+// What's known about a painting while it's at one venue. There are two accounts of it, the venue's
+// and the members', and neither ever stands in for the other.
+import time { Date }
+
+// From a member, `gone` means that they looked and couldn't find it.
+pub type Spot = on_wall | in_storage | gone
+
+pub data Report { spot: Spot, day: Date, author_id: Text }
+
+pub data Missing { since: Date, last_reported: Date }
+
+pub data Stay {
+  venue_id: Text,
+  left_on: Date,
+  last_seen: Date,
+  venue_word: Report? = none,
+  member_word: Report? = none,
+  missing: Missing? = none,
+}
+
+pub const days_between_confirmations = 30
+
+// Whoever leaves a painting has it before their eyes, so that's its first sighting.
+pub fn Stay.new(venue_id: Str, left_on: Date) -> Stay {
+  Stay { venue_id, left_on, last_seen: left_on }
+}
+
+// The server's clock may be set back, which mustn't take days off a venue's total.
+pub fn Stay.days_unseen(self, today: Date) -> Int {
+  max(0, today.day_number() - @last_seen.day_number())
+}
+
+pub fn Stay.is_contradicted(self) -> Bool {
+  @venue_word is some(venue) and @member_word is some(member) and venue.spot != member.spot
+}
+
+pub fn Stay.is_confirmation_due(self, today: Date) -> Bool {
+  latest = @venue_word?.day else @left_on
+  today.day_number() - latest.day_number() >= days_between_confirmations
+}
+
+// Takes down what the venue says.
+pub fn Stay.confirm(edit self, report: Report) {
+  claim @venue_word == report
+  claim @last_seen == old @last_seen and @member_word == old @member_word
+  claim (@missing is not none) == (report.spot is :gone or (old @missing) is not none)
+
+  @venue_word = report
+  if report.spot is :gone { @flag_missing(report.day) }
+}
+
+// Takes down what a member found. A visit may be recorded days later, after newer reports.
+pub fn Stay.observe(edit self, report: Report, today: Date) {
+  claim @venue_word == old @venue_word
+  claim @last_seen
+    == if report.spot is :gone { old @last_seen } else { max(old @last_seen, report.day) }
+  claim if report.spot is :gone and report.day >= @last_seen { @missing is not none }
+  claim if (old @missing) is some(flag) {
+    is_found = report.spot is not :gone
+    (if is_found and report.day > flag.last_reported { @missing is none })
+      and (if not is_found or report.day < flag.last_reported { @missing is not none })
+  }
+
+  if report.day >= (@member_word?.day else report.day) { @member_word = report }
+  if report.spot is :gone {
+    if report.day >= @last_seen { @flag_missing(report.day) }
+  } else {
+    @last_seen = max(@last_seen, report.day)
+    if @missing is some(missing) and missing.is_ended_by_sighting(report.day, today) {
+      @missing = none
+    }
+  }
+}
+
+fn Stay.flag_missing(edit self, day: Date) {
+  earlier = @missing else Missing { since: day, last_reported: day }
+  @missing = Missing {
+    since: min(earlier.since, day),
+    last_reported: max(earlier.last_reported, day),
+  }
+}
+
+// A sighting on the day of the report may have come before it. So it only counts if it's recorded
+// that same day, by a member who has the flag in front of them.
+fn Missing.is_ended_by_sighting(self, day: Date, today: Date) -> Bool {
+  day > @last_reported or (day == @last_reported and day == today)
+}
