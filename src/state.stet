@@ -2,8 +2,11 @@
 // synced to a log on disk before the reply is sent.
 import unicode
 import server/members
+import server/private_rows { Private }
 import server/saved_state
 import server/store
+import ./painting { Entry, Painting }
+import ./painting_rules { PaintingChange }
 import ./roles { Role }
 import ./venue { Venue, VenueDetails }
 
@@ -20,12 +23,27 @@ pub VenueIndexes is store.Indexes<Text, Venue> {
   }
 }
 
+pub data PaintingIndexes { painter: store.Index<Text>, venue: store.Index<Text> }
+
+pub PaintingIndexes is store.Indexes<Text, Private<Painting>> {
+  fn add_keys(edit self, _id: Text, stored: Private<Painting>) {
+    @painter.add(stored.owner)
+    if stored.read_for_index(@venue).whereabouts is :at_venue(stay) { @venue.add(stay.venue_id) }
+  }
+}
+
 pub type State {
   // By user id. Show these to others, and not email addresses.
   pub names: store.Table<Text, UserName> = store.Table(),
   pub venues: store.Table<Text, Venue, store.InMemory, VenueIndexes> = store.Table(),  // by id
   // the id of each contact's venue, by user id
   pub contacts: store.Table<Text, Text> = store.Table(),
+
+  // These are private, so only access.stet can look inside a row. A row's owner is the painter.
+  pub paintings: store.Table<Text, Private<Painting>, store.InMemory, PaintingIndexes> =
+    store.Table(),
+  // By painting, and then in the order that they were recorded, from 0.
+  pub history: store.Table<(Text, Int), Private<Entry>> = store.Table(),
 }
 
 pub State is store.Tables
@@ -50,7 +68,7 @@ pub State is saved_state.Stored {
   // This runs after every change, and nothing is saved if a rule is broken. Each `proved require`
   // has `stet prove` show that no mutation can break that rule.
   fn rules(before: State, after: State, edit tx: saved_state.Tx) {
-    State { names, venues, contacts } = after
+    State { names, venues, contacts, paintings, history } = after
     is_coordinator = tx.role >= Role.coordinator.rank()
 
     only_own_name =
@@ -67,5 +85,72 @@ pub State is saved_state.Stored {
     )
     kept_venues = tx.keeps_rule("only members change a venue, and nobody removes one", by_member)
     proved require kept_venues
+
+    only_grows = history.all_changes(before.history, (_, earlier, later) => {
+      earlier is none and opened(later)?.author_id == tx.user_id
+    })
+
+    kept_history = tx.keeps_rule("history is only added to, and in one's own name", only_grows)
+    proved require kept_history
+
+    same_painter = paintings.all_changes(before.paintings, (_, earlier, later) => {
+      earlier is none or later is none or earlier?.owner == later?.owner
+    })
+
+    kept_owner = tx.keeps_rule("a work never passes to another painter", same_painter)
+    proved require kept_owner
+
+    kept_painter = tx.keeps_rule(
+      "only its painter describes a work, or moves it",
+      all_paintings(before, after, tx, change => change.respects_painter()),
+    )
+    proved require kept_painter
+
+    kept_days = tx.keeps_rule(
+      "only a member's sighting resets the days unseen",
+      all_paintings(before, after, tx, change => change.keeps_days_unseen()),
+    )
+    proved require kept_days
+
+    kept_apart = tx.keeps_rule(
+      "only its contact speaks for a venue, and only a member for the cooperative",
+      all_paintings(before, after, tx, change => change.keeps_accounts_apart()),
+    )
+    proved require kept_apart
+
+    raised_flag = tx.keeps_rule(
+      "a work that's reported missing is flagged",
+      all_paintings(before, after, tx, change => change.raises_flag()),
+    )
+    proved require raised_flag
+
+    kept_flag = tx.keeps_rule(
+      "a work stays flagged until a member finds it or its painter closes the matter",
+      all_paintings(before, after, tx, change => change.keeps_flag()),
+    )
+    proved require kept_flag
   }
+}
+
+// Whether `rule` holds for each painting that was added, edited or removed.
+fn all_paintings(
+  before: State,
+  after: State,
+  tx: saved_state.Tx,
+  rule: pure fn(PaintingChange) -> Bool,
+) -> Bool {
+  is_by_member = roles.is_member(tx.role)
+  after.paintings.all_changes(before.paintings, (id, earlier, later) => rule(PaintingChange {
+    before: opened(earlier),
+    after: opened(later),
+    entry: opened(after.history.get((id, before.history.count_under(id)))),
+    is_by_painter: earlier?.owner == tx.user_id or later?.owner == tx.user_id,
+    is_by_member,
+    speaks_for: if is_by_member { none } else { before.contacts.get(tx.user_id) },
+  }))
+}
+
+fn opened<T: Copy + Owned>(row: Private<T>?) -> T? {
+  stored = try row
+  stored.read(private_rows.read_as(stored.owner))
 }

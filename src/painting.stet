@@ -1,0 +1,47 @@
+// A painting, where it is, and the entries of its history.
+import time { Date }
+import ./stay { Spot, Stay }
+
+pub type Title = Text
+  where not it.is_blank() and it.char_count() <= 120, "Enter a title of up to 120 characters."
+
+pub type Medium = Text where it.char_count() <= 80, "Keep the medium to 80 characters."
+pub type Dimensions = Text where it.char_count() <= 40, "Keep the size to 40 characters."
+pub type Note = Text where it.char_count() <= 500, "Keep the note to 500 characters."
+pub type Amount = Int where 1 <= it <= 1_000_000_000, "Enter a whole amount, from 1 to a billion."
+pub type Currency = gourdes | dollars
+
+pub data Details {
+  title: Title,
+  medium: Medium = "",
+  dimensions: Dimensions = "",
+  price: Amount? = none,
+  currency: Currency = :gourdes,
+}
+
+pub type Whereabouts = with_painter | at_venue(Stay) | sold | lost
+
+pub data Painting { details: Details, whereabouts: Whereabouts = :with_painter }
+
+pub fn Painting.stay(self) -> Stay? {
+  if @whereabouts is :at_venue(current) { current } else { none }
+}
+
+// How a painter can settle where a work is. With `accounted_for`, it stays at its venue.
+pub type Outcome = returned | sold | lost | accounted_for
+
+pub type Event =
+  | left
+  | confirmed(Spot)  // by the venue's contact
+  | observed(Spot)   // by a member
+  | settled(Outcome)
+
+// `day` is when it happened, which may be before it was recorded.
+pub data Entry {
+  event: Event,
+  day: Date,
+  recorded_on: Date,
+  author_id: Text,
+  venue_id: Text?,
+  note: Note = "",
+}

@@ -1,0 +1,63 @@
+// How a saved painting may change. `State.rules` asks each of these about every painting that any
+// change touches. They don't call the code that makes the changes, so a slip there can't bend them.
+import time { Date }
+import ./painting { Entry, Painting }
+import ./stay { Stay }
+
+// `before` is none for a painting that's being added, and `after` for one that's being removed.
+pub data PaintingChange {
+  before: Painting?,
+  after: Painting?,
+  entry: Entry?,  // what the same change adds to the painting's history
+  is_by_painter: Bool,
+  is_by_member: Bool,
+  speaks_for: Text?,  // the venue, if the change is made by its contact
+}
+
+fn PaintingChange.stays(self) -> (Stay?, Stay?) { (@before?.stay(), @after?.stay()) }
+
+// The day on which a member saw the painting, if that's what this change records.
+fn PaintingChange.sighting(self) -> Date? {
+  entry = try @entry
+  if @is_by_member and entry.event is :observed(:on_wall | :in_storage) { entry.day } else { none }
+}
+
+pub fn PaintingChange.respects_painter(self) -> Bool {
+  if @is_by_painter { return true }
+  (some(earlier), some(later)) = @stays() else return false
+  @before?.details == @after?.details
+    and earlier.venue_id == later.venue_id
+    and earlier.left_on == later.left_on
+}
+
+pub fn PaintingChange.keeps_days_unseen(self) -> Bool {
+  (some(earlier), some(later)) = @stays() else return @is_by_member
+  later.last_seen == earlier.last_seen or @sighting() == later.last_seen
+}
+
+pub fn PaintingChange.keeps_accounts_apart(self) -> Bool {
+  (earlier, some(later)) = @stays() else return true
+  (later.venue_word == earlier?.venue_word or @speaks_for == later.venue_id)
+    and (later.member_word == earlier?.member_word or @is_by_member)
+}
+
+pub fn PaintingChange.raises_flag(self) -> Bool {
+  entry = @entry else return true
+  later = @after?.stay()
+  match entry.event {
+    :confirmed(:gone) => later?.missing is not none
+    :observed(:gone) =>
+      later is some(current) and (current.missing is not none or entry.day < current.last_seen)
+    else => true
+  }
+}
+
+pub fn PaintingChange.keeps_flag(self) -> Bool {
+  (earlier, later) = @stays()
+  flag = earlier?.missing else return true
+  if later?.missing is some(kept) { return kept.last_reported >= flag.last_reported }
+
+  is_found = @sighting() is some(day) and day >= flag.last_reported
+  is_closed = @is_by_painter and @entry?.event is some(:settled(_))
+  is_found or is_closed
+}
