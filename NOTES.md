@@ -28,3 +28,8 @@ What always holds:
 - A visit may be recorded late. It then doesn't replace a newer one, and "not found" raises no flag if the work has been seen since.
 - A sighting on the very day that a work was last reported missing clears the flag only if it's recorded that day.
 - A venue is due to confirm a work 30 days after it last did, or after the work was left.
+- A work is at one venue at a time, and goes back to its painter before it goes to another. It can't be left on a future day, or before 1990.
+- A painter closes a matter by saying that the work is back, sold, lost, or accounted for. The last leaves it at its venue, with its days and any contradiction as they were.
+- A sold or lost work can be marked as back. A work can only be deleted while it has no history.
+- A contact speaks for one venue, and a venue may have several. A member who has paintings can't be made a contact.
+- No two venues in a town have the same name, and a venue is never deleted.

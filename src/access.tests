@@ -4,6 +4,7 @@ import server/two_worlds
 import ./account { signed_in }
 import ./main { play }
 import ./people { Position, invited, person_named }
+import ./studio { hang }
 import ./venues { add_venue }
 
 // This fails if one venue's contact can see or change what's at another, or use what's only for
@@ -36,11 +37,12 @@ fn set_up_users(name: Str) -> Customer {
   venue_id = add_venue(painter, "Hotel {name}")
   (contact, leaver) =
     (invited(name, :contact, venue_id), invited("left-{name}", :contact, venue_id))
+  _ = hang(painter, "Market {name}", venue_id, 3)
   disabling = Server.people.set_disabled(person_named("left-{name}").id, true)
   Customer {
     people: [contact],
     staff: [copy admin, copy painter],  // Members may see what's at every venue.
-    staff_only: ["/_calls/people/*", "/_calls/venues/*"],
+    staff_only: ["/_calls/people/*", "/_calls/studio/*", "/_calls/venues/*", "/_calls/works/*"],
     refused: [(signed_out, "/_calls/account/me"), (painter, "/_calls/people/*")],
     leavers: [(leaver, admin.new_call(disabling))],
   }

@@ -30,6 +30,18 @@ pub fn Painting.stay(self) -> Stay? {
 // How a painter can settle where a work is. With `accounted_for`, it stays at its venue.
 pub type Outcome = returned | sold | lost | accounted_for
 
+// Returns none if that outcome makes no sense from here.
+pub fn Whereabouts.settled(self, outcome: Outcome) -> Whereabouts? {
+  match (self, outcome) {
+    (:at_venue(_) | :sold | :lost, :returned) => :with_painter
+    (:at_venue(_) | :with_painter, :sold) => :sold
+    (:at_venue(_) | :with_painter, :lost) => :lost
+    (:at_venue(current), :accounted_for) if current.missing is not none =>
+      :at_venue(Stay { ..current, missing: none })
+    else => none
+  }
+}
+
 pub type Event =
   | left
   | confirmed(Spot)  // by the venue's contact

@@ -98,6 +98,11 @@ fn appoint(staff: Staff, edit db: State, edit tx: Tx, id: Str, position: Positio
   members.set_role(edit tx, id, position.role.rank(), members.as_staff(staff), database)
   if position.role is not :contact { return db.contacts.remove(id) }
 
+  // Only its painter can close a matter, and a contact couldn't.
+  if db.paintings.count_by(it => it.painter, id) > 0 {
+    fail calls.invalid("They have paintings here, so they can't become a venue's contact.")
+  }
+
   venue_id = position.venue_id else ""
   if not db.venues.has(venue_id) { fail calls.invalid("Choose the venue that they speak for.") }
   db.contacts.put(id, venue_id)

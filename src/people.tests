@@ -4,7 +4,9 @@ import ./account { mailed_code, signed_in }
 import ./main { play }
 import ./people
 import ./reset
+import ./studio { hang }
 import ./venues { add_venue }
+import ./works
 
 with scenarios
 
@@ -81,5 +83,18 @@ test "a coordinator can disable another, even the first, but not themselves" {
     ann.send(Server.people.set_disabled(first_id, true))
     expect first.send(Server.people.list()) fails e and e.kind is :signed_out
     expect ann.send(Server.people.set_disabled(ann_id, true)) fails e and e.kind is :forbidden
+  })
+}
+
+test "a painter can't be made a contact" {
+  play(() => {
+    ann = invited("Ann")
+    hotel = add_venue(ann, "Hotel")
+    _ = hang(ann, "Market", hotel, 1)
+    change = Edit.of(Position {}, Position { role: :contact, venue_id: hotel })
+    expect signed_in("admin")
+        .send(Server.people.set_position(person_named("Ann").id, change)) fails e
+      and e.message.starts_with("They have paintings here")
+    expect ann.send(Server.works.mine()).size == 1
   })
 }

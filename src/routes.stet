@@ -6,7 +6,9 @@ import ./account_mail
 import ./people
 import ./reset
 import ./state { database }
+import ./studio
 import ./venues
+import ./works
 
 // To keep one user from filling the server, add `calls_per_tenant` (`stet doc OVERLOAD`).
 pub fn config() -> http.Config {
@@ -18,9 +20,11 @@ pub fn config() -> http.Config {
 // A file's add_routes serves its queries and mutations.
 pub fn add(edit router: backend.Router) {
   account.add_routes(edit router)
-  venues.add_routes(edit router)
   people.add_routes(edit router)
   reset.add_routes(edit router)
+  studio.add_routes(edit router)
+  venues.add_routes(edit router)
+  works.add_routes(edit router)
   backend.add_sign_out(edit router, database)
   router.background(() => account_mail.send_links(database))
 }

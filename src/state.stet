@@ -143,11 +143,17 @@ fn all_paintings(
   after.paintings.all_changes(before.paintings, (id, earlier, later) => rule(PaintingChange {
     before: opened(earlier),
     after: opened(later),
-    entry: opened(after.history.get((id, before.history.count_under(id)))),
+    entry: added_entry(before, after, id),
     is_by_painter: earlier?.owner == tx.user_id or later?.owner == tx.user_id,
     is_by_member,
     speaks_for: if is_by_member { none } else { before.contacts.get(tx.user_id) },
   }))
+}
+
+fn added_entry(before: State, after: State, painting_id: Str) -> Entry? {
+  number = before.history.count_under(painting_id)
+  if before.history.has((painting_id, number)) { return none }
+  opened(after.history.get((painting_id, number)))
 }
 
 fn opened<T: Copy + Owned>(row: Private<T>?) -> T? {

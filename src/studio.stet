@@ -1,0 +1,90 @@
+// What painters do with their own works.
+import calls { Edit, Seen }
+import time { Date }
+import server/backend { Tx, User }
+import server/private_rows { Private }
+import ./access
+import ./haiti
+import ./history
+import ./painting { Details, Note, Outcome, Painting, Whereabouts }
+import ./state { State }
+import ./stay { Stay }
+import ./works { Revision }
+
+// This catches a mistyped year, which would put its venue first for every visit.
+const earliest_year = 1990
+
+export mutation add(user: User, edit db: State, edit tx: Tx, details: Details) -> Text {
+  id = tx.new_id()
+  db.paintings.insert(id, Private(access.member(user).id, Painting { details }))
+  id
+}
+
+export mutation describe(user: User, edit db: State, id: Text, change: Edit<Details>) -> Details {
+  var painting = access.own_painting(db, user, id)
+  painting.details = change.over(painting.details)
+  db.paintings.put(id, Private(user.id, painting))
+  painting.details
+}
+
+export mutation remove(user: User, edit db: State, id: Text) {
+  painting = access.own_painting(db, user, id)
+  if painting.whereabouts is not :with_painter or db.history.count_under(id) > 0 {
+    fail calls.invalid("A work that has a history stays on record.")
+  }
+
+  db.paintings.remove(id)
+}
+
+export mutation leave(
+  user: User,
+  edit db: State,
+  edit tx: Tx,
+  id: Text,
+  venue_id: Text,
+  day: Date,
+  note: Note = "",
+) {
+  var painting = access.own_painting(db, user, id)
+  if painting.whereabouts is not :with_painter {
+    fail calls.invalid("This work isn't with you. Mark it as back with you first.")
+  }
+
+  if not db.venues.has(venue_id) { fail calls.invalid("Choose a venue.", field: "venue_id") }
+  if day.year < earliest_year {
+    fail calls.invalid("That's too long ago. Check the year.", field: "day")
+  }
+
+  haiti.check_has_come(day, tx.now)
+
+  painting.whereabouts = :at_venue(Stay(venue_id, day))
+  history.record(
+    edit db,
+    tx,
+    access.Work { id, painter_id: user.id, painting },
+    :left,
+    day,
+    venue_id,
+    note,
+  )
+}
+
+// `seen` keeps a painter from closing a matter over a report that they haven't read.
+export mutation settle(
+  user: User,
+  edit db: State,
+  edit tx: Tx,
+  seen: Seen<Revision>,
+  outcome: Outcome,
+  note: Note = "",
+) {
+  id = seen.value.painting_id
+  var painting = access.own_painting(db, user, id)
+  seen.check_unchanged(Revision(db, id))
+
+  venue_id = painting.stay()?.venue_id
+  painting.whereabouts = painting.whereabouts.settled(outcome)
+    else fail calls.invalid("That doesn't fit where this work is now.")
+  work = access.Work { id, painter_id: user.id, painting }
+  history.record(edit db, tx, work, :settled(outcome), haiti.today(tx.now), venue_id, note)
+}

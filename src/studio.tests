@@ -1,0 +1,100 @@
+import server/scenarios { TestClient, kill, start }
+import ./account { signed_in }
+import ./main { play }
+import ./people { invited }
+import ./venues { add_venue }
+import ./works { ShownStay, WorkPage }
+
+with scenarios
+
+// Every scene starts on March 1, 2027.
+pub fn days_ago(count: Int) -> Date {
+  Date.of(2027, 3, 1)?.plus_days(-count) else panic("out of range")
+}
+
+// Adds a painting that was left at a venue `days` ago, and returns its id.
+pub fn hang(painter: TestClient, title: Str, venue_id: Str, days: Int) -> Text {
+  id = painter.send(Server.studio.add(Details { title }))
+  painter.send(Server.studio.leave(id, venue_id, days_ago(days)))
+  id
+}
+
+pub fn page_of(member: TestClient, id: Str) -> WorkPage { member.send(Server.works.one(id)) }
+
+pub fn stay_of(member: TestClient, id: Str) -> ShownStay {
+  page_of(member, id).work.stay else panic("it isn't at a venue")
+}
+
+pub fn settle_as(member: TestClient, id: Str, outcome: Outcome) {
+  member.send(Server.studio.settle(Seen.of(page_of(member, id).revision), outcome))
+}
+
+test "a work is at one venue at a time, and keeps its history when it moves" {
+  play(() => {
+    ann = invited("Ann")
+    (hotel, shop) = (add_venue(ann, "Hotel"), add_venue(ann, "Shop"))
+    id = hang(ann, "Market", hotel, 12)
+    expect stay_of(ann, id).days_unseen == 12
+
+    moving = Server.studio.leave(id, shop, days_ago(0))
+    expect ann.send(moving) fails e and e.message.starts_with("This work isn't with you.")
+    settle_as(ann, id, :returned)
+    ann.send(moving)
+    expect stay_of(ann, id).days_unseen == 0
+    expect page_of(ann, id).history.map(it => (it.event, it.venue))
+      == [(:left, "Shop"), (:settled(:returned), "Hotel"), (:left, "Hotel")]
+  })
+}
+
+test "a work can't be left tomorrow, centuries ago, or nowhere" {
+  play(() => {
+    ann = invited("Ann")
+    (hotel, id) =
+      (add_venue(ann, "Hotel"), ann.send(Server.studio.add(Details { title: "Market" })))
+    expect ann.send(Server.studio.leave(id, hotel, days_ago(-1))) fails e
+      and e.message == "That day hasn't come yet."
+    expect ann.send(Server.studio.leave(id, hotel, days_ago(99_999))) fails e
+      and e.message.contains("Check the year.")
+    expect ann.send(Server.studio.leave(id, "nowhere", days_ago(1))) fails e
+      and e.message == "Choose a venue."
+  })
+}
+
+test "not even a coordinator can act for a painter" {
+  play(() => {
+    (ann, other) = (invited("Ann"), signed_in("admin"))
+    (hotel, details) = (add_venue(ann, "Hotel"), Details { title: "Market" })
+    id = ann.send(Server.studio.add(details))
+    expect other.send(Server.studio.leave(id, hotel, days_ago(1))) fails e and e.kind is :forbidden
+    expect other.send(Server.studio.describe(id, Edit.of(details, Details {
+      title: "Mine",
+    }))) fails e and e.kind is :forbidden
+
+    expect other.send(Server.studio.remove(id)) fails e and e.kind is :forbidden
+    expect settle_as(other, id, :sold) fails e and e.message == "Only its painter can do that."
+  })
+}
+
+test "a sale can be taken back, but a work that has a history can't be removed" {
+  play(() => {
+    ann = invited("Ann")
+    id = hang(ann, "Market", add_venue(ann, "Hotel"), 1)
+    expect settle_as(ann, id, :accounted_for) fails e and e.kind is :invalid
+    settle_as(ann, id, :sold)
+    expect page_of(ann, id).outcomes == [:returned]
+    settle_as(ann, id, :returned)
+    expect ann.send(Server.studio.remove(id)) fails e and e.message.contains("stays on record")
+  })
+}
+
+test "a work is added once, even if it's sent again after a restart" {
+  play(() => {
+    ann = invited("Ann")
+    same_call = ann.with_header("idempotency-key", "first")
+    id = same_call.send(Server.studio.add(Details { title: "Market" }))
+    kill()
+    start([])
+    _ = same_call.send(Server.studio.add(Details { title: "Market" }))
+    expect ann.send(Server.works.mine()).map(work => work.id) == [id]
+  })
+}

@@ -1,0 +1,123 @@
+// Paintings as members see them.
+import time { Date }
+import server/backend { Now, User }
+import ./access { Member, Work }
+import ./account
+import ./haiti
+import ./history { ShownEntry }
+import ./painting { Details, Outcome }
+import ./state { State }
+import ./stay { Missing, Report, Spot, Stay }
+
+pub data ShownReport { spot: Spot, day: Date, author: Text }
+
+pub data ShownStay {
+  venue_id: Text,
+  venue: Text,
+  left_on: Date,
+  last_seen: Date,
+  days_unseen: Int,
+  venue_word: ShownReport?,
+  member_word: ShownReport?,
+  missing: Missing?,
+  is_contradicted: Bool,
+}
+
+pub type Status = with_painter | at_venue | sold | lost
+
+pub data ShownWork {
+  key id: Text,
+  painter: Text,
+  details: Details,
+  status: Status,
+  stay: ShownStay?,
+}
+
+// How much had happened to a painting when it was shown.
+pub data Revision { painting_id: Text, entry_count: Int }
+
+pub fn Revision.new(db: State, painting_id: Str) -> Revision {
+  Revision { painting_id, entry_count: db.history.count_under(painting_id) }
+}
+
+pub data WorkPage {
+  work: ShownWork,
+  history: List<ShownEntry>,
+  revision: Revision,
+  is_mine: Bool,
+  outcomes: List<Outcome>,  // the ways in which its painter could settle it
+  today: Date,
+}
+
+export query mine(user: User, db: State, now: Now) -> List<ShownWork> {
+  member = access.member(user)
+  most_worrying_first(db, member, access.own_works(db, member), haiti.today(now))
+}
+
+export query all(user: User, db: State, now: Now) -> List<ShownWork> {
+  member = access.member(user)
+  most_worrying_first(db, member, access.works(db, member), haiti.today(now))
+}
+
+export query one(user: User, db: State, now: Now, id: Text) -> WorkPage {
+  (member, today) = (access.member(user), haiti.today(now))
+  work = access.work(db, member, id)
+  WorkPage {
+    work: show(db, member, work, today),
+    history: history.newest_first(db, member, id),
+    revision: Revision(db, id),
+    is_mine: work.painter_id == member.id,
+    outcomes: Outcome.all.filter(outcome => work.painting.whereabouts.settled(outcome) is not none),
+    today,
+  }
+}
+
+pub fn most_worrying_first(
+  db: State,
+  member: Member,
+  works: [Work],
+  today: Date,
+) -> List<ShownWork> {
+  works
+    .map(work => show(db, member, work, today))
+    .sorted_by(
+      work => (
+        work.stay?.missing is none,
+        work.stay?.is_contradicted != true,
+        -(work.stay?.days_unseen else -1),
+      )
+    )
+}
+
+fn show(db: State, member: Member, work: Work, today: Date) -> ShownWork {
+  ShownWork {
+    id: work.id,
+    painter: account.name_of(db, work.painter_id),
+    details: work.painting.details,
+    status: match work.painting.whereabouts {
+      :with_painter => :with_painter
+      :at_venue(_) => :at_venue
+      :sold => :sold
+      :lost => :lost
+    },
+    stay: work.painting.stay().map(stay => show_stay(db, member, stay, today)),
+  }
+}
+
+fn show_stay(db: State, member: Member, stay: Stay, today: Date) -> ShownStay {
+  ShownStay {
+    venue_id: stay.venue_id,
+    venue: access.venue(db, member, stay.venue_id).details.name,
+    left_on: stay.left_on,
+    last_seen: stay.last_seen,
+    days_unseen: stay.days_unseen(today),
+    venue_word: stay.venue_word.map(report => show_report(db, report)),
+    member_word: stay.member_word.map(report => show_report(db, report)),
+    missing: stay.missing,
+    is_contradicted: stay.is_contradicted(),
+  }
+}
+
+pub fn show_report(db: State, report: Report) -> ShownReport {
+  ShownReport { spot: report.spot, day: report.day, author: account.name_of(db, report.author_id) }
+}
