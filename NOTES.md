@@ -33,3 +33,4 @@ What always holds:
 - A sold or lost work can be marked as back. A work can only be deleted while it has no history.
 - A contact speaks for one venue, and a venue may have several. A member who has paintings can't be made a contact.
 - No two venues in a town have the same name, and a venue is never deleted.
+- A confirmation or a visit may leave works out, and those stay as they were. If any of its answers is refused, none is saved.

@@ -3,10 +3,12 @@
 import calls
 import server/backend { User }
 import server/private_rows { Private }
-import ./painting { Entry, Painting }
+import ./painting { Entry, Painting, PlacedWork, Work }
 import ./roles
 import ./state { State }
 import ./venue { Venue }
+
+// ## Members
 
 // Someone who belongs to the cooperative. Only `member` makes one, so an export can't skip the
 // test.
@@ -29,12 +31,7 @@ pub fn venue(db: State, _member: Member, id: Str) -> Venue {
 }
 
 // A member may read every painter's rows, since they look for each other's works.
-pub fn Member.open<T: Copy + Owned>(self, stored: Private<T>) -> T {
-  stored.read(private_rows.read_as(stored.owner)) else panic("that Reader is its owner's")
-}
-
-// A painting, with the ids that it's saved under.
-pub data Work { id: Text, painter_id: Text, painting: Painting }
+pub fn Member.open<T: Copy + Owned>(self, stored: Private<T>) -> T { unlock(stored) }
 
 fn Member.open_works(self, rows: [(Text, Private<Painting>)]) -> List<Work> {
   rows.map(((id, stored)) => Work { id, painter_id: stored.owner, painting: @open(stored) })
@@ -61,4 +58,57 @@ pub fn own_painting(db: State, user: User, id: Str) -> Painting {
 
 pub fn history(db: State, member: Member, painting_id: Str) -> List<Entry> {
   db.history.all().under(painting_id).values().map(stored => member.open(stored))
+}
+
+pub fn works_at(db: State, member: Member, venue_id: Str) -> List<PlacedWork> {
+  ids_at(db, venue_id).map(id => work_at(db, member, venue_id, id))
+}
+
+pub fn work_at(db: State, member: Member, venue_id: Str, id: Str) -> PlacedWork {
+  work(db, member, id).at(venue_id) else fail not_at_venue()
+}
+
+fn ids_at(db: State, venue_id: Str) -> List<Text> {
+  db.paintings.all_with_key(it => it.venue, venue_id).keys()
+}
+
+fn not_at_venue() -> calls.CallError {
+  calls.not_found("One of those works is no longer at this venue. Check the list, and try again.")
+}
+
+// ## Venues' contacts
+
+pub check Contact { pub readonly venue_id: Text }
+
+pub fn contact(db: State, user: User) -> Contact {
+  claim if succeeds { db.contacts.row(user.id) == result.venue_id }
+
+  if db.contacts.get(user.id) is some(venue_id) and not roles.is_member(user.role) {
+    return Contact { venue_id }
+  }
+
+  fail calls.forbidden("That's only for a venue's contact.")
+}
+
+pub fn own_venue(db: State, contact: Contact) -> Venue {
+  db.venues.get(contact.venue_id) else panic("a venue is never removed")
+}
+
+pub fn consigned_works(db: State, contact: Contact) -> List<PlacedWork> {
+  ids_at(db, contact.venue_id).map(id => consigned_work(db, contact, id))
+}
+
+// A work that's elsewhere gets the same refusal as one that doesn't exist.
+pub fn consigned_work(db: State, contact: Contact, id: Str) -> PlacedWork {
+  claim if succeeds {
+    result.painting.whereabouts is :at_venue(stay) and stay.venue_id == contact.venue_id
+  }
+
+  stored = db.paintings.get(id) else fail not_at_venue()
+  Work { id, painter_id: stored.owner, painting: unlock(stored) }.at(contact.venue_id)
+    else fail not_at_venue()
+}
+
+fn unlock<T: Copy + Owned>(stored: Private<T>) -> T {
+  stored.read(private_rows.read_as(stored.owner)) else panic("that Reader is its owner's")
 }

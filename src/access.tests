@@ -2,9 +2,11 @@ import server/access_test { Customer }
 import server/scenarios { anonymous }
 import server/two_worlds
 import ./account { signed_in }
+import ./confirmations { confirm_as }
 import ./main { play }
 import ./people { Position, invited, person_named }
-import ./studio { hang }
+import ./studio { hang, settle_as }
+import ./visits { observe_as }
 import ./venues { add_venue }
 
 // This fails if one venue's contact can see or change what's at another, or use what's only for
@@ -37,12 +39,18 @@ fn set_up_users(name: Str) -> Customer {
   venue_id = add_venue(painter, "Hotel {name}")
   (contact, leaver) =
     (invited(name, :contact, venue_id), invited("left-{name}", :contact, venue_id))
-  _ = hang(painter, "Market {name}", venue_id, 3)
+  market = hang(painter, "Market {name}", venue_id, 3)
+  confirm_as(contact, market, :gone)
+  settle_as(painter, market, :accounted_for)
+  observe_as(painter, market, :on_wall)
   disabling = Server.people.set_disabled(person_named("left-{name}").id, true)
   Customer {
     people: [contact],
     staff: [copy admin, copy painter],  // Members may see what's at every venue.
-    staff_only: ["/_calls/people/*", "/_calls/studio/*", "/_calls/venues/*", "/_calls/works/*"],
+    staff_only: [
+      "/_calls/people/*", "/_calls/studio/*", "/_calls/venues/*", "/_calls/visits/*",
+      "/_calls/works/*",
+    ],
     refused: [(signed_out, "/_calls/account/me"), (painter, "/_calls/people/*")],
     leavers: [(leaver, admin.new_call(disabling))],
   }

@@ -8,8 +8,8 @@ pub fn today(now: Moment) -> Date {
   zone.to_local(now).date
 }
 
-pub fn check_has_come(day: Date, now: Moment) {
-  if day > today(now) {
+pub fn check_has_come(day: Date, current: Date) {
+  if day > current {
     fail calls.invalid("That day hasn't come yet.", field: "day")
   }
 }

@@ -1,32 +1,13 @@
 // Writing a painting's history, and reading it back.
 import time { Date }
-import server/backend { Tx }
 import server/private_rows { Private }
-import ./access { Member, Work }
+import ./access { Member }
 import ./account
-import ./haiti
-import ./painting { Entry, Event, Note }
+import ./painting { Entry, Event, Work }
 import ./state { State }
 
 // Saves a work as an event has left it, along with that event.
-pub fn record(
-  edit db: State,
-  tx: Tx,
-  work: Work,
-  event: Event,
-  day: Date,
-  venue_id: Text?,
-  note: Note,
-) {
-  entry = Entry {
-    event,
-    day,
-    recorded_on: haiti.today(tx.now),
-    author_id: tx.user_id,
-    venue_id,
-    note,
-  }
-
+pub fn record(edit db: State, work: Work, entry: Entry) {
   db.history.insert((work.id, db.history.count_under(work.id)), Private(work.painter_id, entry))
   db.paintings.put(work.id, Private(work.painter_id, work.painting))
 }

@@ -18,7 +18,11 @@ import ./routes
 import ./state { database }
 
 // Nothing else can look inside a saved painting or its history.
-claim never uses private_rows.read_as except [access.Member.open, state.State.rules]
+claim never uses private_rows.read_as except [
+  access.Member.open,
+  access.consigned_work,
+  state.State.rules,
+]
 
 fn main() {
   system.private_file_modes()  // so that this machine's other users can't read what it saves

@@ -57,3 +57,22 @@ pub data Entry {
   venue_id: Text?,
   note: Note = "",
 }
+
+// A painting, with the ids that it's saved under.
+pub data Work { id: Text, painter_id: Text, painting: Painting }
+
+// A work that's known to be at a venue, with its stay taken out to read or edit.
+pub data PlacedWork { id: Text, painter_id: Text, painting: Painting, stay: Stay }
+
+// Returns none unless the work is at that venue.
+pub fn Work.at(self, venue_id: Str) -> PlacedWork? {
+  current = try @painting.stay()
+  if current.venue_id != venue_id { return none }
+  PlacedWork { id: @id, painter_id: @painter_id, painting: @painting, stay: current }
+}
+
+// Puts the stay back in its painting.
+pub fn PlacedWork.work(self) -> Work {
+  painting = Painting { ..@painting, whereabouts: :at_venue(@stay) }
+  Work { id: @id, painter_id: @painter_id, painting }
+}

@@ -3,11 +3,13 @@ import server/backend
 import server/http
 import ./account
 import ./account_mail
+import ./confirmations
 import ./people
 import ./reset
 import ./state { database }
 import ./studio
 import ./venues
+import ./visits
 import ./works
 
 // To keep one user from filling the server, add `calls_per_tenant` (`stet doc OVERLOAD`).
@@ -20,10 +22,12 @@ pub fn config() -> http.Config {
 // A file's add_routes serves its queries and mutations.
 pub fn add(edit router: backend.Router) {
   account.add_routes(edit router)
+  confirmations.add_routes(edit router)
   people.add_routes(edit router)
   reset.add_routes(edit router)
   studio.add_routes(edit router)
   venues.add_routes(edit router)
+  visits.add_routes(edit router)
   works.add_routes(edit router)
   backend.add_sign_out(edit router, database)
   router.background(() => account_mail.send_links(database))

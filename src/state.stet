@@ -139,24 +139,38 @@ fn all_paintings(
   tx: saved_state.Tx,
   rule: pure fn(PaintingChange) -> Bool,
 ) -> Bool {
+  after.paintings.all_changes(before.paintings, (id, earlier, later) => {
+    entry = added_entry(before, after, id)
+    rule(describe_change(earlier, later, entry, before.contacts.get(tx.user_id), tx))
+  })
+}
+
+pub fn describe_change(
+  earlier: Private<Painting>?,
+  later: Private<Painting>?,
+  entry: Private<Entry>?,
+  callers_venue: Text?,
+  tx: saved_state.Tx,
+) -> PaintingChange {
   is_by_member = roles.is_member(tx.role)
-  after.paintings.all_changes(before.paintings, (id, earlier, later) => rule(PaintingChange {
+  PaintingChange {
     before: opened(earlier),
     after: opened(later),
-    entry: added_entry(before, after, id),
+    entry: opened(entry),
     is_by_painter: earlier?.owner == tx.user_id or later?.owner == tx.user_id,
     is_by_member,
-    speaks_for: if is_by_member { none } else { before.contacts.get(tx.user_id) },
-  }))
+    speaks_for: if is_by_member { none } else { callers_venue },
+  }
 }
 
-fn added_entry(before: State, after: State, painting_id: Str) -> Entry? {
+fn added_entry(before: State, after: State, painting_id: Str) -> Private<Entry>? {
   number = before.history.count_under(painting_id)
   if before.history.has((painting_id, number)) { return none }
-  opened(after.history.get((painting_id, number)))
+  after.history.get((painting_id, number))
 }
 
-fn opened<T: Copy + Owned>(row: Private<T>?) -> T? {
+// The claim in main.stet keeps queries and mutations from calling this.
+pub fn opened<T: Copy + Owned>(row: Private<T>?) -> T? {
   stored = try row
   stored.read(private_rows.read_as(stored.owner))
 }

@@ -6,7 +6,7 @@ import server/private_rows { Private }
 import ./access
 import ./haiti
 import ./history
-import ./painting { Details, Note, Outcome, Painting, Whereabouts }
+import ./painting { Details, Entry, Note, Outcome, Painting, Work }
 import ./state { State }
 import ./stay { Stay }
 import ./works { Revision }
@@ -55,18 +55,12 @@ export mutation leave(
     fail calls.invalid("That's too long ago. Check the year.", field: "day")
   }
 
-  haiti.check_has_come(day, tx.now)
+  today = haiti.today(tx.now)
+  haiti.check_has_come(day, today)
 
   painting.whereabouts = :at_venue(Stay(venue_id, day))
-  history.record(
-    edit db,
-    tx,
-    access.Work { id, painter_id: user.id, painting },
-    :left,
-    day,
-    venue_id,
-    note,
-  )
+  entry = Entry { event: :left, day, recorded_on: today, author_id: user.id, venue_id, note }
+  history.record(edit db, Work { id, painter_id: user.id, painting }, entry)
 }
 
 // `seen` keeps a painter from closing a matter over a report that they haven't read.
@@ -82,9 +76,17 @@ export mutation settle(
   var painting = access.own_painting(db, user, id)
   seen.check_unchanged(Revision(db, id))
 
-  venue_id = painting.stay()?.venue_id
+  (day, venue_id) = (haiti.today(tx.now), painting.stay()?.venue_id)
+  entry = Entry {
+    event: :settled(outcome),
+    day,
+    recorded_on: day,
+    author_id: user.id,
+    venue_id,
+    note,
+  }
+
   painting.whereabouts = painting.whereabouts.settled(outcome)
     else fail calls.invalid("That doesn't fit where this work is now.")
-  work = access.Work { id, painter_id: user.id, painting }
-  history.record(edit db, tx, work, :settled(outcome), haiti.today(tx.now), venue_id, note)
+  history.record(edit db, Work { id, painter_id: user.id, painting }, entry)
 }

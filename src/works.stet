@@ -1,11 +1,11 @@
 // Paintings as members see them.
 import time { Date }
 import server/backend { Now, User }
-import ./access { Member, Work }
+import ./access { Member }
 import ./account
 import ./haiti
 import ./history { ShownEntry }
-import ./painting { Details, Outcome }
+import ./painting { Details, Outcome, Work }
 import ./state { State }
 import ./stay { Missing, Report, Spot, Stay }
 
@@ -72,12 +72,12 @@ export query one(user: User, db: State, now: Now, id: Text) -> WorkPage {
   }
 }
 
-pub fn most_worrying_first(
-  db: State,
-  member: Member,
-  works: [Work],
-  today: Date,
-) -> List<ShownWork> {
+pub fn at_venue(db: State, member: Member, venue_id: Str, today: Date) -> List<ShownWork> {
+  there = access.works_at(db, member, venue_id).map(placed => placed.work())
+  most_worrying_first(db, member, there, today)
+}
+
+fn most_worrying_first(db: State, member: Member, works: [Work], today: Date) -> List<ShownWork> {
   works
     .map(work => show(db, member, work, today))
     .sorted_by(

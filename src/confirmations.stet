@@ -1,0 +1,74 @@
+// All that a venue's contact can see and do.
+import text_search
+import time { Date }
+import server/backend { Now, Tx, User }
+import ./access { Contact }
+import ./account
+import ./answers { Answer, check_any, check_unanswered }
+import ./haiti
+import ./history
+import ./painting { Details, Entry }
+import ./round_proof
+import ./state { State }
+import ./stay { Report }
+import ./works { ShownReport }
+
+// A work as its venue sees it. Nothing here depends on what members have found.
+pub data Consigned {
+  key id: Text,
+  painter: Text,
+  details: Details,
+  left_on: Date,
+  last_word: ShownReport?,
+  is_due: Bool,
+}
+
+pub data Consignment { venue: Text, works: List<Consigned> }
+
+export query consignment(user: User, db: State, now: Now) -> Consignment {
+  (contact, today) = (access.contact(db, user), haiti.today(now))
+  consigned = access.consigned_works(db, contact).map(work => Consigned {
+    id: work.id,
+    painter: account.name_of(db, work.painter_id),
+    details: work.painting.details,
+    left_on: work.stay.left_on,
+    last_word: work.stay.venue_word.map(report => works.show_report(db, report)),
+    is_due: work.stay.is_confirmation_due(today),
+  })
+
+  Consignment {
+    venue: access.own_venue(db, contact).details.name,
+    works: consigned.sorted_by(work => text_search.fold(work.details.title)),
+  }
+}
+
+export mutation send(user: User, edit db: State, edit tx: Tx, answers: List<Answer>) {
+  (contact, today) = (access.contact(db, user), haiti.today(tx.now))
+  check_any(answers)
+
+  original = copy db
+  for answer in answers {
+    invariant if round_proof.is_for(tx, user) { round_proof.follows_rules(original, db, tx) }
+
+    check_unanswered(original, db, answer.painting_id)
+    spec before = db
+    confirm(edit db, tx, contact, answer, today)
+    proof round_proof.step_follows_rules(answer.painting_id, original, before, db, tx)
+  }
+}
+
+fn confirm(edit db: State, tx: Tx, contact: Contact, answer: Answer, day: Date) {
+  claim if succeeds and round_proof.is_speaking_for(contact.venue_id, db, tx) {
+    round_proof.is_lawful_step(answer.painting_id, old db, db, tx)
+  }
+
+  Answer { painting_id, spot, note } = answer
+  (author_id, venue_id) = (tx.user_id, contact.venue_id)
+  var placed = access.consigned_work(db, contact, painting_id)
+  placed.stay.confirm(Report { spot, day, author_id })
+  entry = Entry { event: :confirmed(spot), day, recorded_on: day, author_id, venue_id, note }
+  prove round_proof.is_lawful_report(placed, entry, venue_id)
+  spec before = db
+  history.record(edit db, placed.work(), entry)
+  proof round_proof.saved_report_is_lawful(placed, entry, venue_id, before, db, tx)
+}

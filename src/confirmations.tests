@@ -1,0 +1,61 @@
+import server/scenarios { TestClient }
+import ./main { play }
+import ./people { invited }
+import ./stay { Spot }
+import ./studio { days_ago, hang, settle_as, stay_of }
+import ./venues { add_venue }
+
+with scenarios
+
+pub fn confirm_as(contact: TestClient, painting_id: Str, spot: Spot) {
+  contact.send(Server.confirmations.send([Answer { painting_id, spot }]))
+}
+
+// Ann left "Market" ten days ago at the hotel, whose contact is Hal.
+pub data Cast { ann: TestClient, hal: TestClient, hotel: Text, market: Text }
+
+pub fn market_at_hotel() -> Cast {
+  ann = invited("Ann")
+  hotel = add_venue(ann, "Hotel")
+  market = hang(ann, "Market", hotel, 10)
+  Cast { ann, hal: invited("Hal", :contact, hotel), hotel, market }
+}
+
+test "a confirmation resets no days, and clears no flag" {
+  play(() => {
+    Cast { ann, hal, market, .. } = market_at_hotel()
+    confirm_as(hal, market, :gone)
+    confirm_as(hal, market, :on_wall)
+    shown = stay_of(ann, market)
+    expect shown.venue_word == ShownReport { spot: :on_wall, day: days_ago(0), author: "Hal" }
+    expect shown.days_unseen == 10 and shown.missing is not none
+  })
+}
+
+test "a contact can't confirm a work that's elsewhere, and then none of their answers is saved" {
+  play(() => {
+    Cast { ann, hal, market, .. } = market_at_hotel()
+    elsewhere = hang(ann, "Harbor", add_venue(ann, "Shop"), 1)
+    answers = [copy market, elsewhere].map(painting_id => Answer { painting_id, spot: :gone })
+    expect hal.send(Server.confirmations.send(answers)) fails e
+      and e.message.contains("no longer at this venue")
+    expect stay_of(ann, market).venue_word is none
+    expect hal.send(Server.confirmations.consignment()).works.map(work => work.id) == [market]
+  })
+}
+
+test "a contact loses sight of a work once it has left" {
+  play(() => {
+    Cast { ann, hal, market, .. } = market_at_hotel()
+    settle_as(ann, market, each(:returned, :sold, :lost))
+    expect hal.send(Server.confirmations.consignment()).works.is_empty()
+    expect confirm_as(hal, market, :on_wall) fails e and e.kind is :not_found
+  })
+}
+
+test "a member can't speak for a venue" {
+  play(() => {
+    Cast { ann, market, .. } = market_at_hotel()
+    expect confirm_as(ann, market, :on_wall) fails e and e.kind is :forbidden
+  })
+}

@@ -1,0 +1,107 @@
+// A visit or a confirmation changes several paintings at once. This lets the prover follow the
+// rules through that loop, a painting at a time. None of it is ever run.
+import server/backend { Tx, User }
+import server/private_rows { Private }
+import ./painting { Entry, PlacedWork }
+import ./painting_rules { PaintingChange }
+import ./state { State, describe_change, opened }
+import ./roles
+
+// The server always makes this so, but a mutation's own proof isn't told.
+pub spec fn is_for(tx: Tx, user: User) -> Bool { tx.user_id == user.id and tx.role == user.role }
+
+pub spec fn follows_rules(before: State, after: State, tx: Tx) -> Bool {
+  (every id: Text {
+    identical(before.paintings.row(id), after.paintings.row(id)) or is_lawful(id, before, after, tx)
+  })
+    and (every key: (Text, Int) {
+      identical(before.history.row(key), after.history.row(key))
+        or is_added_by_caller(key, before, after, tx)
+    })
+}
+
+spec fn is_added_by_caller(key: (Text, Int), before: State, after: State, tx: Tx) -> Bool {
+  before.history.row(key) is none and opened(after.history.row(key))?.author_id == tx.user_id
+}
+
+spec fn is_lawful(id: Text, before: State, after: State, tx: Tx) -> Bool {
+  (earlier, later, key) =
+    (before.paintings.row(id), after.paintings.row(id), (id, before.history.count_under(id)))
+  change =
+    describe_change(earlier, later, after.history.row(key), before.contacts.row(tx.user_id), tx)
+  is_added_by_caller(key, before, after, tx) and earlier?.owner == later?.owner and obeys(change)
+}
+
+spec fn obeys(change: PaintingChange) -> Bool {
+  opaque
+
+  change.respects_painter()
+    and change.keeps_days_unseen()
+    and change.keeps_accounts_apart()
+    and change.raises_flag()
+    and change.keeps_flag()
+}
+
+// Saving `placed`, whose stay has been edited, along with `entry` would obey the rules.
+pub spec fn is_lawful_report(placed: PlacedWork, entry: Entry, speaks_for: Text?) -> Bool {
+  every is_by_painter: Bool {
+    obeys(PaintingChange {
+      before: placed.painting,
+      after: placed.work().painting,
+      entry,
+      is_by_painter,
+      is_by_member: speaks_for is none,
+      speaks_for,
+    })
+  }
+}
+
+// All that changed is this painting, and one new entry in its history.
+pub spec fn is_lawful_step(id: Text, before: State, after: State, tx: Tx) -> Bool {
+  after.paintings.differs_only_at(before.paintings, id)
+    and after.history.differs_only_at(before.history, (id, before.history.count_under(id)))
+    and is_lawful(id, before, after, tx)
+}
+
+pub proof fn step_follows_rules(id: Text, original: State, before: State, after: State, tx: Tx) {
+  require identical(before.contacts, original.contacts)
+  require before.paintings.row(id) == original.paintings.row(id)
+  require before.history.count_under(id) == original.history.count_under(id)
+  claim if follows_rules(original, before, tx) and is_lawful_step(id, before, after, tx) {
+    follows_rules(original, after, tx)
+  }
+}
+
+pub proof fn saved_report_is_lawful(
+  placed: PlacedWork,
+  entry: Entry,
+  speaks_for: Text?,
+  before: State,
+  after: State,
+  tx: Tx,
+) {
+  spec key = (placed.id, before.history.count_under(placed.id))
+
+  require is_lawful_report(placed, entry, speaks_for) and entry.author_id == tx.user_id
+  require identical(
+    before.paintings.row(placed.id),
+    some(Private(placed.painter_id, placed.painting)),
+  )
+  require identical(
+    after.paintings.row(placed.id),
+    some(Private(placed.painter_id, placed.work().painting)),
+  )
+  require before.history.row(key) is none
+    and identical(after.history.row(key), some(Private(placed.painter_id, entry)))
+
+  claim if is_speaking_for(speaks_for, before, tx) { is_lawful(placed.id, before, after, tx) }
+}
+
+// With no venue, the caller is a member.
+pub spec fn is_speaking_for(venue_id: Text?, db: State, tx: Tx) -> Bool {
+  if roles.is_member(tx.role) {
+    venue_id is none
+  } else {
+    venue_id is not none and db.contacts.row(tx.user_id) == venue_id
+  }
+}

@@ -1,0 +1,87 @@
+// What members find when they drop by a venue.
+import calls { Seen }
+import time { Date }
+import server/backend { Now, Tx, User }
+import ./access { Member }
+import ./answers { Answer, check_any, check_unanswered }
+import ./haiti
+import ./history
+import ./painting { Entry }
+import ./round_proof
+import ./state { State }
+import ./stay { Missing, Report }
+import ./works { ShownWork }
+
+pub data Flag { painting_id: Text, missing: Missing }
+
+pub data Checklist { venue: Text, works: List<ShownWork>, flags: List<Flag>, today: Date }
+
+export query checklist(user: User, db: State, now: Now, venue_id: Text) -> Checklist {
+  (member, today) = (access.member(user), haiti.today(now))
+  Checklist {
+    venue: access.venue(db, member, venue_id).details.name,
+    works: works.at_venue(db, member, venue_id, today),
+    flags: flags_at(db, member, venue_id),
+    today,
+  }
+}
+
+fn flags_at(db: State, member: Member, venue_id: Str) -> List<Flag> {
+  access.works_at(db, member, venue_id)
+    .filter_map(work => some(Flag { painting_id: work.id, missing: try work.stay.missing }))
+}
+
+// `seen` keeps a member from clearing a flag that was raised after they opened the checklist.
+export mutation record(
+  user: User,
+  edit db: State,
+  edit tx: Tx,
+  venue_id: Text,
+  seen: Seen<List<Flag>>,
+  answers: List<Answer>,
+  day: Date,
+) {
+  (member, today) = (access.member(user), haiti.today(tx.now))
+  check_any(answers)
+  haiti.check_has_come(day, today)
+  seen.check_unchanged(flags_at(db, member, venue_id))
+
+  original = copy db
+  for answer in answers {
+    invariant if round_proof.is_for(tx, user) { round_proof.follows_rules(original, db, tx) }
+
+    check_unanswered(original, db, answer.painting_id)
+    spec before = db
+    observe(edit db, tx, member, venue_id, answer, day, today)
+    proof round_proof.step_follows_rules(answer.painting_id, original, before, db, tx)
+  }
+}
+
+fn observe(
+  edit db: State,
+  tx: Tx,
+  member: Member,
+  venue_id: Str,
+  answer: Answer,
+  day: Date,
+  today: Date,
+) {
+  claim if succeeds and round_proof.is_speaking_for(none, db, tx) {
+    round_proof.is_lawful_step(answer.painting_id, old db, db, tx)
+  }
+
+  Answer { painting_id, spot, note } = answer
+  var placed = access.work_at(db, member, venue_id, painting_id)
+  if day < placed.stay.left_on {
+    fail calls.invalid("“\{title}” hadn't been left here by that day.", field: "day")
+      .with_value("title", placed.painting.details.title)
+  }
+
+  author_id = tx.user_id
+  placed.stay.observe(Report { spot, day, author_id }, today)
+  entry = Entry { event: :observed(spot), day, recorded_on: today, author_id, venue_id, note }
+  prove round_proof.is_lawful_report(placed, entry, none)
+  spec before = db
+  history.record(edit db, placed.work(), entry)
+  proof round_proof.saved_report_is_lawful(placed, entry, none, before, db, tx)
+}

@@ -1,0 +1,94 @@
+import tasks
+import server/scenarios { TestClient }
+import ./confirmations { Cast, confirm_as, market_at_hotel }
+import ./main { play }
+import ./people { invited }
+import ./stay { Spot }
+import ./studio { days_ago, page_of, settle_as, stay_of }
+
+with scenarios
+
+// Records a visit that was made `days` before the scene began.
+pub fn observe_as(member: TestClient, painting_id: Str, spot: Spot, days: Int = 0, note: Str = "") {
+  venue_id = stay_of(member, painting_id).venue_id
+  seen = Seen.of(member.send(Server.visits.checklist(venue_id)).flags)
+  member.send(
+    Server.visits.record(venue_id, seen, [Answer { painting_id, spot, note }], days_ago(days))
+  )
+}
+
+test "any member can find a missing work, but not with an older sighting" {
+  play(() => {
+    (market, bo) = (market_at_hotel().market, invited("Bo"))
+    observe_as(bo, market, :gone, 3)
+    expect stay_of(bo, market).days_unseen == 10
+    observe_as(bo, market, :on_wall, 4)
+    expect stay_of(bo, market).days_unseen == 4
+      and stay_of(bo, market).missing?.since == days_ago(3)
+    observe_as(bo, market, :in_storage, 2)
+    expect stay_of(bo, market).days_unseen == 2 and stay_of(bo, market).missing is none
+  })
+}
+
+test "only its painter closes the matter, which resets no days" {
+  play(() => {
+    Cast { ann, hal, market, .. } = market_at_hotel()
+    unread = Seen.of(page_of(ann, market).revision)
+    confirm_as(hal, market, :gone)
+    expect settle_as(invited("Bo"), market, :accounted_for) fails e and e.kind is :forbidden
+    expect ann.send(Server.studio.settle(unread, :sold)) fails e and e.code == "changed_elsewhere"
+    settle_as(ann, market, :accounted_for)
+    expect stay_of(ann, market).days_unseen == 10 and stay_of(ann, market).missing is none
+  })
+}
+
+test "a visit's mistakes are explained" {
+  play(() => {
+    Cast { ann, hotel, market, .. } = market_at_hotel()
+    expect observe_as(ann, market, :on_wall, -1) fails e
+      and e.message == "That day hasn't come yet."
+    expect observe_as(ann, market, :on_wall, 11) fails e
+      and e.message == "“Market” hadn't been left here by that day."
+
+    twice = [Spot.gone, Spot.on_wall].map(spot => Answer { painting_id: market, spot })
+    expect ann.send(Server.visits.record(hotel, no_flags(), twice, days_ago(0))) fails e
+      and e.message == "Give just one answer for each work."
+  })
+}
+
+fn no_flags() -> Seen<List<Flag>> { Seen.of(List<Flag>()) }
+
+fn sighting(cast: Cast) -> calls.ExportCall<()> {
+  answer = Answer { painting_id: cast.market, spot: :on_wall }
+  Server.visits.record(cast.hotel, no_flags(), [answer], days_ago(0))
+}
+
+test "a contact can't pass their word off as a sighting" {
+  play(() => {
+    cast = market_at_hotel()
+    expect cast.hal.send(sighting(cast)) fails e and e.kind is :forbidden
+  })
+}
+
+test "when a sighting races a report that the work is gone, it ends up flagged" {
+  play(() => {
+    simulate(only: [], () => {
+      cast = market_at_hotel()
+      reporting = Server.confirmations.send([Answer { painting_id: cast.market, spot: :gone }])
+      both = [cast.ann.new_call(sighting(cast)), cast.hal.new_call(reporting)]
+      _ = tasks.map_index(2, i => both[i].send())
+      expect stay_of(cast.ann, cast.market).missing is not none
+    })
+  })
+}
+
+test "a visit is saved once, even if the server crashes or its disk fails" {
+  play(() => {
+    cast = market_at_hotel()
+    same_call = cast.ann.with_header("idempotency-key", "first-visit")
+    _ = simulate(() => same_call.post_call(sighting(cast)))
+    same_call.send(sighting(cast))
+    expect page_of(cast.ann, cast.market).history.map(it => it.event)
+      == [:observed(:on_wall), :left]
+  })
+}
