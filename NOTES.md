@@ -34,3 +34,4 @@ What always holds:
 - A contact speaks for one venue, and a venue may have several. A member who has paintings can't be made a contact.
 - No two venues in a town have the same name, and a venue is never deleted.
 - A confirmation or a visit may leave works out, and those stay as they were. If any of its answers is refused, none is saved.
+- Venues that tie are ranked in the order that they were added, and one with no paintings isn't ranked. A missing flag alone doesn't move a venue up.

@@ -30,6 +30,10 @@ pub fn venue(db: State, _member: Member, id: Str) -> Venue {
   db.venues.get(id) else fail calls.not_found("There's no such venue.")
 }
 
+pub fn contact_ids(db: State, _member: Member, venue_id: Str) -> List<Text> {
+  db.contacts.all().keys().filter(user_id => db.contacts.get(user_id) == venue_id)
+}
+
 // A member may read every painter's rows, since they look for each other's works.
 pub fn Member.open<T: Copy + Owned>(self, stored: Private<T>) -> T { unlock(stored) }
 

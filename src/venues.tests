@@ -1,5 +1,8 @@
 import test_tabs { css }
 import server/scenarios { TestClient }
+import ./confirmations { Cast, confirm_as, market_at_hotel }
+import ./studio { hang, settle_as }
+import ./visits { observe_as }
 import ./main { play }
 import ./people { invited }
 
@@ -23,4 +26,26 @@ test "a member adds a venue, but not the same one twice" with test_tabs {
     tab.click("Cancel")
     expect tab.texts(css("tbody td")) == ["Hôtel Flamboyant", "Hotel", "Jacmel"]
   })
+}
+
+test "the days of every painter's works add up, and only a visit takes them off" {
+  play(() => {
+    (Cast { ann, hal, hotel, market }, bo) = (market_at_hotel(), invited("Bo"))
+    _ = hang(bo, "Drums", hotel, 8)
+    _ = hang(bo, "Harbor", add_venue(bo, "Shop"), 15)
+    settle_as(bo, hang(bo, "Sold", add_venue(bo, "Café"), 99), :sold)
+    confirm_as(hal, market, :on_wall)
+    expect plan_of(ann) == [("Hotel", 18), ("Shop", 15)]
+
+    observe_as(bo, market, :on_wall)
+    expect plan_of(ann) == [("Shop", 15), ("Hotel", 8)]
+
+    confirm_as(hal, market, :in_storage)
+    expect plan_of(ann) == [("Hotel", 8), ("Shop", 15)]
+  })
+}
+
+fn plan_of(member: TestClient) -> List<(Text, Int)> {
+  member.send(Server.venues.to_visit())
+    .map(stop => (Text(stop.details.name), stop.tally.days_unseen))
 }

@@ -1,0 +1,53 @@
+// Which venue would be the most useful to visit next.
+import time { Date }
+import ./stay { Stay }
+
+// The figures for all the paintings at one venue.
+pub data Tally {
+  works: Int,
+  days_unseen: Int,
+  contradictions: Int,
+  missing: Int,
+  confirmations_due: Int,
+}
+
+pub fn Tally.new(stays: [Stay], today: Date) -> Tally {
+  claim result.works == stays.size
+  claim result.days_unseen
+    == stays.sum(stay => max(0, today.day_number() - stay.last_seen.day_number()))
+  claim (result.contradictions > 0) == any stay in stays {
+    stay.venue_word is not none
+      and stay.member_word is not none
+      and stay.venue_word?.spot != stay.member_word?.spot
+  }
+
+  Tally {
+    works: stays.size,
+    days_unseen: stays.sum(stay => stay.days_unseen(today)),
+    contradictions: stays.count(stay => stay.is_contradicted()),
+    missing: stays.count(stay => stay.missing is not none),
+    confirmations_due: stays.count(stay => stay.is_confirmation_due(today)),
+  }
+}
+
+pub data Standing { venue_id: Text, tally: Tally }
+
+// Leaves out the venues that have no paintings. Those that tie stay in the order given.
+pub fn rank(venues: [Standing]) -> List<Standing> {
+  claim is_permutation(result, venues.filter(venue => venue.tally.works > 0))
+  claim every j in 0..result.size {
+    every i in 0..j { may_precede(result[i].tally, result[j].tally) }
+  }
+
+  venues
+    .filter(venue => venue.tally.works > 0)
+    .sorted_by(venue => (venue.tally.contradictions <= 0, -venue.tally.days_unseen))
+}
+
+spec fn may_precede(first: Tally, second: Tally) -> Bool {
+  if (first.contradictions > 0) == (second.contradictions > 0) {
+    first.days_unseen >= second.days_unseen
+  } else {
+    first.contradictions > 0
+  }
+}
