@@ -3,8 +3,35 @@
 /* The blue of the Haitian flag, on warm paper. */
 @palette { color: #1c3f9e; gray: warm }
 
-:root { --font-heading: "Iowan Old Style", "Palatino Linotype", Georgia, "Noto Serif", serif }
+:root {
+  --font-size: 15px;
+  --font-heading: "Iowan Old Style", "Palatino Linotype", Georgia, "Noto Serif", serif;
+  --wall: light-dark(#f3ead9, #2b2722);
+}
 
+main { overflow-wrap: anywhere }
+h1 { font-size: 2rem }
+h2 { font-size: 1.35rem }
+h2, h3 { font-family: var(--font-heading) }
+.brand { font-family: var(--font-heading); font-size: 1.15rem; color: var(--primary-text) }
+
+/* The painted stripes of a tap-tap. */
+.shell > header {
+  border-top: 4px solid;
+  border-image: repeating-linear-gradient(90deg, #1c3f9e 0 40px, #d21034 0 80px, #f1b517 0 120px, #0c8a5f 0 160px) 4 0 0 0;
+  box-shadow: 0 1px var(--border);
+}
+
+/* On every screen, what a member saw is solid, and what a venue says is only an outline. */
+.by-member, .by-venue { padding: 0.5rem 0.65rem; border-radius: var(--radius) }
+.by-member { border: 1px solid transparent; background: var(--selected) }
+.by-venue { border: 1px dashed var(--input) }
+
+/* A link that makes its whole card clickable. */
+.covering { color: inherit; text-decoration: none }
+.covering::after { content: ""; position: absolute; inset: 0 }
+
+.badges { display: flex; flex-wrap: wrap; gap: 0.35rem }
 .field-pair { display: grid; grid-template-columns: 1fr 1fr; gap: 1rem; align-items: start }
 
 .signed-out { visibility: hidden }

@@ -14,7 +14,7 @@ pub fn add_venue(member: TestClient, name: Str) -> Text {
 
 test "a member adds a venue, but not the same one twice" with test_tabs {
   play(() => {
-    tab = invited("ann").open_tab("/")
+    tab = invited("ann").open_tab("/venues")
     for name in ["Hôtel Flamboyant", " hôtel FLAMBOYANT"] {
       tab.click("Add a venue")
       tab.type("Name", name)

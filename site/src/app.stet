@@ -1,9 +1,11 @@
 // The page. Each screen is a view with an address. To add one, write it in a file of its own and
 // import that file here.
 import calls { CallError }
+import router
 import site
-import ./layout { Doorway }
+import ./layout { Doorway, Shell }
 import ./account_screen
+import ./my_paintings_screen
 import ./people_screen
 import ./reset_screens
 import ./sign_in { SignInForm }
@@ -11,6 +13,10 @@ import ./venues_screen
 
 // The page's settings, which an ordinary app leaves as they are.
 const config = site.Config {}
+
+view Home() at "/" in Shell {
+  task go_to_start { router.replace("/mine") }
+}
 
 // This takes a screen's place if there's no such address, or if a query that the screen awaits is
 // refused.

@@ -47,7 +47,12 @@ pub view Shell(children: view()) in Layout {
 
 view MemberNav(role: Role) {
   <nav>
-    <a href="/" aria-current={current("")}><Icon name={icons.store}/>{translate("Venues")}</a>
+    <a href="/mine" aria-current={current("mine")}>
+      <Icon name={icons.brush}/>{translate("My paintings")}
+    </a>
+    <a href="/venues" aria-current={current("venues")}>
+      <Icon name={icons.store}/>{translate("Venues")}
+    </a>
     if role is :coordinator {
       <a href="/people" aria-current={current("people")}>
         <Icon name={icons.users}/>{translate("People")}

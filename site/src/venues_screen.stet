@@ -21,7 +21,7 @@ fn Row.new(listed: ListedVenue) -> Row {
   }
 }
 
-view VenuesScreen() at "/" in Shell {
+view VenuesScreen() at "/venues" in Shell {
   live listed = await Server.venues.list()
   live columns = [
     data_table.column("name", translate("Venue")),

@@ -1,7 +1,47 @@
 // The names that several screens give to the same things, in the reader's language.
+import locale
 import messages { translate }
+import time { Date }
 import ../../src/roles { Role }
+import ../../src/stay { Spot }
 import ../../src/venue { VenueKind }
+import ../../src/works { ShownWork }
+
+table Say                 | text: Literal? {
+  days(count: Int)        | `{count, plural, one {# day} other {# days}}`
+  days_unseen(count: Int) | `{count, plural, =0 {Seen today} one {# day unseen} other {# days unseen}}`
+}
+
+Say is translated
+
+pub fn days(count: Int) -> Text { say(:days(count)) }
+pub fn days_unseen(count: Int) -> Text { say(:days_unseen(count)) }
+
+pub fn date(day: Date) -> Text { locale.date(day) }
+
+// A spot in a venue's words.
+pub fn assurance(spot: Spot) -> Text {
+  match spot {
+    :on_wall => translate("On the wall")
+    :in_storage => translate("In storage")
+    :gone => translate("Gone")
+  }
+}
+
+// A spot in a member's words. They can't know that a work is gone, but only that they didn't find
+// it.
+pub fn finding(spot: Spot) -> Text {
+  if spot is :gone { translate("Not found") } else { assurance(spot) }
+}
+
+pub fn whereabouts(work: ShownWork) -> Text {
+  match work.status {
+    :at_venue => work.stay?.venue else ""
+    :with_painter => translate("With its painter")
+    :sold => translate("Sold")
+    :lost => translate("Lost")
+  }
+}
 
 pub fn venue_kind(kind: VenueKind) -> Text {
   match kind {

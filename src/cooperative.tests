@@ -1,0 +1,84 @@
+// A small cooperative for the page's tests. On March 1, when every scene starts, it stands like
+// this:
+//
+//   Venue             Work              Painter      Unseen  A member found   The venue says
+//   Chez Tante Yaya   La Sirène         Mirlande     20      nothing          on the wall
+//                     Konbit            Jean-Robert  6       it on the wall   on the wall
+//   Boutique Kolibri  La Citadelle      Jean-Robert  120
+//                     Tap-tap           Mirlande     12      it in storage
+//   Hôtel Flamboyant  Marché de Jacmel  Mirlande     41      it on the wall   on the wall
+//                     Rara la nuit      Jean-Robert  40      it on the wall   on the wall
+//                     Bassin Bleu       Mirlande     25                       in storage
+//
+// Mirlande also has "Arbre de vie" at home, and has sold "Les pêcheurs" at the hotel.
+import server/scenarios { TestClient }
+import ./confirmations { confirm_as }
+import ./painting { Amount, Details }
+import ./people { invited }
+import ./studio { days_ago, settle_as }
+import ./venue { VenueDetails }
+import ./venues
+import ./visits { observe_as }
+
+pub data Cooperative {
+  mirlande: TestClient,
+  jean: TestClient,
+  carline: TestClient,  // the hotel's contact
+  hotel: Text,
+  restaurant: Text,
+  sirene: Text,
+  market: Text,
+}
+
+const hotel_details = VenueDetails {
+  name: "Hôtel Flamboyant",
+  town: "Jacmel",
+  directions: "12, rue du Commerce",
+  phone: "+509 5550 0112",
+}
+
+const restaurant_details = VenueDetails {
+  name: "Chez Tante Yaya",
+  kind: :restaurant,
+  town: "Pétion-Ville",
+}
+
+const shop_details = VenueDetails { name: "Boutique Kolibri", kind: :shop, town: "Cap-Haïtien" }
+
+pub fn Cooperative.new() -> Cooperative {
+  (mirlande, jean) = (invited("Mirlande"), invited("Jean-Robert"))
+  hotel = jean.send(Server.venues.add(hotel_details))
+  restaurant = jean.send(Server.venues.add(restaurant_details))
+  shop = jean.send(Server.venues.add(shop_details))
+  (carline, wilner) = (invited("Carline", :contact, hotel), invited("Wilner", :contact, restaurant))
+
+  sirene = consign(mirlande, "La Sirène", 60_000, restaurant, 50)
+  konbit = consign(jean, "Konbit", 38_000, restaurant, 50)
+  observe_as(mirlande, sirene, :on_wall, 20)
+  observe_as(jean, sirene, :gone, 6, "There's a mirror where it used to hang.")
+  observe_as(jean, konbit, :on_wall, 6)
+  confirm_as(wilner, sirene, :on_wall)
+  confirm_as(wilner, konbit, :on_wall)
+
+  _ = consign(jean, "La Citadelle", 90_000, shop, 120)
+  observe_as(jean, consign(mirlande, "Tap-tap", 22_000, shop, 70), :in_storage, 12)
+
+  market = consign(mirlande, "Marché de Jacmel", 45_000, hotel, 90)
+  rara = consign(jean, "Rara la nuit", 52_000, hotel, 60)
+  observe_as(jean, market, :on_wall, 41)
+  observe_as(jean, rara, :on_wall, 40)
+  confirm_as(carline, market, :on_wall)
+  confirm_as(carline, rara, :on_wall)
+  confirm_as(carline, consign(mirlande, "Bassin Bleu", 30_000, hotel, 25), :in_storage)
+
+  _ = mirlande.send(Server.studio.add(Details { title: "Arbre de vie" }))
+  settle_as(mirlande, consign(mirlande, "Les pêcheurs", 40_000, hotel, 200), :sold)
+  Cooperative { mirlande, jean, carline, hotel, restaurant, sirene, market }
+}
+
+fn consign(painter: TestClient, title: Str, price: Amount, venue_id: Str, days: Int) -> Text {
+  details = Details { title, medium: "Acrylic on canvas", dimensions: "24 × 30 in", price }
+  id = painter.send(Server.studio.add(details))
+  painter.send(Server.studio.leave(id, venue_id, days_ago(days)))
+  id
+}
