@@ -31,6 +31,8 @@ h2, h3 { font-family: var(--font-heading) }
 .covering { color: inherit; text-decoration: none }
 .covering::after { content: ""; position: absolute; inset: 0 }
 
+.figure { font: 700 1.75rem / 1.2 var(--font-heading) }
+.picture.large { --frame-width: 8px }
 .badges { display: flex; flex-wrap: wrap; gap: 0.35rem }
 .field-pair { display: grid; grid-template-columns: 1fr 1fr; gap: 1rem; align-items: start }
 

@@ -1,10 +1,11 @@
 // What painters see and do. cooperative.tests has the data that the figures were worked out from.
 import test_tabs { css, in_row }
-import server/scenarios { becomes_true }
-import ./confirmations { confirm_as }
+import server/scenarios { becomes_true, wait }
+import ./confirmations { Cast, confirm_as, market_at_hotel }
 import ./cooperative { Cooperative }
 import ./main { play }
 import ./people { invited }
+import ./venues { add_venue }
 
 with scenarios, test_tabs
 
@@ -43,5 +44,81 @@ test "a new member is told where to start" {
   play(() => {
     tab = invited("Ann").open_tab("/")
     expect tab.is_visible("Add your first painting, and then say where you've left it.")
+  })
+}
+
+test "a painter adds a work, leaves it at a venue, and edits it" {
+  play(() => {
+    ann = invited("Ann")
+    _ = add_venue(ann, "Hotel")
+    tab = ann.open_tab("/")
+    tab.click("Add a painting")
+    tab.type("Title", "Market")
+    tab.type("Asking price", "0")
+    tab.click("Save")
+    expect tab.is_visible("Enter a whole amount, from 1 to a billion.")
+    tab.type("Asking price", "1200")
+    tab.click("Save")
+    expect tab.is_visible("Ann · 1,200 HTG")
+
+    tab.click("Leave it at a venue")
+    tab.type("Venue", "Hotel, Jacmel")
+    tab.type("Day you left it", "2027-03-02")
+    tab.click("Save")
+    expect tab.is_visible("That day hasn't come yet.")
+    tab.type("Day you left it", "2027-02-19")
+    tab.click("Save")
+    expect tab.is_visible("10 days unseen")
+
+    tab.click("Edit")
+    tab.type("Currency", "US dollars")
+    tab.click("Save")
+    expect tab.is_visible("Ann · 1,200 USD") and tab.is_visible("10 days unseen")
+  })
+}
+
+test "a painter deletes a work that never went out" {
+  play(() => {
+    tab = Cooperative().mirlande.open_tab("/mine")
+    tab.click("Arbre de vie")
+    tab.click("Delete")
+    tab.click("Delete it")
+    expect tab.address() == "/mine" and tab.count(css("h3")) == 5
+  })
+}
+
+test "another member reads a work's history, and gets none of its painter's buttons" {
+  play(() => {
+    Cooperative { jean, sirene, .. } = Cooperative()
+    tab = jean.open_tab("/paintings/{sirene}")
+    expect tab.is_visible("Left there on Jan 10, 2027")
+      and tab.is_visible("Missing since Feb 23, 2027.")
+    expect tab.is_visible("A member last saw it on Feb 9, 2027.")
+    expect tab.texts(css(".timeline time"))
+      == ["Mar 1, 2027", "Feb 23, 2027", "Feb 9, 2027", "Jan 10, 2027"]
+    expect tab.texts(css(".timeline .by-venue > *"))
+      == ["Said to be on the wall", "Wilner · Chez Tante Yaya"]
+    expect tab.texts(css(".timeline .by-member strong"))
+      == ["Looked for, and not found", "Seen on the wall", "Left for sale"]
+    expect tab.is_visible("There's a mirror where it used to hang.")
+    expect not tab.is_visible("Close the matter") and not tab.is_visible("Edit")
+  })
+}
+
+test "a painter who is closing a matter is stopped once by a new report" {
+  play(() => {
+    Cast { ann, hal, market, .. } = market_at_hotel()
+    confirm_as(hal, market, :gone)
+    tab = ann.open_tab("/paintings/{market}")
+    tab.click("Close the matter")
+    tab.click("I've given it up as lost")
+    confirm_as(hal, market, :in_storage)
+    wait(5s)
+    tab.click("Save")
+    expect tab.has_text(css("dialog"), "changed since")
+
+    tab.click("It's accounted for, and stays at the venue")
+    tab.click("Save")
+    expect tab.count(css(".alert")) == 0 and tab.is_visible("10 days unseen")
   })
 }

@@ -6,6 +6,7 @@ import site
 import ./layout { Doorway, Shell }
 import ./account_screen
 import ./my_paintings_screen
+import ./painting_screen
 import ./people_screen
 import ./reset_screens
 import ./sign_in { SignInForm }

@@ -1,9 +1,11 @@
-// Adding a painting, and changing its details.
+// Adding a painting, changing its details, and deleting it.
 import editing { Draft }
 import messages { translate }
 import router
+import widgets/dialog
 import ../../src/painting { Details }
 import ../../src/studio
+import ../../src/works { ShownWork }
 import ./forms { Field, FormButtons, FormDialog }
 
 pub view NewPaintingDialog(on.close) {
@@ -22,6 +24,42 @@ pub view NewPaintingDialog(on.close) {
       <FormButtons on.cancel={on.close()}/>
     </form>
   </FormDialog>
+}
+
+pub view EditPaintingDialog(work: ShownWork, on.close) {
+  var draft = Draft.of(work.details)
+
+  <FormDialog title={translate("Edit this painting")} on.close={on.close()}>
+    <form
+      edits={edit @draft}
+      key={work.id}
+      on.submit={
+        await Server.studio.describe(work.id, form)
+        on.close()
+      }
+    >
+      <DetailFields draft={edit @draft}/>
+      <FormButtons on.cancel={on.close()}/>
+    </form>
+  </FormDialog>
+}
+
+pub view DeleteButton(id: Text) {
+  <button
+    class="ghost"
+    on.click={
+      if await dialog.confirm(
+        translate("Delete this painting?"),
+        accept: translate("Delete it"),
+        is_destructive: true,
+      ) {
+        await Server.studio.remove(id)
+        router.replace("/mine")
+      }
+    }
+  >
+    {translate("Delete")}
+  </button>
 }
 
 view DetailFields(edit draft: Draft<Details>) {

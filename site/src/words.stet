@@ -2,6 +2,7 @@
 import locale
 import messages { translate }
 import time { Date }
+import ../../src/painting { Details }
 import ../../src/roles { Role }
 import ../../src/stay { Spot }
 import ../../src/venue { VenueKind }
@@ -18,6 +19,15 @@ pub fn days(count: Int) -> Text { say(:days(count)) }
 pub fn days_unseen(count: Int) -> Text { say(:days_unseen(count)) }
 
 pub fn date(day: Date) -> Text { locale.date(day) }
+
+// Joins the parts that aren't blank.
+pub fn dotted(parts: [Text]) -> Text { parts.filter(part => not part.is_blank()).join(" · ") }
+
+pub fn description(painter: Str, details: Details) -> Text {
+  currency = if details.currency is :gourdes { "HTG" } else { "USD" }
+  price = details.price.map(amount => "{locale.number(amount)} {currency}")
+  dotted([painter, details.medium, details.dimensions, price else ""])
+}
 
 // A spot in a venue's words.
 pub fn assurance(spot: Spot) -> Text {

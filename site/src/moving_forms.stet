@@ -1,0 +1,67 @@
+// Where a painter says that a work has gone.
+import calls { Seen }
+import messages { translate }
+import ../../src/painting { Outcome }
+import ../../src/studio
+import ../../src/venues
+import ../../src/works { Revision, WorkPage }
+import ./forms { Field, FormButtons, FormDialog }
+import ./venue_forms { VenueOptions }
+
+pub view LeaveDialog(page: WorkPage, on.close) {
+  live choices = Server.venues.choices()
+
+  <FormDialog title={translate("Where did you leave it?")} on.close={on.close()}>
+    <form
+      on.submit={
+        await Server.studio.leave(page.work.id, form)
+        on.close()
+      }
+    >
+      <label>
+        {translate("Venue")}
+        <select name="venue_id" required><VenueOptions venues={@choices else []}/></select>
+      </label>
+      <a href="/venues">{translate("Not listed? Add the venue first.")}</a>
+      <Field
+        label={translate("Day you left it")}
+        name="day"
+        type="date"
+        value={page.today}
+        required
+      />
+      <Field label={translate("Note for members (optional)")} name="note"/>
+      <FormButtons on.cancel={on.close()}/>
+    </form>
+  </FormDialog>
+}
+
+pub view SettleDialog(page: WorkPage, seen: Seen<Revision>, on.close) {
+  <FormDialog title={translate("What has become of it?")} on.close={on.close()}>
+    <form
+      on.submit={
+        await Server.studio.settle(seen, form)
+        on.close()
+      }
+    >
+      <fieldset name="outcome">
+        for outcome in page.outcomes {
+          <label>
+            <input type="radio" name="outcome" value={outcome.name} required/>{choice(outcome)}
+          </label>
+        }
+      </fieldset>
+      <Field label={translate("Note for members (optional)")} name="note"/>
+      <FormButtons on.cancel={on.close()}/>
+    </form>
+  </FormDialog>
+}
+
+fn choice(outcome: Outcome) -> Text {
+  match outcome {
+    :returned => translate("It's back with me")
+    :sold => translate("It was sold")
+    :lost => translate("I've given it up as lost")
+    :accounted_for => translate("It's accounted for, and stays at the venue")
+  }
+}
