@@ -3,8 +3,10 @@
 import calls { CallError }
 import router
 import site
+import ../../src/account
 import ./layout { Doorway, Shell }
 import ./account_screen
+import ./confirm_screen
 import ./my_paintings_screen
 import ./painting_screen
 import ./people_screen
@@ -16,7 +18,11 @@ import ./venues_screen
 const config = site.Config {}
 
 view Home() at "/" in Shell {
-  task go_to_start { router.replace("/mine") }
+  live me = await Server.account.me()
+
+  task go_to_start {
+    router.replace(if @me.role is :contact { "/confirm" } else { "/mine" })
+  }
 }
 
 // This takes a screen's place if there's no such address, or if a query that the screen awaits is

@@ -1,0 +1,95 @@
+// The list that a member or a contact goes through, saying where each work is. Nothing is chosen in
+// advance, so that each answer is one that somebody meant.
+import icons { Icon }
+import messages { translate }
+import ../../src/answers { Answer }
+import ../../src/painting { Details, Note }
+import ../../src/stay { Spot }
+import ./picture { Picture }
+import ./words
+
+table Say                          | text: Literal? {
+  progress(count: Int, total: Int) | `{count} of {total} answered`
+}
+
+Say is translated
+
+// The answers so far, by painting id.
+pub type Marks = Map<Text, Answer>
+
+// A work may have left the list since it was marked.
+pub fn answers_for(ids: [Text], marks: Marks) -> List<Answer> {
+  ids.filter_map(id => copy marks.get(id))
+}
+
+pub view ChecklistRow(
+  id: Text,
+  painter: Str,
+  details: Details,
+  edit marks: Marks,
+  label: view(Spot),
+  children: view(),
+) {
+  live answer = @marks.get(id)
+
+  // Pressing the chosen spot again takes the answer back.
+  fn choose(spot: Spot) {
+    if @answer?.spot == spot {
+      _ = @marks.swap_remove(id)
+    } else {
+      @marks[id] = Answer { painting_id: id, spot, note: @answer?.note else "" }
+    }
+  }
+
+  fn write_note(text: Text) {
+    if edit @marks.get(id) is some(marked) and Note.of(text) is some(note) { marked.note = note }
+  }
+
+  <li class="card checklist-row" class.answered={@answer is not none}>
+    <Picture id={id}/>
+    <div class="about">
+      <h3>{details.title}</h3>
+      <p class="muted">{words.description(painter, details)}</p>
+      children()
+    </div>
+    <div class="answer">
+      <div class="spots">
+        for spot in Spot.all {
+          <button
+            type="button"
+            class.gone={spot is :gone}
+            aria-pressed={@answer?.spot == spot}
+            on.click={choose(spot)}
+          >
+            <SpotIcon spot={spot}/>
+            label(spot)
+          </button>
+        }
+      </div>
+      if @answer is some(answer) {
+        <input
+          aria-label={translate("Note")}
+          placeholder={translate("Add a note, if you like")}
+          maxlength="500"
+          value={Text(answer.note)}
+          on.input={write_note(value)}
+        />
+      }
+    </div>
+  </li>
+}
+
+view SpotIcon(spot: Spot) {
+  match spot {
+    :on_wall => <Icon name={icons.image}/>
+    :in_storage => <Icon name={icons.archive}/>
+    :gone => <Icon name={icons.search_x}/>
+  }
+}
+
+pub view ChecklistFooter(answered: Int, total: Int, submit: Str) {
+  <footer class="checklist-footer">
+    <p role="status">{say(:progress(answered, total))}</p>
+    <button class="primary">{submit}</button>
+  </footer>
+}

@@ -1,0 +1,76 @@
+// The only screen of a venue's contact, where they say what has become of each work.
+import messages { translate }
+import widgets/toasts
+import ../../src/confirmations { Consigned }
+import ./checklist { ChecklistFooter, ChecklistRow, Marks, answers_for }
+import ./layout { Shell }
+import ./words
+
+table Say                           | text: Literal? {
+  due(count: Int)                   | `{count, plural, one {# work is} other {# works are}} due to be confirmed.`
+  last_word(spot: Text, date: Text) | `Last answer: {spot}, {date}`
+  left_on(date: Text)               | `Left with you on {date}`
+}
+
+Say is translated
+
+view ConfirmScreen() at "/confirm" in Shell {
+  live consignment = await Server.confirmations.consignment()
+  live due = @consignment.works.count(work => work.is_due)
+
+  <title>{@consignment.venue}</title>
+  <hgroup>
+    <h1>{@consignment.venue}</h1>
+    <p>
+      {translate(
+        "These works were left with you. Once a month, please tell their painters where they are."
+      )}
+    </p>
+  </hgroup>
+  if @due > 0 { <p class="alert warning">{say(:due(@due))}</p> }
+  if @consignment.works.is_empty() {
+    <p class="empty">{translate("The cooperative has no works with you at the moment.")}</p>
+  } else {
+    <ConfirmForm works={@consignment.works}/>
+  }
+}
+
+view ConfirmForm(works: List<Consigned>) {
+  var marks: Marks = Map()
+  live answers = answers_for(works.map(work => work.id), @marks)
+
+  <form
+    on.submit={
+      await Server.confirmations.send(@answers)
+      @marks = Map()
+      toasts.show(translate("Thank you. The painters can see your answers now."), kind: :success)
+    }
+  >
+    <ul class="cards">
+      for work in works {
+        <ChecklistRow
+          id={work.id}
+          painter={work.painter}
+          details={work.details}
+          marks={edit @marks}
+        >
+          view label(spot) { {words.assurance(spot)} }
+          <div class="badges">
+            <span class="badge">{latest_news(work)}</span>
+            if work.is_due { <span class="badge warning">{translate("Due")}</span> }
+          </div>
+        </ChecklistRow>
+      }
+    </ul>
+    <ChecklistFooter
+      answered={@answers.size}
+      total={works.size}
+      submit={translate("Send the answers")}
+    />
+  </form>
+}
+
+fn latest_news(work: Consigned) -> Text {
+  word = work.last_word else return say(:left_on(words.date(work.left_on)))
+  say(:last_word(words.assurance(word.spot), words.date(word.day)))
+}

@@ -1,0 +1,67 @@
+// What a venue's contact sees and does.
+import test_tabs { css, in_row }
+import server/scenarios { becomes_true, wait }
+import ./confirmations { Cast, market_at_hotel }
+import ./cooperative { Cooperative }
+import ./main { play }
+import ./studio { hang, page_of, settle_as, stay_of }
+
+with scenarios, test_tabs
+
+test "a contact sees the works at their venue, and no member's screen" {
+  play(() => {
+    Cooperative { carline, market, .. } = Cooperative()
+    tab = carline.open_tab("/")
+    expect tab.texts(css("h3")) == ["Bassin Bleu", "Marché de Jacmel", "Rara la nuit"]
+    expect tab.texts(in_row("Bassin Bleu", css("p, .badge"))) == [
+      "Mirlande · Acrylic on canvas · 24 × 30 in · 30,000 HTG",
+      "Last answer: In storage, Mar 1, 2027",
+    ]
+    expect tab.count(css("nav")) == 0 and not tab.received_text().contains("Tap-tap")
+    tab.visit("/paintings/{market}")
+    expect tab.is_visible("That's only for members of the cooperative.")
+  })
+}
+
+test "a contact confirms what's due, just once, whatever the network does" {
+  play(() => {
+    Cast { ann, hal, hotel, market } = market_at_hotel()
+    (drums, _) = (hang(ann, "Drums", hotel, 30), hang(ann, "Harbor", hotel, 31))
+    tab = hal.open_tab("/")
+    expect tab.is_visible("2 works are due to be confirmed.")
+    tab.click(in_row("Drums", "Gone"))
+    tab.type("Note", "Sold on Friday")
+    expect tab.is_visible("1 of 3 answered")
+
+    tab.set_network(each(:ok, :lost_request(1), :lost_reply(1)))
+    tab.click("Send the answers")
+    wait(45s)
+    expect tab.is_visible("1 work is due to be confirmed.") and tab.is_visible("0 of 3 answered")
+    expect page_of(ann, drums).history.map(it => (it.event, it.note))
+      == [(:confirmed(:gone), "Sold on Friday"), (:left, "")]
+    expect stay_of(ann, market).venue_word is none
+  })
+}
+
+test "an answer can be taken back, and sending none is explained" {
+  play(() => {
+    tab = market_at_hotel().hal.open_tab("/")
+    tab.click("Gone")
+    tab.click("Gone")
+    tab.click("Send the answers")
+    expect tab.is_visible("Say where at least one work is.")
+  })
+}
+
+test "a work that's taken home meanwhile doesn't hold up the other answers" {
+  play(() => {
+    Cast { ann, hal, hotel, market } = market_at_hotel()
+    drums = hang(ann, "Drums", hotel, 1)
+    tab = hal.open_tab("/")
+    for title in ["Market", "Drums"] { tab.click(in_row(title, "In storage")) }
+    settle_as(ann, market, :returned)
+    expect becomes_true(15s, () => tab.is_visible("1 of 1 answered"))
+    tab.click("Send the answers")
+    expect stay_of(ann, drums).venue_word?.spot == :in_storage
+  })
+}
