@@ -24,7 +24,7 @@ test "a member adds a venue, but not the same one twice" with test_tabs {
 
     expect tab.is_visible("That town already has a venue with this name.")
     tab.click("Cancel")
-    expect tab.texts(css("tbody td")) == ["Hôtel Flamboyant", "Hotel", "Jacmel"]
+    expect tab.texts(css("tbody td")) == ["Hôtel Flamboyant", "Hotel", "Jacmel", "0", "0", "0"]
   })
 }
 

@@ -12,7 +12,9 @@ import ./painting_screen
 import ./people_screen
 import ./reset_screens
 import ./sign_in { SignInForm }
+import ./venue_screen
 import ./venues_screen
+import ./visit_screen
 
 // The page's settings, which an ordinary app leaves as they are.
 const config = site.Config {}

@@ -24,6 +24,24 @@ pub view NewVenueDialog(on.close) {
   </FormDialog>
 }
 
+pub view EditVenueDialog(id: Text, details: VenueDetails, on.close) {
+  var draft = Draft.of(details)
+
+  <FormDialog title={translate("Edit this venue")} on.close={on.close()}>
+    <form
+      edits={edit @draft}
+      key={id}
+      on.submit={
+        await Server.venues.correct(id, form)
+        on.close()
+      }
+    >
+      <VenueFields draft={edit @draft}/>
+      <FormButtons on.cancel={on.close()}/>
+    </form>
+  </FormDialog>
+}
+
 view VenueFields(edit draft: Draft<VenueDetails>) {
   <Field label={translate("Name")} value={edit @draft.name} required/>
   <div class="field-pair">

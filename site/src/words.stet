@@ -5,7 +5,7 @@ import time { Date }
 import ../../src/painting { Details }
 import ../../src/roles { Role }
 import ../../src/stay { Spot }
-import ../../src/venue { VenueKind }
+import ../../src/venue { VenueDetails, VenueKind }
 import ../../src/works { ShownWork }
 
 table Say                 | text: Literal? {
@@ -60,6 +60,10 @@ pub fn venue_kind(kind: VenueKind) -> Text {
     :shop => translate("Shop")
     :other => translate("Other")
   }
+}
+
+pub fn kind_and_town(details: VenueDetails) -> Text {
+  dotted([venue_kind(details.kind), details.town])
 }
 
 pub fn role(of: Role) -> Text {

@@ -1,0 +1,94 @@
+// Where a member records what they saw at a venue.
+import calls
+import messages { translate }
+import router
+import widgets/toasts
+import ../../src/visits { Checklist }
+import ../../src/works { ShownStay }
+import ./checklist { ChecklistFooter, ChecklistRow, Marks, answers_for }
+import ./forms { Field }
+import ./layout { Shell }
+import ./words
+import ./work_parts { Badges }
+
+table Say                   | text: Literal? {
+  heading(venue: Text)      | `A visit to {venue}`
+  venue_says(spot: Text)    | `Venue says: {spot}`
+  last_reported(date: Text) | `Last reported missing on {date}. Only a sighting after that report clears the flag.`
+}
+
+Say is translated
+
+view VisitScreen(id: Text) at "/venues/{id}/visit" in Shell {
+  live list = await Server.visits.checklist(id)
+
+  <title>{say(:heading(@list.venue))}</title>
+  <hgroup>
+    <h1>{say(:heading(@list.venue))}</h1>
+    <p>
+      {translate(
+        "Mark only what you saw with your own eyes. Skip any work that you couldn't check."
+      )}
+    </p>
+  </hgroup>
+  if @list.works.is_empty() {
+    <p class="empty">{translate("There are no paintings here at the moment.")}</p>
+  } else {
+    <VisitForm venue_id={id} list={@list}/>
+  }
+}
+
+view VisitForm(venue_id: Text, list: Checklist) {
+  var marks: Marks = Map()
+  live answers = answers_for(list.works.map(work => work.id), @marks)
+  live decision = calls.deciding_on(list.flags)
+
+  // This is a var so that midnight doesn't move a visit to a day after it was made.
+  var opened_on = list.today
+
+  <form
+    on.submit={
+      await Server.visits.record(venue_id, @decision.seen, @answers, form)
+      toasts.show(translate("Your visit has been recorded."), kind: :success)
+      router.push("/venues/{venue_id}")
+    }
+  >
+    <div class="row">
+      <Field
+        label={translate("Day of your visit")}
+        name="day"
+        type="date"
+        value={@opened_on}
+        required
+      />
+    </div>
+    <ul class="cards">
+      for work in list.works {
+        <ChecklistRow
+          id={work.id}
+          painter={work.painter}
+          details={work.details}
+          marks={edit @marks}
+        >
+          view label(spot) { {words.finding(spot)} }
+          if work.stay is some(stay) { <WhatIsKnown stay={stay}/> }
+        </ChecklistRow>
+      }
+    </ul>
+    <ChecklistFooter
+      answered={@answers.size}
+      total={list.works.size}
+      submit={translate("Save the visit")}
+    />
+  </form>
+}
+
+view WhatIsKnown(stay: ShownStay) {
+  <Badges stay={stay}/>
+  if stay.venue_word is some(word) {
+    <small>{say(:venue_says(words.assurance(word.spot)))}</small>
+  }
+  if stay.missing is some(missing) {
+    <small class="danger">{say(:last_reported(words.date(missing.last_reported)))}</small>
+  }
+}

@@ -1,0 +1,95 @@
+// Choosing a venue and visiting it. cooperative.tests has the data behind the figures.
+import test_tabs { css, in_row }
+import server/scenarios { wait }
+import ./account { signed_in }
+import ./confirmations { Cast, confirm_as, market_at_hotel }
+import ./cooperative { Cooperative }
+import ./main { play }
+import ./people { invited, person_named }
+import ./studio { stay_of }
+
+with scenarios, test_tabs
+
+test "a visit changes the figures of just the works that were checked" {
+  play(() => {
+    Cooperative { jean, hotel, .. } = Cooperative()
+    tab = jean.open_tab("/venues/{hotel}")
+    expect tab.texts(css(".stats dd")) == ["3", "106", "0", "0"]
+    tab.click("Record a visit")
+    tab.type("Day of your visit", "2027-02-27")
+    tab.click(in_row("Marché de Jacmel", "In storage"))
+    tab.click(in_row("Bassin Bleu", "Not found"))
+    tab.click("Save the visit")
+
+    expect tab.texts(css(".stats dd")) == ["3", "67", "1", "2"]
+    expect tab.texts(css("h3, .badge")) == [
+      "Bassin Bleu", "25 days unseen", "Missing", "Contradiction", "Marché de Jacmel",
+      "2 days unseen", "Contradiction", "Rara la nuit", "40 days unseen",
+    ]
+  })
+}
+
+test "a member has to see a new flag before their visit can clear it" {
+  play(() => {
+    Cast { ann, hal, hotel, market } = market_at_hotel()
+    tab = ann.open_tab("/venues/{hotel}/visit")
+    tab.click("On the wall")
+    confirm_as(hal, market, :gone)
+    wait(5s)
+    tab.click("Save the visit")
+    expect tab.has_text(css("form"), "changed since") and stay_of(ann, market).missing is not none
+    tab.click("Save the visit")
+    expect tab.texts(css(".badge")) == ["Seen today", "Contradiction"]
+  })
+}
+
+test "a checklist that's left open overnight keeps the day of the visit" {
+  play(() => {
+    Cast { ann, hotel, market, .. } = market_at_hotel()
+    wait(19h + 55m)  // It's now five to midnight in Haiti.
+    tab = ann.open_tab("/venues/{hotel}/visit")
+    tab.click("On the wall")
+    tab.hide()
+    wait(10m)
+    tab.show()
+    tab.click("Save the visit")
+    expect stay_of(ann, market).days_unseen == 1
+  })
+}
+
+test "a venue's page names its contact, until they're disabled" {
+  play(() => {
+    Cooperative { jean, hotel, .. } = Cooperative()
+    tab = jean.open_tab("/venues/{hotel}")
+    expect tab.texts(css(".facts li")) == ["12, rue du Commerce", "+509 5550 0112", "Carline"]
+    signed_in("admin").send(Server.people.set_disabled(person_named("Carline").id, true))
+    tab.reload()
+    expect tab.is_visible("No contact yet. A coordinator can invite one.")
+  })
+}
+
+test "two members who correct a venue at once don't undo each other" {
+  play(() => {
+    Cast { ann, hotel, .. } = market_at_hotel()
+    (first, second) = (ann.open_tab("/venues/{hotel}"), invited("Bo").open_tab("/venues/{hotel}"))
+    first.click("Edit")
+    second.click("Edit")
+    first.type("Phone", "5550 0199")
+    second.type("Address or directions", "By the market")
+    first.click("Save")
+    second.click("Save")
+    second.click("Save")
+    expect second.texts(css(".facts li")) == ["By the market", "5550 0199", "Hal"]
+  })
+}
+
+test "the directory has each venue's figures" {
+  play(() => {
+    tab = Cooperative().jean.open_tab("/venues")
+    expect tab.texts(css("tbody td")).chunks(6).map(row => row.join(" | ")) == [
+      "Boutique Kolibri | Shop | Cap-Haïtien | 2 | 132 | 2",
+      "Chez Tante Yaya | Restaurant | Pétion-Ville | 2 | 26 | 0",
+      "Hôtel Flamboyant | Hotel | Jacmel | 3 | 106 | 0",
+    ]
+  })
+}
