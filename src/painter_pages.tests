@@ -122,3 +122,15 @@ test "a painter who is closing a matter is stopped once by a new report" {
     expect tab.count(css(".alert")) == 0 and tab.is_visible("10 days unseen")
   })
 }
+
+test "the table has everyone's works, and can be searched" {
+  play(() => {
+    tab = Cooperative().jean.open_tab("/paintings")
+    expect tab.count(css("tbody tr")) == 9
+    expect tab.texts(css("tbody td"))[..7].join(" | ")
+      == "La Sirène | Mirlande | Chez Tante Yaya | Not found | On the wall | 20 | Missing"
+    tab.type(css("input[type=search]"), "kolibri")
+    wait(1s)
+    expect tab.texts(css("tbody a")) == ["La Citadelle", "Tap-tap"]
+  })
+}

@@ -10,6 +10,35 @@ import ./studio { stay_of }
 
 with scenarios, test_tabs
 
+test "the next visit goes by contradictions and then days, which grow overnight" {
+  play(() => {
+    tab = Cooperative().jean.open_tab("/next")
+    expect tab.texts(css(".stop h2, .figure"))
+      == ["Chez Tante Yaya", "26", "Boutique Kolibri", "132", "Hôtel Flamboyant", "106"]
+    expect tab.texts(css(".first .badge")) == ["2 paintings", "1 missing", "1 contradiction"]
+    expect tab.texts(css(".dispute"))
+      == ["La Sirène. The venue says “On the wall”, and a member says “Not found”."]
+
+    // Each width is the painting's days out of the shop's 132.
+    for (title, width) in [("La Citadelle", "90.9%"), ("Tap-tap", "9.1%"), ("La Sirène", "15.2%")] {
+      expect tab.attribute(css(".bar span", text: title), "style")?.contains(width) == true
+    }
+
+    tab.hide()
+    wait(24h)
+    tab.show()
+    expect tab.texts(css(".figure")) == ["28", "134", "109"]
+  })
+}
+
+test "there's nowhere to visit until a painting is left somewhere" {
+  play(() => {
+    expect invited("Ann")
+      .open_tab("/next")
+      .is_visible("No paintings are at a venue, so there's nowhere to visit.")
+  })
+}
+
 test "a visit changes the figures of just the works that were checked" {
   play(() => {
     Cooperative { jean, hotel, .. } = Cooperative()

@@ -8,7 +8,9 @@ import ./layout { Doorway, Shell }
 import ./account_screen
 import ./confirm_screen
 import ./my_paintings_screen
+import ./next_visit_screen
 import ./painting_screen
+import ./paintings_screen
 import ./people_screen
 import ./reset_screens
 import ./sign_in { SignInForm }

@@ -49,22 +49,20 @@ pub view Shell(children: view()) in Layout {
 
 view MemberNav(role: Role) {
   <nav>
-    <a href="/mine" aria-current={current("mine")}>
-      <Icon name={icons.brush}/>{translate("My paintings")}
-    </a>
-    <a href="/venues" aria-current={current("venues")}>
-      <Icon name={icons.store}/>{translate("Venues")}
-    </a>
+    <NavLink section="mine"><Icon name={icons.brush}/>{translate("My paintings")}</NavLink>
+    <NavLink section="next"><Icon name={icons.footprints}/>{translate("Next visit")}</NavLink>
+    <NavLink section="venues"><Icon name={icons.store}/>{translate("Venues")}</NavLink>
+    <NavLink section="paintings"><Icon name={icons.images}/>{translate("All paintings")}</NavLink>
     if role is :coordinator {
-      <a href="/people" aria-current={current("people")}>
-        <Icon name={icons.users}/>{translate("People")}
-      </a>
+      <NavLink section="people"><Icon name={icons.users}/>{translate("People")}</NavLink>
     }
   </nav>
 }
 
-fn current(section: Str) -> Literal? {
-  if (router.segments().first() else "") == section { "page" } else { none }
+view NavLink(section: Str, children: view()) {
+  <a href="/{section}" aria-current={if router.segments().first() == section { "page" }}>
+    children()
+  </a>
 }
 
 view AccountMenu(name: Str) {

@@ -1,0 +1,110 @@
+// The venues, in the order that they're worth visiting.
+import icons { Icon }
+import locale
+import messages { translate }
+import ../../src/ranking { Tally }
+import ../../src/venues { VenueWithWorks }
+import ../../src/works { ShownWork }
+import ./layout { Shell }
+import ./words
+
+table Say                            | text: Literal? {
+  paintings(count: Int)              | `{count, plural, one {# painting} other {# paintings}}`
+  contradictions(count: Int)         | `{count, plural, one {# contradiction} other {# contradictions}}`
+  missing(count: Int)                | `{count} missing`
+  dispute(venue: Text, member: Text) | `The venue says “{venue}”, and a member says “{member}”.`
+}
+
+Say is translated
+
+view NextVisitScreen() at "/next" in Shell {
+  live ranked = await Server.venues.to_visit()
+  live most_days = @ranked.map(stop => stop.tally.days_unseen).max() else 0
+
+  <title>{translate("Next visit")}</title>
+  <hgroup>
+    <h1>{translate("Where to go next")}</h1>
+    <p>
+      {translate(
+        "Venues with a contradiction come first. Then it's by the total days that their paintings have gone without a member seeing them."
+      )}
+    </p>
+  </hgroup>
+  if @ranked.is_empty() {
+    <p class="empty">{translate("No paintings are at a venue, so there's nowhere to visit.")}</p>
+  } else {
+    <ol class="cards">
+      for index, stop in @ranked {
+        <Stop stop={stop} place={index + 1} most_days={@most_days}/>
+      }
+    </ol>
+    <p class="muted">
+      {translate(
+        "Each piece of a bar is one painting's days. A venue's confirmation never shortens it."
+      )}
+    </p>
+  }
+}
+
+view Stop(stop: VenueWithWorks, place: Int, most_days: Int) {
+  <li class="card stop" class.first={place == 1}>
+    <span class="place">{place}</span>
+    <hgroup>
+      <h2><a href="/venues/{stop.id}">{stop.details.name}</a></h2>
+      <p>{words.kind_and_town(stop.details)}</p>
+    </hgroup>
+    <p class="total">
+      <span class="figure">{locale.number(stop.tally.days_unseen)}</span>
+      <small class="muted">{translate("Total days unseen")}</small>
+    </p>
+    <div class="reasons">
+      <DaysBar works={stop.works} most_days={most_days}/>
+      for work in stop.works { <Dispute work={work}/> }
+      <div class="row">
+        <TallyBadges tally={stop.tally}/>
+        <a class="button end" class.primary={place == 1} href="/venues/{stop.id}/visit">
+          <Icon name={icons.eye}/>{translate("Record a visit")}
+        </a>
+      </div>
+    </div>
+  </li>
+}
+
+// Every venue's bar has the same scale, on which the longest fills its track.
+view DaysBar(works: List<ShownWork>, most_days: Int) {
+  <div class="bar" aria-hidden="true">
+    for work in works {
+      if work.stay is some(stay) and stay.days_unseen > 0 {
+        <span
+          class.disputed={stay.is_contradicted}
+          class.missing={stay.missing is not none}
+          style.width="{(100.0 * F64(stay.days_unseen) / F64(most_days)).round_to(1)}%"
+          title={words.dotted([work.details.title, words.days(stay.days_unseen)])}
+        ><small>{work.details.title}</small></span>
+      }
+    }
+  </div>
+}
+
+view Dispute(work: ShownWork) {
+  stay = work.stay else return
+
+  if stay.is_contradicted and stay.venue_word is some(said) and stay.member_word is some(found) {
+    <p class="dispute">
+      <a href="/paintings/{work.id}">{work.details.title}</a>". "
+      {say(:dispute(words.assurance(said.spot), words.finding(found.spot)))}
+    </p>
+  }
+}
+
+view TallyBadges(tally: Tally) {
+  <div class="badges">
+    <span class="badge">{say(:paintings(tally.works))}</span>
+    if tally.missing > 0 {
+      <span class="badge danger">{say(:missing(tally.missing))}</span>
+    }
+    if tally.contradictions > 0 {
+      <span class="badge warning">{say(:contradictions(tally.contradictions))}</span>
+    }
+  </div>
+}
