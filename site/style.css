@@ -35,7 +35,8 @@ h2, h3 { font-family: var(--font-heading) }
 .picture.large { --frame-width: 8px }
 .cards { display: grid; gap: 0.75rem; padding: 0; list-style: none }
 .cards :is(p, h3), .figure { margin: 0 }
-.facts { display: flex; flex-wrap: wrap; gap: 0.4rem 1.5rem; margin: 0; padding: 0; list-style: none }
+.checklist, .checklist > * { max-width: none }
+.facts { display: flex; flex-wrap: wrap; gap: 0.4rem 1.5rem; padding: 0; list-style: none }
 .facts li { display: flex; align-items: center; gap: 0.4rem }
 .badges { display: flex; flex-wrap: wrap; gap: 0.35rem }
 .field-pair { display: grid; grid-template-columns: 1fr 1fr; gap: 1rem; align-items: start }

@@ -13,7 +13,7 @@ test "a contact sees the works at their venue, and no member's screen" {
     Cooperative { carline, market, .. } = Cooperative()
     tab = carline.open_tab("/")
     expect tab.texts(css("h3")) == ["Bassin Bleu", "Marché de Jacmel", "Rara la nuit"]
-    expect tab.texts(in_row("Bassin Bleu", css("p, .badge"))) == [
+    expect tab.texts(in_row("Bassin Bleu", css("p, small, .badge"))) == [
       "Mirlande · Acrylic on canvas · 24 × 30 in · 30,000 HTG",
       "Last answer: In storage, Mar 1, 2027",
     ]

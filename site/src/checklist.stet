@@ -89,7 +89,7 @@ view SpotIcon(spot: Spot) {
 
 pub view ChecklistFooter(answered: Int, total: Int, submit: Str) {
   <footer class="checklist-footer">
-    <p role="status">{say(:progress(answered, total))}</p>
+    <span role="status">{say(:progress(answered, total))}</span>
     <button class="primary">{submit}</button>
   </footer>
 }

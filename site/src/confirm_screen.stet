@@ -39,7 +39,7 @@ view ConfirmForm(works: List<Consigned>) {
   var marks: Marks = Map()
   live answers = answers_for(works.map(work => work.id), @marks)
 
-  <form
+  <form class="checklist"
     on.submit={
       await Server.confirmations.send(@answers)
       @marks = Map()
@@ -55,10 +55,8 @@ view ConfirmForm(works: List<Consigned>) {
           marks={edit @marks}
         >
           view label(spot) { {words.assurance(spot)} }
-          <div class="badges">
-            <span class="badge">{latest_news(work)}</span>
-            if work.is_due { <span class="badge warning">{translate("Due")}</span> }
-          </div>
+          <small>{latest_news(work)}</small>
+          if work.is_due { <div><span class="badge warning">{translate("Due")}</span></div> }
         </ChecklistRow>
       }
     </ul>

@@ -46,7 +46,7 @@ view VisitForm(venue_id: Text, list: Checklist) {
   // This is a var so that midnight doesn't move a visit to a day after it was made.
   var opened_on = list.today
 
-  <form
+  <form class="checklist"
     on.submit={
       await Server.visits.record(venue_id, @decision.seen, @answers, form)
       toasts.show(translate("Your visit has been recorded."), kind: :success)
