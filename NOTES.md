@@ -35,3 +35,4 @@ What always holds:
 - No two venues in a town have the same name, and a venue is never deleted.
 - A confirmation or a visit may leave works out, and those stay as they were. If any of its answers is refused, none is saved.
 - Venues that tie are ranked in the order that they were added, and one with no paintings isn't ranked. A missing flag alone doesn't move a venue up.
+- The page shrinks a photo to 1,200 pixels, which also drops where it was taken. The server takes any picture of up to 3 MB as it comes.

@@ -3,7 +3,7 @@
 import calls
 import server/backend { User }
 import server/private_rows { Private }
-import ./painting { Entry, Painting, PlacedWork, Work }
+import ./painting { Entry, Painting, Photo, PlacedWork, Work }
 import ./roles
 import ./state { State }
 import ./venue { Venue }
@@ -111,6 +111,16 @@ pub fn consigned_work(db: State, contact: Contact, id: Str) -> PlacedWork {
   stored = db.paintings.get(id) else fail not_at_venue()
   Work { id, painter_id: stored.owner, painting: unlock(stored) }.at(contact.venue_id)
     else fail not_at_venue()
+}
+
+// ## Both
+
+pub fn photo(db: State, user: User, id: Str) -> Photo? {
+  if roles.is_member(user.role) {
+    work(db, member(user), id).painting.photo
+  } else {
+    consigned_work(db, contact(db, user), id).painting.photo
+  }
 }
 
 fn unlock<T: Copy + Owned>(stored: Private<T>) -> T {

@@ -5,6 +5,7 @@ import ./account { signed_in }
 import ./confirmations { confirm_as }
 import ./main { play }
 import ./people { Position, invited, person_named }
+import ./photos { photograph }
 import ./studio { hang, settle_as }
 import ./visits { observe_as }
 import ./venues { add_venue }
@@ -40,6 +41,7 @@ fn set_up_users(name: Str) -> Customer {
   (contact, leaver) =
     (invited(name, :contact, venue_id), invited("left-{name}", :contact, venue_id))
   market = hang(painter, "Market {name}", venue_id, 3)
+  photograph(painter, market)
   confirm_as(contact, market, :gone)
   settle_as(painter, market, :accounted_for)
   observe_as(painter, market, :on_wall)
@@ -48,8 +50,8 @@ fn set_up_users(name: Str) -> Customer {
     people: [contact],
     staff: [copy admin, copy painter],  // Members may see what's at every venue.
     staff_only: [
-      "/_calls/people/*", "/_calls/studio/*", "/_calls/venues/*", "/_calls/visits/*",
-      "/_calls/works/*",
+      "/_calls/people/*", "/_calls/photos/*", "/_calls/studio/*", "/_calls/venues/*",
+      "/_calls/visits/*", "/_calls/works/*",
     ],
     refused: [(signed_out, "/_calls/account/me"), (painter, "/_calls/people/*")],
     leavers: [(leaver, admin.new_call(disabling))],

@@ -18,6 +18,7 @@ pub data Consigned {
   key id: Text,
   painter: Text,
   details: Details,
+  photo_version: Int?,
   left_on: Date,
   last_word: ShownReport?,
   is_due: Bool,
@@ -31,6 +32,7 @@ export query consignment(user: User, db: State, now: Now) -> Consignment {
     id: work.id,
     painter: account.name_of(db, work.painter_id),
     details: work.painting.details,
+    photo_version: work.painting.photo?.version,
     left_on: work.stay.left_on,
     last_word: work.stay.venue_word.map(report => works.show_report(db, report)),
     is_due: work.stay.is_confirmation_due(today),

@@ -1,5 +1,6 @@
 // A painting, where it is, and the entries of its history.
 import time { Date }
+import server/backend_uploads { SavedFile }
 import ./stay { Spot, Stay }
 
 pub type Title = Text
@@ -21,7 +22,14 @@ pub data Details {
 
 pub type Whereabouts = with_painter | at_venue(Stay) | sold | lost
 
-pub data Painting { details: Details, whereabouts: Whereabouts = :with_painter }
+// `version` goes in the photo's address, so that a browser notices a new one.
+pub data Photo { file: SavedFile, version: Int }
+
+pub data Painting {
+  details: Details,
+  photo: Photo? = none,
+  whereabouts: Whereabouts = :with_painter,
+}
 
 pub fn Painting.stay(self) -> Stay? {
   if @whereabouts is :at_venue(current) { current } else { none }

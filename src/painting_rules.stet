@@ -26,6 +26,7 @@ pub fn PaintingChange.respects_painter(self) -> Bool {
   if @is_by_painter { return true }
   (some(earlier), some(later)) = @stays() else return false
   @before?.details == @after?.details
+    and @before?.photo == @after?.photo
     and earlier.venue_id == later.venue_id
     and earlier.left_on == later.left_on
 }

@@ -1,10 +1,12 @@
 // The server's routes.
 import server/backend
 import server/http
+import server/verbs { Verbs }
 import ./account
 import ./account_mail
 import ./confirmations
 import ./people
+import ./photos
 import ./reset
 import ./state { database }
 import ./studio
@@ -24,11 +26,13 @@ pub fn add(edit router: backend.Router) {
   account.add_routes(edit router)
   confirmations.add_routes(edit router)
   people.add_routes(edit router)
+  photos.add_routes(edit router)
   reset.add_routes(edit router)
   studio.add_routes(edit router)
   venues.add_routes(edit router)
   visits.add_routes(edit router)
   works.add_routes(edit router)
+  router.stream("GET /photos/:id", photos.send)
   backend.add_sign_out(edit router, database)
   router.background(() => account_mail.send_links(database))
 }

@@ -29,6 +29,7 @@ pub data ShownWork {
   key id: Text,
   painter: Text,
   details: Details,
+  photo_version: Int?,
   status: Status,
   stay: ShownStay?,
 }
@@ -94,6 +95,7 @@ fn show(db: State, member: Member, work: Work, today: Date) -> ShownWork {
     id: work.id,
     painter: account.name_of(db, work.painter_id),
     details: work.painting.details,
+    photo_version: work.painting.photo?.version,
     status: match work.painting.whereabouts {
       :with_painter => :with_painter
       :at_venue(_) => :at_venue

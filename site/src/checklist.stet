@@ -26,6 +26,7 @@ pub view ChecklistRow(
   id: Text,
   painter: Str,
   details: Details,
+  photo_version: Int?,
   edit marks: Marks,
   label: view(Spot),
   children: view(),
@@ -46,7 +47,7 @@ pub view ChecklistRow(
   }
 
   <li class="card checklist-row" class.answered={@answer is not none}>
-    <Picture id={id}/>
+    <Picture id={id} photo_version={photo_version}/>
     <div class="about">
       <h3>{details.title}</h3>
       <p class="muted">{words.description(painter, details)}</p>

@@ -39,7 +39,8 @@ view ConfirmForm(works: List<Consigned>) {
   var marks: Marks = Map()
   live answers = answers_for(works.map(work => work.id), @marks)
 
-  <form class="checklist"
+  <form
+    class="checklist"
     on.submit={
       await Server.confirmations.send(@answers)
       @marks = Map()
@@ -52,11 +53,14 @@ view ConfirmForm(works: List<Consigned>) {
           id={work.id}
           painter={work.painter}
           details={work.details}
+          photo_version={work.photo_version}
           marks={edit @marks}
         >
           view label(spot) { {words.assurance(spot)} }
           <small>{latest_news(work)}</small>
-          if work.is_due { <div><span class="badge warning">{translate("Due")}</span></div> }
+          if work.is_due {
+            <div><span class="badge warning">{translate("Due")}</span></div>
+          }
         </ChecklistRow>
       }
     </ul>

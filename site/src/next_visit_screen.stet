@@ -80,7 +80,9 @@ view DaysBar(works: List<ShownWork>, most_days: Int) {
           class.missing={stay.missing is not none}
           style.width="{(100.0 * F64(stay.days_unseen) / F64(most_days)).round_to(1)}%"
           title={words.dotted([work.details.title, words.days(stay.days_unseen)])}
-        ><small>{work.details.title}</small></span>
+        >
+          <small>{work.details.title}</small>
+        </span>
       }
     }
   </div>

@@ -2,10 +2,12 @@
 import calls
 import icons { Icon }
 import messages { translate }
-import ../../src/works { ShownStay, WorkPage }
+import extra/zoomable { Zoomable }
+import ../../src/works { ShownStay, ShownWork, WorkPage }
 import ./layout { Shell }
 import ./moving_forms { LeaveDialog, SettleDialog }
 import ./painting_forms { DeleteButton, EditPaintingDialog }
+import ./photo_upload { PhotoUpload }
 import ./picture { Picture }
 import ./timeline { Timeline }
 import ./words
@@ -32,7 +34,12 @@ view PaintingScreen(id: Text) at "/paintings/{id}" in Shell {
     if @page.is_mine { <PainterButtons page={@page}/> }
   </header>
   <div class="columns">
-    <Picture id={id} class="large"/>
+    <div class="stack">
+      <LargePicture work={@work}/>
+      if @page.is_mine {
+        <PhotoUpload painting_id={id} has_photo={@work.photo_version is not none}/>
+      }
+    </div>
     <div class="stack">
       if @work.stay is some(stay) {
         <StaySummary stay={stay}/>
@@ -47,6 +54,16 @@ view PaintingScreen(id: Text) at "/paintings/{id}" in Shell {
       <h2>{translate("History")}</h2>
       <Timeline entries={@page.history}/>
     </section>
+  }
+}
+
+view LargePicture(work: ShownWork) {
+  if work.photo_version is none {
+    <Picture id={work.id} photo_version={none} class="large"/>
+  } else {
+    <Zoomable label={work.details.title}>
+      <Picture id={work.id} photo_version={work.photo_version} class="large"/>
+    </Zoomable>
   }
 }
 

@@ -1,6 +1,15 @@
 // A painting's picture, on a patch of wall.
 
-pub view Picture(id: Str, ...div) {<div class="picture" ...><Sketch id={id}/></div>}
+// Its title is always beside it, so the photo needs no other description.
+pub view Picture(id: Str, photo_version: Int?, ...div) {
+  <div class="picture" ...>
+    if photo_version is some(version) {
+      <img src="/photos/{id}?v={version}" alt="" loading="lazy"/>
+    } else {
+      <Sketch id={id}/>
+    }
+  </div>
+}
 
 // Hills and a sun in a single color, which nobody will take for the painting itself. Each work gets
 // its own, so that it's easier to pick out of a list.

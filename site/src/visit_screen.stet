@@ -46,7 +46,8 @@ view VisitForm(venue_id: Text, list: Checklist) {
   // This is a var so that midnight doesn't move a visit to a day after it was made.
   var opened_on = list.today
 
-  <form class="checklist"
+  <form
+    class="checklist"
     on.submit={
       await Server.visits.record(venue_id, @decision.seen, @answers, form)
       toasts.show(translate("Your visit has been recorded."), kind: :success)
@@ -68,6 +69,7 @@ view VisitForm(venue_id: Text, list: Checklist) {
           id={work.id}
           painter={work.painter}
           details={work.details}
+          photo_version={work.photo_version}
           marks={edit @marks}
         >
           view label(spot) { {words.finding(spot)} }

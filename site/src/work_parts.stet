@@ -9,7 +9,7 @@ pub view Gallery(works: List<ShownWork>, caption: view(ShownWork)) {
   <ul class="gallery">
     for work in works {
       <li class="card work-card">
-        <Picture id={work.id}/>
+        <Picture id={work.id} photo_version={work.photo_version}/>
         <hgroup>
           <h3><a class="covering" href="/paintings/{work.id}">{work.details.title}</a></h3>
           <p>caption(work)</p>
