@@ -1,14 +1,16 @@
 import server/access_test { Customer }
-import server/scenarios { anonymous }
+import server/scenarios { Reply, TestClient, anonymous }
 import server/two_worlds
 import ./account { signed_in }
-import ./confirmations { confirm_as }
+import ./answers { Answer }
+import ./confirmations { Cast, confirm_as, market_at_hotel }
 import ./main { play }
 import ./people { Position, invited, person_named }
-import ./photos { photograph }
-import ./studio { hang, settle_as }
-import ./visits { observe_as }
+import ./photos { photograph, stripes }
+import ./stay { Spot }
+import ./studio { days_ago, hang, settle_as }
 import ./venues { add_venue }
+import ./visits { Flag, observe_as }
 
 // This fails if one venue's contact can see or change what's at another, or use what's only for
 // members, or if a member can use what's only for coordinators. It finds each export by itself.
@@ -17,7 +19,7 @@ test "each route keeps users apart" with scenarios {
   access_test.run(play, set_up_users, [:shared("/_calls/reset/*")])
 }
 
-// This plays a scene twice, changing only a secret, and fails if any route then sends an outsider
+// These play a scene twice, changing only a secret, and fail if any route then sends an outsider
 // something different.
 test "only coordinators can tell what a member's email address is" with scenarios {
   set_time_limit(5m)
@@ -29,7 +31,48 @@ test "only coordinators can tell what a member's email address is" with scenario
       () => admin.post_call(Server.people.invite("Ann", "ann@example.com", Position {})),
       () => admin.post_call(Server.people.invite("Ann", "amy@example.com", Position {})),
     )
+    hotel = add_venue(bo, "Hotel")
+    market = hang(bo, "Market", hotel, 1)
+    for outsider in [copy bo, anonymous()] {
+      _ = post_visit(outsider, hotel, market, :on_wall)
+      photograph(outsider, market) catch _ {}
+    }
   })
+}
+
+test "a contact can't tell what a member found at their venue" with scenarios {
+  set_time_limit(5m)
+  two_worlds.run(play, worlds => {
+    Cast { ann, hal, hotel, market } = market_at_hotel()
+    _ = worlds.secretly_either(
+      owner: ann,
+      outsiders: [copy hal],
+      () => post_visit(ann, hotel, market, :on_wall),
+      () => post_visit(ann, hotel, market, :gone),
+    )
+    confirm_as(hal, market, :on_wall)
+    expect post_visit(hal, hotel, market, :on_wall).status() == 403
+    expect photograph(hal, market) fails _
+  })
+}
+
+test "a contact can't tell whether a work has been left at another venue" with scenarios {
+  set_time_limit(5m)
+  two_worlds.run(play, worlds => {
+    Cast { ann, hal, market, .. } = market_at_hotel()
+    shop = add_venue(ann, "Shop")
+    settle_as(ann, market, :returned)
+    leaving = Server.studio.leave(market, shop, days_ago(0))
+    _ = worlds.secretly(owner: ann, outsiders: [copy hal], () => ann.post_call(leaving))
+    expect confirm_as(hal, market, :on_wall) fails _
+    expect post_visit(hal, shop, market, :on_wall).status() == 403
+    expect photograph(hal, market) fails _
+  })
+}
+
+fn post_visit(client: TestClient, venue_id: Str, painting_id: Str, spot: Spot) -> Reply {
+  (seen, answer) = (calls.Seen.of(List<Flag>()), Answer { painting_id, spot })
+  client.post_call(Server.visits.record(venue_id, seen, [answer], days_ago(0)))
 }
 
 // This is called for each of two venues, on one server.
@@ -41,11 +84,11 @@ fn set_up_users(name: Str) -> Customer {
   (contact, leaver) =
     (invited(name, :contact, venue_id), invited("left-{name}", :contact, venue_id))
   market = hang(painter, "Market {name}", venue_id, 3)
-  photograph(painter, market)
+  disabling = Server.people.set_disabled(person_named("left-{name}").id, true)
+  photograph(painter, market, concat([stripes[..33], "Photo by {name}"]))
+  for spot in Spot.all { observe_as(painter, market, spot) }
   confirm_as(contact, market, :gone)
   settle_as(painter, market, :accounted_for)
-  observe_as(painter, market, :on_wall)
-  disabling = Server.people.set_disabled(person_named("left-{name}").id, true)
   Customer {
     people: [contact],
     staff: [copy admin, copy painter],  // Members may see what's at every venue.

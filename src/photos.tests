@@ -8,7 +8,7 @@ import ./venues { add_venue }
 
 with scenarios
 
-const stripes: [u8] = embed "../test/stripes.png"
+pub const stripes: [u8] = embed "../test/stripes.png"
 
 pub fn photograph(painter: TestClient, id: Str, bytes: [u8] = stripes) {
   upload = calls.Upload<3_000_000> {

@@ -14,6 +14,7 @@ pub view LeaveDialog(page: WorkPage, on.close) {
   <FormDialog title={translate("Where did you leave it?")} on.close={on.close()}>
     <form
       on.submit={
+        // allow(unchecked-edit): The form only suggests today's date, and replaces nothing.
         await Server.studio.leave(page.work.id, form)
         on.close()
       }
