@@ -1,6 +1,7 @@
 // Who may see and do what. Queries and mutations get their rows from these functions, and don't
 // test the user themselves.
 import calls
+import time { Date }
 import server/backend { User }
 import server/private_rows { Private }
 import ./painting { Entry, Painting, Photo, PlacedWork, Work }
@@ -99,7 +100,9 @@ pub fn own_venue(db: State, contact: Contact) -> Venue {
 }
 
 pub fn consigned_works(db: State, contact: Contact) -> List<PlacedWork> {
-  ids_at(db, contact.venue_id).map(id => consigned_work(db, contact, id))
+  ids_at(db, contact.venue_id).map(id => {
+    consigned_work(db, contact, id) catch _ { panic("the index says that it's there") }
+  })
 }
 
 // A work that's elsewhere gets the same refusal as one that doesn't exist.
@@ -111,6 +114,11 @@ pub fn consigned_work(db: State, contact: Contact, id: Str) -> PlacedWork {
   stored = db.paintings.get(id) else fail not_at_venue()
   Work { id, painter_id: stored.owner, painting: unlock(stored) }.at(contact.venue_id)
     else fail not_at_venue()
+}
+
+// The reminders ask this on a contact's behalf.
+pub fn is_confirmation_due(db: State, venue_id: Str, today: Date) -> Bool {
+  consigned_works(db, Contact { venue_id }).any(placed => placed.stay.is_confirmation_due(today))
 }
 
 // ## Both

@@ -7,6 +7,7 @@ import ./account
 import ./answers { Answer, check_any, check_unanswered }
 import ./haiti
 import ./history
+import ./notices
 import ./painting { Details, Entry }
 import ./round_proof
 import ./state { State }
@@ -57,6 +58,8 @@ export mutation send(user: User, edit db: State, edit tx: Tx, answers: List<Answ
     confirm(edit db, tx, contact, answer, today)
     proof round_proof.step_follows_rules(answer.painting_id, original, before, db, tx)
   }
+
+  notices.tell_painters(db, edit tx, answers)
 }
 
 fn confirm(edit db: State, tx: Tx, contact: Contact, answer: Answer, day: Date) {

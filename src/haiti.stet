@@ -2,11 +2,13 @@
 import calls
 import time { Date }
 import tzdata
+import zone
 
-pub fn today(now: Moment) -> Date {
-  zone = tzdata.load("America/Port-au-Prince") else panic("tzdata has every zone")
-  zone.to_local(now).date
+pub fn time_zone() -> zone.Zone {
+  tzdata.load("America/Port-au-Prince") else panic("tzdata has every zone")
 }
+
+pub fn today(now: Moment) -> Date { time_zone().to_local(now).date }
 
 pub fn check_has_come(day: Date, current: Date) {
   if day > current {

@@ -5,6 +5,7 @@ import server/verbs { Verbs }
 import ./account
 import ./account_mail
 import ./confirmations
+import ./notices
 import ./people
 import ./photos
 import ./reset
@@ -35,6 +36,8 @@ pub fn add(edit router: backend.Router) {
   router.stream("GET /photos/:id", photos.send)
   backend.add_sign_out(edit router, database)
   router.background(() => account_mail.send_links(database))
+  router.background(() => notices.remind_each_monday())
+  router.background(() => notices.send_queued())
 }
 
 // Says who sent each request.

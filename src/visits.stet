@@ -6,6 +6,7 @@ import ./access { Member }
 import ./answers { Answer, check_any, check_unanswered }
 import ./haiti
 import ./history
+import ./notices
 import ./painting { Entry }
 import ./round_proof
 import ./state { State }
@@ -55,6 +56,8 @@ export mutation record(
     observe(edit db, tx, member, venue_id, answer, day, today)
     proof round_proof.step_follows_rules(answer.painting_id, original, before, db, tx)
   }
+
+  notices.tell_painters(db, edit tx, answers)
 }
 
 fn observe(

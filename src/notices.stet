@@ -1,0 +1,105 @@
+// Mail for those who won't think to look: a contact whose confirmation is due, and a painter whose
+// work has been reported missing. A mail has only a link, so it shows nothing to the wrong reader.
+import error
+import json { Json }
+import smtp
+import server/backend { Tx }
+import server/jobs
+import server/mail
+import ./access
+import ./answers { Answer }
+import ./haiti
+import ./mail_settings { Mailer }
+import ./state { database, State }
+
+type Topic = confirmation_due | reported_missing(painting_id: Text)
+
+data Notice { user_id: Text, topic: Topic }
+
+Notice is Json { is_saved = true }
+
+data Notices {}
+
+Notices is jobs.Queue {
+  name = "notices"
+  Value = Notice
+}
+
+pub fn tell_painters(db: State, edit tx: Tx, answers: [Answer]) {
+  for answer in answers {
+    painter_id = db.paintings.get(answer.painting_id)?.owner else continue
+    if answer.spot is :gone and painter_id != tx.user_id {
+      Notices {}.add(edit tx, painter_id, Notice {
+        user_id: painter_id,
+        topic: :reported_missing(answer.painting_id),
+      })
+    }
+  }
+}
+
+// Runs until the server stops.
+pub fn remind_each_monday() {
+  jobs.daily(database, "reminders", haiti.time_zone(), remind_contacts, hour: 9)
+}
+
+const monday = 1
+
+fn remind_contacts(edit db: State, edit tx: Tx) {
+  today = haiti.today(tx.now)
+  if today.weekday() != monday { return }
+  for (user_id, venue_id) in db.contacts.all().to_list() {
+    if access.is_confirmation_due(db, venue_id, today) {
+      Notices {}.add(edit tx, user_id, Notice { user_id, topic: :confirmation_due })
+    }
+  }
+}
+
+// Runs until the server stops. `account_mail.send_links` logs what's wrong with the settings.
+pub fn send_queued() {
+  (mailer, site_url) = (mail_settings.mailer(), mail_settings.site_url()) catch _ { return }
+  Notices {}.run_calls(database, :one_peer, job => send(mailer, site_url, job))
+}
+
+fn send(mailer: Mailer, site_url: Href, job: jobs.Job<Notice>) {
+  reader = database.members().get(job.value.user_id) else return
+  if reader.disabled or reader.invited { return }
+
+  address =
+    smtp.Address.parse_international(reader.name) else fail jobs.give_up(error.other("bad address"))
+  (subject, text) = wording(job.value.topic, site_url)
+  sender = smtp.Mailbox { name: "", address: mailer.sender }
+  email = smtp.Mail { sender, to: [smtp.Mailbox { name: "", address }], subject, text }
+  jobs.require_sent(mail.try_send_smtp(mailer.relay, job.idempotency_key, email))
+}
+
+// The server doesn't know which language someone reads, so a mail has all three.
+fn wording(topic: Topic, site_url: Href) -> (Text, Text) {
+  match topic {
+    :confirmation_due => {
+      link: Href = "{site_url}/confirm"
+      (
+        "Ki kote tablo yo ye? / Où sont les tableaux ? / Where are the paintings?",
+        "{link}\n\n{due_text}\n",
+      )
+    }
+    :reported_missing(painting_id) => {
+      link: Href = "{site_url}/paintings/{painting_id}"
+      (
+        "Yon tablo disparèt / Un tableau manque / A painting is missing",
+        "{link}\n\n{missing_text}\n",
+      )
+    }
+  }
+}
+
+const due_text = """
+  Tanpri louvri lyen sa a pou di pent yo ki kote tablo yo te kite avè w yo ye.
+  Merci d'ouvrir ce lien pour dire aux peintres où sont les tableaux qu'ils vous ont confiés.
+  Please open that link to tell the painters where the works that they left with you are.
+  """
+
+const missing_text = """
+  Gen moun ki siyale youn nan tablo w yo disparèt. Louvri lyen sa a pou wè detay yo.
+  Un de vos tableaux a été signalé manquant. Ouvrez ce lien pour en savoir plus.
+  One of your paintings has been reported missing. Open that link to see what's known.
+  """
