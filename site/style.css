@@ -41,6 +41,10 @@ h2, h3 { font-family: var(--font-heading) }
 .badges { display: flex; flex-wrap: wrap; gap: 0.35rem }
 .field-pair { display: grid; grid-template-columns: 1fr 1fr; gap: 1rem; align-items: start }
 
+.doorway { max-width: 30rem }
+.doorway hgroup { text-align: center }
+.hillside { width: 100%; height: auto; border: 8px solid #4a3423; box-shadow: 0 6px 16px #0004 }
+
 .signed-out { visibility: hidden }
 .sign-in-again { width: 26rem; border: 0; background: none; box-shadow: none }
 .sign-in-again[open] { display: grid; gap: 1rem }

@@ -1,6 +1,7 @@
 // The page. Each screen is a view with an address. To add one, write it in a file of its own and
 // import that file here.
 import calls { CallError }
+import messages { translate }
 import router
 import site
 import ../../src/account
@@ -13,10 +14,10 @@ import ./painting_screen
 import ./paintings_screen
 import ./people_screen
 import ./reset_screens
-import ./sign_in { SignInForm }
 import ./venue_screen
 import ./venues_screen
 import ./visit_screen
+import ./welcome { Welcome }
 
 // The page's settings, which an ordinary app leaves as they are.
 const config = site.Config {}
@@ -34,9 +35,9 @@ view Home() at "/" in Shell {
 view ErrorPage(error: CallError) at else in Doorway {
   // If a session has just ended, the layout is already offering a sign-in.
   if error.kind is :signed_out and not Server.session_ended {
-    <SignInForm/>
+    <Welcome/>
   } else {
     <h1>{error.message}</h1>
-    <a href="/">"Go to the start"</a>
+    <a href="/">{translate("Go to the start")}</a>
   }
 }

@@ -24,7 +24,7 @@ pub view Layout(children: view()) {
 
 // Goes around the screens that need no account.
 pub view Doorway(children: view()) in Layout {
-  <main class="flow narrow">children()</main>
+  <main class="flow doorway">children()</main>
 }
 
 // Goes around the screens that need an account.
