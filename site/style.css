@@ -43,6 +43,8 @@ h2, h3 { font-family: var(--font-heading) }
 
 .doorway { max-width: 30rem }
 .doorway hgroup { text-align: center }
+.languages { justify-content: center; gap: 1.25rem }
+.languages [aria-current=true] { color: inherit; font-weight: 600; text-decoration: none }
 .hillside { width: 100%; height: auto; border: 8px solid #4a3423; box-shadow: 0 6px 16px #0004 }
 
 .signed-out { visibility: hidden }

@@ -1,6 +1,7 @@
 // The frames around the screens.
 import avatar { Avatar }
 import icons { Icon }
+import locale
 import messages { translate }
 import router
 import widgets/dialog
@@ -8,6 +9,7 @@ import widgets/menus
 import widgets/toasts
 import ../../src/account
 import ../../src/roles { Role }
+import ./languages { Language, LanguageLinks }
 import ./sign_in { SignInAgain }
 
 // Goes around every screen.
@@ -24,7 +26,7 @@ pub view Layout(children: view()) {
 
 // Goes around the screens that need no account.
 pub view Doorway(children: view()) in Layout {
-  <main class="flow doorway">children()</main>
+  <main class="flow doorway">children() <LanguageLinks/></main>
 }
 
 // Goes around the screens that need an account.
@@ -73,6 +75,11 @@ view AccountMenu(name: Str) {
         <span class="wide-only">{name}</span>
       }
       <menus.MenuLink href="/account">{translate("Your account")}</menus.MenuLink>
+      for language in Language.all if language.name != locale.language() {
+        <menus.MenuLink href="?lang={language.name}" lang={language.name}>
+          {language.label}
+        </menus.MenuLink>
+      }
       <menus.MenuItem on.click={Server.sign_out("/")}>{translate("Sign out")}</menus.MenuItem>
     </menus.Menu>
   </div>

@@ -18,7 +18,16 @@ Say is translated
 pub fn days(count: Int) -> Text { say(:days(count)) }
 pub fn days_unseen(count: Int) -> Text { say(:days_unseen(count)) }
 
-pub fn date(day: Date) -> Text { locale.date(day) }
+const creole_months: List<Text> = [
+  "janvye", "fevriye", "mas", "avril", "me", "jen", "jiyè", "out", "septanm", "oktòb", "novanm",
+  "desanm",
+]
+
+// Browsers don't know how to write a date in Creole.
+pub fn date(day: Date) -> Text {
+  if locale.language() != "ht" { return locale.date(day) }
+  "{day.day} {creole_months[day.month - 1]} {day.year}"
+}
 
 // Joins the parts that aren't blank.
 pub fn dotted(parts: [Text]) -> Text { parts.filter(part => not part.is_blank()).join(" · ") }
