@@ -1,4 +1,4 @@
-import test_tabs
+import test_tabs { open_tab }
 import server/scenarios
 import ./confirmations { Cast, market_at_hotel }
 import ./main { play }
@@ -18,5 +18,16 @@ test "a member switches to Creole, and gets its dates and refusals too" {
     tab.click("Sou mi an")
     tab.click("Anrejistre vizit la")
     expect tab.is_visible("“Market” pa t ko la jou sa a.")
+  })
+}
+
+test "a visitor chooses French, and keeps it after signing in" {
+  play(() => {
+    (_, tab) = (market_at_hotel(), open_tab("/"))
+    tab.click("Français")
+    tab.type("E-mail", "hal@example.com")
+    tab.type("Mot de passe", "a-password")
+    tab.click("Se connecter")
+    expect tab.is_visible("Déposé chez vous le 19 févr. 2027")
   })
 }

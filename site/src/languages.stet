@@ -3,6 +3,7 @@ import locale
 
 pub table Language | label: Str {
   ht               | "Kreyòl"
+  fr               | "Français"
   en               | "English"
 }
 

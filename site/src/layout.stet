@@ -25,8 +25,13 @@ pub view Layout(children: view()) {
 }
 
 // Goes around the screens that need no account.
-pub view Doorway(children: view()) in Layout {
-  <main class="flow doorway">children() <LanguageLinks/></main>
+pub view Doorway(children: view()) in Layout { <VisitorColumn>children()</VisitorColumn> }
+
+pub view VisitorColumn(children: view()) {
+  <main class="flow doorway">
+    children()
+    <LanguageLinks/>
+  </main>
 }
 
 // Goes around the screens that need an account.
