@@ -32,11 +32,10 @@ h2, h3 { font-family: var(--font-heading) }
 .covering::after { content: ""; position: absolute; inset: 0 }
 
 .figure { font: 700 1.75rem / 1.2 var(--font-heading) }
-.picture.large { --frame-width: 8px }
 .cards { display: grid; gap: 0.75rem; padding: 0; list-style: none }
 .cards :is(p, h3), .figure { margin: 0 }
 .checklist, .checklist > * { max-width: none }
-.facts { display: flex; flex-wrap: wrap; gap: 0.4rem 1.5rem; padding: 0; list-style: none }
+.facts { display: flex; flex-wrap: wrap; gap: 0.4rem 1.5rem; margin-bottom: 1.5rem; padding: 0; list-style: none }
 .facts li { display: flex; align-items: center; gap: 0.4rem }
 .badges { display: flex; flex-wrap: wrap; gap: 0.35rem }
 .field-pair { display: grid; grid-template-columns: 1fr 1fr; gap: 1rem; align-items: start }

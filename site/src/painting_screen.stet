@@ -2,13 +2,12 @@
 import calls
 import icons { Icon }
 import messages { translate }
-import extra/zoomable { Zoomable }
-import ../../src/works { ShownStay, ShownWork, WorkPage }
+import ../../src/works { ShownStay, WorkPage }
 import ./layout { Shell }
 import ./moving_forms { LeaveDialog, SettleDialog }
 import ./painting_forms { DeleteButton, EditPaintingDialog }
 import ./photo_upload { PhotoUpload }
-import ./picture { Picture }
+import ./picture { LargePicture }
 import ./timeline { Timeline }
 import ./words
 import ./work_parts { TwoAccounts }
@@ -35,7 +34,7 @@ view PaintingScreen(id: Text) at "/paintings/{id}" in Shell {
   </header>
   <div class="columns">
     <div class="stack">
-      <LargePicture work={@work}/>
+      <LargePicture id={id} photo_version={@work.photo_version} title={@work.details.title}/>
       if @page.is_mine {
         <PhotoUpload painting_id={id} has_photo={@work.photo_version is not none}/>
       }
@@ -54,16 +53,6 @@ view PaintingScreen(id: Text) at "/paintings/{id}" in Shell {
       <h2>{translate("History")}</h2>
       <Timeline entries={@page.history}/>
     </section>
-  }
-}
-
-view LargePicture(work: ShownWork) {
-  if work.photo_version is none {
-    <Picture id={work.id} photo_version={none} class="large"/>
-  } else {
-    <Zoomable label={work.details.title}>
-      <Picture id={work.id} photo_version={work.photo_version} class="large"/>
-    </Zoomable>
   }
 }
 

@@ -1,8 +1,10 @@
 .picture { position: relative; aspect-ratio: 4 / 3; background: var(--wall); border-radius: var(--radius) }
 .picture > * {
   position: absolute; inset: 0; margin: auto; max-width: 78%; max-height: 78%;
-  border: var(--frame-width, 4px) solid #4a3423; box-shadow: 0 3px 8px #0004;
+  border: 4px solid #4a3423; box-shadow: 0 3px 8px #0004;
 }
+
+.close-up { height: min(28rem, 90vw); padding: 1rem; background: var(--wall); border-radius: var(--radius) }
 
 .sketch { height: 70%; background: var(--paper); fill: var(--paint); fill-opacity: 0.28 }
 .hue-1 { --paper: var(--tint-1); --paint: var(--ink-1) }

@@ -1,4 +1,5 @@
 // A painting's picture, on a patch of wall.
+import extra/zoomable { Zoomable }
 
 // Its title is always beside it, so the photo needs no other description.
 pub view Picture(id: Str, photo_version: Int?, ...div) {
@@ -9,6 +10,16 @@ pub view Picture(id: Str, photo_version: Int?, ...div) {
       <Sketch id={id}/>
     }
   </div>
+}
+
+pub view LargePicture(id: Str, photo_version: Int?, title: Str) {
+  if photo_version is some(version) {
+    <div class="close-up">
+      <Zoomable label={title} fills={true}><img src="/photos/{id}?v={version}" alt=""/></Zoomable>
+    </div>
+  } else {
+    <Picture id={id} photo_version={none}/>
+  }
 }
 
 // Hills and a sun in a single color, which nobody will take for the painting itself. Each work gets

@@ -1,10 +1,10 @@
 .gallery {
-  display: grid; grid-template-columns: repeat(auto-fill, minmax(min(16.5rem, 100%), 1fr)); gap: 1rem;
+  display: grid; grid-template-columns: repeat(auto-fill, minmax(min(19rem, 100%), 1fr)); gap: 1rem;
   margin: 0; padding: 0; list-style: none;
 }
 .work-card { position: relative; display: grid; gap: 0.75rem; align-content: start; padding: 0.75rem }
 .work-card:hover { border-color: var(--ring) }
-.work-card :global(.picture) { aspect-ratio: 16 / 10 }
+.work-card :global(.picture) { aspect-ratio: 16 / 9 }
 h3 { font-size: 1.2rem }
 
 .accounts { display: grid; grid-template-columns: repeat(2, minmax(0, 1fr)); gap: 0.5rem; margin: 0 }
