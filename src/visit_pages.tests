@@ -72,6 +72,18 @@ test "a member has to see a new flag before their visit can clear it" {
   })
 }
 
+test "a stray tap on a link doesn't lose a visit's answers" {
+  play(() => {
+    Cast { ann, hotel, .. } = market_at_hotel()
+    tab = ann.open_tab("/venues/{hotel}/visit")
+    tab.click("On the wall")
+    tab.click("My paintings")  // The page asks first, and a test's tab says no.
+    expect tab.is_visible("1 of 1 answered")
+    tab.click("Save the visit")
+    expect tab.address() == "/venues/{hotel}"
+  })
+}
+
 test "a checklist that's left open overnight keeps the day of the visit" {
   play(() => {
     Cast { ann, hotel, market, .. } = market_at_hotel()

@@ -139,6 +139,7 @@
   "text: Change name": "Changer le nom",
   "text: Your account": "Votre compte",
   "text: Go to the start": "Aller à l’accueil",
+  "text: Your answers haven't been saved. Leave anyway?": "Vos réponses ne sont pas enregistrées. Quitter quand même ?",
   "text: Note": "Note",
   "text: Add a note, if you like": "Ajoutez une note, si vous voulez",
   "text: Thank you. The painters can see your answers now.": "Merci. Les peintres peuvent voir vos réponses.",

@@ -139,6 +139,7 @@
   "text: Change name": "Chanje non",
   "text: Your account": "Kont ou",
   "text: Go to the start": "Ale nan premye paj la",
+  "text: Your answers haven't been saved. Leave anyway?": "Repons ou yo poko anrejistre. Ale kanmenm?",
   "text: Note": "Nòt",
   "text: Add a note, if you like": "Ajoute yon nòt, si ou vle",
   "text: Thank you. The painters can see your answers now.": "Mèsi. Pent yo ka wè repons ou yo kounye a.",

@@ -2,6 +2,7 @@
 // advance, so that each answer is one that somebody meant.
 import icons { Icon }
 import messages { translate }
+import router
 import ../../src/answers { Answer }
 import ../../src/painting { Details, Note }
 import ../../src/stay { Spot }
@@ -89,6 +90,12 @@ view SpotIcon(spot: Spot) {
 }
 
 pub view ChecklistFooter(answered: Int, total: Int, submit: Str) {
+  task protect_answers {
+    run while answered > 0
+
+    await router.ask_before_leaving(translate("Your answers haven't been saved. Leave anyway?"))
+  }
+
   <footer class="checklist-footer">
     <span role="status">{say(:progress(answered, total))}</span>
     <button class="primary">{submit}</button>

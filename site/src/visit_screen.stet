@@ -50,6 +50,7 @@ view VisitForm(venue_id: Text, list: Checklist) {
     class="checklist"
     on.submit={
       await Server.visits.record(venue_id, @decision.seen, @answers, form)
+      @marks = Map()
       toasts.show(translate("Your visit has been recorded."), kind: :success)
       router.push("/venues/{venue_id}")
     }
