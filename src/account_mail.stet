@@ -24,18 +24,28 @@ pub fn send_links<D: members.Database>(database: D) {
     password_reset.mail_codes(
       mailer.sender.as_str(),
       database,
-      code => link_text(site_url, code, "an hour"),
-      subject: "Reset your password",
-      invitation_text: code => link_text(site_url, code, "a week of being invited"),
-      invitation_subject: "You're invited to Where My Paintings Hang",
+      code => link_text(site_url, code, reset_text),
+      subject: "Modpas ou / Votre mot de passe / Your password",
+      invitation_text: code => link_text(site_url, code, invitation_text),
+      invitation_subject: "Envitasyon / Invitation: Where My Paintings Hang",
     )
   }
 }
 
 // A browser doesn't send what follows the # to any server, so the code stays out of access logs.
-fn link_text(site_url: Href, code: Str, limit: Str) -> Text {
+fn link_text(site_url: Href, code: Str, explanation: Str) -> Text {
   link: Href = "{site_url}/reset#{code}"
-  "{link}\n\nTo choose a password, open that link within {limit}. {closing}"
+  "{link}\n\n{explanation}\n"
 }
 
-const closing = "If you didn't expect this email, ignore it.\n"
+const invitation_text = """
+  Koperativ pent yo envite w. Ou gen yon semèn pou louvri lyen sa a epi chwazi yon modpas.
+  La coopérative des peintres vous invite. Ouvrez ce lien d'ici une semaine pour choisir un mot de passe.
+  The painters' cooperative has invited you. Open that link within a week to choose a password.
+  """
+
+const reset_text = """
+  Ou gen inèdtan pou louvri lyen sa a epi chwazi yon modpas. Si se pa ou ki mande l, pa okipe l.
+  Ouvrez ce lien d'ici une heure pour choisir un mot de passe. Si vous ne l'avez pas demandé, ignorez-le.
+  Open that link within an hour to choose a password. If you didn't ask for it, ignore it.
+  """
