@@ -32,6 +32,12 @@ pub data Painting {
 }
 
 pub fn Painting.stay(self) -> Stay? {
+  // The rules and the mutations both call this, so only this claim would notice a slip in it.
+  claim match result {
+    some(found) => @whereabouts == :at_venue(found)
+    none => @whereabouts is :with_painter | :sold | :lost
+  }
+
   if @whereabouts is :at_venue(current) { current } else { none }
 }
 

@@ -36,7 +36,7 @@ pub type State {
   // By user id. Show these to others, and not email addresses.
   pub names: store.Table<Text, UserName> = store.Table(),
   pub venues: store.Table<Text, Venue, store.InMemory, VenueIndexes> = store.Table(),  // by id
-  // the id of each contact's venue, by user id
+  // The id of each contact's venue, by user id.
   pub contacts: store.Table<Text, Text> = store.Table(),
 
   // These are private, so only access.stet can look inside a row. A row's owner is the painter.
