@@ -7,6 +7,7 @@ import ./cooperative { Cooperative }
 import ./main { play }
 import ./people { invited, person_named }
 import ./studio { stay_of }
+import ./visits { observe_as }
 
 with scenarios, test_tabs
 
@@ -55,6 +56,27 @@ test "a visit changes the figures of just the works that were checked" {
       "Bassin Bleu", "25 days unseen", "Missing", "Contradiction", "Marché de Jacmel",
       "2 days unseen", "Contradiction", "Rara la nuit", "40 days unseen",
     ]
+  })
+}
+
+test "a work that was reported missing twice is shown with each report in its place" {
+  play(() => {
+    Cast { ann, hal, hotel, market } = market_at_hotel()
+    confirm_as(hal, market, :in_storage)
+    for days in [2, 5] { observe_as(ann, market, :gone, days) }
+    tab = ann.open_tab("/venues/{hotel}/visit")
+    expect tab.is_visible("Venue says: In storage")
+    expect tab.has_text(css("form"), "Last reported missing on Feb 27, 2027.")
+
+    tab.visit("/paintings/{market}")
+    expect tab.is_visible("Missing since Feb 24, 2027.")
+    expect tab.texts(css(".timeline time"))
+      == ["Mar 1, 2027", "Feb 27, 2027", "Feb 24, 2027", "Feb 19, 2027"]
+
+    // Once the venue agrees, the work is still missing, but there's no contradiction.
+    confirm_as(hal, market, :gone)
+    tab.visit("/next")
+    expect tab.texts(css(".badge")) == ["1 painting", "1 missing"]
   })
 }
 
