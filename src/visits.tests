@@ -72,8 +72,8 @@ test "a contact can't pass their word off as a sighting" {
 
 test "when a sighting races a report that the work is gone, it ends up flagged" {
   play(() => {
+    cast = market_at_hotel()
     simulate(only: [], () => {
-      cast = market_at_hotel()
       reporting = Server.confirmations.send([Answer { painting_id: cast.market, spot: :gone }])
       both = [cast.ann.new_call(sighting(cast)), cast.hal.new_call(reporting)]
       _ = tasks.map_index(2, i => both[i].send())
