@@ -35,10 +35,9 @@ For single functions:
 ## Reading the code
 NOTES.md has the rules and the open questions. In src/, start with stay.stet, which has the two accounts of a painting, and ranking.stet. state.stet and painting_rules.stet say how saved data may change, and access.stet who may see it. The screens are in site/src/, and their tests are src/*_pages.tests.
 
-The page uses Stet's look, data tables, dialogs, menus, toasts, uploads and zoomable. Three parts that might have fitted were left:
+The page uses Stet's look, data tables, dialogs, menus, toasts, tooltips, uploads and zoomable. Two parts that might have fitted were left:
 - combobox, since a cooperative has a few dozen venues, and a phone's own picker suits those.
 - tabs, since a painter should see all their works at a glance.
-- tooltips, since a phone can't hover. A piece of a bar has a plain `title`, and the venue's page has the same figures.
 
 ## Putting it online
 Stet's pages are experimental, and `stet doc KNOWN.pages` lists their known bugs.

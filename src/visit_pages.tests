@@ -25,6 +25,10 @@ test "the next visit goes by contradictions and then days, which grow overnight"
       expect tab.attribute(css(".bar span", text: title), "style")?.contains(width) == true
     }
 
+    tab.hover(css(".bar span", text: "Tap-tap"))
+    wait(1s)
+    expect tab.is_visible("Tap-tap · 12 days")
+
     tab.hide()
     wait(24h)
     tab.show()

@@ -2,6 +2,7 @@
 import icons { Icon }
 import locale
 import messages { translate }
+import widgets/tooltips
 import ../../src/ranking { Tally }
 import ../../src/venues { VenueWithWorks }
 import ../../src/works { ShownWork }
@@ -38,6 +39,7 @@ view NextVisitScreen() at "/next" in Shell {
         <Stop stop={stop} place={index + 1} most_days={@most_days}/>
       }
     </ol>
+    <tooltips.Tooltips/>
     <p class="muted">
       {translate(
         "Each piece of a bar is one painting's days. A venue's confirmation never shortens it."
@@ -79,7 +81,7 @@ view DaysBar(works: List<ShownWork>, most_days: Int) {
           class.disputed={stay.is_contradicted}
           class.missing={stay.missing is not none}
           style.width="{(100.0 * F64(stay.days_unseen) / F64(most_days)).round_to(1)}%"
-          title={words.dotted([work.details.title, words.days(stay.days_unseen)])}
+          data-tip={words.dotted([work.details.title, words.days(stay.days_unseen)])}
         >
           <small>{work.details.title}</small>
         </span>
