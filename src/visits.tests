@@ -82,6 +82,16 @@ test "when a sighting races a report that the work is gone, it ends up flagged" 
   })
 }
 
+test "a sighting from a checklist that showed no flag can't clear one, whichever arrives first" {
+  play(() => {
+    (cast, is_sighting_first) = (market_at_hotel(), each(true, false))
+    if is_sighting_first { cast.ann.send(sighting(cast)) }
+    confirm_as(cast.hal, cast.market, :gone)
+    expect cast.ann.send(sighting(cast)) fails e and e.code == "changed_elsewhere"
+    expect stay_of(cast.ann, cast.market).missing is not none
+  })
+}
+
 test "a visit is saved once, even if the server crashes or its disk fails" {
   play(() => {
     cast = market_at_hotel()
