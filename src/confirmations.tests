@@ -11,13 +11,13 @@ pub fn confirm_as(contact: TestClient, painting_id: Str, spot: Spot) {
   contact.send(Server.confirmations.send([Answer { painting_id, spot }]))
 }
 
-// Ann left "Market" ten days ago at the hotel, whose contact is Hal.
+// Ann has left "Market" at the hotel, whose contact is Hal.
 pub data Cast { ann: TestClient, hal: TestClient, hotel: Text, market: Text }
 
-pub fn market_at_hotel() -> Cast {
+pub fn market_at_hotel(days_there: Int = 10) -> Cast {
   ann = invited("Ann")
   hotel = add_venue(ann, "Hotel")
-  market = hang(ann, "Market", hotel, 10)
+  market = hang(ann, "Market", hotel, days_there)
   Cast { ann, hal: invited("Hal", :contact, hotel), hotel, market }
 }
 

@@ -1,0 +1,80 @@
+import test_tabs { css }
+import server/scenarios { TestClient }
+import ./confirmations { Cast, confirm_as, market_at_hotel }
+import ./main { play }
+import ./painting { Outcome }
+import ./studio { days_ago, page_of, settle_as, stay_of }
+import ./venues { add_venue }
+import ./visits { observe_as }
+
+with scenarios
+
+test "a move that's recorded late is shown above the whole stay before it" with test_tabs {
+  play(() => {
+    Cast { ann, hal, market, .. } = market_at_hotel(days_there: 90)
+    observe_as(ann, market, :on_wall, 41)
+    confirm_as(hal, market, :on_wall)
+    settle_as(ann, market, :returned)
+    ann.send(Server.studio.leave(market, add_venue(ann, "Restaurant"), days_ago(5)))
+
+    tab = ann.open_tab("/paintings/{market}")
+    after_the_move: List<Text> = [
+      "Feb 24, 2027: Left for sale",
+      "Mar 1, 2027: Back with its painter",
+      "Mar 1, 2027: Said to be on the wall",
+      "Jan 19, 2027: Seen on the wall",
+      "Dec 1, 2026: Left for sale",
+    ]
+
+    expect timeline(tab) == after_the_move and tab.is_visible("5 days unseen")
+    expect tab.texts(css(".timeline small"))[0] == "Ann · Restaurant · recorded on Mar 1, 2027"
+
+    observe_as(ann, market, :on_wall, 3)
+    tab.reload()
+    expect timeline(tab)[0] == "Feb 26, 2027: Seen on the wall"
+    expect timeline(tab)[1..] == after_the_move and tab.is_visible("3 days unseen")
+  })
+}
+
+fn timeline(tab: test_tabs.BrowserTab) -> List<Text> {
+  tab.texts(css(".timeline time, .timeline strong")).chunks(2).map(entry => entry.join(": "))
+}
+
+// Each entry's event, its venue, and how many days before the scene began it happened.
+fn history_of(member: TestClient, id: Str) -> List<(Event, Text, Int)> {
+  page_of(member, id).history
+    .map(it => (it.event, it.venue, days_ago(0).day_number() - it.day.day_number()))
+}
+
+test "the latest stay is on top, even if it's dated before the one that it puts right" {
+  play(() => {
+    Cast { ann, market, .. } = market_at_hotel(days_there: 90)
+    settle_as(ann, market, :returned)
+    ann.send(Server.studio.leave(market, add_venue(ann, "Shop"), days_ago(101)))
+    expect stay_of(ann, market).days_unseen == 101
+    expect history_of(ann, market)
+      == [(:left, "Shop", 101), (:settled(:returned), "Hotel", 0), (:left, "Hotel", 90)]
+  })
+}
+
+test "what's said between two stays comes between them, and “accounted for” ends no stay" {
+  play(() => {
+    Cast { ann, hotel, market, .. } = market_at_hotel()
+    observe_as(ann, market, :gone, 2)
+    settle_as(ann, market, :accounted_for)
+    observe_as(ann, market, :on_wall, 4)
+    ending = each(Outcome.sold, Outcome.lost)
+    settle_as(ann, market, ending)
+    settle_as(ann, market, :returned)
+    ann.send(Server.studio.leave(market, hotel, days_ago(3)))
+    expect history_of(ann, market) == [
+      (:left, "Hotel", 3),
+      (:settled(:returned), "", 0),
+      (:settled(ending), "Hotel", 0),
+      (:settled(:accounted_for), "Hotel", 0),
+      (:observed(:gone), "Hotel", 2),
+      (:observed(:on_wall), "Hotel", 4),
+      (:left, "Hotel", 10),
+    ]
+  })
+}
