@@ -21,15 +21,43 @@ pub data ShownEntry {
   note: Text,
 }
 
-// Entries go by the day that they happened, and within a day by when they were recorded.
 pub fn newest_first(db: State, member: Member, painting_id: Str) -> List<ShownEntry> {
-  entries = access.history(db, member, painting_id).sorted_by(entry => entry.day).reversed()
-  entries.map(entry => ShownEntry {
+  entries = access.history(db, member, painting_id)
+  reading_order(entries).map(number => show(db, member, entries[number]))
+}
+
+fn show(db: State, member: Member, entry: Entry) -> ShownEntry {
+  ShownEntry {
     event: entry.event,
     day: entry.day,
     recorded_on: entry.recorded_on,
     author: account.name_of(db, entry.author_id),
     venue: if entry.venue_id is some(id) { access.venue(db, member, id).details.name } else { "" },
     note: entry.note,
-  })
+  }
+}
+
+// Takes the entries in the order that they were recorded, and returns their numbers from the top of
+// the page down.
+fn reading_order(entries: [Entry]) -> List<Int> {
+  claim is_permutation(result, range_list(0, entries.size))
+  claim every j in 0..result.size {
+    every i in 0..j { may_be_above(entries, result[i], result[j]) }
+  }
+
+  List.filled_by(entries.size, number => number).sorted_by(number => entries[number].day).reversed()
+}
+
+// No entry changes sides with a move, whatever their days. Between two moves, entries go by the day
+// that they happened, and within a day by when they were recorded.
+spec fn may_be_above(entries: [Entry], upper: Int, lower: Int) -> Bool {
+  spans_a_move = any number in min(upper, lower)..=max(upper, lower) {
+    entries[number].event is :left | :settled(:returned | :sold | :lost)
+  }
+
+  if spans_a_move or entries[upper].day == entries[lower].day {
+    upper >= lower
+  } else {
+    entries[upper].day > entries[lower].day
+  }
 }

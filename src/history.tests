@@ -2,10 +2,13 @@ import test_tabs { css }
 import server/scenarios { TestClient }
 import ./confirmations { Cast, confirm_as, market_at_hotel }
 import ./main { play }
-import ./painting { Outcome }
+import ./painting { Details, Outcome }
+import ./people { invited }
+import ./stay { Spot }
 import ./studio { days_ago, page_of, settle_as, stay_of }
 import ./venues { add_venue }
 import ./visits { observe_as }
+import ./works { WorkPage }
 
 with scenarios
 
@@ -77,4 +80,76 @@ test "what's said between two stays comes between them, and “accounted for” 
       (:left, "Hotel", 10),
     ]
   })
+}
+
+type FewDays = Int where 0 <= it <= 4
+type Place = hotel | shop
+type Ending = Outcome where it is not :accounted_for
+
+type Happening =
+  | visit(spot: Spot, days_late: FewDays)
+  | confirmation(Spot)
+  | accounted_for
+  | night
+  | clock_set_back
+
+type Happenings = List<Happening> where it.size <= 4
+data DrawnStay { place: Place, days_late: FewDays, happenings: Happenings, ending: Ending }
+type DrawnStays = List<DrawnStay> where 2 <= it.size <= 3
+
+test "a history has its work in one place at a time, and ends where it is now" (stays: DrawnStays) {
+  set_time_limit(5m)
+  play(() => {
+    ann = invited("Ann")
+    venue_ids = [add_venue(ann, "Hotel"), add_venue(ann, "Shop")]
+    contacts = [invited("Hal", :contact, venue_ids[0]), invited("Sam", :contact, venue_ids[1])]
+    id = ann.send(Server.studio.add(Details { title: "Market" }))
+    var days_passed = 0
+    for stay in stays {
+      left_on = days_ago(stay.days_late - days_passed)
+      ann.send(Server.studio.leave(id, venue_ids[Int(stay.place)], left_on)) catch e {
+        expect e.field == "day"
+        continue
+      }
+
+      for happening in stay.happenings {
+        match happening {
+          :visit(spot, days_late) => if days_ago(days_late - days_passed) >= left_on {
+            observe_as(ann, id, spot, days_late - days_passed)
+          }
+          :confirmation(spot) => confirm_as(contacts[Int(stay.place)], id, spot)
+          :accounted_for => if stay_of(ann, id).missing is not none {
+            settle_as(ann, id, :accounted_for)
+          }
+          :night | :clock_set_back => {
+            days = if happening is :night { 1 } else { -1 }
+            scenarios.move_clock(24h * days)
+            days_passed += days
+          }
+        }
+      }
+
+      expect_one_place_at_a_time(page_of(ann, id))
+      settle_as(ann, id, stay.ending)
+      if stay.ending is not :returned { settle_as(ann, id, :returned) }
+      expect_one_place_at_a_time(page_of(ann, id))
+    }
+  })
+}
+
+// Follows a work up its history from the bottom, as its painter would.
+fn expect_one_place_at_a_time(page: WorkPage) {
+  var venue = ""
+  for entry in reverse page.history {
+    if entry.event is :left {
+      expect venue == ""
+      venue = entry.venue
+    }
+
+    expect entry.venue == venue
+    if entry.event is :settled(:returned | :sold | :lost) { venue = "" }
+  }
+
+  expect venue == (page.work.stay?.venue else "")
+  expect page.history.size == page.revision.entry_count
 }
