@@ -21,6 +21,7 @@ What always holds:
 5. A work reported missing stays flagged until a member finds it or its painter closes the matter. A sighting from before the report isn't a find.
 6. Venues that have a contradiction come first for the next visit. Within each group, the one whose paintings have the most days unseen in total comes first.
 7. A painting's history is never rewritten, and each entry is in its author's name.
+8. A work's history never shows it at two venues at once, and its top entry belongs to where the work is now.
 
 ## Other rules
 - A day is a calendar day in Haiti, wherever the reader is.
@@ -29,6 +30,7 @@ What always holds:
 - A sighting on the very day that a work was last reported missing clears the flag only if it's recorded that day.
 - A venue is due to confirm a work 30 days after it last did, or after the work was left.
 - A work is at one venue at a time, and goes back to its painter before it goes to another. It can't be left on a future day, or before 1990.
+- A history shows one stay after another, with the last to be recorded on top, whatever their days. A stay runs from "Left for sale" to the entry that the work is back, sold or lost, and what's in between goes by its day and then by when it was recorded. An entry made between two stays comes between them.
 - A painter closes a matter by saying that the work is back, sold, lost, or accounted for. The last leaves it at its venue, with its days and any contradiction as they were.
 - A sold or lost work can be marked as back. A work can only be deleted while it has no history.
 - A contact speaks for one venue, and a venue may have several. A member who has paintings can't be made a contact.

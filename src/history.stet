@@ -45,7 +45,14 @@ fn reading_order(entries: [Entry]) -> List<Int> {
     every i in 0..j { may_be_above(entries, result[i], result[j]) }
   }
 
-  List.filled_by(entries.size, number => number).sorted_by(number => entries[number].day).reversed()
+  // Each move begins a section, and stays at its foot even if the clock has been set back since.
+  sections = latest_moves(entries)
+  List
+    .filled_by(entries.size, number => number)
+    .sorted_by(
+      number => (sections[number], number != sections[number], entries[number].day, number)
+    )
+    .reversed()
 }
 
 // No entry changes sides with a move, whatever their days. Between two moves, entries go by the day
@@ -60,4 +67,27 @@ spec fn may_be_above(entries: [Entry], upper: Int, lower: Int) -> Bool {
   } else {
     entries[upper].day > entries[lower].day
   }
+}
+
+// For each entry, the number of the last move up to and including it, or -1 if there's none.
+fn latest_moves(entries: [Entry]) -> List<Int> {
+  claim result.size == entries.size
+  claim every i in 0..result.size { is_latest_move(entries, result[i], i) }
+
+  var moves = List<Int>(), latest = -1
+  for number, entry in entries {
+    invariant moves.size == number and is_latest_move(entries, latest, number - 1)
+    invariant every i in 0..number { is_latest_move(entries, moves[i], i) }
+
+    if entry.event.is_move() { latest = number }
+    moves.push(latest)
+  }
+
+  moves
+}
+
+spec fn is_latest_move(entries: [Entry], move: Int, through: Int) -> Bool {
+  -1 <= move <= through
+    and (move == -1 or entries[move].event.is_move())
+    and every number in move + 1..=through { not entries[number].event.is_move() }
 }

@@ -62,6 +62,9 @@ pub type Event =
   | observed(Spot)   // by a member
   | settled(Outcome)
 
+// Whether the work is somewhere else afterwards. Every stay begins and ends with such an event.
+pub fn Event.is_move(self) -> Bool { self is :left | :settled(:returned | :sold | :lost) }
+
 // `day` is when it happened, which may be before it was recorded.
 pub data Entry {
   event: Event,
