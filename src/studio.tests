@@ -1,8 +1,10 @@
 import server/scenarios { TestClient, kill, start }
 import ./account { signed_in }
+import ./confirmations { Cast, confirm_as, market_at_hotel }
 import ./main { play }
 import ./people { invited }
 import ./venues { add_venue }
+import ./visits { observe_as }
 import ./works { ShownStay, WorkPage }
 
 with scenarios
@@ -57,6 +59,55 @@ test "a work can't be left tomorrow, centuries ago, or nowhere" {
       and e.message.contains("Check the year.")
     expect ann.send(Server.studio.leave(id, "nowhere", days_ago(1))) fails e
       and e.message == "Choose a venue."
+  })
+}
+
+pub fn seen_elsewhere(venue: Str, day: Date) -> Text {
+  "A member saw this work at {venue} on {day}. Choose that day or a later one."
+}
+
+test "a work can't be left on a day before a member saw it at another venue" {
+  play(() => {
+    Cast { ann, market, .. } = market_at_hotel(days_there: 90)
+    observe_as(invited("Bo"), market, each(:in_storage, :on_wall), 1)
+    settle_as(ann, market, :returned)
+    (shop, before) = (add_venue(ann, "Shop"), page_of(ann, market))
+    expect ann.send(Server.studio.leave(market, shop, days_ago(each(2, 50)))) fails e
+      and e.message == seen_elsewhere("Hotel", days_ago(1))
+    expect page_of(ann, market) == before
+
+    ann.send(Server.studio.leave(market, shop, days_ago(1)))
+    expect stay_of(ann, market).days_unseen == 1
+  })
+}
+
+test "the limit is the latest sighting at any other venue, in any earlier stay" {
+  play(() => {
+    Cast { ann, market, .. } = market_at_hotel(days_there: 90)
+    (shop, cafe) = (add_venue(ann, "Shop"), add_venue(ann, "Café"))
+    for days in [20, 30] { observe_as(ann, market, :on_wall, days) }
+    settle_as(ann, market, :returned)
+    ann.send(Server.studio.leave(market, shop, days_ago(15)))
+    observe_as(ann, market, :on_wall, 10)
+    settle_as(ann, market, :returned)
+
+    expect ann.send(Server.studio.leave(market, cafe, days_ago(40))) fails e
+      and e.message == seen_elsewhere("Shop", days_ago(10))
+    expect ann.send(Server.studio.leave(market, shop, days_ago(40))) fails e
+      and e.message == seen_elsewhere("Hotel", days_ago(20))
+    ann.send(Server.studio.leave(market, shop, days_ago(20)))
+    expect stay_of(ann, market).left_on == days_ago(20)
+  })
+}
+
+test "a venue's word, a “not found” and an earlier leaving set no limit on the day" {
+  play(() => {
+    Cast { ann, hal, market, .. } = market_at_hotel()
+    confirm_as(hal, market, :on_wall)
+    observe_as(ann, market, :gone, 1)
+    settle_as(ann, market, :returned)
+    ann.send(Server.studio.leave(market, add_venue(ann, "Shop"), days_ago(20)))
+    expect stay_of(ann, market).days_unseen == 20
   })
 }
 
