@@ -62,3 +62,17 @@ pub fn PaintingChange.keeps_flag(self) -> Bool {
   is_closed = @is_by_painter and @entry?.event is some(:settled(_))
   is_found or is_closed
 }
+
+// The stay that a change begins, or gives another venue or first day.
+pub fn begun_stay(before: Painting?, after: Painting?) -> Stay? {
+  (earlier, later) = (before?.stay(), try after?.stay())
+  if earlier?.venue_id == later.venue_id and earlier?.left_on == later.left_on { return none }
+  later
+}
+
+// Whether a stay may begin after this entry has been recorded.
+pub fn may_follow(stay: Stay, entry: Entry) -> Bool {
+  entry.event is not :observed(:on_wall | :in_storage)
+    or entry.venue_id == stay.venue_id
+    or entry.day <= stay.left_on
+}

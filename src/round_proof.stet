@@ -3,7 +3,7 @@
 import server/backend { Tx, User }
 import server/private_rows { Private }
 import ./painting { Entry, PlacedWork }
-import ./painting_rules { PaintingChange }
+import ./painting_rules { PaintingChange, begun_stay }
 import ./state { State, describe_change, opened }
 import ./roles
 
@@ -40,6 +40,7 @@ spec fn obeys(change: PaintingChange) -> Bool {
     and change.keeps_accounts_apart()
     and change.raises_flag()
     and change.keeps_flag()
+    and begun_stay(change.before, change.after) is none
 }
 
 // Saving `placed`, whose stay has been edited, along with `entry` would obey the rules.

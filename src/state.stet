@@ -6,7 +6,7 @@ import server/private_rows { Private }
 import server/saved_state
 import server/store
 import ./painting { Entry, Painting }
-import ./painting_rules { PaintingChange }
+import ./painting_rules { PaintingChange, begun_stay, may_follow }
 import ./roles { Role }
 import ./venue { Venue, VenueDetails }
 
@@ -130,6 +130,18 @@ pub State is saved_state.Stored {
       all_paintings(before, after, tx, change => change.keeps_flag()),
     )
     proved require kept_flag
+
+    follows_sightings = paintings.all_changes(before.paintings, (id, earlier, later) => {
+      stay = begun_stay(opened(earlier), opened(later)) else return true
+      rows = before.history.all().under(id).values()
+      rows.all(row => opened(row) is some(entry) and may_follow(stay, entry))
+    })
+
+    kept_sightings = tx.keeps_rule(
+      "a work isn't left on a day before a member saw it at another venue",
+      follows_sightings,
+    )
+    proved require kept_sightings
   }
 }
 

@@ -44,7 +44,10 @@ fn sample_state() -> State {
 }
 
 fn is_allowed(user_id: Str, make_edit: fn(edit State)) -> Bool {
-  before = sample_state()
+  is_allowed_from(sample_state(), user_id, make_edit)
+}
+
+fn is_allowed_from(before: State, user_id: Str, make_edit: fn(edit State)) -> Bool {
   var after = copy before
   var tx = saved_state.fake_tx(user_id, Moment.epoch(), role_of(user_id).rank())
   make_edit(edit after)
@@ -138,4 +141,28 @@ test "a work stays flagged until a member finds it or its painter closes the mat
   expect not may_record("hal", :confirmed(:on_wall), 6, it => it.missing = none)
   expect not may_record("coordinator", :settled(:accounted_for), 6, it => it.missing = none)
   expect not is_allowed("ann", db => db.paintings.remove("market"))
+}
+
+// Whether the rules let Ann move her painting, once this happened to it at the hotel on March 6.
+fn may_move(event: Event, earlier: Whereabouts, later: Stay) -> Bool {
+  var before = sample_state()
+  before.paintings.put("market", market(earlier))
+  before.history.insert(("market", 1), entry("bo", event, 6))
+  is_allowed_from(before, "ann", db => db.paintings.put("market", market(:at_venue(later))))
+}
+
+test "a work isn't left on a day before a member saw it at another venue" {
+  (sighting, too_early) = (Event.observed(each(:on_wall, :in_storage)), Stay("shop", march(5)))
+  expect not may_move(sighting, :with_painter, too_early)
+  expect not may_move(sighting, :at_venue(Stay { ..too_early, venue_id: "hotel" }), too_early)
+  expect not may_move(sighting, :at_venue(Stay { ..too_early, left_on: march(6) }), too_early)
+  expect may_move(sighting, :with_painter, Stay("shop", march(6)))
+  expect may_move(sighting, :with_painter, Stay("hotel", march(5)))
+  expect may_move(each(:left, :confirmed(:on_wall), :observed(:gone)), :with_painter, too_early)
+
+  // Saved data may have such a stay already, and that mustn't stop it from changing.
+  expect may_move(sighting, :at_venue(too_early), Stay {
+    ..too_early,
+    member_word: report(:on_wall, 5),
+  })
 }
