@@ -1,6 +1,7 @@
 # Notes
 
 ## Open questions
+- **Should a sighting at the same venue count when a work is left there again?** Today it doesn't. A work seen at the hotel on February 28 can be marked as back on March 1 and left at the hotel as of January 10, and then has 50 days unseen.
 - **Is every difference a contradiction?** Today it is: a venue that says "in storage" contradicts a member who saw the work on the wall, even months before. It lasts until one of them reports again and they agree, so a venue can stay first just after a visit.
 - **Does a venue's "gone" report a work missing?** Today it does, even if the venue says that it was sold, since only the painter knows whether they were paid.
 - **Who closes a matter for a painter who has left or died?** Today nobody can, not even a coordinator.
@@ -22,6 +23,7 @@ What always holds:
 6. Venues that have a contradiction come first for the next visit. Within each group, the one whose paintings have the most days unseen in total comes first.
 7. A painting's history is never rewritten, and each entry is in its author's name.
 8. A work's history never shows it at two venues at once, and its top entry belongs to where the work is now.
+9. A work can't be left on a day before a member's visit saw it, on the wall or in storage, at another venue.
 
 ## Other rules
 - A day is a calendar day in Haiti, wherever the reader is.
@@ -30,6 +32,7 @@ What always holds:
 - A sighting on the very day that a work was last reported missing clears the flag only if it's recorded that day.
 - A venue is due to confirm a work 30 days after it last did, or after the work was left.
 - A work is at one venue at a time, and goes back to its painter before it goes to another. It can't be left on a future day, or before 1990.
+- A leaving that rule 9 refuses is told the latest such day and its venue, and that day itself is allowed. If two venues share that day, it's told the later stay's. A venue's word, a "not found" and an earlier leaving set no limit.
 - A history shows one stay after another, with the last to be recorded on top, whatever their days. A stay runs from "Left for sale" to the entry that the work is back, sold or lost, and what's in between goes by its day and then by when it was recorded. An entry made between two stays comes between them.
 - A painter closes a matter by saying that the work is back, sold, lost, or accounted for. The last leaves it at its venue, with its days and any contradiction as they were.
 - A sold or lost work can be marked as back. A work can only be deleted while it has no history.

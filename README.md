@@ -19,12 +19,14 @@ For every mutation, taking the store's own code on trust:
 - A report that a work is gone flags it, unless a member has seen it since that day. The flag only goes with a member's sighting that's no older than the last report, or when its painter closes the matter.
 - Only a venue's own contact changes what it says, and only a member changes what members found.
 - Only its painter edits, moves or deletes a work. Only a coordinator says who speaks for a venue.
+- A work isn't left on a day before a member's visit saw it at another venue. That's asked as a stay begins, and not of those that were already saved.
 - No entry in a history is changed or removed, and each is added in the caller's name.
 
 For single functions:
 - A sighting brings the day last seen up to its own, and clears a flag from any earlier day.
 - A venue's total is the sum of its paintings' days unseen. The ranking has each venue with paintings just once, with contradictions first and then by that total. Gathering a venue's paintings, and finding today's date in Haiti, are only tested.
 - A history's order has each entry just once. Whatever was recorded after a work was left, back, sold or lost comes above that entry, and whatever was recorded before comes below it. Between two such entries, the latest day is on top. That the page then has the work at one venue at a time, and begins where it is now, is only tested.
+- The sighting that limits the day of leaving is a member's latest at any other venue. That the refusal names it, and that its own day is accepted, are only tested.
 - The function that opens a painting for a contact gives none that isn't at their venue. The compiler checks that the only other ways into a painting are the members' and the rules'.
 
 ## What's only tested

@@ -6,7 +6,7 @@ import server/backend { User }
 import server/private_rows { Private }
 import ./painting { Entry, Painting, Photo, PlacedWork, Work }
 import ./roles
-import ./state { State }
+import ./state { State, opened }
 import ./venue { Venue }
 
 // ## Members
@@ -61,7 +61,11 @@ pub fn own_painting(db: State, user: User, id: Str) -> Painting {
   found.painting
 }
 
-pub fn history(db: State, member: Member, painting_id: Str) -> List<Entry> {
+pub fn history(db: State, member: Member, painting_id: Text) -> List<Entry> {
+  claim every number: Int {
+    if opened(db.history.row((painting_id, number))) is some(entry) { result.has(entry) }
+  }
+
   db.history.all().under(painting_id).values().map(stored => member.open(stored))
 }
 

@@ -12,6 +12,27 @@ pub fn record(edit db: State, work: Work, entry: Entry) {
   db.paintings.put(work.id, Private(work.painter_id, work.painting))
 }
 
+// The latest entry in which a member saw the work at some other venue. Of several on one day, it's
+// the last to be recorded.
+pub fn last_sighting_elsewhere(entries: [Entry], venue_id: Str) -> Entry? {
+  claim every entry in entries {
+    if entry.event is :observed(:on_wall | :in_storage) and entry.venue_id != venue_id {
+      result is some(latest) and entry.day <= latest.day
+    }
+  }
+
+  claim if result is some(latest) {
+    entries.has(latest)
+      and latest.event is :observed(:on_wall | :in_storage)
+      and latest.venue_id != venue_id
+  }
+
+  entries
+    .filter(it => it.event is :observed(:on_wall | :in_storage) and it.venue_id != venue_id)
+    .reversed()
+    .max_by(it => it.day)
+}
+
 pub data ShownEntry {
   event: Event,
   day: Date,
@@ -26,7 +47,7 @@ pub fn newest_first(db: State, member: Member, painting_id: Str) -> List<ShownEn
   reading_order(entries).map(number => show(db, member, entries[number]))
 }
 
-fn show(db: State, member: Member, entry: Entry) -> ShownEntry {
+pub fn show(db: State, member: Member, entry: Entry) -> ShownEntry {
   ShownEntry {
     event: entry.event,
     day: entry.day,

@@ -5,7 +5,7 @@ import ./main { play }
 import ./painting { Details, Outcome }
 import ./people { invited }
 import ./stay { Spot }
-import ./studio { days_ago, page_of, settle_as, stay_of }
+import ./studio { days_ago, page_of, seen_elsewhere, settle_as, stay_of }
 import ./venues { add_venue }
 import ./visits { observe_as }
 import ./works { WorkPage }
@@ -83,7 +83,12 @@ test "what's said between two stays comes between them, and “accounted for” 
 }
 
 type FewDays = Int where 0 <= it <= 4
-type Place = hotel | shop
+
+table Place | label: Str {
+  hotel     | "Hotel"
+  shop      | "Shop"
+}
+
 type Ending = Outcome where it is not :accounted_for
 
 type Happening =
@@ -104,18 +109,24 @@ test "a history has its work in one place at a time, and ends where it is now" (
     venue_ids = [add_venue(ann, "Hotel"), add_venue(ann, "Shop")]
     contacts = [invited("Hal", :contact, venue_ids[0]), invited("Sam", :contact, venue_ids[1])]
     id = ann.send(Server.studio.add(Details { title: "Market" }))
-    var days_passed = 0
+    var days_passed = 0, sightings = List<(Place, Date)>()
     for stay in stays {
       left_on = days_ago(stay.days_late - days_passed)
-      ann.send(Server.studio.leave(id, venue_ids[Int(stay.place)], left_on)) catch e {
-        expect e.field == "day"
+      leaving = Server.studio.leave(id, venue_ids[Int(stay.place)], left_on)
+      clashes = sightings.filter(((place, day)) => place != stay.place and day > left_on)
+      if clashes.max_by(it => it.1) is some((place, day)) {
+        expect ann.send(leaving) fails e and e.message == seen_elsewhere(place.label, day)
         continue
       }
 
+      ann.send(leaving)
       for happening in stay.happenings {
         match happening {
-          :visit(spot, days_late) => if days_ago(days_late - days_passed) >= left_on {
+          :visit(spot, days_late) => {
+            day = days_ago(days_late - days_passed)
+            if day < left_on { continue }
             observe_as(ann, id, spot, days_late - days_passed)
+            if spot is not :gone { sightings.push((stay.place, day)) }
           }
           :confirmation(spot) => confirm_as(contacts[Int(stay.place)], id, spot)
           :accounted_for => if stay_of(ann, id).missing is not none {

@@ -8,6 +8,7 @@ import server/store
 import ./painting { Entry, Painting }
 import ./painting_rules { PaintingChange, begun_stay, may_follow }
 import ./roles { Role }
+import ./stay { Stay }
 import ./venue { Venue, VenueDetails }
 
 // A form shows the message that follows each `where`.
@@ -133,8 +134,7 @@ pub State is saved_state.Stored {
 
     follows_sightings = paintings.all_changes(before.paintings, (id, earlier, later) => {
       stay = begun_stay(opened(earlier), opened(later)) else return true
-      rows = before.history.all().under(id).values()
-      rows.all(row => opened(row) is some(entry) and may_follow(stay, entry))
+      may_begin(before, id, stay)
     })
 
     kept_sightings = tx.keeps_rule(
@@ -180,6 +180,16 @@ fn added_entry(before: State, after: State, painting_id: Str) -> Private<Entry>?
   number = before.history.count_under(painting_id)
   if before.history.has((painting_id, number)) { return none }
   after.history.get((painting_id, number))
+}
+
+// Whether everything in a painting's history allows this stay.
+fn may_begin(db: State, painting_id: Text, stay: Stay) -> Bool {
+  claim result == every number: Int {
+    if opened(db.history.row((painting_id, number))) is some(entry) { may_follow(stay, entry) }
+  }
+
+  keys = db.history.all().under(painting_id).keys()
+  keys.all(key => opened(db.history.get(key)) is some(entry) and may_follow(stay, entry))
 }
 
 // The claim in main.stet keeps queries and mutations from calling this.

@@ -3,11 +3,12 @@ import calls { Edit, Seen }
 import time { Date }
 import server/backend { Tx, User }
 import server/private_rows { Private }
-import ./access
+import ./access { Member }
 import ./haiti
 import ./history
 import ./painting { Details, Entry, Note, Outcome, Painting, Work }
-import ./state { State }
+import ./painting_rules { may_follow }
+import ./state { State, opened }
 import ./stay { Stay }
 import ./works { Revision }
 
@@ -57,10 +58,29 @@ export mutation leave(
 
   today = haiti.today(tx.now)
   haiti.check_has_come(day, today)
+  stay = Stay(venue_id, day)
+  check_not_seen_elsewhere(db, access.member(user), id, stay)
 
-  painting.whereabouts = :at_venue(Stay(venue_id, day))
+  painting.whereabouts = :at_venue(stay)
   entry = Entry { event: :left, day, recorded_on: today, author_id: user.id, venue_id, note }
   history.record(edit db, Work { id, painter_id: user.id, painting }, entry)
+}
+
+fn check_not_seen_elsewhere(db: State, member: Member, id: Text, stay: Stay) {
+  claim every number: Int {
+    if succeeds and opened(db.history.row((id, number))) is some(entry) { may_follow(stay, entry) }
+  }
+
+  entries = access.history(db, member, id)
+  sighting = history.last_sighting_elsewhere(entries, stay.venue_id) else return
+  if stay.left_on < sighting.day {
+    fail calls.invalid(
+      `A member saw this work at {venue} on {day}. Choose that day or a later one.`,
+      field: "day",
+    )
+      .with_value("venue", history.show(db, member, sighting).venue)
+      .with_value("day", "{sighting.day}")
+  }
 }
 
 // `seen` keeps a painter from closing a matter over a report that they haven't read.

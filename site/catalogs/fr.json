@@ -302,6 +302,7 @@
   "text: OK": "OK",
   "text: Notifications": "Notifications",
   "text: This browser is too old for this page, so parts of it may not work.": "Ce navigateur est trop ancien, et certaines parties de la page risquent de ne pas fonctionner.",
+  "text: A member saw this work at {venue} on {day}. Choose that day or a later one.": "Un membre a vu cette œuvre le {day} ({venue}). Choisissez ce jour-là ou un jour ultérieur.",
   "text: A password has to be 1 to 4,096 bytes.": "Un mot de passe doit faire de 1 à 4 096 octets.",
   "text: A service that this site needs isn't available. Please try again.": "Un service nécessaire à ce site est indisponible. Veuillez réessayer.",
   "text: A work that has a history stays on record.": "Une œuvre qui a un historique reste au registre.",

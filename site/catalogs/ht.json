@@ -302,6 +302,7 @@
   "text: OK": "Dakò",
   "text: Notifications": "Notifikasyon",
   "text: This browser is too old for this page, so parts of it may not work.": "Navigatè sa a twò ansyen pou paj la, gen pati ki ka pa mache.",
+  "text: A member saw this work at {venue} on {day}. Choose that day or a later one.": "Yon manm te wè tablo sa a nan {venue} nan dat {day}. Chwazi jou sa a oswa yon jou apre.",
   "text: A password has to be 1 to 4,096 bytes.": "Yon modpas dwe gen ant 1 ak 4 096 oktè.",
   "text: A service that this site needs isn't available. Please try again.": "Yon sèvis sit la bezwen pa disponib. Tanpri eseye ankò.",
   "text: A work that has a history stays on record.": "Yon tablo ki gen istorik rete nan rejis la.",
