@@ -1,7 +1,10 @@
-import test_tabs { open_tab }
+import test_tabs { css, open_tab }
 import server/scenarios
 import ./confirmations { Cast, market_at_hotel }
 import ./main { play }
+import ./studio { settle_as }
+import ./venues { add_venue }
+import ./visits { observe_as }
 
 with scenarios, test_tabs
 
@@ -18,6 +21,28 @@ test "a member switches to Creole, and gets its dates and refusals too" {
     tab.click("Sou mi an")
     tab.click("Anrejistre vizit la")
     expect tab.is_visible("“Market” pa t ko la jou sa a.")
+  })
+}
+
+test "the day in a refusal is in the reader's language" {
+  (language, refusal) = each(
+    ("Kreyòl", "Yon manm te wè tablo sa a nan Hotel nan dat 28 fevriye 2027."),
+    ("Français", "Un membre a vu cette œuvre le 28 févr. 2027 (Hotel)."),
+  )
+
+  play(() => {
+    Cast { ann, market, .. } = market_at_hotel()
+    observe_as(ann, market, :on_wall, 1)
+    settle_as(ann, market, :returned)
+    _ = add_venue(ann, "Shop")
+    tab = ann.open_tab("/paintings/{market}")
+    tab.click("Account menu")
+    tab.click(language)
+    tab.click(css("main header .primary"))
+    tab.type(css("[name=venue_id]"), "Shop, Jacmel")
+    tab.type(css("[name=day]"), "2027-02-27")
+    tab.click(css("dialog .primary"))
+    expect tab.has_text(css("dialog"), refusal)
   })
 }
 

@@ -5,7 +5,9 @@ import ./confirmations { Cast, confirm_as, market_at_hotel }
 import ./cooperative { Cooperative }
 import ./main { play }
 import ./people { invited }
+import ./studio { settle_as }
 import ./venues { add_venue }
+import ./visits { observe_as }
 
 with scenarios, test_tabs
 
@@ -74,6 +76,27 @@ test "a painter adds a work, leaves it at a venue, and edits it" {
     tab.type("Currency", "US dollars")
     tab.click("Save")
     expect tab.is_visible("Ann · 1,200 USD") and tab.is_visible("10 days unseen")
+  })
+}
+
+test "a painter who gives too early a day is told where the work was seen, and corrects it" {
+  play(() => {
+    Cast { ann, market, .. } = market_at_hotel(days_there: 90)
+    observe_as(ann, market, :in_storage, 1)
+    settle_as(ann, market, :returned)
+    _ = add_venue(ann, "Shop")
+    tab = ann.open_tab("/paintings/{market}")
+    tab.click("Leave it at a venue")
+    tab.type("Venue", "Shop, Jacmel")
+    tab.type("Day you left it", "2027-02-27")
+    tab.click("Save")
+    expect tab.is_visible(
+      "A member saw this work at Hotel on Feb 28, 2027. Choose that day or a later one."
+    )
+    expect tab.attribute("Day you left it", "aria-invalid") == "true"
+    tab.type("Day you left it", "2027-02-28")
+    tab.click("Save")
+    expect tab.is_visible("Left there on Feb 28, 2027") and tab.is_visible("1 day unseen")
   })
 }
 

@@ -80,6 +80,7 @@ fn check_not_seen_elsewhere(db: State, member: Member, id: Text, stay: Stay) {
     )
       .with_value("venue", history.show(db, member, sighting).venue)
       .with_value("day", "{sighting.day}")
+      .with_code("seen_elsewhere:{sighting.day}")  // so that the page can put the day in words
   }
 }
 

@@ -1,12 +1,14 @@
 // Where a painter says that a work has gone.
-import calls { Seen }
+import calls { CallError, Seen }
 import messages { translate }
+import time { Date }
 import ../../src/painting { Outcome }
 import ../../src/studio
 import ../../src/venues
 import ../../src/works { Revision, WorkPage }
 import ./forms { Field, FormButtons, FormDialog }
 import ./venue_forms { VenueOptions }
+import ./words
 
 pub view LeaveDialog(page: WorkPage, on.close) {
   live choices = Server.venues.choices()
@@ -15,7 +17,7 @@ pub view LeaveDialog(page: WorkPage, on.close) {
     <form
       on.submit={
         // allow(unchecked-edit): The form only suggests today's date, and replaces nothing.
-        await Server.studio.leave(page.work.id, form)
+        await Server.studio.leave(page.work.id, form) catch e { fail with_day_in_words(e) }
         on.close()
       }
     >
@@ -35,6 +37,13 @@ pub view LeaveDialog(page: WorkPage, on.close) {
       <FormButtons on.cancel={on.close()}/>
     </form>
   </FormDialog>
+}
+
+// A refusal's sentence is translated as it arrives, but that leaves its day as 2027-02-28.
+fn with_day_in_words(refusal: CallError) -> CallError {
+  written = refusal.code?.strip_prefix("seen_elsewhere:") else return refusal
+  day = Date.parse(written) else panic("the server puts a day in that code")
+  CallError { ..refusal, message: refusal.message.replace(written, words.date(day)) }
 }
 
 pub view SettleDialog(page: WorkPage, seen: Seen<Revision>, on.close) {
