@@ -6,7 +6,8 @@ import ./confirmations { Cast, confirm_as, market_at_hotel }
 import ./cooperative { Cooperative }
 import ./main { play }
 import ./people { invited, person_named }
-import ./studio { stay_of }
+import ./studio { hang, stay_of }
+import ./venues { add_venue }
 import ./visits { observe_as }
 
 with scenarios, test_tabs
@@ -33,6 +34,44 @@ test "the next visit goes by contradictions and then days, which grow overnight"
     wait(24h)
     tab.show()
     expect tab.texts(css(".figure")) == ["28", "134", "109"]
+  })
+}
+
+// The hotel says today that "Market" is in storage, and a work at the shop has 300 days unseen.
+fn market_in_storage(days_since_on_wall: Int) -> Cast {
+  cast = market_at_hotel(days_there: 90)
+  _ = hang(cast.ann, "Harbor", add_venue(cast.ann, "Shop"), 300)
+  observe_as(cast.ann, cast.market, :on_wall, days_since_on_wall)
+  confirm_as(cast.hal, cast.market, :in_storage)
+  cast
+}
+
+test "a work that's in storage 8 days after it was on the wall is a contradiction on no screen" {
+  play(() => {
+    Cast { ann, hotel, market, .. } = market_in_storage(days_since_on_wall: 8)
+    tab = ann.open_tab("/next")
+    expect tab.texts(css(".stop h2, .figure")) == ["Shop", "300", "Hotel", "8"]
+    expect tab.count(css(".dispute, .disputed, .warning")) == 0
+    tab.visit("/mine")
+    expect tab.texts(css(".stats dd")) == ["2", "0", "0", "300 days"]
+    expect tab.texts(css("h3")) == ["Harbor", "Market"]
+    tab.visit("/venues/{hotel}")
+    expect tab.texts(css(".stats dd, .badge")) == ["1", "8", "0", "0", "8 days unseen"]
+    tab.visit("/paintings/{market}")
+    expect tab.count(css(".alert")) == 0
+    expect tab.texts(css(".accounts dd"))
+      == ["On the wall", "Ann Feb 21, 2027", "In storage", "Hal Mar 1, 2027"]
+  })
+}
+
+test "after 7 days that's a contradiction, which time alone doesn't end" {
+  play(() => {
+    tab = market_in_storage(days_since_on_wall: 7).ann.open_tab("/next")
+    expect tab.texts(css(".stop h2, .figure")) == ["Hotel", "7", "Shop", "300"]
+    scenarios.move_clock(24h * 10)
+    tab.reload()
+    expect tab.texts(css(".stop h2, .figure")) == ["Hotel", "17", "Shop", "310"]
+    expect tab.texts(css(".first .badge")) == ["1 painting", "1 contradiction"]
   })
 }
 

@@ -42,6 +42,29 @@ test "only its painter closes the matter, which resets no days" {
   })
 }
 
+test "wall against storage goes by the day of the visit, and not the day that it's recorded" {
+  play(() => {
+    (Cast { ann, hal, market, .. }, bo) = (market_at_hotel(days_there: 90), invited("Bo"))
+    scenarios.move_clock(24h * -19)  // to February 10
+    confirm_as(hal, market, :on_wall)
+    scenarios.move_clock(24h * 19)
+    observe_as(ann, market, :in_storage, 14)
+    expect stay_of(ann, market).is_contradicted
+    observe_as(bo, market, :in_storage)
+    expect not stay_of(ann, market).is_contradicted and stay_of(ann, market).days_unseen == 0
+  })
+}
+
+test "a venue contradicts a member who couldn't find a work, however long ago" {
+  play(() => {
+    Cast { ann, hal, market, .. } = market_at_hotel(days_there: 90)
+    observe_as(ann, market, :gone, 55)
+    confirm_as(hal, market, :on_wall)
+    shown = stay_of(ann, market)
+    expect shown.is_contradicted and shown.missing is not none and shown.days_unseen == 90
+  })
+}
+
 test "a visit's mistakes are explained" {
   play(() => {
     Cast { ann, hotel, market, .. } = market_at_hotel()
