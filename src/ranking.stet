@@ -15,11 +15,7 @@ pub fn Tally.new(stays: [Stay], today: Date) -> Tally {
   claim result.works == stays.size
   claim result.days_unseen
     == stays.sum(stay => max(0, today.day_number() - stay.last_seen.day_number()))
-  claim (result.contradictions > 0) == any stay in stays {
-    stay.venue_word is not none
-      and stay.member_word is not none
-      and stay.venue_word?.spot != stay.member_word?.spot
-  }
+  claim result.contradictions == stays.count(stay => stay.is_contradicted())
 
   Tally {
     works: stays.size,
@@ -49,5 +45,21 @@ spec fn may_precede(first: Tally, second: Tally) -> Bool {
     first.days_unseen >= second.days_unseen
   } else {
     first.contradictions > 0
+  }
+}
+
+// A venue only goes ahead of one with more days unseen if somebody's latest word is that a work is
+// gone, or its two accounts differ within a week.
+pub proof fn rehanging_puts_no_venue_first(stays: [Stay], other: Tally, today: Date) {
+  spec tally = Tally(stays, today)
+  claim if may_precede(tally, other) and tally.days_unseen < other.days_unseen {
+    any stay in stays {
+      stay.venue_word is some(said)
+        and stay.member_word is some(found)
+        and said.spot != found.spot
+        and (said.spot is :gone
+          or found.spot is :gone
+          or -7 <= said.day.day_number() - found.day.day_number() <= 7)
+    }
   }
 }

@@ -31,6 +31,17 @@ pub fn Stay.days_unseen(self, today: Date) -> Int {
 }
 
 pub fn Stay.is_contradicted(self) -> Bool {
+  claim if @venue_word is some(said) and @member_word is some(found) {
+    match (said.spot, found.spot) {
+      (:gone, :on_wall | :in_storage) | (:on_wall | :in_storage, :gone) => result
+      (:on_wall, :in_storage) | (:in_storage, :on_wall) =>
+        result == (-7 <= said.day.day_number() - found.day.day_number() <= 7)
+      else => not result
+    }
+  } else {
+    not result
+  }
+
   @venue_word is some(venue) and @member_word is some(member) and venue.spot != member.spot
 }
 

@@ -64,6 +64,18 @@ test "it takes both accounts to make a contradiction, and either can end it" {
   expect not stay.is_contradicted()
 }
 
+test "wall and storage contradict within 7 days either way, and gone does however far apart" {
+  (said, found) = each((Spot.on_wall, Spot.in_storage), (Spot.in_storage, Spot.on_wall))
+  (day, is_close) = each((7, false), (8, true), (15, true), (22, true), (23, false))
+  expect with_accounts(report(said, 15), report(found, day)).is_contradicted() == is_close
+  expect with_accounts(report(:gone, 15), report(found, day)).is_contradicted()
+  expect with_accounts(report(said, 15), report(:gone, day)).is_contradicted()
+}
+
+fn with_accounts(venue_word: Report, member_word: Report) -> Stay {
+  Stay { ..new_stay(), venue_word, member_word }
+}
+
 test "a confirmation is due 30 days after the last, whatever members have seen" {
   var stay = new_stay()
   stay.observe(report(:on_wall, 20), march(20))
@@ -93,6 +105,14 @@ fn is_missing_in_model(log: [Told]) -> Bool {
   false
 }
 
+fn is_contradicted_in_model(log: [Told]) -> Bool {
+  by_day = log.sorted_by(it => it.day)
+  said = by_day.last_where(it => not it.is_member) else return false
+  found = by_day.last_where(it => it.is_member) else return false
+  if (said.spot is :gone) != (found.spot is :gone) { return true }
+  said.spot != found.spot and said.day - 7 <= found.day <= said.day + 7
+}
+
 test "a stay agrees with a model that keeps every report" (steps: List<Step>) {
   var stay = Stay("hotel", Date.from_day_number(0)), log = List<Told>(), today = 0
   for step in steps {
@@ -111,5 +131,6 @@ test "a stay agrees with a model that keeps every report" (steps: List<Step>) {
       log.filter(it => it.is_member and it.spot is not :gone).map(it => it.day).max() else 0
     expect stay.days_unseen(Date.from_day_number(today)) == today - last_seen
     expect (stay.missing is not none) == is_missing_in_model(log)
+    expect stay.is_contradicted() == is_contradicted_in_model(log)
   }
 }
