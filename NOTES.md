@@ -2,34 +2,33 @@
 
 ## Open questions
 - **Should a sighting at the same venue count when a work is left there again?** Today it doesn't. A work seen at the hotel on February 28 can be marked as back on March 1 and left at the hotel as of January 10, and then has 50 days unseen.
-- **Is every difference a contradiction?** Today it is: a venue that says "in storage" contradicts a member who saw the work on the wall, even months before. It lasts until one of them reports again and they agree, so a venue can stay first just after a visit.
-- **Does a venue's "gone" report a work missing?** Today it does, even if the venue says that it was sold, since only the painter knows whether they were paid.
-- **Who closes a matter for a painter who has left or died?** Today nobody can, not even a coordinator.
 
 ## Rules that must always hold
 Who may see and do what:
 - A **visitor** sees only the sign-in form. Nobody joins without an invitation.
 - A **venue's contact** sees only the works that are with their venue now, and says whether each is on the wall, in storage or gone. They never see what members found or wrote, so their word is their own.
 - A **member** sees every work, its history and every venue. They add and correct venues, and record what they see on a visit.
-- A **painter** is the member who added a work. Only they can change its details, leave it at a venue, or say that it's back, sold or lost.
+- A **painter** is the member who added a work. Only they can change its details, leave it at a venue, or say that it's back, sold or lost. Nobody closes a matter for them, even if they have left or died.
 - A **coordinator** is a member who also invites people, gives them roles and disables them.
 
 What always holds:
-1. A venue's confirmation never resets the days since a member saw a painting.
+1. A venue's confirmation never resets the days since a member saw a painting, or clears a flag.
 2. While a painting is at a venue, only a member who sees it resets those days. Looking and not finding it doesn't.
 3. Only a venue's own contact speaks for it.
-4. A work is flagged missing when its venue says that it's gone, or a member can't find it.
+4. A work is flagged missing when its venue says that it's gone, or a member can't find it. That's so even if the venue says that it was sold, since only the painter knows whether they were paid.
 5. A work reported missing stays flagged until a member finds it or its painter closes the matter. A sighting from before the report isn't a find.
 6. Venues that have a contradiction come first for the next visit. Within each group, the one whose paintings have the most days unseen in total comes first.
 7. A painting's history is never rewritten, and each entry is in its author's name.
 8. A work's history never shows it at two venues at once, and its top entry belongs to where the work is now.
 9. A work can't be left on a day before a member's visit saw it, on the wall or in storage, at another venue.
+10. Wall against storage puts a venue first only when the two reports are at most 7 days apart.
 
 ## Other rules
 - A day is a calendar day in Haiti, wherever the reader is.
 - Leaving a work at a venue counts as seeing it, so its days start then.
 - A visit may be recorded late. It then doesn't replace a newer one, and "not found" raises no flag if the work has been seen since.
 - A sighting on the very day that a work was last reported missing clears the flag only if it's recorded that day.
+- A contradiction is between the venue's latest word and the members' latest. Gone or not found contradicts on the wall or in storage, however far apart they are. Wall and storage contradict each other within 7 days, in either order, going by the day of the visit. Time passing alone neither makes nor ends one.
 - A venue is due to confirm a work 30 days after it last did, or after the work was left.
 - A work is at one venue at a time, and goes back to its painter before it goes to another. It can't be left on a future day, or before 1990.
 - A leaving that rule 9 refuses is told the latest such day and its venue, and that day itself is allowed. If two venues share that day, it's told the later stay's. A venue's word, a "not found" and an earlier leaving set no limit.

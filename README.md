@@ -24,6 +24,7 @@ For every mutation, taking the store's own code on trust:
 
 For single functions:
 - A sighting brings the day last seen up to its own, and clears a flag from any earlier day.
+- Two accounts contradict just when one has the work gone and the other doesn't, or when one says the wall and the other storage, at most 7 days apart. Nothing else puts a venue ahead of one with more days unseen. Keeping the members' latest visit as their account is only tested.
 - A venue's total is the sum of its paintings' days unseen. The ranking has each venue with paintings just once, with contradictions first and then by that total. Gathering a venue's paintings, and finding today's date in Haiti, are only tested.
 - A history's order has each entry just once. Whatever was recorded after a work was left, back, sold or lost comes above that entry, and whatever was recorded before comes below it. Between two such entries, the latest day is on top. That the page then has the work at one venue at a time, and begins where it is now, is only tested.
 - The sighting that limits the day of leaving is a member's latest at any other venue. That the refusal names it, and that its own day is accepted, are only tested.

@@ -20,6 +20,9 @@ pub data Stay {
 
 pub const days_between_confirmations = 30
 
+// If "on the wall" and "in storage" are further apart than this, the work was simply moved.
+const max_days_to_contradict = 7
+
 // Whoever leaves a painting has it before their eyes, so that's its first sighting.
 pub fn Stay.new(venue_id: Str, left_on: Date) -> Stay {
   Stay { venue_id, left_on, last_seen: left_on }
@@ -42,7 +45,11 @@ pub fn Stay.is_contradicted(self) -> Bool {
     not result
   }
 
-  @venue_word is some(venue) and @member_word is some(member) and venue.spot != member.spot
+  venue = @venue_word else return false
+  member = @member_word else return false
+  if venue.spot == member.spot { return false }
+  if venue.spot is :gone or member.spot is :gone { return true }
+  (venue.day.day_number() - member.day.day_number()).abs() <= max_days_to_contradict
 }
 
 pub fn Stay.is_confirmation_due(self, today: Date) -> Bool {
