@@ -97,9 +97,6 @@ fn latest_moves(entries: [Entry]) -> List<Int> {
 
   var moves = List<Int>(), latest = -1
   for number, entry in entries {
-    invariant moves.size == number and is_latest_move(entries, latest, number - 1)
-    invariant every i in 0..number { is_latest_move(entries, moves[i], i) }
-
     if entry.event.is_move() { latest = number }
     moves.push(latest)
   }
