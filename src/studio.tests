@@ -100,6 +100,19 @@ test "the limit is the latest sighting at any other venue, in any earlier stay" 
   })
 }
 
+test "if a work was seen at two venues on the day that it moved, the refusal names the later" {
+  play(() => {
+    Cast { ann, market, .. } = market_at_hotel()
+    observe_as(ann, market, :on_wall, 3)
+    settle_as(ann, market, :returned)
+    ann.send(Server.studio.leave(market, add_venue(ann, "Shop"), days_ago(3)))
+    observe_as(ann, market, :on_wall, 3)
+    settle_as(ann, market, :returned)
+    expect ann.send(Server.studio.leave(market, add_venue(ann, "Café"), days_ago(4))) fails e
+      and e.message == seen_elsewhere("Shop", days_ago(3))
+  })
+}
+
 test "a venue's word, a “not found” and an earlier leaving set no limit on the day" {
   play(() => {
     Cast { ann, hal, market, .. } = market_at_hotel()
