@@ -1,3 +1,5 @@
+import ./painting { Whereabouts }
+
 pub fn march(day: Int) -> Date { Date.of(2027, 3, day) else panic("March has no such day") }
 
 pub fn report(spot: Spot, day: Int, author_id: Str = "someone") -> Report {
@@ -84,17 +86,33 @@ test "a confirmation is due 30 days after the last, whatever members have seen" 
   expect not stay.is_confirmation_due(march(31))
 }
 
-type FewDays = Int where 0 <= it <= 3
-data Step { is_member: Bool, spot: Spot, days_passed: FewDays, days_late: FewDays }
-data Told { is_member: Bool, spot: Spot, day: Int, recorded_on: Int }
+// Returns none if there's no matter to close.
+fn accounted_for(stay: Stay) -> Stay? {
+  :at_venue(closed) = try Whereabouts.at_venue(stay).settled(:accounted_for) else panic("it stays")
+  closed
+}
 
-// The model keeps every report, and asks of each loss whether any sighting answers it.
+test "a report that comes in after the matter was closed opens a new one, whatever its day" {
+  var stay = new_stay()
+  stay.confirm(report(:gone, 5))
+  stay = accounted_for(stay) else panic("it's flagged")
+  day = each(3, 5, 8)
+  stay.observe(report(:gone, day), march(8))
+  expect stay.missing == Missing { since: march(day), last_reported: march(day) }
+}
+
+type FewDays = Int where 0 <= it <= 3
+type Act = confirmation(Spot) | visit(spot: Spot, days_late: FewDays) | closing
+data Step { act: Act, days_passed: FewDays }
+data Told { act: Act, day: Int, recorded_on: Int }
+
+// The model keeps all that was told, and asks of each loss whether anything answers it.
 fn is_missing_in_model(log: [Told]) -> Bool {
   for i, loss in log {
-    if loss.spot is not :gone { continue }
-    var is_answered = false
+    if loss.act is not :confirmation(:gone) | :visit(:gone, _) { continue }
+    var is_answered = log[i..].any(it => it.act is :closing)
     for j, sighting in log {
-      if not sighting.is_member or sighting.spot is :gone { continue }
+      if sighting.act is not :visit(:on_wall | :in_storage, _) { continue }
       is_later_that_day = j > i and sighting.day == loss.day and sighting.recorded_on == loss.day
       if sighting.day > loss.day or is_later_that_day { is_answered = true }
     }
@@ -107,30 +125,58 @@ fn is_missing_in_model(log: [Told]) -> Bool {
 
 fn is_contradicted_in_model(log: [Told]) -> Bool {
   by_day = log.sorted_by(it => it.day)
-  said = by_day.last_where(it => not it.is_member) else return false
-  found = by_day.last_where(it => it.is_member) else return false
-  if (said.spot is :gone) != (found.spot is :gone) { return true }
-  said.spot != found.spot and said.day - 7 <= found.day <= said.day + 7
+  venue = by_day.last_where(it => it.act is :confirmation(_)) else return false
+  member = by_day.last_where(it => it.act is :visit(_, _)) else return false
+  (:confirmation(said), :visit(found, _)) = (venue.act, member.act) else panic("just found")
+  if (said is :gone) != (found is :gone) { return true }
+  said != found and venue.day - 7 <= member.day <= venue.day + 7
 }
 
-test "a stay agrees with a model that keeps every report" (steps: List<Step>) {
+fn expect_agreement(steps: [Step]) {
   var stay = Stay("hotel", Date.from_day_number(0)), log = List<Told>(), today = 0
   for step in steps {
     today += step.days_passed
-    day = if step.is_member { max(0, today - step.days_late) } else { today }
-    told = Report { spot: step.spot, day: Date.from_day_number(day), author_id: "someone" }
-    if step.is_member {
-      stay.observe(told, Date.from_day_number(today))
-    } else {
-      stay.confirm(told)
+    day = if step.act is :visit(_, days_late) { max(0, today - days_late) } else { today }
+    (date, now, author_id) = (Date.from_day_number(day), Date.from_day_number(today), "someone")
+    match step.act {
+      :confirmation(spot) => stay.confirm(Report { spot, day: date, author_id })
+      :visit(spot, _) => stay.observe(Report { spot, day: date, author_id }, now)
+      :closing => {
+        closed = accounted_for(stay)
+        expect (closed is not none) == is_missing_in_model(log)
+        stay = closed else continue
+      }
     }
 
-    log.push(Told { is_member: step.is_member, spot: step.spot, day, recorded_on: today })
+    log.push(Told { act: step.act, day, recorded_on: today })
 
-    last_seen =
-      log.filter(it => it.is_member and it.spot is not :gone).map(it => it.day).max() else 0
-    expect stay.days_unseen(Date.from_day_number(today)) == today - last_seen
+    sightings = log.filter(it => it.act is :visit(:on_wall | :in_storage, _))
+    expect stay.days_unseen(now) == today - (sightings.map(it => it.day).max() else 0)
     expect (stay.missing is not none) == is_missing_in_model(log)
     expect stay.is_contradicted() == is_contradicted_in_model(log)
+  }
+}
+
+test "a stay agrees with a model that keeps every report and closing" (steps: List<Step>) {
+  expect_agreement(steps)
+}
+
+// Generated steps seldom fall on the same day, which is where the rules are finest.
+test "it agrees for every four steps that are at most a day apart" {
+  var choices = List<Step>()
+  for days_passed in [FewDays(0), FewDays(1)] {
+    choices.push(Step { act: :closing, days_passed })
+    for spot in [Spot.on_wall, Spot.gone] {
+      for act in [Act.confirmation(spot), :visit(spot, 0), :visit(spot, 1)] {
+        choices.push(Step { act, days_passed })
+      }
+    }
+  }
+
+  first = each(choices)
+  for second in choices {
+    for third in choices {
+      for fourth in choices { expect_agreement([first, second, third, fourth]) }
+    }
   }
 }
