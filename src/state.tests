@@ -1,5 +1,6 @@
 // These tests break each rule in `State.rules` on purpose. The mutations never do, so nothing else
-// would notice if a rule were weakened or removed.
+// would notice if a rule were weakened or removed. Each names the rule that it expects, or another
+// rule could refuse the change in its place.
 import ./painting { Details, Event, Whereabouts }
 import ./stay { Stay, march, report }
 
@@ -43,126 +44,149 @@ fn sample_state() -> State {
   sample
 }
 
-fn is_allowed(user_id: Str, make_edit: fn(edit State)) -> Bool {
-  is_allowed_from(sample_state(), user_id, make_edit)
+// The first rule that the edit breaks, or none if it would be saved.
+fn refusal(user_id: Str, make_edit: fn(edit State)) -> Text? {
+  refusal_from(sample_state(), user_id, make_edit)
 }
 
-fn is_allowed_from(before: State, user_id: Str, make_edit: fn(edit State)) -> Bool {
+fn refusal_from(before: State, user_id: Str, make_edit: fn(edit State)) -> Text? {
   var after = copy before
   var tx = saved_state.fake_tx(user_id, Moment.epoch(), role_of(user_id).rank())
   make_edit(edit after)
   saved_state.run_rules(before, after, edit tx)
-  tx.broken_rule is none
+  tx.broken_rule.map(broken => Text(broken.text()))
 }
 
 test "only a coordinator sets someone else's name" {
-  expect is_allowed(each("ann", "coordinator"), db => db.names.put("ann", "Ann"))
-  expect not is_allowed("bo", db => db.names.put("ann", "Ann"))
+  rule = "only a coordinator sets someone else's name"
+  expect refusal(each("ann", "coordinator"), db => db.names.put("ann", "Ann")) is none
+  expect refusal("bo", db => db.names.put("ann", "Ann")) == rule
 }
 
 test "only a coordinator says who speaks for a venue" {
-  expect is_allowed("coordinator", db => db.contacts.put("sam", "hotel"))
-  expect not is_allowed(each("ann", "sam"), db => db.contacts.put("sam", "hotel"))
+  rule = "only a coordinator says who speaks for a venue"
+  expect refusal("coordinator", db => db.contacts.put("sam", "hotel")) is none
+  expect refusal(each("ann", "sam"), db => db.contacts.put("sam", "hotel")) == rule
 }
 
 test "only members change a venue, and nobody removes one" {
+  rule = "only members change a venue, and nobody removes one"
   renamed = Venue { details: VenueDetails { name: "Inn", town: "Jacmel" } }
-  expect is_allowed("ann", db => db.venues.put("hotel", renamed))
-  expect not is_allowed("hal", db => db.venues.put("hotel", renamed))
-  expect not is_allowed("coordinator", db => db.venues.remove("hotel"))
+  expect refusal("ann", db => db.venues.put("hotel", renamed)) is none
+  expect refusal("hal", db => db.venues.put("hotel", renamed)) == rule
+  expect refusal("coordinator", db => db.venues.remove("hotel")) == rule
 }
 
 test "history is only added to, and in one's own name" {
-  expect is_allowed("ann", db => db.history.put(("market", 1), entry("ann", :left, 1)))
-  expect not is_allowed("bo", db => db.history.put(("market", 1), entry("ann", :left, 1)))
-  expect not is_allowed(
-    "hal",
-    db => db.history.put(("market", 0), entry("hal", :confirmed(:on_wall), 5)),
-  )
-  expect not is_allowed(each("ann", "hal", "coordinator"), db => db.history.remove(("market", 0)))
+  rule = "history is only added to, and in one's own name"
+  expect refusal("ann", db => db.history.put(("market", 1), entry("ann", :left, 1))) is none
+  expect refusal("bo", db => db.history.put(("market", 1), entry("ann", :left, 1))) == rule
+  retraction = entry("hal", :confirmed(:on_wall), 5)
+  expect refusal("hal", db => db.history.put(("market", 0), retraction)) == rule
+  expect refusal(each("ann", "hal", "coordinator"), db => db.history.remove(("market", 0))) == rule
+}
+
+test "a work never passes to another painter" {
+  passed_on = market(:at_venue(flagged_stay()), each("bo", "hal", "coordinator"))
+  expect refusal(
+    each("ann", "bo", "hal", "coordinator"),
+    db => db.paintings.put("market", passed_on),
+  ) == "a work never passes to another painter"
 }
 
 test "only its painter describes a work, or moves it" {
+  rule = "only its painter describes a work, or moves it"
   renamed = Private("ann", Painting {
     details: Details { title: "Fair" },
     whereabouts: :at_venue(flagged_stay()),
   })
 
-  expect is_allowed("ann", db => db.paintings.put("market", renamed))
+  expect refusal("ann", db => db.paintings.put("market", renamed)) is none
   other = each("bo", "hal", "coordinator")
-  expect not is_allowed(other, db => db.paintings.put("market", renamed))
-  expect not is_allowed(other, db => db.paintings.put("new", market(:with_painter)))
-  expect not is_allowed(
-    other,
-    db => db.paintings.put("market", market(:at_venue(flagged_stay()), other)),
-  )
-  expect not may_record(other, :left, 6, it => it.venue_id = "shop")
+  expect refusal(other, db => db.paintings.put("market", renamed)) == rule
+  expect refusal(other, db => db.paintings.put("new", market(:with_painter))) == rule
+  expect refusal_to_record(other, :left, 6, it => it.venue_id = "shop") == rule
 }
 
-// Whether the rules let someone make this edit to the stay, along with this entry in its history.
-fn may_record(user_id: Str, event: Event, day: Int, make_edit: fn(edit Stay)) -> Bool {
+// Makes this edit to the stay, along with this entry in its history.
+fn refusal_to_record(user_id: Str, event: Event, day: Int, make_edit: fn(edit Stay)) -> Text? {
   var edited = flagged_stay()
   make_edit(edit edited)
-  is_allowed(user_id, db => {
+  refusal(user_id, db => {
     db.paintings.put("market", market(:at_venue(edited)))
     db.history.insert(("market", 1), entry(user_id, event, day))
   })
 }
 
 test "only a member's sighting resets the days unseen" {
-  expect may_record("bo", :observed(:on_wall), 4, it => it.last_seen = march(4))
-  expect not may_record("bo", :observed(:on_wall), 3, it => it.last_seen = march(4))
-  expect not may_record(each("ann", "bo"), :observed(:gone), 4, it => it.last_seen = march(4))
-  event = each(Event.confirmed(:on_wall), Event.observed(:on_wall))
-  expect not may_record("hal", event, 4, it => it.last_seen = march(4))
+  rule = "only a member's sighting resets the days unseen"
+  expect refusal_to_reset("bo", :observed(:on_wall), 4) is none
+  expect refusal_to_reset("bo", :observed(:on_wall), 3) == rule
+  expect refusal_to_reset(each("ann", "bo"), :observed(:gone), 4) == rule
+  expect refusal_to_reset("hal", each(:confirmed(:on_wall), :observed(:on_wall)), 4) == rule
+}
+
+fn refusal_to_reset(user_id: Str, event: Event, day: Int) -> Text? {
+  refusal_to_record(user_id, event, day, it => it.last_seen = march(4))
 }
 
 test "only its contact speaks for a venue, and only a member for the cooperative" {
-  word = report(:on_wall, 6)
-  expect may_record("hal", :confirmed(:on_wall), 6, it => it.venue_word = word)
-  expect not may_record(each("sam", "ann"), :confirmed(:on_wall), 6, it => it.venue_word = word)
-  expect not may_record("hal", :observed(:on_wall), 6, it => it.member_word = word)
+  rule = "only its contact speaks for a venue, and only a member for the cooperative"
+  (word, other) = (report(:on_wall, 6), each("sam", "ann"))
+  expect refusal_to_record("hal", :confirmed(:on_wall), 6, it => it.venue_word = word) is none
+  expect refusal_to_record(other, :confirmed(:on_wall), 6, it => it.venue_word = word) == rule
+  expect refusal_to_record("hal", :observed(:on_wall), 6, it => it.member_word = word) == rule
 }
 
 test "a work that's reported missing is flagged" {
+  rule = "a work that's reported missing is flagged"
   event = each(Event.left, Event.observed(:gone), Event.confirmed(:gone))
-  is_saved = is_allowed("ann", db => {
+  broken = refusal("ann", db => {
     db.paintings.put("new", market(:at_venue(Stay("hotel", march(1)))))
     db.history.insert(("new", 0), entry("ann", event, 1))
   })
 
-  expect is_saved == (event is :left)
+  expect if event is :left { broken is none } else { broken == rule }
 }
 
 test "a work stays flagged until a member finds it or its painter closes the matter" {
-  expect may_record("bo", :observed(:in_storage), 6, it => it.missing = none)
-  expect may_record("ann", :settled(:accounted_for), 6, it => it.missing = none)
-  expect not may_record("bo", :observed(:in_storage), 4, it => it.missing = none)
-  expect not may_record("hal", :confirmed(:on_wall), 6, it => it.missing = none)
-  expect not may_record("coordinator", :settled(:accounted_for), 6, it => it.missing = none)
-  expect not is_allowed("ann", db => db.paintings.remove("market"))
+  rule = "a work stays flagged until a member finds it or its painter closes the matter"
+  expect refusal_to_clear("bo", :observed(:in_storage), 6) is none
+  expect refusal_to_clear("ann", :settled(:accounted_for), 6) is none
+  expect refusal_to_clear("bo", :observed(:in_storage), 4) == rule
+  expect refusal_to_clear("hal", :confirmed(:on_wall), 6) == rule
+  expect refusal_to_clear("coordinator", :settled(:accounted_for), 6) == rule
+  expect refusal("ann", db => db.paintings.remove("market")) == rule
 }
 
-// Whether the rules let Ann move her painting, once this happened to it at the hotel on March 6.
-fn may_move(event: Event, earlier: Whereabouts, later: Stay) -> Bool {
+fn refusal_to_clear(user_id: Str, event: Event, day: Int) -> Text? {
+  refusal_to_record(user_id, event, day, it => it.missing = none)
+}
+
+// Has Ann move her painting, once this happened to it at the hotel on March 6.
+fn refusal_to_move(event: Event, earlier: Whereabouts, later: Stay) -> Text? {
   var before = sample_state()
   before.paintings.put("market", market(earlier))
   before.history.insert(("market", 1), entry("bo", event, 6))
-  is_allowed_from(before, "ann", db => db.paintings.put("market", market(:at_venue(later))))
+  refusal_from(before, "ann", db => db.paintings.put("market", market(:at_venue(later))))
 }
 
 test "a work isn't left on a day before a member saw it at another venue" {
+  rule = "a work isn't left on a day before a member saw it at another venue"
   (sighting, too_early) = (Event.observed(each(:on_wall, :in_storage)), Stay("shop", march(5)))
-  expect not may_move(sighting, :with_painter, too_early)
-  expect not may_move(sighting, :at_venue(Stay { ..too_early, venue_id: "hotel" }), too_early)
-  expect not may_move(sighting, :at_venue(Stay { ..too_early, left_on: march(6) }), too_early)
-  expect may_move(sighting, :with_painter, Stay("shop", march(6)))
-  expect may_move(sighting, :with_painter, Stay("hotel", march(5)))
-  expect may_move(each(:left, :confirmed(:on_wall), :observed(:gone)), :with_painter, too_early)
+  earlier = each(
+    Whereabouts.with_painter,
+    :at_venue(Stay { ..too_early, venue_id: "hotel" }),
+    :at_venue(Stay { ..too_early, left_on: march(6) }),
+  )
+
+  expect refusal_to_move(sighting, earlier, too_early) == rule
+  expect refusal_to_move(sighting, :with_painter, Stay("shop", march(6))) is none
+  expect refusal_to_move(sighting, :with_painter, Stay("hotel", march(5))) is none
+  no_sighting = each(Event.left, :confirmed(:on_wall), :observed(:gone))
+  expect refusal_to_move(no_sighting, :with_painter, too_early) is none
 
   // Saved data may have such a stay already, and that mustn't stop it from changing.
-  expect may_move(sighting, :at_venue(too_early), Stay {
-    ..too_early,
-    member_word: report(:on_wall, 5),
-  })
+  visited = Stay { ..too_early, member_word: report(:on_wall, 5) }
+  expect refusal_to_move(sighting, :at_venue(too_early), visited) is none
 }
