@@ -63,6 +63,7 @@ export mutation send(user: User, edit db: State, edit tx: Tx, answers: List<Answ
 }
 
 fn confirm(edit db: State, tx: Tx, contact: Contact, answer: Answer, day: Date) {
+  proved require day == haiti.today(tx.now)
   claim if succeeds and round_proof.is_speaking_for(contact.venue_id, db, tx) {
     round_proof.is_lawful_step(answer.painting_id, old db, db, tx)
   }

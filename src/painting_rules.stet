@@ -58,7 +58,8 @@ pub fn PaintingChange.keeps_flag(self) -> Bool {
   flag = earlier?.missing else return true
   if later?.missing is some(kept) { return kept.last_reported >= flag.last_reported }
 
-  is_found = @sighting() is some(day) and day >= flag.last_reported
+  is_found = @sighting() is some(day)
+    and (day > flag.last_reported or (day == flag.last_reported and @entry?.recorded_on == day))
   is_closed = @is_by_painter and @entry?.event is some(:settled(_))
   is_found or is_closed
 }
@@ -75,4 +76,9 @@ pub fn may_follow(stay: Stay, entry: Entry) -> Bool {
   entry.event is not :observed(:on_wall | :in_storage)
     or entry.venue_id == stay.venue_id
     or entry.day <= stay.left_on
+}
+
+// `keeps_flag` goes by both of these days, so a false one could clear a flag.
+pub fn is_truly_dated(entry: Entry, today: Date) -> Bool {
+  entry.recorded_on == today and entry.day <= today
 }

@@ -2,8 +2,9 @@
 // rules through that loop, a painting at a time. None of it is ever run.
 import server/backend { Tx, User }
 import server/private_rows { Private }
+import ./haiti
 import ./painting { Entry, PlacedWork }
-import ./painting_rules { PaintingChange, begun_stay }
+import ./painting_rules { PaintingChange, begun_stay, is_truly_dated }
 import ./state { State, describe_change, opened }
 import ./roles
 
@@ -21,7 +22,13 @@ pub spec fn follows_rules(before: State, after: State, tx: Tx) -> Bool {
 }
 
 spec fn is_added_by_caller(key: (Text, Int), before: State, after: State, tx: Tx) -> Bool {
-  before.history.row(key) is none and opened(after.history.row(key))?.author_id == tx.user_id
+  before.history.row(key) is none
+    and opened(after.history.row(key)) is some(entry)
+    and is_signed_and_dated(entry, tx)
+}
+
+spec fn is_signed_and_dated(entry: Entry, tx: Tx) -> Bool {
+  entry.author_id == tx.user_id and is_truly_dated(entry, haiti.today(tx.now))
 }
 
 spec fn is_lawful(id: Text, before: State, after: State, tx: Tx) -> Bool {
@@ -83,7 +90,7 @@ pub proof fn saved_report_is_lawful(
 ) {
   spec key = (placed.id, before.history.count_under(placed.id))
 
-  require is_lawful_report(placed, entry, speaks_for) and entry.author_id == tx.user_id
+  require is_lawful_report(placed, entry, speaks_for)
   require identical(
     before.paintings.row(placed.id),
     some(Private(placed.painter_id, placed.painting)),
@@ -95,7 +102,9 @@ pub proof fn saved_report_is_lawful(
   require before.history.row(key) is none
     and identical(after.history.row(key), some(Private(placed.painter_id, entry)))
 
-  claim if is_speaking_for(speaks_for, before, tx) { is_lawful(placed.id, before, after, tx) }
+  claim if is_speaking_for(speaks_for, before, tx) and is_signed_and_dated(entry, tx) {
+    is_lawful(placed.id, before, after, tx)
+  }
 }
 
 // With no venue, the caller is a member.

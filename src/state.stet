@@ -5,8 +5,9 @@ import server/members
 import server/private_rows { Private }
 import server/saved_state
 import server/store
+import ./haiti
 import ./painting { Entry, Painting }
-import ./painting_rules { PaintingChange, begun_stay, may_follow }
+import ./painting_rules { PaintingChange, begun_stay, is_truly_dated, may_follow }
 import ./roles { Role }
 import ./stay { Stay }
 import ./venue { Venue, VenueDetails }
@@ -94,6 +95,15 @@ pub State is saved_state.Stored {
 
     kept_history = tx.keeps_rule("history is only added to, and in one's own name", only_grows)
     proved require kept_history
+
+    today = haiti.today(tx.now)
+    truly_dated = history.all_changes(before.history, (_, _, later) => {
+      opened(later) is some(entry) and is_truly_dated(entry, today)
+    })
+
+    kept_dates =
+      tx.keeps_rule("an entry is recorded today, and isn't about a later day", truly_dated)
+    proved require kept_dates
 
     same_painter = paintings.all_changes(before.paintings, (_, earlier, later) => {
       earlier is none or later is none or earlier?.owner == later?.owner

@@ -6,6 +6,9 @@ import ./stay { Stay, march, report }
 
 const hotel = Venue { details: VenueDetails { name: "Hotel", town: "Jacmel" } }
 
+// In Haiti, it's still the evening of March 9.
+const now = march(10).start_of_day() + 1h
+
 // Hal is the hotel's contact, and Sam is the shop's. The others are members.
 table role_of(user_id: Str) -> Role {
   "hal" or "sam" => :contact
@@ -24,11 +27,11 @@ fn market(whereabouts: Whereabouts, painter_id: Str = "ann") -> Private<Painting
   Private(painter_id, Painting { details: Details { title: "Market" }, whereabouts })
 }
 
-fn entry(author_id: Str, event: Event, day: Int) -> Private<Entry> {
+fn entry(author_id: Str, event: Event, day: Int, recorded_on: Int = 9) -> Private<Entry> {
   Private("ann", Entry {
     event,
     day: march(day),
-    recorded_on: march(9),
+    recorded_on: march(recorded_on),
     author_id,
     venue_id: "hotel",
   })
@@ -51,7 +54,7 @@ fn refusal(user_id: Str, make_edit: fn(edit State)) -> Text? {
 
 fn refusal_from(before: State, user_id: Str, make_edit: fn(edit State)) -> Text? {
   var after = copy before
-  var tx = saved_state.fake_tx(user_id, Moment.epoch(), role_of(user_id).rank())
+  var tx = saved_state.fake_tx(user_id, now, role_of(user_id).rank())
   make_edit(edit after)
   saved_state.run_rules(before, after, edit tx)
   tx.broken_rule.map(broken => Text(broken.text()))
@@ -84,6 +87,20 @@ test "history is only added to, and in one's own name" {
   retraction = entry("hal", :confirmed(:on_wall), 5)
   expect refusal("hal", db => db.history.put(("market", 0), retraction)) == rule
   expect refusal(each("ann", "hal", "coordinator"), db => db.history.remove(("market", 0))) == rule
+}
+
+test "an entry is recorded today, and isn't about a later day" {
+  rule = "an entry is recorded today, and isn't about a later day"
+  expect refusal_of_dates(each(1, 9), recorded_on: 9) is none
+  expect refusal_of_dates(10, recorded_on: each(9, 10)) == rule
+  expect refusal_of_dates(8, recorded_on: each(8, 10)) == rule
+}
+
+fn refusal_of_dates(day: Int, recorded_on: Int) -> Text? {
+  refusal("ann", db => {
+    db.paintings.put("new", market(:at_venue(Stay("hotel", march(day)))))
+    db.history.insert(("new", 0), entry("ann", :left, day, recorded_on))
+  })
 }
 
 test "a work never passes to another painter" {
@@ -157,6 +174,27 @@ test "a work stays flagged until a member finds it or its painter closes the mat
   expect refusal_to_clear("hal", :confirmed(:on_wall), 6) == rule
   expect refusal_to_clear("coordinator", :settled(:accounted_for), 6) == rule
   expect refusal("ann", db => db.paintings.remove("market")) == rule
+}
+
+test "a sighting on the day of the last report only clears the flag if it's recorded that day" {
+  rule = "a work stays flagged until a member finds it or its painter closes the matter"
+  day = each(8, 9)
+  var before = sample_state(), reported_again = flagged_stay()
+  reported_again.confirm(report(:gone, day, "hal"))
+  before.paintings.put("market", market(:at_venue(reported_again)))
+  found = Stay {
+    ..reported_again,
+    last_seen: march(day),
+    member_word: report(:on_wall, day, "bo"),
+    missing: none,
+  }
+
+  broken = refusal_from(before, "bo", db => {
+    db.paintings.put("market", market(:at_venue(found)))
+    db.history.insert(("market", 1), entry("bo", :observed(:on_wall), day))
+  })
+
+  expect if day == 9 { broken is none } else { broken == rule }
 }
 
 fn refusal_to_clear(user_id: Str, event: Event, day: Int) -> Text? {

@@ -74,9 +74,8 @@ pub fn Stay.observe(edit self, report: Report, today: Date) {
     == if report.spot is :gone { old @last_seen } else { max(old @last_seen, report.day) }
   claim if report.spot is :gone and report.day >= @last_seen { @missing is not none }
   claim if (old @missing) is some(flag) {
-    is_found = report.spot is not :gone
-    (if is_found and report.day > flag.last_reported { @missing is none })
-      and (if not is_found or report.day < flag.last_reported { @missing is not none })
+    is_after_report = report.day > flag.last_reported or flag.last_reported == report.day == today
+    (@missing is none) == (report.spot is not :gone and is_after_report)
   }
 
   if report.day >= (@member_word?.day else report.day) { @member_word = report }

@@ -69,6 +69,7 @@ fn observe(
   day: Date,
   today: Date,
 ) {
+  proved require day <= today and today == haiti.today(tx.now)
   claim if succeeds and round_proof.is_speaking_for(none, db, tx) {
     round_proof.is_lawful_step(answer.painting_id, old db, db, tx)
   }

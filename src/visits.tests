@@ -30,6 +30,17 @@ test "any member can find a missing work, but not with an older sighting" {
   })
 }
 
+test "a sighting on the day of the report is a find that day, but not if it's recorded later" {
+  play(() => {
+    (Cast { ann, hal, market, .. }, days_late) = (market_at_hotel(), each(0, 1))
+    confirm_as(hal, market, :gone)
+    scenarios.move_clock(24h * days_late)
+    observe_as(ann, market, :on_wall)
+    shown = stay_of(ann, market)
+    expect shown.days_unseen == days_late and (shown.missing is none) == (days_late == 0)
+  })
+}
+
 test "only its painter closes the matter, which resets no days" {
   play(() => {
     Cast { ann, hal, market, .. } = market_at_hotel()
