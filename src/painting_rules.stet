@@ -45,10 +45,10 @@ pub fn PaintingChange.keeps_accounts_apart(self) -> Bool {
 pub fn PaintingChange.raises_flag(self) -> Bool {
   entry = @entry else return true
   later = @after?.stay()
+  is_flagged = later?.missing is some(flag) and flag.last_reported >= entry.day
   match entry.event {
-    :confirmed(:gone) => later?.missing is not none
-    :observed(:gone) =>
-      later is some(current) and (current.missing is not none or entry.day < current.last_seen)
+    :confirmed(:gone) => is_flagged
+    :observed(:gone) => is_flagged or (later is some(current) and entry.day < current.last_seen)
     else => true
   }
 }

@@ -17,12 +17,13 @@ pub spec fn follows_rules(before: State, after: State, tx: Tx) -> Bool {
   })
     and (every key: (Text, Int) {
       identical(before.history.row(key), after.history.row(key))
-        or is_added_by_caller(key, before, after, tx)
+        or is_lawful_entry(key, before, after, tx)
     })
 }
 
 spec fn is_added_by_caller(key: (Text, Int), before: State, after: State, tx: Tx) -> Bool {
-  before.history.row(key) is none
+  key.1 == before.history.count_under(key.0)
+    and before.history.row(key) is none
     and opened(after.history.row(key)) is some(entry)
     and is_signed_and_dated(entry, tx)
 }
@@ -32,8 +33,11 @@ spec fn is_signed_and_dated(entry: Entry, tx: Tx) -> Bool {
 }
 
 spec fn is_lawful(id: Text, before: State, after: State, tx: Tx) -> Bool {
-  (earlier, later, key) =
-    (before.paintings.row(id), after.paintings.row(id), (id, before.history.count_under(id)))
+  is_lawful_entry((id, before.history.count_under(id)), before, after, tx)
+}
+
+spec fn is_lawful_entry(key: (Text, Int), before: State, after: State, tx: Tx) -> Bool {
+  (earlier, later) = (before.paintings.row(key.0), after.paintings.row(key.0))
   change =
     describe_change(earlier, later, after.history.row(key), before.contacts.row(tx.user_id), tx)
   is_added_by_caller(key, before, after, tx) and earlier?.owner == later?.owner and obeys(change)

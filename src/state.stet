@@ -132,7 +132,7 @@ pub State is saved_state.Stored {
 
     raised_flag = tx.keeps_rule(
       "a work that's reported missing is flagged",
-      all_paintings(before, after, tx, change => change.raises_flag()),
+      all_entries(before, after, tx, change => change.raises_flag()),
     )
     proved require raised_flag
 
@@ -168,6 +168,19 @@ fn all_paintings(
   })
 }
 
+// Whether `rule` holds for each new entry, even one whose painting was left as it was.
+fn all_entries(
+  before: State,
+  after: State,
+  tx: saved_state.Tx,
+  rule: pure fn(PaintingChange) -> Bool,
+) -> Bool {
+  after.history.all_changes(before.history, (key, _, entry) => {
+    (earlier, later) = (before.paintings.get(key.0), after.paintings.get(key.0))
+    rule(describe_change(earlier, later, entry, before.contacts.get(tx.user_id), tx))
+  })
+}
+
 pub fn describe_change(
   earlier: Private<Painting>?,
   later: Private<Painting>?,
@@ -186,7 +199,10 @@ pub fn describe_change(
   }
 }
 
-fn added_entry(before: State, after: State, painting_id: Str) -> Private<Entry>? {
+fn added_entry(before: State, after: State, painting_id: Text) -> Private<Entry>? {
+  spec next = (painting_id, before.history.count_under(painting_id))
+  claim if before.history.row(next) is none { identical(result, after.history.row(next)) }
+
   number = before.history.count_under(painting_id)
   if before.history.has((painting_id, number)) { return none }
   after.history.get((painting_id, number))

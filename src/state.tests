@@ -166,6 +166,24 @@ test "a work that's reported missing is flagged" {
   expect if event is :left { broken is none } else { broken == rule }
 }
 
+test "a report can't go into the history and leave its painting unflagged" {
+  var before = sample_state()
+  before.paintings.put("market", market(:at_venue(Stay("hotel", march(1)))))
+  (author, event) = each(("hal", Event.confirmed(:gone)), ("bo", Event.observed(:gone)))
+  expect refusal_from(
+    before,
+    author,
+    db => db.history.insert(("market", 1), entry(author, event, 8)),
+  ) == "a work that's reported missing is flagged"
+}
+
+// Otherwise a sighting from between the two reports would pass for a find.
+test "a second report brings the flag up to its own day" {
+  (author, event) = each(("hal", Event.confirmed(:gone)), ("bo", Event.observed(:gone)))
+  expect refusal_to_record(author, event, 8, it => it.missing = flagged_stay().missing)
+    == "a work that's reported missing is flagged"
+}
+
 test "a work stays flagged until a member finds it or its painter closes the matter" {
   rule = "a work stays flagged until a member finds it or its painter closes the matter"
   expect refusal_to_clear("bo", :observed(:in_storage), 6) is none
