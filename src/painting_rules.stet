@@ -2,7 +2,7 @@
 // change touches. They don't call the code that makes the changes, so a slip there can't bend them.
 import time { Date }
 import ./painting { Entry, Painting }
-import ./stay { Stay }
+import ./stay { Report, Stay }
 
 // `before` is none for a painting that's being added, and `after` for one that's being removed.
 pub data PaintingChange {
@@ -40,6 +40,21 @@ pub fn PaintingChange.keeps_accounts_apart(self) -> Bool {
   (earlier, some(later)) = @stays() else return true
   (later.venue_word == earlier?.venue_word or @speaks_for == later.venue_id)
     and (later.member_word == earlier?.member_word or @is_by_member)
+}
+
+// A contradiction is between these two accounts, so each has to be its side's latest report.
+pub fn PaintingChange.keeps_latest_accounts(self) -> Bool {
+  (earlier, some(later)) = @stays() else return true
+  var venue_word = earlier?.venue_word, member_word = earlier?.member_word
+  if @entry is some(Entry { event, day, author_id, .. }) {
+    if event is :confirmed(spot) { venue_word = Report { spot, day, author_id } }
+    is_outdated = member_word is some(newest) and newest.day > day
+    if event is :observed(spot) and not is_outdated {
+      member_word = Report { spot, day, author_id }
+    }
+  }
+
+  later.venue_word == venue_word and later.member_word == member_word
 }
 
 pub fn PaintingChange.raises_flag(self) -> Bool {

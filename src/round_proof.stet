@@ -51,6 +51,7 @@ spec fn obeys(change: PaintingChange) -> Bool {
     and change.keeps_accounts_apart()
     and change.raises_flag()
     and change.keeps_flag()
+    and change.keeps_latest_accounts()
     and begun_stay(change.before, change.after) is none
 }
 

@@ -142,6 +142,18 @@ pub State is saved_state.Stored {
     )
     proved require kept_flag
 
+    kept_latest = tx.keeps_rule(
+      "an account of a work only changes to the latest report from that side",
+      all_paintings(before, after, tx, change => change.keeps_latest_accounts()),
+    )
+    proved require kept_latest
+
+    took_report = tx.keeps_rule(
+      "the latest report becomes its side's account",
+      all_entries(before, after, tx, change => change.keeps_latest_accounts()),
+    )
+    proved require took_report
+
     follows_sightings = paintings.all_changes(before.paintings, (id, earlier, later) => {
       stay = begun_stay(opened(earlier), opened(later)) else return true
       may_begin(before, id, stay)

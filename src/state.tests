@@ -125,9 +125,11 @@ test "only its painter describes a work, or moves it" {
   expect refusal_to_record(other, :left, 6, it => it.venue_id = "shop") == rule
 }
 
-// Makes this edit to the stay, along with this entry in its history.
+// Records an event as a mutation would, but then makes this edit to the stay.
 fn refusal_to_record(user_id: Str, event: Event, day: Int, make_edit: fn(edit Stay)) -> Text? {
   var edited = flagged_stay()
+  if event is :confirmed(spot) { edited.confirm(report(spot, day, user_id)) }
+  if event is :observed(spot) { edited.observe(report(spot, day, user_id), march(9)) }
   make_edit(edit edited)
   refusal(user_id, db => {
     db.paintings.put("market", market(:at_venue(edited)))
@@ -149,10 +151,11 @@ fn refusal_to_reset(user_id: Str, event: Event, day: Int) -> Text? {
 
 test "only its contact speaks for a venue, and only a member for the cooperative" {
   rule = "only its contact speaks for a venue, and only a member for the cooperative"
-  (word, other) = (report(:on_wall, 6), each("sam", "ann"))
+  (word, other) = (report(:on_wall, 6, "hal"), each("sam", "ann"))
   expect refusal_to_record("hal", :confirmed(:on_wall), 6, it => it.venue_word = word) is none
   expect refusal_to_record(other, :confirmed(:on_wall), 6, it => it.venue_word = word) == rule
-  expect refusal_to_record("hal", :observed(:on_wall), 6, it => it.member_word = word) == rule
+  spoken_for = Stay { ..flagged_stay(), member_word: word }
+  expect refusal_to_record("hal", :observed(:on_wall), 6, it => it = spoken_for) == rule
 }
 
 test "a work that's reported missing is flagged" {
@@ -219,12 +222,58 @@ fn refusal_to_clear(user_id: Str, event: Event, day: Int) -> Text? {
   refusal_to_record(user_id, event, day, it => it.missing = none)
 }
 
-// Has Ann move her painting, once this happened to it at the hotel on March 6.
-fn refusal_to_move(event: Event, earlier: Whereabouts, later: Stay) -> Text? {
+test "an account of a work only changes to the latest report from that side" {
+  rule = "an account of a work only changes to the latest report from that side"
+  for word in [
+    none, some(report(:in_storage, 6, "bo")), report(:on_wall, 7, "bo"), report(:on_wall, 6, "ann"),
+  ] {
+    expect refusal_to_record("bo", :observed(:on_wall), 6, it => it.member_word = word) == rule
+  }
+
+  for word in [none, some(report(:in_storage, 9, "hal"))] {
+    expect refusal_to_record("hal", :confirmed(:on_wall), 9, it => it.venue_word = word) == rule
+  }
+}
+
+test "the latest report becomes its side's account" {
+  ignored = entry("hal", :confirmed(:on_wall), 9)
+  expect refusal("hal", db => db.history.insert(("market", 1), ignored))
+    == "the latest report becomes its side's account"
+}
+
+test "the members' account gives way to just the visits that are at least as late" {
+  rule = "an account of a work only changes to the latest report from that side"
   var before = sample_state()
-  before.paintings.put("market", market(earlier))
-  before.history.insert(("market", 1), entry("bo", event, 6))
-  refusal_from(before, "ann", db => db.paintings.put("market", market(:at_venue(later))))
+  searched = Stay { ..flagged_stay(), member_word: report(:gone, 3, "ann") }
+  before.paintings.put("market", market(:at_venue(searched)))
+
+  (day, is_replaced) = (each(2, 3, 4), each(true, false))
+  replaced = market(:at_venue(Stay { ..searched, member_word: report(:gone, day, "bo") }))
+  broken = refusal_from(before, "bo", db => {
+    if is_replaced { db.paintings.put("market", replaced) }
+    db.history.insert(("market", 1), entry("bo", :observed(:gone), day))
+  })
+
+  expect match (day, is_replaced) {
+    (2, true) => broken == rule
+    (3 | 4, false) => broken == "the latest report becomes its side's account"
+    else => broken is none
+  }
+
+  expect refusal_from(before, "bo", db => db.paintings.put("market", replaced)) == rule
+}
+
+// This happened to the painting at the hotel on March 6.
+fn after_event(event: Event, whereabouts: Whereabouts) -> State {
+  var db = sample_state()
+  db.paintings.put("market", market(whereabouts))
+  db.history.insert(("market", 1), entry("bo", event, 6))
+  db
+}
+
+fn refusal_to_move(event: Event, earlier: Whereabouts, later: Stay) -> Text? {
+  moved = market(:at_venue(later))
+  refusal_from(after_event(event, earlier), "ann", db => db.paintings.put("market", moved))
 }
 
 test "a work isn't left on a day before a member saw it at another venue" {
@@ -243,6 +292,9 @@ test "a work isn't left on a day before a member saw it at another venue" {
   expect refusal_to_move(no_sighting, :with_painter, too_early) is none
 
   // Saved data may have such a stay already, and that mustn't stop it from changing.
-  visited = Stay { ..too_early, member_word: report(:on_wall, 5) }
-  expect refusal_to_move(sighting, :at_venue(too_early), visited) is none
+  visited = Stay { ..too_early, member_word: report(:on_wall, 5, "ann") }
+  expect refusal_from(after_event(sighting, :at_venue(too_early)), "ann", db => {
+    db.paintings.put("market", market(:at_venue(visited)))
+    db.history.insert(("market", 2), entry("ann", :observed(:on_wall), 5))
+  }) is none
 }

@@ -69,6 +69,8 @@ pub fn Stay.confirm(edit self, report: Report) {
 
 // Takes down what a member found. A visit may be recorded days later, after newer reports.
 pub fn Stay.observe(edit self, report: Report, today: Date) {
+  spec is_outdated = (old @member_word) is some(newest) and newest.day > report.day
+  claim if is_outdated { @member_word == old @member_word } else { @member_word == report }
   claim @venue_word == old @venue_word
   claim @last_seen
     == if report.spot is :gone { old @last_seen } else { max(old @last_seen, report.day) }
