@@ -32,8 +32,12 @@ pub fn PaintingChange.respects_painter(self) -> Bool {
 }
 
 pub fn PaintingChange.keeps_days_unseen(self) -> Bool {
-  (some(earlier), some(later)) = @stays() else return @is_by_member
-  later.last_seen == earlier.last_seen or @sighting() == later.last_seen
+  match @stays() {
+    (some(earlier), some(later)) =>
+      later.last_seen == max(earlier.last_seen, @sighting() else earlier.last_seen)
+    (none, some(begun)) => @is_by_member and begun.last_seen == begun.left_on
+    (_, none) => @is_by_member
+  }
 }
 
 pub fn PaintingChange.keeps_accounts_apart(self) -> Bool {

@@ -145,6 +145,19 @@ test "only a member's sighting resets the days unseen" {
   expect refusal_to_reset("hal", each(:confirmed(:on_wall), :observed(:on_wall)), 4) == rule
 }
 
+test "the days start when a work is left, and then go by its latest sighting" {
+  rule = "only a member's sighting resets the days unseen"
+  expect refusal_to_record("bo", :observed(:on_wall), 4, it => it.last_seen = march(1)) == rule
+  misdated = Stay { ..Stay("shop", march(5)), last_seen: march(each(4, 6)) }
+  expect refusal_to_move(:left, :with_painter, misdated) == rule
+
+  seen = Stay { ..flagged_stay(), last_seen: march(6) }
+  expect refusal_from(after_event(:observed(:on_wall), :at_venue(seen)), "bo", db => {
+    db.paintings.put("market", market(:at_venue(Stay { ..seen, last_seen: march(4) })))
+    db.history.insert(("market", 2), entry("bo", :observed(:on_wall), 4))
+  }) == rule
+}
+
 fn refusal_to_reset(user_id: Str, event: Event, day: Int) -> Text? {
   refusal_to_record(user_id, event, day, it => it.last_seen = march(4))
 }
