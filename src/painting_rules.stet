@@ -83,6 +83,18 @@ pub fn PaintingChange.keeps_flag(self) -> Bool {
   is_found or is_closed
 }
 
+pub fn PaintingChange.agrees_on_venue(self) -> Bool {
+  (earlier, later) = @stays()
+  (was_at, is_at) = (earlier?.venue_id, later?.venue_id)
+  entry = @entry else return was_at == is_at
+  match entry.event {
+    :left => was_at is none and entry.venue_id == is_at and later?.left_on == entry.day
+    :settled(:returned | :sold | :lost) => entry.venue_id == was_at and is_at is none
+    :confirmed(_) | :observed(_) | :settled(:accounted_for) =>
+      is_at is not none and entry.venue_id == is_at and was_at == is_at
+  }
+}
+
 // The stay that a change begins, or gives another venue or first day.
 pub fn begun_stay(before: Painting?, after: Painting?) -> Stay? {
   (earlier, later) = (before?.stay(), try after?.stay())

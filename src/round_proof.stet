@@ -52,6 +52,7 @@ spec fn obeys(change: PaintingChange) -> Bool {
     and change.raises_flag()
     and change.keeps_flag()
     and change.keeps_latest_accounts()
+    and change.agrees_on_venue()
     and begun_stay(change.before, change.after) is none
 }
 

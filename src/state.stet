@@ -164,6 +164,18 @@ pub State is saved_state.Stored {
       follows_sightings,
     )
     proved require kept_sightings
+
+    recorded_move = tx.keeps_rule(
+      "a work only comes to a venue, or goes from one, as its history says",
+      all_paintings(before, after, tx, change => change.agrees_on_venue()),
+    )
+    proved require recorded_move
+
+    kept_venue = tx.keeps_rule(
+      "an entry belongs to where its work is",
+      all_entries(before, after, tx, change => change.agrees_on_venue()),
+    )
+    proved require kept_venue
   }
 }
 

@@ -27,13 +27,19 @@ fn market(whereabouts: Whereabouts, painter_id: Str = "ann") -> Private<Painting
   Private(painter_id, Painting { details: Details { title: "Market" }, whereabouts })
 }
 
-fn entry(author_id: Str, event: Event, day: Int, recorded_on: Int = 9) -> Private<Entry> {
+fn entry(
+  author_id: Str,
+  event: Event,
+  day: Int,
+  recorded_on: Int = 9,
+  venue_id: Text? = "hotel",
+) -> Private<Entry> {
   Private("ann", Entry {
     event,
     day: march(day),
     recorded_on: march(recorded_on),
     author_id,
-    venue_id: "hotel",
+    venue_id,
   })
 }
 
@@ -82,8 +88,9 @@ test "only members change a venue, and nobody removes one" {
 
 test "history is only added to, and in one's own name" {
   rule = "history is only added to, and in one's own name"
-  expect refusal("ann", db => db.history.put(("market", 1), entry("ann", :left, 1))) is none
-  expect refusal("bo", db => db.history.put(("market", 1), entry("ann", :left, 1))) == rule
+  repeated = entry("hal", :confirmed(:gone), 5)
+  expect refusal("hal", db => db.history.put(("market", 1), repeated)) is none
+  expect refusal("bo", db => db.history.put(("market", 1), repeated)) == rule
   retraction = entry("hal", :confirmed(:on_wall), 5)
   expect refusal("hal", db => db.history.put(("market", 0), retraction)) == rule
   expect refusal(each("ann", "hal", "coordinator"), db => db.history.remove(("market", 0))) == rule
@@ -285,8 +292,11 @@ fn after_event(event: Event, whereabouts: Whereabouts) -> State {
 }
 
 fn refusal_to_move(event: Event, earlier: Whereabouts, later: Stay) -> Text? {
-  moved = market(:at_venue(later))
-  refusal_from(after_event(event, earlier), "ann", db => db.paintings.put("market", moved))
+  leaving = entry("ann", :left, later.left_on.day, venue_id: later.venue_id)
+  refusal_from(after_event(event, earlier), "ann", db => {
+    db.paintings.put("market", market(:at_venue(later)))
+    db.history.insert(("market", 2), leaving)
+  })
 }
 
 test "a work isn't left on a day before a member saw it at another venue" {
@@ -308,6 +318,44 @@ test "a work isn't left on a day before a member saw it at another venue" {
   visited = Stay { ..too_early, member_word: report(:on_wall, 5, "ann") }
   expect refusal_from(after_event(sighting, :at_venue(too_early)), "ann", db => {
     db.paintings.put("market", market(:at_venue(visited)))
-    db.history.insert(("market", 2), entry("ann", :observed(:on_wall), 5))
+    db.history.insert(("market", 2), entry("ann", :observed(:on_wall), 5, venue_id: "shop"))
   }) is none
 }
+
+test "a work only comes to a venue, or goes from one, as its history says" {
+  rule = "a work only comes to a venue, or goes from one, as its history says"
+  (at_hotel, at_shop) = (Stay("hotel", march(1)), Stay("shop", march(1)))
+  expect refusal_to_tell(none, at_shop, entry("ann", :left, 1, venue_id: "shop")) is none
+  expect refusal_to_tell(none, at_shop, entry("ann", :left, 2, venue_id: "shop")) == rule
+  expect refusal_to_tell(none, at_shop, entry("ann", :left, 1, venue_id: "hotel")) == rule
+  expect refusal_to_tell(none, at_shop, none) == rule
+  expect refusal_to_tell(at_hotel, at_shop, entry("ann", :left, 1, venue_id: "shop")) == rule
+
+  back = Event.settled(:returned)
+  expect refusal_to_tell(at_hotel, none, entry("ann", back, 9)) is none
+  expect refusal_to_tell(at_hotel, none, entry("ann", back, 9, venue_id: "shop")) == rule
+  expect refusal_to_tell(at_hotel, none, entry("ann", :settled(:accounted_for), 9)) == rule
+  expect refusal_to_tell(at_hotel, none, none) == rule
+}
+
+test "an entry belongs to where its work is" {
+  (rule, at_hotel) = ("an entry belongs to where its work is", Stay("hotel", march(1)))
+  for event in [Event.left, :settled(:sold)] {
+    expect refusal_to_tell(at_hotel, at_hotel, entry("ann", event, 1)) == rule
+  }
+
+  elsewhere = entry("ann", :settled(:accounted_for), 9, venue_id: "shop")
+  expect refusal_to_tell(at_hotel, at_hotel, elsewhere) == rule
+  sighting = entry("ann", :observed(:on_wall), 9, venue_id: each(none, some("hotel")))
+  expect refusal_to_tell(none, none, sighting) == rule
+}
+
+// Ann's painting goes from one stay to another, and its history is told this.
+fn refusal_to_tell(earlier: Stay?, later: Stay?, told: Private<Entry>?) -> Text? {
+  refusal_from(after_event(:left, whereabouts_in(earlier)), "ann", db => {
+    db.paintings.put("market", market(whereabouts_in(later)))
+    if told is some(added) { db.history.insert(("market", 2), added) }
+  })
+}
+
+fn whereabouts_in(stay: Stay?) -> Whereabouts { :at_venue(stay else return :with_painter) }
