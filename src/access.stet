@@ -5,6 +5,7 @@ import time { Date }
 import server/backend { User }
 import server/private_rows { Private }
 import ./painting { Entry, Painting, Photo, PlacedWork, Work }
+import ./placement
 import ./roles
 import ./state { State, opened }
 import ./venue { Venue }
@@ -70,14 +71,23 @@ pub fn history(db: State, member: Member, painting_id: Text) -> List<Entry> {
 }
 
 pub fn works_at(db: State, member: Member, venue_id: Str) -> List<PlacedWork> {
+  claim succeeds and identical(result, placement.works_at(db, venue_id))
+
   ids_at(db, venue_id).map(id => work_at(db, member, venue_id, id))
 }
 
 pub fn work_at(db: State, member: Member, venue_id: Str, id: Str) -> PlacedWork {
+  claim succeeds == (placement.work_at(db, venue_id, id) is not none)
+  claim if succeeds { placement.work_at(db, venue_id, id) == result }
+
   work(db, member, id).at(venue_id) else fail not_at_venue()
 }
 
 fn ids_at(db: State, venue_id: Str) -> List<Text> {
+  claim identical(result, placement.ids_at(db, venue_id)) by {
+    placement.are_the_ids_at(db, venue_id, result)
+  }
+
   db.paintings.all_with_key(it => it.venue, venue_id).keys()
 }
 

@@ -16,6 +16,7 @@ pub fn Tally.new(stays: [Stay], today: Date) -> Tally {
   claim result.days_unseen
     == stays.sum(stay => max(0, today.day_number() - stay.last_seen.day_number()))
   claim result.contradictions == stays.count(stay => stay.is_contradicted())
+  claim result.missing == stays.count(stay => stay.missing is not none)
 
   Tally {
     works: stays.size,
@@ -35,9 +36,21 @@ pub fn rank(venues: [Standing]) -> List<Standing> {
     every i in 0..j { may_precede(result[i].tally, result[j].tally) }
   }
 
+  claim if venues.strictly_sorted((a, b) => a.venue_id < b.venue_id) {
+    every j in 0..result.size {
+      every i in 0..j { comes_before(result[i], result[j]) }
+    }
+  }
+
   venues
     .filter(venue => venue.tally.works > 0)
     .sorted_by(venue => (venue.tally.contradictions <= 0, -venue.tally.days_unseen))
+}
+
+// A venue that was added earlier has a lower id.
+pub spec fn comes_before(first: Standing, second: Standing) -> Bool {
+  may_precede(first.tally, second.tally)
+    and (first.venue_id < second.venue_id or not may_precede(second.tally, first.tally))
 }
 
 spec fn may_precede(first: Tally, second: Tally) -> Bool {

@@ -6,7 +6,9 @@ import server/backend { Now, Tx, User }
 import ./access { Member }
 import ./account
 import ./haiti
+import ./placement
 import ./ranking { Standing, Tally }
+import ./roles
 import ./state { database, State }
 import ./venue { Venue, VenueDetails }
 import ./works { ShownWork }
@@ -21,6 +23,10 @@ pub data VenueWithWorks {
 }
 
 export query list(user: User, db: State, now: Now) -> List<ListedVenue> {
+  claim if succeeds {
+    every it in result { is_tally_of(db, it.id, haiti.today(now), it.tally) }
+  }
+
   (member, today) = (access.member(user), haiti.today(now))
   access.venues(db, member).map(((id, venue)) => ListedVenue {
     id,
@@ -31,27 +37,88 @@ export query list(user: User, db: State, now: Now) -> List<ListedVenue> {
 
 // The venues that have paintings, starting with the one that's most worth a visit.
 export query to_visit(user: User, db: State, now: Now) -> List<VenueWithWorks> {
+  claim succeeds == roles.is_member(user.role)
+  claim if succeeds {
+    is_plan(db, haiti.today(now), result.map(stop => stop.standing()))
+  }
+
   (member, today) = (access.member(user), haiti.today(now))
-  standings = access.venues(db, member)
+  plan(db, member, today).map(standing => with_works(db, member, standing, today))
+}
+
+spec fn VenueWithWorks.standing(self) -> Standing { Standing { venue_id: @id, tally: @tally } }
+
+// Each venue that has works comes just once, with the figures of just those works, and in order.
+spec fn is_plan(db: State, today: Date, stops: [Standing]) -> Bool {
+  (every id: Text {
+    (db.venues.row(id) is not none and placement.works_at(db, id).size > 0)
+      == any stop in stops { stop.venue_id == id }
+  })
+    and (every stop in stops { is_tally_of(db, stop.venue_id, today, stop.tally) })
+    and every j in 0..stops.size {
+      every i in 0..j { ranking.comes_before(stops[i], stops[j]) }
+    }
+}
+
+fn plan(db: State, member: Member, today: Date) -> List<Standing> {
+  claim succeeds and is_plan(db, today, result)
+
+  ranking.rank(standings(db, member, today))
+}
+
+fn standings(db: State, member: Member, today: Date) -> List<Standing> {
+  claim succeeds and result.strictly_sorted((a, b) => a.venue_id < b.venue_id)
+  claim succeeds and every id: Text {
+    if db.venues.row(id) is not none {
+      any it in result { it.venue_id == id }
+    }
+  }
+
+  claim succeeds and every it in result {
+    db.venues.row(it.venue_id) is not none and is_tally_of(db, it.venue_id, today, it.tally)
+  }
+
+  access.venues(db, member)
     .map(((id, _)) => Standing { venue_id: id, tally: tally_at(db, member, id, today) })
-  ranking.rank(standings).map(standing => with_works(db, member, standing.venue_id, today))
 }
 
 export query one(user: User, db: State, now: Now, id: Text) -> VenueWithWorks {
-  with_works(db, access.member(user), id, haiti.today(now))
+  claim if succeeds { is_tally_of(db, id, haiti.today(now), result.tally) }
+
+  (member, today) = (access.member(user), haiti.today(now))
+  with_works(db, member, Standing { venue_id: id, tally: tally_at(db, member, id, today) }, today)
 }
 
-fn with_works(db: State, member: Member, id: Str, today: Date) -> VenueWithWorks {
+fn with_works(db: State, member: Member, standing: Standing, today: Date) -> VenueWithWorks {
+  claim succeeds == (db.venues.row(standing.venue_id) is not none)
+  claim if succeeds { result.standing() == standing }
+
+  Standing { venue_id: id, tally } = standing
   VenueWithWorks {
     id,
     details: access.venue(db, member, id).details,
-    tally: tally_at(db, member, id, today),
+    tally,
     works: works.at_venue(db, member, id, today),
   }
 }
 
 fn tally_at(db: State, member: Member, id: Str, today: Date) -> Tally {
+  claim succeeds and is_tally_of(db, id, today, result)
+
   Tally(access.works_at(db, member, id).map(work => work.stay), today)
+}
+
+spec fn is_tally_of(db: State, venue_id: Text, today: Date, tally: Tally) -> Bool {
+  opaque
+
+  claim if result { tally.works == placement.works_at(db, venue_id).size }
+
+  there = placement.works_at(db, venue_id)
+  tally.works == there.size
+    and tally.days_unseen
+      == there.sum(work => max(0, today.day_number() - work.stay.last_seen.day_number()))
+    and tally.contradictions == there.count(work => work.stay.is_contradicted())
+    and tally.missing == there.count(work => work.stay.missing is not none)
 }
 
 // Whom to ask for at a venue. A contact who has been disabled has left it.

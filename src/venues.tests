@@ -45,6 +45,19 @@ test "the days of every painter's works add up, and only a visit takes them off"
   })
 }
 
+test "venues that tie come in the order that they were added, and a flag alone moves none up" {
+  play(() => {
+    ann = invited("Ann")
+    ids = ["Shop", "Café", "Hotel"].map(name => add_venue(ann, name))
+    for id in reverse ids {
+      work = hang(ann, "Market", id, 5)
+      if id == ids[2] { observe_as(ann, work, :gone) }
+    }
+
+    expect plan_of(ann) == [("Shop", 5), ("Café", 5), ("Hotel", 5)]
+  })
+}
+
 fn plan_of(member: TestClient) -> List<(Text, Int)> {
   member.send(Server.venues.to_visit())
     .map(stop => (Text(stop.details.name), stop.tally.days_unseen))

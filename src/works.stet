@@ -6,6 +6,7 @@ import ./account
 import ./haiti
 import ./history { ShownEntry }
 import ./painting { Details, Outcome, Work }
+import ./placement
 import ./state { State }
 import ./stay { Missing, Report, Spot, Stay }
 
@@ -74,11 +75,19 @@ export query one(user: User, db: State, now: Now, id: Text) -> WorkPage {
 }
 
 pub fn at_venue(db: State, member: Member, venue_id: Str, today: Date) -> List<ShownWork> {
+  claim if succeeds {
+    is_permutation(result.map(work => work.id), placement.ids_at(db, venue_id))
+  }
+
   there = access.works_at(db, member, venue_id).map(placed => placed.work())
   most_worrying_first(db, member, there, today)
 }
 
 fn most_worrying_first(db: State, member: Member, works: [Work], today: Date) -> List<ShownWork> {
+  claim if succeeds {
+    is_permutation(result.map(work => work.id), works.map(work => work.id))
+  }
+
   works
     .map(work => show(db, member, work, today))
     .sorted_by(
@@ -91,6 +100,8 @@ fn most_worrying_first(db: State, member: Member, works: [Work], today: Date) ->
 }
 
 fn show(db: State, member: Member, work: Work, today: Date) -> ShownWork {
+  claim if succeeds { result.id == work.id }
+
   ShownWork {
     id: work.id,
     painter: account.name_of(db, work.painter_id),
