@@ -114,6 +114,11 @@ pub fn own_venue(db: State, contact: Contact) -> Venue {
 }
 
 pub fn consigned_works(db: State, contact: Contact) -> List<PlacedWork> {
+  claim identical(result.map(work => work.id), placement.ids_at(db, contact.venue_id))
+  claim every work in result {
+    identical(placement.work_at(db, contact.venue_id, work.id), some(work))
+  }
+
   ids_at(db, contact.venue_id).map(id => {
     consigned_work(db, contact, id) catch _ { panic("the index says that it's there") }
   })
@@ -123,6 +128,11 @@ pub fn consigned_works(db: State, contact: Contact) -> List<PlacedWork> {
 pub fn consigned_work(db: State, contact: Contact, id: Str) -> PlacedWork {
   claim if succeeds {
     result.painting.whereabouts is :at_venue(stay) and stay.venue_id == contact.venue_id
+  }
+
+  claim match placement.work_at(db, contact.venue_id, id) {
+    some(placed) => succeeds and identical(result, placed)
+    none => fails refusal and refusal == not_at_venue()
   }
 
   stored = db.paintings.get(id) else fail not_at_venue()

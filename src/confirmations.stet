@@ -9,6 +9,8 @@ import ./haiti
 import ./history
 import ./notices
 import ./painting { Details, Entry }
+import ./placement
+import ./roles
 import ./round_proof
 import ./state { State }
 import ./stay { Report }
@@ -28,8 +30,21 @@ pub data Consigned {
 pub data Consignment { venue: Text, works: List<Consigned> }
 
 export query consignment(user: User, db: State, now: Now) -> Consignment {
+  claim if db.contacts.row(user.id) is some(venue_id) and not roles.is_member(user.role) {
+    succeeds and is_permutation(result.works.map(work => work.id), placement.ids_at(db, venue_id))
+  } else {
+    fails
+  }
+
   (contact, today) = (access.contact(db, user), haiti.today(now))
-  consigned = access.consigned_works(db, contact).map(work => Consigned {
+  Consignment {
+    venue: access.own_venue(db, contact).details.name,
+    works: consigned(db, contact, today).sorted_by(work => text_search.fold(work.details.title)),
+  }
+}
+
+pub fn consigned(db: State, contact: Contact, today: Date) -> List<Consigned> {
+  access.consigned_works(db, contact).map(work => Consigned {
     id: work.id,
     painter: account.name_of(db, work.painter_id),
     details: work.painting.details,
@@ -38,11 +53,6 @@ export query consignment(user: User, db: State, now: Now) -> Consignment {
     last_word: work.stay.venue_word.map(report => works.show_report(db, report)),
     is_due: work.stay.is_confirmation_due(today),
   })
-
-  Consignment {
-    venue: access.own_venue(db, contact).details.name,
-    works: consigned.sorted_by(work => text_search.fold(work.details.title)),
-  }
 }
 
 export mutation send(user: User, edit db: State, edit tx: Tx, answers: List<Answer>) {
