@@ -1,15 +1,22 @@
 // Proves that what a venue's contact is sent depends only on what they may know. Nothing calls this
 // code. Add to it for each new export or route that reads paintings, their history or venues.
+import calls { Edit, Seen }
 import time { Date }
-import server/backend { Now, User }
+import server/backend { Now, Tx, User }
 import ./access
+import ./answers { Answer }
 import ./confirmations
 import ./haiti
-import ./painting { Details, Photo, PlacedWork }
+import ./painting { Details, Note, Outcome, Photo, PlacedWork }
 import ./placement
 import ./roles
 import ./state { State }
 import ./stay { Report }
+import ./studio
+import ./venue { VenueDetails }
+import ./venues
+import ./visits { Flag }
+import ./works { Revision }
 
 // All that a contact may know of a work at their venue. The members' account, the day last seen and
 // the flag aren't here.
@@ -39,9 +46,9 @@ pub spec fn look_alike(user: User, one: State, other: State) -> Bool {
     }
 }
 
-type Outcome<T, E> = replied(T) | refused(E)
+type Reply<T, E> = replied(T) | refused(E)
 
-fn outcome<T, E>(call: fn() -> T fails E) -> Outcome<T, E> {
+fn reply_to<T, E>(call: fn() -> T fails E) -> Reply<T, E> {
   :replied(call() catch refusal { return :refused(refusal) })
 }
 
@@ -49,8 +56,8 @@ pub fn checklist_tells_no_more(user: User, one: State, other: State, now: Now) -
     fails nothing {
   claim result
 
-  first = outcome(() => confirmations.consignment(user, one, now))
-  second = outcome(() => confirmations.consignment(user, other, now))
+  first = reply_to(() => confirmations.consignment(user, one, now))
+  second = reply_to(() => confirmations.consignment(user, other, now))
   proof same_works(user, one, other)
   prove if look_alike(user, one, other) and access.contact(one, user) returns contact {
     identical(
@@ -66,8 +73,8 @@ pub fn photo_tells_no_more(user: User, one: State, other: State, id: Text) -> Pr
     fails nothing {
   claim result
 
-  first = outcome(() => access.photo(one, user, id))
-  second = outcome(() => access.photo(other, user, id))
+  first = reply_to(() => access.photo(one, user, id))
+  second = reply_to(() => access.photo(other, user, id))
   proof_only(if look_alike(user, one, other) { identical(first, second) })
 }
 
@@ -81,4 +88,63 @@ proof fn same_works(user: User, one: State, other: State) {
     prove every id: Text { ids.has(id) == other_ids.has(id) }
     same_members_sorted(ids, other_ids, (a, b) => a < b)
   }
+}
+
+// Each export that's for members, and is given the State.
+pub type MembersCall =
+  | own_works
+  | all_works
+  | one_work(id: Text)
+  | all_venues
+  | one_venue(id: Text)
+  | venue_choices
+  | to_visit
+  | checklist(venue_id: Text)
+  | add_venue(VenueDetails)
+  | correct_venue(id: Text, change: Edit<VenueDetails>)
+  | add_work(Details)
+  | describe(id: Text, change: Edit<Details>)
+  | remove(id: Text)
+  | leave(id: Text, venue_id: Text, day: Date, note: Note)
+  | settle(seen: Seen<Revision>, outcome: Outcome, note: Note)
+  | visit(venue_id: Text, seen: Seen<List<Flag>>, answers: List<Answer>, day: Date)
+
+fn MembersCall.make(self, user: User, edit db: State, edit tx: Tx) {
+  match self {
+    :own_works => _ = works.mine(user, db, tx.now)
+    :all_works => _ = works.all(user, db, tx.now)
+    :one_work(id) => _ = works.one(user, db, tx.now, id)
+    :all_venues => _ = venues.list(user, db, tx.now)
+    :one_venue(id) => _ = venues.one(user, db, tx.now, id)
+    :venue_choices => _ = venues.choices(user, db)
+    :to_visit => _ = venues.to_visit(user, db, tx.now)
+    :checklist(venue_id) => _ = visits.checklist(user, db, tx.now, venue_id)
+    :add_venue(details) => _ = venues.add(user, edit db, edit tx, details)
+    :correct_venue(id, change) => _ = venues.correct(user, edit db, id, change)
+    :add_work(details) => _ = studio.add(user, edit db, edit tx, details)
+    :describe(id, change) => _ = studio.describe(user, edit db, id, change)
+    :remove(id) => studio.remove(user, edit db, id)
+    :leave(id, venue_id, day, note) => studio.leave(user, edit db, edit tx, id, venue_id, day, note)
+    :settle(seen, outcome, note) => studio.settle(user, edit db, edit tx, seen, outcome, note)
+    :visit(venue_id, seen, answers, day) =>
+      visits.record(user, edit db, edit tx, venue_id, seen, answers, day)
+  }
+}
+
+// A contact gets the same refusal whatever they ask for, and whatever is saved.
+pub fn members_calls_tell_nothing(
+  call: MembersCall,
+  user: User,
+  edit db: State,
+  edit tx: Tx,
+) -> Bool fails nothing {
+  claim result
+
+  if roles.is_member(user.role) { return true }
+  call.make(user, edit db, edit tx) catch refusal {
+    return refusal is calls.CallError(it)
+      and it == calls.forbidden("That's only for members of the cooperative.")
+  }
+
+  false
 }
