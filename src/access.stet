@@ -91,7 +91,7 @@ fn ids_at(db: State, venue_id: Str) -> List<Text> {
   db.paintings.all_with_key(it => it.venue, venue_id).keys()
 }
 
-fn not_at_venue() -> calls.CallError {
+pub fn not_at_venue() -> calls.CallError {
   calls.not_found("One of those works is no longer at this venue. Check the list, and try again.")
 }
 
@@ -106,8 +106,10 @@ pub fn contact(db: State, user: User) -> Contact {
     return Contact { venue_id }
   }
 
-  fail calls.forbidden("That's only for a venue's contact.")
+  fail not_a_contact()
 }
+
+pub fn not_a_contact() -> calls.CallError { calls.forbidden("That's only for a venue's contact.") }
 
 pub fn own_venue(db: State, contact: Contact) -> Venue {
   db.venues.get(contact.venue_id) else panic("a venue is never removed")

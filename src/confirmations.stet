@@ -1,10 +1,11 @@
 // All that a venue's contact can see and do.
+import calls
 import text_search
 import time { Date }
 import server/backend { Now, Tx, User }
 import ./access { Contact }
 import ./account
-import ./answers { Answer, check_any, check_unanswered }
+import ./answers { Answer, are_fair, check_any, check_unanswered, given_twice, none_given }
 import ./haiti
 import ./history
 import ./notices
@@ -56,20 +57,54 @@ pub fn consigned(db: State, contact: Contact, today: Date) -> List<Consigned> {
 }
 
 export mutation send(user: User, edit db: State, edit tx: Tx, answers: List<Answer>) {
+  claim if succeeds { is_right_reply(user, old db, answers, none) }
+  claim if fails refusal {
+    refusal is calls.CallError(it) and is_right_reply(user, old db, answers, it)
+  }
+
+  claim if succeeds and round_proof.is_for(tx, user) { round_proof.follows_rules(old db, db, tx) }
+
   (contact, today) = (access.contact(db, user), haiti.today(tx.now))
   check_any(answers)
 
   original = copy db
-  for answer in answers {
+  for done, answer in answers {
+    invariant are_fair(original, contact.venue_id, answers, done)
+    invariant round_proof.has_saved(answers[..done], original, db)
     invariant if round_proof.is_for(tx, user) { round_proof.follows_rules(original, db, tx) }
 
+    proof round_proof.tells_if_answered(answer.painting_id, answers[..done], original, db)
     check_unanswered(original, db, answer.painting_id)
     spec before = db
     confirm(edit db, tx, contact, answer, today)
+    proof round_proof.step_saves_answer(answers, done, original, before, db)
     proof round_proof.step_follows_rules(answer.painting_id, original, before, db, tx)
   }
 
   notices.tell_painters(db, edit tx, answers)
+}
+
+// `refusal` is none if the answers are accepted. Otherwise it goes by the first that isn't fair.
+pub spec fn is_right_reply(
+  user: User,
+  db: State,
+  answers: [Answer],
+  refusal: calls.CallError?,
+) -> Bool {
+  venue_id = db.contacts.row(user.id) else return refusal == access.not_a_contact()
+  if roles.is_member(user.role) { return refusal == access.not_a_contact() }
+  if answers.is_empty() { return refusal == none_given() }
+  if refusal is none { return are_fair(db, venue_id, answers, answers.size) }
+  any at in 0..answers.size {
+    are_fair(db, venue_id, answers, at)
+      and not are_fair(db, venue_id, answers, at + 1)
+      and refusal
+        == if placement.work_at(db, venue_id, answers[at].painting_id) is none {
+          access.not_at_venue()
+        } else {
+          given_twice()
+        }
+  }
 }
 
 fn confirm(edit db: State, tx: Tx, contact: Contact, answer: Answer, day: Date) {
@@ -77,6 +112,10 @@ fn confirm(edit db: State, tx: Tx, contact: Contact, answer: Answer, day: Date) 
   claim if succeeds and round_proof.is_speaking_for(contact.venue_id, db, tx) {
     round_proof.is_lawful_step(answer.painting_id, old db, db, tx)
   }
+
+  claim succeeds == (placement.work_at(old db, contact.venue_id, answer.painting_id) is not none)
+  claim if succeeds { round_proof.is_one_step(answer.painting_id, old db, db) }
+  claim if fails refusal { refusal == access.not_at_venue() }
 
   Answer { painting_id, spot, note } = answer
   (author_id, venue_id) = (tx.user_id, contact.venue_id)

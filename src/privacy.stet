@@ -78,6 +78,21 @@ pub fn photo_tells_no_more(user: User, one: State, other: State, id: Text) -> Pr
   proof_only(if look_alike(user, one, other) { identical(first, second) })
 }
 
+pub fn answering_tells_no_more(
+  user: User,
+  edit one: State,
+  edit other: State,
+  edit tx: Tx,
+  edit other_tx: Tx,
+  answers: List<Answer>,
+) -> ProofOnly<Bool> fails nothing {
+  claim result
+
+  first = reply_to(() => confirmations.send(user, edit one, edit tx, answers))
+  second = reply_to(() => confirmations.send(user, edit other, edit other_tx, answers))
+  proof_only(if look_alike(user, old one, old other) { identical(first, second) })
+}
+
 proof fn same_works(user: User, one: State, other: State) {
   claim if look_alike(user, one, other) and one.contacts.row(user.id) is some(venue_id) {
     identical(placement.ids_at(one, venue_id), placement.ids_at(other, venue_id))

@@ -2,6 +2,7 @@
 // rules through that loop, a painting at a time. None of it is ever run.
 import server/backend { Tx, User }
 import server/private_rows { Private }
+import ./answers { Answer }
 import ./haiti
 import ./painting { Entry, PlacedWork }
 import ./painting_rules { PaintingChange, begun_stay, is_truly_dated }
@@ -71,10 +72,16 @@ pub spec fn is_lawful_report(placed: PlacedWork, entry: Entry, speaks_for: Text?
 }
 
 // All that changed is this painting, and one new entry in its history.
-pub spec fn is_lawful_step(id: Text, before: State, after: State, tx: Tx) -> Bool {
+pub spec fn is_one_step(id: Text, before: State, after: State) -> Bool {
+  key = (id, before.history.count_under(id))
   after.paintings.differs_only_at(before.paintings, id)
-    and after.history.differs_only_at(before.history, (id, before.history.count_under(id)))
-    and is_lawful(id, before, after, tx)
+    and after.history.differs_only_at(before.history, key)
+    and before.history.row(key) is none
+    and after.history.row(key) is not none
+}
+
+pub spec fn is_lawful_step(id: Text, before: State, after: State, tx: Tx) -> Bool {
+  is_one_step(id, before, after) and is_lawful(id, before, after, tx)
 }
 
 pub proof fn step_follows_rules(id: Text, original: State, before: State, after: State, tx: Tx) {
@@ -119,5 +126,45 @@ pub spec fn is_speaking_for(venue_id: Text?, db: State, tx: Tx) -> Bool {
     venue_id is none
   } else {
     venue_id is not none and db.contacts.row(tx.user_id) == venue_id
+  }
+}
+
+// The works that these answers are for have longer histories, and the others are as they were.
+pub spec fn has_saved(given: [Answer], original: State, db: State) -> Bool {
+  opaque
+
+  every id: Text { is_changed_if_answered(id, given, original, db) }
+}
+
+pub spec fn is_changed_if_answered(id: Text, given: [Answer], original: State, db: State) -> Bool {
+  growth = db.history.count_in(:under(id)) - original.history.count_in(:under(id))
+  if given.any(answer => answer.painting_id == id) {
+    growth > 0
+  } else {
+    growth == 0 and identical(db.paintings.row(id), original.paintings.row(id))
+  }
+}
+
+pub proof fn tells_if_answered(id: Text, given: [Answer], original: State, db: State) {
+  require has_saved(given, original, db)
+  claim is_changed_if_answered(id, given, original, db)
+}
+
+pub proof fn step_saves_answer(
+  given: [Answer],
+  done: Int,
+  original: State,
+  before: State,
+  after: State,
+) {
+  require 0 <= done < given.size and has_saved(given[..done], original, before)
+  require is_one_step(given[done].painting_id, before, after)
+  claim has_saved(given[..done + 1], original, after)
+
+  prove every id: Text {
+    is_changed_if_answered(id, given[..done + 1], original, after)
+  } by {
+    tells_if_answered(id, given[..done], original, before)
+    cases id == given[done].painting_id
   }
 }
