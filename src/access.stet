@@ -19,11 +19,12 @@ pub check Member { pub readonly id: Text }
 pub fn member(user: User) -> Member {
   claim succeeds == roles.is_member(user.role)
 
-  if not roles.is_member(user.role) {
-    fail calls.forbidden("That's only for members of the cooperative.")
-  }
-
+  if not roles.is_member(user.role) { fail not_a_member() }
   Member { id: user.id }
+}
+
+pub fn not_a_member() -> calls.CallError {
+  calls.forbidden("That's only for members of the cooperative.")
 }
 
 pub fn venues(db: State, _member: Member) -> List<(Text, Venue)> { db.venues.all().to_list() }

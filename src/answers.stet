@@ -1,8 +1,9 @@
 // What someone says after going round a venue, whether they're its contact or a member.
 import calls
-import ./painting { Note }
+import time { Date }
+import ./painting { Event, Note }
 import ./placement
-import ./state { State }
+import ./state { State, opened }
 import ./stay { Spot }
 
 pub data Answer { painting_id: Text, spot: Spot, note: Note = "" }
@@ -29,4 +30,11 @@ pub spec fn are_fair(db: State, venue_id: Text, answers: [Answer], count: Int) -
     placement.work_at(db, venue_id, answers[j].painting_id) is not none
       and every i in 0..j { answers[i].painting_id != answers[j].painting_id }
   }
+}
+
+// Whether this answer is the entry that its work's history has gained since `original`.
+pub spec fn Answer.is_saved(self, event: Event, day: Date, original: State, db: State) -> Bool {
+  number = original.history.count_under(@painting_id)
+  entry = opened(db.history.row((@painting_id, number))) else return false
+  entry.event == event and entry.day == day and entry.note == @note
 }

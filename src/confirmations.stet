@@ -62,6 +62,12 @@ export mutation send(user: User, edit db: State, edit tx: Tx, answers: List<Answ
     refusal is calls.CallError(it) and is_right_reply(user, old db, answers, it)
   }
 
+  claim if succeeds {
+    every it in answers {
+      it.is_saved(:confirmed(it.spot), haiti.today(tx.now), old db, db)
+    }
+  }
+
   claim if succeeds and round_proof.is_for(tx, user) { round_proof.follows_rules(old db, db, tx) }
 
   (contact, today) = (access.contact(db, user), haiti.today(tx.now))
@@ -70,6 +76,7 @@ export mutation send(user: User, edit db: State, edit tx: Tx, answers: List<Answ
   original = copy db
   for done, answer in answers {
     invariant are_fair(original, contact.venue_id, answers, done)
+    invariant every it in answers[..done] { it.is_saved(:confirmed(it.spot), today, original, db) }
     invariant round_proof.has_saved(answers[..done], original, db)
     invariant if round_proof.is_for(tx, user) { round_proof.follows_rules(original, db, tx) }
 
@@ -115,6 +122,7 @@ fn confirm(edit db: State, tx: Tx, contact: Contact, answer: Answer, day: Date) 
 
   claim succeeds == (placement.work_at(old db, contact.venue_id, answer.painting_id) is not none)
   claim if succeeds { round_proof.is_one_step(answer.painting_id, old db, db) }
+  claim if succeeds { answer.is_saved(:confirmed(answer.spot), day, old db, db) }
   claim if fails refusal { refusal == access.not_at_venue() }
 
   Answer { painting_id, spot, note } = answer

@@ -157,8 +157,7 @@ pub fn members_calls_tell_nothing(
 
   if roles.is_member(user.role) { return true }
   call.make(user, edit db, edit tx) catch refusal {
-    return refusal is calls.CallError(it)
-      and it == calls.forbidden("That's only for members of the cooperative.")
+    return refusal is calls.CallError(it) and it == access.not_a_member()
   }
 
   false

@@ -3,11 +3,13 @@ import calls { Seen }
 import time { Date }
 import server/backend { Now, Tx, User }
 import ./access { Member }
-import ./answers { Answer, check_any, check_unanswered }
+import ./answers { Answer, are_fair, check_any, check_unanswered }
 import ./haiti
 import ./history
 import ./notices
 import ./painting { Entry }
+import ./placement
+import ./roles
 import ./round_proof
 import ./state { State }
 import ./stay { Missing, Report }
@@ -42,18 +44,32 @@ export mutation record(
   answers: List<Answer>,
   day: Date,
 ) {
+  claim if not roles.is_member(user.role) {
+    fails calls.CallError(refusal) and refusal == access.not_a_member()
+  }
+
+  claim if succeeds {
+    every it in answers { it.is_saved(:observed(it.spot), day, old db, db) }
+  }
+
+  claim if succeeds and round_proof.is_for(tx, user) { round_proof.follows_rules(old db, db, tx) }
+
   (member, today) = (access.member(user), haiti.today(tx.now))
   check_any(answers)
   haiti.check_has_come(day, today)
   seen.check_unchanged(flags_at(db, member, venue_id))
 
   original = copy db
-  for answer in answers {
+  for done, answer in answers {
+    invariant every it in answers[..done] { it.is_saved(:observed(it.spot), day, original, db) }
+    invariant round_proof.has_saved(answers[..done], original, db)
     invariant if round_proof.is_for(tx, user) { round_proof.follows_rules(original, db, tx) }
 
+    proof round_proof.tells_if_answered(answer.painting_id, answers[..done], original, db)
     check_unanswered(original, db, answer.painting_id)
     spec before = db
     observe(edit db, tx, member, venue_id, answer, day, today)
+    proof round_proof.step_saves_answer(answers, done, original, before, db)
     proof round_proof.step_follows_rules(answer.painting_id, original, before, db, tx)
   }
 
@@ -73,6 +89,9 @@ fn observe(
   claim if succeeds and round_proof.is_speaking_for(none, db, tx) {
     round_proof.is_lawful_step(answer.painting_id, old db, db, tx)
   }
+
+  claim if succeeds { round_proof.is_one_step(answer.painting_id, old db, db) }
+  claim if succeeds { answer.is_saved(:observed(answer.spot), day, old db, db) }
 
   Answer { painting_id, spot, note } = answer
   var placed = access.work_at(db, member, venue_id, painting_id)
