@@ -30,8 +30,15 @@ export query checklist(user: User, db: State, now: Now, venue_id: Text) -> Check
 }
 
 fn flags_at(db: State, member: Member, venue_id: Str) -> List<Flag> {
+  claim succeeds and result == saved_flags(db, venue_id)
+
   access.works_at(db, member, venue_id)
     .filter_map(work => some(Flag { painting_id: work.id, missing: try work.stay.missing }))
+}
+
+spec fn saved_flags(db: State, venue_id: Text) -> [Flag] {
+  placement.works_at(db, venue_id)
+    .filter_map(work => work.stay.missing.map(missing => Flag { painting_id: work.id, missing }))
 }
 
 // `seen` keeps a member from clearing a flag that was raised after they opened the checklist.
@@ -44,6 +51,12 @@ export mutation record(
   answers: List<Answer>,
   day: Date,
 ) {
+  claim if roles.is_member(user.role)
+      and day <= haiti.today(tx.now)
+      and is_valid(old db, venue_id, seen.value, answers, day) {
+    succeeds
+  }
+
   claim if not roles.is_member(user.role) {
     fails calls.CallError(refusal) and refusal == access.not_a_member()
   }
@@ -76,6 +89,16 @@ export mutation record(
   notices.tell_painters(db, edit tx, answers)
 }
 
+// `flags` are those that the member was shown.
+spec fn is_valid(db: State, venue_id: Text, flags: [Flag], answers: [Answer], day: Date) -> Bool {
+  flags == saved_flags(db, venue_id)
+    and not answers.is_empty()
+    and are_fair(db, venue_id, answers, answers.size)
+    and every it in answers {
+      placement.work_at(db, venue_id, it.painting_id) is some(work) and work.stay.left_on <= day
+    }
+}
+
 fn observe(
   edit db: State,
   tx: Tx,
@@ -90,6 +113,9 @@ fn observe(
     round_proof.is_lawful_step(answer.painting_id, old db, db, tx)
   }
 
+  claim succeeds
+    == (placement.work_at(old db, venue_id, answer.painting_id) is some(work)
+      and work.stay.left_on <= day)
   claim if succeeds { round_proof.is_one_step(answer.painting_id, old db, db) }
   claim if succeeds { answer.is_saved(:observed(answer.spot), day, old db, db) }
 
