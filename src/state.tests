@@ -1,8 +1,10 @@
 // These tests break each rule in `State.rules` on purpose. The mutations never do, so nothing else
 // would notice if a rule were weakened or removed. Each names the rule that it expects, or another
 // rule could refuse the change in its place.
-import ./painting { Details, Event, Whereabouts }
-import ./stay { Stay, march, report }
+import server/attachments
+import server/backend_uploads { SavedFile }
+import ./painting { Details, Event, Photo, Whereabouts }
+import ./stay { Missing, Stay, march, report }
 
 const hotel = Venue { details: VenueDetails { name: "Hotel", town: "Jacmel" } }
 
@@ -120,16 +122,25 @@ test "a work never passes to another painter" {
 
 test "only its painter describes a work, or moves it" {
   rule = "only its painter describes a work, or moves it"
-  renamed = Private("ann", Painting {
-    details: Details { title: "Fair" },
+  var painting = Painting {
+    details: Details { title: "Market" },
     whereabouts: :at_venue(flagged_stay()),
-  })
+  }
 
-  expect refusal("ann", db => db.paintings.put("market", renamed)) is none
+  if each(true, false) {
+    painting.details.title = "Fair"
+  } else {
+    file = SavedFile { file: attachments.fake_file(), name: "a.png", media_type: "image/png" }
+    painting.photo = Photo { file, version: 1 }
+  }
+
+  described = Private("ann", painting)
+  expect refusal("ann", db => db.paintings.put("market", described)) is none
   other = each("bo", "hal", "coordinator")
-  expect refusal(other, db => db.paintings.put("market", renamed)) == rule
+  expect refusal(other, db => db.paintings.put("market", described)) == rule
   expect refusal(other, db => db.paintings.put("new", market(:with_painter))) == rule
   expect refusal_to_record(other, :left, 6, it => it.venue_id = "shop") == rule
+  expect refusal_to_record(other, :left, 6, it => it.left_on = march(6)) == rule
 }
 
 // Records an event as a mutation would, but then makes this edit to the stay.
@@ -150,6 +161,12 @@ test "only a member's sighting resets the days unseen" {
   expect refusal_to_reset("bo", :observed(:on_wall), 3) == rule
   expect refusal_to_reset(each("ann", "bo"), :observed(:gone), 4) == rule
   expect refusal_to_reset("hal", each(:confirmed(:on_wall), :observed(:on_wall)), 4) == rule
+}
+
+test "a contact can't have a work of their own, whose days they could then reset" {
+  own = market(each(:with_painter, :at_venue(Stay("hotel", march(9)))), "hal")
+  expect refusal("hal", db => db.paintings.put("new", own))
+    == "only a member's sighting resets the days unseen"
 }
 
 test "the days start when a work is left, and then go by its latest sighting" {
@@ -176,6 +193,18 @@ test "only its contact speaks for a venue, and only a member for the cooperative
   expect refusal_to_record(other, :confirmed(:on_wall), 6, it => it.venue_word = word) == rule
   spoken_for = Stay { ..flagged_stay(), member_word: word }
   expect refusal_to_record("hal", :observed(:on_wall), 6, it => it = spoken_for) == rule
+}
+
+test "a member doesn't speak for a venue, even if they're still listed as its contact" {
+  var before = sample_state()
+  before.contacts.insert("bo", "hotel")
+  confirmed = Stay { ..flagged_stay(), venue_word: report(:on_wall, 9, "bo") }
+  broken = refusal_from(before, "bo", db => {
+    db.paintings.put("market", market(:at_venue(confirmed)))
+    db.history.insert(("market", 1), entry("bo", :confirmed(:on_wall), 9))
+  })
+
+  expect broken == "only its contact speaks for a venue, and only a member for the cooperative"
 }
 
 test "a work that's reported missing is flagged" {
@@ -214,7 +243,11 @@ test "a work stays flagged until a member finds it or its painter closes the mat
   expect refusal_to_clear("bo", :observed(:in_storage), 4) == rule
   expect refusal_to_clear("hal", :confirmed(:on_wall), 6) == rule
   expect refusal_to_clear("coordinator", :settled(:accounted_for), 6) == rule
+  expect refusal_to_clear("ann", :observed(:in_storage), 4) == rule
   expect refusal("ann", db => db.paintings.remove("market")) == rule
+
+  backdated = Missing { since: march(4), last_reported: march(4) }
+  expect refusal_to_record("hal", :confirmed(:on_wall), 6, it => it.missing = backdated) == rule
 }
 
 test "a sighting on the day of the last report only clears the flag if it's recorded that day" {
