@@ -1,6 +1,7 @@
 import test_tabs { css }
 import server/scenarios { TestClient, anonymous, checkpoint }
 import ./account { mailed_code, signed_in }
+import ./confirmations { Cast, confirm_as, market_at_hotel }
 import ./main { play }
 import ./people
 import ./reset
@@ -54,6 +55,33 @@ test "a coordinator invites a contact, makes them a member, and disables them" w
     tab.click("Manage Ann")
     tab.click("Disable")
     expect ann.send(Server.venues.list()) fails e and e.kind is :signed_out
+  })
+}
+
+test "a contact who's moved to another venue sees its works, and none at the old one" {
+  play(() => {
+    Cast { ann, hal, hotel, market } = market_at_hotel()
+    shop = add_venue(ann, "Shop")
+    harbor = hang(ann, "Harbor", shop, 1)
+    move = Edit.of(
+      Position { role: :contact, venue_id: hotel },
+      Position { role: :contact, venue_id: shop },
+    )
+    _ = signed_in("admin").send(Server.people.set_position(person_named("Hal").id, move))
+
+    shown = hal.send(Server.confirmations.consignment())
+    expect shown.venue == "Shop" and shown.works.map(work => work.id) == [harbor]
+    expect confirm_as(hal, market, :on_wall) fails e and e.kind is :not_found
+  })
+}
+
+test "a member who's made a contact no longer sees what members do, though they stay signed in" {
+  play(() => {
+    (Cast { hotel, market, .. }, bo) = (market_at_hotel(), invited("Bo"))
+    change = Edit.of(Position {}, Position { role: :contact, venue_id: hotel })
+    _ = signed_in("admin").send(Server.people.set_position(person_named("Bo").id, change))
+    expect bo.send(Server.works.one(market)) fails e and e.kind is :forbidden
+    expect bo.send(Server.confirmations.consignment()).works.map(work => work.id) == [market]
   })
 }
 
