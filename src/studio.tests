@@ -62,6 +62,18 @@ test "a work can't be left tomorrow, centuries ago, or nowhere" {
   })
 }
 
+test "a work can be left from the first day of 1990" {
+  play(() => {
+    ann = invited("Ann")
+    (hotel, id) =
+      (add_venue(ann, "Hotel"), ann.send(Server.studio.add(Details { title: "Market" })))
+    expect ann.send(Server.studio.leave(id, hotel, Date { year: 1989, month: 12, day: 31 })) fails e
+      and e.message.contains("Check the year.")
+    ann.send(Server.studio.leave(id, hotel, Date { year: 1990, month: 1, day: 1 }))
+    expect stay_of(ann, id).days_unseen == 13_573
+  })
+}
+
 pub fn seen_elsewhere(venue: Str, day: Date) -> Text {
   "A member saw this work at {venue} on {day}. Choose that day or a later one."
 }
@@ -136,6 +148,23 @@ test "not even a coordinator can act for a painter" {
 
     expect other.send(Server.studio.remove(id)) fails e and e.kind is :forbidden
     expect settle_as(other, id, :sold) fails e and e.message == "Only its painter can do that."
+  })
+}
+
+test "a work is sold or lost as its painter says, from a venue or from home, and with their note" {
+  play(() => {
+    (ann, is_at_venue) = (invited("Ann"), each(true, false))
+    id = ann.send(Server.studio.add(Details { title: "Market" }))
+    if is_at_venue {
+      ann.send(Server.studio.leave(id, add_venue(ann, "Hotel"), days_ago(1), "In the lobby"))
+      expect page_of(ann, id).history[0].note == "In the lobby"
+    }
+
+    outcome = each(Outcome.sold, Outcome.lost)
+    ann.send(Server.studio.settle(Seen.of(page_of(ann, id).revision), outcome, "On Friday"))
+    page = page_of(ann, id)
+    expect page.work.status.name == outcome.name and page.outcomes == [:returned]
+    expect page.history[0].event == :settled(outcome) and page.history[0].note == "On Friday"
   })
 }
 
