@@ -40,4 +40,4 @@ What always holds:
 - A confirmation or a visit may leave works out, and those stay as they were. If any of its answers is refused, none is saved.
 - Venues that tie are ranked in the order that they were added, and one with no paintings isn't ranked. A missing flag alone doesn't move a venue up.
 - The page shrinks a photo to 1,200 pixels, which also drops where it was taken. The server takes any picture of up to 3 MB as it comes.
-- A contact is mailed at 9 each Monday while a confirmation is due. A painter is mailed whenever someone else says that their work is gone or not found.
+- A contact is mailed at 9 each Monday while a confirmation is due. A painter is mailed whenever someone else says that their work is gone or not found. Neither goes to someone who's disabled, or hasn't accepted their invitation.

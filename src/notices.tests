@@ -2,8 +2,9 @@ import server/scenarios { Checkpoint, checkpoint, wait }
 import ./account { signed_in }
 import ./confirmations { Cast, confirm_as, market_at_hotel }
 import ./main { play }
-import ./people { invited, person_named }
+import ./people { Position, invited, person_named }
 import ./studio { hang }
+import ./venues { add_venue }
 import ./visits { observe_as }
 
 with scenarios
@@ -24,6 +25,39 @@ test "a painter is mailed when someone else reports their work missing" {
     if each(true, false) { confirm_as(hal, market, :gone) } else { observe_as(bo, market, :gone) }
     wait(1m)
     expect links_mailed_to("ann", since) == ["https://app.example/paintings/{market}"]
+  })
+}
+
+test "each painter is mailed about their own works, wherever those come in a round of answers" {
+  play(() => {
+    (Cast { ann, hal, hotel, market }, bo) = (market_at_hotel(), invited("Bo"))
+    (drums, harbor) = (hang(bo, "Drums", hotel, 1), hang(ann, "Harbor", hotel, 1))
+    since = checkpoint()
+    hal.send(Server.confirmations.send([
+      Answer { painting_id: market, spot: :on_wall },
+      Answer { painting_id: drums, spot: :gone },
+      Answer { painting_id: harbor, spot: :gone },
+    ]))
+
+    wait(1m)
+    expect links_mailed_to("ann", since) == ["https://app.example/paintings/{harbor}"]
+    expect links_mailed_to("bo", since) == ["https://app.example/paintings/{drums}"]
+  })
+}
+
+test "reminders go out at 9 in Haiti, to contacts who have joined and whose own venue is due" {
+  play(() => {
+    Cast { ann, hotel, .. } = market_at_hotel(days_there: 30)
+    _ = invited("Sam", :contact, add_venue(ann, "Shop"))
+    position = Position { role: :contact, venue_id: hotel }
+    signed_in("admin").send(Server.people.invite("Lee", "lee@example.com", position))
+    wait(1m)
+
+    since = checkpoint()
+    wait(4h + 55m)  // A scene starts at 4 in Haiti.
+    expect links_mailed_to("hal", since).is_empty()
+    wait(10m)
+    expect ["hal", "lee", "sam"].map(name => links_mailed_to(name, since).size) == [1, 0, 0]
   })
 }
 
