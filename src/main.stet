@@ -13,6 +13,8 @@ import server/http
 import server/private_rows
 import server/saved_state
 import ./access
+import ./confirmations
+import ./notices
 import ./people
 import ./privacy  // so that its claims are proved
 import ./routes
@@ -23,6 +25,15 @@ claim never uses private_rows.read_as except [
   access.Member.open,
   access.consigned_work,
   state.State.rules,
+]
+
+// These are all the ways to a work on a contact's behalf. privacy.stet covers the first three, and
+// the last only decides whether to mail a reminder.
+claim never uses access.consigned_work except [
+  confirmations.consignment,
+  confirmations.send,
+  access.photo,
+  notices.remind_each_monday,
 ]
 
 fn main() {
