@@ -76,7 +76,8 @@ pub State is saved_state.Stored {
 
     only_own_name =
       names.all_changes(before.names, (id, _, _) => id == tx.user_id or is_coordinator)
-    tx.guard_rule("only a coordinator sets someone else's name", only_own_name)
+    kept_names = tx.keeps_rule("only a coordinator sets someone else's name", only_own_name)
+    proved require kept_names
 
     by_coordinator = contacts.all_changes(before.contacts, (_, _, _) => is_coordinator)
     kept_contacts = tx.keeps_rule("only a coordinator says who speaks for a venue", by_coordinator)

@@ -65,6 +65,7 @@ export mutation record(
     every it in answers { it.is_saved(:observed(it.spot), day, old db, db) }
   }
 
+  claim if succeeds { seen.value == saved_flags(old db, venue_id) }
   claim if succeeds and round_proof.is_for(tx, user) { round_proof.follows_rules(old db, db, tx) }
 
   (member, today) = (access.member(user), haiti.today(tx.now))
