@@ -2,6 +2,7 @@
 
 ## Open questions
 - **Should a sighting at the same venue count when a work is left there again?** Today it doesn't. A work seen at the hotel on February 28 can be marked as back on March 1 and left at the hotel as of January 10, and then has 50 days unseen.
+- **Should a "not found" from before the painter closed the matter flag the work again?** Today it does, if it's recorded afterwards, since the painter hadn't read it. A work that's accounted for on March 6 is flagged again when a visit of March 3 is recorded on March 8.
 
 ## Rules that must always hold
 Who may see and do what:
@@ -33,7 +34,7 @@ What always holds:
 - A work is at one venue at a time, and goes back to its painter before it goes to another. It can't be left on a future day, or before 1990.
 - A leaving that rule 9 refuses is told the latest such day and its venue, and that day itself is allowed. If two venues share that day, it's told the later stay's. A venue's word, a "not found" and an earlier leaving set no limit.
 - A history shows one stay after another, with the last to be recorded on top, whatever their days. A stay runs from "Left for sale" to the entry that the work is back, sold or lost, and what's in between goes by its day and then by when it was recorded. An entry made between two stays comes between them.
-- A painter closes a matter by saying that the work is back, sold, lost, or accounted for. The last leaves it at its venue, with its days and any contradiction as they were. A report that comes in afterwards opens a new matter, even if it's of an earlier visit.
+- A painter closes a matter by saying that the work is back, sold, lost, or accounted for. The last leaves it at its venue, with its days and any contradiction as they were.
 - A sold or lost work can be marked as back. A work can only be deleted while it has no history.
 - A contact speaks for one venue, and a venue may have several. A member who has paintings can't be made a contact.
 - No two venues in a town have the same name, and a venue is never deleted.

@@ -14,30 +14,50 @@ The page is in Haitian Creole, French and English. No native speaker has read th
 Open http://127.0.0.1:8081, and sign in with those as the first coordinator. Add a venue, and invite people from People. With no mail settings, each mail is printed. This and `stet test` need Node 22.15 or later, and one test needs Chromium.
 
 ## What's proved
-For every mutation, taking the store's own code on trust:
-- A venue's confirmation never changes the day that a member last saw a painting. While the work stays out, only a member's sighting does.
-- A report that a work is gone flags it, unless a member has seen it since that day. The flag only goes with a member's sighting that's no older than the last report, or when its painter closes the matter.
-- Only a venue's own contact changes what it says, and only a member changes what members found.
-- Only its painter edits, moves or deletes a work. Only a coordinator says who speaks for a venue.
-- A work isn't left on a day before a member's visit saw it at another venue. That's asked as a stay begins, and not of those that were already saved.
-- No entry in a history is changed or removed, and each is added in the caller's name.
+The proofs take the store's own code on trust, and that sign-in finds the right person and role. They say nothing of a call that panics, or that the store refuses, as when its disk is full.
 
-For single functions:
-- A sighting brings the day last seen up to its own, and clears a flag from any earlier day.
-- Two accounts contradict just when one has the work gone and the other doesn't, or when one says the wall and the other storage, at most 7 days apart. Nothing else puts a venue ahead of one with more days unseen. Keeping the members' latest visit as their account is only tested.
-- A venue's total is the sum of its paintings' days unseen. The ranking has each venue with paintings just once, with contradictions first and then by that total. Gathering a venue's paintings, and finding today's date in Haiti, are only tested.
+**Of every change,** and checked again as each is saved. Rows that were already saved aren't asked.
+- A work's days start on the day that it's left. While it stays out, only a member's sighting changes the day that it was last seen, and never to an earlier one.
+- A venue's report that a work is gone flags it. So does a member's, unless the work has been seen since that day.
+- The flag only goes when its painter closes the matter, or with a member's sighting from after the last report. One on the very day of that report has to be recorded that day, by the server's clock.
+- A venue's account is its last confirmation, and the members' is their latest visit, by the day that it was made. Only a venue's own contact changes the first, and only a member the second.
+- Only its painter edits, moves or deletes a work. Only members change a venue, and nobody deletes one. Only a coordinator says who speaks for a venue, or changes someone else's name.
+- A work isn't left on a day before a member's visit saw it at another venue.
+- No entry in a history is changed or removed. Each is added in the caller's name, for no day after today, and names the venue where the work is or has just been. A work comes to a venue or goes from one only with such an entry, and never straight to another.
+
+**Of what a contact is sent:**
+- Their checklist has each work that's at their venue just once, and no other.
+- The checklist, the photo that's picked for them and the reply to their answers depend on nothing saved but their venue, people's names, and these facts about each work that's there: its id, painter, details, photo, day of leaving and the venue's own last word. That goes for refusals too. So none tells what members found or wrote, or anything of a work that's elsewhere.
+- The members' 16 calls that src/privacy.stet lists give them the same refusal, whatever is saved.
+- That leaves out timing, mail, and when an open page is told to refresh.
+
+**Of the next visit:**
+- Every member gets the ranking. It has each venue that has works just once, with contradictions first, then by total days unseen, and then by id.
+- A venue's total, and its counts of works, contradictions and flags, come from just the works that are there. So does its list of works.
+- Two accounts contradict just when one has the work gone and the other doesn't, or when one says the wall and the other storage, at most 7 days apart. Nothing else puts a venue ahead of one with more days unseen.
+
+**Of a confirmation or a visit:**
+- A contact's answers are accepted if there are any, and they're for different works at their venue. So are a member's for the venue that they visited, if the day has come, each work was there by then, and the flags are still those that they were shown. If the flags have changed, the visit is refused.
+- Each answer goes into its work's history as it was sent.
+
+**Of single functions:**
+- A sighting brings the day last seen up to its own. It clears a flag from any earlier day, or from its own if it's recorded that day.
 - A history's order has each entry just once. Whatever was recorded after a work was left, back, sold or lost comes above that entry, and whatever was recorded before comes below it. Between two such entries, the latest day is on top. That the page then has the work at one venue at a time, and begins where it is now, is only tested.
 - The sighting that limits the day of leaving is a member's latest at any other venue. That the refusal names it, and that its own day is accepted, are only tested.
-- The function that opens a painting for a contact gives none that isn't at their venue. The compiler checks that the only other ways into a painting are the members' and the rules'.
+
+The compiler checks that only members, the rules, the reminders and a contact's three calls above can look inside a painting, and that no change skips its proof.
 
 ## What's only tested
-- That no reply tells a contact what members found, or what's at another venue.
-- That a valid report is accepted, and saved with the answers that were sent.
-- Screens that are out of date, two people acting at once, lost replies and crashes.
-- Accounts, mail, photos, and everything on the page.
+- That the other routes tell a contact nothing: accounts, People, the names of a venue's contacts, and uploading or sending a photo's bytes.
+- Finding today's date in Haiti, which the rules and the mutations share, and that venues' ids are in the order that they were added.
+- That members are shown each work's days, flag and accounts as they're saved, and painters all of their own works.
+- That a painter's valid request is accepted, and saved as it was sent. The same goes for a coordinator's, such as moving a contact to another venue.
+- Whole stays, with late visits and closed matters, against a model that keeps every report.
+- Other screens that are out of date, two people acting at once, lost replies and crashes.
+- When a confirmation is due, accounts, mail, photos, and everything on the page.
 
 ## Reading the code
-NOTES.md has the rules and the open questions. In src/, start with stay.stet, which has the two accounts of a painting, and ranking.stet. state.stet and painting_rules.stet say how saved data may change, and access.stet who may see it. The screens are in site/src/, and their tests are src/*_pages.tests.
+NOTES.md has the rules and the open questions. In src/, start with stay.stet, which has the two accounts of a painting, and ranking.stet. state.stet and painting_rules.stet say how saved data may change, and access.stet who may see it. privacy.stet, placement.stet and round_proof.stet are only for proofs. The screens are in site/src/, and their tests are src/*_pages.tests.
 
 The page uses Stet's look, data tables, dialogs, menus, toasts, tooltips, uploads and zoomable. Two parts that might have fitted were left:
 - combobox, since a cooperative has a few dozen venues, and a phone's own picker suits those.
