@@ -137,6 +137,21 @@ test "a member has to see a new flag before their visit can clear it" {
   })
 }
 
+test "a member is also stopped by a second report on the day of the first" {
+  play(() => {
+    (Cast { ann, hal, hotel, market }, bo) = (market_at_hotel(), invited("Bo"))
+    confirm_as(hal, market, :gone)
+    tab = ann.open_tab("/venues/{hotel}/visit")
+    tab.click("In storage")
+    tab.hide()
+    observe_as(bo, market, :in_storage)
+    confirm_as(hal, market, :gone)
+    tab.show()
+    tab.click("Save the visit")
+    expect stay_of(ann, market).missing is not none and tab.has_text(css("form"), "changed since")
+  })
+}
+
 test "a stray tap on a link doesn't lose a visit's answers" {
   play(() => {
     Cast { ann, hotel, .. } = market_at_hotel()
