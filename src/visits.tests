@@ -4,7 +4,7 @@ import ./confirmations { Cast, confirm_as, market_at_hotel }
 import ./main { play }
 import ./people { invited }
 import ./stay { Spot }
-import ./studio { days_ago, page_of, settle_as, stay_of }
+import ./studio { days_ago, hang, page_of, settle_as, stay_of }
 
 with scenarios
 
@@ -123,6 +123,44 @@ test "a sighting from a checklist that showed no flag can't clear one, whichever
     confirm_as(cast.hal, cast.market, :gone)
     expect cast.ann.send(sighting(cast)) fails e and e.code == "changed_elsewhere"
     expect stay_of(cast.ann, cast.market).missing is not none
+  })
+}
+
+type News = venue_says(Spot) | member_says(Spot) | closing
+
+fn Cast.tell(self, id: Str, news: News) {
+  match news {
+    :venue_says(spot) => confirm_as(@hal, id, spot)
+    :member_says(spot) => observe_as(@ann, id, spot)
+    :closing => if stay_of(@ann, id).missing is not none { settle_as(@ann, id, :accounted_for) }
+  }
+}
+
+test "whatever happens while a checklist is open, it clears no report that it didn't show" {
+  set_time_limit(2m)
+  reports = [News.venue_says(:gone), :member_says(:gone)]
+  all_news = reports[..] + [News.venue_says(:on_wall), :member_says(:on_wall), :closing]
+  (shown, first) = (each(News.venue_says(:on_wall), reports[0], reports[1]), each(all_news))
+  play(() => {
+    cast = market_at_hotel()
+    for second in all_news {
+      id = hang(cast.ann, "Drums", cast.hotel, 1)
+      cast.tell(id, shown)
+      seen = Seen.of(cast.ann.send(Server.visits.checklist(cast.hotel)).flags)
+      for news in [first, second] { cast.tell(id, news) }
+      is_flagged = stay_of(cast.ann, id).missing is not none
+
+      answer = Answer { painting_id: id, spot: :on_wall }
+      saving = Server.visits.record(cast.hotel, seen, [answer], days_ago(0))
+      if is_flagged and (reports.has(first) or reports.has(second)) {
+        expect cast.ann.send(saving) fails e and e.code == "changed_elsewhere"
+        expect stay_of(cast.ann, id).missing is not none
+        observe_as(cast.ann, id, :on_wall)
+        expect stay_of(cast.ann, id).missing is none
+      } else if not is_flagged and not reports.has(shown) {
+        cast.ann.send(saving)
+      }
+    }
   })
 }
 
