@@ -37,7 +37,7 @@ The proofs take the store's own code on trust, and that sign-in finds the right 
 - Two accounts contradict just when one has the work gone and the other doesn't, or when one says the wall and the other storage, at most 7 days apart. Nothing else puts a venue ahead of one with more days unseen.
 
 **Of a confirmation or a visit:**
-- A contact's answers are accepted if there are any, and they're for different works at their venue. So are a member's for the venue that they visited, if the day has come, each work was there by then, and the flags are still those that they were shown. If the flags have changed, the visit is refused.
+- A contact's answers are accepted if there are any, and they're for different works at their venue. So are a member's for the venue that they visited, if the day has come and each work was there by then. But a visit is refused unless the same works are flagged as on its checklist, with nothing new in their histories.
 - Each answer goes into its work's history as it was sent.
 
 **Of single functions:**

@@ -10,7 +10,8 @@ import ./photos { photograph, stripes }
 import ./stay { Spot }
 import ./studio { days_ago, hang, settle_as }
 import ./venues { add_venue }
-import ./visits { Flag, observe_as }
+import ./visits { observe_as }
+import ./works { Revision }
 
 // This fails if one venue's contact can see or change what's at another, or use what's only for
 // members, or if a member can use what's only for coordinators. It finds each export by itself.
@@ -71,7 +72,7 @@ test "a contact can't tell whether a work has been left at another venue" with s
 }
 
 fn post_visit(client: TestClient, venue_id: Str, painting_id: Str, spot: Spot) -> Reply {
-  (seen, answer) = (calls.Seen.of(List<Flag>()), Answer { painting_id, spot })
+  (seen, answer) = (calls.Seen.of(List<Revision>()), Answer { painting_id, spot })
   client.post_call(Server.visits.record(venue_id, seen, [answer], days_ago(0)))
 }
 

@@ -15,7 +15,7 @@ import ./stay { Report }
 import ./studio
 import ./venue { VenueDetails }
 import ./venues
-import ./visits { Flag }
+import ./visits
 import ./works { Revision }
 
 // All that a contact may know of a work at their venue. The members' account, the day last seen and
@@ -122,7 +122,7 @@ pub type MembersCall =
   | remove(id: Text)
   | leave(id: Text, venue_id: Text, day: Date, note: Note)
   | settle(seen: Seen<Revision>, outcome: Outcome, note: Note)
-  | visit(venue_id: Text, seen: Seen<List<Flag>>, answers: List<Answer>, day: Date)
+  | visit(venue_id: Text, seen: Seen<List<Revision>>, answers: List<Answer>, day: Date)
 
 fn MembersCall.make(self, user: User, edit db: State, edit tx: Tx) {
   match self {

@@ -12,12 +12,12 @@ import ./placement
 import ./roles
 import ./round_proof
 import ./state { State }
-import ./stay { Missing, Report }
-import ./works { ShownWork }
+import ./stay { Report }
+import ./works { Revision, ShownWork }
 
-pub data Flag { painting_id: Text, missing: Missing }
-
-pub data Checklist { venue: Text, works: List<ShownWork>, flags: List<Flag>, today: Date }
+// `flags` has the works that are flagged. A flag's days wouldn't show a second report on one day,
+// so each goes by the length of its history.
+pub data Checklist { venue: Text, works: List<ShownWork>, flags: List<Revision>, today: Date }
 
 export query checklist(user: User, db: State, now: Now, venue_id: Text) -> Checklist {
   (member, today) = (access.member(user), haiti.today(now))
@@ -29,25 +29,27 @@ export query checklist(user: User, db: State, now: Now, venue_id: Text) -> Check
   }
 }
 
-fn flags_at(db: State, member: Member, venue_id: Str) -> List<Flag> {
+fn flags_at(db: State, member: Member, venue_id: Str) -> List<Revision> {
   claim succeeds and result == saved_flags(db, venue_id)
 
   access.works_at(db, member, venue_id)
-    .filter_map(work => some(Flag { painting_id: work.id, missing: try work.stay.missing }))
+    .filter(work => work.stay.missing is not none)
+    .map(work => Revision(db, work.id))
 }
 
-spec fn saved_flags(db: State, venue_id: Text) -> [Flag] {
+spec fn saved_flags(db: State, venue_id: Text) -> [Revision] {
   placement.works_at(db, venue_id)
-    .filter_map(work => work.stay.missing.map(missing => Flag { painting_id: work.id, missing }))
+    .filter(work => work.stay.missing is not none)
+    .map(work => Revision { painting_id: work.id, entry_count: db.history.count_under(work.id) })
 }
 
-// `seen` keeps a member from clearing a flag that was raised after they opened the checklist.
+// `seen` keeps a member from clearing a report that was made after they opened the checklist.
 export mutation record(
   user: User,
   edit db: State,
   edit tx: Tx,
   venue_id: Text,
-  seen: Seen<List<Flag>>,
+  seen: Seen<List<Revision>>,
   answers: List<Answer>,
   day: Date,
 ) {
@@ -91,7 +93,13 @@ export mutation record(
 }
 
 // `flags` are those that the member was shown.
-spec fn is_valid(db: State, venue_id: Text, flags: [Flag], answers: [Answer], day: Date) -> Bool {
+spec fn is_valid(
+  db: State,
+  venue_id: Text,
+  flags: [Revision],
+  answers: [Answer],
+  day: Date,
+) -> Bool {
   flags == saved_flags(db, venue_id)
     and not answers.is_empty()
     and are_fair(db, venue_id, answers, answers.size)

@@ -90,7 +90,7 @@ test "a visit's mistakes are explained" {
   })
 }
 
-fn no_flags() -> Seen<List<Flag>> { Seen.of(List<Flag>()) }
+fn no_flags() -> Seen<List<Revision>> { Seen.of(List<Revision>()) }
 
 fn sighting(cast: Cast) -> calls.ExportCall<()> {
   answer = Answer { painting_id: cast.market, spot: :on_wall }
