@@ -178,6 +178,21 @@ test "a checklist that's left open overnight keeps the day of the visit" {
   })
 }
 
+test "a checklist that was opened the night before doesn't backdate the visit" {
+  play(() => {
+    Cast { ann, hal, hotel, market } = market_at_hotel()
+    confirm_as(hal, market, :gone)
+    wait(19h + 55m)
+    tab = ann.open_tab("/venues/{hotel}/visit")
+    tab.hide()
+    wait(10m)
+    tab.show()
+    tab.click("In storage")
+    tab.click("Save the visit")
+    expect stay_of(ann, market).missing is none and stay_of(ann, market).days_unseen == 0
+  })
+}
+
 test "a venue's page names its contact, until they're disabled" {
   play(() => {
     Cooperative { jean, hotel, .. } = Cooperative()
