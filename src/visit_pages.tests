@@ -1,12 +1,12 @@
 // Choosing a venue and visiting it. cooperative.tests has the data behind the figures.
 import test_tabs { css, in_row }
 import server/scenarios { wait }
-import ./account { signed_in }
+import ./account { sign_in_by_form, signed_in }
 import ./confirmations { Cast, confirm_as, market_at_hotel }
 import ./cooperative { Cooperative }
 import ./main { play }
 import ./people { invited, person_named }
-import ./studio { hang, stay_of }
+import ./studio { days_ago, hang, stay_of }
 import ./venues { add_venue }
 import ./visits { observe_as }
 
@@ -191,6 +191,49 @@ test "a checklist that was opened the night before doesn't backdate the visit" {
     tab.click("Save the visit")
     expect stay_of(ann, market).missing is none and stay_of(ann, market).days_unseen == 0
   })
+}
+
+type Move = first_answer | second_answer | stray_tap | typed_day
+
+test "wherever midnight falls, a visit has the day that was typed, or that of its first answer" {
+  set_time_limit(2m)
+  moves: List<Move> = each(
+    [:first_answer, :second_answer],
+    [:stray_tap, :first_answer],
+    [:typed_day, :first_answer],
+    [:first_answer, :typed_day],
+  )
+
+  (before_midnight, has_signal) = (each(0..=2), each(true, false))
+  play(() => {
+    Cast { ann, hotel, market, .. } = market_at_hotel()
+    _ = hang(ann, "Drums", hotel, 10)
+    wait(19h + 59m)
+    tab = test_tabs.open_blank_tab()
+    tab.set_time_zone("Asia/Tokyo")
+    tab.visit("/venues/{hotel}/visit")
+    sign_in_by_form(tab, "ann", "a-password")
+    if not has_signal { tab.set_network(:offline) }
+    for move in moves[..before_midnight] { make(tab, move) }
+    wait(2m)
+    for move in moves[before_midnight..] { make(tab, move) }
+    tab.set_network(:ok)
+
+    is_begun = moves[..before_midnight].has(:first_answer)
+    day = days_ago(if moves.has(:typed_day) { 4 } else if is_begun { 0 } else { -1 })
+    expect tab.value("Day of your visit") == "{day}"
+    tab.click("Save the visit")
+    expect stay_of(ann, market).member_word?.day == day
+  })
+}
+
+fn make(tab: test_tabs.BrowserTab, move: Move) {
+  match move {
+    :first_answer => tab.click(in_row("Market", "On the wall"))
+    :second_answer => tab.click(in_row("Drums", "Not found"))
+    :stray_tap => for _ in 0..2 { tab.click(in_row("Drums", "In storage")) }
+    :typed_day => tab.type("Day of your visit", "{days_ago(4)}")
+  }
 }
 
 test "a venue's page names its contact, until they're disabled" {
