@@ -27,6 +27,7 @@ What always holds:
 ## Other rules
 - A day is a calendar day in Haiti, wherever the reader is.
 - Leaving a work at a venue counts as seeing it, so its days start then.
+- A visit is dated the day of its first answer, unless the member enters another.
 - A visit may be recorded late. It then doesn't replace a newer one, and "not found" raises no flag if the work has been seen since.
 - A sighting on the very day that a work was last reported missing clears the flag only if it's recorded that day.
 - A contradiction is between the venue's latest word and the members' latest. Gone or not found contradicts on the wall or in storage, however far apart they are. Wall and storage contradict each other within 7 days, in either order, going by the day of the visit. Time passing alone neither makes nor ends one.

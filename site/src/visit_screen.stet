@@ -1,7 +1,9 @@
 // Where a member records what they saw at a venue.
 import calls
+import locale
 import messages { translate }
 import router
+import time { Date }
 import widgets/toasts
 import ../../src/visits { Checklist }
 import ../../src/works { ShownStay }
@@ -43,8 +45,14 @@ view VisitForm(venue_id: Text, list: Checklist) {
   live answers = answers_for(list.works.map(work => work.id), @marks)
   live decision = calls.deciding_on(list.flags)
 
-  // This is a var so that midnight doesn't move a visit to a day after it was made.
-  var opened_on = list.today
+  // A checklist may be opened the night before a visit, and saved the morning after it.
+  var begun_on: Date? = none
+
+  task date_by_first_answer {
+    restart on @answers.is_empty()
+
+    @begun_on = if @answers.is_empty() { none } else { current_day(list.today) }
+  }
 
   <form
     class="checklist"
@@ -60,7 +68,7 @@ view VisitForm(venue_id: Text, list: Checklist) {
         label={translate("Day of your visit")}
         name="day"
         type="date"
-        value={@opened_on}
+        value={@begun_on else list.today}
         required
       />
     </div>
@@ -84,6 +92,11 @@ view VisitForm(venue_id: Text, list: Checklist) {
       submit={translate("Save the visit")}
     />
   </form>
+}
+
+// With no signal, the server's last word on the day may be out of date.
+fn current_day(last_heard: Date) -> Date {
+  max(last_heard, locale.local_date(Clock.now(), "America/Port-au-Prince") else last_heard)
 }
 
 view WhatIsKnown(stay: ShownStay) {
