@@ -65,3 +65,33 @@ test "a work that's taken home meanwhile doesn't hold up the other answers" {
     expect stay_of(ann, drums).venue_word?.spot == :in_storage
   })
 }
+
+test "a contact's answers outlast a reload, as when a phone discards the tab" {
+  play(() => {
+    Cast { ann, hal, market, .. } = market_at_hotel()
+    tab = hal.open_tab("/")
+    tab.click("Gone")
+    tab.type("Note", "Sold on Friday")
+    tab.set_allowed(:dialogs, true)
+    tab.reload()
+    expect tab.is_visible("1 of 1 answered")
+    tab.click("Send the answers")
+    expect page_of(ann, market).history[0].note == "Sold on Friday"
+
+    tab.reload()
+    expect tab.is_visible("0 of 1 answered")
+  })
+}
+
+test "taking an answer back doesn't erase its note" {
+  play(() => {
+    Cast { ann, hal, market, .. } = market_at_hotel()
+    tab = hal.open_tab("/")
+    tab.click("Gone")
+    tab.type("Note", "Behind the bar")
+    tab.click("Gone")
+    tab.click("In storage")
+    tab.click("Send the answers")
+    expect page_of(ann, market).history[0].note == "Behind the bar"
+  })
+}
