@@ -6,7 +6,7 @@ import ./confirmations { Cast, confirm_as, market_at_hotel }
 import ./cooperative { Cooperative }
 import ./main { play }
 import ./people { invited, person_named }
-import ./studio { days_ago, hang, stay_of }
+import ./studio { days_ago, hang, page_of, stay_of }
 import ./venues { add_venue }
 import ./visits { observe_as }
 
@@ -234,6 +234,55 @@ fn make(tab: test_tabs.BrowserTab, move: Move) {
     :stray_tap => for _ in 0..2 { tab.click(in_row("Drums", "In storage")) }
     :typed_day => tab.type("Day of your visit", "{days_ago(4)}")
   }
+}
+
+test "a visit that's reloaded at any point is saved, or stopped, just as if it weren't" {
+  set_time_limit(2m)
+  (reload_after, is_day_typed) = (each(0..7), each(true, false))
+  play(() => {
+    Cast { ann, hal, hotel, market } = market_at_hotel()
+    drums = hang(ann, "Drums", hotel, 10)
+    wait(19h + 59m)
+    tab = ann.open_tab("/venues/{hotel}/visit")
+    tab.set_allowed(:dialogs, true)
+    for step in 0..7 {
+      match step {
+        0 => if is_day_typed { make(tab, :typed_day) }
+        1 => tab.click(in_row("Drums", "Not found"))
+        2 => tab.type("Note", "A mirror hangs there")
+        3 => for _ in 0..2 { tab.click(in_row("Drums", "Not found")) }
+        4 => tab.click(in_row("Market", "On the wall"))
+        5 => confirm_as(hal, market, :gone)
+        else => wait(2m)
+      }
+
+      if step == reload_after { tab.reload() }
+    }
+
+    tab.click("Save the visit")
+    expect tab.has_text(css("form"), "changed since") and stay_of(ann, market).member_word is none
+    tab.click("Save the visit")
+    day = days_ago(if is_day_typed { 4 } else { 0 })
+    expect [market, drums]
+        .map(id => page_of(ann, id).history.filter(it => it.event is :observed(_)))
+        .flat_map(entries => entries.map(it => (it.event, it.day, it.note)))
+      == [(:observed(:on_wall), day, ""), (:observed(:gone), day, "A mirror hangs there")]
+
+    tab.click("Record a visit")
+    expect tab.is_visible("0 of 2 answered") and tab.value("Day of your visit") == "2027-03-02"
+  })
+}
+
+test "a member who chooses to leave a checklist starts afresh the next time" {
+  play(() => {
+    Cast { ann, hotel, .. } = market_at_hotel()
+    tab = ann.open_tab("/venues/{hotel}/visit")
+    tab.click("On the wall")
+    tab.set_allowed(:dialogs, true)
+    tab.click("My paintings")
+    tab.visit("/venues/{hotel}/visit")
+    expect tab.is_visible("0 of 1 answered")
+  })
 }
 
 test "a venue's page names its contact, until they're disabled" {
