@@ -40,6 +40,7 @@ What always holds:
 - A contact speaks for one venue, and a venue may have several. A member who has paintings can't be made a contact.
 - No two venues in a town have the same name, and a venue is never deleted.
 - A confirmation or a visit may leave works out, and those stay as they were. If any of its answers is refused, none is saved.
+- A checklist's unsaved answers outlast a reload in their tab. They go when the person leaves the screen, closes the tab or signs out.
 - Venues that tie are ranked in the order that they were added, and one with no paintings isn't ranked. A missing flag alone doesn't move a venue up.
 - The page shrinks a photo to 1,200 pixels, which also drops where it was taken. The server takes any picture of up to 3 MB as it comes.
 - A contact is mailed at 9 each Monday while a confirmation is due. A painter is mailed whenever someone else says that their work is gone or not found. Neither goes to someone who's disabled, or hasn't accepted their invitation.

@@ -152,6 +152,26 @@ test "a member is also stopped by a second report on the day of the first" {
   })
 }
 
+test "each new report stops a visit just once, whether or not the page had heard of it" {
+  play(() => {
+    (Cast { ann, hal, hotel, market }, has_signal) = (market_at_hotel(), each(true, false))
+    tab = ann.open_tab("/venues/{hotel}/visit")
+    tab.click("On the wall")
+    for _ in 0..2 {
+      if not has_signal { tab.set_network(:offline) }
+      confirm_as(hal, market, :gone)
+      wait(5s)
+      tab.set_network(:ok)
+      tab.click("Save the visit")
+      expect tab.has_text(css("form"), "changed since") and stay_of(ann, market).missing is not none
+      expect tab.has_text(css("form"), "Last reported missing")
+    }
+
+    tab.click("Save the visit")
+    expect stay_of(ann, market).missing is none
+  })
+}
+
 test "a stray tap on a link doesn't lose a visit's answers" {
   play(() => {
     Cast { ann, hotel, .. } = market_at_hotel()

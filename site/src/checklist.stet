@@ -1,6 +1,7 @@
 // The list that a member or a contact goes through, saying where each work is. Nothing is chosen in
 // advance, so that each answer is one that somebody meant.
 import icons { Icon }
+import json { Json }
 import messages { translate }
 import router
 import ../../src/answers { Answer }
@@ -15,12 +16,20 @@ table Say                          | text: Literal? {
 
 Say is translated
 
-// The answers so far, by painting id.
-pub type Marks = Map<Text, Answer>
+// With no spot, there's no answer yet, or it has been taken back.
+pub data Mark { spot: Spot? = none, note: Note = "" }
+
+Mark is Json
+
+// By painting id.
+pub type Marks = Map<Text, Mark>
 
 // A work may have left the list since it was marked.
 pub fn answers_for(ids: [Text], marks: Marks) -> List<Answer> {
-  ids.filter_map(id => copy marks.get(id))
+  ids.filter_map(id => {
+    mark = try marks.get(id)
+    some(Answer { painting_id: id, spot: try mark.spot, note: mark.note })
+  })
 }
 
 pub view ChecklistRow(
@@ -32,22 +41,18 @@ pub view ChecklistRow(
   label: view(Spot),
   children: view(),
 ) {
-  live answer = @marks.get(id)
+  live mark = @marks.get(id) else Mark {}
 
   // Pressing the chosen spot again takes the answer back.
   fn choose(spot: Spot) {
-    if @answer?.spot == spot {
-      _ = @marks.swap_remove(id)
-    } else {
-      @marks[id] = Answer { painting_id: id, spot, note: @answer?.note else "" }
-    }
+    @marks[id] = Mark { ..@mark, spot: if @mark.spot == spot { none } else { spot } }
   }
 
   fn write_note(text: Text) {
-    if edit @marks.get(id) is some(marked) and Note.of(text) is some(note) { marked.note = note }
+    if Note.of(text) is some(note) { @marks[id] = Mark { ..@mark, note } }
   }
 
-  <li class="card checklist-row" class.answered={@answer is not none}>
+  <li class="card checklist-row" class.answered={@mark.spot is not none}>
     <Picture id={id} photo_version={photo_version}/>
     <div class="about">
       <h3>{details.title}</h3>
@@ -60,7 +65,7 @@ pub view ChecklistRow(
           <button
             type="button"
             class.gone={spot is :gone}
-            aria-pressed={@answer?.spot == spot}
+            aria-pressed={@mark.spot == spot}
             on.click={choose(spot)}
           >
             <SpotIcon spot={spot}/>
@@ -68,12 +73,12 @@ pub view ChecklistRow(
           </button>
         }
       </div>
-      if @answer is some(answer) {
+      if @mark.spot is not none {
         <input
           aria-label={translate("Note")}
           placeholder={translate("Add a note, if you like")}
           maxlength="500"
-          value={Text(answer.note)}
+          value={Text(@mark.note)}
           on.input={write_note(value)}
         />
       }

@@ -4,6 +4,7 @@ import widgets/toasts
 import ../../src/confirmations { Consigned }
 import ./checklist { ChecklistFooter, ChecklistRow, Marks, answers_for }
 import ./layout { Shell }
+import ./unsaved
 import ./words
 
 table Say                           | text: Literal? {
@@ -36,17 +37,19 @@ view ConfirmScreen() at "/confirm" in Shell {
 }
 
 view ConfirmForm(works: List<Consigned>) {
-  var marks: Marks = Map()
+  var marks = unsaved.restored<Marks>("confirmation") else Map()
   live answers = answers_for(works.map(work => work.id), @marks)
 
   <form
     class="checklist"
+    data-never-store=""
     on.submit={
       await Server.confirmations.send(@answers)
       @marks = Map()
       toasts.show(translate("Thank you. The painters can see your answers now."), kind: :success)
     }
   >
+    <unsaved.Keep name="confirmation" value={@marks}/>
     <ul class="cards">
       for work in works {
         <ChecklistRow

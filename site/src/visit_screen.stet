@@ -1,15 +1,17 @@
 // Where a member records what they saw at a venue.
-import calls
+import calls { Seen }
+import json { Json }
 import locale
 import messages { translate }
 import router
 import time { Date }
 import widgets/toasts
 import ../../src/visits { Checklist }
-import ../../src/works { ShownStay }
+import ../../src/works { Revision, ShownStay }
 import ./checklist { ChecklistFooter, ChecklistRow, Marks, answers_for }
 import ./forms { Field }
 import ./layout { Shell }
+import ./unsaved
 import ./words
 import ./work_parts { Badges }
 
@@ -40,35 +42,57 @@ view VisitScreen(id: Text) at "/venues/{id}/visit" in Shell {
   }
 }
 
+// A checklist may be opened the night before a visit, and saved the morning after it. So the visit
+// goes by how things stood at its first answer.
+data Start { day: Date, flags: List<Revision> }
+
+data Visit { marks: Marks = Map(), typed_day: Date? = none, start: Start? = none }
+
+Visit is Json
+
 view VisitForm(venue_id: Text, list: Checklist) {
-  var marks: Marks = Map()
-  live answers = answers_for(list.works.map(work => work.id), @marks)
-  live decision = calls.deciding_on(list.flags)
+  var visit = unsaved.restored<Visit>("visit {venue_id}") else Visit {}
+  live answers = answers_for(list.works.map(work => work.id), @visit.marks)
+  live flags = list.flags
 
-  // A checklist may be opened the night before a visit, and saved the morning after it.
-  var begun_on: Date? = none
-
-  task date_by_first_answer {
+  task note_start {
     restart on @answers.is_empty()
 
-    @begun_on = if @answers.is_empty() { none } else { current_day(list.today) }
+    if @answers.is_empty() {
+      @visit.start = none
+    } else if @visit.start is none {
+      @visit.start = Start { day: current_day(list.today), flags: @flags }
+    }
   }
 
   <form
     class="checklist"
+    data-never-store=""
     on.submit={
-      await Server.visits.record(venue_id, @decision.seen, @answers, form)
-      @marks = Map()
+      // allow(unchecked-edit): The start's flags outlast a reload, and `deciding_on`'s wouldn't.
+      seen = Seen.of(@visit.start?.flags else @flags)
+      await Server.visits.record(venue_id, seen, @answers, form) catch e {
+        // They're being told of the change, so the next press goes through.
+        if e.code == "changed_elsewhere" and edit @visit.start is some(start) {
+          start.flags = @flags
+        }
+
+        fail e
+      }
+
+      @visit = Visit {}
       toasts.show(translate("Your visit has been recorded."), kind: :success)
       router.push("/venues/{venue_id}")
     }
   >
+    <unsaved.Keep name="visit {venue_id}" value={@visit}/>
     <div class="row">
       <Field
         label={translate("Day of your visit")}
         name="day"
         type="date"
-        value={@begun_on else list.today}
+        value={@visit.typed_day else @visit.start?.day else list.today}
+        on.input={@visit.typed_day = value}
         required
       />
     </div>
@@ -79,7 +103,7 @@ view VisitForm(venue_id: Text, list: Checklist) {
           painter={work.painter}
           details={work.details}
           photo_version={work.photo_version}
-          marks={edit @marks}
+          marks={edit @visit.marks}
         >
           view label(spot) { {words.finding(spot)} }
           if work.stay is some(stay) { <WhatIsKnown stay={stay}/> }
