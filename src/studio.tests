@@ -125,6 +125,16 @@ test "if a work was seen at two venues on the day that it moved, the refusal nam
   })
 }
 
+test "putting right the day that a work was left doesn't forget that a member has seen it since" {
+  play(() => {
+    Cast { ann, hotel, market, .. } = market_at_hotel(days_there: 90)
+    observe_as(invited("Bo"), market, :on_wall, 1)
+    settle_as(ann, market, :returned)
+    ann.send(Server.studio.leave(market, hotel, days_ago(50)))
+    expect stay_of(ann, market).left_on == days_ago(50) and stay_of(ann, market).days_unseen == 1
+  })
+}
+
 test "a venue's word, a “not found” and an earlier leaving set no limit on the day" {
   play(() => {
     Cast { ann, hal, market, .. } = market_at_hotel()
