@@ -18,8 +18,7 @@ fn PaintingChange.stays(self) -> (Stay?, Stay?) { (@before?.stay(), @after?.stay
 
 // The day on which a member saw the painting, if that's what this change records.
 fn PaintingChange.sighting(self) -> Date? {
-  entry = try @entry
-  if @is_by_member and entry.event is :observed(:on_wall | :in_storage) { entry.day } else { none }
+  if @is_by_member { day_seen(@entry) } else { none }
 }
 
 pub fn PaintingChange.respects_painter(self) -> Bool {
@@ -35,8 +34,7 @@ pub fn PaintingChange.keeps_days_unseen(self) -> Bool {
   match @stays() {
     (some(earlier), some(later)) =>
       later.last_seen == max(earlier.last_seen, @sighting() else earlier.last_seen)
-    (none, some(begun)) => @is_by_member and begun.last_seen == begun.left_on
-    (_, none) => @is_by_member
+    else => @is_by_member  // `State.rules` has a rule of its own for where a stay's days start.
   }
 }
 
@@ -107,6 +105,11 @@ pub fn may_follow(stay: Stay, entry: Entry) -> Bool {
   entry.event is not :observed(:on_wall | :in_storage)
     or entry.venue_id == stay.venue_id
     or entry.day <= stay.left_on
+}
+
+// The day on which a member's visit saw the painting, if that's what this entry says.
+pub fn day_seen(entry: Entry?) -> Date? {
+  if entry?.event is some(:observed(:on_wall | :in_storage)) { entry?.day } else { none }
 }
 
 // `keeps_flag` goes by both of these days, so a false one could clear a flag.

@@ -7,7 +7,7 @@ import server/saved_state
 import server/store
 import ./haiti
 import ./painting { Entry, Painting }
-import ./painting_rules { PaintingChange, begun_stay, is_truly_dated, may_follow }
+import ./painting_rules { PaintingChange, begun_stay, day_seen, is_truly_dated, may_follow }
 import ./roles { Role }
 import ./stay { Stay }
 import ./venue { Venue, VenueDetails }
@@ -166,6 +166,17 @@ pub State is saved_state.Stored {
     )
     proved require kept_sightings
 
+    starts_days = paintings.all_changes(before.paintings, (id, earlier, later) => {
+      stay = begun_stay(opened(earlier), opened(later)) else return true
+      is_last_seen_right(before, id, stay)
+    })
+
+    started_days = tx.keeps_rule(
+      "a stay's days start at its leaving, or at a member's last sighting if that's later",
+      starts_days,
+    )
+    proved require started_days
+
     recorded_move = tx.keeps_rule(
       "a work only comes to a venue, or goes from one, as its history says",
       all_paintings(before, after, tx, change => change.agrees_on_venue()),
@@ -241,6 +252,26 @@ fn may_begin(db: State, painting_id: Text, stay: Stay) -> Bool {
 
   keys = db.history.all().under(painting_id).keys()
   keys.all(key => opened(db.history.get(key)) is some(entry) and may_follow(stay, entry))
+}
+
+// Whether a new stay was last seen on the latest of its own first day and its history's sightings.
+fn is_last_seen_right(db: State, painting_id: Text, stay: Stay) -> Bool {
+  claim result
+    == (stay.left_on <= stay.last_seen
+      and (every number: Int {
+        if day_seen(opened(db.history.row((painting_id, number)))) is some(day) {
+          day <= stay.last_seen
+        }
+      })
+      and (stay.left_on == stay.last_seen or any number: Int {
+        day_seen(opened(db.history.row((painting_id, number)))) == stay.last_seen
+      }))
+
+  keys = db.history.all().under(painting_id).keys()
+  stay.left_on <= stay.last_seen
+    and keys.all(key => (day_seen(opened(db.history.get(key))) else stay.left_on) <= stay.last_seen)
+    and (stay.left_on == stay.last_seen
+      or keys.any(key => day_seen(opened(db.history.get(key))) == stay.last_seen))
 }
 
 // The claim in main.stet keeps queries and mutations from calling this.

@@ -169,11 +169,27 @@ test "a contact can't have a work of their own, whose days they could then reset
     == "only a member's sighting resets the days unseen"
 }
 
-test "the days start when a work is left, and then go by its latest sighting" {
+test "a stay's days start at its leaving, or at a member's last sighting if that's later" {
+  rule = "a stay's days start at its leaving, or at a member's last sighting if that's later"
+  (event, left_on, right_day) = each(
+    (Event.observed(:on_wall), 5, 6),
+    (Event.observed(:in_storage), 5, 6),
+    (Event.observed(:on_wall), 7, 7),
+    (Event.observed(:gone), 5, 5),
+    (Event.confirmed(:on_wall), 5, 5),
+    (Event.left, 5, 5),
+  )
+
+  for day in 4..=8 {
+    begun = Stay { ..Stay("hotel", march(left_on)), last_seen: march(day) }
+    broken = refusal_to_move(event, :with_painter, begun)
+    expect if day == right_day { broken is none } else { broken == rule }
+  }
+}
+
+test "during a stay, the days go by its latest sighting" {
   rule = "only a member's sighting resets the days unseen"
   expect refusal_to_record("bo", :observed(:on_wall), 4, it => it.last_seen = march(1)) == rule
-  misdated = Stay { ..Stay("shop", march(5)), last_seen: march(each(4, 6)) }
-  expect refusal_to_move(:left, :with_painter, misdated) == rule
 
   seen = Stay { ..flagged_stay(), last_seen: march(6) }
   expect refusal_from(after_event(:observed(:on_wall), :at_venue(seen)), "bo", db => {
@@ -343,7 +359,8 @@ test "a work isn't left on a day before a member saw it at another venue" {
 
   expect refusal_to_move(sighting, earlier, too_early) == rule
   expect refusal_to_move(sighting, :with_painter, Stay("shop", march(6))) is none
-  expect refusal_to_move(sighting, :with_painter, Stay("hotel", march(5))) is none
+  left_again = Stay { ..Stay("hotel", march(5)), last_seen: march(6) }
+  expect refusal_to_move(sighting, :with_painter, left_again) is none
   no_sighting = each(Event.left, :confirmed(:on_wall), :observed(:gone))
   expect refusal_to_move(no_sighting, :with_painter, too_early) is none
 
