@@ -1,7 +1,6 @@
 # Notes
 
 ## Open questions
-- **Should a sighting at the same venue count when a work is left there again?** Today it doesn't. A work seen at the hotel on February 28 can be marked as back on March 1 and left at the hotel as of January 10, and then has 50 days unseen.
 - **Should a "not found" from before the painter closed the matter flag the work again?** Today it does, if it's recorded afterwards, since the painter hadn't read it. A work that's accounted for on March 6 is flagged again when a visit of March 3 is recorded on March 8.
 
 ## Rules that must always hold
@@ -26,7 +25,7 @@ What always holds:
 
 ## Other rules
 - A day is a calendar day in Haiti, wherever the reader is.
-- Leaving a work at a venue counts as seeing it, so its days start then.
+- Leaving a work at a venue counts as seeing it, so its days start then. If it's left at the same venue again, as of a day before a member saw it there, they start at that sighting. Both accounts start afresh either way.
 - A visit is dated the day of its first answer, unless the member enters another.
 - A visit may be recorded late. It then doesn't replace a newer one, and "not found" raises no flag if the work has been seen since.
 - A sighting on the very day that a work was last reported missing clears the flag only if it's recorded that day.

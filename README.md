@@ -17,7 +17,7 @@ Open http://127.0.0.1:8081, and sign in with those as the first coordinator. Add
 The proofs take the store's own code on trust, and that sign-in finds the right person and role. They say nothing of a call that panics, or that the store refuses, as when its disk is full.
 
 **Of every change,** and checked again as each is saved. Rows that were already saved aren't asked.
-- A work's days start on the day that it's left. While it stays out, only a member's sighting changes the day that it was last seen, and never to an earlier one.
+- A work's days start on the day that it's left, or on the day that a member last saw it if that's later. While it stays out, only a member's sighting changes the day that it was last seen, and never to an earlier one.
 - A venue's report that a work is gone flags it. So does a member's, unless the work has been seen since that day.
 - The flag only goes when its painter closes the matter, or with a member's sighting from after the last report. One on the very day of that report has to be recorded that day, by the server's clock.
 - A venue's account is its last confirmation, and the members' is their latest visit, by the day that it was made. Only a venue's own contact changes the first, and only a member the second.

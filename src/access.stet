@@ -68,7 +68,13 @@ pub fn history(db: State, member: Member, painting_id: Text) -> List<Entry> {
     if opened(db.history.row((painting_id, number))) is some(entry) { result.has(entry) }
   }
 
-  db.history.all().under(painting_id).values().map(stored => member.open(stored))
+  claim every entry in result {
+    any key: (Text, Int) {
+      key.0 == painting_id and opened(db.history.row(key)) == entry
+    }
+  }
+
+  db.history.all().under(painting_id).to_list().map(((_, stored)) => member.open(stored))
 }
 
 pub fn works_at(db: State, member: Member, venue_id: Str) -> List<PlacedWork> {

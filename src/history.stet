@@ -12,8 +12,25 @@ pub fn record(edit db: State, work: Work, entry: Entry) {
   db.paintings.put(work.id, Private(work.painter_id, work.painting))
 }
 
-// The latest entry in which a member saw the work at some other venue. Of several on one day, it's
-// the last to be recorded.
+// The latest entry in which a member saw the work. Of several on one day, it's the last to be
+// recorded.
+pub fn last_sighting(entries: [Entry]) -> Entry? {
+  claim every entry in entries {
+    if entry.event is :observed(:on_wall | :in_storage) {
+      result is some(latest) and entry.day <= latest.day
+    }
+  }
+
+  claim if result is some(latest) {
+    entries.has(latest) and latest.event is :observed(:on_wall | :in_storage)
+  }
+
+  entries
+    .filter(it => it.event is :observed(:on_wall | :in_storage))
+    .reversed()
+    .max_by(it => it.day)
+}
+
 pub fn last_sighting_elsewhere(entries: [Entry], venue_id: Str) -> Entry? {
   claim every entry in entries {
     if entry.event is :observed(:on_wall | :in_storage) and entry.venue_id != venue_id {
@@ -27,10 +44,7 @@ pub fn last_sighting_elsewhere(entries: [Entry], venue_id: Str) -> Entry? {
       and latest.venue_id != venue_id
   }
 
-  entries
-    .filter(it => it.event is :observed(:on_wall | :in_storage) and it.venue_id != venue_id)
-    .reversed()
-    .max_by(it => it.day)
+  last_sighting(entries.filter(it => it.venue_id != venue_id))
 }
 
 pub data ShownEntry {

@@ -120,6 +120,8 @@ test "a history has its work in one place at a time, and ends where it is now" (
       }
 
       ann.send(leaving)
+      expect stay_of(ann, id).last_seen
+        == max(left_on, sightings.map(it => it.1).max() else left_on)
       for happening in stay.happenings {
         match happening {
           :visit(spot, days_late) => {

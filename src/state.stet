@@ -1,5 +1,6 @@
 // What the server saves, and the rules that it follows. Rows are held in memory, and each change is
 // synced to a log on disk before the reply is sent.
+import time { Date }
 import unicode
 import server/members
 import server/private_rows { Private }
@@ -254,24 +255,43 @@ fn may_begin(db: State, painting_id: Text, stay: Stay) -> Bool {
   keys.all(key => opened(db.history.get(key)) is some(entry) and may_follow(stay, entry))
 }
 
-// Whether a new stay was last seen on the latest of its own first day and its history's sightings.
-fn is_last_seen_right(db: State, painting_id: Text, stay: Stay) -> Bool {
-  claim result
-    == (stay.left_on <= stay.last_seen
-      and (every number: Int {
-        if day_seen(opened(db.history.row((painting_id, number)))) is some(day) {
-          day <= stay.last_seen
-        }
-      })
-      and (stay.left_on == stay.last_seen or any number: Int {
-        day_seen(opened(db.history.row((painting_id, number)))) == stay.last_seen
-      }))
+// Whether `day` is the latest of `left_on` and the sightings in a painting's history.
+pub spec fn is_last_seen(db: State, painting_id: Text, left_on: Date, day: Date) -> Bool {
+  opaque
 
-  keys = db.history.all().under(painting_id).keys()
+  left_on <= day
+    and (every number: Int {
+      if day_seen(opened(db.history.row((painting_id, number)))) is some(seen) { seen <= day }
+    })
+    and (left_on == day or any key: (Text, Int) {
+      key.0 == painting_id and day_seen(opened(db.history.row(key))) == day
+    })
+}
+
+fn is_last_seen_right(db: State, painting_id: Text, stay: Stay) -> Bool {
+  claim result == is_last_seen(db, painting_id, stay.left_on, stay.last_seen)
+
+  days = days_seen(db, painting_id)
   stay.left_on <= stay.last_seen
-    and keys.all(key => (day_seen(opened(db.history.get(key))) else stay.left_on) <= stay.last_seen)
-    and (stay.left_on == stay.last_seen
-      or keys.any(key => day_seen(opened(db.history.get(key))) == stay.last_seen))
+    and days.all(day => day <= stay.last_seen)
+    and (stay.left_on == stay.last_seen or days.has(stay.last_seen))
+}
+
+fn days_seen(db: State, painting_id: Text) -> List<Date> {
+  claim every number: Int {
+    if day_seen(opened(db.history.row((painting_id, number)))) is some(day) { result.has(day) }
+  }
+
+  claim every day in result {
+    any key: (Text, Int) {
+      key.0 == painting_id and day_seen(opened(db.history.row(key))) == day
+    }
+  }
+
+  db.history.all()
+    .under(painting_id)
+    .keys()
+    .filter_map(key => day_seen(opened(db.history.get(key))))
 }
 
 // The claim in main.stet keeps queries and mutations from calling this.

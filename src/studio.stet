@@ -8,7 +8,7 @@ import ./haiti
 import ./history
 import ./painting { Details, Entry, Note, Outcome, Painting, Work }
 import ./painting_rules { may_follow }
-import ./state { State, opened }
+import ./state { State, is_last_seen, opened }
 import ./stay { Stay }
 import ./works { Revision }
 
@@ -58,12 +58,21 @@ export mutation leave(
 
   today = haiti.today(tx.now)
   haiti.check_has_come(day, today)
-  stay = Stay(venue_id, day)
-  check_not_seen_elsewhere(db, access.member(user), id, stay)
+  member = access.member(user)
+  stay = Stay { ..Stay(venue_id, day), last_seen: day_last_seen(db, member, id, day) }
+  check_not_seen_elsewhere(db, member, id, stay)
 
   painting.whereabouts = :at_venue(stay)
   entry = Entry { event: :left, day, recorded_on: today, author_id: user.id, venue_id, note }
   history.record(edit db, Work { id, painter_id: user.id, painting }, entry)
+}
+
+// A work may be left again, with an earlier day, at a venue where a member has seen it since.
+fn day_last_seen(db: State, member: Member, id: Text, left_on: Date) -> Date {
+  claim is_last_seen(db, id, left_on, result)
+
+  sighting = history.last_sighting(access.history(db, member, id)) else return left_on
+  max(left_on, sighting.day)
 }
 
 fn check_not_seen_elsewhere(db: State, member: Member, id: Text, stay: Stay) {
