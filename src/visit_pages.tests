@@ -123,6 +123,18 @@ test "a work that was reported missing twice is shown with each report in its pl
   })
 }
 
+test "a work isn't said to be missing since before a member saw it" {
+  play(() => {
+    Cast { ann, hal, market, .. } = market_at_hotel(days_there: 90)
+    observe_as(ann, market, :gone, 40)
+    confirm_as(hal, market, :gone)
+    observe_as(ann, market, :in_storage, 3)
+    tab = ann.open_tab("/paintings/{market}")
+    expect tab.is_visible("A member last saw it on Feb 26, 2027.")
+    expect tab.texts(css(".alert strong")) == ["Missing since Mar 1, 2027."]
+  })
+}
+
 test "a member has to see a new flag before their visit can clear it" {
   play(() => {
     Cast { ann, hal, hotel, market } = market_at_hotel()
