@@ -164,6 +164,43 @@ test "whatever happens while a checklist is open, it clears no report that it di
   })
 }
 
+type DaysAgo = Int where 1 <= it <= 8
+type LateEntry = not_found(DaysAgo) | seen(DaysAgo) | closing | left_again
+type LateEntries = List<LateEntry> where 6 <= it.size <= 12
+
+test "a work is missing since its first report that nothing has answered" (entries: LateEntries) {
+  set_time_limit(5m)
+  play(() => {
+    cast = market_at_hotel()
+    Cast { ann, hotel, market, .. } = cast
+    var open_reports = List<Date>(), last_seen = days_ago(10)
+    for entry in entries {
+      match entry {
+        :not_found(days) => {
+          observe_as(ann, market, :gone, days)
+          open_reports.push(days_ago(days))
+        }
+        :seen(days) => {
+          observe_as(ann, market, :on_wall, days)
+          last_seen = max(last_seen, days_ago(days))
+        }
+        :closing => {
+          cast.tell(market, :closing)
+          open_reports.clear()
+        }
+        :left_again => {
+          settle_as(ann, market, :returned)
+          ann.send(Server.studio.leave(market, hotel, days_ago(10)))
+          open_reports.clear()
+        }
+      }
+
+      open_reports.retain(day => day >= last_seen)
+      expect stay_of(ann, market).missing?.since == open_reports.min()
+    }
+  })
+}
+
 test "a visit is saved once, even if the server crashes or its disk fails" {
   play(() => {
     cast = market_at_hotel()
