@@ -29,6 +29,7 @@ What always holds:
 - A visit is dated the day of its first answer, unless the member enters another.
 - A visit may be recorded late. It then doesn't replace a newer one, and "not found" raises no flag if the work has been seen since.
 - A sighting on the very day that a work was last reported missing clears the flag only if it's recorded that day.
+- A flagged work is missing since its first report that no sighting or closing has answered.
 - A contradiction is between the venue's latest word and the members' latest. Gone or not found contradicts on the wall or in storage, however far apart they are. Wall and storage contradict each other within 7 days, in either order, going by the day of the visit. Time passing alone neither makes nor ends one.
 - A venue is due to confirm a work 30 days after it last did, or after the work was left.
 - A work is at one venue at a time, and goes back to its painter before it goes to another. It can't be left on a future day, or before 1990.

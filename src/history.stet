@@ -47,6 +47,15 @@ pub fn last_sighting_elsewhere(entries: [Entry], venue_id: Str) -> Entry? {
   last_sighting(entries.filter(it => it.venue_id != venue_id))
 }
 
+// The first day, from `earliest` on, that a work was reported missing in its current matter.
+pub fn first_open_report(entries: [Entry], earliest: Date) -> Date? {
+  last_closing = entries.find_last_where(it => it.event is :settled(_)) else -1
+  entries[last_closing + 1..]
+    .filter(it => it.event is :confirmed(:gone) | :observed(:gone) and it.day >= earliest)
+    .map(it => it.day)
+    .min()
+}
+
 pub data ShownEntry {
   event: Event,
   day: Date,

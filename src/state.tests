@@ -262,7 +262,7 @@ test "a work stays flagged until a member finds it or its painter closes the mat
   expect refusal_to_clear("ann", :observed(:in_storage), 4) == rule
   expect refusal("ann", db => db.paintings.remove("market")) == rule
 
-  backdated = Missing { since: march(4), last_reported: march(4) }
+  backdated = Missing { first_reported: march(4), last_reported: march(4) }
   expect refusal_to_record("hal", :confirmed(:on_wall), 6, it => it.missing = backdated) == rule
 }
 

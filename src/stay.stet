@@ -1,13 +1,18 @@
 // What's known about a painting while it's at one venue. There are two accounts of it, the venue's
 // and the members', and neither ever stands in for the other.
 import time { Date }
+import server/store
 
 // From a member, `gone` means that they looked and couldn't find it.
 pub type Spot = on_wall | in_storage | gone
 
 pub data Report { spot: Spot, day: Date, author_id: Text }
 
-pub data Missing { since: Date, last_reported: Date }
+// A sighting that's recorded late may answer the first report and not the last. So it takes the
+// history to tell since when a work has been missing.
+pub data Missing { first_reported: Date, last_reported: Date }
+
+Missing is store.Row { first_reported as "since" }
 
 pub data Stay {
   venue_id: Text,
@@ -92,9 +97,9 @@ pub fn Stay.observe(edit self, report: Report, today: Date) {
 }
 
 fn Stay.flag_missing(edit self, day: Date) {
-  earlier = @missing else Missing { since: day, last_reported: day }
+  earlier = @missing else Missing { first_reported: day, last_reported: day }
   @missing = Missing {
-    since: min(earlier.since, day),
+    first_reported: min(earlier.first_reported, day),
     last_reported: max(earlier.last_reported, day),
   }
 }

@@ -23,7 +23,7 @@ test "a venue can't take back a report that a work is gone" {
   var stay = new_stay()
   stay.confirm(report(:gone, 5))
   stay.confirm(report(:on_wall, 6))
-  expect stay.missing?.since == march(5)
+  expect stay.missing?.first_reported == march(5)
 }
 
 test "a sighting has to follow the latest report that a work is missing" {
@@ -31,7 +31,7 @@ test "a sighting has to follow the latest report that a work is missing" {
   stay.confirm(report(:gone, 5))
   stay.observe(report(:gone, 9), march(9))
   stay.observe(report(:on_wall, each(4, 7, 9)), march(12))
-  expect stay.missing == Missing { since: march(5), last_reported: march(9) }
+  expect stay.missing == Missing { first_reported: march(5), last_reported: march(9) }
   stay.observe(report(:in_storage, 10), march(12))
   expect stay.missing is none
 }
@@ -98,7 +98,7 @@ test "a report that comes in after the matter was closed opens a new one, whatev
   stay = accounted_for(stay) else panic("it's flagged")
   day = each(3, 5, 8)
   stay.observe(report(:gone, day), march(8))
-  expect stay.missing == Missing { since: march(day), last_reported: march(day) }
+  expect stay.missing == Missing { first_reported: march(day), last_reported: march(day) }
 }
 
 type FewDays = Int where 0 <= it <= 3

@@ -12,6 +12,8 @@ import ./stay { Missing, Report, Spot, Stay }
 
 pub data ShownReport { spot: Spot, day: Date, author: Text }
 
+pub data ShownFlag { since: Date, last_reported: Date }
+
 pub data ShownStay {
   venue_id: Text,
   venue: Text,
@@ -20,7 +22,7 @@ pub data ShownStay {
   days_unseen: Int,
   venue_word: ShownReport?,
   member_word: ShownReport?,
-  missing: Missing?,
+  missing: ShownFlag?,
   is_contradicted: Bool,
 }
 
@@ -113,11 +115,11 @@ fn show(db: State, member: Member, work: Work, today: Date) -> ShownWork {
       :sold => :sold
       :lost => :lost
     },
-    stay: work.painting.stay().map(stay => show_stay(db, member, stay, today)),
+    stay: work.painting.stay().map(stay => show_stay(db, member, work.id, stay, today)),
   }
 }
 
-fn show_stay(db: State, member: Member, stay: Stay, today: Date) -> ShownStay {
+fn show_stay(db: State, member: Member, id: Text, stay: Stay, today: Date) -> ShownStay {
   ShownStay {
     venue_id: stay.venue_id,
     venue: access.venue(db, member, stay.venue_id).details.name,
@@ -126,9 +128,19 @@ fn show_stay(db: State, member: Member, stay: Stay, today: Date) -> ShownStay {
     days_unseen: stay.days_unseen(today),
     venue_word: stay.venue_word.map(report => show_report(db, report)),
     member_word: stay.member_word.map(report => show_report(db, report)),
-    missing: stay.missing,
+    missing: stay.missing.map(flag => ShownFlag {
+      since: missing_since(db, member, id, flag, stay.last_seen),
+      last_reported: flag.last_reported,
+    }),
     is_contradicted: stay.is_contradicted(),
   }
+}
+
+fn missing_since(db: State, member: Member, id: Text, flag: Missing, last_seen: Date) -> Date {
+  if last_seen <= flag.first_reported { return flag.first_reported }
+
+  // Every report is from before the sighting only if the server's clock has been set back.
+  history.first_open_report(access.history(db, member, id), last_seen) else flag.last_reported
 }
 
 pub fn show_report(db: State, report: Report) -> ShownReport {
