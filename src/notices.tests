@@ -1,4 +1,4 @@
-import server/scenarios { Checkpoint, checkpoint, wait }
+import server/scenarios { Checkpoint, checkpoint, kill, start, wait }
 import ./account { signed_in }
 import ./confirmations { Cast, confirm_as, market_at_hotel }
 import ./main { play }
@@ -76,4 +76,23 @@ test "a contact is reminded each Monday until they confirm, unless they've left"
     wait(24h * 7)
     expect links_mailed_to("hal", since).size == 2 and links_mailed_to("lee", since).is_empty()
   })
+}
+
+// Counts a due contact's reminders over the second week, with the server off between these times
+// from its Monday at 9.
+fn reminders_after_outage(off_from: Duration, off_until: Duration) -> Int {
+  _ = market_at_hotel(days_there: 30)
+  wait(5h + 24h * 7 + off_from)  // A scene starts on a Monday, at 4 in Haiti.
+  since = checkpoint()
+  kill()
+  wait(off_until - off_from)
+  start([])
+  wait(24h * 6 - off_until)
+  links_mailed_to("hal", since).size
+}
+
+test "a power cut neither loses a week's reminder nor doubles it" {
+  set_time_limit(2m)
+  (off_from, off_until) = each((-1h, 23h), (-25h, -1h))
+  play(() => { expect reminders_after_outage(off_from, off_until) == 1 })
 }
