@@ -78,21 +78,22 @@ test "a contact is reminded each Monday until they confirm, unless they've left"
   })
 }
 
-// Counts a due contact's reminders over the second week, with the server off between these times
-// from its Monday at 9.
-fn reminders_after_outage(off_from: Duration, off_until: Duration) -> Int {
-  _ = market_at_hotel(days_there: 30)
-  wait(5h + 24h * 7 + off_from)  // A scene starts on a Monday, at 4 in Haiti.
-  since = checkpoint()
-  kill()
-  wait(off_until - off_from)
-  start([])
-  wait(24h * 6 - off_until)
-  links_mailed_to("hal", since).size
-}
-
-test "a power cut neither loses a week's reminder nor doubles it" {
+test "wherever a power cut falls, a week has one reminder, at the first chance from Monday at 9" {
   set_time_limit(2m)
-  (off_from, off_until) = each((-1h, 23h), (-25h, -1h))
-  play(() => { expect reminders_after_outage(off_from, off_until) == 1 })
+  off_from = each(-25h, -1h, 1h)  // from the second Monday at 9
+  off_until = off_from + each(30m, 2h, 24h, 50h)
+  play(() => {
+    _ = market_at_hotel(days_there: 30)
+    wait(5h + 24h * 5)  // A scene starts on a Monday, at 4 in Haiti.
+    (since, nine) = (checkpoint(), Clock.now() + 48h)
+    due = if off_from < 0s and off_until > 0s { off_until } else { 0s }
+    for time in [off_from, off_until, due - 10m, due + 10m, 24h * 6].sorted() {
+      wait(nine + time - Clock.now())
+      if time == off_from { kill() }
+      if time == off_until { start([]) }
+      if time != due {
+        expect links_mailed_to("hal", since).size == if time < due { 0 } else { 1 }
+      }
+    }
+  })
 }
