@@ -3,6 +3,7 @@
 import error
 import json { Json }
 import smtp
+import time { Date }
 import server/backend { Tx }
 import server/jobs
 import server/mail
@@ -39,14 +40,26 @@ pub fn tell_painters(db: State, edit tx: Tx, answers: [Answer]) {
 
 // Runs until the server stops.
 pub fn remind_each_monday() {
-  jobs.daily(database, "reminders", haiti.time_zone(), remind_contacts, hour: 9)
+  jobs.daily(database, "reminders", haiti.time_zone(), remind_contacts, hour: reminder_hour)
 }
 
 const monday = 1
+const reminder_hour = 9
 
+// The last Monday whose hour for reminders has come.
+fn reminder_week(now: Moment) -> Date {
+  local = haiti.time_zone().to_local(now)
+  day = local.date.day_number() - if local.time.hour < reminder_hour { 1 } else { 0 }
+  Date.from_day_number(day - (Date.from_day_number(day).weekday() - monday))
+}
+
+// This runs each day, and also at a start if the server was off at its hour.
 fn remind_contacts(edit db: State, edit tx: Tx) {
+  week = reminder_week(tx.now)
+  reminded = replace(edit db.reminded_week, week) else reminder_week(tx.now - 24h)
+  if week <= reminded { return }
+
   today = haiti.today(tx.now)
-  if today.weekday() != monday { return }
   for (user_id, venue_id) in db.contacts.all().to_list() {
     if access.is_confirmation_due(db, venue_id, today) {
       Notices {}.add(edit tx, user_id, Notice { user_id, topic: :confirmation_due })

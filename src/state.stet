@@ -47,6 +47,9 @@ pub type State {
     store.Table(),
   // By painting, and then in the order that they were recorded, from 0.
   pub history: store.Table<(Text, Int), Private<Entry>> = store.Table(),
+
+  // The Monday of the last week whose reminders have been seen to.
+  pub reminded_week: Date? = none,
 }
 
 pub State is store.Tables
@@ -72,7 +75,7 @@ pub State is saved_state.Stored {
   // This runs after every change, and nothing is saved if a rule is broken. Each `proved require`
   // has `stet prove` show that no mutation can break that rule.
   fn rules(before: State, after: State, edit tx: saved_state.Tx) {
-    State { names, venues, contacts, paintings, history } = after
+    State { names, venues, contacts, paintings, history, reminded_week: _ } = after
     is_coordinator = tx.role >= Role.coordinator.rank()
 
     only_own_name =
