@@ -42,6 +42,10 @@ export query to_visit(user: User, db: State, now: Now) -> List<VenueWithWorks> {
     is_plan(db, haiti.today(now), result.map(stop => stop.standing()))
   }
 
+  claim if succeeds {
+    every stop in result { works.lists_works_at(db, stop.id, stop.works) }
+  }
+
   (member, today) = (access.member(user), haiti.today(now))
   plan(db, member, today).map(standing => with_works(db, member, standing, today))
 }
@@ -84,6 +88,7 @@ fn standings(db: State, member: Member, today: Date) -> List<Standing> {
 
 export query one(user: User, db: State, now: Now, id: Text) -> VenueWithWorks {
   claim if succeeds { is_tally_of(db, id, haiti.today(now), result.tally) }
+  claim if succeeds { works.lists_works_at(db, id, result.works) }
 
   (member, today) = (access.member(user), haiti.today(now))
   with_works(db, member, Standing { venue_id: id, tally: tally_at(db, member, id, today) }, today)
@@ -92,6 +97,7 @@ export query one(user: User, db: State, now: Now, id: Text) -> VenueWithWorks {
 fn with_works(db: State, member: Member, standing: Standing, today: Date) -> VenueWithWorks {
   claim succeeds == (db.venues.row(standing.venue_id) is not none)
   claim if succeeds { result.standing() == standing }
+  claim if succeeds { works.lists_works_at(db, standing.venue_id, result.works) }
 
   Standing { venue_id: id, tally } = standing
   VenueWithWorks {

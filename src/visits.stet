@@ -20,6 +20,9 @@ import ./works { Revision, ShownWork }
 pub data Checklist { venue: Text, works: List<ShownWork>, flags: List<Revision>, today: Date }
 
 export query checklist(user: User, db: State, now: Now, venue_id: Text) -> Checklist {
+  claim if succeeds { works.lists_works_at(db, venue_id, result.works) }
+  claim if succeeds { result.flags == saved_flags(db, venue_id) }
+
   (member, today) = (access.member(user), haiti.today(now))
   Checklist {
     venue: access.venue(db, member, venue_id).details.name,

@@ -77,12 +77,17 @@ export query one(user: User, db: State, now: Now, id: Text) -> WorkPage {
 }
 
 pub fn at_venue(db: State, member: Member, venue_id: Str, today: Date) -> List<ShownWork> {
-  claim if succeeds {
-    is_permutation(result.map(work => work.id), placement.ids_at(db, venue_id))
-  }
+  claim if succeeds { lists_works_at(db, venue_id, result) }
 
   there = access.works_at(db, member, venue_id).map(placed => placed.work())
   most_worrying_first(db, member, there, today)
+}
+
+// Each work that's at the venue is shown just once, and no other is.
+pub spec fn lists_works_at(db: State, venue_id: Text, shown: [ShownWork]) -> Bool {
+  opaque
+
+  is_permutation(shown.map(work => work.id), placement.ids_at(db, venue_id))
 }
 
 fn most_worrying_first(db: State, member: Member, works: [Work], today: Date) -> List<ShownWork> {
