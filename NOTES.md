@@ -2,6 +2,12 @@
 
 ## Open questions
 - **Should a "not found" from before the painter closed the matter flag the work again?** Today it does, if it's recorded afterwards, since the painter hadn't read it. A work that's accounted for on March 6 is flagged again when a visit of March 3 is recorded on March 8.
+- **Should a sighting from earlier on the day of a report clear the flag?** Today it can, since a visit has a day and no hour. A member sees a work at 9, the venue says at noon that it's gone, and the member saves that evening. They're shown the report, and stopped once if they had begun, but the save then clears the flag. The alternative is to ask them which came first.
+- **Of two visits on one day, should a sighting that's recorded late replace a "not found"?** Today it does. The flag stays, but both accounts can then read "on the wall", so the venue loses its contradiction and its first place. The alternative is that the "not found" stays the members' account.
+- **Should a venue's "gone" contradict the leaving?** Today it only contradicts a visit. So a work that vanishes before anyone has visited is flagged, but doesn't move its venue up.
+- **Which spellings are the same venue?** Today case and outer spaces are ignored, and accents, apostrophes and inner spaces aren't. So "Hôtel" and "Hotel", or "L'Estaminet" and "L’Estaminet", can both be added. That splits one venue's days, and neither can be deleted or merged.
+- **Should disabling a coordinator end the invitations that they sent?** Today those still work, even one for a new coordinator, until someone withdraws them in People.
+- **Should a painter be mailed again about a work that's already flagged?** Today they are, with no limit: 50 reports in a minute send 50 mails. The alternative is one mail for each new flag.
 
 ## Rules that must always hold
 Who may see and do what:

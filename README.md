@@ -20,7 +20,7 @@ The proofs take the store's own code on trust, and that sign-in finds the right 
 - A work's days start on the day that it's left, or on the day that a member last saw it if that's later. While it stays out, only a member's sighting changes the day that it was last seen, and never to an earlier one.
 - A venue's report that a work is gone flags it. So does a member's, unless the work has been seen since that day.
 - The flag only goes when its painter closes the matter, or with a member's sighting from after the last report. One on the very day of that report has to be recorded that day, by the server's clock.
-- A venue's account is its last confirmation, and the members' is their latest visit, by the day that it was made. Only a venue's own contact changes the first, and only a member the second.
+- Within a stay, a venue's account is its last confirmation, and the members' is their latest visit, by the day that it was made. Only a venue's own contact changes the first, and only a member the second.
 - Only its painter edits, moves or deletes a work. Only members change a venue, and nobody deletes one. Only a coordinator says who speaks for a venue, or changes someone else's name.
 - A work isn't left on a day before a member's visit saw it at another venue.
 - No entry in a history is changed or removed. Each is added in the caller's name, for no day after today, and names the venue where the work is or has just been. A work comes to a venue or goes from one only with such an entry, and never straight to another.
@@ -50,17 +50,20 @@ The compiler checks that only members, the rules, the reminders and a contact's 
 ## What's only tested
 - That the other routes tell a contact nothing: accounts, People, the names of a venue's contacts, and uploading or sending a photo's bytes.
 - Finding today's date in Haiti, which the rules and the mutations share, and that venues' ids are in the order that they were added.
-- That members are shown each work's days, flag and accounts as they're saved, and painters all of their own works.
+- That members are shown each work's days, flag and accounts as they're saved, the day since when it's missing, every venue in the directory, and all of their own works.
+- That no work is flagged without a report.
 - That a painter's valid request is accepted, and saved as it was sent. The same goes for a coordinator's, such as moving a contact to another venue.
 - Whole stays, with late visits and closed matters, against a model that keeps every report.
-- Other screens that are out of date, two people acting at once, lost replies and crashes.
+- The day that the page gives a visit, and that it sends the flags as they were at the first answer.
+- Other screens that are out of date, two people acting at once, reloads, lost replies and crashes.
 - When a confirmation is due, accounts, mail, photos, and everything on the page.
 
 ## Reading the code
 NOTES.md has the rules and the open questions. In src/, start with stay.stet, which has the two accounts of a painting, and ranking.stet. state.stet and painting_rules.stet say how saved data may change, and access.stet who may see it. privacy.stet, placement.stet and round_proof.stet are only for proofs. The screens are in site/src/, and their tests are src/*_pages.tests.
 
-The page uses Stet's look, data tables, dialogs, menus, toasts, tooltips, uploads and zoomable. Two parts that might have fitted were left:
+The page uses Stet's look, data tables, dialogs, menus, toasts, tooltips, uploads and zoomable. Three parts that might have fitted were left:
 - combobox, since a cooperative has a few dozen venues, and a phone's own picker suits those.
+- drafts, since it doesn't keep a Map, such as a checklist's answers. site/src/unsaved.stet keeps those.
 - tabs, since a painter should see all their works at a glance.
 
 ## Putting it online
