@@ -1,0 +1,58 @@
+// earlier_data/ is a store that the release of January 2027 wrote. Its works are all Ann's, and Hal
+// is the contact at the Auberge. Every venue is in Jacmel.
+//
+//   Venue          Work    Left on  What was recorded on January 8
+//   Hôtel Florita  Market  June 1
+//   Hotel Florita  Drums   July 1
+//   Auberge        Harbor  Jan 1    gone
+//                  Rara    Jan 1    gone, accounted for
+//                  Konbit  Jan 1    gone, accounted for, and then not found on January 2
+import time { Date }
+import server/scenarios { TestClient, anonymous, checkpoint }
+import ./account { mailed_code, signed_in }
+import ./main { play }
+import ./reset
+import ./studio { page_of, stay_of }
+import ./venues
+import ./works
+
+with scenarios
+
+const saved_files = embed "earlier_data/"
+
+// Runs a scene on that data, and passes it Ann.
+fn play_on_earlier_data(scene: fn(TestClient)) {
+  paths: List<Text> = saved_files.map(((name, _)) => "data/{name}")
+  files = List.filled_by(paths.size, i => (paths[i][..], saved_files[i].1))
+  play(files: files, () => scene(returning("ann")))
+}
+
+// A scene doesn't accept a password that a built server has hashed, so they reset theirs.
+fn returning(name: Str) -> TestClient {
+  since = checkpoint()
+  anonymous().send(Server.reset.send_link("{name}@example.com"))
+  anonymous().send(Server.reset.set_password(mailed_code(name, since), "a-password"))
+  signed_in(name)
+}
+
+fn january(day: Int) -> Date { Date.of(2027, 1, day) else panic("January has no such day") }
+
+fn id_of(member: TestClient, title: Str) -> Text {
+  member.send(Server.works.all()).first_where(it => it.details.title == title)?.id
+    else panic("not listed")
+}
+
+test "earlier data opens with every venue, flag and history" {
+  play_on_earlier_data(ann => {
+    ranked = ann.send(Server.venues.to_visit()).map(
+      stop => "{stop.details.name}: {stop.works.map(it => it.details.title).sorted().join(" ")}"
+    )
+    expect ranked.sorted()
+      == ["Auberge: Harbor Konbit Rara", "Hotel Florita: Drums", "Hôtel Florita: Market"]
+
+    ids = ["Market", "Drums", "Harbor", "Rara", "Konbit"].map(title => id_of(ann, title))
+    expect ids.map(id => stay_of(ann, id).missing?.since)
+      == [none, none, some(january(8)), none, some(january(2))]
+    expect ids.map(id => page_of(ann, id).history.size) == [1, 1, 2, 3, 4]
+  })
+}

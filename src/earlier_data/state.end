@@ -1,0 +1,2 @@
+
+2955119225 24368 38 2 5627
