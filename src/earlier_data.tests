@@ -56,3 +56,10 @@ test "earlier data opens with every venue, flag and history" {
     expect ids.map(id => page_of(ann, id).history.size) == [1, 1, 2, 3, 4]
   })
 }
+
+test "a “gone” that was saved earlier contradicts its leaving" {
+  play_on_earlier_data(ann => {
+    expect ann.send(Server.venues.to_visit()).map(it => (it.details.name, it.tally.contradictions))
+      == [("Auberge", 2), ("Hôtel Florita", 0), ("Hotel Florita", 0)]
+  })
+}

@@ -3,6 +3,7 @@ import ./account { signed_in }
 import ./confirmations { Cast, confirm_as, market_at_hotel }
 import ./main { play }
 import ./people { invited }
+import ./stay { march }
 import ./venues { add_venue }
 import ./visits { observe_as }
 import ./works { ShownStay, WorkPage }
@@ -12,6 +13,11 @@ with scenarios
 // Every scene starts on March 1, 2027.
 pub fn days_ago(count: Int) -> Date {
   Date.of(2027, 3, 1)?.plus_days(-count) else panic("out of range")
+}
+
+pub fn skip_to_march(day: Int) {
+  today = haiti.today(Clock.now())
+  scenarios.move_clock(24h * (march(day).day_number() - today.day_number()))
 }
 
 // Adds a painting that was left at a venue `days` ago, and returns its id.

@@ -1,8 +1,8 @@
 import test_tabs { css }
 import server/scenarios { TestClient }
 import ./confirmations { Cast, confirm_as, market_at_hotel }
-import ./studio { hang, settle_as }
-import ./visits { observe_as }
+import ./studio { hang, settle_as, skip_to_march, stay_of }
+import ./visits { observe_as, observe_on }
 import ./main { play }
 import ./people { invited }
 
@@ -56,6 +56,43 @@ test "venues that tie come in the order that they were added, and a flag alone m
 
     expect plan_of(ann) == [("Shop", 5), ("Café", 5), ("Hotel", 5)]
   })
+}
+
+// On March 10, the hotel says that a work that was left on March 1 is in storage, and then gone.
+fn vanished_before_any_visit() -> Cast {
+  cast = market_at_hotel(days_there: 0)
+  _ = hang(cast.ann, "Harbor", add_venue(cast.ann, "Shop"), 51)
+  skip_to_march(10)
+  confirm_as(cast.hal, cast.market, :in_storage)
+  expect plan_of(cast.ann) == [("Shop", 60), ("Hotel", 9)]
+
+  confirm_as(cast.hal, cast.market, :gone)
+  expect stay_of(cast.ann, cast.market).missing is not none
+  expect plan_of(cast.ann) == [("Hotel", 9), ("Shop", 60)] and contradictions(cast.ann) == [1, 0]
+  cast
+}
+
+test "a work that vanishes before any visit puts its venue first, until a member agrees" {
+  play(() => {
+    Cast { ann, market, .. } = vanished_before_any_visit()
+    observe_on(invited("Bo"), market, :gone, 10)
+    expect stay_of(ann, market).missing is not none
+    expect plan_of(ann) == [("Shop", 60), ("Hotel", 9)] and contradictions(ann) == [0, 0]
+  })
+}
+
+test "closing that matter leaves the venue first, until it takes back its word" {
+  play(() => {
+    Cast { ann, hal, market, .. } = vanished_before_any_visit()
+    settle_as(ann, market, :accounted_for)
+    expect stay_of(ann, market).missing is none and plan_of(ann) == [("Hotel", 9), ("Shop", 60)]
+    confirm_as(hal, market, :on_wall)
+    expect plan_of(ann) == [("Shop", 60), ("Hotel", 9)]
+  })
+}
+
+fn contradictions(member: TestClient) -> List<Int> {
+  member.send(Server.venues.to_visit()).map(stop => stop.tally.contradictions)
 }
 
 fn plan_of(member: TestClient) -> List<(Text, Int)> {

@@ -17,6 +17,11 @@ pub fn observe_as(member: TestClient, painting_id: Str, spot: Spot, days: Int = 
   )
 }
 
+// The same, for a visit on a day in March.
+pub fn observe_on(member: TestClient, painting_id: Str, spot: Spot, day: Int) {
+  observe_as(member, painting_id, spot, 1 - day)
+}
+
 test "any member can find a missing work, but not with an older sighting" {
   play(() => {
     (market, bo) = (market_at_hotel().market, invited("Bo"))
