@@ -67,12 +67,24 @@ pub proof fn rehanging_puts_no_venue_first(stays: [Stay], other: Tally, today: D
   spec tally = Tally(stays, today)
   claim if may_precede(tally, other) and tally.days_unseen < other.days_unseen {
     any stay in stays {
-      stay.venue_word is some(said)
-        and stay.member_word is some(found)
-        and said.spot != found.spot
-        and (said.spot is :gone
-          or found.spot is :gone
-          or -7 <= said.day.day_number() - found.day.day_number() <= 7)
+      stay.venue_word is some(said) and match stay.member_word {
+        none => said.spot is :gone
+        some(found) => said.spot != found.spot
+          and (said.spot is :gone
+            or found.spot is :gone
+            or -7 <= said.day.day_number() - found.day.day_number() <= 7)
+      }
+    }
+  }
+}
+
+// If a venue says that a work is gone, and the members' account isn't that they couldn't find it,
+// no number of days puts an undisputed venue ahead of it.
+pub proof fn vanished_work_gets_its_visit(stays: [Stay], other: Tally, today: Date) {
+  spec tally = Tally(stays, today)
+  claim every stay in stays {
+    if stay.venue_word?.spot == :gone and stay.member_word?.spot != :gone {
+      tally.contradictions > 0 and (other.contradictions > 0 or not may_precede(other, tally))
     }
   }
 }

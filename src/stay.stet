@@ -47,7 +47,7 @@ pub fn Stay.is_contradicted(self) -> Bool {
       else => not result
     }
   } else {
-    not result
+    result == (@venue_word?.spot == :gone)
   }
 
   venue = @venue_word else return false

@@ -51,7 +51,7 @@ test "a visit that's recorded late doesn't replace a newer one" {
   expect stay == before
 }
 
-test "it takes both accounts to make a contradiction, and either can end it" {
+test "it takes a visit to contradict wall or storage, and either side can end that" {
   var stay = new_stay()
   stay.confirm(report(:on_wall, 2))
   expect not stay.is_contradicted()
@@ -126,7 +126,8 @@ fn is_missing_in_model(log: [Told]) -> Bool {
 fn is_contradicted_in_model(log: [Told]) -> Bool {
   by_day = log.sorted_by(it => it.day)
   venue = by_day.last_where(it => it.act is :confirmation(_)) else return false
-  member = by_day.last_where(it => it.act is :visit(_, _)) else return false
+  member =
+    by_day.last_where(it => it.act is :visit(_, _)) else return venue.act is :confirmation(:gone)
   (:confirmation(said), :visit(found, _)) = (venue.act, member.act) else panic("just found")
   if (said is :gone) != (found is :gone) { return true }
   said != found and venue.day - 7 <= member.day <= venue.day + 7
