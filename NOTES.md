@@ -4,7 +4,6 @@
 - **Should a "not found" from before the painter closed the matter flag the work again?** Today it does, if it's recorded afterwards, since the painter hadn't read it. A work that's accounted for on March 6 is flagged again when a visit of March 3 is recorded on March 8.
 - **Should a sighting from earlier on the day of a report clear the flag?** Today it can, since a visit has a day and no hour. A member sees a work at 9, the venue says at noon that it's gone, and the member saves that evening. They're shown the report, and stopped once if they had begun, but the save then clears the flag. The alternative is to ask them which came first.
 - **Of two visits on one day, should a sighting that's recorded late replace a "not found"?** Today it does. The flag stays, but both accounts can then read "on the wall", so the venue loses its contradiction and its first place. The alternative is that the "not found" stays the members' account.
-- **Should a venue's "gone" contradict the leaving?** Today it only contradicts a visit. So a work that vanishes before anyone has visited is flagged, but doesn't move its venue up.
 - **Which spellings are the same venue?** Today case and outer spaces are ignored, and accents, apostrophes and inner spaces aren't. So "Hôtel" and "Hotel", or "L'Estaminet" and "L’Estaminet", can both be added. That splits one venue's days, and neither can be deleted or merged.
 - **Should disabling a coordinator end the invitations that they sent?** Today those still work, even one for a new coordinator, until someone withdraws them in People.
 - **Should a painter be mailed again about a work that's already flagged?** Today they are, with no limit: 50 reports in a minute send 50 mails. The alternative is one mail for each new flag.
@@ -28,6 +27,7 @@ What always holds:
 8. A work's history never shows it at two venues at once, and its top entry belongs to where the work is now.
 9. A work can't be left on a day before a member's visit saw it, on the wall or in storage, at another venue.
 10. Wall against storage puts a venue first only when the two reports are at most 7 days apart.
+11. A venue whose latest word on a work is "gone" has a contradiction, unless the members' account is "not found".
 
 ## Other rules
 - A day is a calendar day in Haiti, wherever the reader is.
@@ -37,6 +37,7 @@ What always holds:
 - A sighting on the very day that a work was last reported missing clears the flag only if it's recorded that day.
 - A flagged work is missing since its first report that no sighting or closing has answered.
 - A contradiction is between the venue's latest word and the members' latest. Gone or not found contradicts on the wall or in storage, however far apart they are. Wall and storage contradict each other within 7 days, in either order, going by the day of the visit. Time passing alone neither makes nor ends one.
+- Until a stay has a member's report, a venue's "gone" contradicts the leaving, and its "in storage" doesn't.
 - A venue is due to confirm a work 30 days after it last did, or after the work was left.
 - A work is at one venue at a time, and goes back to its painter before it goes to another. It can't be left on a future day, or before 1990.
 - A leaving that rule 9 refuses is told the latest such day and its venue, and that day itself is allowed. If two venues share that day, it's told the later stay's. A venue's word, a "not found" and an earlier leaving set no limit.

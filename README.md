@@ -34,7 +34,8 @@ The proofs take the store's own code on trust, and that sign-in finds the right 
 **Of the next visit:**
 - Every member gets the ranking. It has each venue that has works just once, with contradictions first, then by total days unseen, and then by id.
 - A venue's total, and its counts of works, contradictions and flags, come from just the works that are there. So does its list of works.
-- Two accounts contradict just when one has the work gone and the other doesn't, or when one says the wall and the other storage, at most 7 days apart. Nothing else puts a venue ahead of one with more days unseen.
+- Two accounts contradict just when one has the work gone and the other doesn't, or when one says the wall and the other storage, at most 7 days apart. Until a member has reported on a stay, just a venue's "gone" is a contradiction, of the leaving. Nothing else puts a venue ahead of one with more days unseen.
+- A venue whose latest word on a work is "gone" comes before every venue that has no contradiction, unless the members' account is "not found".
 
 **Of a confirmation or a visit:**
 - A contact's answers are accepted if there are any, and they're for different works at their venue. So are a member's for the venue that they visited, if the day has come and each work was there by then. But a visit is refused unless the same works are flagged as on its checklist, with nothing new in their histories.

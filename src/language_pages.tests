@@ -1,6 +1,6 @@
 import test_tabs { css, open_tab }
 import server/scenarios
-import ./confirmations { Cast, market_at_hotel }
+import ./confirmations { Cast, confirm_as, market_at_hotel }
 import ./main { play }
 import ./studio { settle_as }
 import ./venues { add_venue }
@@ -43,6 +43,24 @@ test "the day in a refusal is in the reader's language" {
     tab.type(css("[name=day]"), "2027-02-27")
     tab.click(css("dialog .primary"))
     expect tab.has_text(css("dialog"), refusal)
+  })
+}
+
+test "a work that's gone before any visit is explained in the reader's language" {
+  (language, on_its_page, in_the_ranking) = each(
+    ("Kreyòl", "Yo te kite l la, men etablisman an di", "yo te kite l la nan dat 19 fevriye 2027."),
+    ("Français", "Il y a été déposé, mais le lieu dit", "il y a été déposé le 19 févr. 2027."),
+  )
+
+  play(() => {
+    Cast { ann, hal, market, .. } = market_at_hotel()
+    confirm_as(hal, market, :gone)
+    tab = ann.open_tab("/paintings/{market}")
+    tab.click("Account menu")
+    tab.click(language)
+    expect tab.has_text(css(".alert.warning"), on_its_page)
+    tab.visit("/next")
+    expect tab.has_text(css(".dispute"), in_the_ranking)
   })
 }
 

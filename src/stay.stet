@@ -38,6 +38,8 @@ pub fn Stay.days_unseen(self, today: Date) -> Int {
   max(0, today.day_number() - @last_seen.day_number())
 }
 
+// Until a member has reported, there's only the leaving, which says that the work is there but not
+// where it's kept.
 pub fn Stay.is_contradicted(self) -> Bool {
   claim if @venue_word is some(said) and @member_word is some(found) {
     match (said.spot, found.spot) {
@@ -51,7 +53,7 @@ pub fn Stay.is_contradicted(self) -> Bool {
   }
 
   venue = @venue_word else return false
-  member = @member_word else return false
+  member = @member_word else return venue.spot is :gone
   if venue.spot == member.spot { return false }
   if venue.spot is :gone or member.spot is :gone { return true }
   (venue.day.day_number() - member.day.day_number()).abs() <= max_days_to_contradict

@@ -75,6 +75,26 @@ test "after 7 days that's a contradiction, which time alone doesn't end" {
   })
 }
 
+test "a work that's gone before any visit is said to contradict its leaving" {
+  play(() => {
+    Cast { ann, hal, market, .. } = market_at_hotel()
+    confirm_as(hal, market, :gone)
+    tab = ann.open_tab("/next")
+    expect tab.texts(css(".badge")) == ["1 painting", "1 missing", "1 contradiction"]
+    expect tab.texts(css(".dispute"))
+      == ["Market. The venue says that it's gone, but it was left there on Feb 19, 2027."]
+    tab.visit("/paintings/{market}")
+    expect tab.texts(css(".alert.warning")) == [
+      "It was left there, but the venue says that it's gone. That moves the venue up for a visit.",
+    ]
+
+    observe_as(ann, market, :on_wall, 1)
+    tab.reload()
+    expect tab.texts(css(".alert.warning"))
+      == ["These accounts contradict each other, which moves the venue up for a visit."]
+  })
+}
+
 test "there's nowhere to visit until a painting is left somewhere" {
   play(() => {
     expect invited("Ann")

@@ -43,6 +43,7 @@
   "site/src/next_visit_screen.Say.contradictions: {count, plural, one {# contradiction} other {# contradictions}}": "{count, plural, one {# contradiction} other {# contradictions}}",
   "site/src/next_visit_screen.Say.missing: {count} missing": "{count, plural, one {# manquant} other {# manquants}}",
   "site/src/next_visit_screen.Say.dispute: The venue says “{venue}”, and a member says “{member}”.": "Le lieu dit « {venue} », et un membre dit « {member} ».",
+  "site/src/next_visit_screen.Say.vanished: The venue says that it's gone, but it was left there on {date}.": "Le lieu dit qu’il est parti, mais il y a été déposé le {date}.",
   "site/src/painting_screen.Say.last_seen: A member last saw it on {date}.": "Un membre l’a vu pour la dernière fois le {date}.",
   "site/src/painting_screen.Say.missing_since: Missing since {date}.": "Manquant depuis le {date}.",
   "site/src/people_screen.Say.manage: Manage {name}": "Gérer {name}",
@@ -197,6 +198,7 @@
   "text: US dollars": "Dollars américains",
   "text: Edit this painting": "Modifier ce tableau",
   "text: It stays flagged until a member finds it, or its painter closes the matter.": "L’alerte reste jusqu’à ce qu’un membre le retrouve, ou que son peintre classe l’affaire.",
+  "text: It was left there, but the venue says that it's gone. That moves the venue up for a visit.": "Il y a été déposé, mais le lieu dit qu’il est parti, ce qui rend la visite prioritaire.",
   "text: These accounts contradict each other, which moves the venue up for a visit.": "Ces deux versions se contredisent, ce qui rend la visite prioritaire.",
   "text: It isn't at a venue, so no days are being counted.": "Il n’est pas en dépôt, donc aucun jour n’est compté.",
   "text: History": "Historique",

@@ -43,6 +43,7 @@
   "site/src/next_visit_screen.Say.contradictions: {count, plural, one {# contradiction} other {# contradictions}}": "{count} kontradiksyon",
   "site/src/next_visit_screen.Say.missing: {count} missing": "{count} disparèt",
   "site/src/next_visit_screen.Say.dispute: The venue says “{venue}”, and a member says “{member}”.": "Etablisman an di “{venue}”, men yon manm di “{member}”.",
+  "site/src/next_visit_screen.Say.vanished: The venue says that it's gone, but it was left there on {date}.": "Etablisman an di li pa la ankò, men yo te kite l la nan dat {date}.",
   "site/src/painting_screen.Say.last_seen: A member last saw it on {date}.": "Dènye fwa yon manm te wè l, se te {date}.",
   "site/src/painting_screen.Say.missing_since: Missing since {date}.": "Li disparèt depi {date}.",
   "site/src/people_screen.Say.manage: Manage {name}": "Jere {name}",
@@ -197,6 +198,7 @@
   "text: US dollars": "Dola ameriken",
   "text: Edit this painting": "Modifye tablo sa a",
   "text: It stays flagged until a member finds it, or its painter closes the matter.": "Alèt la ap rete jiskaske yon manm jwenn li, oswa pent lan fèmen dosye a.",
+  "text: It was left there, but the venue says that it's gone. That moves the venue up for a visit.": "Yo te kite l la, men etablisman an di li pa la ankò. Sa fè etablisman an monte nan lis vizit la.",
   "text: These accounts contradict each other, which moves the venue up for a visit.": "De vèsyon sa yo pa dakò, sa fè etablisman an monte nan lis vizit la.",
   "text: It isn't at a venue, so no days are being counted.": "Li pa nan yon etablisman, kidonk nou p ap konte jou.",
   "text: History": "Istorik",

@@ -14,6 +14,7 @@ table Say                            | text: Literal? {
   contradictions(count: Int)         | `{count, plural, one {# contradiction} other {# contradictions}}`
   missing(count: Int)                | `{count} missing`
   dispute(venue: Text, member: Text) | `The venue says “{venue}”, and a member says “{member}”.`
+  vanished(date: Text)               | `The venue says that it's gone, but it was left there on {date}.`
 }
 
 Say is translated
@@ -93,10 +94,14 @@ view DaysBar(works: List<ShownWork>, most_days: Int) {
 view Dispute(work: ShownWork) {
   stay = work.stay else return
 
-  if stay.is_contradicted and stay.venue_word is some(said) and stay.member_word is some(found) {
+  if stay.is_contradicted and stay.venue_word is some(said) {
     <p class="dispute">
       <a href="/paintings/{work.id}">{work.details.title}</a>". "
-      {say(:dispute(words.assurance(said.spot), words.finding(found.spot)))}
+      if stay.member_word is some(found) {
+        {say(:dispute(words.assurance(said.spot), words.finding(found.spot)))}
+      } else {
+        {say(:vanished(words.date(stay.left_on)))}
+      }
     </p>
   }
 }

@@ -72,7 +72,15 @@ view StaySummary(stay: ShownStay) {
   <TwoAccounts stay={stay}/>
   if stay.is_contradicted {
     <p class="alert warning">
-      {translate("These accounts contradict each other, which moves the venue up for a visit.")}
+      if stay.member_word is none {
+        {
+          translate(
+            "It was left there, but the venue says that it's gone. That moves the venue up for a visit."
+          )
+        }
+      } else {
+        {translate("These accounts contradict each other, which moves the venue up for a visit.")}
+      }
     </p>
   }
   <div>
