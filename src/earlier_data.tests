@@ -8,12 +8,12 @@
 //                  Rara    Jan 1    gone, accounted for
 //                  Konbit  Jan 1    gone, accounted for, and then not found on January 2
 import time { Date }
-import server/scenarios { TestClient, anonymous, checkpoint }
+import server/scenarios { TestClient, anonymous, checkpoint, kill, start }
 import ./account { mailed_code, signed_in }
 import ./main { play }
 import ./reset
 import ./studio { page_of, stay_of }
-import ./venues
+import ./venues { add_venue, correct_venue, twin_refusal }
 import ./works
 
 with scenarios
@@ -61,5 +61,25 @@ test "a “gone” that was saved earlier contradicts its leaving" {
   play_on_earlier_data(ann => {
     expect ann.send(Server.venues.to_visit()).map(it => (it.details.name, it.tally.contradictions))
       == [("Auberge", 2), ("Hôtel Florita", 0), ("Hotel Florita", 0)]
+  })
+}
+
+test "twins that were saved earlier can be corrected in any way that makes no new twin" {
+  play_on_earlier_data(ann => {
+    twins = ["Market", "Drums"].map(title => stay_of(ann, id_of(ann, title)).venue_id)
+    for id in twins {
+      expect correct_venue(ann, id, it => it.phone = "5550").phone == "5550"
+    }
+
+    expect add_venue(ann, "HOTEL FLORITA") fails e and e.message == twin_refusal
+
+    expect correct_venue(ann, twins[1], it => it.name = "Hôtel Florita").name == "Hôtel Florita"
+    kill()
+    start([])
+    expect correct_venue(ann, twins[1], it => it.name = "auberge") fails e
+      and e.message == twin_refusal
+    expect correct_venue(ann, twins[1], it => it.town = "Cyvadier").town == "Cyvadier"
+    expect correct_venue(ann, twins[1], it => it.town = "Jacmel") fails e
+      and e.message == twin_refusal
   })
 }

@@ -8,9 +8,24 @@ import ./people { invited }
 
 with scenarios
 
-pub fn add_venue(member: TestClient, name: Str) -> Text {
-  member.send(Server.venues.add(VenueDetails { name, town: "Jacmel" }))
+pub fn add_venue(member: TestClient, name: Str, town: Str = "Jacmel") -> Text {
+  member.send(Server.venues.add(VenueDetails { name, town }))
 }
+
+// Returns the venue's details as they're shown afterwards.
+pub fn correct_venue(
+  member: TestClient,
+  id: Str,
+  make_edit: fn(edit VenueDetails),
+) -> VenueDetails {
+  shown = member.send(Server.venues.one(id)).details
+  var typed = copy shown
+  make_edit(edit typed)
+  _ = member.send(Server.venues.correct(id, Edit.of(shown, typed)))
+  member.send(Server.venues.one(id)).details
+}
+
+pub const twin_refusal = "That town already has a venue with this name."
 
 test "a member adds a venue, but not the same one twice" with test_tabs {
   play(() => {
@@ -25,6 +40,22 @@ test "a member adds a venue, but not the same one twice" with test_tabs {
     expect tab.is_visible("That town already has a venue with this name.")
     tab.click("Cancel")
     expect tab.texts(css("tbody td")) == ["Hôtel Flamboyant", "Hotel", "Jacmel", "0", "0", "0"]
+  })
+}
+
+test "a venue can't be added again, or renamed into another, by spelling it differently" {
+  play(() => {
+    ann = invited("Ann")
+    florita = add_venue(ann, "Hôtel Florita")
+    _ = add_venue(ann, "L'Estaminet", "Pétion-Ville")
+    expect add_venue(ann, "hotel  florita") fails e and e.message == twin_refusal
+    expect add_venue(ann, "L’Estaminet", "Petion Ville") fails e and e.message == twin_refusal
+
+    _ = add_venue(ann, "Hotel Florita", "Cap-Haïtien")
+    second = add_venue(ann, "Hotel Florita 2")
+    expect correct_venue(ann, second, it => it.name = "Hotel-Florita") fails e
+      and e.message == twin_refusal
+    expect correct_venue(ann, florita, it => it.name = "Hotel Florita").name == "Hotel Florita"
   })
 }
 
