@@ -1,4 +1,5 @@
 import test_tabs { css }
+import unicode
 import server/scenarios { TestClient }
 import ./confirmations { Cast, confirm_as, market_at_hotel }
 import ./studio { hang, settle_as, skip_to_march, stay_of }
@@ -57,6 +58,72 @@ test "a venue can't be added again, or renamed into another, by spelling it diff
       and e.message == twin_refusal
     expect correct_venue(ann, florita, it => it.name = "Hotel Florita").name == "Hotel Florita"
   })
+}
+
+type Gap = nothing | space | two_spaces | no_break | hyphen | dash | straight | curly | opening
+
+table gap_text(gap: Gap) -> Str {
+  :nothing    => ""
+  :space      => " "
+  :two_spaces => "  "
+  :no_break   => "\u{a0}"
+  :hyphen     => "-"
+  :dash       => "\u{2011}"
+  :straight   => "'"
+  :curly      => "’"
+  :opening    => "‘"
+}
+
+table Accent | vowel: Str {
+  plain      | "e"
+  acute      | "é"
+  grave      | "è"
+  combining  | "e\u{302}"
+}
+
+// Two spellings are of the same name just when they agree on `is_second`.
+data Spelling { is_second: Bool, is_upper: Bool, accent: Accent, gap: Gap }
+
+fn Spelling.text(self) -> Text {
+  gap = gap_text(@gap)
+  spelled: Text = "{gap}L{gap}{@accent.vowel}toile{if @is_second { "{gap}2" } else { "" }}"
+  if @is_upper { unicode.upper(spelled) } else { spelled }
+}
+
+type VenueNumber = Int where 0 <= it <= 4
+
+// It renames the venue that has that number, or adds one if there's none.
+data Naming { number: VenueNumber, name: Spelling, town: Spelling }
+type Namings = List<Naming> where 12 <= it.size <= 24
+
+test "however it's spelled, a name is refused just when another venue in its town has it" (
+  namings: Namings,
+) {
+  set_time_limit(2m)
+  play(() => {
+    ann = invited("Ann")
+    var places = Map<Text, (Bool, Bool)>()
+    for naming in namings {
+      (name, town) = (naming.name.text(), naming.town.text())
+      place = (naming.name.is_second, naming.town.is_second)
+      renamed = copy places.keys().get(naming.number)
+      is_taken = places.any((id, other) => other == place and id != renamed)
+      id = name_venue(ann, renamed, name, town) catch e {
+        expect is_taken and e.message == twin_refusal
+        continue
+      }
+
+      expect not is_taken and ann.send(Server.venues.one(id)).details == VenueDetails { name, town }
+      places[id] = place
+    }
+  })
+}
+
+// Adds a venue if there's no id.
+fn name_venue(member: TestClient, id: Text?, name: Str, town: Str) -> Text {
+  renamed = id else return add_venue(member, name, town)
+  _ = correct_venue(member, renamed, it => it = VenueDetails { name, town })
+  renamed
 }
 
 test "the days of every painter's works add up, and only a visit takes them off" {
