@@ -4,7 +4,6 @@
 - **Should a "not found" from before the painter closed the matter flag the work again?** Today it does, if it's recorded afterwards, since the painter hadn't read it. A work that's accounted for on March 6 is flagged again when a visit of March 3 is recorded on March 8.
 - **Should a sighting from earlier on the day of a report clear the flag?** Today it can, since a visit has a day and no hour. A member sees a work at 9, the venue says at noon that it's gone, and the member saves that evening. They're shown the report, and stopped once if they had begun, but the save then clears the flag. The alternative is to ask them which came first.
 - **Of two visits on one day, should a sighting that's recorded late replace a "not found"?** Today it does. The flag stays, but both accounts can then read "on the wall", so the venue loses its contradiction and its first place. The alternative is that the "not found" stays the members' account.
-- **Which spellings are the same venue?** Today case and outer spaces are ignored, and accents, apostrophes and inner spaces aren't. So "Hôtel" and "Hotel", or "L'Estaminet" and "L’Estaminet", can both be added. That splits one venue's days, and neither can be deleted or merged.
 - **Should disabling a coordinator end the invitations that they sent?** Today those still work, even one for a new coordinator, until someone withdraws them in People.
 - **Should a painter be mailed again about a work that's already flagged?** Today they are, with no limit: 50 reports in a minute send 50 mails. The alternative is one mail for each new flag.
 
@@ -45,7 +44,8 @@ What always holds:
 - A painter closes a matter by saying that the work is back, sold, lost, or accounted for. The last leaves it at its venue, with its days and any contradiction as they were.
 - A sold or lost work can be marked as back. A work can only be deleted while it has no history.
 - A contact speaks for one venue, and a venue may have several. A member who has paintings can't be made a contact.
-- No two venues in a town have the same name, and a venue is never deleted.
+- Two venues are twins if their names, and their towns too, differ only in case, accents, spaces, hyphens or apostrophes, straight or curly. A dash counts as a hyphen. Adding a twin is refused, and so is renaming or moving a venue into one. Spelling is shown as typed.
+- Twins that are already saved can be corrected in any way that makes no new twin, even to the very same spelling. A venue is never deleted.
 - A confirmation or a visit may leave works out, and those stay as they were. If any of its answers is refused, none is saved.
 - A checklist's unsaved answers outlast a reload in their tab. They go when the person leaves the screen, closes the tab or signs out.
 - Venues that tie are ranked in the order that they were added, and one with no paintings isn't ranked. A missing flag alone doesn't move a venue up.

@@ -13,6 +13,9 @@ The page is in Haitian Creole, French and English. No native speaker has read th
 
 Open http://127.0.0.1:8081, and sign in with those as the first coordinator. Add a venue, and invite people from People. With no mail settings, each mail is printed. This and `stet test` need Node 22.15 or later, and one test needs Chromium.
 
+## Limits
+- Two venues can't be merged. If one place was already listed twice, both entries go on working, and each is ranked by its own works.
+
 ## What's proved
 The proofs take the store's own code on trust, and that sign-in finds the right person and role. They say nothing of a call that panics, or that the store refuses, as when its disk is full.
 
@@ -22,6 +25,7 @@ The proofs take the store's own code on trust, and that sign-in finds the right 
 - The flag only goes when its painter closes the matter, or with a member's sighting from after the last report. One on the very day of that report has to be recorded that day, by the server's clock.
 - Within a stay, a venue's account is its last confirmation, and the members' is their latest visit, by the day that it was made. Only a venue's own contact changes the first, and only a member the second.
 - Only its painter edits, moves or deletes a work. Only members change a venue, and nobody deletes one. Only a coordinator says who speaks for a venue, or changes someone else's name.
+- No venue is added as the twin of another, or changed into one. Which spellings make twins is only tested, and so is that other names are accepted.
 - A work isn't left on a day before a member's visit saw it at another venue.
 - No entry in a history is changed or removed. Each is added in the caller's name, for no day after today, and names the venue where the work is or has just been. A work comes to a venue or goes from one only with such an entry, and never straight to another.
 

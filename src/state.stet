@@ -1,7 +1,6 @@
 // What the server saves, and the rules that it follows. Rows are held in memory, and each change is
 // synced to a log on disk before the reply is sent.
 import time { Date }
-import unicode
 import server/members
 import server/private_rows { Private }
 import server/saved_state
@@ -11,7 +10,7 @@ import ./painting { Entry, Painting }
 import ./painting_rules { PaintingChange, begun_stay, day_seen, is_truly_dated, may_follow }
 import ./roles { Role }
 import ./stay { Stay }
-import ./venue { Venue, VenueDetails }
+import ./venue { Venue }
 
 // A form shows the message that follows each `where`.
 pub type UserName = Text
@@ -20,10 +19,8 @@ pub type UserName = Text
 pub data VenueIndexes { name_in_town: store.Index<(Text, Text)> }
 
 pub VenueIndexes is store.Indexes<Text, Venue> {
-  fn add_keys(edit self, _id: Text, venue: Venue) {
-    VenueDetails { town, name, .. } = venue.details
-    @name_in_town.add_unique((unicode.name_key(town), unicode.name_key(name)))
-  }
+  // This can't be unique, since saved data may have twins. `State.rules` refuses a new one.
+  fn add_keys(edit self, _id: Text, venue: Venue) { @name_in_town.add(venue.details.twin_key()) }
 }
 
 pub data PaintingIndexes { painter: store.Index<Text>, venue: store.Index<Text> }
@@ -93,6 +90,14 @@ pub State is saved_state.Stored {
     )
     kept_venues = tx.keeps_rule("only members change a venue, and nobody removes one", by_member)
     proved require kept_venues
+
+    no_new_twin = venues.all_new_values(
+      before.venues,
+      venue => venue.details.twin_key(),
+      key => venues.count_by(it => it.name_in_town, key) <= 1,
+    )
+    kept_single = tx.keeps_rule("no venue becomes the twin of another", no_new_twin)
+    proved require kept_single
 
     only_grows = history.all_changes(before.history, (_, earlier, later) => {
       earlier is none and opened(later)?.author_id == tx.user_id

@@ -5,6 +5,7 @@ import server/attachments
 import server/backend_uploads { SavedFile }
 import ./painting { Details, Event, Photo, Whereabouts }
 import ./stay { Missing, Stay, march, report }
+import ./venue { VenueDetails }
 
 const hotel = Venue { details: VenueDetails { name: "Hotel", town: "Jacmel" } }
 
@@ -86,6 +87,20 @@ test "only members change a venue, and nobody removes one" {
   expect refusal("ann", db => db.venues.put("hotel", renamed)) is none
   expect refusal("hal", db => db.venues.put("hotel", renamed)) == rule
   expect refusal("coordinator", db => db.venues.remove("hotel")) == rule
+}
+
+test "no venue becomes the twin of another" {
+  rule = "no venue becomes the twin of another"
+  twin = Venue { details: VenueDetails { name: "Hôtel", town: "JACMEL" } }
+  inn = Venue { details: VenueDetails { name: "Inn", town: "Jacmel" } }
+  var before = sample_state()
+  before.venues.insert("inn", inn)
+  expect refusal_from(before, "ann", db => db.venues.put(each("new", "inn"), twin)) == rule
+
+  // Saved data may have twins already, and that mustn't stop them from changing.
+  before.venues.insert("twin", twin)
+  expect refusal_from(before, "ann", db => db.venues.put("twin", hotel)) is none
+  expect refusal_from(before, "ann", db => db.venues.put("third", twin)) == rule
 }
 
 test "history is only added to, and in one's own name" {

@@ -1,4 +1,5 @@
 // A place where members leave works for sale. A form shows the message that follows each `where`.
+import unicode
 
 pub type VenueKind = hotel | restaurant | shop | other
 
@@ -14,6 +15,28 @@ pub data VenueDetails {
   town: PlaceName,
   directions: Directions = "",
   phone: Phone = "",
+}
+
+// Two venues that have the same key are twins, which are taken to be one place listed twice.
+pub fn VenueDetails.twin_key(self) -> (Text, Text) { (bare_name(@town), bare_name(@name)) }
+
+// Leaves out case, accents, spaces, hyphens and apostrophes.
+fn bare_name(name: Str) -> Text {
+  var bare = ""
+  for c in unicode.nfd(unicode.name_key(name)).chars {
+    is_accent = c is '\u{300}'..='\u{36f}'
+    is_hyphen = unicode.category(c) is :dash_punctuation or c is '\u{ad}'
+    is_apostrophe = c is '\'' | '’' | '‘' | 'ʼ'
+    if not (is_accent or c.is_space() or is_hyphen or is_apostrophe) { bare.push_char(c) }
+  }
+
+  bare
+}
+
+test bare_name {
+  "Hôtel  de l’Étoile-d'Or" => "hoteldeletoiledor"
+  "Kafe Bò Lanmè – Nº 2"    => "kafebolanmenº2"
+  "Sacré-Cœur & Co."        => "sacrecœur&co."
 }
 
 // The saved row. Only its details go to the page, or come from it.

@@ -163,7 +163,9 @@ export mutation correct(
 
 // A venue that's listed twice would have its days split in two, and so be visited too late.
 fn save(edit db: State, _member: Member, id: Str, venue: Venue) {
-  if db.venues.has_conflict(id, venue) {
+  key = venue.details.twin_key()
+  is_new_name = db.venues.get(id)?.details.twin_key() != key
+  if is_new_name and db.venues.count_by(it => it.name_in_town, key) > 0 {
     fail calls.invalid("That town already has a venue with this name.")
   }
 
