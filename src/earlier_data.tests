@@ -12,8 +12,10 @@ import server/scenarios { TestClient, anonymous, checkpoint, kill, start }
 import ./account { mailed_code, signed_in }
 import ./main { play }
 import ./reset
+import ./stay { Spot, march }
 import ./studio { page_of, stay_of }
 import ./venues { add_venue, correct_venue, twin_refusal }
+import ./visits { observe_as }
 import ./works
 
 with scenarios
@@ -82,4 +84,25 @@ test "twins that were saved earlier can be corrected in any way that makes no ne
     expect correct_venue(ann, twins[1], it => it.town = "Jacmel") fails e
       and e.message == twin_refusal
   })
+}
+
+test "a closing that was saved earlier answers older news, and a flag that was saved stays" {
+  play_on_earlier_data(ann => {
+    (rara, konbit) = (id_of(ann, "Rara"), id_of(ann, "Konbit"))
+    observe_in_january(ann, rara, :gone, 7)
+    expect stay_of(ann, rara).missing is none
+
+    observe_in_january(ann, konbit, :gone, 1)
+    expect stay_of(ann, konbit).missing?.since == january(2)
+
+    // Once a sighting has answered the first report, the day comes from the history.
+    observe_in_january(ann, konbit, :gone, 9)
+    observe_in_january(ann, konbit, :on_wall, 3)
+    observe_in_january(ann, konbit, :gone, 4)
+    expect stay_of(ann, konbit).missing?.since == january(9)
+  })
+}
+
+fn observe_in_january(member: TestClient, id: Str, spot: Spot, day: Int) {
+  observe_as(member, id, spot, march(1).day_number() - january(day).day_number())
 }

@@ -3,8 +3,9 @@ import server/scenarios { TestClient }
 import ./confirmations { Cast, confirm_as, market_at_hotel }
 import ./main { play }
 import ./people { invited }
-import ./stay { Spot }
-import ./studio { days_ago, hang, page_of, settle_as, stay_of }
+import ./stay { Spot, march }
+import ./studio { days_ago, hang, page_of, settle_as, skip_to_march, stay_of }
+import ./works { ShownReport }
 
 with scenarios
 
@@ -55,6 +56,53 @@ test "only its painter closes the matter, which resets no days" {
     expect ann.send(Server.studio.settle(unread, :sold)) fails e and e.code == "changed_elsewhere"
     settle_as(ann, market, :accounted_for)
     expect stay_of(ann, market).days_unseen == 10 and stay_of(ann, market).missing is none
+  })
+}
+
+// The work was left on March 1, and the hotel said on March 5 that it's gone.
+pub fn closed_on_march_6() -> Cast {
+  cast = market_at_hotel(days_there: 0)
+  skip_to_march(5)
+  confirm_as(cast.hal, cast.market, :gone)
+  skip_to_march(6)
+  settle_as(cast.ann, cast.market, :accounted_for)
+  cast
+}
+
+test "a “not found” from before the closing raises no flag, but one from its day does" {
+  play(() => {
+    (Cast { ann, market, .. }, bo) = (closed_on_march_6(), invited("Bo"))
+    skip_to_march(8)
+    observe_on(bo, market, :gone, 3)
+    expect stay_of(ann, market).missing is none
+    expect stay_of(ann, market).member_word
+      == ShownReport { spot: :gone, day: march(3), author: "Bo" }
+    expect page_of(ann, market).history
+      .any(it => it.event is :observed(:gone) and it.day == march(3))
+
+    observe_on(bo, market, :gone, 6)
+    expect stay_of(ann, market).missing?.since == march(6)
+  })
+}
+
+test "a “not found” from before the closing doesn't backdate a newer flag" {
+  play(() => {
+    (Cast { ann, hal, market, .. }, bo) = (closed_on_march_6(), invited("Bo"))
+    skip_to_march(7)
+    confirm_as(hal, market, :gone)
+    skip_to_march(8)
+    observe_on(bo, market, :gone, 3)
+    expect stay_of(ann, market).missing?.since == march(7)
+  })
+}
+
+test "a closing only answers reports about its own stay" {
+  play(() => {
+    Cast { ann, hotel, market, .. } = closed_on_march_6()
+    settle_as(ann, market, :returned)
+    ann.send(Server.studio.leave(market, hotel, march(2)))
+    observe_on(ann, market, :gone, 3)
+    expect stay_of(ann, market).missing?.since == march(3)
   })
 }
 
