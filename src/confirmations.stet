@@ -130,7 +130,7 @@ fn confirm(edit db: State, tx: Tx, contact: Contact, answer: Answer, day: Date) 
   var placed = access.consigned_work(db, contact, painting_id)
   placed.stay.confirm(Report { spot, day, author_id })
   entry = Entry { event: :confirmed(spot), day, recorded_on: day, author_id, venue_id, note }
-  prove round_proof.is_lawful_report(placed, entry, venue_id)
+  prove round_proof.is_lawful_report(db, placed, entry, venue_id)
   spec before = db
   history.record(edit db, placed.work(), entry)
   proof round_proof.saved_report_is_lawful(placed, entry, venue_id, before, db, tx)

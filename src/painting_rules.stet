@@ -6,6 +6,7 @@ import ./stay { Report, Stay }
 
 // `before` is none for a painting that's being added, and `after` for one that's being removed.
 pub data PaintingChange {
+  id: Text,
   before: Painting?,
   after: Painting?,
   entry: Entry?,  // what the same change adds to the painting's history
@@ -59,15 +60,30 @@ pub fn PaintingChange.keeps_latest_accounts(self) -> Bool {
   later.venue_word == venue_word and later.member_word == member_word
 }
 
-pub fn PaintingChange.raises_flag(self) -> Bool {
-  entry = @entry else return true
-  later = @after?.stay()
-  is_flagged = later?.missing is some(flag) and flag.last_reported >= entry.day
-  match entry.event {
-    :confirmed(:gone) => is_flagged
-    :observed(:gone) => is_flagged or (later is some(current) and entry.day < current.last_seen)
-    else => true
+// The day on which the painting was reported missing, if that's what this change records, and no
+// later sighting or closing has answered it. `closed_on` is the day of the stay's latest closing.
+fn PaintingChange.open_report(self, closed_on: Date?) -> Date? {
+  Entry { event, day, .. } = try @entry
+  is_answered = (@after?.stay() is some(current) and day < current.last_seen)
+    or (closed_on is some(closing) and day < closing)
+  match event {
+    :confirmed(:gone) => day
+    :observed(:gone) if not is_answered => day
+    else => none
   }
+}
+
+pub fn PaintingChange.raises_flag(self, closed_on: Date?) -> Bool {
+  day = @open_report(closed_on) else return true
+  @after?.stay()?.missing is some(flag) and flag.last_reported >= day
+}
+
+pub fn PaintingChange.flags_only_news(self, closed_on: Date?) -> Bool {
+  (earlier, later) = @stays()
+  flag = later?.missing else return true
+  day = @open_report(closed_on) else return earlier?.missing == flag
+  flag.first_reported == min(day, earlier?.missing?.first_reported else day)
+    and flag.last_reported == max(day, earlier?.missing?.last_reported else day)
 }
 
 pub fn PaintingChange.keeps_flag(self) -> Bool {

@@ -1,12 +1,13 @@
 // A visit or a confirmation changes several paintings at once. This lets the prover follow the
 // rules through that loop, a painting at a time. None of it is ever run.
+import time { Date }
 import server/backend { Tx, User }
 import server/private_rows { Private }
 import ./answers { Answer }
 import ./haiti
 import ./painting { Entry, PlacedWork }
 import ./painting_rules { PaintingChange, begun_stay, is_truly_dated }
-import ./state { State, describe_change, opened }
+import ./state { State, closing_among, closing_of, describe_change, opened }
 import ./roles
 
 // The server always makes this so, but a mutation's own proof isn't told.
@@ -39,18 +40,21 @@ spec fn is_lawful(id: Text, before: State, after: State, tx: Tx) -> Bool {
 
 spec fn is_lawful_entry(key: (Text, Int), before: State, after: State, tx: Tx) -> Bool {
   (earlier, later) = (before.paintings.row(key.0), after.paintings.row(key.0))
-  change =
-    describe_change(earlier, later, after.history.row(key), before.contacts.row(tx.user_id), tx)
-  is_added_by_caller(key, before, after, tx) and earlier?.owner == later?.owner and obeys(change)
+  entry = after.history.row(key)
+  change = describe_change(key.0, earlier, later, entry, before.contacts.row(tx.user_id), tx)
+  is_added_by_caller(key, before, after, tx)
+    and earlier?.owner == later?.owner
+    and obeys(change, closing_of(before, key.0))
 }
 
-spec fn obeys(change: PaintingChange) -> Bool {
+spec fn obeys(change: PaintingChange, closed_on: Date?) -> Bool {
   opaque
 
   change.respects_painter()
     and change.keeps_days_unseen()
     and change.keeps_accounts_apart()
-    and change.raises_flag()
+    and change.raises_flag(closed_on)
+    and change.flags_only_news(closed_on)
     and change.keeps_flag()
     and change.keeps_latest_accounts()
     and change.agrees_on_venue()
@@ -58,16 +62,24 @@ spec fn obeys(change: PaintingChange) -> Bool {
 }
 
 // Saving `placed`, whose stay has been edited, along with `entry` would obey the rules.
-pub spec fn is_lawful_report(placed: PlacedWork, entry: Entry, speaks_for: Text?) -> Bool {
+pub spec fn is_lawful_report(
+  db: State,
+  placed: PlacedWork,
+  entry: Entry,
+  speaks_for: Text?,
+) -> Bool {
   every is_by_painter: Bool {
-    obeys(PaintingChange {
+    change = PaintingChange {
+      id: placed.id,
       before: placed.painting,
       after: placed.work().painting,
       entry,
       is_by_painter,
       is_by_member: speaks_for is none,
       speaks_for,
-    })
+    }
+
+    obeys(change, closing_of(db, placed.id))
   }
 }
 
@@ -91,6 +103,20 @@ pub proof fn step_follows_rules(id: Text, original: State, before: State, after:
   claim if follows_rules(original, before, tx) and is_lawful_step(id, before, after, tx) {
     follows_rules(original, after, tx)
   }
+
+  if follows_rules(original, before, tx) {
+    same_closing(id, original, before, original.history.count_under(id))
+  }
+}
+
+proof fn same_closing(id: Text, one: State, other: State, count: Int) {
+  require every number in 0..count {
+    identical(one.history.row((id, number)), other.history.row((id, number)))
+  }
+
+  claim closing_among(one, id, count) == closing_among(other, id, count)
+
+  if count > 0 { same_closing(id, one, other, count - 1) }
 }
 
 pub proof fn saved_report_is_lawful(
@@ -103,7 +129,7 @@ pub proof fn saved_report_is_lawful(
 ) {
   spec key = (placed.id, before.history.count_under(placed.id))
 
-  require is_lawful_report(placed, entry, speaks_for)
+  require is_lawful_report(before, placed, entry, speaks_for)
   require identical(
     before.paintings.row(placed.id),
     some(Private(placed.painter_id, placed.painting)),

@@ -142,7 +142,7 @@ pub State is saved_state.Stored {
 
     raised_flag = tx.keeps_rule(
       "a work that's reported missing is flagged",
-      all_entries(before, after, tx, change => change.raises_flag()),
+      all_entries(before, after, tx, change => change.raises_flag(closing_for(before, change))),
     )
     proved require raised_flag
 
@@ -197,6 +197,17 @@ pub State is saved_state.Stored {
       all_entries(before, after, tx, change => change.agrees_on_venue()),
     )
     proved require kept_venue
+
+    only_news = tx.keeps_rule(
+      "a flag and its days only come from reports that nothing has answered",
+      all_paintings(
+        before,
+        after,
+        tx,
+        change => change.flags_only_news(closing_for(before, change)),
+      ),
+    )
+    proved require only_news
   }
 }
 
@@ -209,7 +220,7 @@ fn all_paintings(
 ) -> Bool {
   after.paintings.all_changes(before.paintings, (id, earlier, later) => {
     entry = added_entry(before, after, id)
-    rule(describe_change(earlier, later, entry, before.contacts.get(tx.user_id), tx))
+    rule(describe_change(id, earlier, later, entry, before.contacts.get(tx.user_id), tx))
   })
 }
 
@@ -222,11 +233,12 @@ fn all_entries(
 ) -> Bool {
   after.history.all_changes(before.history, (key, _, entry) => {
     (earlier, later) = (before.paintings.get(key.0), after.paintings.get(key.0))
-    rule(describe_change(earlier, later, entry, before.contacts.get(tx.user_id), tx))
+    rule(describe_change(key.0, earlier, later, entry, before.contacts.get(tx.user_id), tx))
   })
 }
 
 pub fn describe_change(
+  id: Text,
   earlier: Private<Painting>?,
   later: Private<Painting>?,
   entry: Private<Entry>?,
@@ -235,6 +247,7 @@ pub fn describe_change(
 ) -> PaintingChange {
   is_by_member = roles.is_member(tx.role)
   PaintingChange {
+    id,
     before: opened(earlier),
     after: opened(later),
     entry: opened(entry),
@@ -251,6 +264,36 @@ fn added_entry(before: State, after: State, painting_id: Text) -> Private<Entry>
   number = before.history.count_under(painting_id)
   if before.history.has((painting_id, number)) { return none }
   after.history.get((painting_id, number))
+}
+
+// The day of the last closing since the painting was left.
+pub spec fn closing_of(db: State, painting_id: Text) -> Date? {
+  opaque
+
+  closing_among(db, painting_id, db.history.count_under(painting_id))
+}
+
+// The same, going by just the first `count` entries of its history.
+pub spec fn closing_among(db: State, painting_id: Text, count: Int) -> Date? {
+  if count <= 0 { return none }
+  entry = opened(db.history.row((painting_id, count - 1)))
+  if entry?.event == :left { return none }
+  if entry?.event == :settled(:accounted_for) { return entry?.day }
+  closing_among(db, painting_id, count - 1)
+}
+
+// Only a "not found" depends on the closing, so no other change pays for the search.
+fn closing_for(db: State, change: PaintingChange) -> Date? {
+  claim if change.entry?.event == :observed(:gone) { result == closing_of(db, change.id) }
+
+  if change.entry?.event != :observed(:gone) { return none }
+  for number in reverse 0..db.history.count_under(change.id) {
+    entry = opened(db.history.get((change.id, number))) else continue
+    if entry.event is :left { return none }
+    if entry.event is :settled(:accounted_for) { return entry.day }
+  }
+
+  none
 }
 
 // Whether everything in a painting's history allows this stay.

@@ -267,6 +267,44 @@ test "a second report brings the flag up to its own day" {
     == "a work that's reported missing is flagged"
 }
 
+test "a “not found” flags a work just when it's from the day of its stay's last closing, or later" {
+  (day, is_flagged, is_left_again) = (each(5, 6, 7), each(true, false), each(true, false))
+  closed = Stay { ..flagged_stay(), missing: none }
+  var before = after_event(:settled(:accounted_for), :at_venue(closed))
+  before.history.insert(
+    ("market", 2),
+    entry("ann", if is_left_again { :left } else { :confirmed(:gone) }, 1),
+  )
+
+  var searched = Stay { ..closed, member_word: report(:gone, day, "bo") }
+  if is_flagged {
+    searched.missing = Missing { first_reported: march(day), last_reported: march(day) }
+  }
+
+  broken = refusal_from(before, "bo", db => {
+    db.paintings.put("market", market(:at_venue(searched)))
+    db.history.insert(("market", 3), entry("bo", :observed(:gone), day))
+  })
+
+  expect match (is_flagged, day >= 6 or is_left_again) {
+    (true, false) =>
+      broken == "a flag and its days only come from reports that nothing has answered"
+    (false, true) => broken == "a work that's reported missing is flagged"
+    else => broken is none
+  }
+}
+
+test "a flag and its days only come from reports that nothing has answered" {
+  rule = "a flag and its days only come from reports that nothing has answered"
+  (first, last) = each((4, 6), (6, 6), (5, 7))
+  flag = Missing { first_reported: march(first), last_reported: march(last) }
+  event = Event.confirmed(each(:on_wall, :gone))
+  expect refusal_to_record("hal", event, 6, it => it.missing = flag) == rule
+
+  unreported = Stay { ..Stay("hotel", march(1)), missing: flag }
+  expect refusal_to_tell(none, unreported, entry("ann", :left, 1)) == rule
+}
+
 test "a work stays flagged until a member finds it or its painter closes the matter" {
   rule = "a work stays flagged until a member finds it or its painter closes the matter"
   expect refusal_to_clear("bo", :observed(:in_storage), 6) is none
@@ -328,7 +366,8 @@ test "the latest report becomes its side's account" {
 test "the members' account gives way to just the visits that are at least as late" {
   rule = "an account of a work only changes to the latest report from that side"
   var before = sample_state()
-  searched = Stay { ..flagged_stay(), member_word: report(:gone, 3, "ann") }
+  missing = Missing { first_reported: march(2), last_reported: march(5) }
+  searched = Stay { ..flagged_stay(), member_word: report(:gone, 3, "ann"), missing }
   before.paintings.put("market", market(:at_venue(searched)))
 
   (day, is_replaced) = (each(2, 3, 4), each(true, false))

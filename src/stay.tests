@@ -111,6 +111,7 @@ fn is_missing_in_model(log: [Told]) -> Bool {
   for i, loss in log {
     if loss.act is not :confirmation(:gone) | :visit(:gone, _) { continue }
     var is_answered = log[i..].any(it => it.act is :closing)
+      or log.any(it => it.act is :closing and it.day > loss.day)
     for j, sighting in log {
       if sighting.act is not :visit(:on_wall | :in_storage, _) { continue }
       is_later_that_day = j > i and sighting.day == loss.day and sighting.recorded_on == loss.day

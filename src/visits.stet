@@ -141,7 +141,7 @@ fn observe(
   author_id = tx.user_id
   placed.stay.observe(Report { spot, day, author_id }, today)
   entry = Entry { event: :observed(spot), day, recorded_on: today, author_id, venue_id, note }
-  prove round_proof.is_lawful_report(placed, entry, none)
+  prove round_proof.is_lawful_report(db, placed, entry, none)
   spec before = db
   history.record(edit db, placed.work(), entry)
   proof round_proof.saved_report_is_lawful(placed, entry, none, before, db, tx)

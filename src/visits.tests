@@ -218,7 +218,7 @@ test "whatever happens while a checklist is open, it clears no report that it di
 }
 
 type DaysAgo = Int where 1 <= it <= 8
-type LateEntry = not_found(DaysAgo) | seen(DaysAgo) | closing | left_again
+type LateEntry = not_found(DaysAgo) | not_found_today | seen(DaysAgo) | closing | left_again
 type LateEntries = List<LateEntry> where 6 <= it.size <= 12
 
 test "a work is missing since its first report that nothing has answered" (entries: LateEntries) {
@@ -226,12 +226,16 @@ test "a work is missing since its first report that nothing has answered" (entri
   play(() => {
     cast = market_at_hotel()
     Cast { ann, hotel, market, .. } = cast
-    var open_reports = List<Date>(), last_seen = days_ago(10)
+    var open_reports = List<Date>(), last_seen = days_ago(10), is_closed = false
     for entry in entries {
       match entry {
         :not_found(days) => {
           observe_as(ann, market, :gone, days)
-          open_reports.push(days_ago(days))
+          if not is_closed { open_reports.push(days_ago(days)) }
+        }
+        :not_found_today => {
+          observe_as(ann, market, :gone)
+          open_reports.push(days_ago(0))
         }
         :seen(days) => {
           observe_as(ann, market, :on_wall, days)
@@ -239,11 +243,13 @@ test "a work is missing since its first report that nothing has answered" (entri
         }
         :closing => {
           cast.tell(market, :closing)
+          if not open_reports.is_empty() { is_closed = true }
           open_reports.clear()
         }
         :left_again => {
           settle_as(ann, market, :returned)
           ann.send(Server.studio.leave(market, hotel, days_ago(10)))
+          is_closed = false
           open_reports.clear()
         }
       }
