@@ -1,7 +1,6 @@
 # Notes
 
 ## Open questions
-- **Should a "not found" from before the painter closed the matter flag the work again?** Today it does, if it's recorded afterwards, since the painter hadn't read it. A work that's accounted for on March 6 is flagged again when a visit of March 3 is recorded on March 8.
 - **Should a sighting from earlier on the day of a report clear the flag?** Today it can, since a visit has a day and no hour. A member sees a work at 9, the venue says at noon that it's gone, and the member saves that evening. They're shown the report, and stopped once if they had begun, but the save then clears the flag. The alternative is to ask them which came first.
 - **Of two visits on one day, should a sighting that's recorded late replace a "not found"?** Today it does. The flag stays, but both accounts can then read "on the wall", so the venue loses its contradiction and its first place. The alternative is that the "not found" stays the members' account.
 - **Should disabling a coordinator end the invitations that they sent?** Today those still work, even one for a new coordinator, until someone withdraws them in People.
@@ -20,7 +19,7 @@ What always holds:
 2. While a painting is at a venue, only a member who sees it resets those days. Looking and not finding it doesn't.
 3. Only a venue's own contact speaks for it.
 4. A work is flagged missing when its venue says that it's gone, or a member can't find it. That's so even if the venue says that it was sold, since only the painter knows whether they were paid.
-5. A work reported missing stays flagged until a member finds it or its painter closes the matter. A sighting from before the report isn't a find.
+5. A work reported missing stays flagged until a member finds it or its painter closes the matter. A sighting from before the report isn't a find. Only a later sighting, or a closing on a later day, keeps a report from flagging it.
 6. Venues that have a contradiction come first for the next visit. Within each group, the one whose paintings have the most days unseen in total comes first.
 7. A painting's history is never rewritten, and each entry is in its author's name.
 8. A work's history never shows it at two venues at once, and its top entry belongs to where the work is now.
@@ -33,6 +32,7 @@ What always holds:
 - Leaving a work at a venue counts as seeing it, so its days start then. If it's left at the same venue again, as of a day before a member saw it there, they start at that sighting. Both accounts start afresh either way.
 - A visit is dated the day of its first answer, unless the member enters another.
 - A visit may be recorded late. It then doesn't replace a newer one, and "not found" raises no flag if the work has been seen since.
+- A "not found" from a day before its stay's latest closing raises no flag, and changes no day of a newer one. It still goes into the history, and can be the members' account. One from the day of the closing flags the work, and so does any about a later stay. A flag that's already saved stays, whatever raised it.
 - A sighting on the very day that a work was last reported missing clears the flag only if it's recorded that day.
 - A flagged work is missing since its first report that no sighting or closing has answered.
 - A contradiction is between the venue's latest word and the members' latest. Gone or not found contradicts on the wall or in storage, however far apart they are. Wall and storage contradict each other within 7 days, in either order, going by the day of the visit. Time passing alone neither makes nor ends one.

@@ -21,7 +21,7 @@ The proofs take the store's own code on trust, and that sign-in finds the right 
 
 **Of every change,** and checked again as each is saved. Rows that were already saved aren't asked.
 - A work's days start on the day that it's left, or on the day that a member last saw it if that's later. While it stays out, only a member's sighting changes the day that it was last seen, and never to an earlier one.
-- A venue's report that a work is gone flags it. So does a member's, unless the work has been seen since that day.
+- A venue's report that a work is gone flags it. So does a member's, unless the work has been seen on a later day, or the stay's latest closing is on a later day. Nothing else raises a flag, or changes the days of its first and last reports.
 - The flag only goes when its painter closes the matter, or with a member's sighting from after the last report. One on the very day of that report has to be recorded that day, by the server's clock.
 - Within a stay, a venue's account is its last confirmation, and the members' is their latest visit, by the day that it was made. Only a venue's own contact changes the first, and only a member the second.
 - Only its painter edits, moves or deletes a work. Only members change a venue, and nobody deletes one. Only a coordinator says who speaks for a venue, or changes someone else's name.
@@ -56,7 +56,6 @@ The compiler checks that only members, the rules, the reminders and a contact's 
 - That the other routes tell a contact nothing: accounts, People, the names of a venue's contacts, and uploading or sending a photo's bytes.
 - Finding today's date in Haiti, which the rules and the mutations share, and that venues' ids are in the order that they were added.
 - That members are shown each work's days, flag and accounts as they're saved, the day since when it's missing, every venue in the directory, and all of their own works.
-- That no work is flagged without a report.
 - That a painter's valid request is accepted, and saved as it was sent. The same goes for a coordinator's, such as moving a contact to another venue.
 - Whole stays, with late visits and closed matters, against a model that keeps every report.
 - The day that the page gives a visit, and that it sends the flags as they were at the first answer.

@@ -162,7 +162,7 @@ test "only its painter describes a work, or moves it" {
 fn refusal_to_record(user_id: Str, event: Event, day: Int, make_edit: fn(edit Stay)) -> Text? {
   var edited = flagged_stay()
   if event is :confirmed(spot) { edited.confirm(report(spot, day, user_id)) }
-  if event is :observed(spot) { edited.observe(report(spot, day, user_id), march(9)) }
+  if event is :observed(spot) { edited.observe(report(spot, day, user_id), march(9), none) }
   make_edit(edit edited)
   refusal(user_id, db => {
     db.paintings.put("market", market(:at_venue(edited)))

@@ -74,14 +74,19 @@ pub fn Stay.confirm(edit self, report: Report) {
   if report.spot is :gone { @flag_missing(report.day) }
 }
 
-// Takes down what a member found. A visit may be recorded days later, after newer reports.
-pub fn Stay.observe(edit self, report: Report, today: Date) {
+// Takes down what a member found. A visit may be recorded days later, after newer reports, or
+// after the painter closed the matter on `closed_on`.
+pub fn Stay.observe(edit self, report: Report, today: Date, closed_on: Date?) {
   spec is_outdated = (old @member_word) is some(newest) and newest.day > report.day
   claim if is_outdated { @member_word == old @member_word } else { @member_word == report }
   claim @venue_word == old @venue_word
   claim @last_seen
     == if report.spot is :gone { old @last_seen } else { max(old @last_seen, report.day) }
-  claim if report.spot is :gone and report.day >= @last_seen { @missing is not none }
+  claim if report.spot is :gone {
+    is_answered = report.day < @last_seen or (closed_on is some(closing) and report.day < closing)
+    if is_answered { @missing == old @missing } else { @missing is not none }
+  }
+
   claim if (old @missing) is some(flag) {
     is_after_report = report.day > flag.last_reported or flag.last_reported == report.day == today
     (@missing is none) == (report.spot is not :gone and is_after_report)
@@ -89,13 +94,18 @@ pub fn Stay.observe(edit self, report: Report, today: Date) {
 
   if report.day >= (@member_word?.day else report.day) { @member_word = report }
   if report.spot is :gone {
-    if report.day >= @last_seen { @flag_missing(report.day) }
+    if report.day >= @first_open_day(closed_on) { @flag_missing(report.day) }
   } else {
     @last_seen = max(@last_seen, report.day)
     if @missing is some(missing) and missing.is_ended_by_sighting(report.day, today) {
       @missing = none
     }
   }
+}
+
+// A "not found" from before this day has been answered, by a sighting or by the closing.
+pub fn Stay.first_open_day(self, closed_on: Date?) -> Date {
+  max(@last_seen, closed_on else @last_seen)
 }
 
 fn Stay.flag_missing(edit self, day: Date) {

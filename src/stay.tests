@@ -11,9 +11,9 @@ fn new_stay() -> Stay { Stay("hotel", march(1)) }
 test "only a sighting resets the days" {
   var stay = new_stay()
   stay.confirm(report(each(Spot.all), 8))
-  stay.observe(report(:gone, 9), march(9))
+  stay.observe(report(:gone, 9), march(9), none)
   expect stay.days_unseen(march(11)) == 10
-  stay.observe(report(each(Spot.on_wall, Spot.in_storage), 10), march(10))
+  stay.observe(report(each(Spot.on_wall, Spot.in_storage), 10), march(10), none)
   expect stay.days_unseen(march(11)) == 1
 }
 
@@ -29,25 +29,25 @@ test "a venue can't take back a report that a work is gone" {
 test "a sighting has to follow the latest report that a work is missing" {
   var stay = new_stay()
   stay.confirm(report(:gone, 5))
-  stay.observe(report(:gone, 9), march(9))
-  stay.observe(report(:on_wall, each(4, 7, 9)), march(12))
+  stay.observe(report(:gone, 9), march(9), none)
+  stay.observe(report(:on_wall, each(4, 7, 9)), march(12), none)
   expect stay.missing == Missing { first_reported: march(5), last_reported: march(9) }
-  stay.observe(report(:in_storage, 10), march(12))
+  stay.observe(report(:in_storage, 10), march(12), none)
   expect stay.missing is none
 }
 
 test "a work can be found on the day that it's reported missing" {
   var stay = new_stay()
   stay.confirm(report(:gone, 5))
-  stay.observe(report(:in_storage, 5), march(5))
+  stay.observe(report(:in_storage, 5), march(5), none)
   expect stay.missing is none
 }
 
 test "a visit that's recorded late doesn't replace a newer one" {
   var stay = new_stay()
-  stay.observe(report(:on_wall, 9), march(9))
+  stay.observe(report(:on_wall, 9), march(9), none)
   before = copy stay
-  stay.observe(report(each(Spot.all), 8), march(12))
+  stay.observe(report(each(Spot.all), 8), march(12), none)
   expect stay == before
 }
 
@@ -55,12 +55,12 @@ test "it takes a visit to contradict wall or storage, and either side can end th
   var stay = new_stay()
   stay.confirm(report(:on_wall, 2))
   expect not stay.is_contradicted()
-  stay.observe(report(:in_storage, 3), march(3))
+  stay.observe(report(:in_storage, 3), march(3), none)
   expect stay.is_contradicted()
   if each(true, false) {
     stay.confirm(report(:in_storage, 4))
   } else {
-    stay.observe(report(:on_wall, 4), march(4))
+    stay.observe(report(:on_wall, 4), march(4), none)
   }
 
   expect not stay.is_contradicted()
@@ -80,7 +80,7 @@ fn with_accounts(venue_word: Report, member_word: Report) -> Stay {
 
 test "a confirmation is due 30 days after the last, whatever members have seen" {
   var stay = new_stay()
-  stay.observe(report(:on_wall, 20), march(20))
+  stay.observe(report(:on_wall, 20), march(20), none)
   expect not stay.is_confirmation_due(march(30)) and stay.is_confirmation_due(march(31))
   stay.confirm(report(:on_wall, 2))
   expect not stay.is_confirmation_due(march(31))
@@ -92,13 +92,14 @@ fn accounted_for(stay: Stay) -> Stay? {
   closed
 }
 
-test "a report that comes in after the matter was closed opens a new one, whatever its day" {
+test "a report opens a new matter if it's from the day that the last was closed, or later" {
   var stay = new_stay()
   stay.confirm(report(:gone, 5))
   stay = accounted_for(stay) else panic("it's flagged")
-  day = each(3, 5, 8)
-  stay.observe(report(:gone, day), march(8))
-  expect stay.missing == Missing { first_reported: march(day), last_reported: march(day) }
+  day = each(3, 5, 6, 8)
+  stay.observe(report(:gone, day), march(8), closed_on: march(6))
+  flag = Missing { first_reported: march(day), last_reported: march(day) }
+  expect stay.missing == if day < 6 { none } else { some(flag) }
 }
 
 type FewDays = Int where 0 <= it <= 3
@@ -136,17 +137,19 @@ fn is_contradicted_in_model(log: [Told]) -> Bool {
 
 fn expect_agreement(steps: [Step]) {
   var stay = Stay("hotel", Date.from_day_number(0)), log = List<Told>(), today = 0
+  var closed_on: Date? = none
   for step in steps {
     today += step.days_passed
     day = if step.act is :visit(_, days_late) { max(0, today - days_late) } else { today }
     (date, now, author_id) = (Date.from_day_number(day), Date.from_day_number(today), "someone")
     match step.act {
       :confirmation(spot) => stay.confirm(Report { spot, day: date, author_id })
-      :visit(spot, _) => stay.observe(Report { spot, day: date, author_id }, now)
+      :visit(spot, _) => stay.observe(Report { spot, day: date, author_id }, now, closed_on)
       :closing => {
         closed = accounted_for(stay)
         expect (closed is not none) == is_missing_in_model(log)
         stay = closed else continue
+        closed_on = now
       }
     }
 

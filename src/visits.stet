@@ -139,7 +139,8 @@ fn observe(
   }
 
   author_id = tx.user_id
-  placed.stay.observe(Report { spot, day, author_id }, today)
+  closed_on = if spot is :gone { access.last_closing(db, member, painting_id) } else { none }
+  placed.stay.observe(Report { spot, day, author_id }, today, closed_on)
   entry = Entry { event: :observed(spot), day, recorded_on: today, author_id, venue_id, note }
   prove round_proof.is_lawful_report(db, placed, entry, none)
   spec before = db
