@@ -47,6 +47,26 @@ test "a sighting on the day of the report is a find that day, but not if it's re
   })
 }
 
+test "a sighting that's recorded late doesn't hide a “not found” of the same day" {
+  play(() => {
+    (Cast { ann, hal, market, .. }, bo) = (market_at_hotel(days_there: 0), invited("Bo"))
+    skip_to_march(4)
+    confirm_as(hal, market, :on_wall)
+    skip_to_march(5)
+    observe_on(bo, market, :gone, 5)
+    skip_to_march(7)
+    observe_on(ann, market, :on_wall, 5)
+    disputed = stay_of(ann, market)
+    expect disputed.member_word == ShownReport { spot: :gone, day: march(5), author: "Bo" }
+    expect disputed.missing is not none and disputed.is_contradicted and disputed.days_unseen == 2
+    expect page_of(ann, market).history[0].event is :observed(:on_wall)
+
+    observe_on(ann, market, :on_wall, 6)
+    found = stay_of(ann, market)
+    expect found.missing is none and not found.is_contradicted and found.days_unseen == 1
+  })
+}
+
 test "only its painter closes the matter, which resets no days" {
   play(() => {
     Cast { ann, hal, market, .. } = market_at_hotel()
