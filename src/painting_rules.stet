@@ -49,10 +49,13 @@ pub fn PaintingChange.keeps_accounts_apart(self) -> Bool {
 pub fn PaintingChange.keeps_latest_accounts(self) -> Bool {
   (earlier, some(later)) = @stays() else return true
   var venue_word = earlier?.venue_word, member_word = earlier?.member_word
-  if @entry is some(Entry { event, day, author_id, .. }) {
+  if @entry is some(Entry { event, day, recorded_on, author_id, .. }) {
     if event is :confirmed(spot) { venue_word = Report { spot, day, author_id } }
     is_outdated = member_word is some(newest) and newest.day > day
-    if event is :observed(spot) and not is_outdated {
+    hides_loss = member_word is some(Report { spot: :gone, day: loss_day, .. })
+      and day_seen(@entry) == loss_day
+      and recorded_on > day
+    if event is :observed(spot) and not is_outdated and not hides_loss {
       member_word = Report { spot, day, author_id }
     }
   }

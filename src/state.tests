@@ -386,6 +386,23 @@ test "the members' account gives way to just the visits that are at least as lat
   expect refusal_from(before, "bo", db => db.paintings.put("market", replaced)) == rule
 }
 
+test "a sighting replaces a “not found” of its own day just when it's recorded that day" {
+  (day, is_replaced) = (each(8, 9), each(true, false))
+  var before = sample_state(), searched = flagged_stay()
+  searched.observe(report(:gone, day, "ann"), march(day), none)
+  before.paintings.put("market", market(:at_venue(searched)))
+
+  var seen = Stay { ..searched, last_seen: march(day) }
+  if is_replaced { seen.member_word = report(:on_wall, day, "bo") }
+  broken = refusal_from(before, "bo", db => {
+    db.paintings.put("market", market(:at_venue(seen)))
+    db.history.insert(("market", 1), entry("bo", :observed(:on_wall), day))
+  })
+
+  rule = "an account of a work only changes to the latest report from that side"
+  expect if is_replaced == (day == 9) { broken is none } else { broken == rule }
+}
+
 // This happened to the painting at the hotel on March 6.
 fn after_event(event: Event, whereabouts: Whereabouts) -> State {
   var db = sample_state()

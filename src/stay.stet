@@ -77,7 +77,10 @@ pub fn Stay.confirm(edit self, report: Report) {
 // Takes down what a member found. A visit may be recorded days later, after newer reports, or
 // after the painter closed the matter on `closed_on`.
 pub fn Stay.observe(edit self, report: Report, today: Date, closed_on: Date?) {
-  spec is_outdated = (old @member_word) is some(newest) and newest.day > report.day
+  spec is_late_sighting = report.spot is not :gone and report.day < today
+  spec is_outdated = (old @member_word) is some(newest)
+    and (newest.day > report.day
+      or (newest.day == report.day and newest.spot is :gone and is_late_sighting))
   claim if is_outdated { @member_word == old @member_word } else { @member_word == report }
   claim @venue_word == old @venue_word
   claim @last_seen
@@ -90,6 +93,11 @@ pub fn Stay.observe(edit self, report: Report, today: Date, closed_on: Date?) {
   claim if (old @missing) is some(flag) {
     is_after_report = report.day > flag.last_reported or flag.last_reported == report.day == today
     (@missing is none) == (report.spot is not :gone and is_after_report)
+  }
+
+  // While a member's "not found" keeps the work flagged, the members don't say that it's there.
+  claim if (old @member_word) is some(loss) and loss.spot is :gone and report.day <= today {
+    if @missing?.last_reported == loss.day { @member_word?.spot == :gone }
   }
 
   if report.day >= (@member_word?.day else report.day) { @member_word = report }

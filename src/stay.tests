@@ -125,11 +125,18 @@ fn is_missing_in_model(log: [Told]) -> Bool {
   false
 }
 
+// Of the last day's visits, it's the last to be recorded, leaving out any late sighting that comes
+// after a "not found" which no sighting answered that same day.
+fn members_account_in_model(log: [Told]) -> Told? {
+  last_day = try log.filter(it => it.act is :visit(_, _)).map(it => it.day).max()
+  visits = log.filter(it => it.act is :visit(_, _) and it.day == last_day)
+  firm = visits.last_where(it => it.act is :visit(:gone, _) or it.recorded_on == it.day)
+  if firm?.act is some(:visit(:gone, _)) { firm } else { visits.last() }
+}
+
 fn is_contradicted_in_model(log: [Told]) -> Bool {
-  by_day = log.sorted_by(it => it.day)
-  venue = by_day.last_where(it => it.act is :confirmation(_)) else return false
-  member =
-    by_day.last_where(it => it.act is :visit(_, _)) else return venue.act is :confirmation(:gone)
+  venue = log.last_where(it => it.act is :confirmation(_)) else return false
+  member = members_account_in_model(log) else return venue.act is :confirmation(:gone)
   (:confirmation(said), :visit(found, _)) = (venue.act, member.act) else panic("just found")
   if (said is :gone) != (found is :gone) { return true }
   said != found and venue.day - 7 <= member.day <= venue.day + 7
@@ -158,6 +165,9 @@ fn expect_agreement(steps: [Step]) {
     sightings = log.filter(it => it.act is :visit(:on_wall | :in_storage, _))
     expect stay.days_unseen(now) == today - (sightings.map(it => it.day).max() else 0)
     expect (stay.missing is not none) == is_missing_in_model(log)
+    account = members_account_in_model(log)
+    expect stay.member_word?.day.day_number() == account?.day
+    if account?.act is some(:visit(spot, _)) { expect stay.member_word?.spot == spot }
     expect stay.is_contradicted() == is_contradicted_in_model(log)
   }
 }
