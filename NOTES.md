@@ -2,7 +2,6 @@
 
 ## Open questions
 - **Should a sighting from earlier on the day of a report clear the flag?** Today it can, since a visit has a day and no hour. A member sees a work at 9, the venue says at noon that it's gone, and the member saves that evening. They're shown the report, and stopped once if they had begun, but the save then clears the flag. The alternative is to ask them which came first.
-- **Of two visits on one day, should a sighting that's recorded late replace a "not found"?** Today it does. The flag stays, but both accounts can then read "on the wall", so the venue loses its contradiction and its first place. The alternative is that the "not found" stays the members' account.
 - **Should disabling a coordinator end the invitations that they sent?** Today those still work, even one for a new coordinator, until someone withdraws them in People.
 - **Should a painter be mailed again about a work that's already flagged?** Today they are, with no limit: 50 reports in a minute send 50 mails. The alternative is one mail for each new flag.
 
@@ -32,6 +31,7 @@ What always holds:
 - Leaving a work at a venue counts as seeing it, so its days start then. If it's left at the same venue again, as of a day before a member saw it there, they start at that sighting. Both accounts start afresh either way.
 - A visit is dated the day of its first answer, unless the member enters another.
 - A visit may be recorded late. It then doesn't replace a newer one, and "not found" raises no flag if the work has been seen since.
+- Of two visits on one day, the last to be recorded is the members' account. But a sighting that's recorded after its day never replaces a "not found" of that day, though it goes into the history and counts for the days unseen. An account that's already saved stays until the next visit.
 - A "not found" from a day before its stay's latest closing raises no flag, and changes no day of a newer one. It still goes into the history, and can be the members' account. One from the day of the closing flags the work, and so does any about a later stay. A flag that's already saved stays, whatever raised it.
 - A sighting on the very day that a work was last reported missing clears the flag only if it's recorded that day.
 - A flagged work is missing since its first report that no sighting or closing has answered.

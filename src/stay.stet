@@ -100,7 +100,7 @@ pub fn Stay.observe(edit self, report: Report, today: Date, closed_on: Date?) {
     if @missing?.last_reported == loss.day { @member_word?.spot == :gone }
   }
 
-  if report.day >= (@member_word?.day else report.day) { @member_word = report }
+  if @member_word?.gives_way_to(report, today) != false { @member_word = report }
   if report.spot is :gone {
     if report.day >= @first_open_day(closed_on) { @flag_missing(report.day) }
   } else {
@@ -109,6 +109,12 @@ pub fn Stay.observe(edit self, report: Report, today: Date, closed_on: Date?) {
       @missing = none
     }
   }
+}
+
+// A sighting on the day of a "not found" may have come before it, unless it's recorded that day.
+fn Report.gives_way_to(self, visit: Report, today: Date) -> Bool {
+  is_late_sighting = visit.spot is not :gone and visit.day < today
+  if @spot is :gone and is_late_sighting { visit.day > @day } else { visit.day >= @day }
 }
 
 // A "not found" from before this day has been answered, by a sighting or by the closing.
