@@ -3,9 +3,9 @@ import ./account { signed_in }
 import ./confirmations { Cast, confirm_as, market_at_hotel }
 import ./main { play }
 import ./people { Position, invited, person_named }
-import ./studio { hang }
+import ./studio { hang, skip_to_march }
 import ./venues { add_venue }
-import ./visits { observe_as }
+import ./visits { closed_on_march_6, observe_as, observe_on }
 
 with scenarios
 
@@ -25,6 +25,41 @@ test "a painter is mailed when someone else reports their work missing" {
     if each(true, false) { confirm_as(hal, market, :gone) } else { observe_as(bo, market, :gone) }
     wait(1m)
     expect links_mailed_to("ann", since) == ["https://app.example/paintings/{market}"]
+  })
+}
+
+// Waits for any mail that's on its way.
+fn mails_to(name: Str, since: Checkpoint) -> Int {
+  wait(1m)
+  links_mailed_to(name, since).size
+}
+
+test "a painter is mailed once for a flag, and again for the next" {
+  play(() => {
+    (Cast { hal, market, .. }, bo, since) = (market_at_hotel(), invited("Bo"), checkpoint())
+    skip_to_march(5)
+    for _ in 0..3 { confirm_as(hal, market, :gone) }
+    observe_on(bo, market, :gone, 5)
+    expect mails_to("ann", since) == 1
+
+    skip_to_march(6)
+    observe_on(bo, market, :on_wall, 6)
+    skip_to_march(7)
+    confirm_as(hal, market, :gone)
+    expect mails_to("ann", since) == 2
+  })
+}
+
+test "a painter isn't mailed about a “not found” from before they closed the matter" {
+  play(() => {
+    (market, bo) = (closed_on_march_6().market, invited("Bo"))
+    wait(1m)
+    skip_to_march(8)
+    since = checkpoint()
+    observe_on(bo, market, :gone, 3)
+    expect mails_to("ann", since) == 0
+    observe_on(bo, market, :gone, 6)
+    expect mails_to("ann", since) == 1
   })
 }
 
