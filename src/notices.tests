@@ -1,9 +1,12 @@
+import calls { Seen }
+import tasks
 import server/scenarios { Checkpoint, checkpoint, kill, start, wait }
 import ./account { signed_in }
 import ./confirmations { Cast, confirm_as, market_at_hotel }
 import ./main { play }
 import ./people { Position, invited, person_named }
-import ./studio { hang, skip_to_march }
+import ./stay { Spot }
+import ./studio { days_ago, hang, settle_as, skip_to_march, stay_of }
 import ./venues { add_venue }
 import ./visits { closed_on_march_6, observe_as, observe_on }
 
@@ -60,6 +63,50 @@ test "a painter isn't mailed about a “not found” from before they closed the
     expect mails_to("ann", since) == 0
     observe_on(bo, market, :gone, 6)
     expect mails_to("ann", since) == 1
+  })
+}
+
+type DaysLate = Int where 0 <= it <= 2
+type Visitor = ann | bo
+type Turn = venue_says(Spot) | visit(Visitor, Spot, DaysLate) | closing
+type Turns = List<Turn> where 10 <= it.size <= 16
+
+test "a painter is mailed just when someone else flags a work that wasn't flagged" (turns: Turns) {
+  set_time_limit(5m)
+  play(() => {
+    (Cast { ann, hal, market, .. }, bo) = (market_at_hotel(), invited("Bo"))
+    for turn in turns {
+      (since, was_flagged) = (checkpoint(), stay_of(ann, market).missing is not none)
+      match turn {
+        :venue_says(spot) => confirm_as(hal, market, spot)
+        :visit(:ann, spot, days) => observe_as(ann, market, spot, days)
+        :visit(:bo, spot, days) => observe_as(bo, market, spot, days)
+        :closing => if was_flagged { settle_as(ann, market, :accounted_for) }
+      }
+
+      is_news = not was_flagged and stay_of(ann, market).missing is not none
+      expect mails_to("ann", since)
+        == if is_news and turn is not :visit(:ann, _, _) { 1 } else { 0 }
+    }
+  })
+}
+
+test "when several people report a work missing at once, its painter gets one mail" {
+  play(() => {
+    (Cast { hal, hotel, market, .. }, bo) = (market_at_hotel(), invited("Bo"))
+    (lee, since) = (invited("Lee", :contact, hotel), checkpoint())
+    gone = Answer { painting_id: market, spot: :gone }
+    seen = Seen.of(bo.send(Server.visits.checklist(hotel)).flags)
+    simulate(only: [], () => {
+      reports = [
+        hal.new_call(Server.confirmations.send([gone])),
+        lee.new_call(Server.confirmations.send([gone])),
+        bo.new_call(Server.visits.record(hotel, seen, [gone], days_ago(0))),
+      ]
+
+      _ = tasks.map_index(3, i => reports[i].send())
+      expect mails_to("ann", since) == 1
+    })
   })
 }
 
