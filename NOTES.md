@@ -3,7 +3,6 @@
 ## Open questions
 - **Should a sighting from earlier on the day of a report clear the flag?** Today it can, since a visit has a day and no hour. A member sees a work at 9, the venue says at noon that it's gone, and the member saves that evening. They're shown the report, and stopped once if they had begun, but the save then clears the flag. The alternative is to ask them which came first.
 - **Should disabling a coordinator end the invitations that they sent?** Today those still work, even one for a new coordinator, until someone withdraws them in People.
-- **Should a painter be mailed again about a work that's already flagged?** Today they are, with no limit: 50 reports in a minute send 50 mails. The alternative is one mail for each new flag.
 
 ## Rules that must always hold
 Who may see and do what:
@@ -50,4 +49,4 @@ What always holds:
 - A checklist's unsaved answers outlast a reload in their tab. They go when the person leaves the screen, closes the tab or signs out.
 - Venues that tie are ranked in the order that they were added, and one with no paintings isn't ranked. A missing flag alone doesn't move a venue up.
 - The page shrinks a photo to 1,200 pixels, which also drops where it was taken. The server takes any picture of up to 3 MB as it comes.
-- A contact is mailed at 9 each Monday while a confirmation is due, or when the server next starts if it's off then. A painter is mailed whenever someone else says that their work is gone or not found. Neither goes to someone who's disabled, or hasn't accepted their invitation.
+- A contact is mailed at 9 each Monday while a confirmation is due, or when the server next starts if it's off then. A painter is mailed once when someone else's report flags a work that wasn't flagged, and not for a report about one that's already flagged, even by the painter. Once the flag has gone, a new one mails again. Neither goes to someone who's disabled, or hasn't accepted their invitation.

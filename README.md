@@ -2,7 +2,7 @@
 
 A web app for a Haitian painters' cooperative that leaves works for sale in hotels, restaurants and shops. It keeps what a venue says apart from what a member saw, and suggests where to go next.
 
-- **Painters** follow each of their works, and are mailed if one is reported missing.
+- **Painters** follow each of their works, and are mailed when someone else's report flags one as missing.
 - **Members** get the venues in order, with contradictions first and then by total days unseen, and a checklist for each visit.
 - **A venue's contact** sees only the works left there, and is reminded to confirm them each month.
 - **Coordinators** invite everyone. Any of them can demote or disable another.

@@ -8,7 +8,6 @@ import server/backend { Tx }
 import server/jobs
 import server/mail
 import ./access
-import ./answers { Answer }
 import ./haiti
 import ./mail_settings { Mailer }
 import ./state { database, State }
@@ -26,13 +25,14 @@ Notices is jobs.Queue {
   Value = Notice
 }
 
-pub fn tell_painters(db: State, edit tx: Tx, answers: [Answer]) {
-  for answer in answers {
-    painter_id = db.paintings.get(answer.painting_id)?.owner else continue
-    if answer.spot is :gone and painter_id != tx.user_id {
+// Takes the ids of the works that this change has flagged, and that had no flag before.
+pub fn tell_painters(db: State, edit tx: Tx, newly_flagged: [Text]) {
+  for id in newly_flagged {
+    painter_id = db.paintings.get(id)?.owner else continue
+    if painter_id != tx.user_id {
       Notices {}.add(edit tx, painter_id, Notice {
         user_id: painter_id,
-        topic: :reported_missing(answer.painting_id),
+        topic: :reported_missing(id),
       })
     }
   }

@@ -2,6 +2,7 @@ import calls { Seen }
 import tasks
 import server/scenarios { Checkpoint, checkpoint, kill, start, wait }
 import ./account { signed_in }
+import ./answers { Answer }
 import ./confirmations { Cast, confirm_as, market_at_hotel }
 import ./main { play }
 import ./people { Position, invited, person_named }
@@ -21,7 +22,7 @@ test "a painter is mailed when someone else reports their work missing" {
     (Cast { ann, hal, market, .. }, bo) = (market_at_hotel(), invited("Bo"))
     since = checkpoint()
     confirm_as(hal, market, :in_storage)
-    observe_as(ann, market, :gone)
+    for spot in [Spot.gone, Spot.on_wall] { observe_as(ann, market, spot) }
     wait(1m)
     expect links_mailed_to("ann", since).is_empty()
 

@@ -88,6 +88,11 @@ pub fn Work.at(self, venue_id: Str) -> PlacedWork? {
   PlacedWork { id: @id, painter_id: @painter_id, painting: @painting, stay: current }
 }
 
+// Whether the edits to the stay have flagged a work that wasn't flagged.
+pub fn PlacedWork.is_newly_flagged(self) -> Bool {
+  @painting.stay()?.missing is none and @stay.missing is not none
+}
+
 // Puts the stay back in its painting.
 pub fn PlacedWork.work(self) -> Work {
   painting = Painting { ..@painting, whereabouts: :at_venue(@stay) }

@@ -79,6 +79,7 @@ export mutation record(
   seen.check_unchanged(flags_at(db, member, venue_id))
 
   original = copy db
+  var newly_flagged = List<Text>()
   for done, answer in answers {
     invariant every it in answers[..done] { it.is_saved(:observed(it.spot), day, original, db) }
     invariant round_proof.has_saved(answers[..done], original, db)
@@ -87,12 +88,13 @@ export mutation record(
     proof round_proof.tells_if_answered(answer.painting_id, answers[..done], original, db)
     check_unanswered(original, db, answer.painting_id)
     spec before = db
-    observe(edit db, tx, member, venue_id, answer, day, today)
+    is_newly_flagged = observe(edit db, tx, member, venue_id, answer, day, today)
     proof round_proof.step_saves_answer(answers, done, original, before, db)
     proof round_proof.step_follows_rules(answer.painting_id, original, before, db, tx)
+    if is_newly_flagged { newly_flagged.push(answer.painting_id) }
   }
 
-  notices.tell_painters(db, edit tx, answers)
+  notices.tell_painters(db, edit tx, newly_flagged)
 }
 
 // `flags` are those that the member was shown.
@@ -111,6 +113,7 @@ spec fn is_valid(
     }
 }
 
+// Returns whether the answer has flagged a work that wasn't flagged.
 fn observe(
   edit db: State,
   tx: Tx,
@@ -119,7 +122,7 @@ fn observe(
   answer: Answer,
   day: Date,
   today: Date,
-) {
+) -> Bool {
   proved require day <= today and today == haiti.today(tx.now)
   claim if succeeds and round_proof.is_speaking_for(none, db, tx) {
     round_proof.is_lawful_step(answer.painting_id, old db, db, tx)
@@ -146,4 +149,5 @@ fn observe(
   spec before = db
   history.record(edit db, placed.work(), entry)
   proof round_proof.saved_report_is_lawful(placed, entry, none, before, db, tx)
+  placed.is_newly_flagged()
 }
