@@ -1,8 +1,7 @@
 # Notes
 
 ## Open questions
-- **Should a sighting from earlier on the day of a report clear the flag?** Today it can, since a visit has a day and no hour. A member sees a work at 9, the venue says at noon that it's gone, and the member saves that evening. They're shown the report, and stopped once if they had begun, but the save then clears the flag. The alternative is to ask them which came first.
-- **Should disabling a coordinator end the invitations that they sent?** Today those still work, even one for a new coordinator, until someone withdraws them in People.
+- **Is "Cœur" the same name as "Coeur"?** Today it isn't, since that's no difference of case, accents, spaces, hyphens or apostrophes. So both can be added in one town, as can "St Louis" and "St. Louis".
 
 ## Rules that must always hold
 Who may see and do what:

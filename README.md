@@ -14,6 +14,8 @@ The page is in Haitian Creole, French and English. No native speaker has read th
 Open http://127.0.0.1:8081, and sign in with those as the first coordinator. Add a venue, and invite people from People. With no mail settings, each mail is printed. This and `stet test` need Node 22.15 or later, and one test needs Chromium.
 
 ## Limits
+- A visit has a day and no hour. A sighting that's saved on the day of a report clears the flag, even if it was made earlier that day.
+- A disabled coordinator's invitations work until someone withdraws them, so whoever disables one should look through People.
 - Two venues can't be merged. If one place was already listed twice, both entries go on working, and each is ranked by its own works.
 
 ## What's proved
@@ -58,6 +60,7 @@ The compiler checks that only members, the rules, the reminders and a contact's 
 - That members are shown each work's days, flag and accounts as they're saved, the day since when it's missing, every venue in the directory, and all of their own works.
 - That a painter's valid request is accepted, and saved as it was sent. The same goes for a coordinator's, such as moving a contact to another venue.
 - Whole stays, with late visits and closed matters, against a model that keeps every report.
+- That an earlier release's data opens, with its venues, twins, flags and histories. src/earlier_data/ has a small store for that.
 - The day that the page gives a visit, and that it sends the flags as they were at the first answer.
 - Other screens that are out of date, two people acting at once, reloads, lost replies and crashes.
 - When a confirmation is due, accounts, mail, photos, and everything on the page.
