@@ -10,7 +10,7 @@
 import time { Date }
 import server/scenarios { TestClient, anonymous, checkpoint, kill, start }
 import ./account { mailed_code, signed_in }
-import ./main { play }
+import ./main { play_with_files }
 import ./reset
 import ./stay { Spot, march }
 import ./studio { page_of, stay_of }
@@ -26,7 +26,7 @@ const saved_files = embed "earlier_data/"
 fn play_on_earlier_data(scene: fn(TestClient)) {
   paths: List<Text> = saved_files.map(((name, _)) => "data/{name}")
   files = List.filled_by(paths.size, i => (paths[i][..], saved_files[i].1))
-  play(files: files, () => scene(returning("ann")))
+  play_with_files(files, () => scene(returning("ann")))
 }
 
 // A scene doesn't accept a password that a built server has hashed, so they reset theirs.
