@@ -47,11 +47,15 @@ pub fn last_sighting_elsewhere(entries: [Entry], venue_id: Str) -> Entry? {
   last_sighting(entries.filter(it => it.venue_id != venue_id))
 }
 
-// The first day, from `earliest` on, that a work was reported missing in its current matter.
+// The first day, from `earliest` on, that a work was reported missing in its current matter. A
+// "not found" from before the stay's last closing is no part of that, whenever it was recorded.
 pub fn first_open_report(entries: [Entry], earliest: Date) -> Date? {
   last_closing = entries.find_last_where(it => it.event is :settled(_)) else -1
+  closing = entries.get(last_closing)
+  closed_on = if closing?.event == :settled(:accounted_for) { closing?.day } else { none }
   entries[last_closing + 1..]
     .filter(it => it.event is :confirmed(:gone) | :observed(:gone) and it.day >= earliest)
+    .filter(it => it.event is :confirmed(_) or it.day >= (closed_on else it.day))
     .map(it => it.day)
     .min()
 }

@@ -102,7 +102,8 @@ pub fn Stay.observe(edit self, report: Report, today: Date, closed_on: Date?) {
 
   if @member_word?.gives_way_to(report, today) != false { @member_word = report }
   if report.spot is :gone {
-    if report.day >= @first_open_day(closed_on) { @flag_missing(report.day) }
+    is_news = report.day >= @last_seen and report.day >= (closed_on else report.day)
+    if is_news { @flag_missing(report.day) }
   } else {
     @last_seen = max(@last_seen, report.day)
     if @missing is some(missing) and missing.is_ended_by_sighting(report.day, today) {
@@ -115,11 +116,6 @@ pub fn Stay.observe(edit self, report: Report, today: Date, closed_on: Date?) {
 fn Report.gives_way_to(self, visit: Report, today: Date) -> Bool {
   is_late_sighting = visit.spot is not :gone and visit.day < today
   if @spot is :gone and is_late_sighting { visit.day > @day } else { visit.day >= @day }
-}
-
-// A "not found" from before this day has been answered, by a sighting or by the closing.
-pub fn Stay.first_open_day(self, closed_on: Date?) -> Date {
-  max(@last_seen, closed_on else @last_seen)
 }
 
 fn Stay.flag_missing(edit self, day: Date) {

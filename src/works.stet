@@ -134,20 +134,19 @@ fn show_stay(db: State, member: Member, id: Text, stay: Stay, today: Date) -> Sh
     venue_word: stay.venue_word.map(report => show_report(db, report)),
     member_word: stay.member_word.map(report => show_report(db, report)),
     missing: stay.missing.map(flag => ShownFlag {
-      since: missing_since(db, member, id, flag, stay),
+      since: missing_since(db, member, id, flag, stay.last_seen),
       last_reported: flag.last_reported,
     }),
     is_contradicted: stay.is_contradicted(),
   }
 }
 
-fn missing_since(db: State, member: Member, id: Text, flag: Missing, stay: Stay) -> Date {
-  if stay.last_seen <= flag.first_reported { return flag.first_reported }
+fn missing_since(db: State, member: Member, id: Text, flag: Missing, last_seen: Date) -> Date {
+  if last_seen <= flag.first_reported { return flag.first_reported }
 
   // No report is that late only if the server's clock has been set back, or if an earlier release
   // raised the flag for one from before the closing.
-  earliest = stay.first_open_day(access.last_closing(db, member, id))
-  history.first_open_report(access.history(db, member, id), earliest) else flag.last_reported
+  history.first_open_report(access.history(db, member, id), last_seen) else flag.last_reported
 }
 
 pub fn show_report(db: State, report: Report) -> ShownReport {
