@@ -48,4 +48,5 @@ What always holds:
 - A checklist's unsaved answers outlast a reload in their tab. They go when the person leaves the screen, closes the tab or signs out.
 - Venues that tie are ranked in the order that they were added, and one with no paintings isn't ranked. A missing flag alone doesn't move a venue up.
 - The page shrinks a photo to 1,200 pixels, which also drops where it was taken. The server takes any picture of up to 3 MB as it comes.
-- A contact is mailed at 9 each Monday while a confirmation is due, or when the server next starts if it's off then. A painter is mailed once when someone else's report flags a work that wasn't flagged, and not for a report about one that's already flagged, even by the painter. Once the flag has gone, a new one mails again. Neither goes to someone who's disabled, or hasn't accepted their invitation.
+- A contact is mailed at 9 each Monday while a confirmation is due, or when the server next starts if it's off then.
+- A painter is mailed once when someone else's report flags a work that wasn't flagged, and not for a report about one that's already flagged, even by the painter. Once the flag has gone, a new one mails again. Neither this mail nor a reminder goes to someone who's disabled, or hasn't accepted their invitation.

@@ -25,7 +25,7 @@ The proofs take the store's own code on trust, and that sign-in finds the right 
 - A work's days start on the day that it's left, or on the day that a member last saw it if that's later. While it stays out, only a member's sighting changes the day that it was last seen, and never to an earlier one.
 - A venue's report that a work is gone flags it. So does a member's, unless the work has been seen on a later day, or the stay's latest closing is on a later day. Nothing else raises a flag, or changes the days of its first and last reports.
 - The flag only goes when its painter closes the matter, or with a member's sighting from after the last report. One on the very day of that report has to be recorded that day, by the server's clock.
-- Within a stay, a venue's account is its last confirmation, and the members' is their latest visit, by the day that it was made. A sighting only replaces a "not found" of its own day if it's recorded that day. Only a venue's own contact changes the first, and only a member the second.
+- Within a stay, a venue's account is its last confirmation, and the members' is their latest visit, by the day that it was made. Only a venue's own contact changes the first, and only a member the second. A sighting only replaces a "not found" of its own day if it's recorded that day.
 - Only its painter edits, moves or deletes a work. Only members change a venue, and nobody deletes one. Only a coordinator says who speaks for a venue, or changes someone else's name.
 - No venue is added as the twin of another, or changed into one. Which spellings make twins is only tested, and so is that other names are accepted.
 - A work isn't left on a day before a member's visit saw it at another venue.
