@@ -1,28 +1,34 @@
 # Notes
 
 ## Open questions
-- **Is "Cœur" the same name as "Coeur"?** Today it isn't, since that's no difference of case, accents, spaces, hyphens or apostrophes. So both can be added in one town, as can "St Louis" and "St. Louis".
+- **Should a painter be mailed when a second "sold" flags a work again?** That happens if a member saw the work, or its painter accounted for it, between the two. Today no mail goes: the venue's latest word was already "sold", and no mail calls a reported sale missing.
+- **Should a sighting on the very day of a "sold" contradict it?** Today it doesn't, since only one from a later day does. If it's recorded that day it still clears the flag, so the work then has neither a flag nor a contradiction, though the venue's word still shows.
 
 ## Rules that must always hold
 Who may see and do what:
 - A **visitor** sees only the sign-in form. Nobody joins without an invitation.
-- A **venue's contact** sees only the works that are with their venue now, and says whether each is on the wall, in storage or gone. They never see what members found or wrote, so their word is their own.
-- A **member** sees every work, its history and every venue. They add and correct venues, and record what they see on a visit.
-- A **painter** is the member who added a work. Only they can change its details, leave it at a venue, or say that it's back, sold or lost. Nobody closes a matter for them, even if they have left or died.
+- A **venue's contact** sees only the works that are with their venue now, and its own unpaid sales. They say whether each work is on the wall, in storage, gone or sold. They never see what members found, or any note, so their word is their own.
+- A **member** sees every work, its history, its sale and every venue. They add and correct venues, set their commissions, and record what they see on a visit.
+- A **painter** is the member who added a work. Only they can change its details, leave it at a venue, say that it's back, sold or lost, or record its money. Nobody closes a matter for them, even if they have left or died.
 - A **coordinator** is a member who also invites people, gives them roles and disables them.
 
 What always holds:
 1. A venue's confirmation never resets the days since a member saw a painting, or clears a flag.
 2. While a painting is at a venue, only a member who sees it resets those days. Looking and not finding it doesn't.
 3. Only a venue's own contact speaks for it.
-4. A work is flagged missing when its venue says that it's gone, or a member can't find it. That's so even if the venue says that it was sold, since only the painter knows whether they were paid.
-5. A work reported missing stays flagged until a member finds it or its painter closes the matter. A sighting from before the report isn't a find. Only a later sighting, or a closing on a later day, keeps a report from flagging it.
+4. A work is flagged when its venue says that it's gone or sold, or a member can't find it. A venue's "sold" records no sale, and nothing is owed until the painter records one.
+5. A work reported missing or sold stays flagged until a member finds it or its painter closes the matter. A sighting from before the report isn't a find. Only a later sighting, or a closing on a later day, keeps a report from flagging it.
 6. Venues that have a contradiction come first for the next visit. Within each group, the one whose paintings have the most days unseen in total comes first.
 7. A painting's history is never rewritten, and each entry is in its author's name.
 8. A work's history never shows it at two venues at once, and its top entry belongs to where the work is now.
 9. A work can't be left on a day before a member's visit saw it, on the wall or in storage, at another venue.
 10. Wall against storage puts a venue first only when the two reports are at most 7 days apart.
 11. A venue whose latest word on a work is "gone" has a contradiction, unless the members' account is "not found".
+12. A venue's "sold" contradicts the members' account only if that's a sighting from a later day. It never contradicts the leaving.
+13. Until a sale is cancelled, its share is exactly what's paid, plus what's written off, plus what's owed, and none of those is negative.
+14. Only a work's painter changes what's owed for it. Later changes to the venue or the work don't alter a sale.
+15. A sold work can't be marked as back while a payment for that sale stands.
+16. Gourdes and dollars are never added together, and debts don't change the ranking.
 
 ## Other rules
 - A day is a calendar day in Haiti, wherever the reader is.
@@ -40,7 +46,17 @@ What always holds:
 - A leaving that rule 9 refuses is told the latest such day and its venue, and that day itself is allowed. If two venues share that day, it's told the later stay's. A venue's word, a "not found" and an earlier leaving set no limit.
 - A history shows one stay after another, with the last to be recorded on top, whatever their days. A stay runs from "Left for sale" to the entry that the work is back, sold or lost, and what's in between goes by its day and then by when it was recorded. An entry made between two stays comes between them.
 - A painter closes a matter by saying that the work is back, sold, lost, or accounted for. The last leaves it at its venue, with its days and any contradiction as they were.
-- A sold or lost work can be marked as back. A work can only be deleted while it has no history.
+- A sold or lost work can be marked as back. That cancels its sale for good, along with any write-off, and nothing is owed. A work can only be deleted while it has no history.
+- A venue's "sold" needs a price and a currency, with the limits of a work's price. A member's visit has no such answer.
+- Pages show a flag as a reported sale, and don't count it as missing, while the venue's latest word is a "sold" that no sighting or closing has answered.
+- A venue's commission is a whole percentage from 0 to 99, and starts at 0.
+- Marking a work at a venue as sold needs a price, a currency and a commission. The form offers the venue's commission, and its price if its latest word is "sold", or else the work's own. The commission is rounded down, and the venue owes the rest, which is the painter's share. Nothing is owed for a work that's sold from home, or for a sale that was saved without a price.
+- A sale is dated the day that its painter records it, and its days waiting count from then, whatever has been paid or taken back since.
+- A payment is a whole amount in the sale's currency, from 1 up to what's owed. "Already paid" records one for the whole share, and the form's note goes with the sale. A write-off is for all that's owed. Either can be taken back once, and its amount is owed again.
+- Each of those is an entry in the history, dated that day. It names no venue, since the work is at none. One from a screen that's out of date is refused.
+- A sale is unpaid while anything is owed. Lists of sales have the oldest first, and within a day the first to be recorded. They give a work's title as it is now.
+- A contact sees each unpaid sale's title, painter, day, price, commission and what's owed, but not how much of the rest was paid or written off.
+- Next visit gives each venue's totals. Those that owe but have no works come below the ranking, in the order that they were added.
 - A contact speaks for one venue, and a venue may have several. A member who has paintings can't be made a contact.
 - Two venues are twins if their names, and their towns too, differ only in case, accents, spaces, hyphens or apostrophes, straight or curly. A dash counts as a hyphen. Adding a twin is refused, and so is renaming or moving a venue into one. Spelling is shown as typed.
 - Twins that are already saved can be corrected in any way that makes no new twin, even to the very same spelling. A venue is never deleted.
@@ -49,4 +65,5 @@ What always holds:
 - Venues that tie are ranked in the order that they were added, and one with no paintings isn't ranked. A missing flag alone doesn't move a venue up.
 - The page shrinks a photo to 1,200 pixels, which also drops where it was taken. The server takes any picture of up to 3 MB as it comes.
 - A contact is mailed at 9 each Monday while a confirmation is due, or when the server next starts if it's off then.
-- A painter is mailed once when someone else's report flags a work that wasn't flagged, and not for a report about one that's already flagged, even by the painter. Once the flag has gone, a new one mails again. Neither this mail nor a reminder goes to someone who's disabled, or hasn't accepted their invitation.
+- A painter is mailed that a sale was reported when a venue says "sold", flagged or not, unless that was already its latest word. A "sold" sends no other mail.
+- A painter is mailed once when someone else's "gone" or "not found" flags a work that wasn't flagged, and not for one about a work that's already flagged, even by the painter. Once the flag has gone, a new one mails again. None of these mails, nor a reminder, goes to someone who's disabled, or hasn't accepted their invitation.

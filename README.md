@@ -16,6 +16,7 @@ Open http://127.0.0.1:8081, and sign in with those as the first coordinator. Add
 ## Limits
 - A visit has a day and no hour. A sighting that's saved on the day of a report clears the flag, even if it was made earlier that day.
 - A disabled coordinator's invitations work until someone withdraws them, so whoever disables one should look through People.
+- "Cœur" and "Coeur", or "St" and "St.", are different names, so both can be added in one town.
 - Two venues can't be merged. If one place was already listed twice, both entries go on working, and each is ranked by its own works.
 
 ## What's proved
