@@ -13,7 +13,7 @@ import ./account { mailed_code, signed_in }
 import ./main { play_with_files }
 import ./reset
 import ./stay { Spot, march }
-import ./studio { page_of, stay_of }
+import ./studio { page_of, settle_as, stay_of }
 import ./venues { add_venue, correct_venue, twin_refusal }
 import ./visits { observe_as }
 import ./works
@@ -23,9 +23,11 @@ with scenarios
 const saved_files = embed "earlier_data/"
 
 // Runs a scene on that data, and passes it Ann.
-fn play_on_earlier_data(scene: fn(TestClient)) {
-  paths: List<Text> = saved_files.map(((name, _)) => "data/{name}")
-  files = List.filled_by(paths.size, i => (paths[i][..], saved_files[i].1))
+fn play_on_earlier_data(scene: fn(TestClient)) { play_on(saved_files, scene) }
+
+fn play_on(store: [(Str, [u8])], scene: fn(TestClient)) {
+  paths: List<Text> = store.map(((name, _)) => "data/{name}")
+  files = List.filled_by(paths.size, i => (paths[i][..], store[i].1))
   play_with_files(files, () => scene(returning("ann")))
 }
 
@@ -105,4 +107,22 @@ test "a closing that was saved earlier answers older news, and a flag that was s
 
 fn observe_in_january(member: TestClient, id: Str, spot: Spot, day: Int) {
   observe_as(member, id, spot, march(1).day_number() - january(day).day_number())
+}
+
+// The last release without sales wrote this. Ann left Market and Harbor at the hotel on January 1.
+// On January 8 she marked Market as sold, and the hotel said that Harbor is gone.
+const files_before_sales = embed "data_before_sales/"
+
+test "data from before sales had prices opens as it was, and its sold work can come back" {
+  play_on(files_before_sales, ann => {
+    (market, harbor) = (id_of(ann, "Market"), id_of(ann, "Harbor"))
+    gone = stay_of(ann, harbor)
+    expect gone.missing?.since == january(8) and gone.is_contradicted
+    expect page_of(ann, harbor).history.map(it => it.event) == [:confirmed(:gone), :left]
+    expect page_of(ann, market).history.map(it => (it.event, it.venue, it.note))
+      == [(:settled(:sold), "Hotel", "To a guest"), (:left, "Hotel", "")]
+
+    settle_as(ann, market, :returned)
+    expect page_of(ann, market).work.status is :with_painter
+  })
 }

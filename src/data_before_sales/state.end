@@ -1,0 +1,2 @@
+
+1512946249 16985 27 2 5627
