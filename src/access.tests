@@ -7,7 +7,7 @@ import ./confirmations { Cast, confirm_as, market_at_hotel }
 import ./main { play }
 import ./people { Position, invited, person_named }
 import ./photos { photograph, stripes }
-import ./stay { Spot }
+import ./stay { Spot, findings }
 import ./studio { days_ago, hang, settle_as }
 import ./venues { add_venue }
 import ./visits { observe_as }
@@ -87,7 +87,7 @@ fn set_up_users(name: Str) -> Customer {
   market = hang(painter, "Market {name}", venue_id, 3)
   disabling = Server.people.set_disabled(person_named("left-{name}").id, true)
   photograph(painter, market, concat([stripes[..33], "Photo by {name}"]))
-  for spot in Spot.all { observe_as(painter, market, spot) }
+  for spot in findings { observe_as(painter, market, spot) }
   confirm_as(contact, market, :gone)
   settle_as(painter, market, :accounted_for)
   Customer {

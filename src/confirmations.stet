@@ -8,7 +8,7 @@ import ./account
 import ./answers { Answer, are_fair, check_any, check_unanswered, given_twice, none_given }
 import ./haiti
 import ./history
-import ./notices
+import ./notices { Notice }
 import ./painting { Details, Entry }
 import ./placement
 import ./roles
@@ -74,7 +74,7 @@ export mutation send(user: User, edit db: State, edit tx: Tx, answers: List<Answ
   check_any(answers)
 
   original = copy db
-  var newly_flagged = List<Text>()
+  var news = List<Notice>()
   for done, answer in answers {
     invariant are_fair(original, contact.venue_id, answers, done)
     invariant every it in answers[..done] { it.is_saved(:confirmed(it.spot), today, original, db) }
@@ -84,13 +84,13 @@ export mutation send(user: User, edit db: State, edit tx: Tx, answers: List<Answ
     proof round_proof.tells_if_answered(answer.painting_id, answers[..done], original, db)
     check_unanswered(original, db, answer.painting_id)
     spec before = db
-    is_newly_flagged = confirm(edit db, tx, contact, answer, today)
+    notice = confirm(edit db, tx, contact, answer, today)
     proof round_proof.step_saves_answer(answers, done, original, before, db)
     proof round_proof.step_follows_rules(answer.painting_id, original, before, db, tx)
-    if is_newly_flagged { newly_flagged.push(answer.painting_id) }
+    if notice is some(it) { news.push(it) }
   }
 
-  notices.tell_painters(db, edit tx, newly_flagged)
+  notices.tell_painters(edit tx, news)
 }
 
 // `refusal` is none if the answers are accepted. Otherwise it goes by the first that isn't fair.
@@ -116,8 +116,8 @@ pub spec fn is_right_reply(
   }
 }
 
-// Returns whether the answer has flagged a work that wasn't flagged.
-fn confirm(edit db: State, tx: Tx, contact: Contact, answer: Answer, day: Date) -> Bool {
+// Returns what the work's painter should hear of it.
+fn confirm(edit db: State, tx: Tx, contact: Contact, answer: Answer, day: Date) -> Notice? {
   proved require day == haiti.today(tx.now)
   claim if succeeds and round_proof.is_speaking_for(contact.venue_id, db, tx) {
     round_proof.is_lawful_step(answer.painting_id, old db, db, tx)
@@ -137,5 +137,5 @@ fn confirm(edit db: State, tx: Tx, contact: Contact, answer: Answer, day: Date) 
   spec before = db
   history.record(edit db, placed.work(), entry)
   proof round_proof.saved_report_is_lawful(placed, entry, venue_id, before, db, tx)
-  placed.is_newly_flagged()
+  notices.news_of(placed, spot)
 }

@@ -13,7 +13,8 @@
 // Mirlande also has "Arbre de vie" at home, and has sold "Les pêcheurs" at the hotel.
 import server/scenarios { TestClient }
 import ./confirmations { confirm_as }
-import ./painting { Amount, Details }
+import ./money { Amount }
+import ./painting { Details }
 import ./people { invited }
 import ./studio { days_ago, settle_as }
 import ./venue { VenueDetails }

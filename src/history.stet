@@ -54,7 +54,9 @@ pub fn first_open_report(entries: [Entry], earliest: Date) -> Date? {
   closing = entries.get(last_closing)
   closed_on = if closing?.event == :settled(:accounted_for) { closing?.day } else { none }
   entries[last_closing + 1..]
-    .filter(it => it.event is :confirmed(:gone) | :observed(:gone) and it.day >= earliest)
+    .filter(
+      it => it.event is :confirmed(:gone | :sold(_)) | :observed(:gone) and it.day >= earliest
+    )
     .filter(it => it.event is :confirmed(_) or it.day >= (closed_on else it.day))
     .map(it => it.day)
     .min()

@@ -4,7 +4,7 @@ import ./confirmations { Cast, confirm_as, market_at_hotel }
 import ./main { play }
 import ./painting { Details, Outcome }
 import ./people { invited }
-import ./stay { Spot }
+import ./stay { Finding, Spot }
 import ./studio { days_ago, page_of, seen_elsewhere, settle_as, stay_of }
 import ./venues { add_venue }
 import ./visits { observe_as }
@@ -92,7 +92,7 @@ table Place | label: Str {
 type Ending = Outcome where it is not :accounted_for
 
 type Happening =
-  | visit(spot: Spot, days_late: FewDays)
+  | visit(spot: Finding, days_late: FewDays)
   | confirmation(Spot)
   | accounted_for
   | night

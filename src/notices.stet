@@ -1,5 +1,6 @@
 // Mail for those who won't think to look: a contact whose confirmation is due, and a painter whose
-// work has been reported missing. A mail has only a link, so it shows nothing to the wrong reader.
+// work has been reported missing or sold. A mail has only a link, so it shows nothing to the wrong
+// reader.
 import error
 import json { Json }
 import smtp
@@ -10,13 +11,18 @@ import server/mail
 import ./access
 import ./haiti
 import ./mail_settings { Mailer }
+import ./painting { PlacedWork }
 import ./state { database, State }
+import ./stay { Spot }
 
-type Topic = confirmation_due | reported_missing(painting_id: Text)
+pub type Topic =
+  | confirmation_due
+  | reported_missing(painting_id: Text)
+  | reported_sold(painting_id: Text)
 
-data Notice { user_id: Text, topic: Topic }
+pub data Notice { user_id: Text, topic: Topic }
 
-Notice is Json { is_saved = true }
+pub Notice is Json { is_saved = true }
 
 data Notices {}
 
@@ -25,16 +31,20 @@ Notices is jobs.Queue {
   Value = Notice
 }
 
-// Takes the ids of the works that this change has flagged, and that had no flag before.
-pub fn tell_painters(db: State, edit tx: Tx, newly_flagged: [Text]) {
-  for id in newly_flagged {
-    painter_id = db.paintings.get(id)?.owner else continue
-    if painter_id != tx.user_id {
-      Notices {}.add(edit tx, painter_id, Notice {
-        user_id: painter_id,
-        topic: :reported_missing(id),
-      })
-    }
+// What its painter should hear, if anything, once `answer` has been taken down in the work's stay.
+pub fn news_of(placed: PlacedWork, answer: Spot) -> Notice? {
+  topic: Topic = match answer {
+    :sold(_) if placed.is_newly_said_sold() => :reported_sold(placed.id)
+    :gone if placed.is_newly_flagged() => :reported_missing(placed.id)
+    else => return none
+  }
+
+  Notice { user_id: placed.painter_id, topic }
+}
+
+pub fn tell_painters(edit tx: Tx, news: [Notice]) {
+  for notice in news {
+    if notice.user_id != tx.user_id { Notices {}.add(edit tx, notice.user_id, notice) }
   }
 }
 
@@ -102,6 +112,13 @@ fn wording(topic: Topic, site_url: Href) -> (Text, Text) {
         "{link}\n\n{missing_text}\n",
       )
     }
+    :reported_sold(painting_id) => {
+      link: Href = "{site_url}/paintings/{painting_id}"
+      (
+        "Yo siyale yon vant / Une vente est signalée / A sale was reported",
+        "{link}\n\n{sold_text}\n",
+      )
+    }
   }
 }
 
@@ -115,4 +132,10 @@ const missing_text = """
   Gen moun ki siyale youn nan tablo w yo disparèt. Louvri lyen sa a pou wè detay yo.
   Un de vos tableaux a été signalé manquant. Ouvrez ce lien pour en savoir plus.
   One of your paintings has been reported missing. Open that link to see what's known.
+  """
+
+const sold_text = """
+  Yon etablisman di li vann youn nan tablo w yo. Louvri lyen sa a pou anrejistre vant lan.
+  Un lieu dit avoir vendu un de vos tableaux. Ouvrez ce lien pour enregistrer la vente.
+  A venue says that it has sold one of your paintings. Open that link to record the sale.
   """

@@ -6,7 +6,7 @@ import ./answers { Answer }
 import ./confirmations { Cast, confirm_as, market_at_hotel }
 import ./main { play }
 import ./people { Position, invited, person_named }
-import ./stay { Spot }
+import ./stay { Finding, Spot, march, sold_for }
 import ./studio { days_ago, hang, settle_as, skip_to_march, stay_of }
 import ./venues { add_venue }
 import ./visits { closed_on_march_6, observe_as, observe_on }
@@ -67,15 +67,58 @@ test "a painter isn't mailed about a “not found” from before they closed the
   })
 }
 
+// Whether each mail to them is about a sale or a missing work, in order.
+fn topics_mailed_to(name: Str, since: Checkpoint) -> List<Text> {
+  wait(1m)
+  since.outgoing_calls("MAIL {name}@example.com")
+    .flat_map(sent => ["sold", "missing"].filter(word => sent.body.contains(word)))
+    .map(word => Text(word))
+}
+
+test "a painter is mailed once that a sale was reported, even if it's said again over a find" {
+  play(() => {
+    (Cast { ann, hal, market, .. }, since) = (market_at_hotel(), checkpoint())
+    confirm_as(hal, market, sold_for(15_005))
+    expect topics_mailed_to("ann", since) == ["sold"]
+    expect links_mailed_to("ann", since) == ["https://app.example/paintings/{market}"]
+
+    if each(true, false) { observe_as(ann, market, :on_wall) }
+    confirm_as(hal, market, sold_for(each(15_005, 16_000)))
+    expect topics_mailed_to("ann", since) == ["sold"] and stay_of(ann, market).missing is not none
+  })
+}
+
+test "a sale that's reported of a missing work ends the contradiction, and is mailed too" {
+  play(() => {
+    (Cast { ann, hal, market, .. }, bo) = (market_at_hotel(), invited("Bo"))
+    since = checkpoint()
+    skip_to_march(4)
+    confirm_as(hal, market, :on_wall)
+    skip_to_march(5)
+    observe_on(bo, market, :gone, 5)
+    expect stay_of(ann, market).is_contradicted and topics_mailed_to("ann", since) == ["missing"]
+
+    skip_to_march(6)
+    confirm_as(hal, market, sold_for(8_000))
+    expect not stay_of(ann, market).is_contradicted
+    expect stay_of(ann, market).missing?.since == march(5)
+    expect topics_mailed_to("ann", since) == ["missing", "sold"]
+
+    confirm_as(hal, market, :on_wall)
+    expect stay_of(ann, market).is_contradicted and stay_of(ann, market).missing?.since == march(5)
+  })
+}
+
 type DaysLate = Int where 0 <= it <= 2
 type Visitor = ann | bo
-type Turn = venue_says(Spot) | visit(Visitor, Spot, DaysLate) | closing
+type Turn = venue_says(Spot) | visit(Visitor, Finding, DaysLate) | closing
 type Turns = List<Turn> where 10 <= it.size <= 16
 
-test "a painter is mailed just when someone else flags a work that wasn't flagged" (turns: Turns) {
+test "a painter is mailed just of a new “sold”, and of another's new flag" (turns: Turns) {
   set_time_limit(5m)
   play(() => {
     (Cast { ann, hal, market, .. }, bo) = (market_at_hotel(), invited("Bo"))
+    var was_said_sold = false
     for turn in turns {
       (since, was_flagged) = (checkpoint(), stay_of(ann, market).missing is not none)
       match turn {
@@ -86,8 +129,14 @@ test "a painter is mailed just when someone else flags a work that wasn't flagge
       }
 
       is_news = not was_flagged and stay_of(ann, market).missing is not none
-      expect mails_to("ann", since)
-        == if is_news and turn is not :visit(:ann, _, _) { 1 } else { 0 }
+      expected: List<Text> = match turn {
+        :venue_says(:sold(_)) => if was_said_sold { [] } else { ["sold"] }
+        :visit(:ann, _, _) => []
+        else => if is_news { ["missing"] } else { [] }
+      }
+
+      expect topics_mailed_to("ann", since) == expected and mails_to("ann", since) == expected.size
+      if turn is :venue_says(spot) { was_said_sold = spot is :sold(_) }
     }
   })
 }

@@ -1,6 +1,7 @@
 // A painting, where it is, and the entries of its history.
 import time { Date }
 import server/backend_uploads { SavedFile }
+import ./money { Amount, Currency }
 import ./stay { Spot, Stay }
 
 pub type Title = Text
@@ -9,8 +10,6 @@ pub type Title = Text
 pub type Medium = Text where it.char_count() <= 80, "Keep the medium to 80 characters."
 pub type Dimensions = Text where it.char_count() <= 40, "Keep the size to 40 characters."
 pub type Note = Text where it.char_count() <= 500, "Keep the note to 500 characters."
-pub type Amount = Int where 1 <= it <= 1_000_000_000, "Enter a whole amount, from 1 to a billion."
-pub type Currency = gourdes | dollars
 
 pub data Details {
   title: Title,
@@ -91,6 +90,12 @@ pub fn Work.at(self, venue_id: Str) -> PlacedWork? {
 // Whether the edits to the stay have flagged a work that wasn't flagged.
 pub fn PlacedWork.is_newly_flagged(self) -> Bool {
   @painting.stay()?.missing is none and @stay.missing is not none
+}
+
+// Whether they've made "sold" the venue's latest word, when it wasn't already.
+pub fn PlacedWork.is_newly_said_sold(self) -> Bool {
+  @painting.stay()?.venue_word?.spot is not some(:sold(_))
+    and @stay.venue_word?.spot is some(:sold(_))
 }
 
 // Puts the stay back in its painting.

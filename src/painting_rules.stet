@@ -45,6 +45,11 @@ pub fn PaintingChange.keeps_accounts_apart(self) -> Bool {
     and (later.member_word == earlier?.member_word or @is_by_member)
 }
 
+// A member can see that a work isn't there, but not that it was sold.
+pub fn PaintingChange.leaves_sold_to_venue(self) -> Bool {
+  @entry?.event is not some(:observed(:sold(_)))
+}
+
 // A contradiction is between these two accounts, so each has to be its side's latest report.
 pub fn PaintingChange.keeps_latest_accounts(self) -> Bool {
   (earlier, some(later)) = @stays() else return true
@@ -63,14 +68,14 @@ pub fn PaintingChange.keeps_latest_accounts(self) -> Bool {
   later.venue_word == venue_word and later.member_word == member_word
 }
 
-// The day on which the painting was reported missing, if that's what this change records, and no
-// later sighting or closing has answered it. `closed_on` is the day of the stay's latest closing.
+// The day on which the painting was reported missing or sold, if that's what this change records,
+// and no later sighting or closing has answered it. `closed_on` is the stay's latest closing.
 fn PaintingChange.open_report(self, closed_on: Date?) -> Date? {
   Entry { event, day, .. } = try @entry
   is_answered = (@after?.stay() is some(current) and day < current.last_seen)
     or (closed_on is some(closing) and day < closing)
   match event {
-    :confirmed(:gone) => day
+    :confirmed(:gone | :sold(_)) => day
     :observed(:gone) if not is_answered => day
     else => none
   }

@@ -62,13 +62,16 @@ spec fn may_precede(first: Tally, second: Tally) -> Bool {
 }
 
 // A venue only goes ahead of one with more days unseen if somebody's latest word is that a work is
-// gone, or its two accounts differ within a week.
+// gone, or a member has seen it since its venue said "sold", or its two accounts differ within a
+// week.
 pub proof fn rehanging_puts_no_venue_first(stays: [Stay], other: Tally, today: Date) {
   spec tally = Tally(stays, today)
   claim if may_precede(tally, other) and tally.days_unseen < other.days_unseen {
     any stay in stays {
       stay.venue_word is some(said) and match stay.member_word {
         none => said.spot is :gone
+        some(found) if said.spot is :sold(_) =>
+          found.spot is :on_wall | :in_storage and found.day > said.day
         some(found) => said.spot != found.spot
           and (said.spot is :gone
             or found.spot is :gone

@@ -53,6 +53,7 @@ spec fn obeys(change: PaintingChange, closed_on: Date?) -> Bool {
   change.respects_painter()
     and change.keeps_days_unseen()
     and change.keeps_accounts_apart()
+    and change.leaves_sold_to_venue()
     and change.raises_flag(closed_on)
     and change.flags_only_news(closed_on)
     and change.keeps_flag()

@@ -208,6 +208,12 @@ pub State is saved_state.Stored {
       ),
     )
     proved require only_news
+
+    only_venue_says_sold = tx.keeps_rule(
+      "a member's visit never reports a sale",
+      all_entries(before, after, tx, change => change.leaves_sold_to_venue()),
+    )
+    proved require only_venue_says_sold
   }
 }
 

@@ -4,7 +4,7 @@
 import server/attachments
 import server/backend_uploads { SavedFile }
 import ./painting { Details, Event, Photo, Whereabouts }
-import ./stay { Missing, Stay, march, report }
+import ./stay { Missing, Stay, march, report, sold_for }
 import ./venue { VenueDetails }
 
 const hotel = Venue { details: VenueDetails { name: "Hotel", town: "Jacmel" } }
@@ -238,9 +238,19 @@ test "a member doesn't speak for a venue, even if they're still listed as its co
   expect broken == "only its contact speaks for a venue, and only a member for the cooperative"
 }
 
+test "a member's visit never reports a sale" {
+  (sold, rule) = (sold_for(500), "a member's visit never reports a sale")
+  expect refusal_to_record("hal", :confirmed(sold), 6, _ => {}) is none
+  passed_off = Stay { ..flagged_stay(), member_word: report(sold, 6, "bo") }
+  expect refusal("bo", db => {
+    db.paintings.put("market", market(:at_venue(passed_off)))
+    db.history.insert(("market", 1), entry("bo", :observed(sold), 6))
+  }) == rule
+}
+
 test "a work that's reported missing is flagged" {
   rule = "a work that's reported missing is flagged"
-  event = each(Event.left, Event.observed(:gone), Event.confirmed(:gone))
+  event = each(Event.left, Event.observed(:gone), Event.confirmed(each(:gone, sold_for(500))))
   broken = refusal("ann", db => {
     db.paintings.put("new", market(:at_venue(Stay("hotel", march(1)))))
     db.history.insert(("new", 0), entry("ann", event, 1))

@@ -2,9 +2,10 @@
 // and the members', and neither ever stands in for the other.
 import time { Date }
 import server/store
+import ./money { Money }
 
-// From a member, `gone` means that they looked and couldn't find it.
-pub type Spot = on_wall | in_storage | gone
+// From a member, `gone` means that they looked and couldn't find it. Only a venue says `sold`.
+pub type Spot = on_wall | in_storage | gone | sold(Money)
 
 pub data Report { spot: Spot, day: Date, author_id: Text }
 
@@ -43,6 +44,7 @@ pub fn Stay.days_unseen(self, today: Date) -> Int {
 pub fn Stay.is_contradicted(self) -> Bool {
   claim if @venue_word is some(said) and @member_word is some(found) {
     match (said.spot, found.spot) {
+      (:sold(_), :on_wall | :in_storage) => result == (found.day > said.day)
       (:gone, :on_wall | :in_storage) | (:on_wall | :in_storage, :gone) => result
       (:on_wall, :in_storage) | (:in_storage, :on_wall) =>
         result == (-7 <= said.day.day_number() - found.day.day_number() <= 7)
@@ -54,9 +56,13 @@ pub fn Stay.is_contradicted(self) -> Bool {
 
   venue = @venue_word else return false
   member = @member_word else return venue.spot is :gone
-  if venue.spot == member.spot { return false }
-  if venue.spot is :gone or member.spot is :gone { return true }
-  (venue.day.day_number() - member.day.day_number()).abs() <= max_days_to_contradict
+  match (venue.spot, member.spot) {
+    (:sold(_), :on_wall | :in_storage) => member.day > venue.day
+    (:gone, :on_wall | :in_storage) | (:on_wall | :in_storage, :gone) => true
+    (:on_wall, :in_storage) | (:in_storage, :on_wall) =>
+      (venue.day.day_number() - member.day.day_number()).abs() <= max_days_to_contradict
+    else => false
+  }
 }
 
 pub fn Stay.is_confirmation_due(self, today: Date) -> Bool {
@@ -68,15 +74,16 @@ pub fn Stay.is_confirmation_due(self, today: Date) -> Bool {
 pub fn Stay.confirm(edit self, report: Report) {
   claim @venue_word == report
   claim @last_seen == old @last_seen and @member_word == old @member_word
-  claim (@missing is not none) == (report.spot is :gone or (old @missing) is not none)
+  claim (@missing is not none) == (report.spot is :gone | :sold(_) or (old @missing) is not none)
 
   @venue_word = report
-  if report.spot is :gone { @flag_missing(report.day) }
+  if report.spot is :gone | :sold(_) { @flag_missing(report.day) }
 }
 
 // Takes down what a member found. A visit may be recorded days later, after newer reports, or
 // after the painter closed the matter on `closed_on`.
 pub fn Stay.observe(edit self, report: Report, today: Date, closed_on: Date?) {
+  require report.spot is not :sold(_)
   spec is_late_sighting = report.spot is not :gone and report.day < today
   spec is_outdated = (old @member_word) is some(newest)
     and (newest.day > report.day

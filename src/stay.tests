@@ -1,3 +1,4 @@
+import ./money { Amount, Currency }
 import ./painting { Whereabouts }
 
 pub fn march(day: Int) -> Date { Date.of(2027, 3, day) else panic("March has no such day") }
@@ -6,11 +7,20 @@ pub fn report(spot: Spot, day: Int, author_id: Str = "someone") -> Report {
   Report { spot, day: march(day), author_id }
 }
 
+// What a member can answer. Their "sold" is refused, which visits.tests has a test of.
+pub type Finding = Spot where it is not :sold(_)
+
+pub const findings: List<Spot> = [:on_wall, :in_storage, :gone]
+
+pub fn sold_for(amount: Amount, currency: Currency = :gourdes) -> Spot {
+  :sold(Money { amount, currency })
+}
+
 fn new_stay() -> Stay { Stay("hotel", march(1)) }
 
 test "only a sighting resets the days" {
   var stay = new_stay()
-  stay.confirm(report(each(Spot.all), 8))
+  stay.confirm(report(each(findings + [sold_for(500)]), 8))
   stay.observe(report(:gone, 9), march(9), none)
   expect stay.days_unseen(march(11)) == 10
   stay.observe(report(each(Spot.on_wall, Spot.in_storage), 10), march(10), none)
@@ -47,7 +57,7 @@ test "a visit that's recorded late doesn't replace a newer one" {
   var stay = new_stay()
   stay.observe(report(:on_wall, 9), march(9), none)
   before = copy stay
-  stay.observe(report(each(Spot.all), 8), march(12), none)
+  stay.observe(report(each(findings), 8), march(12), none)
   expect stay == before
 }
 
@@ -72,6 +82,16 @@ test "wall and storage contradict within 7 days either way, and gone does howeve
   expect with_accounts(report(said, 15), report(found, day)).is_contradicted() == is_close
   expect with_accounts(report(:gone, 15), report(found, day)).is_contradicted()
   expect with_accounts(report(said, 15), report(:gone, day)).is_contradicted()
+}
+
+test "“sold” flags a work, and contradicts just a sighting from a later day" {
+  var stay = new_stay()
+  stay.confirm(report(sold_for(500), 15))
+  expect stay.missing?.first_reported == march(15) and not stay.is_contradicted()
+
+  (found, day) = (each(findings), each(14, 15, 16, 30))
+  expect with_accounts(report(sold_for(500), 15), report(found, day)).is_contradicted()
+    == (found is not :gone and day > 15)
 }
 
 fn with_accounts(venue_word: Report, member_word: Report) -> Stay {
@@ -103,14 +123,14 @@ test "a report opens a new matter if it's from the day that the last was closed,
 }
 
 type FewDays = Int where 0 <= it <= 3
-type Act = confirmation(Spot) | visit(spot: Spot, days_late: FewDays) | closing
+type Act = confirmation(Spot) | visit(spot: Finding, days_late: FewDays) | closing
 data Step { act: Act, days_passed: FewDays }
 data Told { act: Act, day: Int, recorded_on: Int }
 
 // The model keeps all that was told, and asks of each loss whether anything answers it.
 fn is_missing_in_model(log: [Told]) -> Bool {
   for i, loss in log {
-    if loss.act is not :confirmation(:gone) | :visit(:gone, _) { continue }
+    if loss.act is not :confirmation(:gone | :sold(_)) | :visit(:gone, _) { continue }
     var is_answered = log[i..].any(it => it.act is :closing)
       or log.any(it => it.act is :closing and it.day > loss.day)
     for j, sighting in log {
@@ -138,6 +158,7 @@ fn is_contradicted_in_model(log: [Told]) -> Bool {
   venue = log.last_where(it => it.act is :confirmation(_)) else return false
   member = members_account_in_model(log) else return venue.act is :confirmation(:gone)
   (:confirmation(said), :visit(found, _)) = (venue.act, member.act) else panic("just found")
+  if said is :sold(_) { return found is not :gone and member.day > venue.day }
   if (said is :gone) != (found is :gone) { return true }
   said != found and venue.day - 7 <= member.day <= venue.day + 7
 }
@@ -180,7 +201,10 @@ test "a stay agrees with a model that keeps every report and closing" (steps: Li
 test "it agrees for every four steps that are at most a day apart" {
   var choices = List<Step>()
   for days_passed in [FewDays(0), FewDays(1)] {
-    choices.push(Step { act: :closing, days_passed })
+    for act in [Act.closing, :confirmation(sold_for(500))] {
+      choices.push(Step { act, days_passed })
+    }
+
     for spot in [Spot.on_wall, Spot.gone] {
       for act in [Act.confirmation(spot), :visit(spot, 0), :visit(spot, 1)] {
         choices.push(Step { act, days_passed })

@@ -2,6 +2,7 @@ import test_tabs { css }
 import unicode
 import server/scenarios { TestClient }
 import ./confirmations { Cast, confirm_as, market_at_hotel }
+import ./stay { sold_for }
 import ./studio { hang, settle_as, skip_to_march, stay_of }
 import ./visits { observe_as, observe_on }
 import ./main { play }
@@ -186,6 +187,30 @@ test "closing that matter leaves the venue first, until it takes back its word" 
     expect stay_of(ann, market).missing is none and plan_of(ann) == [("Hotel", 9), ("Shop", 60)]
     confirm_as(hal, market, :on_wall)
     expect plan_of(ann) == [("Shop", 60), ("Hotel", 9)]
+  })
+}
+
+// On March 10 the shop's work has 60 days unseen, and the hotel says that Market is sold. Ann left
+// it there on March 1, and Bo saw it on March 4.
+pub fn reported_sold_on_march_10() -> (Cast, TestClient) {
+  (cast, bo) = (market_at_hotel(days_there: 0), invited("Bo"))
+  _ = hang(cast.ann, "Harbor", add_venue(cast.ann, "Shop"), 51)
+  skip_to_march(10)
+  observe_on(bo, cast.market, :on_wall, 4)
+  confirm_as(cast.hal, cast.market, sold_for(15_005))
+  (cast, bo)
+}
+
+test "a reported sale sends nobody to its venue, until a member sees the work on a later day" {
+  play(() => {
+    (Cast { ann, market, .. }, bo) = reported_sold_on_march_10()
+    expect stay_of(ann, market).missing is not none
+    expect plan_of(ann) == [("Shop", 60), ("Hotel", 6)] and contradictions(ann) == [0, 0]
+
+    skip_to_march(11)
+    observe_on(bo, market, :on_wall, 11)
+    expect stay_of(ann, market).missing is none
+    expect plan_of(ann) == [("Hotel", 0), ("Shop", 61)] and contradictions(ann) == [1, 0]
   })
 }
 

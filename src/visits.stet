@@ -6,7 +6,7 @@ import ./access { Member }
 import ./answers { Answer, are_fair, check_any, check_unanswered }
 import ./haiti
 import ./history
-import ./notices
+import ./notices { Notice }
 import ./painting { Entry }
 import ./placement
 import ./roles
@@ -79,7 +79,7 @@ export mutation record(
   seen.check_unchanged(flags_at(db, member, venue_id))
 
   original = copy db
-  var newly_flagged = List<Text>()
+  var news = List<Notice>()
   for done, answer in answers {
     invariant every it in answers[..done] { it.is_saved(:observed(it.spot), day, original, db) }
     invariant round_proof.has_saved(answers[..done], original, db)
@@ -88,13 +88,13 @@ export mutation record(
     proof round_proof.tells_if_answered(answer.painting_id, answers[..done], original, db)
     check_unanswered(original, db, answer.painting_id)
     spec before = db
-    is_newly_flagged = observe(edit db, tx, member, venue_id, answer, day, today)
+    notice = observe(edit db, tx, member, venue_id, answer, day, today)
     proof round_proof.step_saves_answer(answers, done, original, before, db)
     proof round_proof.step_follows_rules(answer.painting_id, original, before, db, tx)
-    if is_newly_flagged { newly_flagged.push(answer.painting_id) }
+    if notice is some(it) { news.push(it) }
   }
 
-  notices.tell_painters(db, edit tx, newly_flagged)
+  notices.tell_painters(edit tx, news)
 }
 
 // `flags` are those that the member was shown.
@@ -109,11 +109,13 @@ spec fn is_valid(
     and not answers.is_empty()
     and are_fair(db, venue_id, answers, answers.size)
     and every it in answers {
-      placement.work_at(db, venue_id, it.painting_id) is some(work) and work.stay.left_on <= day
+      placement.work_at(db, venue_id, it.painting_id) is some(work)
+        and work.stay.left_on <= day
+        and it.spot is not :sold(_)
     }
 }
 
-// Returns whether the answer has flagged a work that wasn't flagged.
+// Returns what the work's painter should hear of it.
 fn observe(
   edit db: State,
   tx: Tx,
@@ -122,7 +124,7 @@ fn observe(
   answer: Answer,
   day: Date,
   today: Date,
-) -> Bool {
+) -> Notice? {
   proved require day <= today and today == haiti.today(tx.now)
   claim if succeeds and round_proof.is_speaking_for(none, db, tx) {
     round_proof.is_lawful_step(answer.painting_id, old db, db, tx)
@@ -130,11 +132,14 @@ fn observe(
 
   claim succeeds
     == (placement.work_at(old db, venue_id, answer.painting_id) is some(work)
-      and work.stay.left_on <= day)
+      and work.stay.left_on <= day
+      and answer.spot is not :sold(_))
   claim if succeeds { round_proof.is_one_step(answer.painting_id, old db, db) }
   claim if succeeds { answer.is_saved(:observed(answer.spot), day, old db, db) }
 
   Answer { painting_id, spot, note } = answer
+  if spot is :sold(_) { fail calls.invalid("Only a venue can report a sale.") }
+
   var placed = access.work_at(db, member, venue_id, painting_id)
   if day < placed.stay.left_on {
     fail calls.invalid("“\{title}” hadn't been left here by that day.", field: "day")
@@ -149,5 +154,5 @@ fn observe(
   spec before = db
   history.record(edit db, placed.work(), entry)
   proof round_proof.saved_report_is_lawful(placed, entry, none, before, db, tx)
-  placed.is_newly_flagged()
+  notices.news_of(placed, spot)
 }

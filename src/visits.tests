@@ -3,7 +3,7 @@ import server/scenarios { TestClient }
 import ./confirmations { Cast, confirm_as, market_at_hotel }
 import ./main { play }
 import ./people { invited }
-import ./stay { Spot, march }
+import ./stay { Spot, march, sold_for }
 import ./studio { days_ago, hang, page_of, settle_as, skip_to_march, stay_of }
 import ./works { ShownReport }
 
@@ -116,6 +116,18 @@ test "a “not found” from before the closing doesn't backdate a newer flag" {
   })
 }
 
+test "a reported sale is the first open report, once a late sighting has answered an older one" {
+  play(() => {
+    Cast { ann, hal, market, .. } = market_at_hotel()
+    observe_as(ann, market, :gone, 5)
+    confirm_as(hal, market, sold_for(500))
+    skip_to_march(3)
+    observe_on(ann, market, :gone, 3)
+    observe_as(ann, market, :on_wall, 2)
+    expect stay_of(ann, market).missing?.since == march(1)
+  })
+}
+
 test "a closing only answers reports about its own stay" {
   play(() => {
     Cast { ann, hotel, market, .. } = closed_on_march_6()
@@ -156,6 +168,8 @@ test "a visit's mistakes are explained" {
       and e.message == "That day hasn't come yet."
     expect observe_as(ann, market, :on_wall, 11) fails e
       and e.message == "“Market” hadn't been left here by that day."
+    expect observe_as(ann, market, sold_for(500)) fails e
+      and e.message == "Only a venue can report a sale."
 
     twice = [Spot.gone, Spot.on_wall].map(spot => Answer { painting_id: market, spot })
     expect ann.send(Server.visits.record(hotel, no_flags(), twice, days_ago(0))) fails e
@@ -211,7 +225,7 @@ fn Cast.tell(self, id: Str, news: News) {
 
 test "whatever happens while a checklist is open, it clears no report that it didn't show" {
   set_time_limit(2m)
-  reports = [News.venue_says(:gone), :member_says(:gone)]
+  reports = [News.venue_says(:gone), :member_says(:gone), :venue_says(sold_for(500))]
   all_news = reports[..] + [News.venue_says(:on_wall), :member_says(:on_wall), :closing]
   (shown, first) = (each(News.venue_says(:on_wall), reports[0], reports[1]), each(all_news))
   play(() => {

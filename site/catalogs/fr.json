@@ -347,5 +347,8 @@
   "text: Those details don't match an account.": "Ces informations ne correspondent à aucun compte.",
   "text: You don't have enough storage left for that.": "Il ne vous reste pas assez d’espace pour cela.",
   "text: You sign in with your organization's account, so you can't add another way to sign in.": "Vous utilisez le compte de votre organisation, et ne pouvez pas ajouter d’autre moyen de connexion.",
-  "text: “{title}” hadn't been left here by that day.": "« {title} » n’avait pas encore été déposé ici ce jour-là."
+  "text: “{title}” hadn't been left here by that day.": "« {title} » n’avait pas encore été déposé ici ce jour-là.",
+  "site/src/words.Say.sold_for: Sold for {price}": "Vendu pour {price}",
+  "site/src/timeline.Say.said_sold: Said to be sold for {price}": "Déclaré vendu pour {price}",
+  "text: Only a venue can report a sale.": "Seul un lieu peut signaler une vente."
 }

@@ -347,5 +347,8 @@
   "text: Those details don't match an account.": "Enfòmasyon sa yo pa koresponn ak okenn kont.",
   "text: You don't have enough storage left for that.": "Ou pa gen ase espas ki rete pou sa.",
   "text: You sign in with your organization's account, so you can't add another way to sign in.": "Ou konekte ak kont òganizasyon ou, ou pa ka ajoute yon lòt fason pou konekte.",
-  "text: “{title}” hadn't been left here by that day.": "“{title}” pa t ko la jou sa a."
+  "text: “{title}” hadn't been left here by that day.": "“{title}” pa t ko la jou sa a.",
+  "site/src/words.Say.sold_for: Sold for {price}": "Vann pou {price}",
+  "site/src/timeline.Say.said_sold: Said to be sold for {price}": "Yo di li vann pou {price}",
+  "text: Only a venue can report a sale.": "Se yon etablisman sèlman ki ka siyale yon vant."
 }

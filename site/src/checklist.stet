@@ -61,7 +61,7 @@ pub view ChecklistRow(
     </div>
     <div class="answer">
       <div class="spots">
-        for spot in Spot.all {
+        for i, spot in [Spot.on_wall, :in_storage, :gone] key i {
           <button
             type="button"
             class.gone={spot is :gone}
@@ -90,7 +90,7 @@ view SpotIcon(spot: Spot) {
   match spot {
     :on_wall => <Icon name={icons.image}/>
     :in_storage => <Icon name={icons.archive}/>
-    :gone => <Icon name={icons.search_x}/>
+    :gone | :sold(_) => <Icon name={icons.search_x}/>
   }
 }
 

@@ -4,8 +4,9 @@ import ../../src/history { ShownEntry }
 import ../../src/painting { Event }
 import ./words
 
-table Say              | text: Literal? {
-  recorded(date: Text) | `recorded on {date}`
+table Say                | text: Literal? {
+  recorded(date: Text)   | `recorded on {date}`
+  said_sold(price: Text) | `Said to be sold for {price}`
 }
 
 Say is translated
@@ -46,6 +47,7 @@ fn headline(event: Event) -> Text {
     :confirmed(:on_wall) => translate("Said to be on the wall")
     :confirmed(:in_storage) => translate("Said to be in storage")
     :confirmed(:gone) => translate("Said to be gone")
+    :confirmed(:sold(price)) | :observed(:sold(price)) => say(:said_sold(words.money(price)))
     :settled(:returned) => translate("Back with its painter")
     :settled(:sold) => translate("Sold")
     :settled(:lost) => translate("Given up as lost")

@@ -2,6 +2,7 @@
 import locale
 import messages { translate }
 import time { Date }
+import ../../src/money { Currency, Money }
 import ../../src/painting { Details }
 import ../../src/roles { Role }
 import ../../src/stay { Spot }
@@ -11,6 +12,7 @@ import ../../src/works { ShownWork }
 table Say                 | text: Literal? {
   days(count: Int)        | `{count, plural, one {# day} other {# days}}`
   days_unseen(count: Int) | `{count, plural, =0 {Seen today} one {# day unseen} other {# days unseen}}`
+  sold_for(price: Text)   | `Sold for {price}`
 }
 
 Say is translated
@@ -32,9 +34,14 @@ pub fn date(day: Date) -> Text {
 // Joins the parts that aren't blank.
 pub fn dotted(parts: [Text]) -> Text { parts.filter(part => not part.is_blank()).join(" · ") }
 
+pub fn amount(count: Int, currency: Currency) -> Text {
+  "{locale.number(count)} {if currency is :gourdes { "HTG" } else { "USD" }}"
+}
+
+pub fn money(sum: Money) -> Text { amount(sum.amount, sum.currency) }
+
 pub fn description(painter: Str, details: Details) -> Text {
-  currency = if details.currency is :gourdes { "HTG" } else { "USD" }
-  price = details.price.map(amount => "{locale.number(amount)} {currency}")
+  price = details.price.map(asked => amount(asked, details.currency))
   dotted([painter, details.medium, details.dimensions, price else ""])
 }
 
@@ -44,6 +51,7 @@ pub fn assurance(spot: Spot) -> Text {
     :on_wall => translate("On the wall")
     :in_storage => translate("In storage")
     :gone => translate("Gone")
+    :sold(price) => say(:sold_for(money(price)))
   }
 }
 
