@@ -94,6 +94,23 @@ test "“sold” flags a work, and contradicts just a sighting from a later day"
     == (found is not :gone and day > 15)
 }
 
+test "a flag is a reported sale until something answers the “sold”, or the venue takes it back" {
+  var stay = new_stay()
+  stay.observe(report(:gone, 5), march(5), none)
+  stay.confirm(report(sold_for(500), 6))
+  stay.observe(report(:gone, 9), march(9), none)
+  expect stay.reported_sale() == Money { amount: 500, currency: :gourdes }
+
+  match each(Act.closing, :confirmation(:gone), :visit(:on_wall, 3)) {
+    :closing => stay = accounted_for(stay) else panic("it's flagged")
+    :confirmation(spot) => stay.confirm(report(spot, 10))
+    :visit(spot, days_late) => stay.observe(report(spot, 10 - days_late), march(10), none)
+  }
+
+  stay.observe(report(:gone, 10), march(10), none)
+  expect stay.missing is not none and stay.reported_sale() is none
+}
+
 fn with_accounts(venue_word: Report, member_word: Report) -> Stay {
   Stay { ..new_stay(), venue_word, member_word }
 }

@@ -5,6 +5,7 @@ import ./access { Member }
 import ./account
 import ./haiti
 import ./history { ShownEntry }
+import ./money { Money }
 import ./painting { Details, Outcome, Work }
 import ./placement
 import ./state { State }
@@ -12,7 +13,8 @@ import ./stay { Missing, Report, Spot, Stay }
 
 pub data ShownReport { spot: Spot, day: Date, author: Text }
 
-pub data ShownFlag { since: Date, last_reported: Date }
+// With a `sale`, pages show the flag as a reported sale, and don't call the work missing.
+pub data ShownFlag { since: Date, last_reported: Date, sale: Money? }
 
 pub data ShownStay {
   venue_id: Text,
@@ -136,6 +138,7 @@ fn show_stay(db: State, member: Member, id: Text, stay: Stay, today: Date) -> Sh
     missing: stay.missing.map(flag => ShownFlag {
       since: missing_since(db, member, id, flag, stay.last_seen),
       last_reported: flag.last_reported,
+      sale: stay.reported_sale(),
     }),
     is_contradicted: stay.is_contradicted(),
   }

@@ -350,5 +350,10 @@
   "text: “{title}” hadn't been left here by that day.": "« {title} » n’avait pas encore été déposé ici ce jour-là.",
   "site/src/words.Say.sold_for: Sold for {price}": "Vendu pour {price}",
   "site/src/timeline.Say.said_sold: Said to be sold for {price}": "Déclaré vendu pour {price}",
-  "text: Only a venue can report a sale.": "Seul un lieu peut signaler une vente."
+  "text: Only a venue can report a sale.": "Seul un lieu peut signaler une vente.",
+  "text: Reported sold": "Déclaré vendu",
+  "text: Reported sales": "Ventes signalées",
+  "site/src/next_visit_screen.Say.reported_sold: {count} reported sold": "{count, plural, one {# déclaré vendu} other {# déclarés vendus}}",
+  "site/src/painting_screen.Say.reported_sold: Reported sold for {price}. Flagged since {date}.": "Déclaré vendu pour {price}. Signalé depuis le {date}.",
+  "site/src/visit_screen.Say.last_flagged: Last flagged on {date}. Only a sighting after that report clears the flag.": "Dernier signalement le {date}. L’alerte n’est levée que s’il a été vu depuis."
 }

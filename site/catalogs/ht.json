@@ -350,5 +350,10 @@
   "text: “{title}” hadn't been left here by that day.": "“{title}” pa t ko la jou sa a.",
   "site/src/words.Say.sold_for: Sold for {price}": "Vann pou {price}",
   "site/src/timeline.Say.said_sold: Said to be sold for {price}": "Yo di li vann pou {price}",
-  "text: Only a venue can report a sale.": "Se yon etablisman sèlman ki ka siyale yon vant."
+  "text: Only a venue can report a sale.": "Se yon etablisman sèlman ki ka siyale yon vant.",
+  "text: Reported sold": "Yo di li vann",
+  "text: Reported sales": "Vant yo siyale",
+  "site/src/next_visit_screen.Say.reported_sold: {count} reported sold": "{count} yo di ki vann",
+  "site/src/painting_screen.Say.reported_sold: Reported sold for {price}. Flagged since {date}.": "Yo di li vann pou {price}. Gen yon alèt depi {date}.",
+  "site/src/visit_screen.Say.last_flagged: Last flagged on {date}. Only a sighting after that report clears the flag.": "Dènye alèt la te bay {date}. Fòk yon manm wè l apre sa pou alèt la leve."
 }

@@ -5,7 +5,7 @@ import ../../src/works { ShownWork }
 import ./layout { Shell }
 import ./painting_forms { NewPaintingDialog }
 import ./words
-import ./work_parts { Gallery }
+import ./work_parts { FlagFigures, Gallery }
 
 view MyPaintingsScreen() at "/mine" in Shell {
   live mine = await Server.works.mine()
@@ -37,13 +37,12 @@ view MyPaintingsScreen() at "/mine" in Shell {
 
 view Figures(mine: List<ShownWork>) {
   live stays = mine.filter_map(work => work.stay)
-  live missing = @stays.count(stay => stay.missing is not none)
   live contradicted = @stays.count(stay => stay.is_contradicted)
   live longest = @stays.map(stay => stay.days_unseen).max()
 
   <dl class="stats">
     <div><dt>{translate("At venues")}</dt><dd>{@stays.size}</dd></div>
-    <div><dt>{translate("Missing")}</dt><dd class.danger={@missing > 0}>{@missing}</dd></div>
+    <FlagFigures works={mine}/>
     <div>
       <dt>{translate("Contradictions")}</dt>
       <dd class.warning={@contradicted > 0}>{@contradicted}</dd>

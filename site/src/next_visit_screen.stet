@@ -8,11 +8,13 @@ import ../../src/venues { VenueWithWorks }
 import ../../src/works { ShownWork }
 import ./layout { Shell }
 import ./words
+import ./work_parts { count_reported_sold }
 
 table Say                            | text: Literal? {
   paintings(count: Int)              | `{count, plural, one {# painting} other {# paintings}}`
   contradictions(count: Int)         | `{count, plural, one {# contradiction} other {# contradictions}}`
   missing(count: Int)                | `{count} missing`
+  reported_sold(count: Int)          | `{count} reported sold`
   dispute(venue: Text, member: Text) | `The venue says “{venue}”, and a member says “{member}”.`
   vanished(date: Text)               | `The venue says that it's gone, but it was left there on {date}.`
 }
@@ -64,7 +66,7 @@ view Stop(stop: VenueWithWorks, place: Int, most_days: Int) {
       <DaysBar works={stop.works} most_days={most_days}/>
       for work in stop.works { <Dispute work={work}/> }
       <div class="row">
-        <TallyBadges tally={stop.tally}/>
+        <TallyBadges tally={stop.tally} reported_sold={count_reported_sold(stop.works)}/>
         <a class="button end" class.primary={place == 1} href="/venues/{stop.id}/visit">
           <Icon name={icons.eye}/>{translate("Record a visit")}
         </a>
@@ -80,7 +82,7 @@ view DaysBar(works: List<ShownWork>, most_days: Int) {
       if work.stay is some(stay) and stay.days_unseen > 0 {
         <span
           class.disputed={stay.is_contradicted}
-          class.missing={stay.missing is not none}
+          class.missing={stay.missing is some(flag) and flag.sale is none}
           style.width="{(100.0 * F64(stay.days_unseen) / F64(most_days)).round_to(1)}%"
           data-tip={words.dotted([work.details.title, words.days(stay.days_unseen)])}
         >
@@ -106,11 +108,14 @@ view Dispute(work: ShownWork) {
   }
 }
 
-view TallyBadges(tally: Tally) {
+view TallyBadges(tally: Tally, reported_sold: Int) {
   <div class="badges">
     <span class="badge">{say(:paintings(tally.works))}</span>
-    if tally.missing > 0 {
-      <span class="badge danger">{say(:missing(tally.missing))}</span>
+    if tally.missing > reported_sold {
+      <span class="badge danger">{say(:missing(tally.missing - reported_sold))}</span>
+    }
+    if reported_sold > 0 {
+      <span class="badge primary">{say(:reported_sold(reported_sold))}</span>
     }
     if tally.contradictions > 0 {
       <span class="badge warning">{say(:contradictions(tally.contradictions))}</span>

@@ -12,10 +12,11 @@ import ./timeline { Timeline }
 import ./words
 import ./work_parts { TwoAccounts }
 
-table Say                   | text: Literal? {
-  left_on(date: Text)       | `Left there on {date}`
-  last_seen(date: Text)     | `A member last saw it on {date}.`
-  missing_since(date: Text) | `Missing since {date}.`
+table Say                                | text: Literal? {
+  left_on(date: Text)                    | `Left there on {date}`
+  last_seen(date: Text)                  | `A member last saw it on {date}.`
+  missing_since(date: Text)              | `Missing since {date}.`
+  reported_sold(price: Text, date: Text) | `Reported sold for {price}. Flagged since {date}.`
 }
 
 Say is translated
@@ -62,9 +63,15 @@ view StaySummary(stay: ShownStay) {
     <p>{say(:left_on(words.date(stay.left_on)))}</p>
   </hgroup>
   if stay.missing is some(missing) {
-    <p class="alert danger">
+    since = words.date(missing.since)
+    <p class="alert" class.danger={missing.sale is none} class.primary={missing.sale is not none}>
       <span>
-        <strong>{say(:missing_since(words.date(missing.since)))}</strong>" "
+        <strong>
+          match missing.sale {
+            some(price) => "{say(:reported_sold(words.money(price), since))}"
+            none => "{say(:missing_since(since))}"
+          }
+        </strong>" "
         {translate("It stays flagged until a member finds it, or its painter closes the matter.")}
       </span>
     </p>

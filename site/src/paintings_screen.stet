@@ -15,6 +15,7 @@ data Row {
   said: Text,
   days_unseen: Int?,
   is_missing: Bool,
+  is_reported_sold: Bool,
 }
 
 Row is fields.Fields
@@ -28,7 +29,8 @@ fn Row.new(work: ShownWork) -> Row {
     found: if work.stay?.member_word is some(word) { words.finding(word.spot) } else { "" },
     said: if work.stay?.venue_word is some(word) { words.assurance(word.spot) } else { "" },
     days_unseen: work.stay?.days_unseen,
-    is_missing: work.stay?.missing is not none,
+    is_missing: work.stay?.missing is some(flag) and flag.sale is none,
+    is_reported_sold: work.stay?.missing?.sale is not none,
   }
 }
 
@@ -39,7 +41,7 @@ view PaintingsScreen() at "/paintings" in Shell {
     data_table.column("painter", translate("Painter"), filter: true),
     data_table.column("place", translate("Where"), filter: true, cell_class: "wrap"),
     data_table.column("found", translate("Member's visit")),
-    data_table.column("said", translate("Venue says")),
+    data_table.column("said", translate("Venue says"), cell_class: "wrap"),
     data_table.column("days_unseen", translate("Days unseen")),
     data_table.column("is_missing", translate("Missing"), filter: true),
   ]
@@ -60,6 +62,9 @@ view PaintingsScreen() at "/paintings" in Shell {
         "title" => <a class="row-link" href="/paintings/{row.id}">{row.title}</a>
         "is_missing" => {
           if row.is_missing { <span class="badge danger">{translate("Missing")}</span> }
+          if row.is_reported_sold {
+            <span class="badge primary">{translate("Reported sold")}</span>
+          }
         }
         else => "{@table.cell_text(row, field)}"
       }

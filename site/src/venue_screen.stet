@@ -5,10 +5,11 @@ import messages { translate }
 import ../../src/ranking { Tally }
 import ../../src/venue { VenueDetails }
 import ../../src/venues
+import ../../src/works { ShownWork }
 import ./layout { Shell }
 import ./venue_forms { EditVenueDialog }
 import ./words
-import ./work_parts { Gallery }
+import ./work_parts { FlagFigures, Gallery }
 
 view VenueScreen(id: Text) at "/venues/{id}" in Shell {
   live place = await Server.venues.one(id)
@@ -36,7 +37,7 @@ view VenueScreen(id: Text) at "/venues/{id}" in Shell {
   if @place.works.is_empty() {
     <p class="empty">{translate("There are no paintings here at the moment.")}</p>
   } else {
-    <Figures tally={@place.tally}/>
+    <Figures tally={@place.tally} works={@place.works}/>
     <Gallery works={@place.works}>
       view caption(work) { {work.painter} }
     </Gallery>
@@ -65,13 +66,11 @@ view HowToReach(details: VenueDetails, contacts: List<Text>) {
   </ul>
 }
 
-view Figures(tally: Tally) {
+view Figures(tally: Tally, works: List<ShownWork>) {
   <dl class="stats">
     <div><dt>{translate("Paintings")}</dt><dd>{tally.works}</dd></div>
     <div><dt>{translate("Total days unseen")}</dt><dd>{locale.number(tally.days_unseen)}</dd></div>
-    <div>
-      <dt>{translate("Missing")}</dt><dd class.danger={tally.missing > 0}>{tally.missing}</dd>
-    </div>
+    <FlagFigures works={works}/>
     <div>
       <dt>{translate("Contradictions")}</dt>
       <dd class.warning={tally.contradictions > 0}>{tally.contradictions}</dd>

@@ -19,6 +19,7 @@ table Say                   | text: Literal? {
   heading(venue: Text)      | `A visit to {venue}`
   venue_says(spot: Text)    | `Venue says: {spot}`
   last_reported(date: Text) | `Last reported missing on {date}. Only a sighting after that report clears the flag.`
+  last_flagged(date: Text)  | `Last flagged on {date}. Only a sighting after that report clears the flag.`
 }
 
 Say is translated
@@ -129,6 +130,11 @@ view WhatIsKnown(stay: ShownStay) {
     <small>{say(:venue_says(words.assurance(word.spot)))}</small>
   }
   if stay.missing is some(missing) {
-    <small class="danger">{say(:last_reported(words.date(missing.last_reported)))}</small>
+    date = words.date(missing.last_reported)
+    if missing.sale is none {
+      <small class="danger">{say(:last_reported(date))}</small>
+    } else {
+      <small>{say(:last_flagged(date))}</small>
+    }
   }
 }
