@@ -59,3 +59,26 @@ test "a member can't speak for a venue" {
     expect confirm_as(ann, market, :on_wall) fails e and e.kind is :forbidden
   })
 }
+
+test "the server refuses a “sold” that lacks a price or a currency, and the answers beside it" {
+  play(() => {
+    Cast { ann, hal, hotel, market } = market_at_hotel()
+    drums = hang(ann, "Drums", hotel, 1)
+    (sold, status) = each(
+      (`"sold"`, 400),
+      (`{"sold": {"currency": "gourdes"}}`, 400),
+      (`{"sold": {"amount": 1}}`, 400),
+      (`{"sold": {"amount": 0, "currency": "gourdes"}}`, 400),
+      (`{"sold": {"amount": 1, "currency": "gourdes"}}`, 200),
+    )
+
+    body = """
+      \{"answers": [
+        \{"painting_id": "{drums}", "spot": "on_wall"}, \{"painting_id": "{market}", "spot": {sold}}
+      ]}
+      """
+    reply = hal.with_header("idempotency-key", "first").post("/_calls/confirmations/send", body)
+    expect reply.status() == status
+    expect (stay_of(ann, drums).venue_word is none) == (status == 400)
+  })
+}

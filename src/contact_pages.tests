@@ -4,6 +4,7 @@ import server/scenarios { becomes_true, wait }
 import ./confirmations { Cast, market_at_hotel }
 import ./cooperative { Cooperative }
 import ./main { play }
+import ./stay { sold_for }
 import ./studio { hang, page_of, settle_as, stay_of }
 
 with scenarios, test_tabs
@@ -93,5 +94,49 @@ test "taking an answer back doesn't erase its note" {
     tab.click("In storage")
     tab.click("Send the answers")
     expect page_of(ann, market).history[0].note == "Behind the bar"
+  })
+}
+
+test "“Sold” needs a price, and until it has one no answer is saved" {
+  play(() => {
+    Cast { ann, hal, hotel, market } = market_at_hotel()
+    drums = hang(ann, "Drums", hotel, 1)
+    tab = hal.open_tab("/")
+    tab.click(in_row("Drums", "On the wall"))
+    tab.click(in_row("Market", "Sold"))
+    expect tab.is_visible("2 of 2 answered")
+    for typed in ["", "0", "1000000001", "12.5"] {
+      tab.type("Sale price", typed)
+      tab.click("Send the answers")
+      expect tab.attribute("Sale price", "aria-invalid") == "true"
+      expect stay_of(ann, drums).venue_word is none and stay_of(ann, market).venue_word is none
+    }
+
+    tab.type("Sale price", "15,005")
+    tab.click("Send the answers")
+    expect stay_of(ann, drums).venue_word?.spot == :on_wall
+    expect stay_of(ann, market).venue_word?.spot == sold_for(15_005)
+    expect tab.is_visible("Last answer: Sold for 15,005 HTG, Mar 1, 2027")
+  })
+}
+
+test "each price stays with its work, through a reload and a change to the list" {
+  play(() => {
+    Cast { ann, hal, hotel, market } = market_at_hotel()
+    (drums, harbor) = (hang(ann, "Drums", hotel, 1), hang(ann, "Harbor", hotel, 1))
+    tab = hal.open_tab("/")
+    for (title, price) in [("Drums", "70"), ("Harbor", "200"), ("Market", "9000")] {
+      tab.click(in_row(title, "Sold"))
+      tab.type(in_row(title, "Sale price"), price)
+    }
+
+    tab.type(in_row("Harbor", "Currency"), "US dollars")
+    tab.set_allowed(:dialogs, true)
+    tab.reload()
+    settle_as(ann, drums, :returned)
+    expect becomes_true(15s, () => tab.is_visible("2 of 2 answered"))
+    tab.click("Send the answers")
+    expect stay_of(ann, harbor).venue_word?.spot == sold_for(200, :dollars)
+    expect stay_of(ann, market).venue_word?.spot == sold_for(9_000)
   })
 }

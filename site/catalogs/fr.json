@@ -355,5 +355,6 @@
   "text: Reported sales": "Ventes signalées",
   "site/src/next_visit_screen.Say.reported_sold: {count} reported sold": "{count, plural, one {# déclaré vendu} other {# déclarés vendus}}",
   "site/src/painting_screen.Say.reported_sold: Reported sold for {price}. Flagged since {date}.": "Déclaré vendu pour {price}. Signalé depuis le {date}.",
-  "site/src/visit_screen.Say.last_flagged: Last flagged on {date}. Only a sighting after that report clears the flag.": "Dernier signalement le {date}. L’alerte n’est levée que s’il a été vu depuis."
+  "site/src/visit_screen.Say.last_flagged: Last flagged on {date}. Only a sighting after that report clears the flag.": "Dernier signalement le {date}. L’alerte n’est levée que s’il a été vu depuis.",
+  "text: Sale price": "Prix de vente"
 }

@@ -355,5 +355,6 @@
   "text: Reported sales": "Vant yo siyale",
   "site/src/next_visit_screen.Say.reported_sold: {count} reported sold": "{count} yo di ki vann",
   "site/src/painting_screen.Say.reported_sold: Reported sold for {price}. Flagged since {date}.": "Yo di li vann pou {price}. Gen yon alèt depi {date}.",
-  "site/src/visit_screen.Say.last_flagged: Last flagged on {date}. Only a sighting after that report clears the flag.": "Dènye alèt la te bay {date}. Fòk yon manm wè l apre sa pou alèt la leve."
+  "site/src/visit_screen.Say.last_flagged: Last flagged on {date}. Only a sighting after that report clears the flag.": "Dènye alèt la te bay {date}. Fòk yon manm wè l apre sa pou alèt la leve.",
+  "text: Sale price": "Pri li vann"
 }

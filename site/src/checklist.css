@@ -4,7 +4,7 @@
 .answer { grid-column: 1 / -1 }
 h3 { font-size: 1.2rem }
 
-.spots { display: grid; grid-template-columns: repeat(3, minmax(0, 1fr)); gap: 0.4rem }
+.spots { display: grid; grid-auto-flow: column; grid-auto-columns: minmax(0, 1fr); gap: 0.4rem }
 .spots button { flex-direction: column; gap: 0.2rem; height: auto; min-height: 3.75rem; padding: 0.4rem; white-space: normal }
 .spots [aria-pressed=true] { background: var(--primary); color: var(--primary-foreground) }
 .spots .gone[aria-pressed=true] { background: var(--destructive-fill); color: var(--destructive-foreground) }

@@ -5,8 +5,10 @@ import json { Json }
 import messages { translate }
 import router
 import ../../src/answers { Answer }
+import ../../src/money { Amount, Currency, Money }
 import ../../src/painting { Details, Note }
 import ../../src/stay { Spot }
+import ./forms { CurrencyField, Field }
 import ./picture { Picture }
 import ./words
 
@@ -16,35 +18,53 @@ table Say                          | text: Literal? {
 
 Say is translated
 
-// With no spot, there's no answer yet, or it has been taken back.
-pub data Mark { spot: Spot? = none, note: Note = "" }
+pub type Choice = on_wall | in_storage | gone | sold
+
+// "Sold" isn't a spot until it has its price.
+table Choice.spot(self) -> Spot? {
+  :on_wall    => :on_wall
+  :in_storage => :in_storage
+  :gone       => :gone
+  :sold       => none
+}
+
+// With no spot, there's no answer yet, or it has been taken back. The price is kept as it's typed.
+pub data Mark { spot: Choice? = none, note: Note = "", price: Text = "", currency: Currency? = none }
 
 Mark is Json
 
 // By painting id.
 pub type Marks = Map<Text, Mark>
 
+// The form's `prices` have one of these for each work that's marked as sold.
+pub data TypedPrice { id: Text, amount: Amount, currency: Currency }
+
 // A work may have left the list since it was marked.
-pub fn answers_for(ids: [Text], marks: Marks) -> List<Answer> {
+pub fn answers_for(ids: [Text], marks: Marks, prices: [TypedPrice] = []) -> List<Answer> {
+  sales = Map.of(prices, it => (it.id, Spot.sold(Money { amount: it.amount, currency: it.currency })))
   ids.filter_map(id => {
     mark = try marks.get(id)
-    some(Answer { painting_id: id, spot: try mark.spot, note: mark.note })
+    choice = try mark.spot
+    spot = choice.spot() else sales.get(id) else panic("the form isn't sent without each price")
+    some(Answer { painting_id: id, spot, note: mark.note })
   })
 }
 
+// With a `price_row`, it also offers "Sold", whose price is that row of the form's `prices`.
 pub view ChecklistRow(
   id: Text,
   painter: Str,
   details: Details,
   photo_version: Int?,
   edit marks: Marks,
+  price_row: Int? = none,
   label: view(Spot),
   children: view(),
 ) {
   live mark = @marks.get(id) else Mark {}
 
   // Pressing the chosen spot again takes the answer back.
-  fn choose(spot: Spot) {
+  fn choose(spot: Choice) {
     @marks[id] = Mark { ..@mark, spot: if @mark.spot == spot { none } else { spot } }
   }
 
@@ -61,7 +81,7 @@ pub view ChecklistRow(
     </div>
     <div class="answer">
       <div class="spots">
-        for i, spot in [Spot.on_wall, :in_storage, :gone] key i {
+        for spot in Choice.all if spot is not :sold or price_row is not none {
           <button
             type="button"
             class.gone={spot is :gone}
@@ -69,10 +89,28 @@ pub view ChecklistRow(
             on.click={choose(spot)}
           >
             <SpotIcon spot={spot}/>
-            label(spot)
+            if spot.spot() is some(plain) { label(plain) } else { {translate("Sold")} }
           </button>
         }
       </div>
+      if @mark.spot == :sold and price_row is some(row) {
+        <div class="field-pair">
+          <input type="hidden" name="prices[{row}].id" value={id}/>
+          <Field
+            label={translate("Sale price")}
+            name="prices[{row}].amount"
+            inputmode="numeric"
+            value={@mark.price}
+            on.input={@marks[id] = Mark { ..@mark, price: value }}
+            required
+          />
+          <CurrencyField
+            name="prices[{row}].currency"
+            value={@mark.currency else details.currency}
+            on.change={@marks[id] = Mark { ..@mark, currency: value }}
+          />
+        </div>
+      }
       if @mark.spot is not none {
         <input
           aria-label={translate("Note")}
@@ -86,11 +124,12 @@ pub view ChecklistRow(
   </li>
 }
 
-view SpotIcon(spot: Spot) {
+view SpotIcon(spot: Choice) {
   match spot {
     :on_wall => <Icon name={icons.image}/>
     :in_storage => <Icon name={icons.archive}/>
-    :gone | :sold(_) => <Icon name={icons.search_x}/>
+    :gone => <Icon name={icons.search_x}/>
+    :sold => <Icon name={icons.banknote}/>
   }
 }
 

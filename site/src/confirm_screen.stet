@@ -1,8 +1,9 @@
 // The only screen of a venue's contact, where they say what has become of each work.
 import messages { translate }
 import widgets/toasts
+import ../../src/answers { Answer }
 import ../../src/confirmations { Consigned }
-import ./checklist { ChecklistFooter, ChecklistRow, Marks, answers_for }
+import ./checklist { ChecklistFooter, ChecklistRow, Marks, TypedPrice, answers_for }
 import ./layout { Shell }
 import ./unsaved
 import ./words
@@ -38,26 +39,30 @@ view ConfirmScreen() at "/confirm" in Shell {
 
 view ConfirmForm(works: List<Consigned>) {
   var marks = unsaved.restored<Marks>("confirmation") else Map()
-  live answers = answers_for(works.map(work => work.id), @marks)
+
+  fn answers(prices: List<TypedPrice>) -> List<Answer> {
+    answers_for(works.map(work => work.id), @marks, prices)
+  }
 
   <form
     class="checklist"
     data-never-store=""
     on.submit={
-      await Server.confirmations.send(@answers)
+      await Server.confirmations.send(answers(form))
       @marks = Map()
       toasts.show(translate("Thank you. The painters can see your answers now."), kind: :success)
     }
   >
     <unsaved.Keep name="confirmation" value={@marks}/>
     <ul class="cards">
-      for work in works {
+      for row, work in works {
         <ChecklistRow
           id={work.id}
           painter={work.painter}
           details={work.details}
           photo_version={work.photo_version}
           marks={edit @marks}
+          price_row={row}
         >
           view label(spot) { {words.assurance(spot)} }
           <small>{latest_news(work)}</small>
@@ -68,7 +73,7 @@ view ConfirmForm(works: List<Consigned>) {
       }
     </ul>
     <ChecklistFooter
-      answered={@answers.size}
+      answered={works.count(work => @marks.get(work.id)?.spot is not none)}
       total={works.size}
       submit={translate("Send the answers")}
     />

@@ -6,6 +6,16 @@ import widgets/dialog
 // the div.
 pub view Field(label: Str, ...input) {<div><label>{label} <input .../></label></div>}
 
+pub view CurrencyField(...select) {
+  <label>
+    {translate("Currency")}
+    <select ...>
+      <option value="gourdes">{translate("Gourdes")}</option>
+      <option value="dollars">{translate("US dollars")}</option>
+    </select>
+  </label>
+}
+
 // A click outside doesn't close it, so that a stray tap doesn't lose what was typed.
 pub view FormDialog(title: Str, on.close, children: view()) {
   <dialog.AlertDialog aria-label={title} on.close={on.close()}>

@@ -6,7 +6,7 @@ import widgets/dialog
 import ../../src/painting { Details }
 import ../../src/studio
 import ../../src/works { ShownWork }
-import ./forms { Field, FormButtons, FormDialog }
+import ./forms { CurrencyField, Field, FormButtons, FormDialog }
 
 pub view NewPaintingDialog(on.close) {
   var draft = Draft<Details>.blank()
@@ -72,12 +72,6 @@ view DetailFields(edit draft: Draft<Details>) {
     />
     <Field label={translate("Size")} value={edit @draft.dimensions} placeholder="50 × 60 cm"/>
     <Field label={translate("Asking price")} inputmode="numeric" value={edit @draft.price}/>
-    <label>
-      {translate("Currency")}
-      <select value={edit @draft.currency}>
-        <option value="gourdes">{translate("Gourdes")}</option>
-        <option value="dollars">{translate("US dollars")}</option>
-      </select>
-    </label>
+    <CurrencyField value={edit @draft.currency}/>
   </div>
 }
