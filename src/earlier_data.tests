@@ -121,6 +121,7 @@ test "data from before sales had prices opens as it was, and its sold work can c
     expect page_of(ann, harbor).history.map(it => it.event) == [:confirmed(:gone), :left]
     expect page_of(ann, market).history.map(it => (it.event, it.venue, it.note))
       == [(:settled(:sold), "Hotel", "To a guest"), (:left, "Hotel", "")]
+    expect ann.send(Server.venues.one(gone.venue_id)).details.commission == 0
 
     settle_as(ann, market, :returned)
     expect page_of(ann, market).work.status is :with_painter

@@ -1,5 +1,6 @@
 // A place where members leave works for sale. A form shows the message that follows each `where`.
 import unicode
+import ./money { Percent }
 
 pub type VenueKind = hotel | restaurant | shop | other
 
@@ -15,6 +16,7 @@ pub data VenueDetails {
   town: PlaceName,
   directions: Directions = "",
   phone: Phone = "",
+  commission: Percent = 0,  // only what a sale's form offers, since each sale keeps its own
 }
 
 // Two venues that have the same key are twins, which are taken to be one place listed twice.

@@ -61,6 +61,23 @@ test "a venue can't be added again, or renamed into another, by spelling it diff
   })
 }
 
+test "any member sets a venue's commission, which is a whole percentage below 100" with test_tabs {
+  play(() => {
+    tab = invited("Bo").open_tab("/venues/{market_at_hotel().hotel}")
+    tab.click("Edit")
+    for typed in ["100", "12.5", "-1"] {
+      tab.type("Commission (%)", typed)
+      tab.click("Save")
+      expect tab.attribute("Commission (%)", "aria-invalid") == "true"
+      expect tab.has_text(css(".facts"), "Commission: 0%")
+    }
+
+    tab.type("Commission (%)", "99")
+    tab.click("Save")
+    expect tab.has_text(css(".facts"), "Commission: 99%")
+  })
+}
+
 type Gap = nothing | space | two_spaces | no_break | hyphen | dash | straight | curly | opening
 
 table gap_text(gap: Gap) -> Str {

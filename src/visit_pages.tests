@@ -341,7 +341,8 @@ test "a venue's page names its contact, until they're disabled" {
   play(() => {
     Cooperative { jean, hotel, .. } = Cooperative()
     tab = jean.open_tab("/venues/{hotel}")
-    expect tab.texts(css(".facts li")) == ["12, rue du Commerce", "+509 5550 0112", "Carline"]
+    expect tab.texts(css(".facts li"))
+      == ["12, rue du Commerce", "+509 5550 0112", "Carline", "Commission: 0%"]
     signed_in("admin").send(Server.people.set_disabled(person_named("Carline").id, true))
     tab.reload()
     expect tab.is_visible("No contact yet. A coordinator can invite one.")
@@ -359,7 +360,7 @@ test "two members who correct a venue at once don't undo each other" {
     first.click("Save")
     second.click("Save")
     second.click("Save")
-    expect second.texts(css(".facts li")) == ["By the market", "5550 0199", "Hal"]
+    expect second.texts(css(".facts li")) == ["By the market", "5550 0199", "Hal", "Commission: 0%"]
   })
 }
 

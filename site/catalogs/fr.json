@@ -356,5 +356,8 @@
   "site/src/next_visit_screen.Say.reported_sold: {count} reported sold": "{count, plural, one {# déclaré vendu} other {# déclarés vendus}}",
   "site/src/painting_screen.Say.reported_sold: Reported sold for {price}. Flagged since {date}.": "Déclaré vendu pour {price}. Signalé depuis le {date}.",
   "site/src/visit_screen.Say.last_flagged: Last flagged on {date}. Only a sighting after that report clears the flag.": "Dernier signalement le {date}. L’alerte n’est levée que s’il a été vu depuis.",
-  "text: Sale price": "Prix de vente"
+  "text: Sale price": "Prix de vente",
+  "text: Commission (%)": "Commission (%)",
+  "site/src/venue_screen.Say.commission: Commission: {percent}%": "Commission : {percent} %",
+  "text: Enter a whole percentage, from 0 to 99.": "Saisissez un pourcentage entier, de 0 à 99."
 }

@@ -356,5 +356,8 @@
   "site/src/next_visit_screen.Say.reported_sold: {count} reported sold": "{count} yo di ki vann",
   "site/src/painting_screen.Say.reported_sold: Reported sold for {price}. Flagged since {date}.": "Yo di li vann pou {price}. Gen yon alèt depi {date}.",
   "site/src/visit_screen.Say.last_flagged: Last flagged on {date}. Only a sighting after that report clears the flag.": "Dènye alèt la te bay {date}. Fòk yon manm wè l apre sa pou alèt la leve.",
-  "text: Sale price": "Pri li vann"
+  "text: Sale price": "Pri li vann",
+  "text: Commission (%)": "Komisyon (%)",
+  "site/src/venue_screen.Say.commission: Commission: {percent}%": "Komisyon: {percent}%",
+  "text: Enter a whole percentage, from 0 to 99.": "Mete yon pousantaj san vigil, ant 0 ak 99."
 }

@@ -29,7 +29,12 @@ table Choice.spot(self) -> Spot? {
 }
 
 // With no spot, there's no answer yet, or it has been taken back. The price is kept as it's typed.
-pub data Mark { spot: Choice? = none, note: Note = "", price: Text = "", currency: Currency? = none }
+pub data Mark {
+  spot: Choice? = none,
+  note: Note = "",
+  price: Text = "",
+  currency: Currency? = none,
+}
 
 Mark is Json
 
@@ -41,7 +46,8 @@ pub data TypedPrice { id: Text, amount: Amount, currency: Currency }
 
 // A work may have left the list since it was marked.
 pub fn answers_for(ids: [Text], marks: Marks, prices: [TypedPrice] = []) -> List<Answer> {
-  sales = Map.of(prices, it => (it.id, Spot.sold(Money { amount: it.amount, currency: it.currency })))
+  sales =
+    Map.of(prices, it => (it.id, Spot.sold(Money { amount: it.amount, currency: it.currency })))
   ids.filter_map(id => {
     mark = try marks.get(id)
     choice = try mark.spot

@@ -11,6 +11,12 @@ import ./venue_forms { EditVenueDialog }
 import ./words
 import ./work_parts { FlagFigures, Gallery }
 
+table Say                  | text: Literal? {
+  commission(percent: Int) | `Commission: {percent}%`
+}
+
+Say is translated
+
 view VenueScreen(id: Text) at "/venues/{id}" in Shell {
   live place = await Server.venues.one(id)
   live contacts = await Server.venues.contact_names(id)
@@ -63,6 +69,7 @@ view HowToReach(details: VenueDetails, contacts: List<Text>) {
         {contacts.join(", ")}
       }
     </li>
+    <li><Icon name={icons.banknote}/>{say(:commission(details.commission))}</li>
   </ul>
 }
 
