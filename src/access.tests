@@ -90,12 +90,13 @@ fn set_up_users(name: Str) -> Customer {
   for spot in findings { observe_as(painter, market, spot) }
   confirm_as(contact, market, :gone)
   settle_as(painter, market, :accounted_for)
+  settle_as(painter, hang(painter, "Drums {name}", venue_id, 3), :sold)
   Customer {
     people: [contact],
     staff: [copy admin, copy painter],  // Members may see what's at every venue.
     staff_only: [
-      "/_calls/people/*", "/_calls/photos/*", "/_calls/studio/*", "/_calls/venues/*",
-      "/_calls/visits/*", "/_calls/works/*",
+      "/_calls/people/*", "/_calls/photos/*", "/_calls/sales/*", "/_calls/studio/*",
+      "/_calls/venues/*", "/_calls/visits/*", "/_calls/works/*",
     ],
     refused: [(signed_out, "/_calls/account/me"), (painter, "/_calls/people/*")],
     leavers: [(leaver, admin.new_call(disabling))],

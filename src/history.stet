@@ -4,6 +4,7 @@ import server/private_rows { Private }
 import ./access { Member }
 import ./account
 import ./painting { Entry, Event, Work }
+import ./sale { Terms }
 import ./state { State }
 
 // Saves a work as an event has left it, along with that event.
@@ -69,6 +70,7 @@ pub data ShownEntry {
   author: Text,
   venue: Text,
   note: Text,
+  terms: Terms?,
 }
 
 pub fn newest_first(db: State, member: Member, painting_id: Str) -> List<ShownEntry> {
@@ -84,6 +86,7 @@ pub fn show(db: State, member: Member, entry: Entry) -> ShownEntry {
     author: account.name_of(db, entry.author_id),
     venue: if entry.venue_id is some(id) { access.venue(db, member, id).details.name } else { "" },
     note: entry.note,
+    terms: entry.terms,
   }
 }
 

@@ -2,6 +2,7 @@
 import time { Date }
 import server/backend_uploads { SavedFile }
 import ./money { Amount, Currency }
+import ./sale { Sale, Terms }
 import ./stay { Spot, Stay }
 
 pub type Title = Text
@@ -19,7 +20,8 @@ pub data Details {
   currency: Currency = :gourdes,
 }
 
-pub type Whereabouts = with_painter | at_venue(Stay) | sold | lost
+// Nothing is owed for a work that's plain `sold`. That was from home, or before sales had prices.
+pub type Whereabouts = with_painter | at_venue(Stay) | sold_at_venue(Sale) | sold | lost
 
 // `version` goes in the photo's address, so that a browser notices a new one.
 pub data Photo { file: SavedFile, version: Int }
@@ -34,25 +36,38 @@ pub fn Painting.stay(self) -> Stay? {
   // The rules and the mutations both call this, so only this claim would notice a slip in it.
   claim match result {
     some(found) => @whereabouts == :at_venue(found)
-    none => @whereabouts is :with_painter | :sold | :lost
+    none => @whereabouts is :with_painter | :sold_at_venue(_) | :sold | :lost
   }
 
   if @whereabouts is :at_venue(current) { current } else { none }
 }
 
+pub fn Painting.sale(self) -> Sale? {
+  claim match result {
+    some(found) => @whereabouts == :sold_at_venue(found)
+    none => @whereabouts is not :sold_at_venue(_)
+  }
+
+  if @whereabouts is :sold_at_venue(current) { current } else { none }
+}
+
 // How a painter can settle where a work is. With `accounted_for`, it stays at its venue.
 pub type Outcome = returned | sold | lost | accounted_for
 
-// Returns none if that outcome makes no sense from here.
+// Returns none if that outcome makes no sense from here, or is a sale that needs its terms.
 pub fn Whereabouts.settled(self, outcome: Outcome) -> Whereabouts? {
   match (self, outcome) {
-    (:at_venue(_) | :sold | :lost, :returned) => :with_painter
-    (:at_venue(_) | :with_painter, :sold) => :sold
+    (:at_venue(_) | :sold_at_venue(_) | :sold | :lost, :returned) => :with_painter
+    (:with_painter, :sold) => :sold
     (:at_venue(_) | :with_painter, :lost) => :lost
     (:at_venue(current), :accounted_for) if current.missing is not none =>
       :at_venue(Stay { ..current, missing: none })
     else => none
   }
+}
+
+pub fn Whereabouts.needs_terms(self, outcome: Outcome) -> Bool {
+  self is :at_venue(_) and outcome is :sold
 }
 
 pub type Event =
@@ -72,6 +87,7 @@ pub data Entry {
   author_id: Text,
   venue_id: Text?,
   note: Note = "",
+  terms: Terms? = none,  // of a sale at a venue, which outlast its cancelling
 }
 
 // A painting, with the ids that it's saved under.

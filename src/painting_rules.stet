@@ -2,6 +2,7 @@
 // change touches. They don't call the code that makes the changes, so a slip there can't bend them.
 import time { Date }
 import ./painting { Entry, Painting }
+import ./sale { Sale }
 import ./stay { Report, Stay }
 
 // `before` is none for a painting that's being added, and `after` for one that's being removed.
@@ -16,6 +17,8 @@ pub data PaintingChange {
 }
 
 fn PaintingChange.stays(self) -> (Stay?, Stay?) { (@before?.stay(), @after?.stay()) }
+
+fn PaintingChange.sales(self) -> (Sale?, Sale?) { (@before?.sale(), @after?.sale()) }
 
 // The day on which a member saw the painting, if that's what this change records.
 fn PaintingChange.sighting(self) -> Date? {
@@ -114,6 +117,24 @@ pub fn PaintingChange.agrees_on_venue(self) -> Bool {
     :settled(:returned | :sold | :lost) => entry.venue_id == was_at and is_at is none
     :confirmed(_) | :observed(_) | :settled(:accounted_for) =>
       is_at is not none and entry.venue_id == is_at and was_at == is_at
+  }
+}
+
+pub fn PaintingChange.leaves_sale_to_painter(self) -> Bool {
+  (earlier, later) = @sales()
+  @is_by_painter or earlier == later
+}
+
+pub fn PaintingChange.agrees_on_sale(self) -> Bool {
+  (earlier, later) = @sales()
+  entry = @entry else return earlier == later
+  match entry.event {
+    :settled(:sold) => earlier is none
+      and entry.venue_id == later?.venue_id
+      and entry.terms == later?.terms
+      and entry.day == (later?.day else entry.day)
+    :settled(:returned) => later is none
+    else => earlier == later
   }
 }
 

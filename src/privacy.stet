@@ -10,6 +10,8 @@ import ./haiti
 import ./painting { Details, Note, Outcome, Photo, PlacedWork }
 import ./placement
 import ./roles
+import ./sale { Terms }
+import ./sales
 import ./state { State }
 import ./stay { Report }
 import ./studio
@@ -122,6 +124,7 @@ pub type MembersCall =
   | remove(id: Text)
   | leave(id: Text, venue_id: Text, day: Date, note: Note)
   | settle(seen: Seen<Revision>, outcome: Outcome, note: Note)
+  | record_sale(seen: Seen<Revision>, terms: Terms, note: Note)
   | visit(venue_id: Text, seen: Seen<List<Revision>>, answers: List<Answer>, day: Date)
 
 fn MembersCall.make(self, user: User, edit db: State, edit tx: Tx) {
@@ -141,6 +144,7 @@ fn MembersCall.make(self, user: User, edit db: State, edit tx: Tx) {
     :remove(id) => studio.remove(user, edit db, id)
     :leave(id, venue_id, day, note) => studio.leave(user, edit db, edit tx, id, venue_id, day, note)
     :settle(seen, outcome, note) => studio.settle(user, edit db, edit tx, seen, outcome, note)
+    :record_sale(seen, terms, note) => sales.record(user, edit db, edit tx, seen, terms, note)
     :visit(venue_id, seen, answers, day) =>
       visits.record(user, edit db, edit tx, venue_id, seen, answers, day)
   }

@@ -9,6 +9,7 @@ import ./notices
 import ./people
 import ./photos
 import ./reset
+import ./sales
 import ./state { database }
 import ./studio
 import ./venues
@@ -29,6 +30,7 @@ pub fn add(edit router: backend.Router) {
   people.add_routes(edit router)
   photos.add_routes(edit router)
   reset.add_routes(edit router)
+  sales.add_routes(edit router)
   studio.add_routes(edit router)
   venues.add_routes(edit router)
   visits.add_routes(edit router)

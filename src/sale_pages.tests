@@ -1,10 +1,11 @@
 // Sales on the page, from a venue's report to the last payment.
 import test_tabs { css, in_row }
 import server/scenarios
-import ./confirmations { Cast }
+import ./confirmations { Cast, market_at_hotel }
 import ./main { play }
-import ./studio { skip_to_march }
-import ./venues { reported_sold_on_march_10 }
+import ./sales { dollars, sale_of }
+import ./studio { page_of, settle_as, skip_to_march }
+import ./venues { correct_venue, reported_sold_on_march_10 }
 import ./visits { observe_on }
 
 with scenarios, test_tabs
@@ -40,5 +41,67 @@ test "every screen shows a venue's “sold” as a reported sale, and none calls
       "1 painting",
       "1 contradiction",
     ]
+  })
+}
+
+fn ledger(tab: test_tabs.BrowserTab) -> List<Text> {
+  tab.texts(css(".ledger > *")).chunks(2).map(line => line.join(": "))
+}
+
+test "a painter records the sale that a venue reported, as the form offers it" {
+  play(() => {
+    (Cast { ann, hotel, market, .. }, bo) = reported_sold_on_march_10()
+    _ = correct_venue(bo, hotel, it => it.commission = 30)
+    tab = ann.open_tab("/paintings/{market}")
+    tab.click("Close the matter")
+    expect not tab.is_visible("Sale price")
+    tab.click("It was sold")
+    expect ["Sale price", "Currency", "Commission (%)"].map(field => tab.value(field))
+      == ["15005", "gourdes", "30"]
+    tab.click("Save")
+    expect ledger(tab) == [
+      "Sale price: 15,005 HTG",
+      "Commission: 4,501 HTG (30%)",
+      "Painter's share: 10,504 HTG",
+      "Still owed: 10,504 HTG",
+    ]
+
+    expect tab.is_visible("Sold on Mar 10, 2027") and tab.count(css(".alert")) == 0
+    expect tab.is_visible("15,005 HTG, with 30% commission")
+  })
+}
+
+test "a painter may change what's offered, but only to valid terms" {
+  play(() => {
+    Cast { ann, market, .. } = market_at_hotel()
+    tab = ann.open_tab("/paintings/{market}")
+    tab.click("Change its status")
+    tab.click("It was sold")
+    tab.click("Save")
+    expect tab.attribute("Sale price", "aria-invalid") == "true"
+    tab.type("Sale price", "200")
+    tab.type("Currency", "US dollars")
+    for typed in ["100", "12.5", ""] {
+      tab.type("Commission (%)", typed)
+      tab.click("Save")
+      expect tab.attribute("Commission (%)", "aria-invalid") == "true"
+    }
+
+    tab.type("Commission (%)", "25")
+    tab.click("Save")
+    expect sale_of(ann, market).terms == dollars(200, 25)
+  })
+}
+
+test "a work that's sold from home is asked for no price" {
+  play(() => {
+    Cast { ann, market, .. } = market_at_hotel()
+    settle_as(ann, market, :returned)
+    tab = ann.open_tab("/paintings/{market}")
+    tab.click("Change its status")
+    tab.click("It was sold")
+    expect not tab.is_visible("Sale price")
+    tab.click("Save")
+    expect page_of(ann, market).work.status is :sold and ledger(tab).is_empty()
   })
 }

@@ -122,6 +122,12 @@ pub State is saved_state.Stored {
     kept_owner = tx.keeps_rule("a work never passes to another painter", same_painter)
     proved require kept_owner
 
+    kept_debt = tx.keeps_rule(
+      "only its painter changes what's owed for a work",
+      all_paintings(before, after, tx, change => change.leaves_sale_to_painter()),
+    )
+    proved require kept_debt
+
     kept_painter = tx.keeps_rule(
       "only its painter describes a work, or moves it",
       all_paintings(before, after, tx, change => change.respects_painter()),
@@ -214,6 +220,18 @@ pub State is saved_state.Stored {
       all_entries(before, after, tx, change => change.leaves_sold_to_venue()),
     )
     proved require only_venue_says_sold
+
+    recorded_sale = tx.keeps_rule(
+      "a sale only begins, changes or is cancelled as its history says",
+      all_paintings(before, after, tx, change => change.agrees_on_sale()),
+    )
+    proved require recorded_sale
+
+    applied_entry = tx.keeps_rule(
+      "what an entry says of a sale is saved in that sale",
+      all_entries(before, after, tx, change => change.agrees_on_sale()),
+    )
+    proved require applied_entry
   }
 }
 

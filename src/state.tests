@@ -4,6 +4,8 @@
 import server/attachments
 import server/backend_uploads { SavedFile }
 import ./painting { Details, Event, Photo, Whereabouts }
+import ./sale { Sale }
+import ./sales { gourdes }
 import ./stay { Missing, Stay, march, report, sold_for }
 import ./venue { VenueDetails }
 
@@ -490,3 +492,64 @@ fn refusal_to_tell(earlier: Stay?, later: Stay?, told: Private<Entry>?) -> Text?
 }
 
 fn whereabouts_in(stay: Stay?) -> Whereabouts { :at_venue(stay else return :with_painter) }
+
+// The painter's share is 700.
+fn hotel_sale() -> Sale {
+  Sale { venue_id: "hotel", terms: gourdes(1_000, 30), day: march(9), recorded_at: now }
+}
+
+fn sale_entry() -> Entry {
+  Entry {
+    ..opened(entry("ann", :settled(:sold), 9)) else panic("it's there"),
+    terms: hotel_sale().terms,
+  }
+}
+
+// An entry of Ann's, about a work that's at no venue.
+fn later_entry(event: Event) -> Entry {
+  Entry { ..sale_entry(), event, venue_id: none, terms: none }
+}
+
+fn refusal_of_sale(
+  earlier: Whereabouts,
+  later: Whereabouts,
+  told: [Entry],
+  user_id: Str = "ann",
+) -> Text? {
+  refusal_from(after_event(:left, earlier), user_id, db => {
+    db.paintings.put("market", market(later))
+    for i, added in told { db.history.insert(("market", 2 + i), Private("ann", added)) }
+  })
+}
+
+test "only its painter changes what's owed for a work" {
+  cheaper = Sale { ..hotel_sale(), terms: gourdes(500, 30) }
+  later = each(Whereabouts.sold, :sold_at_venue(cheaper))
+  expect refusal_of_sale(:sold_at_venue(hotel_sale()), later, [], each("bo", "hal", "coordinator"))
+    == "only its painter changes what's owed for a work"
+}
+
+const sale_rule = "a sale only begins, changes or is cancelled as its history says"
+
+test "a sale only begins, changes or is cancelled as its history says" {
+  (hung, sold) = (Whereabouts.at_venue(flagged_stay()), Whereabouts.sold_at_venue(hotel_sale()))
+  expect refusal_of_sale(hung, sold, [sale_entry()]) is none
+  expect refusal_of_sale(sold, :with_painter, [later_entry(:settled(:returned))]) is none
+
+  other = each(
+    Whereabouts.sold,
+    :sold_at_venue(Sale { ..hotel_sale(), terms: gourdes(1_000, 40) }),
+    :sold_at_venue(Sale { ..hotel_sale(), venue_id: "shop" }),
+    :sold_at_venue(Sale { ..hotel_sale(), day: march(8) }),
+  )
+
+  expect refusal_of_sale(hung, other, [sale_entry()]) == sale_rule
+  expect refusal_of_sale(sold, other, []) == sale_rule
+  expect refusal_of_sale(sold, :lost, [later_entry(:settled(:lost))]) == sale_rule
+}
+
+test "what an entry says of a sale is saved in that sale" {
+  sold = Whereabouts.sold_at_venue(hotel_sale())
+  expect refusal_of_sale(sold, sold, [later_entry(:settled(:returned))])
+    == "what an entry says of a sale is saved in that sale"
+}

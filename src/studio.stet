@@ -105,6 +105,9 @@ export mutation settle(
   id = seen.value.painting_id
   var painting = access.own_painting(db, user, id)
   seen.check_unchanged(Revision(db, id))
+  if painting.whereabouts.needs_terms(outcome) {
+    fail calls.invalid("A sale at a venue needs a price, a currency and a commission.")
+  }
 
   (day, venue_id) = (haiti.today(tx.now), painting.stay()?.venue_id)
   entry = Entry {
@@ -116,7 +119,10 @@ export mutation settle(
     note,
   }
 
-  painting.whereabouts = painting.whereabouts.settled(outcome)
-    else fail calls.invalid("That doesn't fit where this work is now.")
+  painting.whereabouts = painting.whereabouts.settled(outcome) else fail does_not_fit()
   history.record(edit db, Work { id, painter_id: user.id, painting }, entry)
+}
+
+pub fn does_not_fit() -> calls.CallError {
+  calls.invalid("That doesn't fit where this work is now.")
 }

@@ -3,6 +3,8 @@ import ./account { signed_in }
 import ./confirmations { Cast, confirm_as, market_at_hotel }
 import ./main { play }
 import ./people { invited }
+import ./sale { Terms }
+import ./sales
 import ./stay { march }
 import ./venues { add_venue }
 import ./visits { observe_as }
@@ -33,8 +35,15 @@ pub fn stay_of(member: TestClient, id: Str) -> ShownStay {
   page_of(member, id).work.stay else panic("it isn't at a venue")
 }
 
-pub fn settle_as(member: TestClient, id: Str, outcome: Outcome) {
-  member.send(Server.studio.settle(Seen.of(page_of(member, id).revision), outcome))
+// A sale at a venue is for 1,000 gourdes, at 10%.
+pub fn settle_as(member: TestClient, id: Str, outcome: Outcome, note: Str = "") {
+  page = page_of(member, id)
+  if outcome is :sold and page.work.status is :at_venue {
+    terms = Terms { price: 1_000, currency: :gourdes, commission: 10 }
+    member.send(Server.sales.record(Seen.of(page.revision), terms, note: note))
+  } else {
+    member.send(Server.studio.settle(Seen.of(page.revision), outcome, note))
+  }
 }
 
 test "a work is at one venue at a time, and keeps its history when it moves" {
@@ -177,7 +186,7 @@ test "a work is sold or lost as its painter says, from a venue or from home, and
     }
 
     outcome = each(Outcome.sold, Outcome.lost)
-    ann.send(Server.studio.settle(Seen.of(page_of(ann, id).revision), outcome, "On Friday"))
+    settle_as(ann, id, outcome, "On Friday")
     page = page_of(ann, id)
     expect page.work.status.name == outcome.name and page.outcomes == [:returned]
     expect page.history[0].event == :settled(outcome) and page.history[0].note == "On Friday"

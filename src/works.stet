@@ -5,9 +5,10 @@ import ./access { Member }
 import ./account
 import ./haiti
 import ./history { ShownEntry }
-import ./money { Money }
+import ./money { Amount, Currency, Money, Percent }
 import ./painting { Details, Outcome, Work }
 import ./placement
+import ./sale { Sale, Terms }
 import ./state { State }
 import ./stay { Missing, Report, Spot, Stay }
 
@@ -46,8 +47,23 @@ pub fn Revision.new(db: State, painting_id: Str) -> Revision {
   Revision { painting_id, entry_count: db.history.count_under(painting_id) }
 }
 
+pub data ShownSale {
+  venue_id: Text,
+  venue: Text,
+  day: Date,
+  terms: Terms,
+  commission_amount: Int,
+  share: Int,
+  owed: Int,
+}
+
+// What the form for a sale starts with.
+pub data Offer { price: Amount?, currency: Currency, commission: Percent }
+
 pub data WorkPage {
   work: ShownWork,
+  sale: ShownSale?,
+  offer: Offer?,  // while it's at a venue
   history: List<ShownEntry>,
   revision: Revision,
   is_mine: Bool,
@@ -68,13 +84,37 @@ export query all(user: User, db: State, now: Now) -> List<ShownWork> {
 export query one(user: User, db: State, now: Now, id: Text) -> WorkPage {
   (member, today) = (access.member(user), haiti.today(now))
   work = access.work(db, member, id)
+  (painting, place) = (work.painting, work.painting.whereabouts)
   WorkPage {
     work: show(db, member, work, today),
+    sale: painting.sale().map(sale => show_sale(db, member, sale)),
+    offer: painting.stay().map(stay => offer(db, member, painting.details, stay)),
     history: history.newest_first(db, member, id),
     revision: Revision(db, id),
     is_mine: work.painter_id == member.id,
-    outcomes: Outcome.all.filter(outcome => work.painting.whereabouts.settled(outcome) is not none),
+    outcomes: Outcome.all.filter(it => place.settled(it) is not none or place.needs_terms(it)),
     today,
+  }
+}
+
+fn offer(db: State, member: Member, details: Details, stay: Stay) -> Offer {
+  commission = access.venue(db, member, stay.venue_id).details.commission
+  if stay.venue_word?.spot is some(:sold(said)) {
+    Offer { price: said.amount, currency: said.currency, commission }
+  } else {
+    Offer { price: details.price, currency: details.currency, commission }
+  }
+}
+
+fn show_sale(db: State, member: Member, sale: Sale) -> ShownSale {
+  ShownSale {
+    venue_id: sale.venue_id,
+    venue: access.venue(db, member, sale.venue_id).details.name,
+    day: sale.day,
+    terms: sale.terms,
+    commission_amount: sale.terms.commission_amount(),
+    share: sale.terms.share(),
+    owed: sale.owed(),
   }
 }
 
@@ -119,7 +159,7 @@ fn show(db: State, member: Member, work: Work, today: Date) -> ShownWork {
     status: match work.painting.whereabouts {
       :with_painter => :with_painter
       :at_venue(_) => :at_venue
-      :sold => :sold
+      :sold_at_venue(_) | :sold => :sold
       :lost => :lost
     },
     stay: work.painting.stay().map(stay => show_stay(db, member, work.id, stay, today)),

@@ -359,5 +359,12 @@
   "text: Sale price": "Prix de vente",
   "text: Commission (%)": "Commission (%)",
   "site/src/venue_screen.Say.commission: Commission: {percent}%": "Commission : {percent} %",
-  "text: Enter a whole percentage, from 0 to 99.": "Saisissez un pourcentage entier, de 0 à 99."
+  "text: Enter a whole percentage, from 0 to 99.": "Saisissez un pourcentage entier, de 0 à 99.",
+  "text: A sale at a venue needs a price, a currency and a commission.": "Pour une vente dans un lieu, il faut un prix, une devise et une commission.",
+  "site/src/sale_summary.Say.sold_on: Sold on {date}": "Vendu le {date}",
+  "site/src/words.Say.commission: {sum} ({percent}%)": "{sum} ({percent} %)",
+  "site/src/timeline.Say.terms: {price}, with {percent}% commission": "{price}, avec {percent} % de commission",
+  "text: Commission": "Commission",
+  "text: Painter's share": "Part du peintre",
+  "text: Still owed": "Reste dû"
 }

@@ -359,5 +359,12 @@
   "text: Sale price": "Pri li vann",
   "text: Commission (%)": "Komisyon (%)",
   "site/src/venue_screen.Say.commission: Commission: {percent}%": "Komisyon: {percent}%",
-  "text: Enter a whole percentage, from 0 to 99.": "Mete yon pousantaj san vigil, ant 0 ak 99."
+  "text: Enter a whole percentage, from 0 to 99.": "Mete yon pousantaj san vigil, ant 0 ak 99.",
+  "text: A sale at a venue needs a price, a currency and a commission.": "Pou yon vant nan yon etablisman, fòk ou mete pri a, ki lajan, ak komisyon an.",
+  "site/src/sale_summary.Say.sold_on: Sold on {date}": "Li vann {date}",
+  "site/src/words.Say.commission: {sum} ({percent}%)": "{sum} ({percent}%)",
+  "site/src/timeline.Say.terms: {price}, with {percent}% commission": "{price}, ak {percent}% komisyon",
+  "text: Commission": "Komisyon",
+  "text: Painter's share": "Pa pent lan",
+  "text: Still owed": "Rès pou peye"
 }

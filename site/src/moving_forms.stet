@@ -3,10 +3,11 @@ import calls { CallError, Seen }
 import messages { translate }
 import time { Date }
 import ../../src/painting { Outcome }
+import ../../src/sales
 import ../../src/studio
 import ../../src/venues
-import ../../src/works { Revision, WorkPage }
-import ./forms { Field, FormButtons, FormDialog }
+import ../../src/works { Offer, Revision, WorkPage }
+import ./forms { CurrencyField, Field, FormButtons, FormDialog }
 import ./venue_forms { VenueOptions }
 import ./words
 
@@ -47,24 +48,60 @@ fn with_day_in_words(refusal: CallError) -> CallError {
 }
 
 pub view SettleDialog(page: WorkPage, seen: Seen<Revision>, on.close) {
+  var chosen: Outcome? = none
+  live offer = if @chosen == :sold { page.offer } else { none }
+
   <FormDialog title={translate("What has become of it?")} on.close={on.close()}>
     <form
       on.submit={
-        await Server.studio.settle(seen, form)
+        if @offer is none {
+          await Server.studio.settle(seen, form)
+        } else {
+          await Server.sales.record(seen, form)
+        }
+
         on.close()
       }
     >
       <fieldset name="outcome">
         for outcome in page.outcomes {
           <label>
-            <input type="radio" name="outcome" value={outcome.name} required/>{choice(outcome)}
+            <input
+              type="radio"
+              name="outcome"
+              value={outcome.name}
+              on.change={@chosen = outcome}
+              required
+            />
+            {choice(outcome)}
           </label>
         }
       </fieldset>
+      if @offer is some(offer) { <TermsFields offer={offer}/> }
       <Field label={translate("Note for members (optional)")} name="note"/>
       <FormButtons on.cancel={on.close()}/>
     </form>
   </FormDialog>
+}
+
+view TermsFields(offer: Offer) {
+  <div class="field-pair">
+    <Field
+      label={translate("Sale price")}
+      name="price"
+      inputmode="numeric"
+      value={offer.price}
+      required
+    />
+    <CurrencyField name="currency" value={offer.currency}/>
+    <Field
+      label={translate("Commission (%)")}
+      name="commission"
+      inputmode="numeric"
+      value={offer.commission}
+      required
+    />
+  </div>
 }
 
 fn choice(outcome: Outcome) -> Text {

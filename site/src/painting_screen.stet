@@ -8,6 +8,7 @@ import ./moving_forms { LeaveDialog, SettleDialog }
 import ./painting_forms { DeleteButton, EditPaintingDialog }
 import ./photo_upload { PhotoUpload }
 import ./picture { LargePicture }
+import ./sale_summary { SaleSummary }
 import ./timeline { Timeline }
 import ./words
 import ./work_parts { TwoAccounts }
@@ -43,6 +44,8 @@ view PaintingScreen(id: Text) at "/paintings/{id}" in Shell {
     <div class="stack">
       if @work.stay is some(stay) {
         <StaySummary stay={stay}/>
+      } else if @page.sale is some(sale) {
+        <SaleSummary sale={sale}/>
       } else {
         <h2>{words.whereabouts(@work)}</h2>
         <p class="muted">{translate("It isn't at a venue, so no days are being counted.")}</p>

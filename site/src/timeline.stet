@@ -4,9 +4,10 @@ import ../../src/history { ShownEntry }
 import ../../src/painting { Event }
 import ./words
 
-table Say                | text: Literal? {
-  recorded(date: Text)   | `recorded on {date}`
-  said_sold(price: Text) | `Said to be sold for {price}`
+table Say                          | text: Literal? {
+  recorded(date: Text)             | `recorded on {date}`
+  said_sold(price: Text)           | `Said to be sold for {price}`
+  terms(price: Text, percent: Int) | `{price}, with {percent}% commission`
 }
 
 Say is translated
@@ -20,6 +21,9 @@ pub view Timeline(entries: List<ShownEntry>) {
           <strong class.danger={entry.event is :confirmed(:gone) | :observed(:gone)}>
             {headline(entry.event)}
           </strong>
+          if entry.terms is some(terms) {
+            <span>{say(:terms(words.amount(terms.price, terms.currency), terms.commission))}</span>
+          }
           <small class="muted">{byline(entry)}</small>
           if not entry.note.is_blank() { <q>{entry.note}</q> }
         </div>

@@ -5,14 +5,16 @@ import time { Date }
 import ../../src/money { Currency, Money }
 import ../../src/painting { Details }
 import ../../src/roles { Role }
+import ../../src/sale { Terms }
 import ../../src/stay { Spot }
 import ../../src/venue { VenueDetails, VenueKind }
 import ../../src/works { ShownWork }
 
-table Say                 | text: Literal? {
-  days(count: Int)        | `{count, plural, one {# day} other {# days}}`
-  days_unseen(count: Int) | `{count, plural, =0 {Seen today} one {# day unseen} other {# days unseen}}`
-  sold_for(price: Text)   | `Sold for {price}`
+table Say                             | text: Literal? {
+  days(count: Int)                    | `{count, plural, one {# day} other {# days}}`
+  days_unseen(count: Int)             | `{count, plural, =0 {Seen today} one {# day unseen} other {# days unseen}}`
+  sold_for(price: Text)               | `Sold for {price}`
+  commission(sum: Text, percent: Int) | `{sum} ({percent}%)`
 }
 
 Say is translated
@@ -39,6 +41,10 @@ pub fn amount(count: Int, currency: Currency) -> Text {
 }
 
 pub fn money(sum: Money) -> Text { amount(sum.amount, sum.currency) }
+
+pub fn commission(terms: Terms, kept: Int) -> Text {
+  say(:commission(amount(kept, terms.currency), terms.commission))
+}
 
 pub fn description(painter: Str, details: Details) -> Text {
   price = details.price.map(asked => amount(asked, details.currency))
