@@ -7,6 +7,7 @@ import ./confirmations { Cast, confirm_as, market_at_hotel }
 import ./main { play }
 import ./people { Position, invited, person_named }
 import ./photos { photograph, stripes }
+import ./sales { gourdes, pay_as, take_back_as, write_off_as }
 import ./stay { Spot, findings }
 import ./studio { days_ago, hang, settle_as }
 import ./venues { add_venue }
@@ -37,6 +38,7 @@ test "only coordinators can tell what a member's email address is" with scenario
     for outsider in [copy bo, anonymous()] {
       _ = post_visit(outsider, hotel, market, :on_wall)
       photograph(outsider, market) catch _ {}
+      _ = post_sale_calls(outsider, market, 1)
     }
   })
 }
@@ -53,6 +55,7 @@ test "a contact can't tell what a member found at their venue" with scenarios {
     )
     confirm_as(hal, market, :on_wall)
     expect post_visit(hal, hotel, market, :on_wall).status() == 403
+    expect post_sale_calls(hal, market, 3) == [403, 403, 403, 403]
     expect photograph(hal, market) fails _
   })
 }
@@ -67,6 +70,7 @@ test "a contact can't tell whether a work has been left at another venue" with s
     _ = worlds.secretly(owner: ann, outsiders: [copy hal], () => ann.post_call(leaving))
     expect confirm_as(hal, market, :on_wall) fails _
     expect post_visit(hal, shop, market, :on_wall).status() == 403
+    expect post_sale_calls(hal, market, 3) == [403, 403, 403, 403]
     expect photograph(hal, market) fails _
   })
 }
@@ -74,6 +78,17 @@ test "a contact can't tell whether a work has been left at another venue" with s
 fn post_visit(client: TestClient, venue_id: Str, painting_id: Str, spot: Spot) -> Reply {
   (seen, answer) = (calls.Seen.of(List<Revision>()), Answer { painting_id, spot })
   client.post_call(Server.visits.record(venue_id, seen, [answer], days_ago(0)))
+}
+
+// Tries each call about a sale, and returns their statuses.
+fn post_sale_calls(client: TestClient, painting_id: Str, entry_count: Int) -> List<Int> {
+  seen = calls.Seen.of(Revision { painting_id, entry_count })
+  [
+    Server.sales.record(seen, gourdes(1_000, 10)),
+    Server.sales.pay(seen, 1),
+    Server.sales.write_off(seen),
+    Server.sales.take_back(seen, 0),
+  ].map(call => Int(client.post_call(call).status()))
 }
 
 // This is called for each of two venues, on one server.
@@ -90,7 +105,11 @@ fn set_up_users(name: Str) -> Customer {
   for spot in findings { observe_as(painter, market, spot) }
   confirm_as(contact, market, :gone)
   settle_as(painter, market, :accounted_for)
-  settle_as(painter, hang(painter, "Drums {name}", venue_id, 3), :sold)
+  drums = hang(painter, "Drums {name}", venue_id, 3)
+  settle_as(painter, drums, :sold)
+  pay_as(painter, drums, 100, "Paid by {name}")
+  write_off_as(painter, drums)
+  take_back_as(painter, drums, 1)
   Customer {
     people: [contact],
     staff: [copy admin, copy painter],  // Members may see what's at every venue.

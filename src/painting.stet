@@ -1,8 +1,8 @@
 // A painting, where it is, and the entries of its history.
 import time { Date }
 import server/backend_uploads { SavedFile }
-import ./money { Amount, Currency }
-import ./sale { Sale, Terms }
+import ./money { Amount, Currency, Money }
+import ./sale { CreditKind, Sale, Terms }
 import ./stay { Spot, Stay }
 
 pub type Title = Text
@@ -75,6 +75,8 @@ pub type Event =
   | confirmed(Spot)  // by the venue's contact
   | observed(Spot)   // by a member
   | settled(Outcome)
+  | credited(kind: CreditKind, sum: Money)
+  | taken_back(kind: CreditKind, sum: Money)
 
 // Whether the work is somewhere else afterwards. Every stay begins and ends with such an event.
 pub fn Event.is_move(self) -> Bool { self is :left | :settled(:returned | :sold | :lost) }

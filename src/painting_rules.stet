@@ -1,8 +1,9 @@
 // How a saved painting may change. `State.rules` asks each of these about every painting that any
 // change touches. They don't call the code that makes the changes, so a slip there can't bend them.
 import time { Date }
+import ./money { Currency }
 import ./painting { Entry, Painting }
-import ./sale { Sale }
+import ./sale { CreditKind, Sale }
 import ./stay { Report, Stay }
 
 // `before` is none for a painting that's being added, and `after` for one that's being removed.
@@ -117,6 +118,8 @@ pub fn PaintingChange.agrees_on_venue(self) -> Bool {
     :settled(:returned | :sold | :lost) => entry.venue_id == was_at and is_at is none
     :confirmed(_) | :observed(_) | :settled(:accounted_for) =>
       is_at is not none and entry.venue_id == is_at and was_at == is_at
+    // The change may have sold it too. `begins_sale_as_told` then has that come first.
+    :credited(_, _) | :taken_back(_, _) => entry.venue_id is none and is_at is none
   }
 }
 
@@ -133,9 +136,29 @@ pub fn PaintingChange.agrees_on_sale(self) -> Bool {
       and entry.venue_id == later?.venue_id
       and entry.terms == later?.terms
       and entry.day == (later?.day else entry.day)
-    :settled(:returned) => later is none
+    :settled(:returned) => later is none and (earlier?.paid() else 0) == 0
+    :credited(kind, sum) => @adds_to_sale(kind, sum.amount, sum.currency)
+    :taken_back(kind, sum) => @adds_to_sale(kind, -Int(sum.amount), sum.currency)
     else => earlier == later
   }
+}
+
+// Whether all that has changed in the sale is its total of that kind, and by just that amount.
+fn PaintingChange.adds_to_sale(self, kind: CreditKind, amount: Int, currency: Currency) -> Bool {
+  (before, some(later)) = @sales() else return false
+  opening = Sale { ..later, credits: [] }
+  earlier = before else opening
+  Sale { ..earlier, credits: [] } == opening
+    and later.terms.currency == currency
+    and later.paid() - earlier.paid() == (if kind is :payment { amount } else { 0 })
+    and later.written_off() - earlier.written_off() == if kind is :write_off { amount } else { 0 }
+}
+
+// `next` is the change's second entry, which is the payment if the sale was already paid.
+pub fn PaintingChange.begins_sale_as_told(self, next: Entry?) -> Bool {
+  (none, some(sale)) = @sales() else return true
+  paid: Int = if next?.event is some(:credited(:payment, sum)) { sum.amount } else { 0 }
+  @entry?.event == :settled(:sold) and sale.paid() == paid and sale.written_off() == 0
 }
 
 // The stay that a change begins, or gives another venue or first day.

@@ -7,6 +7,7 @@ import ./access
 import ./answers { Answer }
 import ./confirmations
 import ./haiti
+import ./money { Amount }
 import ./painting { Details, Note, Outcome, Photo, PlacedWork }
 import ./placement
 import ./roles
@@ -124,7 +125,10 @@ pub type MembersCall =
   | remove(id: Text)
   | leave(id: Text, venue_id: Text, day: Date, note: Note)
   | settle(seen: Seen<Revision>, outcome: Outcome, note: Note)
-  | record_sale(seen: Seen<Revision>, terms: Terms, note: Note)
+  | record_sale(seen: Seen<Revision>, terms: Terms, is_paid: Bool, note: Note)
+  | pay(seen: Seen<Revision>, amount: Amount, note: Note)
+  | write_off(seen: Seen<Revision>, note: Note)
+  | take_back(seen: Seen<Revision>, number: Int, note: Note)
   | visit(venue_id: Text, seen: Seen<List<Revision>>, answers: List<Answer>, day: Date)
 
 fn MembersCall.make(self, user: User, edit db: State, edit tx: Tx) {
@@ -144,7 +148,11 @@ fn MembersCall.make(self, user: User, edit db: State, edit tx: Tx) {
     :remove(id) => studio.remove(user, edit db, id)
     :leave(id, venue_id, day, note) => studio.leave(user, edit db, edit tx, id, venue_id, day, note)
     :settle(seen, outcome, note) => studio.settle(user, edit db, edit tx, seen, outcome, note)
-    :record_sale(seen, terms, note) => sales.record(user, edit db, edit tx, seen, terms, note)
+    :record_sale(seen, terms, is_paid, note) =>
+      sales.record(user, edit db, edit tx, seen, terms, is_paid, note)
+    :pay(seen, amount, note) => sales.pay(user, edit db, edit tx, seen, amount, note)
+    :write_off(seen, note) => sales.write_off(user, edit db, edit tx, seen, note)
+    :take_back(seen, number, note) => sales.take_back(user, edit db, edit tx, seen, number, note)
     :visit(venue_id, seen, answers, day) =>
       visits.record(user, edit db, edit tx, venue_id, seen, answers, day)
   }

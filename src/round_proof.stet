@@ -59,7 +59,8 @@ spec fn obeys(change: PaintingChange, closed_on: Date?) -> Bool {
     and change.keeps_flag()
     and change.keeps_latest_accounts()
     and change.agrees_on_venue()
-    and change.leaves_sale_to_painter()
+    and change.before?.sale() is none
+    and change.after?.sale() is none
     and change.agrees_on_sale()
     and begun_stay(change.before, change.after) is none
 }

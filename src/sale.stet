@@ -20,7 +20,52 @@ pub fn Terms.share(self) -> Int {
   @price - @commission_amount()
 }
 
-// `recorded_at` puts the sales of one day in order.
-pub data Sale { venue_id: Text, terms: Terms, day: Date, recorded_at: Moment }
+// A credit takes an amount off what's owed, in the sale's currency.
+pub type CreditKind = payment | write_off
 
-pub fn Sale.owed(self) -> Int { @terms.share() }
+pub data Credit { kind: CreditKind, amount: Amount, day: Date, is_taken_back: Bool = false }
+
+// `recorded_at` puts the sales of one day in order. A credit keeps its place in the list for good.
+pub data Sale {
+  venue_id: Text,
+  terms: Terms,
+  day: Date,
+  recorded_at: Moment,
+  credits: List<Credit> = [],
+} where standing(credits, :payment) + standing(credits, :write_off) <= terms.share()
+
+fn standing(credits: [Credit], kind: CreditKind) -> Int {
+  credits.sum(it => if it.kind == kind and not it.is_taken_back { Int(it.amount) } else { 0 })
+}
+
+pub fn Sale.paid(self) -> Int { standing(@credits, :payment) }
+pub fn Sale.written_off(self) -> Int { standing(@credits, :write_off) }
+
+pub fn Sale.owed(self) -> Int {
+  claim @paid() + @written_off() + result == @terms.share()
+  claim @paid() >= 0 and @written_off() >= 0 and result >= 0
+
+  @terms.share() - @paid() - @written_off()
+}
+
+// Returns none if that's more than is owed.
+pub fn Sale.with_credit(self, kind: CreditKind, amount: Amount, day: Date) -> Sale? {
+  claim (result is none) == (amount > @owed())
+  claim if result is some(later) { later.owed() == @owed() - amount }
+
+  if amount > @owed() { return none }
+  Sale { ..self, credits: @credits + [Credit { kind, amount, day }] }
+}
+
+// Returns none unless there's such a credit, and it still stands.
+pub fn Sale.without_credit(self, number: Int) -> Sale? {
+  claim (result is not none) == (@credits.get(number)?.is_taken_back == false)
+  claim if result is some(later) {
+    later.owed() == @owed() + @credits[number].amount and later.credits[number].is_taken_back
+  }
+
+  if @credits.get(number)?.is_taken_back != false { return none }
+  var credits = @credits
+  credits[number].is_taken_back = true
+  Sale { ..self, credits }
+}

@@ -63,6 +63,8 @@ test "a painter records the sale that a venue reported, as the form offers it" {
       "Sale price: 15,005 HTG",
       "Commission: 4,501 HTG (30%)",
       "Painter's share: 10,504 HTG",
+      "Paid: 0 HTG",
+      "Written off: 0 HTG",
       "Still owed: 10,504 HTG",
     ]
 
@@ -103,5 +105,21 @@ test "a work that's sold from home is asked for no price" {
     expect not tab.is_visible("Sale price")
     tab.click("Save")
     expect page_of(ann, market).work.status is :sold and ledger(tab).is_empty()
+  })
+}
+
+test "“Already paid” records one payment of the whole share, whatever the network does" {
+  play(() => {
+    Cast { ann, market, .. } = market_at_hotel()
+    tab = ann.open_tab("/paintings/{market}")
+    tab.click("Change its status")
+    tab.click("It was sold")
+    tab.type("Sale price", "5000")
+    tab.click("Already paid")
+    tab.set_network(each(:ok, :lost_request(1), :lost_reply(1)))
+    tab.click("Save")
+    scenarios.wait(45s)
+    expect tab.texts(css(".timeline strong")) == ["Payment of 5,000 HTG", "Sold", "Left for sale"]
+    expect ledger(tab)[3..] == ["Paid: 5,000 HTG", "Written off: 0 HTG", "Still owed: 0 HTG"]
   })
 }

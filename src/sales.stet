@@ -1,11 +1,12 @@
-// What a painter records of a sale at a venue.
+// What a painter records of a sale at a venue, and of the money that's owed for it.
 import calls { Seen }
 import server/backend { Tx, User }
 import ./access
 import ./haiti
 import ./history
-import ./painting { Entry, Note, Work }
-import ./sale { Sale, Terms }
+import ./money { Amount, Money }
+import ./painting { Entry, Event, Note, Painting, Work }
+import ./sale { CreditKind, Sale, Terms }
 import ./state { State }
 import ./studio
 import ./works { Revision }
@@ -16,24 +17,84 @@ export mutation record(
   edit tx: Tx,
   seen: Seen<Revision>,
   terms: Terms,
+  is_paid: Bool = false,
   note: Note = "",
 ) {
-  id = seen.value.painting_id
-  var painting = access.own_painting(db, user, id)
-  seen.check_unchanged(Revision(db, id))
-  venue_id = painting.stay()?.venue_id else fail studio.does_not_fit()
-
+  var work = own_work(db, user, seen)
+  venue_id = work.painting.stay()?.venue_id else fail studio.does_not_fit()
   day = haiti.today(tx.now)
-  entry = Entry {
-    event: :settled(:sold),
-    day,
-    recorded_on: day,
-    author_id: user.id,
-    venue_id,
-    note,
-    terms,
+  sale = Sale { venue_id, terms, day, recorded_at: tx.now }
+  work.painting.whereabouts = :sold_at_venue(sale)
+  history.record(edit db, work, Entry { ..new_entry(tx, :settled(:sold), note), venue_id, terms })
+  if is_paid {
+    credit(edit db, tx, work, :payment, Amount(terms.share()), "")
   }
+}
 
-  painting.whereabouts = :sold_at_venue(Sale { venue_id, terms, day, recorded_at: tx.now })
-  history.record(edit db, Work { id, painter_id: user.id, painting }, entry)
+export mutation pay(
+  user: User,
+  edit db: State,
+  edit tx: Tx,
+  seen: Seen<Revision>,
+  amount: Amount,
+  note: Note = "",
+) {
+  credit(edit db, tx, own_work(db, user, seen), :payment, amount, note)
+}
+
+export mutation write_off(
+  user: User,
+  edit db: State,
+  edit tx: Tx,
+  seen: Seen<Revision>,
+  note: Note = "",
+) {
+  work = own_work(db, user, seen)
+  owed = Amount.of(work.painting.sale()?.owed() else 0) else fail nothing_owed()
+  credit(edit db, tx, work, :write_off, owed, note)
+}
+
+// `number` is the place of a payment or a write-off among its sale's credits.
+export mutation take_back(
+  user: User,
+  edit db: State,
+  edit tx: Tx,
+  seen: Seen<Revision>,
+  number: Int,
+  note: Note = "",
+) {
+  work = own_work(db, user, seen)
+  sale = work.painting.sale()?.without_credit(number)
+    else fail calls.invalid("That has already been taken back.")
+  undone = sale.credits[number]
+  sum = Money { amount: undone.amount, currency: sale.terms.currency }
+  save(edit db, work, sale, new_entry(tx, :taken_back(undone.kind, sum), note))
+}
+
+// `seen` keeps the same money from being recorded from two screens.
+fn own_work(db: State, user: User, seen: Seen<Revision>) -> Work {
+  id = seen.value.painting_id
+  painting = access.own_painting(db, user, id)
+  seen.check_unchanged(Revision(db, id))
+  Work { id, painter_id: user.id, painting }
+}
+
+fn credit(edit db: State, tx: Tx, work: Work, kind: CreditKind, amount: Amount, note: Note) {
+  earlier = work.painting.sale() else fail nothing_owed()
+  sale = earlier.with_credit(kind, amount, haiti.today(tx.now))
+    else fail calls.invalid("That's more than is still owed.", field: "amount")
+  sum = Money { amount, currency: sale.terms.currency }
+  save(edit db, work, sale, new_entry(tx, :credited(kind, sum), note))
+}
+
+fn nothing_owed() -> calls.CallError { calls.invalid("Nothing is owed for this work.") }
+
+fn new_entry(tx: Tx, event: Event, note: Note) -> Entry {
+  day = haiti.today(tx.now)
+  Entry { event, day, recorded_on: day, author_id: tx.user_id, venue_id: none, note }
+}
+
+fn save(edit db: State, work: Work, sale: Sale, entry: Entry) {
+  painting = Painting { ..work.painting, whereabouts: :sold_at_venue(sale) }
+  history.record(edit db, Work { ..work, painting }, entry)
 }

@@ -1,13 +1,14 @@
 import calls { Edit }
+import tasks
 import server/scenarios { TestClient }
 import ./account { signed_in }
 import ./confirmations { Cast, confirm_as, market_at_hotel }
 import ./main { play }
-import ./money { Amount, Percent }
+import ./money { Percent }
 import ./painting { Details }
 import ./people { invited }
-import ./stay { sold_for }
-import ./studio { page_of, settle_as }
+import ./stay { march, sold_for }
+import ./studio { days_ago, page_of, settle_as, skip_to_march }
 import ./venues { correct_venue }
 import ./works { Offer, ShownSale }
 
@@ -25,6 +26,18 @@ fn revision(member: TestClient, id: Str) -> Seen<Revision> { Seen.of(page_of(mem
 
 pub fn sell(painter: TestClient, id: Str, terms: Terms, note: Str = "") {
   painter.send(Server.sales.record(revision(painter, id), terms, note: note))
+}
+
+pub fn pay_as(member: TestClient, id: Str, amount: Amount, note: Str = "") {
+  member.send(Server.sales.pay(revision(member, id), amount, note))
+}
+
+pub fn write_off_as(member: TestClient, id: Str) {
+  member.send(Server.sales.write_off(revision(member, id)))
+}
+
+pub fn take_back_as(member: TestClient, id: Str, number: Int) {
+  member.send(Server.sales.take_back(revision(member, id), number))
 }
 
 pub fn sale_of(member: TestClient, id: Str) -> ShownSale {
@@ -85,5 +98,154 @@ test "a sale at a venue needs its terms and its painter, and one from home has n
     expect sell(ann, market, gourdes(500, 10)) fails e and e.message.contains("doesn't fit")
     settle_as(ann, market, :sold)
     expect page_of(ann, market).work.status is :sold and page_of(ann, market).sale is none
+  })
+}
+
+// The hotel owes Ann 10,504 gourdes for Market.
+pub fn sold_at_hotel() -> Cast {
+  cast = market_at_hotel()
+  sell(cast.ann, cast.market, gourdes(15_005, 30))
+  cast
+}
+
+// What's paid, written off and owed.
+fn balance(member: TestClient, id: Str) -> (Int, Int, Int) {
+  sale = sale_of(member, id)
+  (sale.paid, sale.written_off, sale.owed)
+}
+
+fn in_gourdes(amount: Amount) -> Money { Money { amount, currency: :gourdes } }
+
+test "a sale is paid in parts, one is taken back and written off, and the history has each step" {
+  play(() => {
+    Cast { ann, market, .. } = sold_at_hotel()
+    unpaid = revision(ann, market)
+    skip_to_march(3)
+    pay_as(ann, market, 4_000, "In cash")
+    expect balance(ann, market) == (4_000, 0, 6_504)
+    expect pay_as(ann, market, 6_505) fails e and e.message == "That's more than is still owed."
+    for stale in [
+      Server.sales.pay(unpaid, 4_000),
+      Server.sales.write_off(unpaid),
+      Server.sales.take_back(unpaid, 0),
+    ] {
+      expect ann.send(stale) fails e and e.code == "changed_elsewhere"
+    }
+
+    pay_as(ann, market, 6_504)
+    expect write_off_as(ann, market) fails e and e.message == "Nothing is owed for this work."
+    take_back_as(ann, market, 0)
+    expect balance(ann, market) == (6_504, 0, 4_000)
+    expect take_back_as(ann, market, 0) fails e and e.message == "That has already been taken back."
+    write_off_as(ann, market)
+    expect balance(ann, market) == (6_504, 4_000, 0)
+    expect page_of(ann, market).history[..5].map(it => (it.event, it.day, it.note)) == [
+      (:credited(:write_off, in_gourdes(4_000)), march(3), ""),
+      (:taken_back(:payment, in_gourdes(4_000)), march(3), ""),
+      (:credited(:payment, in_gourdes(6_504)), march(3), ""),
+      (:credited(:payment, in_gourdes(4_000)), march(3), "In cash"),
+      (:settled(:sold), march(1), ""),
+    ]
+  })
+}
+
+test "nobody but its painter records a sale's money" {
+  play(() => {
+    Cast { ann, hal, market, .. } = sold_at_hotel()
+    pay_as(ann, market, 4_000)
+    seen = revision(ann, market)
+    for other in [invited("Bo"), signed_in("admin"), copy hal] {
+      for call in [
+        Server.sales.pay(seen, 1),
+        Server.sales.write_off(seen),
+        Server.sales.take_back(seen, 0),
+      ] {
+        expect other.send(call) fails e and e.kind is :forbidden
+      }
+    }
+
+    expect balance(ann, market) == (4_000, 0, 6_504)
+  })
+}
+
+test "of several changes that are sent from the same screen at once, just one is saved" {
+  play(() => {
+    Cast { ann, market, .. } = sold_at_hotel()
+    seen = revision(ann, market)
+    simulate(only: [], () => {
+      racing = [
+        ann.new_call(Server.sales.pay(seen, 4_000)),
+        ann.new_call(Server.sales.pay(seen, 4_000)),
+        ann.new_call(Server.studio.settle(seen, :returned)),
+      ]
+
+      _ = tasks.map_index(3, i => racing[i].send())
+      page = page_of(ann, market)
+      expect page.history.size == 3 and (page.sale is none or page.sale?.owed == 6_504)
+    })
+  })
+}
+
+test "a paid sale is saved whole and once, even if the server crashes or its disk fails" {
+  play(() => {
+    Cast { ann, market, .. } = market_at_hotel()
+    selling = Server.sales.record(revision(ann, market), gourdes(5_000, 30), is_paid: true)
+    same_call = ann.with_header("idempotency-key", "first-sale")
+    _ = simulate(() => same_call.post_call(selling))
+    same_call.send(selling)
+    expect page_of(ann, market).history.size == 3 and balance(ann, market) == (3_500, 0, 0)
+  })
+}
+
+type Few = Int where 1 <= it <= 6
+type Place = Int where -1 <= it <= 3
+type Move = pay(Few) | write_off | take_back(Place) | sell_again(price: Few, is_paid: Bool)
+type Moves = List<Move> where 8 <= it.size <= 16
+
+// The model keeps running totals, and a slip for each thing that may still be taken back.
+test "a sale's money agrees with a model, through cancellings and new sales" (moves: Moves) {
+  set_time_limit(5m)
+  play(() => {
+    Cast { ann, hotel, market, .. } = market_at_hotel()
+    sell(ann, market, dollars(19, 50))
+    var paid = 0, written_off = 0, owed = 10, slips = List<(Int, Int)?>()
+    for move in moves {
+      match move {
+        :pay(amount) if amount > owed => expect pay_as(ann, market, amount) fails _
+        :pay(amount) => {
+          pay_as(ann, market, amount)
+          slips.push((amount, 0))
+          (paid, owed) = (paid + amount, owed - amount)
+        }
+        :write_off if owed == 0 => expect write_off_as(ann, market) fails _
+        :write_off => {
+          write_off_as(ann, market)
+          slips.push((0, owed))
+          (written_off, owed) = (written_off + owed, 0)
+        }
+        :take_back(number) => if slips.get(number) is some(some((payment, write_off))) {
+          take_back_as(ann, market, number)
+          (paid, written_off) = (paid - payment, written_off - write_off)
+          owed += payment + write_off
+          slips[number] = none
+        } else {
+          expect take_back_as(ann, market, number) fails e and e.kind is :invalid
+        }
+        :sell_again(_, _) if paid > 0 =>
+          expect settle_as(ann, market, :returned) fails e and e.message.contains("stands")
+        :sell_again(price, is_paid) => {
+          settle_as(ann, market, :returned)
+          expect take_back_as(ann, market, 0) fails e and e.kind is :invalid
+          expect pay_as(ann, market, 1) fails e and e.kind is :invalid
+          ann.send(Server.studio.leave(market, hotel, days_ago(0)))
+          ann.send(Server.sales.record(revision(ann, market), dollars(price, 0), is_paid: is_paid))
+          (paid, written_off, owed) = if is_paid { (Int(price), 0, 0) } else { (0, 0, Int(price)) }
+          slips.clear()
+          if is_paid { slips.push((price, 0)) }
+        }
+      }
+
+      expect balance(ann, market) == (paid, written_off, owed)
+    }
   })
 }

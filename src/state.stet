@@ -232,6 +232,14 @@ pub State is saved_state.Stored {
       all_entries(before, after, tx, change => change.agrees_on_sale()),
     )
     proved require applied_entry
+
+    began_sale = tx.keeps_rule(
+      "a sale begins with its own entry, and with no money but what the next one records",
+      all_paintings(before, after, tx, change => {
+        change.begins_sale_as_told(opened(added_entry(before, after, change.id, skipped: 1)))
+      }),
+    )
+    proved require began_sale
   }
 }
 
@@ -281,11 +289,11 @@ pub fn describe_change(
   }
 }
 
-fn added_entry(before: State, after: State, painting_id: Text) -> Private<Entry>? {
-  spec next = (painting_id, before.history.count_under(painting_id))
+fn added_entry(before: State, after: State, painting_id: Text, skipped: u8 = 0) -> Private<Entry>? {
+  spec next = (painting_id, before.history.count_under(painting_id) + skipped)
   claim if before.history.row(next) is none { identical(result, after.history.row(next)) }
 
-  number = before.history.count_under(painting_id)
+  number = before.history.count_under(painting_id) + skipped
   if before.history.has((painting_id, number)) { return none }
   after.history.get((painting_id, number))
 }

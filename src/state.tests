@@ -3,8 +3,9 @@
 // rule could refuse the change in its place.
 import server/attachments
 import server/backend_uploads { SavedFile }
+import ./money { Amount, Money }
 import ./painting { Details, Event, Photo, Whereabouts }
-import ./sale { Sale }
+import ./sale { CreditKind, Sale }
 import ./sales { gourdes }
 import ./stay { Missing, Stay, march, report, sold_for }
 import ./venue { VenueDetails }
@@ -552,4 +553,46 @@ test "what an entry says of a sale is saved in that sale" {
   sold = Whereabouts.sold_at_venue(hotel_sale())
   expect refusal_of_sale(sold, sold, [later_entry(:settled(:returned))])
     == "what an entry says of a sale is saved in that sale"
+}
+
+fn with_credit(kind: CreditKind, amount: Amount, sale: Sale = hotel_sale()) -> Whereabouts {
+  :sold_at_venue(sale.with_credit(kind, amount, march(9)) else panic("that much is owed"))
+}
+
+fn credit_entry(kind: CreditKind, amount: Amount) -> Entry {
+  later_entry(:credited(kind, Money { amount, currency: :gourdes }))
+}
+
+test "money moves a sale by just what its entry says" {
+  (kind, other_kind) =
+    each((CreditKind.payment, CreditKind.write_off), (CreditKind.write_off, CreditKind.payment))
+  (unpaid, credited) = (Whereabouts.sold_at_venue(hotel_sale()), with_credit(kind, 700))
+  undoing = later_entry(:taken_back(kind, Money { amount: 700, currency: :gourdes }))
+  expect refusal_of_sale(unpaid, credited, [credit_entry(kind, 700)]) is none
+  expect refusal_of_sale(credited, unpaid, [undoing]) is none
+
+  in_dollars = later_entry(:credited(kind, Money { amount: 700, currency: :dollars }))
+  for told in [credit_entry(kind, 699), credit_entry(other_kind, 700), in_dollars, undoing] {
+    expect refusal_of_sale(unpaid, credited, [told]) == sale_rule
+  }
+
+  repriced = with_credit(kind, 700, Sale { ..hotel_sale(), terms: gourdes(2_000, 30) })
+  expect refusal_of_sale(unpaid, repriced, [credit_entry(kind, 700)]) == sale_rule
+  expect refusal_of_sale(unpaid, credited, []) == sale_rule
+  expect refusal_of_sale(unpaid, unpaid, [credit_entry(kind, 700)])
+    == "what an entry says of a sale is saved in that sale"
+}
+
+test "a payment keeps a sale from being cancelled, and a write-off doesn't" {
+  back = [later_entry(:settled(:returned))]
+  expect refusal_of_sale(with_credit(:payment, 1), :with_painter, back) == sale_rule
+  expect refusal_of_sale(with_credit(:write_off, 700), :with_painter, back) is none
+}
+
+test "a sale begins with its own entry, and with no money but what the next one records" {
+  rule = "a sale begins with its own entry, and with no money but what the next one records"
+  (hung, paid) = (Whereabouts.at_venue(Stay("hotel", march(1))), with_credit(:payment, 700))
+  expect refusal_of_sale(hung, paid, [sale_entry(), credit_entry(:payment, 700)]) is none
+  expect refusal_of_sale(hung, paid, [credit_entry(:payment, 700)]) == rule
+  expect refusal_of_sale(hung, with_credit(each(:payment, :write_off), 700), [sale_entry()]) == rule
 }

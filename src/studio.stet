@@ -109,6 +109,10 @@ export mutation settle(
     fail calls.invalid("A sale at a venue needs a price, a currency and a commission.")
   }
 
+  if outcome is :returned and painting.sale() is some(sale) and sale.paid() > 0 {
+    fail calls.invalid("A payment for this sale stands. Take it back first.")
+  }
+
   (day, venue_id) = (haiti.today(tx.now), painting.stay()?.venue_id)
   entry = Entry {
     event: :settled(outcome),

@@ -8,7 +8,7 @@ import ./history { ShownEntry }
 import ./money { Amount, Currency, Money, Percent }
 import ./painting { Details, Outcome, Work }
 import ./placement
-import ./sale { Sale, Terms }
+import ./sale { Credit, Sale, Terms }
 import ./state { State }
 import ./stay { Missing, Report, Spot, Stay }
 
@@ -54,7 +54,10 @@ pub data ShownSale {
   terms: Terms,
   commission_amount: Int,
   share: Int,
+  paid: Int,
+  written_off: Int,
   owed: Int,
+  credits: List<Credit>,
 }
 
 // What the form for a sale starts with.
@@ -114,7 +117,10 @@ fn show_sale(db: State, member: Member, sale: Sale) -> ShownSale {
     terms: sale.terms,
     commission_amount: sale.terms.commission_amount(),
     share: sale.terms.share(),
+    paid: sale.paid(),
+    written_off: sale.written_off(),
     owed: sale.owed(),
+    credits: sale.credits,
   }
 }
 

@@ -366,5 +366,15 @@
   "site/src/timeline.Say.terms: {price}, with {percent}% commission": "{price}, avec {percent} % de commission",
   "text: Commission": "Commission",
   "text: Painter's share": "Part du peintre",
-  "text: Still owed": "Reste dû"
+  "text: Still owed": "Reste dû",
+  "site/src/words.Say.payment: Payment of {sum}": "Paiement de {sum}",
+  "site/src/words.Say.write_off: Write-off of {sum}": "Abandon de {sum}",
+  "site/src/timeline.Say.taken_back: Taken back: {credit}": "Annulé : {credit}",
+  "text: Paid": "Payé",
+  "text: Written off": "Abandonné",
+  "text: Already paid": "Déjà payé",
+  "text: A payment for this sale stands. Take it back first.": "Un paiement est enregistré pour cette vente. Annulez-le d’abord.",
+  "text: That has already been taken back.": "Cela a déjà été annulé.",
+  "text: That's more than is still owed.": "C’est plus que ce qui reste dû.",
+  "text: Nothing is owed for this work.": "Rien n’est dû pour cette œuvre."
 }

@@ -366,5 +366,15 @@
   "site/src/timeline.Say.terms: {price}, with {percent}% commission": "{price}, ak {percent}% komisyon",
   "text: Commission": "Komisyon",
   "text: Painter's share": "Pa pent lan",
-  "text: Still owed": "Rès pou peye"
+  "text: Still owed": "Rès pou peye",
+  "site/src/words.Say.payment: Payment of {sum}": "Peman {sum}",
+  "site/src/words.Say.write_off: Write-off of {sum}": "Dèt {sum} efase",
+  "site/src/timeline.Say.taken_back: Taken back: {credit}": "Anile: {credit}",
+  "text: Paid": "Peye",
+  "text: Written off": "Dèt efase",
+  "text: Already paid": "Yo deja peye m",
+  "text: A payment for this sale stands. Take it back first.": "Gen yon peman ki anrejistre pou vant sa a. Anile l anvan.",
+  "text: That has already been taken back.": "Sa anile deja.",
+  "text: That's more than is still owed.": "Sa plis pase rès pou peye a.",
+  "text: Nothing is owed for this work.": "Yo pa dwe anyen pou tablo sa a."
 }

@@ -102,6 +102,7 @@ view TermsFields(offer: Offer) {
       required
     />
   </div>
+  <label><input type="checkbox" name="is_paid"/>{translate("Already paid")}</label>
 }
 
 fn choice(outcome: Outcome) -> Text {

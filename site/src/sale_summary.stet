@@ -23,6 +23,10 @@ pub view SaleSummary(sale: ShownSale) {
     <dd>{words.commission(sale.terms, sale.commission_amount)}</dd>
     <dt>{translate("Painter's share")}</dt>
     <dd>{words.amount(sale.share, @currency)}</dd>
+    <dt>{translate("Paid")}</dt>
+    <dd>{words.amount(sale.paid, @currency)}</dd>
+    <dt>{translate("Written off")}</dt>
+    <dd>{words.amount(sale.written_off, @currency)}</dd>
     <dt class="total">{translate("Still owed")}</dt>
     <dd class="total">{words.amount(sale.owed, @currency)}</dd>
   </dl>

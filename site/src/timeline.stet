@@ -8,6 +8,7 @@ table Say                          | text: Literal? {
   recorded(date: Text)             | `recorded on {date}`
   said_sold(price: Text)           | `Said to be sold for {price}`
   terms(price: Text, percent: Int) | `{price}, with {percent}% commission`
+  taken_back(credit: Text)         | `Taken back: {credit}`
 }
 
 Say is translated
@@ -56,5 +57,7 @@ fn headline(event: Event) -> Text {
     :settled(:sold) => translate("Sold")
     :settled(:lost) => translate("Given up as lost")
     :settled(:accounted_for) => translate("Accounted for by its painter")
+    :credited(kind, sum) => words.credit(kind, sum)
+    :taken_back(kind, sum) => say(:taken_back(words.credit(kind, sum)))
   }
 }

@@ -5,7 +5,7 @@ import time { Date }
 import ../../src/money { Currency, Money }
 import ../../src/painting { Details }
 import ../../src/roles { Role }
-import ../../src/sale { Terms }
+import ../../src/sale { CreditKind, Terms }
 import ../../src/stay { Spot }
 import ../../src/venue { VenueDetails, VenueKind }
 import ../../src/works { ShownWork }
@@ -15,6 +15,8 @@ table Say                             | text: Literal? {
   days_unseen(count: Int)             | `{count, plural, =0 {Seen today} one {# day unseen} other {# days unseen}}`
   sold_for(price: Text)               | `Sold for {price}`
   commission(sum: Text, percent: Int) | `{sum} ({percent}%)`
+  payment(sum: Text)                  | `Payment of {sum}`
+  write_off(sum: Text)                | `Write-off of {sum}`
 }
 
 Say is translated
@@ -44,6 +46,13 @@ pub fn money(sum: Money) -> Text { amount(sum.amount, sum.currency) }
 
 pub fn commission(terms: Terms, kept: Int) -> Text {
   say(:commission(amount(kept, terms.currency), terms.commission))
+}
+
+pub fn credit(kind: CreditKind, sum: Money) -> Text {
+  match kind {
+    :payment => say(:payment(money(sum)))
+    :write_off => say(:write_off(money(sum)))
+  }
 }
 
 pub fn description(painter: Str, details: Details) -> Text {
