@@ -3,7 +3,8 @@ import test_tabs { css, in_row }
 import server/scenarios
 import ./confirmations { Cast, market_at_hotel }
 import ./main { play }
-import ./sales { dollars, sale_of }
+import ./people { invited }
+import ./sales { dollars, pay_as, sale_of, sold_at_hotel }
 import ./studio { page_of, settle_as, skip_to_march }
 import ./venues { correct_venue, reported_sold_on_march_10 }
 import ./visits { observe_on }
@@ -121,5 +122,77 @@ test "“Already paid” records one payment of the whole share, whatever the ne
     scenarios.wait(45s)
     expect tab.texts(css(".timeline strong")) == ["Payment of 5,000 HTG", "Sold", "Left for sale"]
     expect ledger(tab)[3..] == ["Paid: 5,000 HTG", "Written off: 0 HTG", "Still owed: 0 HTG"]
+  })
+}
+
+fn pay_by_form(tab: test_tabs.BrowserTab, amount: Str) {
+  tab.click("Record a payment")
+  tab.type("Amount paid", amount)
+  tab.click("Save")
+}
+
+test "a painter records payments, takes one back and writes off the rest" {
+  play(() => {
+    Cast { ann, market, .. } = sold_at_hotel()
+    tab = ann.open_tab("/paintings/{market}")
+    pay_by_form(tab, "4000")
+    expect ledger(tab)[3..] == ["Paid: 4,000 HTG", "Written off: 0 HTG", "Still owed: 6,504 HTG"]
+    pay_by_form(tab, "0")
+    expect tab.is_visible("Enter a whole amount, from 1 to a billion.")
+    tab.type("Amount paid", "6505")
+    tab.click("Save")
+    expect tab.is_visible("That's more than is still owed.")
+    tab.type("Amount paid", "6504")
+    tab.click("Save")
+    expect not tab.is_visible("Record a payment") and not tab.is_visible("Write off the rest")
+
+    tab.click(css(".credits li:first-child button"))
+    expect tab.has_text(css("dialog"), "Payment of 4,000 HTG")
+    tab.type("Note for members (optional)", "The check bounced")
+    tab.click("Save")
+    tab.click("Write off the rest")
+    expect tab.is_visible("Still owed: 4,000 HTG")
+    tab.click("Save")
+    expect ledger(tab)[3..] == ["Paid: 6,504 HTG", "Written off: 4,000 HTG", "Still owed: 0 HTG"]
+    expect tab.count(css(".credits li")) == 2
+    expect tab.texts(css(".timeline strong, .timeline q")) == [
+      "Write-off of 4,000 HTG", "Taken back: Payment of 4,000 HTG", "The check bounced",
+      "Payment of 6,504 HTG", "Payment of 4,000 HTG", "Sold", "Left for sale",
+    ]
+
+    other = invited("Bo").open_tab("/paintings/{market}")
+    expect ledger(other) == ledger(tab) and other.count(css(".credits")) == 0
+  })
+}
+
+test "a payment that was filled in before another is refused, whether or not its tab has heard" {
+  play(() => {
+    Cast { ann, market, .. } = sold_at_hotel()
+    (stale, tab) = (ann.open_tab("/paintings/{market}"), ann.open_tab("/paintings/{market}"))
+    stale.click("Record a payment")
+    stale.type("Amount paid", "4000")
+    stale.set_network(each(:ok, :offline))
+    pay_by_form(tab, "4000")
+    scenarios.wait(5s)
+    stale.set_network(:ok)
+    stale.click("Save")
+    scenarios.wait(45s)
+    expect stale.has_text(css("dialog"), "changed since") and sale_of(ann, market).paid == 4_000
+  })
+}
+
+test "a work comes back only once its payment has been taken back" {
+  play(() => {
+    Cast { ann, market, .. } = sold_at_hotel()
+    pay_as(ann, market, 4_000)
+    tab = ann.open_tab("/paintings/{market}")
+    for press in ["Change its status", "It's back with me", "Save"] { tab.click(press) }
+    expect tab.is_visible("A payment for this sale stands. Take it back first.")
+    for press in ["Cancel", "Take back", "Save", "Change its status", "It's back with me", "Save"] {
+      tab.click(press)
+    }
+
+    expect tab.is_visible("With its painter") and ledger(tab).is_empty()
+    expect tab.is_visible("15,005 HTG, with 30% commission")
   })
 }

@@ -373,8 +373,15 @@
   "text: Paid": "Payé",
   "text: Written off": "Abandonné",
   "text: Already paid": "Déjà payé",
-  "text: A payment for this sale stands. Take it back first.": "Un paiement est enregistré pour cette vente. Annulez-le d’abord.",
+  "text: A payment for this sale stands. Take it back first.": "Un paiement est enregistré pour cette vente. Revenez d’abord dessus.",
   "text: That has already been taken back.": "Cela a déjà été annulé.",
   "text: That's more than is still owed.": "C’est plus que ce qui reste dû.",
-  "text: Nothing is owed for this work.": "Rien n’est dû pour cette œuvre."
+  "text: Nothing is owed for this work.": "Rien n’est dû pour cette œuvre.",
+  "site/src/money_forms.Say.owed: Still owed: {sum}": "Reste dû : {sum}",
+  "text: Record a payment": "Noter un paiement",
+  "text: Write off the rest": "Abandonner le reste",
+  "text: Take back": "Revenir dessus",
+  "text: Amount paid": "Montant payé",
+  "text: Write off all that's still owed?": "Abandonner tout ce qui reste dû ?",
+  "text: Take this back? Its amount will be owed again.": "Revenir dessus ? Ce montant sera de nouveau dû."
 }

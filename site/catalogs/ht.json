@@ -369,12 +369,19 @@
   "text: Still owed": "Rès pou peye",
   "site/src/words.Say.payment: Payment of {sum}": "Peman {sum}",
   "site/src/words.Say.write_off: Write-off of {sum}": "Dèt {sum} efase",
-  "site/src/timeline.Say.taken_back: Taken back: {credit}": "Anile: {credit}",
+  "site/src/timeline.Say.taken_back: Taken back: {credit}": "Retire: {credit}",
   "text: Paid": "Peye",
   "text: Written off": "Dèt efase",
   "text: Already paid": "Yo deja peye m",
-  "text: A payment for this sale stands. Take it back first.": "Gen yon peman ki anrejistre pou vant sa a. Anile l anvan.",
-  "text: That has already been taken back.": "Sa anile deja.",
+  "text: A payment for this sale stands. Take it back first.": "Gen yon peman ki anrejistre pou vant sa a. Retire l anvan.",
+  "text: That has already been taken back.": "Ou retire sa deja.",
   "text: That's more than is still owed.": "Sa plis pase rès pou peye a.",
-  "text: Nothing is owed for this work.": "Yo pa dwe anyen pou tablo sa a."
+  "text: Nothing is owed for this work.": "Yo pa dwe anyen pou tablo sa a.",
+  "site/src/money_forms.Say.owed: Still owed: {sum}": "Rès pou peye: {sum}",
+  "text: Record a payment": "Note yon peman",
+  "text: Write off the rest": "Efase rès dèt la",
+  "text: Take back": "Retire sa",
+  "text: Amount paid": "Montan yo peye",
+  "text: Write off all that's still owed?": "Efase tout rès dèt la?",
+  "text: Take this back? Its amount will be owed again.": "Retire sa? Y ap dwe montan sa a ankò."
 }

@@ -4,6 +4,7 @@ import icons { Icon }
 import messages { translate }
 import ../../src/works { ShownStay, WorkPage }
 import ./layout { Shell }
+import ./money_forms { MoneyButtons }
 import ./moving_forms { LeaveDialog, SettleDialog }
 import ./painting_forms { DeleteButton, EditPaintingDialog }
 import ./photo_upload { PhotoUpload }
@@ -46,6 +47,7 @@ view PaintingScreen(id: Text) at "/paintings/{id}" in Shell {
         <StaySummary stay={stay}/>
       } else if @page.sale is some(sale) {
         <SaleSummary sale={sale}/>
+        if @page.is_mine { <MoneyButtons sale={sale} revision={@page.revision}/> }
       } else {
         <h2>{words.whereabouts(@work)}</h2>
         <p class="muted">{translate("It isn't at a venue, so no days are being counted.")}</p>
