@@ -4,7 +4,7 @@ import calls
 import time { Date }
 import server/backend { User }
 import server/private_rows { Private }
-import ./painting { Entry, Painting, Photo, PlacedWork, Work }
+import ./painting { Debt, Entry, Painting, Photo, PlacedWork, Work }
 import ./placement
 import ./roles
 import ./state { State, closing_of, opened }
@@ -111,6 +111,11 @@ fn ids_at(db: State, venue_id: Str) -> List<Text> {
   db.paintings.all_with_key(it => it.venue, venue_id).keys()
 }
 
+pub fn debts_of(db: State, member: Member, venue_id: Str) -> List<Debt> {
+  member.open_works(db.paintings.all_with_key(it => it.debtor, venue_id).to_list())
+    .filter_map(work => work.debt())
+}
+
 pub fn not_at_venue() -> calls.CallError {
   calls.not_found("One of those works is no longer at this venue. Check the list, and try again.")
 }
@@ -160,6 +165,15 @@ pub fn consigned_work(db: State, contact: Contact, id: Str) -> PlacedWork {
   stored = db.paintings.get(id) else fail not_at_venue()
   Work { id, painter_id: stored.owner, painting: unlock(stored) }.at(contact.venue_id)
     else fail not_at_venue()
+}
+
+pub fn own_debts(db: State, contact: Contact) -> List<Debt> {
+  db.paintings
+    .all_with_key(it => it.debtor, contact.venue_id)
+    .to_list()
+    .filter_map(
+      ((id, stored)) => Work { id, painter_id: stored.owner, painting: unlock(stored) }.debt()
+    )
 }
 
 // The reminders ask this on a contact's behalf.

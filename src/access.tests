@@ -7,7 +7,7 @@ import ./confirmations { Cast, confirm_as, market_at_hotel }
 import ./main { play }
 import ./people { Position, invited, person_named }
 import ./photos { photograph, stripes }
-import ./sales { gourdes, pay_as, take_back_as, write_off_as }
+import ./sales { gourdes, pay_as, sell, take_back_as, write_off_as }
 import ./stay { Spot, findings }
 import ./studio { days_ago, hang, settle_as }
 import ./venues { add_venue }
@@ -38,8 +38,13 @@ test "only coordinators can tell what a member's email address is" with scenario
     for outsider in [copy bo, anonymous()] {
       _ = post_visit(outsider, hotel, market, :on_wall)
       photograph(outsider, market) catch _ {}
-      _ = post_sale_calls(outsider, market, 1)
     }
+
+    sell(bo, market, gourdes(1_000, 10))
+    pay_as(bo, market, 1)
+    write_off_as(bo, market)
+    take_back_as(bo, market, 0)
+    expect post_sale_calls(anonymous(), market, 5) == [401, 401, 401, 401]
   })
 }
 
@@ -72,6 +77,29 @@ test "a contact can't tell whether a work has been left at another venue" with s
     expect post_visit(hal, shop, market, :on_wall).status() == 403
     expect post_sale_calls(hal, market, 3) == [403, 403, 403, 403]
     expect photograph(hal, market) fails _
+  })
+}
+
+test "a contact can't tell a sale's notes, how it was settled, or what another venue owes"
+    with scenarios {
+  set_time_limit(5m)
+  is_own_venue = each(true, false)
+  two_worlds.run(play, worlds => {
+    Cast { ann, hal, hotel, market } = market_at_hotel()
+    drums = hang(ann, "Drums", if is_own_venue { hotel } else { add_venue(ann, "Shop") }, 1)
+    sell(ann, drums, gourdes(1_000, 10))
+    seen = calls.Seen.of(Revision { painting_id: drums, entry_count: 2 })
+    _ = worlds.secretly_either(
+      owner: ann,
+      outsiders: [copy hal],
+      () => ann.post_call(Server.sales.pay(seen, if is_own_venue { 900 } else { 1 }, "In cash")),
+      () => ann.post_call(Server.sales.write_off(seen, "They never pay")),
+    )
+    sell(ann, market, gourdes(500, 10))
+    expect confirm_as(hal, drums, :on_wall) fails _
+    expect post_visit(hal, hotel, drums, :on_wall).status() == 403
+    expect post_sale_calls(hal, drums, 3) == [403, 403, 403, 403]
+    expect photograph(hal, drums) fails _
   })
 }
 
@@ -114,8 +142,8 @@ fn set_up_users(name: Str) -> Customer {
     people: [contact],
     staff: [copy admin, copy painter],  // Members may see what's at every venue.
     staff_only: [
-      "/_calls/people/*", "/_calls/photos/*", "/_calls/sales/*", "/_calls/studio/*",
-      "/_calls/venues/*", "/_calls/visits/*", "/_calls/works/*",
+      "/_calls/debts/*", "/_calls/people/*", "/_calls/photos/*", "/_calls/sales/*",
+      "/_calls/studio/*", "/_calls/venues/*", "/_calls/visits/*", "/_calls/works/*",
     ],
     refused: [(signed_out, "/_calls/account/me"), (painter, "/_calls/people/*")],
     leavers: [(leaver, admin.new_call(disabling))],

@@ -6,6 +6,7 @@ import server/backend { Now, Tx, User }
 import ./access { Contact }
 import ./account
 import ./answers { Answer, are_fair, check_any, check_unanswered, given_twice, none_given }
+import ./debts { Unpaid }
 import ./haiti
 import ./history
 import ./notices { Notice }
@@ -54,6 +55,10 @@ pub fn consigned(db: State, contact: Contact, today: Date) -> List<Consigned> {
     last_word: work.stay.venue_word.map(report => works.show_report(db, report)),
     is_due: work.stay.is_confirmation_due(today),
   })
+}
+
+export query unpaid_sales(user: User, db: State, now: Now) -> Unpaid {
+  Unpaid(db, access.own_debts(db, access.contact(db, user)), haiti.today(now))
 }
 
 export mutation send(user: User, edit db: State, edit tx: Tx, answers: List<Answer>) {

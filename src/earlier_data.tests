@@ -10,6 +10,7 @@
 import time { Date }
 import server/scenarios { TestClient, anonymous, checkpoint, kill, start }
 import ./account { mailed_code, signed_in }
+import ./debts
 import ./main { play_with_files }
 import ./reset
 import ./stay { Spot, march }
@@ -122,6 +123,7 @@ test "data from before sales had prices opens as it was, and its sold work can c
     expect page_of(ann, market).history.map(it => (it.event, it.venue, it.note))
       == [(:settled(:sold), "Hotel", "To a guest"), (:left, "Hotel", "")]
     expect ann.send(Server.venues.one(gone.venue_id)).details.commission == 0
+    expect ann.send(Server.debts.debtors()).is_empty() and page_of(ann, market).sale is none
 
     settle_as(ann, market, :returned)
     expect page_of(ann, market).work.status is :with_painter

@@ -24,6 +24,7 @@ import ./state { database }
 claim never uses private_rows.read_as except [
   access.Member.open,
   access.consigned_work,
+  access.own_debts,
   state.State.rules,
 ]
 
@@ -35,6 +36,9 @@ claim never uses access.consigned_work except [
   access.photo,
   notices.remind_each_monday,
 ]
+
+// This is the only way to a sale on a contact's behalf, and privacy.stet covers it too.
+claim never uses access.own_debts except [confirmations.unpaid_sales]
 
 fn main() {
   system.private_file_modes()  // so that this machine's other users can't read what it saves

@@ -95,6 +95,27 @@ pub data Entry {
 // A painting, with the ids that it's saved under.
 pub data Work { id: Text, painter_id: Text, painting: Painting }
 
+// An unpaid sale. Its venue's contact may know all of this.
+pub data Debt {
+  painting_id: Text,
+  painter_id: Text,
+  title: Text,
+  venue_id: Text,
+  terms: Terms,
+  day: Date,
+  recorded_at: Moment,
+  owed: Int,
+}
+
+// Returns none unless something is owed for the work.
+pub fn Work.debt(self) -> Debt? {
+  sale = try @painting.sale()
+  Sale { venue_id, terms, day, recorded_at, .. } = sale
+  (title, owed) = (@painting.details.title, sale.owed())
+  if owed == 0 { return none }
+  Debt { painting_id: @id, painter_id: @painter_id, title, venue_id, terms, day, recorded_at, owed }
+}
+
 // A work that's known to be at a venue, with its stay taken out to read or edit.
 pub data PlacedWork { id: Text, painter_id: Text, painting: Painting, stay: Stay }
 

@@ -6,6 +6,7 @@ import server/backend { Now, Tx, User }
 import ./access
 import ./answers { Answer }
 import ./confirmations
+import ./debts
 import ./haiti
 import ./money { Amount }
 import ./painting { Details, Note, Outcome, Photo, PlacedWork }
@@ -118,6 +119,9 @@ pub type MembersCall =
   | venue_choices
   | to_visit
   | checklist(venue_id: Text)
+  | owed_to_me
+  | owed_by(venue_id: Text)
+  | debtors
   | add_venue(VenueDetails)
   | correct_venue(id: Text, change: Edit<VenueDetails>)
   | add_work(Details)
@@ -141,6 +145,9 @@ fn MembersCall.make(self, user: User, edit db: State, edit tx: Tx) {
     :venue_choices => _ = venues.choices(user, db)
     :to_visit => _ = venues.to_visit(user, db, tx.now)
     :checklist(venue_id) => _ = visits.checklist(user, db, tx.now, venue_id)
+    :owed_to_me => _ = debts.owed_to_me(user, db, tx.now)
+    :owed_by(venue_id) => _ = debts.owed_by(user, db, tx.now, venue_id)
+    :debtors => _ = debts.debtors(user, db)
     :add_venue(details) => _ = venues.add(user, edit db, edit tx, details)
     :correct_venue(id, change) => _ = venues.correct(user, edit db, id, change)
     :add_work(details) => _ = studio.add(user, edit db, edit tx, details)

@@ -5,6 +5,7 @@ import server/verbs { Verbs }
 import ./account
 import ./account_mail
 import ./confirmations
+import ./debts
 import ./notices
 import ./people
 import ./photos
@@ -27,6 +28,7 @@ pub fn config() -> http.Config {
 pub fn add(edit router: backend.Router) {
   account.add_routes(edit router)
   confirmations.add_routes(edit router)
+  debts.add_routes(edit router)
   people.add_routes(edit router)
   photos.add_routes(edit router)
   reset.add_routes(edit router)

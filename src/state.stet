@@ -23,12 +23,19 @@ pub VenueIndexes is store.Indexes<Text, Venue> {
   fn add_keys(edit self, _id: Text, venue: Venue) { @name_in_town.add(venue.details.twin_key()) }
 }
 
-pub data PaintingIndexes { painter: store.Index<Text>, venue: store.Index<Text> }
+pub data PaintingIndexes {
+  painter: store.Index<Text>,
+  venue: store.Index<Text>,
+  debtor: store.Index<Text>,
+}
 
 pub PaintingIndexes is store.Indexes<Text, Private<Painting>> {
   fn add_keys(edit self, _id: Text, stored: Private<Painting>) {
     @painter.add(stored.owner)
     if stored.read_for_index(@venue).whereabouts is :at_venue(stay) { @venue.add(stay.venue_id) }
+    if stored.read_for_index(@debtor).whereabouts is :sold_at_venue(sale) and sale.owed() > 0 {
+      @debtor.add(sale.venue_id)
+    }
   }
 }
 

@@ -2,6 +2,7 @@ import test_tabs { css }
 import unicode
 import server/scenarios { TestClient }
 import ./confirmations { Cast, confirm_as, market_at_hotel }
+import ./debts
 import ./stay { sold_for }
 import ./studio { hang, settle_as, skip_to_march, stay_of }
 import ./visits { observe_as, observe_on }
@@ -223,6 +224,7 @@ test "a reported sale sends nobody to its venue, until a member sees the work on
     (Cast { ann, market, .. }, bo) = reported_sold_on_march_10()
     expect stay_of(ann, market).missing is not none
     expect plan_of(ann) == [("Shop", 60), ("Hotel", 6)] and contradictions(ann) == [0, 0]
+    expect ann.send(Server.debts.debtors()).is_empty()
 
     skip_to_march(11)
     observe_on(bo, market, :on_wall, 11)

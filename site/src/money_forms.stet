@@ -7,7 +7,7 @@ import ../../src/works { Revision, ShownSale }
 import ./forms { Field, FormButtons, FormDialog }
 import ./words
 
-table Say | text: Literal? {
+table Say         | text: Literal? {
   owed(sum: Text) | `Still owed: {sum}`
 }
 
@@ -22,7 +22,9 @@ pub view MoneyButtons(sale: ShownSale, revision: Revision) {
   if sale.owed > 0 {
     <div class="row">
       <button class="primary" on.click={@open = :paying}>{translate("Record a payment")}</button>
-      <button class="ghost" on.click={@open = :writing_off}>{translate("Write off the rest")}</button>
+      <button class="ghost" on.click={@open = :writing_off}>
+        {translate("Write off the rest")}
+      </button>
     </div>
   }
   if sale.credits.any(credit => not credit.is_taken_back) {
@@ -31,7 +33,9 @@ pub view MoneyButtons(sale: ShownSale, revision: Revision) {
         if credit.is_taken_back { continue }
         <li>
           <div>{credit_name(sale, number)}<small>{words.date(credit.day)}</small></div>
-          <button class="ghost" on.click={@open = :taking_back(number)}>{translate("Take back")}</button>
+          <button class="ghost" on.click={@open = :taking_back(number)}>
+            {translate("Take back")}
+          </button>
         </li>
       }
     </ul>

@@ -1,0 +1,81 @@
+// What venues owe their painters.
+import time { Date }
+import server/backend { Now, User }
+import ./access
+import ./account
+import ./haiti
+import ./painting { Debt }
+import ./sale { Terms }
+import ./state { State }
+import ./venue { VenueDetails }
+
+// Gourdes and dollars are never added together.
+pub data Totals { gourdes: Int, dollars: Int }
+
+fn Totals.new(debts: [Debt]) -> Totals {
+  Totals {
+    gourdes: debts.filter(it => it.terms.currency is :gourdes).sum(it => it.owed),
+    dollars: debts.filter(it => it.terms.currency is :dollars).sum(it => it.owed),
+  }
+}
+
+pub data UnpaidSale {
+  key painting_id: Text,
+  title: Text,
+  painter: Text,
+  venue: Text,
+  day: Date,
+  days_waiting: Int,
+  terms: Terms,
+  commission_amount: Int,
+  owed: Int,
+}
+
+pub data Unpaid { sales: List<UnpaidSale>, totals: Totals }
+
+// The oldest comes first.
+pub fn Unpaid.new(db: State, debts: [Debt], today: Date) -> Unpaid {
+  Unpaid {
+    sales: debts.sorted_by(it => (it.day, it.recorded_at)).map(it => show(db, it, today)),
+    totals: Totals(debts),
+  }
+}
+
+fn show(db: State, debt: Debt, today: Date) -> UnpaidSale {
+  venue = db.venues.get(debt.venue_id) else panic("a venue is never removed")
+  UnpaidSale {
+    painting_id: debt.painting_id,
+    title: debt.title,
+    painter: account.name_of(db, debt.painter_id),
+    venue: venue.details.name,
+    day: debt.day,
+    // The server's clock may have been set back since the sale.
+    days_waiting: max(0, today.day_number() - debt.day.day_number()),
+    terms: debt.terms,
+    commission_amount: debt.terms.commission_amount(),
+    owed: debt.owed,
+  }
+}
+
+export query owed_to_me(user: User, db: State, now: Now) -> Unpaid {
+  mine = access.own_works(db, access.member(user))
+  Unpaid(db, mine.filter_map(work => work.debt()), haiti.today(now))
+}
+
+export query owed_by(user: User, db: State, now: Now, venue_id: Text) -> Unpaid {
+  Unpaid(db, access.debts_of(db, access.member(user), venue_id), haiti.today(now))
+}
+
+pub data Debtor { key id: Text, details: VenueDetails, totals: Totals }
+
+// The venues that owe anything, in the order that they were added.
+export query debtors(user: User, db: State) -> List<Debtor> {
+  member = access.member(user)
+  access.venues(db, member)
+    .map(((id, venue)) => Debtor {
+      id,
+      details: venue.details,
+      totals: Totals(access.debts_of(db, member, id)),
+    })
+    .filter(it => it.totals.gourdes > 0 or it.totals.dollars > 0)
+}

@@ -1,0 +1,105 @@
+import server/scenarios { TestClient }
+import ./confirmations { Cast, market_at_hotel }
+import ./main { play }
+import ./people { invited }
+import ./sales { dollars, gourdes, pay_as, sell, sold_at_hotel, take_back_as, write_off_as }
+import ./studio { days_ago, hang, settle_as, skip_to_march }
+import ./venues { add_venue }
+
+with scenarios
+
+// On March 12 the hotel has three unpaid sales, which weren't made in the order of their titles, or
+// of when their works were added. Returns Bo too.
+pub fn three_sales() -> (Cast, TestClient) {
+  (cast, bo) = (market_at_hotel(), invited("Bo"))
+  (drums, rara) = (hang(bo, "Drums", cast.hotel, 1), hang(cast.ann, "Rara", cast.hotel, 1))
+  skip_to_march(2)
+  sell(cast.ann, rara, gourdes(10_000, 30), "The manager is slow")
+  skip_to_march(3)
+  sell(bo, drums, gourdes(999, 10))
+  skip_to_march(4)
+  sell(cast.ann, cast.market, dollars(300, 30))
+  skip_to_march(12)
+  (cast, bo)
+}
+
+fn debtors_of(member: TestClient) -> List<(Text, Int, Int)> {
+  member.send(Server.debts.debtors())
+    .map(it => (Text(it.details.name), it.totals.gourdes, it.totals.dollars))
+}
+
+test "each reader gets their own unpaid sales, oldest first, with a total for each currency" {
+  play(() => {
+    (Cast { ann, hal, hotel, .. }, bo) = three_sales()
+    at_hotel = bo.send(Server.debts.owed_by(hotel))
+    expect at_hotel.sales.map(it => (it.title, it.owed))
+      == [("Rara", 7_000), ("Drums", 900), ("Market", 210)]
+    expect at_hotel.totals == Totals { gourdes: 7_900, dollars: 210 }
+    expect hal.send(Server.confirmations.unpaid_sales()) == at_hotel
+
+    mine = ann.send(Server.debts.owed_to_me())
+    expect mine.sales.map(it => (it.venue, it.days_waiting)) == [("Hotel", 10), ("Hotel", 8)]
+    expect mine.totals == Totals { gourdes: 7_000, dollars: 210 }
+
+    sam = invited("Sam", :contact, add_venue(ann, "Shop"))
+    expect sam.send(Server.confirmations.unpaid_sales()).sales.is_empty()
+    expect debtors_of(bo) == [("Hotel", 7_900, 210)]
+  })
+}
+
+test "the sales of one day are listed in the order that they were recorded" {
+  play(() => {
+    Cast { ann, hotel, market, .. } = market_at_hotel()
+    for id in [hang(ann, "Rara", hotel, 1), market, hang(ann, "Drums", hotel, 1)] {
+      sell(ann, id, gourdes(100, 0))
+    }
+
+    expect ann.send(Server.debts.owed_to_me()).sales.map(it => it.title)
+      == ["Rara", "Market", "Drums"]
+  })
+}
+
+// What each of the four lists says that the hotel owes, sale by sale.
+fn Cast.listed(self) -> List<List<Int>> {
+  lists = [
+    @ann.send(Server.debts.owed_to_me()),
+    @ann.send(Server.debts.owed_by(@hotel)),
+    @hal.send(Server.confirmations.unpaid_sales()),
+  ]
+
+  lists.map(list => list.sales.map(it => it.owed)) + [debtors_of(@ann).map(it => it.1)]
+}
+
+test "a sale is on every list just while something is owed for it" {
+  play(() => {
+    cast = sold_at_hotel()
+    Cast { ann, market, .. } = cast
+    pay_as(ann, market, 4_000)
+    expect cast.listed().all(owed => owed == [6_504])
+    pay_as(ann, market, 6_504)
+    expect cast.listed().all(owed => owed.is_empty())
+    take_back_as(ann, market, 0)
+    expect cast.listed().all(owed => owed == [4_000])
+    write_off_as(ann, market)
+    expect cast.listed().all(owed => owed.is_empty())
+  })
+}
+
+test "a cancelled sale's venue owes nothing, and sees nothing of the work's next sale" {
+  play(() => {
+    cast = sold_at_hotel()
+    Cast { ann, hal, hotel, market } = cast
+    pay_as(ann, market, 4_000)
+    expect settle_as(ann, market, :returned) fails e and e.kind is :invalid
+    take_back_as(ann, market, 0)
+    settle_as(ann, market, :returned)
+    expect cast.listed().all(owed => owed.is_empty())
+
+    ann.send(Server.studio.leave(market, add_venue(ann, "Shop"), days_ago(0)))
+    sell(ann, market, dollars(200, 25))
+    expect debtors_of(ann) == [("Shop", 0, 150)]
+    expect ann.send(Server.debts.owed_by(hotel)).sales.is_empty()
+    expect hal.send(Server.confirmations.unpaid_sales()).sales.is_empty()
+    expect hal.send(Server.confirmations.consignment()).works.is_empty()
+  })
+}
