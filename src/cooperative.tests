@@ -10,7 +10,8 @@
 //                     Rara la nuit      Jean-Robert  40      it on the wall   on the wall
 //                     Bassin Bleu       Mirlande     25                       in storage
 //
-// Mirlande also has "Arbre de vie" at home, and has sold "Les pêcheurs" at the hotel.
+// Mirlande also has "Arbre de vie" at home, and has sold "Les pêcheurs" at the hotel, which
+// still owes her for it.
 import server/scenarios { TestClient }
 import ./confirmations { confirm_as }
 import ./money { Amount }

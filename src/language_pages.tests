@@ -2,6 +2,7 @@ import test_tabs { css, open_tab }
 import server/scenarios
 import ./confirmations { Cast, confirm_as, market_at_hotel }
 import ./main { play }
+import ./sales { sold_at_hotel }
 import ./studio { settle_as }
 import ./venues { add_venue }
 import ./visits { observe_as }
@@ -72,5 +73,25 @@ test "a visitor chooses French, and keeps it after signing in" {
     tab.type("Mot de passe", "a-password")
     tab.click("Se connecter")
     expect tab.is_visible("Déposé chez vous le 19 févr. 2027")
+  })
+}
+
+test "a sale's money is recorded and listed in the reader's language" {
+  (language, paying, refusal, listed) = each(
+    ("Kreyòl", "Note yon peman", "Sa plis pase rès pou peye a.", "Vant ki poko peye"),
+    ("Français", "Noter un paiement", "C’est plus que ce qui reste dû.", "Ventes impayées"),
+  )
+
+  play(() => {
+    Cast { ann, market, .. } = sold_at_hotel()
+    tab = ann.open_tab("/mine")
+    tab.click("Account menu")
+    tab.click(language)
+    expect tab.texts(css(".unpaid h2")) == [listed]
+    tab.visit("/paintings/{market}")
+    tab.click(paying)
+    tab.type(css("[name=amount]"), "10505")
+    tab.click(css("dialog .primary"))
+    expect tab.is_visible(refusal)
   })
 }

@@ -2,11 +2,12 @@
 import test_tabs { css, in_row }
 import server/scenarios
 import ./confirmations { Cast, market_at_hotel }
+import ./debts { three_sales }
 import ./main { play }
 import ./people { invited }
-import ./sales { dollars, pay_as, sale_of, sold_at_hotel }
-import ./studio { page_of, settle_as, skip_to_march }
-import ./venues { correct_venue, reported_sold_on_march_10 }
+import ./sales { dollars, gourdes, pay_as, sale_of, sell, set_price, sold_at_hotel }
+import ./studio { hang, page_of, settle_as, skip_to_march }
+import ./venues { add_venue, correct_venue, reported_sold_on_march_10 }
 import ./visits { observe_on }
 
 with scenarios, test_tabs
@@ -71,6 +72,12 @@ test "a painter records the sale that a venue reported, as the form offers it" {
 
     expect tab.is_visible("Sold on Mar 10, 2027") and tab.count(css(".alert")) == 0
     expect tab.is_visible("15,005 HTG, with 30% commission")
+
+    _ = correct_venue(bo, hotel, it => it.commission = 40)
+    set_price(ann, market, 20_000)
+    tab.visit("/next")
+    expect tab.texts(css(".stop h2")) == ["Shop"]
+    expect tab.texts(css(".debtor h3, .owed strong")) == ["Hotel", "10,504 HTG"]
   })
 }
 
@@ -194,5 +201,57 @@ test "a work comes back only once its payment has been taken back" {
 
     expect tab.is_visible("With its painter") and ledger(tab).is_empty()
     expect tab.is_visible("15,005 HTG, with 30% commission")
+  })
+}
+
+fn unpaid_rows(tab: test_tabs.BrowserTab, width: Int) -> List<Text> {
+  tab.texts(css(".unpaid tbody td")).chunks(width).map(row => row.join(" | "))
+}
+
+test "a painter, a member and the contact each see the unpaid sales, and only members a note" {
+  play(() => {
+    (Cast { ann, hal, hotel, .. }, bo) = three_sales()
+    mine = ann.open_tab("/mine")
+    expect unpaid_rows(mine, 5) == [
+      "Rara | Hotel | Mar 2, 2027 | 10 days | 7,000 HTG",
+      "Market | Hotel | Mar 4, 2027 | 8 days | 210 USD",
+    ]
+    expect mine.texts(css(".owed strong")) == ["7,000 HTG", "210 USD"]
+    mine.click(css(".unpaid a", text: "Rara"))
+    expect mine.is_visible("The manager is slow")
+
+    (venue, contact) = (bo.open_tab("/venues/{hotel}"), hal.open_tab("/"))
+    for tab in [venue, copy contact] {
+      expect unpaid_rows(tab, 6) == [
+        "Rara | Ann | Mar 2, 2027 | 10,000 HTG | 3,000 HTG (30%) | 7,000 HTG",
+        "Drums | Bo | Mar 3, 2027 | 999 HTG | 99 HTG (10%) | 900 HTG",
+        "Market | Ann | Mar 4, 2027 | 300 USD | 90 USD (30%) | 210 USD",
+      ]
+      expect tab.texts(css(".owed strong")) == ["7,900 HTG", "210 USD"]
+    }
+
+    expect not contact.received_text().contains("manager") and contact.count(css(".unpaid a")) == 0
+    expect invited("Sam", :contact, add_venue(bo, "Shop")).open_tab("/").count(css(".unpaid")) == 0
+  })
+}
+
+test "debts move no venue up, and venues with nothing but debts come below, as they were added" {
+  play(() => {
+    ann = invited("Ann")
+    ids = ["Shop", "Café", "Hotel", "Bar", "Inn"].map(name => add_venue(ann, name))
+    for (number, terms) in [
+      (3, gourdes(900, 0)), (2, gourdes(9_000, 0)), (2, dollars(5, 0)), (0, dollars(7, 0)),
+    ] {
+      sell(ann, hang(ann, "Sold", ids[number], 1), terms)
+    }
+
+    tab = ann.open_tab("/next")
+    expect tab.texts(css(".debtor h3")) == ["Shop", "Hotel", "Bar"]
+      and tab.count(css(".empty")) == 0
+
+    _ = (hang(ann, "Drums", ids[1], 9), hang(ann, "Rara", ids[2], 8))
+    tab.reload()
+    expect tab.texts(css(".stop h2, .stop .owed strong")) == ["Café", "Hotel", "9,000 HTG", "5 USD"]
+    expect tab.texts(css(".debtor h3, .debtor strong")) == ["Shop", "7 USD", "Bar", "900 HTG"]
   })
 }

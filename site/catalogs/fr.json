@@ -383,5 +383,10 @@
   "text: Take back": "Revenir dessus",
   "text: Amount paid": "Montant payé",
   "text: Write off all that's still owed?": "Abandonner tout ce qui reste dû ?",
-  "text: Take this back? Its amount will be owed again.": "Revenir dessus ? Ce montant sera de nouveau dû."
+  "text: Take this back? Its amount will be owed again.": "Revenir dessus ? Ce montant sera de nouveau dû.",
+  "text: Unpaid sales": "Ventes impayées",
+  "text: Day of sale": "Jour de la vente",
+  "text: Waiting": "Attente",
+  "text: Total owed": "Total dû",
+  "text: Venues that owe, but have no paintings": "Lieux qui doivent de l’argent, mais n’ont plus de tableaux"
 }

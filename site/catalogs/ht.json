@@ -383,5 +383,10 @@
   "text: Take back": "Retire sa",
   "text: Amount paid": "Montan yo peye",
   "text: Write off all that's still owed?": "Efase tout rès dèt la?",
-  "text: Take this back? Its amount will be owed again.": "Retire sa? Y ap dwe montan sa a ankò."
+  "text: Take this back? Its amount will be owed again.": "Retire sa? Y ap dwe montan sa a ankò.",
+  "text: Unpaid sales": "Vant ki poko peye",
+  "text: Day of sale": "Jou vant lan",
+  "text: Waiting": "Ap tann",
+  "text: Total owed": "Total pou peye",
+  "text: Venues that owe, but have no paintings": "Etablisman ki dwe, men ki pa gen tablo"
 }

@@ -5,6 +5,7 @@ import ../../src/answers { Answer }
 import ../../src/confirmations { Consigned }
 import ./checklist { ChecklistFooter, ChecklistRow, Marks, TypedPrice, answers_for }
 import ./layout { Shell }
+import ./unpaid_sales { UnpaidSales }
 import ./unsaved
 import ./words
 
@@ -18,6 +19,7 @@ Say is translated
 
 view ConfirmScreen() at "/confirm" in Shell {
   live consignment = await Server.confirmations.consignment()
+  live unpaid = await Server.confirmations.unpaid_sales()
   live due = @consignment.works.count(work => work.is_due)
 
   <title>{@consignment.venue}</title>
@@ -35,6 +37,7 @@ view ConfirmScreen() at "/confirm" in Shell {
   } else {
     <ConfirmForm works={@consignment.works}/>
   }
+  <UnpaidSales unpaid={@unpaid} audience={:contact}/>
 }
 
 view ConfirmForm(works: List<Consigned>) {
@@ -48,6 +51,7 @@ view ConfirmForm(works: List<Consigned>) {
     class="checklist"
     data-never-store=""
     on.submit={
+      // allow(unchecked-edit): A price is a new answer, and starts from nothing that's saved.
       await Server.confirmations.send(answers(form))
       @marks = Map()
       toasts.show(translate("Thank you. The painters can see your answers now."), kind: :success)

@@ -1,14 +1,17 @@
 // A painter's own works, starting with those that should worry them most.
 import icons { Icon }
 import messages { translate }
+import ../../src/debts
 import ../../src/works { ShownWork }
 import ./layout { Shell }
 import ./painting_forms { NewPaintingDialog }
+import ./unpaid_sales { UnpaidSales }
 import ./words
 import ./work_parts { FlagFigures, Gallery }
 
 view MyPaintingsScreen() at "/mine" in Shell {
   live mine = await Server.works.mine()
+  live unpaid = await Server.debts.owed_to_me()
   var is_adding = false
 
   <title>{translate("My paintings")}</title>
@@ -26,6 +29,7 @@ view MyPaintingsScreen() at "/mine" in Shell {
   } else {
     <Figures mine={@mine}/>
   }
+  <UnpaidSales unpaid={@unpaid} audience={:painter}/>
   <Group heading={translate("At venues")} shown={@mine.filter(work => work.status is :at_venue)}/>
   <Group heading={translate("With me")} shown={@mine.filter(work => work.status is :with_painter)}/>
   <Group

@@ -1,7 +1,8 @@
 .stop { display: grid; grid-template-columns: auto minmax(0, 1fr) auto; gap: 0.75rem 1rem; align-items: center }
 .first { border-color: var(--ring); box-shadow: 0 0 0 1px var(--ring) }
-h2 a { color: inherit; text-decoration: none }
-h2 a:hover { text-decoration: underline }
+.debtor { display: flex; flex-wrap: wrap; justify-content: space-between; gap: 0.5rem 1rem; align-items: center }
+:is(h2, h3) a { color: inherit; text-decoration: none }
+:is(h2, h3) a:hover { text-decoration: underline }
 
 .place {
   display: grid; place-items: center; width: 2.5rem; height: 2.5rem; border-radius: 50%;

@@ -3,10 +3,12 @@ import icons { Icon }
 import locale
 import messages { translate }
 import widgets/tooltips
+import ../../src/debts { Debtor, Totals }
 import ../../src/ranking { Tally }
 import ../../src/venues { VenueWithWorks }
 import ../../src/works { ShownWork }
 import ./layout { Shell }
+import ./unpaid_sales { Owed }
 import ./words
 import ./work_parts { count_reported_sold }
 
@@ -23,6 +25,10 @@ Say is translated
 
 view NextVisitScreen() at "/next" in Shell {
   live ranked = await Server.venues.to_visit()
+  live debtors = await Server.debts.debtors()
+  live owed = Map.of(@debtors, it => (it.id, it.totals))
+  live ranked_ids = Set.of(@ranked.map(stop => stop.id))
+  live unranked = @debtors.filter(it => not @ranked_ids.has(it.id))
   live most_days = @ranked.map(stop => stop.tally.days_unseen).max() else 0
 
   <title>{translate("Next visit")}</title>
@@ -34,12 +40,13 @@ view NextVisitScreen() at "/next" in Shell {
       )}
     </p>
   </hgroup>
-  if @ranked.is_empty() {
+  if @ranked.is_empty() and @unranked.is_empty() {
     <p class="empty">{translate("No paintings are at a venue, so there's nowhere to visit.")}</p>
-  } else {
+  }
+  if not @ranked.is_empty() {
     <ol class="cards">
       for index, stop in @ranked {
-        <Stop stop={stop} place={index + 1} most_days={@most_days}/>
+        <Stop stop={stop} place={index + 1} most_days={@most_days} owed={@owed.get(stop.id)}/>
       }
     </ol>
     <tooltips.Tooltips/>
@@ -49,9 +56,27 @@ view NextVisitScreen() at "/next" in Shell {
       )}
     </p>
   }
+  if not @unranked.is_empty() { <Debtors debtors={@unranked}/> }
 }
 
-view Stop(stop: VenueWithWorks, place: Int, most_days: Int) {
+view Debtors(debtors: List<Debtor>) {
+  <section class="debtors">
+    <h2>{translate("Venues that owe, but have no paintings")}</h2>
+    <ul class="cards">
+      for debtor in debtors {
+        <li class="card debtor">
+          <hgroup>
+            <h3><a href="/venues/{debtor.id}">{debtor.details.name}</a></h3>
+            <p>{words.kind_and_town(debtor.details)}</p>
+          </hgroup>
+          <Owed totals={debtor.totals}/>
+        </li>
+      }
+    </ul>
+  </section>
+}
+
+view Stop(stop: VenueWithWorks, place: Int, most_days: Int, owed: Totals?) {
   <li class="card stop" class.first={place == 1}>
     <span class="place">{place}</span>
     <hgroup>
@@ -65,6 +90,7 @@ view Stop(stop: VenueWithWorks, place: Int, most_days: Int) {
     <div class="reasons">
       <DaysBar works={stop.works} most_days={most_days}/>
       for work in stop.works { <Dispute work={work}/> }
+      if owed is some(totals) { <Owed totals={totals}/> }
       <div class="row">
         <TallyBadges tally={stop.tally} reported_sold={count_reported_sold(stop.works)}/>
         <a class="button end" class.primary={place == 1} href="/venues/{stop.id}/visit">

@@ -2,11 +2,13 @@
 import icons { Icon }
 import locale
 import messages { translate }
+import ../../src/debts
 import ../../src/ranking { Tally }
 import ../../src/venue { VenueDetails }
 import ../../src/venues
 import ../../src/works { ShownWork }
 import ./layout { Shell }
+import ./unpaid_sales { UnpaidSales }
 import ./venue_forms { EditVenueDialog }
 import ./words
 import ./work_parts { FlagFigures, Gallery }
@@ -20,6 +22,7 @@ Say is translated
 view VenueScreen(id: Text) at "/venues/{id}" in Shell {
   live place = await Server.venues.one(id)
   live contacts = await Server.venues.contact_names(id)
+  live unpaid = await Server.debts.owed_by(id)
   var is_editing = false
 
   <title>{@place.details.name}</title>
@@ -48,6 +51,7 @@ view VenueScreen(id: Text) at "/venues/{id}" in Shell {
       view caption(work) { {work.painter} }
     </Gallery>
   }
+  <UnpaidSales unpaid={@unpaid} audience={:members}/>
   if @is_editing {
     <EditVenueDialog id={id} details={@place.details} on.close={@is_editing = false}/>
   }
