@@ -8,7 +8,7 @@
 h3 { font-size: 1.2rem }
 
 .accounts { display: grid; grid-template-columns: repeat(2, minmax(0, 1fr)); gap: 0.5rem; margin: 0 }
-dt { display: flex; align-items: center; gap: 0.3rem; font-size: 0.8rem; color: var(--muted-foreground) }
-dd { margin: 0; font-weight: 600 }
-dd.muted { font-weight: 400 }
-dd + dd { display: grid; font-size: 0.8rem; font-weight: 400; color: var(--muted-foreground) }
+.accounts dt { display: flex; align-items: center; gap: 0.3rem; font-size: 0.8rem; color: var(--muted-foreground) }
+.accounts dd { margin: 0; font-weight: 600 }
+.accounts dd.muted { font-weight: 400 }
+.accounts dd + dd { display: grid; font-size: 0.8rem; font-weight: 400; color: var(--muted-foreground) }
