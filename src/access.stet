@@ -111,9 +111,10 @@ fn ids_at(db: State, venue_id: Str) -> List<Text> {
   db.paintings.all_with_key(it => it.venue, venue_id).keys()
 }
 
-pub fn debts_of(db: State, member: Member, venue_id: Str) -> List<Debt> {
-  member.open_works(db.paintings.all_with_key(it => it.debtor, venue_id).to_list())
-    .filter_map(work => work.debt())
+pub fn debts_of(db: State, _member: Member, venue_id: Str) -> List<Debt> {
+  claim placement.are_debts_at(db, venue_id, result)
+
+  debts_at(db, venue_id)
 }
 
 pub fn not_at_venue() -> calls.CallError {
@@ -168,12 +169,10 @@ pub fn consigned_work(db: State, contact: Contact, id: Str) -> PlacedWork {
 }
 
 pub fn own_debts(db: State, contact: Contact) -> List<Debt> {
-  db.paintings
-    .all_with_key(it => it.debtor, contact.venue_id)
-    .to_list()
-    .filter_map(
-      ((id, stored)) => Work { id, painter_id: stored.owner, painting: unlock(stored) }.debt()
-    )
+  claim placement.are_debts_at(db, contact.venue_id, result)
+  claim every debt in result { debt.venue_id == contact.venue_id }
+
+  debts_at(db, contact.venue_id)
 }
 
 // The reminders ask this on a contact's behalf.
@@ -188,6 +187,26 @@ pub fn photo(db: State, user: User, id: Str) -> Photo? {
     work(db, member(user), id).painting.photo
   } else {
     consigned_work(db, contact(db, user), id).painting.photo
+  }
+}
+
+fn debts_at(db: State, venue_id: Text) -> List<Debt> {
+  claim placement.are_debts_at(db, venue_id, result)
+
+  ids = db.paintings.all_with_key(it => it.debtor, venue_id).keys()
+  proof placement.are_the_debt_ids_at(db, venue_id, ids)
+  ids.map(id => indexed_debt(db, venue_id, id))
+}
+
+fn indexed_debt(db: State, venue_id: Text, id: Text) -> Debt {
+  claim result.painting_id == id and identical(placement.debt_at(db, venue_id, id), some(result))
+
+  stored = db.paintings.get(id) else panic("the index has it")
+  debt = Work { id, painter_id: stored.owner, painting: unlock(stored) }.debt()
+  if debt is some(found) and found.venue_id == venue_id {
+    found
+  } else {
+    panic("the index says that it's owed")
   }
 }
 

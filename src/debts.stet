@@ -13,6 +13,9 @@ import ./venue { VenueDetails }
 pub data Totals { gourdes: Int, dollars: Int }
 
 fn Totals.new(debts: [Debt]) -> Totals {
+  claim result.gourdes == debts.sum(it => if it.terms.currency is :gourdes { it.owed } else { 0 })
+  claim result.dollars == debts.sum(it => if it.terms.currency is :dollars { it.owed } else { 0 })
+
   Totals {
     gourdes: debts.filter(it => it.terms.currency is :gourdes).sum(it => it.owed),
     dollars: debts.filter(it => it.terms.currency is :dollars).sum(it => it.owed),
@@ -33,15 +36,32 @@ pub data UnpaidSale {
 
 pub data Unpaid { sales: List<UnpaidSale>, totals: Totals }
 
-// The oldest comes first.
 pub fn Unpaid.new(db: State, debts: [Debt], today: Date) -> Unpaid {
-  Unpaid {
-    sales: debts.sorted_by(it => (it.day, it.recorded_at)).map(it => show(db, it, today)),
-    totals: Totals(debts),
+  claim result.sales.size == debts.size
+  claim every debt in debts {
+    any sale in result.sales { sale.shows(debt) }
   }
+
+  claim every sale in result.sales {
+    any debt in debts { sale.shows(debt) }
+  }
+
+  claim every i in 1..result.sales.size { result.sales[i - 1].day <= result.sales[i].day }
+  claim result.totals == Totals(debts)
+
+  Unpaid { sales: oldest_first(debts).map(it => show(db, it, today)), totals: Totals(debts) }
 }
 
-fn show(db: State, debt: Debt, today: Date) -> UnpaidSale {
+spec fn UnpaidSale.shows(self, debt: Debt) -> Bool {
+  @painting_id == debt.painting_id
+    and @terms == debt.terms
+    and @day == debt.day
+    and @owed == debt.owed
+}
+
+pub fn oldest_first(debts: [Debt]) -> List<Debt> { debts.sorted_by(it => (it.day, it.recorded_at)) }
+
+pub fn show(db: State, debt: Debt, today: Date) -> UnpaidSale {
   venue = db.venues.get(debt.venue_id) else panic("a venue is never removed")
   UnpaidSale {
     painting_id: debt.painting_id,

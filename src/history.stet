@@ -7,9 +7,14 @@ import ./painting { Entry, Event, Work }
 import ./sale { Terms }
 import ./state { State }
 
-// Saves a work as an event has left it, along with that event.
-pub fn record(edit db: State, work: Work, entry: Entry) {
-  db.history.insert((work.id, db.history.count_under(work.id)), Private(work.painter_id, entry))
+// Saves a work as an event has left it, along with that event, and any that comes `next`.
+pub fn record(edit db: State, work: Work, entry: Entry, next: Entry? = none) {
+  number = db.history.count_under(work.id)
+  db.history.insert((work.id, number), Private(work.painter_id, entry))
+  if next is some(it) {
+    db.history.insert((work.id, number + 1), Private(work.painter_id, it))
+  }
+
   db.paintings.put(work.id, Private(work.painter_id, work.painting))
 }
 

@@ -24,6 +24,7 @@ import ./state { database }
 claim never uses private_rows.read_as except [
   access.Member.open,
   access.consigned_work,
+  access.debts_of,
   access.own_debts,
   state.State.rules,
 ]

@@ -146,12 +146,15 @@ pub fn PaintingChange.agrees_on_sale(self) -> Bool {
 // Whether all that has changed in the sale is its total of that kind, and by just that amount.
 fn PaintingChange.adds_to_sale(self, kind: CreditKind, amount: Int, currency: Currency) -> Bool {
   (before, some(later)) = @sales() else return false
-  opening = Sale { ..later, credits: [] }
-  earlier = before else opening
-  Sale { ..earlier, credits: [] } == opening
+  is_same_sale = before is none
+    or (before?.venue_id == later.venue_id
+      and before?.terms == later.terms
+      and before?.day == later.day)
+  paid = later.paid() - (before?.paid() else 0)
+  written_off = later.written_off() - (before?.written_off() else 0)
+  is_same_sale
     and later.terms.currency == currency
-    and later.paid() - earlier.paid() == (if kind is :payment { amount } else { 0 })
-    and later.written_off() - earlier.written_off() == if kind is :write_off { amount } else { 0 }
+    and (paid, written_off) == if kind is :payment { (amount, 0) } else { (0, amount) }
 }
 
 // `next` is the change's second entry, which is the payment if the sale was already paid.

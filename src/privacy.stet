@@ -63,13 +63,6 @@ pub fn checklist_tells_no_more(user: User, one: State, other: State, now: Now) -
   first = reply_to(() => confirmations.consignment(user, one, now))
   second = reply_to(() => confirmations.consignment(user, other, now))
   proof same_works(user, one, other)
-  prove if look_alike(user, one, other) and access.contact(one, user) returns contact {
-    identical(
-      confirmations.consigned(one, contact, haiti.today(now)),
-      confirmations.consigned(other, contact, haiti.today(now)),
-    )
-  }
-
   proof_only(if look_alike(user, one, other) { identical(first, second) })
 }
 
@@ -104,6 +97,55 @@ proof fn same_works(user: User, one: State, other: State) {
 
   if look_alike(user, one, other) and one.contacts.row(user.id) is some(venue_id) {
     (ids, other_ids) = (placement.ids_at(one, venue_id), placement.ids_at(other, venue_id))
+    prove every id: Text { ids.has(id) == other_ids.has(id) }
+    same_members_sorted(ids, other_ids, (a, b) => a < b)
+  }
+}
+
+// The same for sales. The States agree on what their venue owes, and all else may differ: notes,
+// what was paid and what was written off, settled and cancelled sales, and other venues' sales.
+pub spec fn owe_alike(user: User, one: State, other: State) -> Bool {
+  identical(one.names, other.names)
+    and one.contacts.row(user.id) == other.contacts.row(user.id)
+    and if one.contacts.row(user.id) is some(venue_id) {
+      identical(one.venues.row(venue_id), other.venues.row(venue_id)) and every id: Text {
+        identical(placement.debt_at(one, venue_id, id), placement.debt_at(other, venue_id, id))
+      }
+    }
+}
+
+pub fn unpaid_sales_tell_no_more(user: User, one: State, other: State, now: Now) -> ProofOnly<Bool>
+    fails nothing {
+  claim result
+
+  first = reply_to(() => confirmations.unpaid_sales(user, one, now))
+  second = reply_to(() => confirmations.unpaid_sales(user, other, now))
+  proof same_debts(user, one, other)
+  prove if owe_alike(user, one, other) and access.contact(one, user) returns contact {
+    identical(access.own_debts(one, contact), access.own_debts(other, contact))
+  }
+
+  prove if owe_alike(user, one, other) and access.contact(one, user) returns contact {
+    every debt in debts.oldest_first(access.own_debts(one, contact)) {
+      debt.venue_id == contact.venue_id
+        and identical(
+          debts.show(one, debt, haiti.today(now)),
+          debts.show(other, debt, haiti.today(now)),
+        )
+    }
+  }
+
+  proof_only(if owe_alike(user, one, other) { identical(first, second) })
+}
+
+proof fn same_debts(user: User, one: State, other: State) {
+  claim if owe_alike(user, one, other) and one.contacts.row(user.id) is some(venue_id) {
+    identical(placement.debt_ids_at(one, venue_id), placement.debt_ids_at(other, venue_id))
+  }
+
+  if owe_alike(user, one, other) and one.contacts.row(user.id) is some(venue_id) {
+    (ids, other_ids) =
+      (placement.debt_ids_at(one, venue_id), placement.debt_ids_at(other, venue_id))
     prove every id: Text { ids.has(id) == other_ids.has(id) }
     same_members_sorted(ids, other_ids, (a, b) => a < b)
   }

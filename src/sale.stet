@@ -49,9 +49,11 @@ pub fn Sale.owed(self) -> Int {
 }
 
 // Returns none if that's more than is owed.
-pub fn Sale.with_credit(self, kind: CreditKind, amount: Amount, day: Date) -> Sale? {
+pub fn Sale.with_credit(take self, kind: CreditKind, amount: Amount, day: Date) -> Sale? {
   claim (result is none) == (amount > @owed())
-  claim if result is some(later) { later.owed() == @owed() - amount }
+  claim if result is some(later) {
+    later.owed() == @owed() - amount and later.differs_by(self, kind, amount)
+  }
 
   if amount > @owed() { return none }
   Sale { ..self, credits: @credits + [Credit { kind, amount, day }] }
@@ -61,11 +63,22 @@ pub fn Sale.with_credit(self, kind: CreditKind, amount: Amount, day: Date) -> Sa
 pub fn Sale.without_credit(self, number: Int) -> Sale? {
   claim (result is not none) == (@credits.get(number)?.is_taken_back == false)
   claim if result is some(later) {
-    later.owed() == @owed() + @credits[number].amount and later.credits[number].is_taken_back
+    undone = @credits[number]
+    later.owed() == @owed() + undone.amount
+      and later.differs_by(self, undone.kind, -Int(undone.amount))
+      and later.credits[number] == Credit { ..undone, is_taken_back: true }
   }
 
   if @credits.get(number)?.is_taken_back != false { return none }
   var credits = @credits
   credits[number].is_taken_back = true
   Sale { ..self, credits }
+}
+
+// It's the same sale as `earlier`, but for that much more of that kind.
+pub spec fn Sale.differs_by(self, earlier: Sale, kind: CreditKind, amount: Int) -> Bool {
+  (@venue_id, @terms, @day, @recorded_at)
+      == (earlier.venue_id, earlier.terms, earlier.day, earlier.recorded_at)
+    and @paid() == earlier.paid() + (if kind is :payment { amount } else { 0 })
+    and @written_off() == earlier.written_off() + if kind is :write_off { amount } else { 0 }
 }

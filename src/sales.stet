@@ -20,15 +20,18 @@ export mutation record(
   is_paid: Bool = false,
   note: Note = "",
 ) {
-  var work = own_work(db, user, seen)
+  work = own_work(db, user, seen)
   venue_id = work.painting.stay()?.venue_id else fail studio.does_not_fit()
   day = haiti.today(tx.now)
-  sale = Sale { venue_id, terms, day, recorded_at: tx.now }
-  work.painting.whereabouts = :sold_at_venue(sale)
-  history.record(edit db, work, Entry { ..new_entry(tx, :settled(:sold), note), venue_id, terms })
+  var sale = Sale { venue_id, terms, day, recorded_at: tx.now }, payment: Entry? = none
   if is_paid {
-    credit(edit db, tx, work, :payment, Amount(terms.share()), "")
+    share = Money { amount: Amount(terms.share()), currency: terms.currency }
+    sale = sale.with_credit(:payment, share.amount, day) else panic("the whole share is owed")
+    payment = new_entry(tx, :credited(:payment, share), "")
   }
+
+  entry = Entry { ..new_entry(tx, :settled(:sold), note), venue_id, terms }
+  history.record(edit db, with_sale(work, sale), entry, next: payment)
 }
 
 export mutation pay(
@@ -64,11 +67,12 @@ export mutation take_back(
   note: Note = "",
 ) {
   work = own_work(db, user, seen)
-  sale = work.painting.sale()?.without_credit(number)
-    else fail calls.invalid("That has already been taken back.")
-  undone = sale.credits[number]
+  earlier = work.painting.sale() else fail nothing_owed()
+  sale = earlier.without_credit(number) else fail calls.invalid("That has already been taken back.")
+  undone = earlier.credits[number]
+  prove sale.differs_by(earlier, undone.kind, -Int(undone.amount))
   sum = Money { amount: undone.amount, currency: sale.terms.currency }
-  save(edit db, work, sale, new_entry(tx, :taken_back(undone.kind, sum), note))
+  history.record(edit db, with_sale(work, sale), new_entry(tx, :taken_back(undone.kind, sum), note))
 }
 
 // `seen` keeps the same money from being recorded from two screens.
@@ -84,7 +88,7 @@ fn credit(edit db: State, tx: Tx, work: Work, kind: CreditKind, amount: Amount, 
   sale = earlier.with_credit(kind, amount, haiti.today(tx.now))
     else fail calls.invalid("That's more than is still owed.", field: "amount")
   sum = Money { amount, currency: sale.terms.currency }
-  save(edit db, work, sale, new_entry(tx, :credited(kind, sum), note))
+  history.record(edit db, with_sale(work, sale), new_entry(tx, :credited(kind, sum), note))
 }
 
 fn nothing_owed() -> calls.CallError { calls.invalid("Nothing is owed for this work.") }
@@ -94,7 +98,6 @@ fn new_entry(tx: Tx, event: Event, note: Note) -> Entry {
   Entry { event, day, recorded_on: day, author_id: tx.user_id, venue_id: none, note }
 }
 
-fn save(edit db: State, work: Work, sale: Sale, entry: Entry) {
-  painting = Painting { ..work.painting, whereabouts: :sold_at_venue(sale) }
-  history.record(edit db, Work { ..work, painting }, entry)
+fn with_sale(work: Work, sale: Sale) -> Work {
+  Work { ..work, painting: Painting { ..work.painting, whereabouts: :sold_at_venue(sale) } }
 }

@@ -298,7 +298,11 @@ pub fn describe_change(
 
 fn added_entry(before: State, after: State, painting_id: Text, skipped: u8 = 0) -> Private<Entry>? {
   spec next = (painting_id, before.history.count_under(painting_id) + skipped)
-  claim if before.history.row(next) is none { identical(result, after.history.row(next)) }
+  claim if before.history.row(next) is none {
+    identical(result, after.history.row(next))
+  } else {
+    result is none
+  }
 
   number = before.history.count_under(painting_id) + skipped
   if before.history.has((painting_id, number)) { return none }

@@ -48,6 +48,7 @@ pub fn Stay.is_contradicted(self) -> Bool {
       (:gone, :on_wall | :in_storage) | (:on_wall | :in_storage, :gone) => result
       (:on_wall, :in_storage) | (:in_storage, :on_wall) =>
         result == (-7 <= said.day.day_number() - found.day.day_number() <= 7)
+      (_, :sold(_)) => true  // `State.rules` keeps a member from saying that.
       else => not result
     }
   } else {
@@ -56,13 +57,13 @@ pub fn Stay.is_contradicted(self) -> Bool {
 
   venue = @venue_word else return false
   member = @member_word else return venue.spot is :gone
-  match (venue.spot, member.spot) {
-    (:sold(_), :on_wall | :in_storage) => member.day > venue.day
-    (:gone, :on_wall | :in_storage) | (:on_wall | :in_storage, :gone) => true
-    (:on_wall, :in_storage) | (:in_storage, :on_wall) =>
-      (venue.day.day_number() - member.day.day_number()).abs() <= max_days_to_contradict
-    else => false
+  if venue.spot is :sold(_) {
+    return member.spot is :on_wall | :in_storage and member.day > venue.day
   }
+
+  if venue.spot == member.spot { return false }
+  if venue.spot is :gone or member.spot is :gone { return true }
+  (venue.day.day_number() - member.day.day_number()).abs() <= max_days_to_contradict
 }
 
 // The price, if the work is flagged over a "sold" that no sighting or closing has answered.

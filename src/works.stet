@@ -110,6 +110,12 @@ fn offer(db: State, member: Member, details: Details, stay: Stay) -> Offer {
 }
 
 fn show_sale(db: State, member: Member, sale: Sale) -> ShownSale {
+  claim if succeeds {
+    result.commission_amount + result.share == sale.terms.price
+      and result.paid + result.written_off + result.owed == result.share
+      and min(result.paid, min(result.written_off, result.owed)) >= 0
+  }
+
   ShownSale {
     venue_id: sale.venue_id,
     venue: access.venue(db, member, sale.venue_id).details.name,
