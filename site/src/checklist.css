@@ -11,6 +11,11 @@ h3 { font-size: 1.2rem }
 
 .checklist-footer { justify-content: space-between; align-items: center }
 
+/* Four answers in a row would break their words on a small phone. */
+@media (max-width: 24rem) {
+  .spots:has(> :nth-child(4)) { grid-auto-flow: row; grid-template-columns: repeat(2, minmax(0, 1fr)) }
+}
+
 @media (min-width: 56rem) {
   .checklist-row { grid-template-columns: 11rem minmax(0, 1fr) 23rem }
   .answer { grid-column: auto }

@@ -56,10 +56,8 @@ view VenueFields(edit draft: Draft<VenueDetails>) {
     <Field label={translate("Town or district")} value={edit @draft.town} required/>
   </div>
   <Field label={translate("Address or directions")} value={edit @draft.directions}/>
-  <div class="field-pair">
-    <Field label={translate("Phone")} type="tel" value={edit @draft.phone}/>
-    <Field label={translate("Commission (%)")} inputmode="numeric" value={edit @draft.commission}/>
-  </div>
+  <Field label={translate("Phone")} type="tel" value={edit @draft.phone}/>
+  <Field label={translate("Commission (%)")} inputmode="numeric" value={edit @draft.commission}/>
 }
 
 pub view VenueOptions(venues: List<VenueChoice>) {
