@@ -1,15 +1,15 @@
 # Notes
 
 ## Open questions
-- **Should a painter be mailed when a second "sold" flags a work again?** That happens if a member saw the work, or its painter accounted for it, between the two. Today no mail goes: the venue's latest word was already "sold", and no mail calls a reported sale missing.
-- **Should a sighting on the very day of a "sold" contradict it?** Today it doesn't, since only one from a later day does. If it's recorded that day it still clears the flag, so the work then has neither a flag nor a contradiction, though the venue's word still shows.
+- **Should a correction be able to lower the share below what's been paid and written off?** Today it's refused, because payments and write-offs stay as recorded and rule 13 allows no negative debt. The painter takes back enough of them first. So a venue that really paid too much can't be shown as overpaid.
+- **Should a correction be able to change the currency while a payment or a write-off stands?** Today it's refused, because 4,000 gourdes would otherwise count as 4,000 dollars, against rule 16. The painter takes them back, corrects the sale, and records them again.
 
 ## Rules that must always hold
 Who may see and do what:
 - A **visitor** sees only the sign-in form. Nobody joins without an invitation.
 - A **venue's contact** sees only the works that are with their venue now, and its own unpaid sales. They say whether each work is on the wall, in storage, gone or sold. They never see what members found, or any note, so their word is their own.
 - A **member** sees every work, its history, its sale and every venue. They add and correct venues, set their commissions, and record what they see on a visit.
-- A **painter** is the member who added a work. Only they can change its details, leave it at a venue, say that it's back, sold or lost, or record its money. Nobody closes a matter for them, even if they have left or died.
+- A **painter** is the member who added a work. Only they can change its details, leave it at a venue, say that it's back, sold or lost, correct its sale, or record its money. Nobody closes a matter for them, even if they have left or died.
 - A **coordinator** is a member who also invites people, gives them roles and disables them.
 
 What always holds:
@@ -29,6 +29,8 @@ What always holds:
 14. Only a work's painter changes what's owed for it. Later changes to the venue or the work don't alter a sale.
 15. A sold work can't be marked as back while a payment for that sale stands.
 16. Gourdes and dollars are never added together, and debts don't change the ranking.
+17. Only a work's painter corrects its sale.
+18. A correction never changes a sale's venue, its day, or its order among other sales.
 
 ## Other rules
 - A day is a calendar day in Haiti, wherever the reader is.
@@ -51,9 +53,11 @@ What always holds:
 - Pages show a flag as a reported sale, and don't count it as missing, while the venue's latest word is a "sold" that no sighting or closing has answered.
 - A venue's commission is a whole percentage from 0 to 99, and starts at 0.
 - Marking a work at a venue as sold needs a price, a currency and a commission. The form offers the venue's commission, and its price if its latest word is "sold", or else the work's own. The commission is rounded down, and the venue owes the rest, which is the painter's share. Nothing is owed for a work that's sold from home, or for a sale that was saved without a price.
-- A sale is dated the day that its painter records it, and its days waiting count from then, whatever has been paid or taken back since.
+- A sale is dated the day that its painter records it, and its days waiting count from then, whatever has been paid, taken back or corrected since.
 - A payment is a whole amount in the sale's currency, from 1 up to what's owed. "Already paid" records one for the whole share, and the form's note goes with the sale. A write-off is for all that's owed. Either can be taken back once, and its amount is owed again.
-- Each of those is an entry in the history, dated that day. It names no venue, since the work is at none. One from a screen that's out of date is refused.
+- A painter may correct the price, currency and commission of a sale at a venue, paid or not, within the limits of a new sale. The commission, the share and what's owed are worked out again, and no mail is sent. A correction that changes none of the three is refused. A work that was sold from home, a sale that was saved without a price and a cancelled sale have nothing to correct.
+- Payments and write-offs stay as they were recorded. So a correction is refused if the new share is less than those that stand, or if it changes the currency while any stands. One that raises a settled sale's share makes it unpaid again, even if the rest had been written off.
+- Each payment, write-off, taking back and correction is an entry in the history, dated that day. It names no venue, since the work is at none. One from a screen that's out of date is refused. A correction's entry has the new terms, and earlier entries keep theirs.
 - A sale is unpaid while anything is owed. Lists of sales have the oldest first, and within a day the first to be recorded. They give a work's title as it is now.
 - A contact sees each unpaid sale's title, painter, day, price, commission and what's owed, but not how much of the rest was paid or written off.
 - Next visit gives each venue's totals. Those that owe but have no works come below the ranking, in the order that they were added.
@@ -65,5 +69,5 @@ What always holds:
 - Venues that tie are ranked in the order that they were added, and one with no paintings isn't ranked. A missing flag alone doesn't move a venue up.
 - The page shrinks a photo to 1,200 pixels, which also drops where it was taken. The server takes any picture of up to 3 MB as it comes.
 - A contact is mailed at 9 each Monday while a confirmation is due, or when the server next starts if it's off then.
-- A painter is mailed that a sale was reported when a venue says "sold", flagged or not, unless that was already its latest word. A "sold" sends no other mail.
+- A painter is mailed that a sale was reported when a venue's "sold" flags a work that wasn't flagged, or when "sold" wasn't already its latest word. A "sold" sends no other mail.
 - A painter is mailed once when someone else's "gone" or "not found" flags a work that wasn't flagged, and not for one about a work that's already flagged, even by the painter. Once the flag has gone, a new one mails again. None of these mails, nor a reminder, goes to someone who's disabled, or hasn't accepted their invitation.
