@@ -12,7 +12,9 @@ import server/scenarios { TestClient, anonymous, checkpoint, kill, start }
 import ./account { mailed_code, signed_in }
 import ./debts
 import ./main { play_with_files }
+import ./money { Money }
 import ./reset
+import ./sales { gourdes, sale_of }
 import ./stay { Spot, march }
 import ./studio { page_of, settle_as, stay_of }
 import ./venues { add_venue, correct_venue, twin_refusal }
@@ -127,5 +129,26 @@ test "data from before sales had prices opens as it was, and its sold work can c
 
     settle_as(ann, market, :returned)
     expect page_of(ann, market).work.status is :with_painter
+  })
+}
+
+// The last release without corrections wrote this. Ann left Market at the hotel on January 1. On
+// January 8 she recorded its sale for 15,005 gourdes at 30%, and a payment of 4,000.
+const files_before_corrections = embed "data_before_corrections/"
+
+test "a sale from before corrections opens as it was" {
+  play_on(files_before_corrections, ann => {
+    market = id_of(ann, "Market")
+    expect sale_of(ann, market).owed == 6_504
+    expect page_of(ann, market).history.map(it => (it.event, it.day, it.terms, it.note)) == [
+      (
+        :credited(:payment, Money { amount: 4_000, currency: :gourdes }),
+        january(8),
+        none,
+        "In cash",
+      ),
+      (:settled(:sold), january(8), some(gourdes(15_005, 30)), "To a guest"),
+      (:left, january(1), none, ""),
+    ]
   })
 }
