@@ -14,7 +14,7 @@ The page is in Haitian Creole, French and English. No native speaker has read th
 Open http://127.0.0.1:8081, and sign in with those as the first coordinator. Add a venue, and invite people from People. With no mail settings, each mail is printed. This and `stet test` need Node 22.15 or later, and one test needs Chromium.
 
 ## Limits
-- A visit has a day and no hour. A sighting that's saved on the day of a report clears the flag, even if it was made earlier that day.
+- A visit has a day and no hour. A sighting that's saved on the day of a report clears the flag, even if it was made earlier that day. One from the very day of a "sold" doesn't contradict it either, so the work may be left with neither a flag nor a contradiction, though the venue's word still shows.
 - A disabled coordinator's invitations work until someone withdraws them, so whoever disables one should look through People.
 - "Cœur" and "Coeur", or "St" and "St.", are different names, so both can be added in one town.
 - A sale's price and commission can't be edited. To correct them, take back its payments, mark the work as back, leave it at the venue again and record the sale afresh, which dates it that day.

@@ -34,7 +34,8 @@ Notices is jobs.Queue {
 // What its painter should hear, if anything, once `answer` has been taken down in the work's stay.
 pub fn news_of(placed: PlacedWork, answer: Spot) -> Notice? {
   topic: Topic = match answer {
-    :sold(_) if placed.is_newly_said_sold() => :reported_sold(placed.id)
+    :sold(_) if placed.is_newly_said_sold() or placed.is_newly_flagged() =>
+      :reported_sold(placed.id)
     :gone if placed.is_newly_flagged() => :reported_missing(placed.id)
     else => return none
   }

@@ -75,16 +75,40 @@ fn topics_mailed_to(name: Str, since: Checkpoint) -> List<Text> {
     .map(word => Text(word))
 }
 
-test "a painter is mailed once that a sale was reported, even if it's said again over a find" {
+test "a painter is mailed once that a sale was reported, however often it's said under that flag" {
   play(() => {
     (Cast { ann, hal, market, .. }, since) = (market_at_hotel(), checkpoint())
     confirm_as(hal, market, sold_for(15_005))
     expect topics_mailed_to("ann", since) == ["sold"]
     expect links_mailed_to("ann", since) == ["https://app.example/paintings/{market}"]
 
-    if each(true, false) { observe_as(ann, market, :on_wall) }
     confirm_as(hal, market, sold_for(each(15_005, 16_000)))
     expect topics_mailed_to("ann", since) == ["sold"] and stay_of(ann, market).missing is not none
+  })
+}
+
+test "a “sold” that flags a work again is mailed again" {
+  play(() => {
+    (Cast { ann, hal, market, .. }, bo) = (market_at_hotel(), invited("Bo"))
+    since = checkpoint()
+    skip_to_march(10)
+    confirm_as(hal, market, sold_for(15_005))
+    expect topics_mailed_to("ann", since) == ["sold"]
+
+    skip_to_march(11)
+    if each(true, false) {
+      observe_on(bo, market, :on_wall, 11)
+    } else {
+      settle_as(ann, market, :accounted_for)
+    }
+
+    expect stay_of(ann, market).missing is none
+    skip_to_march(12)
+    for _ in 0..2 {
+      confirm_as(hal, market, sold_for(15_005))
+      expect stay_of(ann, market).missing is not none
+      expect topics_mailed_to("ann", since) == ["sold", "sold"]
+    }
   })
 }
 
@@ -130,7 +154,7 @@ test "a painter is mailed just of a new “sold”, and of another's new flag" (
 
       is_news = not was_flagged and stay_of(ann, market).missing is not none
       expected: List<Text> = match turn {
-        :venue_says(:sold(_)) => if was_said_sold { [] } else { ["sold"] }
+        :venue_says(:sold(_)) => if was_said_sold and not is_news { [] } else { ["sold"] }
         :visit(:ann, _, _) => []
         else => if is_news { ["missing"] } else { [] }
       }
