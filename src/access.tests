@@ -7,7 +7,7 @@ import ./confirmations { Cast, confirm_as, market_at_hotel }
 import ./main { play }
 import ./people { Position, invited, person_named }
 import ./photos { photograph, stripes }
-import ./sales { gourdes, pay_as, sell, take_back_as, write_off_as }
+import ./sales { correct_as, gourdes, pay_as, sell, take_back_as, write_off_as }
 import ./stay { Spot, findings }
 import ./studio { days_ago, hang, settle_as }
 import ./venues { add_venue }
@@ -44,7 +44,8 @@ test "only coordinators can tell what a member's email address is" with scenario
     pay_as(bo, market, 1)
     write_off_as(bo, market)
     take_back_as(bo, market, 0)
-    expect post_sale_calls(anonymous(), market, 5) == [401, 401, 401, 401]
+    correct_as(bo, market, gourdes(2_000, 10))
+    expect post_sale_calls(anonymous(), market, 6) == [401, 401, 401, 401, 401]
   })
 }
 
@@ -60,7 +61,7 @@ test "a contact can't tell what a member found at their venue" with scenarios {
     )
     confirm_as(hal, market, :on_wall)
     expect post_visit(hal, hotel, market, :on_wall).status() == 403
-    expect post_sale_calls(hal, market, 3) == [403, 403, 403, 403]
+    expect post_sale_calls(hal, market, 3) == [403, 403, 403, 403, 403]
     expect photograph(hal, market) fails _
   })
 }
@@ -75,7 +76,7 @@ test "a contact can't tell whether a work has been left at another venue" with s
     _ = worlds.secretly(owner: ann, outsiders: [copy hal], () => ann.post_call(leaving))
     expect confirm_as(hal, market, :on_wall) fails _
     expect post_visit(hal, shop, market, :on_wall).status() == 403
-    expect post_sale_calls(hal, market, 3) == [403, 403, 403, 403]
+    expect post_sale_calls(hal, market, 3) == [403, 403, 403, 403, 403]
     expect photograph(hal, market) fails _
   })
 }
@@ -98,7 +99,7 @@ test "a contact can't tell a sale's notes, how it was settled, or what another v
     sell(ann, market, gourdes(500, 10))
     expect confirm_as(hal, drums, :on_wall) fails _
     expect post_visit(hal, hotel, drums, :on_wall).status() == 403
-    expect post_sale_calls(hal, drums, 3) == [403, 403, 403, 403]
+    expect post_sale_calls(hal, drums, 3) == [403, 403, 403, 403, 403]
     expect photograph(hal, drums) fails _
   })
 }
@@ -113,6 +114,7 @@ fn post_sale_calls(client: TestClient, painting_id: Str, entry_count: Int) -> Li
   seen = calls.Seen.of(Revision { painting_id, entry_count })
   [
     Server.sales.record(seen, gourdes(1_000, 10)),
+    Server.sales.correct(seen, gourdes(3_000, 10)),
     Server.sales.pay(seen, 1),
     Server.sales.write_off(seen),
     Server.sales.take_back(seen, 0),
@@ -138,6 +140,7 @@ fn set_up_users(name: Str) -> Customer {
   pay_as(painter, drums, 100, "Paid by {name}")
   write_off_as(painter, drums)
   take_back_as(painter, drums, 1)
+  correct_as(painter, drums, gourdes(2_000, 10), "Corrected by {name}")
   Customer {
     people: [contact],
     staff: [copy admin, copy painter],  // Members may see what's at every venue.

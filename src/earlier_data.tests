@@ -14,7 +14,7 @@ import ./debts
 import ./main { play_with_files }
 import ./money { Money }
 import ./reset
-import ./sales { gourdes, sale_of }
+import ./sales { correct_as, gourdes, sale_of }
 import ./stay { Spot, march }
 import ./studio { page_of, settle_as, stay_of }
 import ./venues { add_venue, correct_venue, twin_refusal }
@@ -126,6 +126,7 @@ test "data from before sales had prices opens as it was, and its sold work can c
       == [(:settled(:sold), "Hotel", "To a guest"), (:left, "Hotel", "")]
     expect ann.send(Server.venues.one(gone.venue_id)).details.commission == 0
     expect ann.send(Server.debts.debtors()).is_empty() and page_of(ann, market).sale is none
+    expect correct_as(ann, market, gourdes(500, 0)) fails e and e.message.contains("no sale")
 
     settle_as(ann, market, :returned)
     expect page_of(ann, market).work.status is :with_painter
@@ -136,7 +137,7 @@ test "data from before sales had prices opens as it was, and its sold work can c
 // January 8 she recorded its sale for 15,005 gourdes at 30%, and a payment of 4,000.
 const files_before_corrections = embed "data_before_corrections/"
 
-test "a sale from before corrections opens as it was" {
+test "a sale from before corrections opens as it was, and can be corrected" {
   play_on(files_before_corrections, ann => {
     market = id_of(ann, "Market")
     expect sale_of(ann, market).owed == 6_504
@@ -150,5 +151,11 @@ test "a sale from before corrections opens as it was" {
       (:settled(:sold), january(8), some(gourdes(15_005, 30)), "To a guest"),
       (:left, january(1), none, ""),
     ]
+
+    correct_as(ann, market, gourdes(20_000, 30))
+    kill()
+    start([])
+    expect sale_of(ann, market).owed == 10_000 and sale_of(ann, market).day == january(8)
+    expect page_of(ann, market).history[0].event == :corrected
   })
 }

@@ -77,6 +77,7 @@ pub type Event =
   | settled(Outcome)
   | credited(kind: CreditKind, sum: Money)
   | taken_back(kind: CreditKind, sum: Money)
+  | corrected  // a sale, to the entry's terms
 
 // Whether the work is somewhere else afterwards. Every stay begins and ends with such an event.
 pub fn Event.is_move(self) -> Bool { self is :left | :settled(:returned | :sold | :lost) }
@@ -89,7 +90,7 @@ pub data Entry {
   author_id: Text,
   venue_id: Text?,
   note: Note = "",
-  terms: Terms? = none,  // of a sale at a venue, which outlast its cancelling
+  terms: Terms? = none,  // of a sale at a venue, which outlast its correcting or cancelling
 }
 
 // A painting, with the ids that it's saved under.

@@ -119,7 +119,7 @@ pub fn PaintingChange.agrees_on_venue(self) -> Bool {
     :confirmed(_) | :observed(_) | :settled(:accounted_for) =>
       is_at is not none and entry.venue_id == is_at and was_at == is_at
     // The change may have sold it too. `begins_sale_as_told` then has that come first.
-    :credited(_, _) | :taken_back(_, _) => entry.venue_id is none and is_at is none
+    :credited(_, _) | :taken_back(_, _) | :corrected => entry.venue_id is none and is_at is none
   }
 }
 
@@ -139,6 +139,11 @@ pub fn PaintingChange.agrees_on_sale(self) -> Bool {
     :settled(:returned) => later is none and (earlier?.paid() else 0) == 0
     :credited(kind, sum) => @adds_to_sale(kind, sum.amount, sum.currency)
     :taken_back(kind, sum) => @adds_to_sale(kind, -Int(sum.amount), sum.currency)
+    :corrected => earlier is some(was)
+      and later is some(sale)
+      and was.terms != sale.terms
+      and entry.terms == sale.terms
+      and was.credits == sale.credits
     else => earlier == later
   }
 }
@@ -155,6 +160,18 @@ fn PaintingChange.adds_to_sale(self, kind: CreditKind, amount: Int, currency: Cu
   is_same_sale
     and later.terms.currency == currency
     and (paid, written_off) == if kind is :payment { (amount, 0) } else { (0, amount) }
+}
+
+// Lists of sales are in order of `day`, and then of `recorded_at`.
+pub fn PaintingChange.keeps_sale_in_place(self) -> Bool {
+  (some(earlier), some(later)) = @sales() else return true
+  (earlier.venue_id, earlier.day, earlier.recorded_at) == (later.venue_id, later.day, later.recorded_at)
+}
+
+// A credit has no currency of its own, so 4,000 gourdes would count as 4,000 dollars.
+pub fn PaintingChange.keeps_currency_of_credits(self) -> Bool {
+  (some(earlier), some(later)) = @sales() else return true
+  earlier.terms.currency == later.terms.currency or (earlier.paid(), earlier.written_off()) == (0, 0)
 }
 
 // `next` is the change's second entry, which is the payment if the sale was already paid.

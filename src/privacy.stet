@@ -172,6 +172,7 @@ pub type MembersCall =
   | leave(id: Text, venue_id: Text, day: Date, note: Note)
   | settle(seen: Seen<Revision>, outcome: Outcome, note: Note)
   | record_sale(seen: Seen<Revision>, terms: Terms, is_paid: Bool, note: Note)
+  | correct_sale(seen: Seen<Revision>, terms: Terms, note: Note)
   | pay(seen: Seen<Revision>, amount: Amount, note: Note)
   | write_off(seen: Seen<Revision>, note: Note)
   | take_back(seen: Seen<Revision>, number: Int, note: Note)
@@ -199,6 +200,7 @@ fn MembersCall.make(self, user: User, edit db: State, edit tx: Tx) {
     :settle(seen, outcome, note) => studio.settle(user, edit db, edit tx, seen, outcome, note)
     :record_sale(seen, terms, is_paid, note) =>
       sales.record(user, edit db, edit tx, seen, terms, is_paid, note)
+    :correct_sale(seen, terms, note) => sales.correct(user, edit db, edit tx, seen, terms, note)
     :pay(seen, amount, note) => sales.pay(user, edit db, edit tx, seen, amount, note)
     :write_off(seen, note) => sales.write_off(user, edit db, edit tx, seen, note)
     :take_back(seen, number, note) => sales.take_back(user, edit db, edit tx, seen, number, note)

@@ -20,7 +20,7 @@ pub fn Terms.share(self) -> Int {
   @price - @commission_amount()
 }
 
-// A credit takes an amount off what's owed, in the sale's currency.
+// A credit takes an amount off what's owed. While it stands, it's in the sale's currency.
 pub type CreditKind = payment | write_off
 
 pub data Credit { kind: CreditKind, amount: Amount, day: Date, is_taken_back: Bool = false }
@@ -73,6 +73,19 @@ pub fn Sale.without_credit(self, number: Int) -> Sale? {
   var credits = @credits
   credits[number].is_taken_back = true
   Sale { ..self, credits }
+}
+
+// Why a sale can't be corrected to other terms.
+pub type Objection = nothing_changed | credits_in_old_currency | share_below_credits
+
+// Fails with an Objection. The credits stay as they were recorded, so those that stand have to fit
+// the new terms.
+pub fn Sale.corrected(self, terms: Terms) -> Sale {
+  credited = @paid() + @written_off()
+  if terms == @terms { fail Objection.nothing_changed }
+  if credited > 0 and terms.currency != @terms.currency { fail Objection.credits_in_old_currency }
+  if credited > terms.share() { fail Objection.share_below_credits }
+  Sale { ..self, terms }
 }
 
 // It's the same sale as `earlier`, but for that much more of that kind.

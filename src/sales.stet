@@ -6,7 +6,7 @@ import ./haiti
 import ./history
 import ./money { Amount, Money }
 import ./painting { Entry, Event, Note, Painting, Work }
-import ./sale { CreditKind, Sale, Terms }
+import ./sale { CreditKind, Objection, Sale, Terms }
 import ./state { State }
 import ./studio
 import ./works { Revision }
@@ -32,6 +32,32 @@ export mutation record(
 
   entry = Entry { ..new_entry(tx, :settled(:sold), note), venue_id, terms }
   history.record(edit db, with_sale(work, sale), entry, next: payment)
+}
+
+export mutation correct(
+  user: User,
+  edit db: State,
+  edit tx: Tx,
+  seen: Seen<Revision>,
+  terms: Terms,
+  note: Note = "",
+) {
+  work = own_work(db, user, seen)
+  earlier = work.painting.sale() else fail calls.invalid("This work has no sale to correct.")
+  sale = earlier.corrected(terms) catch objection { fail refusal_for(objection) }
+  entry = Entry { ..new_entry(tx, :corrected, note), terms }
+  history.record(edit db, with_sale(work, sale), entry)
+}
+
+fn refusal_for(objection: Objection) -> calls.CallError {
+  match objection {
+    :nothing_changed => calls.invalid("Change the price, the currency or the commission.")
+    :credits_in_old_currency =>
+      calls.invalid("To change the currency, first take back what's been paid or written off.")
+    :share_below_credits => calls.invalid(
+      "Your share would be less than what's been paid or written off. Take some of that back first."
+    )
+  }
 }
 
 export mutation pay(

@@ -28,6 +28,10 @@ pub fn sell(painter: TestClient, id: Str, terms: Terms, note: Str = "") {
   painter.send(Server.sales.record(revision(painter, id), terms, note: note))
 }
 
+pub fn correct_as(member: TestClient, id: Str, terms: Terms, note: Str = "") {
+  member.send(Server.sales.correct(revision(member, id), terms, note))
+}
+
 pub fn pay_as(member: TestClient, id: Str, amount: Amount, note: Str = "") {
   member.send(Server.sales.pay(revision(member, id), amount, note))
 }
@@ -194,6 +198,102 @@ test "a paid sale is saved whole and once, even if the server crashes or its dis
     _ = simulate(() => same_call.post_call(selling))
     same_call.send(selling)
     expect page_of(ann, market).history.size == 3 and balance(ann, market) == (3_500, 0, 0)
+  })
+}
+
+// The hotel's commission is 30%, and it owes Ann 7,000 gourdes for Market.
+pub fn sold_for_10_000() -> Cast {
+  cast = market_at_hotel()
+  _ = correct_venue(cast.ann, cast.hotel, it => it.commission = 30)
+  sell(cast.ann, cast.market, gourdes(10_000, 30))
+  cast
+}
+
+test "a correction works the share out again, and leaves the payments and the venue as they were" {
+  play(() => {
+    Cast { ann, hotel, market, .. } = sold_for_10_000()
+    pay_as(ann, market, 4_000)
+    expect balance(ann, market) == (4_000, 0, 3_000)
+    correct_as(ann, market, gourdes(10_000, 25))
+    expect sale_of(ann, market).share == 7_500 and balance(ann, market) == (4_000, 0, 3_500)
+    correct_as(ann, market, gourdes(8_000, 25))
+    expect sale_of(ann, market).share == 6_000 and balance(ann, market) == (4_000, 0, 2_000)
+    take_back_as(ann, market, 0)
+    expect balance(ann, market) == (0, 0, 6_000)
+    expect ann.send(Server.venues.one(hotel)).details.commission == 30
+    expect page_of(ann, market).history.filter_map(it => it.terms)
+      == [gourdes(8_000, 25), gourdes(10_000, 25), gourdes(10_000, 30)]
+  })
+}
+
+test "a correction can't bring the share below what's paid and written off" {
+  play(() => {
+    Cast { ann, market, .. } = sold_for_10_000()
+    pay_as(ann, market, 4_000)
+    write_off_as(ann, market)
+    for terms in [gourdes(6_999, 0), gourdes(10_000, 31)] {
+      expect correct_as(ann, market, terms) fails e
+        and e.message.starts_with("Your share would be less")
+    }
+
+    correct_as(ann, market, gourdes(7_000, 0))
+    expect balance(ann, market) == (4_000, 3_000, 0)
+    correct_as(ann, market, gourdes(7_001, 0))
+    expect balance(ann, market) == (4_000, 3_000, 1)
+    take_back_as(ann, market, 1)
+    expect correct_as(ann, market, gourdes(3_999, 0)) fails e and e.kind is :invalid
+    correct_as(ann, market, gourdes(4_000, 0))
+    expect balance(ann, market) == (4_000, 0, 0)
+  })
+}
+
+test "the currency can't be corrected until what's paid or written off has been taken back" {
+  play(() => {
+    Cast { ann, market, .. } = sold_for_10_000()
+    if each(true, false) { pay_as(ann, market, 1) } else { write_off_as(ann, market) }
+    expect correct_as(ann, market, dollars(10_000, 30)) fails e
+      and e.message.starts_with("To change the currency")
+    take_back_as(ann, market, 0)
+    earlier = page_of(ann, market).history
+    correct_as(ann, market, dollars(100, 30))
+    expect balance(ann, market) == (0, 0, 70) and page_of(ann, market).history[1..] == earlier
+  })
+}
+
+test "a correction needs its painter, a screen that's up to date, and a change" {
+  play(() => {
+    Cast { ann, hal, market, .. } = sold_for_10_000()
+    (seen, earlier) = (revision(ann, market), page_of(ann, market))
+    correcting = Server.sales.correct(seen, gourdes(11_000, 30))
+    for other in [invited("Bo"), signed_in("admin"), copy hal] {
+      expect other.send(correcting) fails e and e.kind is :forbidden
+    }
+
+    expect correct_as(ann, market, gourdes(10_000, 30), "Only a note") fails e
+      and e.message == "Change the price, the currency or the commission."
+    expect page_of(ann, market) == earlier
+
+    correct_as(ann, market, gourdes(12_000, 30))
+    for stale in [correcting, Server.sales.pay(seen, 1_000)] {
+      expect ann.send(stale) fails e and e.code == "changed_elsewhere"
+    }
+
+    expect balance(ann, market) == (0, 0, 8_400) and page_of(ann, market).history.size == 3
+  })
+}
+
+test "a cancelled sale, one from home and a work that's still out have nothing to correct" {
+  play(() => {
+    Cast { ann, hotel, market, .. } = sold_for_10_000()
+    settle_as(ann, market, :returned)
+    if each(true, false) {
+      settle_as(ann, market, :sold)
+    } else if each(true, false) {
+      ann.send(Server.studio.leave(market, hotel, days_ago(0)))
+    }
+
+    expect correct_as(ann, market, gourdes(11_000, 30)) fails e
+      and e.message == "This work has no sale to correct."
   })
 }
 

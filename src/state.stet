@@ -247,6 +247,18 @@ pub State is saved_state.Stored {
       }),
     )
     proved require began_sale
+
+    kept_place = tx.keeps_rule(
+      "a sale keeps its venue, its day and its order among other sales",
+      all_paintings(before, after, tx, change => change.keeps_sale_in_place()),
+    )
+    proved require kept_place
+
+    kept_currency = tx.keeps_rule(
+      "a sale keeps its currency while a payment or a write-off stands",
+      all_paintings(before, after, tx, change => change.keeps_currency_of_credits()),
+    )
+    proved require kept_currency
   }
 }
 

@@ -5,8 +5,8 @@ import server/attachments
 import server/backend_uploads { SavedFile }
 import ./money { Amount, Money }
 import ./painting { Details, Event, Photo, Whereabouts }
-import ./sale { CreditKind, Sale }
-import ./sales { gourdes }
+import ./sale { CreditKind, Sale, Terms }
+import ./sales { dollars, gourdes }
 import ./stay { Missing, Stay, march, report, sold_for }
 import ./venue { VenueDetails }
 
@@ -595,4 +595,53 @@ test "a sale begins with its own entry, and with no money but what the next one 
   expect refusal_of_sale(hung, paid, [sale_entry(), credit_entry(:payment, 700)]) is none
   expect refusal_of_sale(hung, paid, [credit_entry(:payment, 700)]) == rule
   expect refusal_of_sale(hung, with_credit(each(:payment, :write_off), 700), [sale_entry()]) == rule
+}
+
+// The sale is corrected to these terms, with an entry that gives them, and then edited.
+fn refusal_to_correct(earlier: Sale, terms: Terms, make_edit: fn(edit Sale)) -> Text? {
+  var later = Sale { ..earlier, terms }
+  make_edit(edit later)
+  told = Entry { ..later_entry(:corrected), terms }
+  refusal_of_sale(:sold_at_venue(earlier), :sold_at_venue(later), [told])
+}
+
+fn credited_sale(kind: CreditKind) -> Sale {
+  hotel_sale().with_credit(kind, 100, march(9)) else panic("that much is owed")
+}
+
+test "a correction changes a sale's terms as its entry says, and none of its money" {
+  (paid, terms) = (credited_sale(:payment), gourdes(2_000, 30))
+  expect refusal_to_correct(paid, terms, _ => {}) is none
+  expect refusal_to_correct(paid, terms, it => it.terms = gourdes(2_000, 40)) == sale_rule
+  expect refusal_to_correct(paid, terms, it => it.credits = []) == sale_rule
+  expect refusal_to_correct(paid, paid.terms, _ => {})
+    == "what an entry says of a sale is saved in that sale"
+
+  told = Entry { ..later_entry(:corrected), terms }
+  later = Whereabouts.sold_at_venue(Sale { ..hotel_sale(), terms })
+  expect refusal_of_sale(each(:sold, :with_painter), later, [told]) == sale_rule
+}
+
+test "only its painter corrects a sale" {
+  (terms, author_id) = (gourdes(2_000, 30), each("bo", "hal", "coordinator"))
+  told = Entry { ..later_entry(:corrected), terms, author_id }
+  later = Whereabouts.sold_at_venue(Sale { ..hotel_sale(), terms })
+  expect refusal_of_sale(:sold_at_venue(hotel_sale()), later, [told], author_id)
+    == "only its painter changes what's owed for a work"
+}
+
+test "a sale keeps its venue, its day and its order among other sales" {
+  (rule, terms) =
+    ("a sale keeps its venue, its day and its order among other sales", gourdes(2_000, 30))
+  expect refusal_to_correct(hotel_sale(), terms, it => it.venue_id = "shop") == rule
+  expect refusal_to_correct(hotel_sale(), terms, it => it.day = march(8)) == rule
+  expect refusal_to_correct(hotel_sale(), terms, it => it.recorded_at = now + 1s) == rule
+}
+
+test "a sale keeps its currency while a payment or a write-off stands" {
+  (credited, terms) = (credited_sale(each(:payment, :write_off)), dollars(1_000, 30))
+  expect refusal_to_correct(credited, terms, _ => {})
+    == "a sale keeps its currency while a payment or a write-off stands"
+  undone = credited.without_credit(0) else panic("it stands")
+  expect refusal_to_correct(undone, terms, _ => {}) is none
 }

@@ -388,5 +388,10 @@
   "text: Day of sale": "Jour de la vente",
   "text: Waiting": "Attente",
   "text: Total owed": "Total dû",
-  "text: Venues that owe, but have no paintings": "Lieux qui doivent de l’argent, mais n’ont plus de tableaux"
+  "text: Venues that owe, but have no paintings": "Lieux qui doivent de l’argent, mais n’ont plus de tableaux",
+  "text: Sale corrected": "Vente corrigée",
+  "text: This work has no sale to correct.": "Cette œuvre n’a pas de vente à corriger.",
+  "text: Change the price, the currency or the commission.": "Modifiez le prix, la devise ou la commission.",
+  "text: To change the currency, first take back what's been paid or written off.": "Pour changer de devise, revenez d’abord sur ce qui a été payé ou abandonné.",
+  "text: Your share would be less than what's been paid or written off. Take some of that back first.": "Votre part serait inférieure à ce qui a été payé ou abandonné. Revenez d’abord sur un de ces montants."
 }

@@ -388,5 +388,10 @@
   "text: Day of sale": "Jou vant lan",
   "text: Waiting": "Ap tann",
   "text: Total owed": "Total pou peye",
-  "text: Venues that owe, but have no paintings": "Etablisman ki dwe, men ki pa gen tablo"
+  "text: Venues that owe, but have no paintings": "Etablisman ki dwe, men ki pa gen tablo",
+  "text: Sale corrected": "Vant lan korije",
+  "text: This work has no sale to correct.": "Tablo sa a pa gen vant pou korije.",
+  "text: Change the price, the currency or the commission.": "Chanje pri a, lajan an oswa komisyon an.",
+  "text: To change the currency, first take back what's been paid or written off.": "Pou chanje lajan an, retire peman yo ak dèt ou efase yo anvan.",
+  "text: Your share would be less than what's been paid or written off. Take some of that back first.": "Pa ou a t ap pi piti pase sa ki deja peye oswa efase. Retire youn nan montan sa yo anvan."
 }

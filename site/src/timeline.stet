@@ -57,6 +57,7 @@ fn headline(event: Event) -> Text {
     :settled(:sold) => translate("Sold")
     :settled(:lost) => translate("Given up as lost")
     :settled(:accounted_for) => translate("Accounted for by its painter")
+    :corrected => translate("Sale corrected")
     :credited(kind, sum) => words.credit(kind, sum)
     :taken_back(kind, sum) => say(:taken_back(words.credit(kind, sum)))
   }
