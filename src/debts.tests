@@ -1,9 +1,13 @@
+import calls { Seen }
 import server/scenarios { TestClient }
 import ./confirmations { Cast, market_at_hotel }
 import ./main { play }
 import ./people { invited }
-import ./sales { dollars, gourdes, pay_as, sell, sold_at_hotel, take_back_as, write_off_as }
-import ./studio { days_ago, hang, settle_as, skip_to_march }
+import ./sales {
+  correct_as, dollars, gourdes, pay_as, sell, sold_at_hotel, take_back_as, write_off_as,
+}
+import ./stay { march }
+import ./studio { days_ago, hang, page_of, settle_as, skip_to_march }
 import ./venues { add_venue }
 
 with scenarios
@@ -56,6 +60,10 @@ test "the sales of one day are listed in the order that they were recorded" {
 
     expect ann.send(Server.debts.owed_to_me()).sales.map(it => it.title)
       == ["Rara", "Market", "Drums"]
+
+    correct_as(ann, market, gourdes(200, 0))
+    expect ann.send(Server.debts.owed_to_me()).sales.map(it => (it.title, it.owed))
+      == [("Rara", 100), ("Market", 200), ("Drums", 100)]
   })
 }
 
@@ -82,6 +90,10 @@ test "a sale is on every list just while something is owed for it" {
     expect cast.listed().all(owed => owed == [4_000])
     write_off_as(ann, market)
     expect cast.listed().all(owed => owed.is_empty())
+    correct_as(ann, market, gourdes(15_005, 25))
+    expect cast.listed().all(owed => owed == [750])
+    correct_as(ann, market, gourdes(15_005, 30))
+    expect cast.listed().all(owed => owed.is_empty())
   })
 }
 
@@ -101,5 +113,35 @@ test "a cancelled sale's venue owes nothing, and sees nothing of the work's next
     expect ann.send(Server.debts.owed_by(hotel)).sales.is_empty()
     expect hal.send(Server.confirmations.unpaid_sales()).sales.is_empty()
     expect hal.send(Server.confirmations.consignment()).works.is_empty()
+  })
+}
+
+test "a paid sale that's corrected upward is listed again, in its old place and with its old day" {
+  play(() => {
+    (Cast { ann, hotel, market, .. }, bo) = (market_at_hotel(), invited("Bo"))
+    skip_to_march(2)
+    seen = Seen.of(page_of(ann, market).revision)
+    ann.send(Server.sales.record(seen, gourdes(5_000, 0), is_paid: true))
+    skip_to_march(3)
+    sell(bo, hang(bo, "Drums", hotel, 1), gourdes(999, 10))
+    skip_to_march(12)
+    correct_as(ann, market, gourdes(6_000, 0))
+    expect page_of(ann, market).sale?.paid == 5_000
+
+    unpaid = bo.send(Server.debts.owed_by(hotel))
+    expect unpaid.sales.map(it => (it.painter, it.day, it.days_waiting, it.owed))
+      == [("Ann", march(2), 10, 1_000), ("Bo", march(3), 9, 900)]
+    expect unpaid.totals == Totals { gourdes: 1_900, dollars: 0 }
+  })
+}
+
+test "a sale that's corrected to dollars is owed and paid in dollars" {
+  play(() => {
+    Cast { ann, market, .. } = market_at_hotel()
+    sell(ann, market, gourdes(300, 30))
+    correct_as(ann, market, dollars(300, 30))
+    expect debtors_of(ann) == [("Hotel", 0, 210)]
+    pay_as(ann, market, 10)
+    expect debtors_of(ann) == [("Hotel", 0, 200)]
   })
 }

@@ -190,6 +190,25 @@ test "of several changes that are sent from the same screen at once, just one is
   })
 }
 
+test "of a payment and two corrections that are sent at once, just one is saved" {
+  play(() => {
+    Cast { ann, market, .. } = sold_for_10_000()
+    seen = revision(ann, market)
+    simulate(only: [], () => {
+      racing = [
+        ann.new_call(Server.sales.pay(seen, 4_000)),
+        ann.new_call(Server.sales.correct(seen, gourdes(1_000, 30))),
+        ann.new_call(Server.sales.correct(seen, dollars(10_000, 30))),
+      ]
+
+      _ = tasks.map_index(3, i => racing[i].send())
+      sale = sale_of(ann, market)
+      expect page_of(ann, market).history.size == 3
+      expect (sale.terms.currency, sale.owed) is (:gourdes, 3_000 | 700) | (:dollars, 7_000)
+    })
+  })
+}
+
 test "a paid sale is saved whole and once, even if the server crashes or its disk fails" {
   play(() => {
     Cast { ann, market, .. } = market_at_hotel()
@@ -299,16 +318,27 @@ test "a cancelled sale, one from home and a work that's still out have nothing t
 
 type Few = Int where 1 <= it <= 6
 type Place = Int where -1 <= it <= 3
-type Move = pay(Few) | write_off | take_back(Place) | sell_again(price: Few, is_paid: Bool)
+type Price = Int where 1 <= it <= 20
+
+type Move =
+  | pay(Few)
+  | write_off
+  | take_back(Place)
+  | sell_again(price: Few, is_paid: Bool)
+  | correct(price: Price, is_halved: Bool, is_in_gourdes: Bool)
+
 type Moves = List<Move> where 8 <= it.size <= 16
 
 // The model keeps running totals, and a slip for each thing that may still be taken back.
-test "a sale's money agrees with a model, through cancellings and new sales" (moves: Moves) {
+test "a sale's money agrees with a model, through corrections, cancellings and new sales" (
+  moves: Moves,
+) {
   set_time_limit(5m)
   play(() => {
     Cast { ann, hotel, market, .. } = market_at_hotel()
     sell(ann, market, dollars(19, 50))
     var paid = 0, written_off = 0, owed = 10, slips = List<(Int, Int)?>()
+    var terms = dollars(19, 50)
     for move in moves {
       match move {
         :pay(amount) if amount > owed => expect pay_as(ann, market, amount) fails _
@@ -340,12 +370,30 @@ test "a sale's money agrees with a model, through cancellings and new sales" (mo
           ann.send(Server.studio.leave(market, hotel, days_ago(0)))
           ann.send(Server.sales.record(revision(ann, market), dollars(price, 0), is_paid: is_paid))
           (paid, written_off, owed) = if is_paid { (Int(price), 0, 0) } else { (0, 0, Int(price)) }
+          terms = dollars(price, 0)
           slips.clear()
           if is_paid { slips.push((price, 0)) }
+        }
+        :correct(price, is_halved, is_in_gourdes) => {
+          (commission, share) = if is_halved { (50, (price + 1) / 2) } else { (0, Int(price)) }
+          wanted = if is_in_gourdes {
+            gourdes(price, commission)
+          } else {
+            dollars(price, commission)
+          }
+
+          mixes_money = wanted.currency != terms.currency and slips.any(slip => slip is not none)
+          if wanted == terms or mixes_money or share < paid + written_off {
+            expect correct_as(ann, market, wanted) fails e and e.kind is :invalid
+          } else {
+            correct_as(ann, market, wanted)
+            (terms, owed) = (wanted, share - paid - written_off)
+          }
         }
       }
 
       expect balance(ann, market) == (paid, written_off, owed)
+      expect sale_of(ann, market).terms == terms
     }
   })
 }
