@@ -2,7 +2,7 @@ import test_tabs { css, open_tab }
 import server/scenarios
 import ./confirmations { Cast, confirm_as, market_at_hotel }
 import ./main { play }
-import ./sales { sold_at_hotel }
+import ./sales { pay_as, sold_at_hotel }
 import ./studio { settle_as }
 import ./venues { add_venue }
 import ./visits { observe_as }
@@ -93,5 +93,41 @@ test "a sale's money is recorded and listed in the reader's language" {
     tab.type(css("[name=amount]"), "10505")
     tab.click(css("dialog .primary"))
     expect tab.is_visible(refusal)
+  })
+}
+
+test "a sale is corrected in the reader's language" {
+  (language, correcting, refusals, corrected) = each(
+    (
+      "Kreyòl",
+      "Korije vant lan",
+      ["Chanje pri a", "Pa ou a t ap pi piti", "Pou chanje lajan an"],
+      "Vant lan korije",
+    ),
+    (
+      "Français",
+      "Corriger la vente",
+      ["Modifiez le prix", "Votre part serait", "Pour changer de devise"],
+      "Vente corrigée",
+    ),
+  )
+
+  play(() => {
+    Cast { ann, market, .. } = sold_at_hotel()
+    pay_as(ann, market, 4_000)
+    tab = ann.open_tab("/paintings/{market}")
+    tab.click("Account menu")
+    tab.click(language)
+    tab.click(correcting)
+    for i, (price, currency) in [
+      ("15005", "gourdes"), ("100", "gourdes"), ("15005", "dollars"), ("20000", "gourdes"),
+    ] {
+      tab.type(css("[name=price]"), price)
+      tab.type(css("[name=currency]"), currency)
+      tab.click(css("dialog .primary"))
+      if refusals.get(i) is some(refusal) { expect tab.has_text(css("dialog"), refusal) }
+    }
+
+    expect tab.texts(css(".timeline strong"))[0] == corrected
   })
 }

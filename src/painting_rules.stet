@@ -165,13 +165,15 @@ fn PaintingChange.adds_to_sale(self, kind: CreditKind, amount: Int, currency: Cu
 // Lists of sales are in order of `day`, and then of `recorded_at`.
 pub fn PaintingChange.keeps_sale_in_place(self) -> Bool {
   (some(earlier), some(later)) = @sales() else return true
-  (earlier.venue_id, earlier.day, earlier.recorded_at) == (later.venue_id, later.day, later.recorded_at)
+  (earlier.venue_id, earlier.day, earlier.recorded_at)
+    == (later.venue_id, later.day, later.recorded_at)
 }
 
 // A credit has no currency of its own, so 4,000 gourdes would count as 4,000 dollars.
 pub fn PaintingChange.keeps_currency_of_credits(self) -> Bool {
   (some(earlier), some(later)) = @sales() else return true
-  earlier.terms.currency == later.terms.currency or (earlier.paid(), earlier.written_off()) == (0, 0)
+  earlier.terms.currency == later.terms.currency
+    or (earlier.paid(), earlier.written_off()) == (0, 0)
 }
 
 // `next` is the change's second entry, which is the payment if the sale was already paid.

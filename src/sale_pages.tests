@@ -4,8 +4,12 @@ import server/scenarios
 import ./confirmations { Cast, market_at_hotel }
 import ./debts { three_sales }
 import ./main { play }
+import ./painting { Outcome }
 import ./people { invited }
-import ./sales { dollars, gourdes, pay_as, sale_of, sell, set_price, sold_at_hotel }
+import ./sales {
+  correct_as, dollars, gourdes, pay_as, sale_of, sell, set_price, sold_at_hotel, sold_for_10_000,
+  take_back_as,
+}
 import ./studio { hang, page_of, settle_as, skip_to_march }
 import ./venues { add_venue, correct_venue, reported_sold_on_march_10 }
 import ./visits { observe_on }
@@ -50,6 +54,10 @@ fn ledger(tab: test_tabs.BrowserTab) -> List<Text> {
   tab.texts(css(".ledger > *")).chunks(2).map(line => line.join(": "))
 }
 
+fn terms_in_form(tab: test_tabs.BrowserTab) -> List<Text> {
+  ["Sale price", "Currency", "Commission (%)"].map(field => tab.value(field))
+}
+
 test "a painter records the sale that a venue reported, as the form offers it" {
   play(() => {
     (Cast { ann, hotel, market, .. }, bo) = reported_sold_on_march_10()
@@ -58,8 +66,7 @@ test "a painter records the sale that a venue reported, as the form offers it" {
     tab.click("Close the matter")
     expect not tab.is_visible("Sale price")
     tab.click("It was sold")
-    expect ["Sale price", "Currency", "Commission (%)"].map(field => tab.value(field))
-      == ["15005", "gourdes", "30"]
+    expect terms_in_form(tab) == ["15005", "gourdes", "30"]
     tab.click("Save")
     expect ledger(tab) == [
       "Sale price: 15,005 HTG",
@@ -253,5 +260,144 @@ test "debts move no venue up, and venues with nothing but debts come below, as t
     tab.reload()
     expect tab.texts(css(".stop h2, .stop .owed strong")) == ["Café", "Hotel", "9,000 HTG", "5 USD"]
     expect tab.texts(css(".debtor h3, .debtor strong")) == ["Shop", "7 USD", "Bar", "900 HTG"]
+  })
+}
+
+test "a painter corrects a mistyped price, and every screen has the new figures" {
+  play(() => {
+    Cast { ann, hal, hotel, market } = market_at_hotel()
+    skip_to_march(2)
+    sell(ann, market, gourdes(1_500, 30))
+    skip_to_march(12)
+    (tab, since) = (ann.open_tab("/paintings/{market}"), scenarios.checkpoint())
+    expect ledger(tab).last() == "Still owed: 1,050 HTG"
+    tab.click("Correct the sale")
+    expect terms_in_form(tab) == ["1500", "gourdes", "30"] and not tab.is_visible("Already paid")
+    tab.type("Sale price", "15005")
+    tab.type("Note for members (optional)", "I dropped a digit")
+    tab.set_network(each(:ok, :lost_request(1), :lost_reply(1)))
+    tab.click("Save")
+    scenarios.wait(1m)
+    expect tab.is_visible("Sold on Mar 2, 2027")
+      and ledger(tab) == [
+        "Sale price: 15,005 HTG",
+        "Commission: 4,501 HTG (30%)",
+        "Painter's share: 10,504 HTG",
+        "Paid: 0 HTG",
+        "Written off: 0 HTG",
+        "Still owed: 10,504 HTG",
+      ]
+
+    expect tab.texts(css(".timeline time, .timeline div > *")) == [
+      "Mar 12, 2027", "Sale corrected", "15,005 HTG, with 30% commission", "Ann",
+      "I dropped a digit",
+      "Mar 2, 2027", "Sold", "1,500 HTG, with 30% commission", "Ann · Hotel",
+      "Feb 19, 2027", "Left for sale", "Ann · Hotel · recorded on Mar 1, 2027",
+    ]
+
+    tab.visit("/mine")
+    expect unpaid_rows(tab, 5) == ["Market | Hotel | Mar 2, 2027 | 10 days | 10,504 HTG"]
+    expect tab.texts(css(".owed strong")) == ["10,504 HTG"]
+    tab.visit("/next")
+    expect tab.texts(css(".debtor h3, .owed strong")) == ["Hotel", "10,504 HTG"]
+    tab.visit("/venues/{hotel}")
+    contact = hal.open_tab("/")
+    for reader in [tab, copy contact] {
+      expect unpaid_rows(reader, 6)
+        == ["Market | Ann | Mar 2, 2027 | 15,005 HTG | 4,501 HTG (30%) | 10,504 HTG"]
+      expect reader.texts(css(".owed strong")) == ["10,504 HTG"]
+    }
+
+    expect not contact.received_text().contains("dropped")
+      and since.outgoing_calls("MAIL").is_empty()
+  })
+}
+
+test "a correction's form says what's wrong, and starts afresh with the sale as it is" {
+  play(() => {
+    Cast { ann, market, .. } = sold_for_10_000()
+    tab = ann.open_tab("/paintings/{market}")
+    tab.click("Correct the sale")
+    tab.type("Note for members (optional)", "Only a note")
+    tab.click("Save")
+    expect tab.is_visible("Change the price, the currency or the commission.")
+    for (field, wrong, right) in [("Sale price", "0", "300"), ("Commission (%)", "100", "25")] {
+      tab.type(field, wrong)
+      tab.click("Save")
+      expect tab.attribute(field, "aria-invalid") == "true"
+      tab.type(field, right)
+    }
+
+    tab.click("Cancel")
+    expect page_of(ann, market).history.size == 2
+    tab.click("Correct the sale")
+    expect terms_in_form(tab) == ["10000", "gourdes", "30"]
+    tab.type("Currency", "US dollars")
+    tab.click("Save")
+    pay_by_form(tab, "10")
+    expect ledger(tab).last() == "Still owed: 6,990 USD"
+    tab.click("Correct the sale")
+    expect terms_in_form(tab) == ["10000", "dollars", "30"]
+  })
+}
+
+test "a correction outdates a payment and a correction in other tabs, whether or not they've heard" {
+  play(() => {
+    Cast { ann, market, .. } = sold_for_10_000()
+    [paying, correcting, tab] =
+      List.filled_by(3, _ => ann.open_tab("/paintings/{market}")) else panic("there are three")
+    paying.click("Record a payment")
+    paying.type("Amount paid", "1000")
+    for (it, price) in [(copy correcting, "11000"), (copy tab, "12000")] {
+      it.click("Correct the sale")
+      it.type("Sale price", price)
+    }
+
+    has_heard = each(true, false)
+    if not has_heard {
+      paying.set_network(:offline)
+      correcting.set_network(:offline)
+    }
+
+    tab.click("Save")
+    scenarios.wait(5s)
+    for stale in [paying, correcting] {
+      stale.set_network(:ok)
+      stale.click("Save")
+      scenarios.wait(45s)
+      expect stale.has_text(css("dialog"), "changed since")
+    }
+
+    expect sale_of(ann, market).owed == 8_400 and page_of(ann, market).history.size == 3
+  })
+}
+
+test "only its painter is offered to correct a sale, paid or not, and only one at a venue" {
+  play(() => {
+    Cast { ann, market, .. } = sold_for_10_000()
+    pay_as(ann, market, 7_000)
+    tab = ann.open_tab("/paintings/{market}")
+    expect tab.is_visible("Correct the sale")
+    expect not invited("Bo").open_tab("/paintings/{market}").is_visible("Correct the sale")
+
+    take_back_as(ann, market, 0)
+    for outcome in [Outcome.returned, :sold] {
+      settle_as(ann, market, outcome)
+      tab.reload()
+      expect not tab.is_visible("Correct the sale")
+    }
+  })
+}
+
+test "a form that was left open never gives a payment in a currency that it wasn't made in" {
+  play(() => {
+    Cast { ann, market, .. } = sold_for_10_000()
+    pay_as(ann, market, 4_000)
+    tab = ann.open_tab("/paintings/{market}")
+    tab.click("Take back")
+    take_back_as(ann, market, 0)
+    correct_as(ann, market, dollars(100, 30))
+    scenarios.wait(5s)
+    expect ledger(tab).last() == "Still owed: 70 USD" and not tab.has_text(css("dialog"), "USD")
   })
 }

@@ -389,6 +389,7 @@
   "text: Waiting": "Attente",
   "text: Total owed": "Total dû",
   "text: Venues that owe, but have no paintings": "Lieux qui doivent de l’argent, mais n’ont plus de tableaux",
+  "text: Correct the sale": "Corriger la vente",
   "text: Sale corrected": "Vente corrigée",
   "text: This work has no sale to correct.": "Cette œuvre n’a pas de vente à corriger.",
   "text: Change the price, the currency or the commission.": "Modifiez le prix, la devise ou la commission.",

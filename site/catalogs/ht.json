@@ -389,6 +389,7 @@
   "text: Waiting": "Ap tann",
   "text: Total owed": "Total pou peye",
   "text: Venues that owe, but have no paintings": "Etablisman ki dwe, men ki pa gen tablo",
+  "text: Correct the sale": "Korije vant lan",
   "text: Sale corrected": "Vant lan korije",
   "text: This work has no sale to correct.": "Tablo sa a pa gen vant pou korije.",
   "text: Change the price, the currency or the commission.": "Chanje pri a, lajan an oswa komisyon an.",

@@ -77,14 +77,17 @@ pub view SettleDialog(page: WorkPage, seen: Seen<Revision>, on.close) {
           </label>
         }
       </fieldset>
-      if @offer is some(offer) { <TermsFields offer={offer}/> }
+      if @offer is some(offer) {
+        <TermsFields offer={offer}/>
+        <label><input type="checkbox" name="is_paid"/>{translate("Already paid")}</label>
+      }
       <Field label={translate("Note for members (optional)")} name="note"/>
       <FormButtons on.cancel={on.close()}/>
     </form>
   </FormDialog>
 }
 
-view TermsFields(offer: Offer) {
+pub view TermsFields(offer: Offer) {
   <div class="field-pair">
     <Field
       label={translate("Sale price")}
@@ -102,7 +105,6 @@ view TermsFields(offer: Offer) {
       required
     />
   </div>
-  <label><input type="checkbox" name="is_paid"/>{translate("Already paid")}</label>
 }
 
 fn choice(outcome: Outcome) -> Text {
