@@ -47,6 +47,7 @@ pub fn Unpaid.new(db: State, debts: [Debt], today: Date) -> Unpaid {
   }
 
   claim every i in 1..result.sales.size { result.sales[i - 1].day <= result.sales[i].day }
+  claim every i, debt in oldest_first(debts) { result.sales[i].shows(debt) }
   claim result.totals == Totals(debts)
 
   Unpaid { sales: oldest_first(debts).map(it => show(db, it, today)), totals: Totals(debts) }
@@ -59,7 +60,16 @@ spec fn UnpaidSale.shows(self, debt: Debt) -> Bool {
     and @owed == debt.owed
 }
 
-pub fn oldest_first(debts: [Debt]) -> List<Debt> { debts.sorted_by(it => (it.day, it.recorded_at)) }
+pub fn oldest_first(debts: [Debt]) -> List<Debt> {
+  // A correction changes neither of these, so it can't move a sale past another.
+  claim every j in 0..result.size {
+    every i in 0..j {
+      (result[i].day, result[i].recorded_at) <= (result[j].day, result[j].recorded_at)
+    }
+  }
+
+  debts.sorted_by(it => (it.day, it.recorded_at))
+}
 
 pub fn show(db: State, debt: Debt, today: Date) -> UnpaidSale {
   venue = db.venues.get(debt.venue_id) else panic("a venue is never removed")

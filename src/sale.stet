@@ -81,6 +81,15 @@ pub type Objection = nothing_changed | credits_in_old_currency | share_below_cre
 // Fails with an Objection. The credits stay as they were recorded, so those that stand have to fit
 // the new terms.
 pub fn Sale.corrected(self, terms: Terms) -> Sale {
+  claim succeeds
+    == (terms != @terms
+      and terms.share() >= @paid() + @written_off()
+      and (terms.currency == @terms.currency or (@paid() == 0 and @written_off() == 0)))
+  claim if succeeds { result.terms == terms and result.credits == @credits }
+
+  // The painter neither gains nor loses anything but the change in their share.
+  claim if succeeds { result.owed() - @owed() == terms.share() - @terms.share() }
+
   credited = @paid() + @written_off()
   if terms == @terms { fail Objection.nothing_changed }
   if credited > 0 and terms.currency != @terms.currency { fail Objection.credits_in_old_currency }
