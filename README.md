@@ -2,7 +2,7 @@
 
 A web app for a Haitian painters' cooperative that leaves works for sale in hotels, restaurants and shops. It keeps what a venue says apart from what a member saw, and suggests where to go next.
 
-- **Painters** follow each of their works, and are mailed when someone else's report flags one as missing, or a venue reports a sale. They record each sale and its payments, and see what they're still owed.
+- **Painters** follow each of their works, and are mailed when someone else's report flags one as missing, or a venue reports a sale. They record each sale and its payments, correct a sale that was typed wrong, and see what they're still owed.
 - **Members** get the venues in order, with contradictions first and then by total days unseen, a checklist for each visit, and what each venue owes.
 - **A venue's contact** sees only the works left there and its unpaid sales. They're reminded each month to say whether each work is on the wall, in storage, gone or sold.
 - **Coordinators** invite everyone. Any of them can demote or disable another.
@@ -17,7 +17,7 @@ Open http://127.0.0.1:8081, and sign in with those as the first coordinator. Add
 - A visit has a day and no hour. A sighting that's saved on the day of a report clears the flag, even if it was made earlier that day. One from the very day of a "sold" doesn't contradict it either, so the work may be left with neither a flag nor a contradiction, though the venue's word still shows.
 - A disabled coordinator's invitations work until someone withdraws them, so whoever disables one should look through People.
 - "Cœur" and "Coeur", or "St" and "St.", are different names, so both can be added in one town.
-- A sale's price and commission can't be edited. To correct them, take back its payments, mark the work as back, leave it at the venue again and record the sale afresh, which dates it that day.
+- A correction can't bring a sale's share below what's paid and written off, or change its currency while any of that stands. Take those back first, and record them again afterwards, which dates them that day.
 - Two venues can't be merged. If one place was already listed twice, both entries go on working, and each is ranked by its own works.
 
 ## What's proved
@@ -32,15 +32,16 @@ The proofs take the store's own code on trust, and that sign-in finds the right 
 - No venue is added as the twin of another, or changed into one. Which spellings make twins is only tested, and so is that other names are accepted.
 - A work isn't left on a day before a member's visit saw it at another venue.
 - No entry in a history is changed or removed. Each is added in the caller's name, for no day after today, and names the venue where the work is or has just been, or none if it's about money. A work comes to a venue or goes from one only with such an entry, and never straight to another.
-- Only a work's painter changes its sale, or what's owed for it.
-- A sale at a venue begins with an entry that has its venue, day, price, currency and commission, and those never change. What's paid or written off changes only with an entry, by just that entry's amount and in the sale's currency.
+- Only a work's painter corrects its sale, or changes it or what's owed for it in any other way.
+- A sale at a venue begins with an entry that has its venue, day, price, currency and commission. Its venue, its day and the time that it was recorded never change. What's paid or written off changes only with an entry, by just that entry's amount and in the sale's currency.
+- A sale's price, currency and commission only change with a correction's entry that has the new ones. Such an entry changes at least one of them, and no payment or write-off. The currency never changes while a payment or a write-off stands.
 - A sale only ends when its work is marked as back, and never while a payment stands.
 
 **Of what a contact is sent:**
 - Their checklist has each work that's at their venue just once, and no other.
 - The checklist, the photo that's picked for them and the reply to their answers depend on nothing saved but their venue, people's names, and these facts about each work that's there: its id, painter, details, photo, day of leaving and the venue's own last word. That goes for refusals too. So none tells what members found or wrote, or anything of a work that's elsewhere.
 - Their unpaid sales depend on nothing saved but their venue, people's names, and these facts about each sale that it still owes for: the work's id, painter and title, when it was recorded, its terms and what's owed. So they tell nothing of a note, of another venue's sale, or of one that's settled or cancelled.
-- The members' 23 calls that src/privacy.stet lists give them the same refusal, whatever is saved.
+- The members' 24 calls that src/privacy.stet lists give them the same refusal, whatever is saved.
 - That leaves out timing, mail, and when an open page is told to refresh.
 
 **Of the next visit:**
@@ -57,7 +58,8 @@ The proofs take the store's own code on trust, and that sign-in finds the right 
 - The commission is the price's percentage, rounded down. The share is the rest, and is at least 1.
 - The share is exactly what's paid, plus what's written off, plus what's owed, and none of those is negative. That goes for the figures that a work's page is sent too. A sale's type also checks on every change that no more than the share is paid and written off.
 - A sale takes a payment or a write-off just when it's no more than what's owed. It lets one be taken back just when it's marked as standing, and then marks it as taken back and owes its amount again. That the mutations pass on the right one, and that it stays taken back, are only tested.
-- The debts that are found for a venue are its sales with something owed, each just once. A list of debts shows each one's day, terms and what's owed, with the earliest day first, and totals gourdes and dollars apart. Finding a painter's debts, the order within a day, and that each screen gets the right list are only tested.
+- A sale takes a correction just when it changes something, the new share covers what's paid and written off, and none of that stands in another currency. What's owed then changes by just as much as the share. That the mutation passes on the terms as they were sent is only tested.
+- The debts that are found for a venue are its sales with something owed, each just once. A list of debts shows each one's day, terms and what's owed, and totals gourdes and dollars apart. It's in order of day and then of the time of recording, so a correction never moves a sale past one from another time. Finding a painter's debts, that a new sale is given the right time, and that each screen gets the right list are only tested.
 
 **Of single functions:**
 - A sighting brings the day last seen up to its own. It clears a flag from any earlier day, or from its own if it's recorded that day.
@@ -71,15 +73,15 @@ The compiler checks that only members, the rules, the reminders and a contact's 
 - Finding today's date in Haiti, which the rules and the mutations share, and that venues' ids are in the order that they were added.
 - That members are shown each work's days, flag and accounts as they're saved, the day since when it's missing, every venue in the directory, and all of their own works.
 - That a painter's valid request is accepted, and saved as it was sent. The same goes for a coordinator's, such as moving a contact to another venue.
-- Whole stays, with late visits, reported sales and closed matters, against a model that keeps every report. A sale's payments, write-offs and cancellings, against one that keeps running totals.
-- What a sale's form offers, the days that a sale has waited, which flags are shown as reported sales, and which venues are listed below the ranking.
-- That an earlier release's data opens, with its venues, twins, flags, sold works and histories. src/earlier_data/ and src/data_before_sales/ have small stores for that.
+- Whole stays, with late visits, reported sales and closed matters, against a model that keeps every report. A sale's payments, write-offs, corrections and cancellings, against one that keeps running totals.
+- What the forms for a sale and its correction start with, the days that a sale has waited, which flags are shown as reported sales, and which venues are listed below the ranking.
+- That an earlier release's data opens, with its venues, twins, flags, sales and histories. src/earlier_data/, src/data_before_sales/ and src/data_before_corrections/ have small stores for that.
 - The day that the page gives a visit, and that it sends the flags as they were at the first answer.
 - Other screens that are out of date, two people acting at once, reloads, lost replies and crashes.
 - When a confirmation is due, accounts, mail, photos, and everything on the page.
 
 ## Reading the code
-NOTES.md has the rules and the open questions. In src/, start with stay.stet, which has the two accounts of a painting, and ranking.stet. sale.stet has a sale's sums, sales.stet records them and debts.stet lists what's unpaid. state.stet and painting_rules.stet say how saved data may change, and access.stet who may see it. privacy.stet, placement.stet and round_proof.stet are only for proofs. The screens are in site/src/, and their tests are src/*_pages.tests.
+NOTES.md has the rules and the open questions. In src/, start with stay.stet, which has the two accounts of a painting, and ranking.stet. sale.stet has a sale's sums, sales.stet records and corrects them, and debts.stet lists what's unpaid. state.stet and painting_rules.stet say how saved data may change, and access.stet who may see it. privacy.stet, placement.stet and round_proof.stet are only for proofs. The screens are in site/src/, and their tests are src/*_pages.tests.
 
 The page uses Stet's look, data tables, dialogs, menus, toasts, tooltips, uploads and zoomable. Three parts that might have fitted were left:
 - combobox, since a cooperative has a few dozen venues, and a phone's own picker suits those.
@@ -87,7 +89,7 @@ The page uses Stet's look, data tables, dialogs, menus, toasts, tooltips, upload
 - tabs, since a painter should see all their works at a glance.
 
 ## Putting it online
-Back up the data before upgrading from a release that had no commissions, since that one can't read what this one saves. Stet's pages are experimental, and `stet doc KNOWN.pages` lists their known bugs.
+Back up the data before upgrading from a release that couldn't correct a sale, since that one can't read what this one saves. Stet's pages are experimental, and `stet doc KNOWN.pages` lists their known bugs.
 
 For a hosting service, run `stet release --verify --target x86_64-linux-gnu` and then `stet deploy docker`, which adds a Dockerfile and out/backup. Ship everything in out/, and give it these settings. `stet doc DEPLOY BACKUPS` has the rest.
 - HOST=0.0.0.0 serves other machines, and PORT is 8080 by default. HOSTS lists the names that people call it by, separated by commas, such as notes.example.com or a router's nas.lan or nas.fritz.box. The server refuses any other, apart from an address or a local name such as localhost.
