@@ -21,17 +21,21 @@ Open http://127.0.0.1:8081, and sign in with those as the first coordinator. Add
 - Two venues can't be merged. If one place was already listed twice, both entries go on working, and each is ranked by its own works.
 
 ## What's proved
-The proofs take the store's own code on trust, and that sign-in finds the right person and role. They say nothing of a call that panics, or that the store refuses, as when its disk is full.
+The proofs are about the server. What the page shows, and that it sends what someone filled in, are only tested. The proofs trust the store's own code, and that sign-in finds the right person and role. They say nothing of a call that panics, or that the store refuses, as when its disk is full.
 
-**Of every change,** and checked again as each is saved. Rows that were already saved aren't asked.
+A *stay* is a work's time at one venue. A *sighting* is a member's visit that saw the work, on the wall or in storage. A painter *closes a matter* by saying that the work is back, sold, lost or accounted for.
+
+**Of every change,** and checked again as each is saved. Data that an earlier release saved may not meet these rules.
 - A work's days start on the day that it's left, or on the day that a member last saw it if that's later. While it stays out, only a member's sighting changes the day that it was last seen, and never to an earlier one.
-- A venue's report that a work is gone or sold flags it. So does a member's "not found", unless the work has been seen on a later day, or the stay's latest closing is on a later day. Nothing else raises a flag, or changes the days of its first and last reports. A member's visit never reports a sale.
+- A venue's report that a work is gone or sold flags it. So does a member's "not found", unless the work has been seen on a later day, or its painter last closed a matter in that stay on a later day. Nothing else raises a flag, or changes the days of its first and last reports. A member's visit never reports a sale. Whether a flag reads as missing or as sold is only tested.
 - The flag only goes when its painter closes the matter, or with a member's sighting from after the last report. One on the very day of that report has to be recorded that day, by the server's clock.
 - Within a stay, a venue's account is its last confirmation, and the members' is their latest visit, by the day that it was made. Only a venue's own contact changes the first, and only a member the second. A sighting only replaces a "not found" of its own day if it's recorded that day.
 - Only its painter edits, moves or deletes a work. Only members change a venue, and nobody deletes one. Only a coordinator says who speaks for a venue, or changes someone else's name.
 - No venue is added as the twin of another, or changed into one. Which spellings make twins is only tested, and so is that other names are accepted.
 - A work isn't left on a day before a member's visit saw it at another venue.
-- No entry in a history is changed or removed. Each is added in the caller's name, for no day after today, and names the venue where the work is or has just been, or none if it's about money. A work comes to a venue or goes from one only with such an entry, and never straight to another.
+- No entry in a history is changed or removed. That a work with a history can't be deleted, which would hide that history, is only tested.
+- Each entry is in its author's name, and for no day after today. It names the venue where the work is or has just been, if any. A payment, a write-off, a taking back or a correction names none.
+- A work comes to a venue or goes from one only with an entry that says so, and never goes straight to another.
 - Only a work's painter corrects its sale, or changes it or what's owed for it in any other way.
 - A sale at a venue begins with an entry that has its venue, day, price, currency and commission. Its venue, its day and the time that it was recorded never change. What's paid or written off changes only with an entry, by just that entry's amount and in the sale's currency.
 - A sale's price, currency and commission only change with a correction's entry that has the new ones. Such an entry changes at least one of them, and no payment or write-off. The currency never changes while a payment or a write-off stands.
@@ -41,30 +45,38 @@ The proofs take the store's own code on trust, and that sign-in finds the right 
 - Their checklist has each work that's at their venue just once, and no other.
 - The checklist, the photo that's picked for them and the reply to their answers depend on nothing saved but their venue, people's names, and these facts about each work that's there: its id, painter, details, photo, day of leaving and the venue's own last word. That goes for refusals too. So none tells what members found or wrote, or anything of a work that's elsewhere.
 - Their unpaid sales depend on nothing saved but their venue, people's names, and these facts about each sale that it still owes for: the work's id, painter and title, when it was recorded, its terms and what's owed. So they tell nothing of a note, of another venue's sale, or of one that's settled or cancelled.
-- The members' 24 calls that src/privacy.stet lists give them the same refusal, whatever is saved.
-- That leaves out timing, mail, and when an open page is told to refresh.
+- If they try any of the 24 calls for members that src/privacy.stet lists, they get the same refusal, whatever is saved.
+- None of this covers what they could learn from timing, from mail, or from when an open page is told to refresh.
 
 **Of the next visit:**
-- Every member gets the ranking. It has each venue that has works just once, with contradictions first, then by total days unseen, and then by id.
+- Every member gets the ranking. It has each venue that has works just once, with contradictions first, then by total days unseen, and then by the venue's id.
 - A venue's total, and its counts of works, contradictions and flags, come from just the works that are there. So does its list of works.
-- A venue's "sold" contradicts just a sighting from a later day. Other accounts contradict just when one has the work gone and the other doesn't, or when one says the wall and the other storage, at most 7 days apart. Until a member has reported on a stay, just a venue's "gone" is a contradiction, of the leaving. Nothing else puts a venue ahead of one with more days unseen.
+- Only a contradiction puts a venue ahead of one with more days unseen. A work has one in just these cases, going by each side's latest account:
+  - One side has it on the wall or in storage, and the other has it gone or not found.
+  - One has it on the wall and the other in storage, at most 7 days apart.
+  - The venue says "sold", and a member saw it on a later day.
+  - The venue says "gone", and no member has reported on that stay.
 - A venue whose latest word on a work is "gone" comes before every venue that has no contradiction, unless the members' account is "not found".
 
 **Of a confirmation or a visit:**
-- A contact's answers are accepted if there are any, and they're for different works at their venue. So are a member's for the venue that they visited, if the day has come, each work was there by then and no answer is "sold". But a visit is refused unless the same works are flagged as on its checklist, with nothing new in their histories.
+- A contact's answers are accepted if there are any, and they're for different works at their venue. So are a member's for the venue that they visited, if the day has come, each work was there by then and no answer is "sold".
+- But a visit is refused if its checklist is out of date: a work there has gained or lost a flag, or a flagged work has a new entry.
 - Each answer goes into its work's history as it was sent.
 
 **Of a sale's money:**
 - The commission is the price's percentage, rounded down. The share is the rest, and is at least 1.
-- The share is exactly what's paid, plus what's written off, plus what's owed, and none of those is negative. That goes for the figures that a work's page is sent too. A sale's type also checks on every change that no more than the share is paid and written off.
-- A sale takes a payment or a write-off just when it's no more than what's owed. It lets one be taken back just when it's marked as standing, and then marks it as taken back and owes its amount again. That the mutations pass on the right one, and that it stays taken back, are only tested.
-- A sale takes a correction just when it changes something, the new share covers what's paid and written off, and none of that stands in another currency. What's owed then changes by just as much as the share. That the mutation passes on the terms as they were sent is only tested.
-- The debts that are found for a venue are its sales with something owed, each just once. A list of debts shows each one's day, terms and what's owed, and totals gourdes and dollars apart. It's in order of day and then of the time of recording, so a correction never moves a sale past one from another time. Finding a painter's debts, that a new sale is given the right time, and that each screen gets the right list are only tested.
+- The share is exactly what's paid, plus what's written off, plus what's owed, and none of those is negative. The figures for a work's page add up in the same way. That each is the right one, so that a write-off isn't given as paid, is only tested.
+- A payment or a write-off is allowed just when it's no more than what's owed. One can be taken back just when it still stands, and its amount is then owed again.
+- A correction is allowed just when it changes something, the new share covers what's paid and written off, and none of that stands in another currency. What's owed then changes by just as much as the share.
+- The last two rules are proved of the sale's own sums. That a painter's request reaches them with the amount, the terms or the payment that was sent is only tested, and so is that a payment stays taken back.
+- A venue's unpaid sales are just those with something owed, each once. Finding a painter's, and that each screen gets the right list, are only tested.
+- A list of unpaid sales has each one's day, price, currency, percentage and what's owed, and totals gourdes and dollars apart. The names in it, and the commission as a sum of money, are only tested.
+- Such a list goes by day, and then by the time that each sale was recorded. A correction changes neither. That a new sale is given the right time is only tested.
 
 **Of single functions:**
-- A sighting brings the day last seen up to its own. It clears a flag from any earlier day, or from its own if it's recorded that day.
+- A sighting brings the day last seen up to its own. It clears a flag whose last report is from an earlier day, or from the same day if the sighting is recorded that day.
 - A history's order has each entry just once. Whatever was recorded after a work was left, back, sold or lost comes above that entry, and whatever was recorded before comes below it. Between two such entries, the latest day is on top. That the page then has the work at one venue at a time, and begins where it is now, is only tested.
-- The sighting that limits the day of leaving is a member's latest at any other venue. That the refusal names it, and that its own day is accepted, are only tested.
+- The earliest day that a work can be left comes from its latest sighting at any other venue. That the refusal names that sighting, and that its day is accepted, are only tested.
 
 The compiler checks that only members, the rules, the reminders and a contact's four calls above can look inside a painting, and that no change skips its proof.
 
