@@ -1,8 +1,7 @@
 # Notes
 
 ## Open questions
-- **Should a correction be able to lower the share below what's been paid and written off?** Today it's refused, because payments and write-offs stay as recorded and rule 13 allows no negative debt. The painter takes back enough of them first. So a venue that really paid too much can't be shown as overpaid.
-- **Should a correction be able to change the currency while a payment or a write-off stands?** Today it's refused, because 4,000 gourdes would otherwise count as 4,000 dollars, against rule 16. The painter takes them back, corrects the sale, and records them again.
+None.
 
 ## Rules that must always hold
 Who may see and do what:
@@ -31,6 +30,7 @@ What always holds:
 16. Gourdes and dollars are never added together, and debts don't change the ranking.
 17. Only a work's painter corrects its sale.
 18. A correction never changes a sale's venue, its day, or its order among other sales.
+19. A venue never shows as overpaid, and a sale keeps its currency while a payment or a write-off stands.
 
 ## Other rules
 - A day is a calendar day in Haiti, wherever the reader is.
