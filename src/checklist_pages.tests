@@ -3,9 +3,9 @@ import test_tabs { BrowserTab, css, in_row }
 import server/scenarios { TestClient, checkpoint, wait }
 import ./confirmations { Cast, market_at_hotel }
 import ./main { play }
-import ./painting { Event }
+import ./painting { Event, Outcome }
 import ./people { invited }
-import ./stay { march }
+import ./stay { Spot, march, sold_for }
 import ./studio { days_ago, hang, page_of, settle_as, skip_to_march, stay_of }
 
 with scenarios, test_tabs
@@ -69,5 +69,140 @@ test "a page that hasn't heard of a new stay is stopped once, and keeps its othe
     if tab.count(css(".form-error")) > 0 { tab.click("Send the answers") }
     expect reports(ann, drums) == [:confirmed(:on_wall)]
     expect stay_of(ann, market).venue_word is none and stay_of(ann, market).missing is none
+  })
+}
+
+type Row = Int where 0 <= it <= 1
+type Button = Int where 0 <= it <= 3
+type Ending = Outcome where it is not :accounted_for
+
+type Step =
+  | press(Row, Button)
+  | write_note(Row)
+  | leave_again(Row, Ending)
+  | lose_signal
+  | reload
+  | send
+
+type Steps = List<Step> where 8 <= it.size <= 16
+
+const titles: List<Text> = ["Market", "Drums"]
+
+// What someone has said of a work's stay, and hasn't sent.
+data Said { button: Button? = none, note: Text = "", is_priced: Bool = false }
+
+// A checklist on the page, beside a model of all that it should ever save.
+data Round {
+  cast: Cast,
+  ids: List<Text>,
+  is_visit: Bool,
+  tab: BrowserTab,
+  has_signal: Bool = true,
+  said: List<Said> = [Said {}, Said {}],
+  // The rows that still show a stay which has ended.
+  outdated: Set<Int> = Set(),
+  saved: List<List<(Event, Text)>> = [[], []],
+}
+
+fn Round.new(is_visit: Bool) -> Round {
+  cast = market_at_hotel()
+  ids: List<Text> = [cast.market, hang(cast.ann, "Drums", cast.hotel, 10)]
+  tab = if is_visit {
+    cast.ann.open_tab("/venues/{cast.hotel}/visit")
+  } else {
+    cast.hal.open_tab("/")
+  }
+
+  tab.set_allowed(:dialogs, true)
+  Round { cast, ids, is_visit, tab }
+}
+
+fn Round.submit(self) { @tab.click(css(".checklist-footer button")) }
+
+fn Round.regain_signal(edit self) {
+  @tab.set_network(:ok)
+  @has_signal = true
+  for row in @outdated { @said[row] = Said {} }
+  @outdated.clear()
+}
+
+fn Round.press(edit self, row: Row, button: Button) {
+  if @is_visit and button == 3 { return }
+  @tab.click(in_row(titles[row], css(".spots button:nth-child({button + 1})")))
+  edit said = @said[row]
+  said.button = if said.button == button { none } else { button }
+  if said.button == 3 {
+    expect @tab.value(in_row(titles[row], "Sale price")) == if said.is_priced { "500" } else { "" }
+    @tab.type(in_row(titles[row], "Sale price"), "500")
+    said.is_priced = true
+  }
+}
+
+fn Round.leave_again(edit self, row: Row, ending: Ending) {
+  (ann, id) = (@cast.ann, @ids[row])
+  settle_as(ann, id, ending)
+  if ending is not :returned { settle_as(ann, id, :returned) }
+  ann.send(Server.studio.leave(id, @cast.hotel, days_ago(10)))
+  if @has_signal { @said[row] = Said {} } else { @outdated.add(row) }
+}
+
+fn Round.send(edit self) {
+  @regain_signal()
+  @submit()
+  if @said.all(it => it.button is none) { return }
+  if @tab.count(css(".form-error")) > 0 {
+    wait(1s)
+    @submit()
+  }
+
+  @expect_saved()
+  if @is_visit { @tab.click("Record a visit") }
+}
+
+fn Round.expect_saved(edit self) {
+  for row, said in @said {
+    spot = [Spot.on_wall, :in_storage, :gone, sold_for(500)][said.button else continue]
+    event: Event = if @is_visit { :observed(spot) } else { :confirmed(spot) }
+    @saved[row].insert(0, (event, said.note))
+  }
+
+  @said = [Said {}, Said {}]
+}
+
+fn Round.take(edit self, step: Step, number: Int) {
+  match step {
+    :press(row, button) => @press(row, button)
+    :write_note(row) => if @said[row].button is not none {
+      @tab.type(in_row(titles[row], "Note"), "Note {number}")
+      @said[row].note = "Note {number}"
+    }
+    :leave_again(row, ending) => @leave_again(row, ending)
+    :lose_signal => {
+      @tab.set_network(:offline, optional: true)
+      @has_signal = false
+    }
+    :reload => {
+      @regain_signal()
+      @tab.reload()
+    }
+    :send => @send()
+  }
+
+  wait(3s)
+  expect @tab.is_visible("{@said.count(it => it.button is not none)} of 2 answered")
+  for row, id in @ids {
+    entries = page_of(@cast.ann, id).history.filter(it => it.event is :confirmed(_) | :observed(_))
+    expect entries.map(it => (it.event, it.note)) == @saved[row]
+  }
+}
+
+test "a checklist saves just what was said of each work's present stay" (
+  is_visit: Bool,
+  steps: Steps,
+) {
+  set_time_limit(5m)
+  play(() => {
+    var round = Round(is_visit)
+    for number, step in steps + [Step.send] { round.take(step, number) }
   })
 }
