@@ -31,11 +31,12 @@ What always holds:
 17. Only a work's painter corrects its sale.
 18. A correction never changes a sale's venue, its day, or its order among other sales.
 19. A venue never shows as overpaid, and a sale keeps its currency while a payment or a write-off stands.
+20. A checklist's answer is saved only in the stay that it was given for.
 
 ## Other rules
 - A day is a calendar day in Haiti, wherever the reader is.
 - Leaving a work at a venue counts as seeing it, so its days start then. If it's left at the same venue again, as of a day before a member saw it there, they start at that sighting. Both accounts start afresh either way.
-- A visit is dated the day of its first answer, unless the member enters another.
+- A visit is dated the day of its first answer, unless the member enters another. Once an answer has gone with its stay, it's the day of the first that's left.
 - A visit may be recorded late. It then doesn't replace a newer one, and "not found" raises no flag if the work has been seen since.
 - Of two visits on one day, the last to be recorded is the members' account. But a sighting that's recorded after its day never replaces a "not found" of that day, though it goes into the history and counts for the days unseen. An account that's already saved stays until the next visit.
 - A "not found" from a day before its stay's latest closing raises no flag, and changes no day of a newer one. It still goes into the history, and can be the members' account. One from the day of the closing flags the work, and so does any about a later stay. A flag that's already saved stays, whatever raised it.
@@ -66,6 +67,7 @@ What always holds:
 - Twins that are already saved can be corrected in any way that makes no new twin, even to the very same spelling. A venue is never deleted.
 - A confirmation or a visit may leave works out, and those stay as they were. If any of its answers is refused, none is saved.
 - A checklist's unsaved answers outlast a reload in their tab. They go when the person leaves the screen, closes the tab or signs out.
+- An unsaved answer goes, with its note and price, when its work's stay ends, even if the work is left there again that day. A page that hadn't heard is stopped once, and keeps its other answers.
 - Venues that tie are ranked in the order that they were added, and one with no paintings isn't ranked. A missing flag alone doesn't move a venue up.
 - The page shrinks a photo to 1,200 pixels, which also drops where it was taken. The server takes any picture of up to 3 MB as it comes.
 - A contact is mailed at 9 each Monday while a confirmation is due, or when the server next starts if it's off then.

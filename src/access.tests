@@ -2,7 +2,7 @@ import server/access_test { Customer }
 import server/scenarios { Reply, TestClient, anonymous }
 import server/two_worlds
 import ./account { signed_in }
-import ./answers { Answer }
+import ./answers { answer_by }
 import ./confirmations { Cast, confirm_as, market_at_hotel }
 import ./main { play }
 import ./people { Position, invited, person_named }
@@ -66,6 +66,24 @@ test "a contact can't tell what a member found at their venue" with scenarios {
   })
 }
 
+test "a contact can't tell from a new stay whether members visited the last" with scenarios {
+  set_time_limit(5m)
+  two_worlds.run(play, worlds => {
+    Cast { ann, hal, hotel, market } = market_at_hotel()
+    _ = worlds.secretly(
+      owner: ann,
+      outsiders: [copy hal],
+      () => post_visit(ann, hotel, market, :on_wall),
+    )
+    settle_as(ann, market, :returned)
+    ann.send(Server.studio.leave(market, hotel, days_ago(10)))
+    confirm_as(hal, market, :on_wall)
+    expect post_visit(hal, hotel, market, :on_wall).status() == 403
+    expect post_sale_calls(hal, market, 4) == [403, 403, 403, 403, 403]
+    expect photograph(hal, market) fails _
+  })
+}
+
 test "a contact can't tell whether a work has been left at another venue" with scenarios {
   set_time_limit(5m)
   two_worlds.run(play, worlds => {
@@ -105,7 +123,7 @@ test "a contact can't tell a sale's notes, how it was settled, or what another v
 }
 
 fn post_visit(client: TestClient, venue_id: Str, painting_id: Str, spot: Spot) -> Reply {
-  (seen, answer) = (calls.Seen.of(List<Revision>()), Answer { painting_id, spot })
+  (seen, answer) = (calls.Seen.of(List<Revision>()), answer_by(client, painting_id, spot))
   client.post_call(Server.visits.record(venue_id, seen, [answer], days_ago(0)))
 }
 

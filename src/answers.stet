@@ -6,7 +6,7 @@ import ./placement
 import ./state { State, opened }
 import ./stay { Spot }
 
-pub data Answer { painting_id: Text, spot: Spot, note: Note = "" }
+pub data Answer { painting_id: Text, stay_id: Text, spot: Spot, note: Note = "" }
 
 pub fn check_any(given: [Answer]) {
   if given.is_empty() { fail none_given() }
@@ -24,10 +24,21 @@ pub fn check_unanswered(original: State, db: State, id: Str) {
 
 pub fn given_twice() -> calls.CallError { calls.invalid("Give just one answer for each work.") }
 
-// Whether the first `count` answers are for different works, which are all at the venue.
+pub fn stay_has_ended() -> calls.CallError {
+  calls.invalid(
+    "One of those works was taken away, and has been left here again. Check the list, and try again."
+  )
+}
+
+// Whether the work is at the venue, and still in the stay that this answer was given for.
+pub spec fn Answer.is_current(self, db: State, venue_id: Text) -> Bool {
+  placement.work_at(db, venue_id, @painting_id) is some(work) and work.stay.id == @stay_id
+}
+
+// Whether the first `count` answers are current, and are for different works.
 pub spec fn are_fair(db: State, venue_id: Text, answers: [Answer], count: Int) -> Bool {
   every j in 0..min(count, answers.size) {
-    placement.work_at(db, venue_id, answers[j].painting_id) is not none
+    answers[j].is_current(db, venue_id)
       and every i in 0..j { answers[i].painting_id != answers[j].painting_id }
   }
 }

@@ -72,6 +72,23 @@ test "a page that hasn't heard of a new stay is stopped once, and keeps its othe
   })
 }
 
+test "a visit isn't dated by an answer that has gone with its stay" {
+  play(() => {
+    Cast { ann, hotel, market, .. } = market_at_hotel()
+    (drums, tab) = (hang(ann, "Drums", hotel, 10), ann.open_tab("/venues/{hotel}/visit"))
+    tab.click(in_row("Market", "On the wall"))
+    tab.set_network(:offline)
+    settle_as(ann, market, :returned)
+    skip_to_march(21)
+    ann.send(Server.studio.leave(market, hotel, march(6)))
+    tab.click(in_row("Drums", "On the wall"))
+    tab.set_network(:ok)
+    tab.click("Save the visit")
+    if tab.count(css(".form-error")) > 0 { tab.click("Save the visit") }
+    expect stay_of(ann, drums).last_seen == march(21) and stay_of(ann, market).days_unseen == 15
+  })
+}
+
 type Row = Int where 0 <= it <= 1
 type Button = Int where 0 <= it <= 3
 type Ending = Outcome where it is not :accounted_for

@@ -5,7 +5,9 @@ import time { Date }
 import server/backend { Now, Tx, User }
 import ./access { Contact }
 import ./account
-import ./answers { Answer, are_fair, check_any, check_unanswered, given_twice, none_given }
+import ./answers {
+  Answer, are_fair, check_any, check_unanswered, given_twice, none_given, stay_has_ended,
+}
 import ./debts { Unpaid }
 import ./haiti
 import ./history
@@ -21,6 +23,7 @@ import ./works { ShownReport }
 // A work as its venue sees it. Nothing here depends on what members have found.
 pub data Consigned {
   key id: Text,
+  stay_id: Text,
   painter: Text,
   details: Details,
   photo_version: Int?,
@@ -48,6 +51,7 @@ export query consignment(user: User, db: State, now: Now) -> Consignment {
 pub fn consigned(db: State, contact: Contact, today: Date) -> List<Consigned> {
   access.consigned_works(db, contact).map(work => Consigned {
     id: work.id,
+    stay_id: work.stay.id,
     painter: account.name_of(db, work.painter_id),
     details: work.painting.details,
     photo_version: work.painting.photo?.version,
@@ -115,8 +119,10 @@ pub spec fn is_right_reply(
       and refusal
         == if placement.work_at(db, venue_id, answers[at].painting_id) is none {
           access.not_at_venue()
-        } else {
+        } else if answers[..at].any(it => it.painting_id == answers[at].painting_id) {
           given_twice()
+        } else {
+          stay_has_ended()
         }
   }
 }
@@ -128,14 +134,19 @@ fn confirm(edit db: State, tx: Tx, contact: Contact, answer: Answer, day: Date) 
     round_proof.is_lawful_step(answer.painting_id, old db, db, tx)
   }
 
-  claim succeeds == (placement.work_at(old db, contact.venue_id, answer.painting_id) is not none)
+  claim succeeds == answer.is_current(old db, contact.venue_id)
   claim if succeeds { round_proof.is_one_step(answer.painting_id, old db, db) }
   claim if succeeds { answer.is_saved(:confirmed(answer.spot), day, old db, db) }
-  claim if fails refusal { refusal == access.not_at_venue() }
+  claim if fails refusal {
+    is_there = placement.work_at(old db, contact.venue_id, answer.painting_id) is not none
+    refusal == if is_there { stay_has_ended() } else { access.not_at_venue() }
+  }
 
-  Answer { painting_id, spot, note } = answer
+  Answer { painting_id, stay_id, spot, note } = answer
   (author_id, venue_id) = (tx.user_id, contact.venue_id)
   var placed = access.consigned_work(db, contact, painting_id)
+  if placed.stay.id != stay_id { fail stay_has_ended() }
+
   placed.stay.confirm(Report { spot, day, author_id })
   entry = Entry { event: :confirmed(spot), day, recorded_on: day, author_id, venue_id, note }
   prove round_proof.is_lawful_report(db, placed, entry, venue_id)

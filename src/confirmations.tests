@@ -1,4 +1,5 @@
 import server/scenarios { TestClient }
+import ./answers { answer_by }
 import ./main { play }
 import ./people { invited }
 import ./stay { Spot }
@@ -8,7 +9,7 @@ import ./venues { add_venue }
 with scenarios
 
 pub fn confirm_as(contact: TestClient, painting_id: Str, spot: Spot) {
-  contact.send(Server.confirmations.send([Answer { painting_id, spot }]))
+  contact.send(Server.confirmations.send([answer_by(contact, painting_id, spot)]))
 }
 
 // Ann has left "Market" at the hotel, whose contact is Hal.
@@ -36,7 +37,7 @@ test "a contact can't confirm a work that's elsewhere, and then none of their an
   play(() => {
     Cast { ann, hal, market, .. } = market_at_hotel()
     elsewhere = hang(ann, "Harbor", add_venue(ann, "Shop"), 1)
-    answers = [copy market, elsewhere].map(painting_id => Answer { painting_id, spot: :gone })
+    answers = [copy market, elsewhere].map(id => answer_by(ann, id, :gone))
     expect hal.send(Server.confirmations.send(answers)) fails e
       and e.message.contains("no longer at this venue")
     expect stay_of(ann, market).venue_word is none
@@ -72,9 +73,11 @@ test "the server refuses a “sold” that lacks a price or a currency, and the 
       (`{"sold": {"amount": 1, "currency": "gourdes"}}`, 200),
     )
 
+    (drums_stay, market_stay) = (stay_of(ann, drums).id, stay_of(ann, market).id)
     body = """
       \{"answers": [
-        \{"painting_id": "{drums}", "spot": "on_wall"}, \{"painting_id": "{market}", "spot": {sold}}
+        \{"painting_id": "{drums}", "stay_id": "{drums_stay}", "spot": "on_wall"},
+        \{"painting_id": "{market}", "stay_id": "{market_stay}", "spot": {sold}}
       ]}
       """
     reply = hal.with_header("idempotency-key", "first").post("/_calls/confirmations/send", body)

@@ -2,7 +2,7 @@ import calls { Seen }
 import tasks
 import server/scenarios { Checkpoint, checkpoint, kill, start, wait }
 import ./account { signed_in }
-import ./answers { Answer }
+import ./answers { answer_by }
 import ./confirmations { Cast, confirm_as, market_at_hotel }
 import ./main { play }
 import ./people { Position, invited, person_named }
@@ -169,7 +169,7 @@ test "when several people report a work missing at once, its painter gets one ma
   play(() => {
     (Cast { hal, hotel, market, .. }, bo) = (market_at_hotel(), invited("Bo"))
     (lee, since) = (invited("Lee", :contact, hotel), checkpoint())
-    gone = Answer { painting_id: market, spot: :gone }
+    gone = answer_by(hal, market, :gone)
     seen = Seen.of(bo.send(Server.visits.checklist(hotel)).flags)
     simulate(only: [], () => {
       reports = [
@@ -190,9 +190,9 @@ test "each painter is mailed about their own works, wherever those come in a rou
     (drums, harbor) = (hang(bo, "Drums", hotel, 1), hang(ann, "Harbor", hotel, 1))
     since = checkpoint()
     hal.send(Server.confirmations.send([
-      Answer { painting_id: market, spot: :on_wall },
-      Answer { painting_id: drums, spot: :gone },
-      Answer { painting_id: harbor, spot: :gone },
+      answer_by(hal, market, :on_wall),
+      answer_by(hal, drums, :gone),
+      answer_by(hal, harbor, :gone),
     ]))
 
     wait(1m)

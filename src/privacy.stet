@@ -24,7 +24,14 @@ import ./works { Revision }
 
 // All that a contact may know of a work at their venue. The members' account, the day last seen and
 // the flag aren't here.
-data Known { painter_id: Text, details: Details, photo: Photo?, left_on: Date, venue_word: Report? }
+data Known {
+  painter_id: Text,
+  details: Details,
+  photo: Photo?,
+  stay_id: Text,
+  left_on: Date,
+  venue_word: Report?,
+}
 
 spec fn known(db: State, venue_id: Text, id: Text) -> Known? {
   PlacedWork { painter_id, painting, stay, .. } = try placement.work_at(db, venue_id, id)
@@ -32,6 +39,7 @@ spec fn known(db: State, venue_id: Text, id: Text) -> Known? {
     painter_id,
     details: painting.details,
     photo: painting.photo,
+    stay_id: stay.id,
     left_on: stay.left_on,
     venue_word: stay.venue_word,
   }

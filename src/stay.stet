@@ -15,7 +15,10 @@ pub data Missing { first_reported: Date, last_reported: Date }
 
 Missing is store.Row { first_reported as "since" }
 
+// `id` tells a work's stays apart, even two with the same venue and day. A contact is sent it, so
+// it mustn't be a count of anything. It's blank in a stay that an earlier release began.
 pub data Stay {
+  id: Text = "",
   venue_id: Text,
   left_on: Date,
   last_seen: Date,

@@ -59,7 +59,8 @@ export mutation leave(
   today = haiti.today(tx.now)
   haiti.check_has_come(day, today)
   member = access.member(user)
-  stay = Stay { ..Stay(venue_id, day), last_seen: day_last_seen(db, member, id, day) }
+  last_seen = day_last_seen(db, member, id, day)
+  stay = Stay { ..Stay(venue_id, day), id: tx.new_id(), last_seen }
   check_not_seen_elsewhere(db, member, id, stay)
 
   painting.whereabouts = :at_venue(stay)

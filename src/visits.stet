@@ -3,7 +3,7 @@ import calls { Seen }
 import time { Date }
 import server/backend { Now, Tx, User }
 import ./access { Member }
-import ./answers { Answer, are_fair, check_any, check_unanswered }
+import ./answers { Answer, are_fair, check_any, check_unanswered, stay_has_ended }
 import ./haiti
 import ./history
 import ./notices { Notice }
@@ -70,6 +70,7 @@ export mutation record(
     every it in answers { it.is_saved(:observed(it.spot), day, old db, db) }
   }
 
+  claim if succeeds { are_fair(old db, venue_id, answers, answers.size) }
   claim if succeeds { seen.value == saved_flags(old db, venue_id) }
   claim if succeeds and round_proof.is_for(tx, user) { round_proof.follows_rules(old db, db, tx) }
 
@@ -81,6 +82,7 @@ export mutation record(
   original = copy db
   var news = List<Notice>()
   for done, answer in answers {
+    invariant are_fair(original, venue_id, answers, done)
     invariant every it in answers[..done] { it.is_saved(:observed(it.spot), day, original, db) }
     invariant round_proof.has_saved(answers[..done], original, db)
     invariant if round_proof.is_for(tx, user) { round_proof.follows_rules(original, db, tx) }
@@ -132,15 +134,17 @@ fn observe(
 
   claim succeeds
     == (placement.work_at(old db, venue_id, answer.painting_id) is some(work)
+      and work.stay.id == answer.stay_id
       and work.stay.left_on <= day
       and answer.spot is not :sold(_))
   claim if succeeds { round_proof.is_one_step(answer.painting_id, old db, db) }
   claim if succeeds { answer.is_saved(:observed(answer.spot), day, old db, db) }
 
-  Answer { painting_id, spot, note } = answer
+  Answer { painting_id, stay_id, spot, note } = answer
   if spot is :sold(_) { fail calls.invalid("Only a venue can report a sale.") }
 
   var placed = access.work_at(db, member, venue_id, painting_id)
+  if placed.stay.id != stay_id { fail stay_has_ended() }
   if day < placed.stay.left_on {
     fail calls.invalid("“\{title}” hadn't been left here by that day.", field: "day")
       .with_value("title", placed.painting.details.title)

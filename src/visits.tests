@@ -1,5 +1,6 @@
 import tasks
 import server/scenarios { TestClient }
+import ./answers { answer_by }
 import ./confirmations { Cast, confirm_as, market_at_hotel }
 import ./main { play }
 import ./people { invited }
@@ -10,12 +11,15 @@ import ./works { ShownReport }
 with scenarios
 
 // Records a visit that was made `days` before the scene began.
+pub fn visit_as(member: TestClient, venue_id: Str, answers: List<Answer>, days: Int = 0) {
+  seen = Seen.of(member.send(Server.visits.checklist(venue_id)).flags)
+  member.send(Server.visits.record(venue_id, seen, answers, days_ago(days)))
+}
+
+// The same, with just one answer.
 pub fn observe_as(member: TestClient, painting_id: Str, spot: Spot, days: Int = 0, note: Str = "") {
   venue_id = stay_of(member, painting_id).venue_id
-  seen = Seen.of(member.send(Server.visits.checklist(venue_id)).flags)
-  member.send(
-    Server.visits.record(venue_id, seen, [Answer { painting_id, spot, note }], days_ago(days))
-  )
+  visit_as(member, venue_id, [answer_by(member, painting_id, spot, note)], days)
 }
 
 // The same, for a visit on a day in March.
@@ -171,7 +175,7 @@ test "a visit's mistakes are explained" {
     expect observe_as(ann, market, sold_for(500)) fails e
       and e.message == "Only a venue can report a sale."
 
-    twice = [Spot.gone, Spot.on_wall].map(spot => Answer { painting_id: market, spot })
+    twice = [Spot.gone, Spot.on_wall].map(spot => answer_by(ann, market, spot))
     expect ann.send(Server.visits.record(hotel, no_flags(), twice, days_ago(0))) fails e
       and e.message == "Give just one answer for each work."
   })
@@ -180,7 +184,7 @@ test "a visit's mistakes are explained" {
 fn no_flags() -> Seen<List<Revision>> { Seen.of(List<Revision>()) }
 
 fn sighting(cast: Cast) -> calls.ExportCall<()> {
-  answer = Answer { painting_id: cast.market, spot: :on_wall }
+  answer = answer_by(cast.ann, cast.market, :on_wall)
   Server.visits.record(cast.hotel, no_flags(), [answer], days_ago(0))
 }
 
@@ -195,7 +199,7 @@ test "when a sighting races a report that the work is gone, it ends up flagged" 
   play(() => {
     cast = market_at_hotel()
     simulate(only: [], () => {
-      reporting = Server.confirmations.send([Answer { painting_id: cast.market, spot: :gone }])
+      reporting = Server.confirmations.send([answer_by(cast.hal, cast.market, :gone)])
       both = [cast.ann.new_call(sighting(cast)), cast.hal.new_call(reporting)]
       _ = tasks.map_index(2, i => both[i].send())
       expect stay_of(cast.ann, cast.market).missing is not none
@@ -237,7 +241,7 @@ test "whatever happens while a checklist is open, it clears no report that it di
       for news in [first, second] { cast.tell(id, news) }
       is_flagged = stay_of(cast.ann, id).missing is not none
 
-      answer = Answer { painting_id: id, spot: :on_wall }
+      answer = answer_by(cast.ann, id, :on_wall)
       saving = Server.visits.record(cast.hotel, seen, [answer], days_ago(0))
       if is_flagged and (reports.has(first) or reports.has(second)) {
         expect cast.ann.send(saving) fails e and e.code == "changed_elsewhere"

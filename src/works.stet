@@ -18,6 +18,7 @@ pub data ShownReport { spot: Spot, day: Date, author: Text }
 pub data ShownFlag { since: Date, last_reported: Date, sale: Money? }
 
 pub data ShownStay {
+  id: Text,
   venue_id: Text,
   venue: Text,
   left_on: Date,
@@ -180,6 +181,7 @@ fn show(db: State, member: Member, work: Work, today: Date) -> ShownWork {
 
 fn show_stay(db: State, member: Member, id: Text, stay: Stay, today: Date) -> ShownStay {
   ShownStay {
+    id: stay.id,
     venue_id: stay.venue_id,
     venue: access.venue(db, member, stay.venue_id).details.name,
     left_on: stay.left_on,

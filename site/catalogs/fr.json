@@ -312,6 +312,7 @@
   "text: Choose the venue that they speak for.": "Choisissez le lieu que cette personne représente.",
   "text: Give just one answer for each work.": "Donnez une seule réponse par œuvre.",
   "text: One of those works is no longer at this venue. Check the list, and try again.": "Une de ces œuvres n’est plus dans ce lieu. Vérifiez la liste, puis réessayez.",
+  "text: One of those works was taken away, and has been left here again. Check the list, and try again.": "Une de ces œuvres a été reprise, puis déposée ici à nouveau. Vérifiez la liste, puis réessayez.",
   "text: Only its painter can do that.": "Seul son peintre peut faire cela.",
   "text: Say where at least one work is.": "Indiquez où se trouve au moins une œuvre.",
   "text: Sign in again first.": "Reconnectez-vous d’abord.",

@@ -312,6 +312,7 @@
   "text: Choose the venue that they speak for.": "Chwazi etablisman moun sa a reprezante a.",
   "text: Give just one answer for each work.": "Bay yon sèl repons pou chak tablo.",
   "text: One of those works is no longer at this venue. Check the list, and try again.": "Youn nan tablo sa yo pa nan etablisman an ankò. Verifye lis la, epi eseye ankò.",
+  "text: One of those works was taken away, and has been left here again. Check the list, and try again.": "Yo te pran youn nan tablo sa yo, epi yo kite l isit la ankò. Verifye lis la, epi eseye ankò.",
   "text: Only its painter can do that.": "Se pent lan sèlman ki ka fè sa.",
   "text: Say where at least one work is.": "Di ki kote omwen yon tablo ye.",
   "text: Sign in again first.": "Konekte ankò anvan.",

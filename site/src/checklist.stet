@@ -31,6 +31,7 @@ table Choice.spot(self) -> Spot? {
 // With no spot, there's no answer yet, or it has been taken back. The price is kept as it's typed.
 pub data Mark {
   spot: Choice? = none,
+  answered_at: Moment? = none,
   note: Note = "",
   price: Text = "",
   currency: Currency? = none,
@@ -38,27 +39,34 @@ pub data Mark {
 
 Mark is Json
 
-// By painting id.
+// A work on the list, in the stay that it's listed for.
+pub data Listed { painting_id: Text, stay_id: Text }
+
+pub fn Listed.mark_key(self) -> Text { "{@painting_id} {@stay_id}" }
+
+// By `mark_key`, so a mark is never shown or sent once its stay has ended.
 pub type Marks = Map<Text, Mark>
 
 // The form's `prices` have one of these for each work that's marked as sold.
 pub data TypedPrice { id: Text, amount: Amount, currency: Currency }
 
 // A work may have left the list since it was marked.
-pub fn answers_for(ids: [Text], marks: Marks, prices: [TypedPrice] = []) -> List<Answer> {
+pub fn answers_for(works: [Listed], marks: Marks, prices: [TypedPrice] = []) -> List<Answer> {
   sales =
     Map.of(prices, it => (it.id, Spot.sold(Money { amount: it.amount, currency: it.currency })))
-  ids.filter_map(id => {
-    mark = try marks.get(id)
+  works.filter_map(work => {
+    Listed { painting_id, stay_id } = work
+    mark = try marks.get(work.mark_key())
     choice = try mark.spot
-    spot = choice.spot() else sales.get(id) else panic("the form isn't sent without each price")
-    some(Answer { painting_id: id, spot, note: mark.note })
+    spot =
+      choice.spot() else sales.get(painting_id) else panic("the form isn't sent without each price")
+    some(Answer { painting_id, stay_id, spot, note: mark.note })
   })
 }
 
 // With a `price_row`, it also offers "Sold", whose price is that row of the form's `prices`.
 pub view ChecklistRow(
-  id: Text,
+  work: Listed,
   painter: Str,
   details: Details,
   photo_version: Int?,
@@ -67,19 +75,25 @@ pub view ChecklistRow(
   label: view(Spot),
   children: view(),
 ) {
-  live mark = @marks.get(id) else Mark {}
+  live mark = @marks.get(work.mark_key()) else Mark {}
+
+  fn set(changed: Mark) { @marks[work.mark_key()] = changed }
 
   // Pressing the chosen spot again takes the answer back.
   fn choose(spot: Choice) {
-    @marks[id] = Mark { ..@mark, spot: if @mark.spot == spot { none } else { spot } }
+    if @mark.spot == spot {
+      set(Mark { ..@mark, spot: none, answered_at: none })
+    } else {
+      set(Mark { ..@mark, spot, answered_at: @mark.answered_at else Clock.now() })
+    }
   }
 
   fn write_note(text: Text) {
-    if Note.of(text) is some(note) { @marks[id] = Mark { ..@mark, note } }
+    if Note.of(text) is some(note) { set(Mark { ..@mark, note }) }
   }
 
   <li class="card checklist-row" class.answered={@mark.spot is not none}>
-    <Picture id={id} photo_version={photo_version}/>
+    <Picture id={work.painting_id} photo_version={photo_version}/>
     <div class="about">
       <h3>{details.title}</h3>
       <p class="muted">{words.description(painter, details)}</p>
@@ -101,19 +115,19 @@ pub view ChecklistRow(
       </div>
       if @mark.spot == :sold and price_row is some(row) {
         <div class="field-pair">
-          <input type="hidden" name="prices[{row}].id" value={id}/>
+          <input type="hidden" name="prices[{row}].id" value={work.painting_id}/>
           <Field
             label={translate("Sale price")}
             name="prices[{row}].amount"
             inputmode="numeric"
             value={@mark.price}
-            on.input={@marks[id] = Mark { ..@mark, price: value }}
+            on.input={set(Mark { ..@mark, price: value })}
             required
           />
           <CurrencyField
             name="prices[{row}].currency"
             value={@mark.currency else details.currency}
-            on.change={@marks[id] = Mark { ..@mark, currency: value }}
+            on.change={set(Mark { ..@mark, currency: value })}
           />
         </div>
       }

@@ -3,7 +3,7 @@ import messages { translate }
 import widgets/toasts
 import ../../src/answers { Answer }
 import ../../src/confirmations { Consigned }
-import ./checklist { ChecklistFooter, ChecklistRow, Marks, TypedPrice, answers_for }
+import ./checklist { ChecklistFooter, ChecklistRow, Listed, Marks, TypedPrice, answers_for }
 import ./layout { Shell }
 import ./unpaid_sales { UnpaidSales }
 import ./unsaved
@@ -44,7 +44,7 @@ view ConfirmForm(works: List<Consigned>) {
   var marks = unsaved.restored<Marks>("confirmation") else Map()
 
   fn answers(prices: List<TypedPrice>) -> List<Answer> {
-    answers_for(works.map(work => work.id), @marks, prices)
+    answers_for(works.map(listed), @marks, prices)
   }
 
   <form
@@ -61,7 +61,7 @@ view ConfirmForm(works: List<Consigned>) {
     <ul class="cards">
       for row, work in works {
         <ChecklistRow
-          id={work.id}
+          work={listed(work)}
           painter={work.painter}
           details={work.details}
           photo_version={work.photo_version}
@@ -77,12 +77,14 @@ view ConfirmForm(works: List<Consigned>) {
       }
     </ul>
     <ChecklistFooter
-      answered={works.count(work => @marks.get(work.id)?.spot is not none)}
+      answered={works.count(work => @marks.get(listed(work).mark_key())?.spot is not none)}
       total={works.size}
       submit={translate("Send the answers")}
     />
   </form>
 }
+
+fn listed(work: Consigned) -> Listed { Listed { painting_id: work.id, stay_id: work.stay_id } }
 
 fn latest_news(work: Consigned) -> Text {
   word = work.last_word else return say(:left_on(words.date(work.left_on)))

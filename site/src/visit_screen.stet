@@ -7,8 +7,8 @@ import router
 import time { Date }
 import widgets/toasts
 import ../../src/visits { Checklist }
-import ../../src/works { Revision, ShownStay }
-import ./checklist { ChecklistFooter, ChecklistRow, Marks, answers_for }
+import ../../src/works { Revision, ShownStay, ShownWork }
+import ./checklist { ChecklistFooter, ChecklistRow, Listed, Marks, answers_for }
 import ./forms { Field }
 import ./layout { Shell }
 import ./unsaved
@@ -51,9 +51,18 @@ data Visit { marks: Marks = Map(), typed_day: Date? = none, start: Start? = none
 
 Visit is Json
 
+// If an answer has gone with its stay, those that are left may be from a later day.
+fn Visit.first_day(self, works: [Listed]) -> Date? {
+  start = try @start
+  times = works.filter_map(work => @marks.get(work.mark_key())?.answered_at)
+  if times.size == @marks.count((_, mark) => mark.spot is not none) { return start.day }
+  day_at(try times.min(), start.day)
+}
+
 view VisitForm(venue_id: Text, list: Checklist) {
   var visit = unsaved.restored<Visit>("visit {venue_id}") else Visit {}
-  live answers = answers_for(list.works.map(work => work.id), @visit.marks)
+  live works = list.works.map(listed)
+  live answers = answers_for(@works, @visit.marks)
   live flags = list.flags
 
   task note_start {
@@ -62,7 +71,7 @@ view VisitForm(venue_id: Text, list: Checklist) {
     if @answers.is_empty() {
       @visit.start = none
     } else if @visit.start is none {
-      @visit.start = Start { day: current_day(list.today), flags: @flags }
+      @visit.start = Start { day: day_at(Clock.now(), list.today), flags: @flags }
     }
   }
 
@@ -92,7 +101,7 @@ view VisitForm(venue_id: Text, list: Checklist) {
         label={translate("Day of your visit")}
         name="day"
         type="date"
-        value={@visit.typed_day else @visit.start?.day else list.today}
+        value={@visit.typed_day else @visit.first_day(@works) else list.today}
         on.input={@visit.typed_day = value}
         required
       />
@@ -100,7 +109,7 @@ view VisitForm(venue_id: Text, list: Checklist) {
     <ul class="cards">
       for work in list.works {
         <ChecklistRow
-          id={work.id}
+          work={listed(work)}
           painter={work.painter}
           details={work.details}
           photo_version={work.photo_version}
@@ -120,8 +129,13 @@ view VisitForm(venue_id: Text, list: Checklist) {
 }
 
 // With no signal, the server's last word on the day may be out of date.
-fn current_day(last_heard: Date) -> Date {
-  max(last_heard, locale.local_date(Clock.now(), "America/Port-au-Prince") else last_heard)
+fn day_at(moment: Moment, last_heard: Date) -> Date {
+  max(last_heard, locale.local_date(moment, "America/Port-au-Prince") else last_heard)
+}
+
+fn listed(work: ShownWork) -> Listed {
+  stay = work.stay else panic("a checklist has only works that are at its venue")
+  Listed { painting_id: work.id, stay_id: stay.id }
 }
 
 view WhatIsKnown(stay: ShownStay) {
