@@ -1,8 +1,8 @@
-import test_tabs { open_tab }
+import test_tabs { css, open_tab }
 import server/scenarios { anonymous, checkpoint }
-import ./account { mailed_code, sign_in_by_form }
+import ./account { mailed_code, sign_in_by_form, signed_in }
 import ./main { play }
-import ./people { invited }
+import ./people { Position, invited }
 
 test "a mailed link replaces a forgotten password, and works once" with scenarios, test_tabs {
   play(() => {
@@ -20,5 +20,37 @@ test "a mailed link replaces a forgotten password, and works once" with scenario
     expect tab.is_visible("Account menu")
     expect old_session.send(Server.account.me()) fails e and e.kind is :signed_out
     expect anonymous().send(Server.reset.set_password(code, "a-third-password")) fails _
+  })
+}
+
+// The code in a new link for Ann.
+fn new_code(is_invitation: Bool) -> Text {
+  if not is_invitation { _ = invited("Ann") }
+  since = checkpoint()
+  if is_invitation {
+    signed_in("admin").send(Server.people.invite("Ann", "ann@example.com", Position {}))
+  } else {
+    anonymous().send(Server.reset.send_link("ann@example.com"))
+  }
+
+  mailed_code("ann", since)
+}
+
+test "a link works after a change of language, and still just once" with scenarios, test_tabs {
+  play(() => {
+    code = new_code(is_invitation: each(true, false))
+    tab = open_tab("/reset#{code}")
+    for language in ["Français", "Kreyòl"] { tab.click(language) }
+    tab.type("Modpas", "another-password")
+    tab.click(css("form button"))
+    expect tab.is_visible("Modpas ou anrejistre.")
+
+    tab.visit("/reset#{code}")
+    tab.type("Modpas", "a-third-password")
+    tab.click(css("form button"))
+    expect tab.has_text(css("form"), "Lyen sa a sèvi deja, oswa li ekspire")
+    tab.visit("/?lang=en")
+    sign_in_by_form(tab, "ann", "another-password")
+    expect tab.is_visible("Account menu")
   })
 }
