@@ -54,3 +54,35 @@ test "a link works after a change of language, and still just once" with scenari
     expect tab.is_visible("Account menu")
   })
 }
+
+type Detour = choose(language: Literal) | choose_and_go_back | reload
+
+const detours: List<Detour> = [
+  :choose("Kreyòl"), :choose("Français"), :choose("English"), :choose_and_go_back, :reload,
+]
+
+test "no two detours on the way to a password spoil its link" with scenarios, test_tabs {
+  set_time_limit(2m)
+  route = [each(detours), each(detours)]
+  play(() => {
+    tab = open_tab("/reset#{new_code(is_invitation: true)}")
+    for detour in route {
+      match detour {
+        :choose(language) => tab.click(language)
+        :choose_and_go_back => {
+          tab.click(tab.texts(css(".languages :not([aria-current=true])"))[0])
+          tab.back()
+        }
+        :reload => tab.reload()
+      }
+    }
+
+    tab.type(css("[name=password]"), "a-password")
+    tab.click(css("form button"))
+    expect tab.count(css("form")) == 0 and signed_in("ann").send(Server.account.me()).name == "Ann"
+
+    // Nor is it asked for again in another language.
+    tab.click("Français")
+    expect tab.is_visible("Votre mot de passe est enregistré.")
+  })
+}
