@@ -81,7 +81,7 @@ view AccountMenu(name: Str) {
       }
       <menus.MenuLink href="/account">{translate("Your account")}</menus.MenuLink>
       for language in Language.all if language.name != locale.language() {
-        <menus.MenuLink href="?lang={language.name}" lang={language.name}>
+        <menus.MenuLink href={language.link()} lang={language.name}>
           {language.label}
         </menus.MenuLink>
       }
