@@ -10,12 +10,13 @@
 import time { Date }
 import server/scenarios { TestClient, anonymous, checkpoint, kill, start }
 import ./account { mailed_code, signed_in }
+import ./confirmations { confirm_as }
 import ./debts
 import ./main { play_with_files }
 import ./money { Money }
 import ./reset
 import ./sales { correct_as, gourdes, sale_of }
-import ./stay { Spot, march }
+import ./stay { Spot, march, sold_for }
 import ./studio { page_of, settle_as, stay_of }
 import ./venues { add_venue, correct_venue, twin_refusal }
 import ./visits { observe_as }
@@ -157,5 +158,22 @@ test "a sale from before corrections opens as it was, and can be corrected" {
     start([])
     expect sale_of(ann, market).owed == 10_000 and sale_of(ann, market).day == january(8)
     expect page_of(ann, market).history[0].event == :corrected
+  })
+}
+
+// The last release whose stays had no ids wrote this. Ann left five works at the hotel on January
+// 1, two of them titled "a\nb" and "\0". On January 8 Hal said that the other three were sold, for
+// 15,000 gourdes. Ann then saw Market on the wall, marked Drums as accounted for, and recorded "not
+// found" for both, and for Harbor.
+const files_before_stay_ids = embed "data_before_stay_ids/"
+
+test "a “sold” that was answered in earlier data doesn't make a later flag a reported sale" {
+  play_on(files_before_stay_ids, ann => {
+    ids = ["Market", "Drums", "Harbor"].map(title => id_of(ann, title))
+    expect ids.all(id => stay_of(ann, id).missing?.since == january(8))
+    expect ids.map(id => stay_of(ann, id).missing?.sale?.amount) == [none, none, some(15_000)]
+
+    confirm_as(returning("hal"), ids[0], sold_for(500))
+    expect stay_of(ann, ids[0]).missing?.sale?.amount == 500
   })
 }

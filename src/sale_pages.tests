@@ -1,7 +1,7 @@
 // Sales on the page, from a venue's report to the last payment.
 import test_tabs { css, in_row }
 import server/scenarios
-import ./confirmations { Cast, market_at_hotel }
+import ./confirmations { Cast, confirm_as, market_at_hotel }
 import ./debts { three_sales }
 import ./main { play }
 import ./painting { Outcome }
@@ -10,6 +10,7 @@ import ./sales {
   correct_as, dollars, gourdes, pay_as, sale_of, sell, set_price, sold_at_hotel, sold_for_10_000,
   take_back_as,
 }
+import ./stay { sold_for }
 import ./studio { hang, page_of, settle_as, skip_to_march }
 import ./venues { add_venue, correct_venue, reported_sold_on_march_10 }
 import ./visits { observe_on }
@@ -47,6 +48,29 @@ test "every screen shows a venue's “sold” as a reported sale, and none calls
       "1 painting",
       "1 contradiction",
     ]
+  })
+}
+
+test "a work that isn't found after its “sold” was answered is missing, even on the same day" {
+  play(() => {
+    (Cast { ann, hal, market, .. }, bo) = (market_at_hotel(), invited("Bo"))
+    skip_to_march(10)
+    confirm_as(hal, market, sold_for(15_000))
+    if each(true, false) {
+      observe_on(bo, market, :on_wall, 10)
+    } else {
+      settle_as(ann, market, :accounted_for)
+    }
+
+    observe_on(bo, market, :gone, 10)
+    tab = ann.open_tab("/paintings/{market}")
+    expect tab.is_visible("Missing since Mar 10, 2027.")
+    tab.visit("/mine")
+    expect tab.texts(css(".stats > *"))[1..3] == ["Missing 1", "Contradictions 0"]
+
+    confirm_as(hal, market, sold_for(15_000))
+    tab.reload()
+    expect tab.texts(css(".stats > *"))[1..3] == ["Missing 0", "Reported sales 1"]
   })
 }
 

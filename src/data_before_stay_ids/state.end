@@ -1,0 +1,2 @@
+
+1849390774 26469 40 2 5994
