@@ -3,9 +3,11 @@ import time { Date }
 import server/private_rows { Private }
 import ./access { Member }
 import ./account
+import ./money { Money }
 import ./painting { Entry, Event, Work }
 import ./sale { Terms }
 import ./state { State }
+import ./stay { Stay }
 
 // Saves a work as an event has left it, along with that event, and any that comes `next`.
 pub fn record(edit db: State, work: Work, entry: Entry, next: Entry? = none) {
@@ -66,6 +68,32 @@ pub fn first_open_report(entries: [Entry], earliest: Date) -> Date? {
     .filter(it => it.event is :confirmed(_) or it.day >= (closed_on else it.day))
     .map(it => it.day)
     .min()
+}
+
+// The price, if the work is flagged over a "sold" that no sighting or closing has answered. The
+// entries are in the order that they were recorded.
+pub fn reported_sale(stay: Stay, entries: [Entry]) -> Money? {
+  claim if stay.missing is not none and stay.venue_word is some(word) and word.spot is :sold(price) {
+    is_answered = stay.last_seen > word.day
+      or any number in 0..entries.size { answers_last_word(entries, number, word.day) }
+    if is_answered { result is none } else { result == price }
+  } else {
+    result is none
+  }
+
+  stay.reported_sale()
+}
+
+// The venue last spoke on `day`. This entry came after that, and is a closing, or a sighting that
+// was made and recorded that day.
+spec fn answers_last_word(entries: [Entry], number: Int, day: Date) -> Bool {
+  (every later in number..entries.size { entries[later].event is not :confirmed(_) })
+    and match entries[number].event {
+      :settled(_) => true
+      :observed(:on_wall | :in_storage) =>
+        entries[number].day == day and entries[number].recorded_on == day
+      else => false
+    }
 }
 
 pub data ShownEntry {

@@ -1,5 +1,6 @@
+import ./history
 import ./money { Amount, Currency }
-import ./painting { Whereabouts }
+import ./painting { Entry, Event, Whereabouts }
 
 pub fn march(day: Int) -> Date { Date.of(2027, 3, day) else panic("March has no such day") }
 
@@ -144,22 +145,43 @@ type Act = confirmation(Spot) | visit(spot: Finding, days_late: FewDays) | closi
 data Step { act: Act, days_passed: FewDays }
 data Told { act: Act, day: Int, recorded_on: Int }
 
-// The model keeps all that was told, and asks of each loss whether anything answers it.
-fn is_missing_in_model(log: [Told]) -> Bool {
-  for i, loss in log {
-    if loss.act is not :confirmation(:gone | :sold(_)) | :visit(:gone, _) { continue }
-    var is_answered = log[i..].any(it => it.act is :closing)
-      or log.any(it => it.act is :closing and it.day > loss.day)
-    for j, sighting in log {
-      if sighting.act is not :visit(:on_wall | :in_storage, _) { continue }
-      is_later_that_day = j > i and sighting.day == loss.day and sighting.recorded_on == loss.day
-      if sighting.day > loss.day or is_later_that_day { is_answered = true }
-    }
+fn Told.entry(self) -> Entry {
+  event: Event = match @act {
+    :confirmation(spot) => :confirmed(spot)
+    :visit(spot, _) => :observed(spot)
+    :closing => :settled(:accounted_for)
+  }
 
-    if not is_answered { return true }
+  (day, recorded_on) = (Date.from_day_number(@day), Date.from_day_number(@recorded_on))
+  Entry { event, day, recorded_on, author_id: "someone", venue_id: "hotel" }
+}
+
+// The model keeps all that was told, and asks of each loss whether anything answers it.
+fn is_open_in_model(log: [Told], i: Int) -> Bool {
+  loss = log[i]
+  if loss.act is not :confirmation(:gone | :sold(_)) | :visit(:gone, _) { return false }
+  var is_answered = log[i..].any(it => it.act is :closing)
+    or log.any(it => it.act is :closing and it.day > loss.day)
+  for j, sighting in log {
+    if sighting.act is not :visit(:on_wall | :in_storage, _) { continue }
+    is_later_that_day = j > i and sighting.day == loss.day and sighting.recorded_on == loss.day
+    if sighting.day > loss.day or is_later_that_day { is_answered = true }
+  }
+
+  not is_answered
+}
+
+fn is_missing_in_model(log: [Told]) -> Bool {
+  for i in 0..log.size {
+    if is_open_in_model(log, i) { return true }
   }
 
   false
+}
+
+fn reported_sale_in_model(log: [Told]) -> Money? {
+  i = try log.find_last_where(it => it.act is :confirmation(_))
+  if log[i].act is :confirmation(:sold(price)) and is_open_in_model(log, i) { price } else { none }
 }
 
 // Of the last day's visits, it's the last to be recorded, leaving out any late sighting that comes
@@ -203,6 +225,7 @@ fn expect_agreement(steps: [Step]) {
     sightings = log.filter(it => it.act is :visit(:on_wall | :in_storage, _))
     expect stay.days_unseen(now) == today - (sightings.map(it => it.day).max() else 0)
     expect (stay.missing is not none) == is_missing_in_model(log)
+    expect history.reported_sale(stay, log.map(it => it.entry())) == reported_sale_in_model(log)
     account = members_account_in_model(log)
     expect stay.member_word?.day.day_number() == account?.day
     if account?.act is some(:visit(spot, _)) { expect stay.member_word?.spot == spot }

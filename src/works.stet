@@ -192,7 +192,7 @@ fn show_stay(db: State, member: Member, id: Text, stay: Stay, today: Date) -> Sh
     missing: stay.missing.map(flag => ShownFlag {
       since: missing_since(db, member, id, flag, stay.last_seen),
       last_reported: flag.last_reported,
-      sale: stay.reported_sale(),
+      sale: reported_sale(db, member, id, stay),
     }),
     is_contradicted: stay.is_contradicted(),
   }
@@ -204,6 +204,12 @@ fn missing_since(db: State, member: Member, id: Text, flag: Missing, last_seen: 
   // No report is that late only if the server's clock has been set back, or if an earlier release
   // raised the flag for one from before the closing.
   history.first_open_report(access.history(db, member, id), last_seen) else flag.last_reported
+}
+
+// Few flags are over a "sold", and the others needn't pay for reading a history.
+fn reported_sale(db: State, member: Member, id: Text, stay: Stay) -> Money? {
+  if stay.venue_word?.spot is not some(:sold(_)) { return none }
+  history.reported_sale(stay, access.history(db, member, id))
 }
 
 pub fn show_report(db: State, report: Report) -> ShownReport {
