@@ -32,6 +32,7 @@ What always holds:
 18. A correction never changes a sale's venue, its day, or its order among other sales.
 19. A venue never shows as overpaid, and a sale keeps its currency while a payment or a write-off stands.
 20. A checklist's answer is saved only in the stay that it was given for.
+21. A "sold" that a sighting or a closing has answered never makes a later flag read as a reported sale.
 
 ## Other rules
 - A day is a calendar day in Haiti, wherever the reader is.

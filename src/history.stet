@@ -5,9 +5,10 @@ import ./access { Member }
 import ./account
 import ./money { Money }
 import ./painting { Entry, Event, Work }
+import ./painting_rules { day_seen }
 import ./sale { Terms }
 import ./state { State }
-import ./stay { Stay }
+import ./stay { Report, Stay }
 
 // Saves a work as an event has left it, along with that event, and any that comes `next`.
 pub fn record(edit db: State, work: Work, entry: Entry, next: Entry? = none) {
@@ -73,7 +74,9 @@ pub fn first_open_report(entries: [Entry], earliest: Date) -> Date? {
 // The price, if the work is flagged over a "sold" that no sighting or closing has answered. The
 // entries are in the order that they were recorded.
 pub fn reported_sale(stay: Stay, entries: [Entry]) -> Money? {
-  claim if stay.missing is not none and stay.venue_word is some(word) and word.spot is :sold(price) {
+  claim if stay.missing is not none
+      and stay.venue_word is some(word)
+      and word.spot is :sold(price) {
     is_answered = stay.last_seen > word.day
       or any number in 0..entries.size { answers_last_word(entries, number, word.day) }
     if is_answered { result is none } else { result == price }
@@ -81,7 +84,17 @@ pub fn reported_sale(stay: Stay, entries: [Entry]) -> Money? {
     result is none
   }
 
-  stay.reported_sale()
+  (some(_), some(Report { spot: :sold(price), day, .. })) =
+    (stay.missing, stay.venue_word) else return none
+  if stay.last_seen > day { return none }
+
+  // Within one day, only the history's order tells which came first.
+  last_word = entries.find_last_where(it => it.event is :confirmed(_)) else -1
+  is_answered = entries[last_word + 1..].any(it => {
+    it.event is :settled(_) or (day_seen(it) == day and it.recorded_on == day)
+  })
+
+  if is_answered { none } else { price }
 }
 
 // The venue last spoke on `day`. This entry came after that, and is a closing, or a sighting that

@@ -69,13 +69,6 @@ pub fn Stay.is_contradicted(self) -> Bool {
   (venue.day.day_number() - member.day.day_number()).abs() <= max_days_to_contradict
 }
 
-// The price, if the work is flagged over a "sold" that no sighting or closing has answered.
-pub fn Stay.reported_sale(self) -> Money? {
-  (flag, word) = (try @missing, try @venue_word)
-  is_open = word.day >= max(flag.first_reported, @last_seen)
-  if word.spot is :sold(price) and is_open { price } else { none }
-}
-
 pub fn Stay.is_confirmation_due(self, today: Date) -> Bool {
   latest = @venue_word?.day else @left_on
   today.day_number() - latest.day_number() >= days_between_confirmations

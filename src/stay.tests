@@ -100,16 +100,27 @@ test "a flag is a reported sale until something answers the “sold”, or the v
   stay.observe(report(:gone, 5), march(5), none)
   stay.confirm(report(sold_for(500), 6))
   stay.observe(report(:gone, 9), march(9), none)
-  expect stay.reported_sale() == Money { amount: 500, currency: :gourdes }
+  var entries: List<Entry> = [
+    entry(:visit(:gone, 0), 5), entry(:confirmation(sold_for(500)), 6), entry(:visit(:gone, 0), 9),
+  ]
+  expect history.reported_sale(stay, entries) == Money { amount: 500, currency: :gourdes }
 
-  match each(Act.closing, :confirmation(:gone), :visit(:on_wall, 3)) {
+  act = each(Act.closing, :confirmation(:gone), :visit(:on_wall, 3))
+  match act {
     :closing => stay = accounted_for(stay) else panic("it's flagged")
     :confirmation(spot) => stay.confirm(report(spot, 10))
     :visit(spot, days_late) => stay.observe(report(spot, 10 - days_late), march(10), none)
   }
 
   stay.observe(report(:gone, 10), march(10), none)
-  expect stay.missing is not none and stay.reported_sale() is none
+  entries.extend([entry(act, 10), entry(:visit(:gone, 0), 10)])
+  expect stay.missing is not none and history.reported_sale(stay, entries) is none
+}
+
+fn entry(act: Act, day_in_march: Int) -> Entry {
+  recorded_on = march(day_in_march).day_number()
+  day = if act is :visit(_, days_late) { recorded_on - days_late } else { recorded_on }
+  Told { act, day, recorded_on }.entry()
 }
 
 fn with_accounts(venue_word: Report, member_word: Report) -> Stay {
