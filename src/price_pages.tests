@@ -2,18 +2,20 @@
 import calls { Edit }
 import test_tabs { BrowserTab, css, in_row }
 import server/scenarios { TestClient, wait }
-import ./confirmations { Cast, market_at_hotel }
+import ./confirmations { Cast, confirm_as, market_at_hotel }
 import ./main { play }
 import ./money { Amount, Currency }
 import ./painting { Details }
 import ./people { invited }
-import ./sales { sale_of }
-import ./studio { page_of }
+import ./sale { Terms }
+import ./sales { correct_as, dollars, gourdes, sale_of, sell, sold_for_10_000 }
+import ./stay { sold_for }
+import ./studio { page_of, stay_of }
 import ./venues { correct_venue }
 
 with scenarios, test_tabs
 
-fn ask(painter: TestClient, id: Str, price: Amount, currency: Currency) {
+fn ask(painter: TestClient, id: Str, price: Amount?, currency: Currency) {
   was = page_of(painter, id).work.details
   _ = painter.send(Server.studio.describe(id, Edit.of(was, Details { ..was, price, currency })))
 }
@@ -46,5 +48,102 @@ test "a sale is saved at the commission that stood beside its price" {
     wait(5s)
     tab.click("Save")
     expect sale_of(ann, market).terms.commission == 30 and sale_of(ann, market).owed == 7_000
+  })
+}
+
+// Each form that takes a price, and the label of that field.
+table PriceForm | label: Str {
+  checklist     | "Sale price"
+  sale          | "Sale price"
+  correction    | "Sale price"
+  details       | "Asking price"
+}
+
+// Opens it with gourdes, and a commission of 30% if it has one.
+fn PriceForm.open(self, cast: Cast) -> BrowserTab {
+  _ = correct_venue(cast.ann, cast.hotel, it => it.commission = 30)
+  if self is :correction { sell(cast.ann, cast.market, gourdes(500, 30)) }
+  tab = if self is :checklist {
+    cast.hal.open_tab("/")
+  } else {
+    cast.ann.open_tab("/paintings/{cast.market}")
+  }
+
+  presses: List<Text> = match self {
+    :checklist => ["Sold"]
+    :sale => ["Change its status", "It was sold"]
+    :correction => ["Correct the sale"]
+    :details => ["Edit"]
+  }
+
+  for press in presses { tab.click(press) }
+  tab
+}
+
+// A form that has no commission gives 30%.
+fn PriceForm.saved(self, cast: Cast) -> Terms? {
+  page = page_of(cast.ann, cast.market)
+  match self {
+    :checklist => {
+      :sold(said) = try page.work.stay?.venue_word?.spot else return none
+      Terms { price: said.amount, currency: said.currency, commission: 30 }
+    }
+    :sale | :correction => page.sale?.terms
+    :details => Terms {
+      price: try page.work.details.price,
+      currency: page.work.details.currency,
+      commission: 30,
+    }
+  }
+}
+
+// Each change that some form's currency or commission starts from.
+type Change = asking_currency | venue_commission | reported_or_corrected_sale
+
+fn Change.make(self, cast: Cast) {
+  Cast { ann, hal, hotel, market } = cast
+  match self {
+    :asking_currency => ask(ann, market, page_of(ann, market).work.details.price, :dollars)
+    :venue_commission => _ = correct_venue(ann, hotel, it => it.commission = 50)
+    :reported_or_corrected_sale => if page_of(ann, market).sale is none {
+      confirm_as(hal, market, sold_for(120, :dollars))
+    } else {
+      correct_as(ann, market, dollars(120, 50))
+    }
+  }
+}
+
+test "every form saves a price with what stood beside it, or what its typist chose" {
+  set_time_limit(3m)
+  (form, change) = (each(PriceForm.all), each(Change.all))
+  (has_signal, chosen) =
+    each((true, Currency.gourdes), (false, Currency.gourdes), (true, Currency.dollars))
+  play(() => {
+    cast = market_at_hotel()
+    tab = form.open(cast)
+    tab.type(form.label, "15000")
+    if chosen is :dollars { tab.type("Currency", "US dollars") }
+    if not has_signal { tab.set_network(:offline) }
+    change.make(cast)
+    wait(5s)
+    tab.set_network(:ok)
+
+    // Another's change may stop the first press.
+    tab.click(css("form footer .primary"))
+    if tab.count(css(".form-error")) > 0 { tab.click(css("form footer .primary")) }
+    expect form.saved(cast) == Terms { price: 15_000, currency: chosen, commission: 30 }
+  })
+}
+
+test "a payment that was typed in gourdes is never saved in dollars" {
+  play(() => {
+    Cast { ann, market, .. } = sold_for_10_000()
+    tab = ann.open_tab("/paintings/{market}")
+    tab.click("Record a payment")
+    tab.type("Amount paid", "4000")
+    correct_as(ann, market, dollars(10_000, 30))
+    wait(5s)
+    for _ in 0..2 { tab.click("Save") }
+    expect sale_of(ann, market).paid == 0
   })
 }
