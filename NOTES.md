@@ -33,6 +33,7 @@ What always holds:
 19. A venue never shows as overpaid, and a sale keeps its currency while a payment or a write-off stands.
 20. A checklist's answer is saved only in the stay that it was given for.
 21. A "sold" that a sighting or a closing has answered never makes a later flag read as a reported sale.
+22. A price is saved with the currency and any commission that stood beside it when it was typed, unless the person typing changes them.
 
 ## Other rules
 - A day is a calendar day in Haiti, wherever the reader is.
@@ -51,10 +52,11 @@ What always holds:
 - A history shows one stay after another, with the last to be recorded on top, whatever their days. A stay runs from "Left for sale" to the entry that the work is back, sold or lost, and what's in between goes by its day and then by when it was recorded. An entry made between two stays comes between them.
 - A painter closes a matter by saying that the work is back, sold, lost, or accounted for. The last leaves it at its venue, with its days and any contradiction as they were.
 - A sold or lost work can be marked as back. That cancels its sale for good, along with any write-off, and nothing is owed. A work can only be deleted while it has no history.
-- A venue's "sold" needs a price and a currency, with the limits of a work's price. A member's visit has no such answer.
+- A venue's "sold" needs a price and a currency, with the limits of a work's price. A member's visit has no such answer. The currency starts as the work's, as it is when "Sold" is first pressed.
 - Pages show a flag as a reported sale, and don't count it as missing, while the venue's latest word is a "sold" that no sighting or closing has answered.
 - A venue's commission is a whole percentage from 0 to 99, and starts at 0.
 - Marking a work at a venue as sold needs a price, a currency and a commission. The form offers the venue's commission, and its price if its latest word is "sold", or else the work's own. The commission is rounded down, and the venue owes the rest, which is the painter's share. Nothing is owed for a work that's sold from home, or for a sale that was saved without a price.
+- The form for a sale or a correction follows changes made elsewhere until one of its terms is typed in. A payment's amount is cleared if its sale changes currency before it's saved.
 - A sale is dated the day that its painter records it, and its days waiting count from then, whatever has been paid, taken back or corrected since.
 - A payment is a whole amount in the sale's currency, from 1 up to what's owed. "Already paid" records one for the whole share, and the form's note goes with the sale. A write-off is for all that's owed. Either can be taken back once, and its amount is owed again.
 - A painter may correct the price, currency and commission of a sale at a venue, paid or not, within the limits of a new sale. The commission, the share and what's owed are worked out again, and no mail is sent. A correction that changes none of the three is refused. A work that was sold from home, a sale that was saved without a price and a cancelled sale have nothing to correct.

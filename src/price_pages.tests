@@ -128,10 +128,26 @@ test "every form saves a price with what stood beside it, or what its typist cho
     wait(5s)
     tab.set_network(:ok)
 
-    // Another's change may stop the first press.
+    // Another's change may stop the first press, and the form may ask about it.
     tab.click(css("form footer .primary"))
-    if tab.count(css(".form-error")) > 0 { tab.click(css("form footer .primary")) }
+    if tab.count(css(".form-error")) > 0 {
+      if tab.is_visible("Keep mine") { tab.click("Keep mine") }
+      tab.click(css("form footer .primary"))
+    }
+
     expect form.saved(cast) == Terms { price: 15_000, currency: chosen, commission: 30 }
+  })
+}
+
+test "a painter who's typing a price can still take the currency that another tab saved" {
+  play(() => {
+    cast = market_at_hotel()
+    tab = PriceForm.details.open(cast)
+    tab.type("Asking price", "150")
+    Change.asking_currency.make(cast)
+    wait(5s)
+    for press in ["Save", "Use theirs", "Save"] { tab.click(press) }
+    expect tab.is_visible("Ann · 150 USD")
   })
 }
 

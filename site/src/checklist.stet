@@ -28,13 +28,16 @@ table Choice.spot(self) -> Spot? {
   :sold       => none
 }
 
-// With no spot, there's no answer yet, or it has been taken back. The price is kept as it's typed.
+// The amount is kept as it's typed. The currency is the work's when "Sold" is first pressed, and
+// from then on only the person changes it.
+pub data Price { amount: Text = "", currency: Currency }
+
+// With no spot, there's no answer yet, or it has been taken back.
 pub data Mark {
   spot: Choice? = none,
   answered_at: Moment? = none,
   note: Note = "",
-  price: Text = "",
-  currency: Currency? = none,
+  price: Price? = none,
 }
 
 Mark is Json
@@ -84,7 +87,9 @@ pub view ChecklistRow(
     if @mark.spot == spot {
       set(Mark { ..@mark, spot: none, answered_at: none })
     } else {
-      set(Mark { ..@mark, spot, answered_at: @mark.answered_at else Clock.now() })
+      var price = @mark.price
+      if spot is :sold and price is none { price = Price { currency: details.currency } }
+      set(Mark { ..@mark, spot, answered_at: @mark.answered_at else Clock.now(), price })
     }
   }
 
@@ -113,21 +118,21 @@ pub view ChecklistRow(
           </button>
         }
       </div>
-      if @mark.spot == :sold and price_row is some(row) {
+      if @mark.spot == :sold and @mark.price is some(price) and price_row is some(row) {
         <div class="field-pair">
           <input type="hidden" name="prices[{row}].id" value={work.painting_id}/>
           <Field
             label={translate("Sale price")}
             name="prices[{row}].amount"
             inputmode="numeric"
-            value={@mark.price}
-            on.input={set(Mark { ..@mark, price: value })}
+            value={price.amount}
+            on.input={set(Mark { ..@mark, price: Price { ..price, amount: value } })}
             required
           />
           <CurrencyField
             name="prices[{row}].currency"
-            value={@mark.currency else details.currency}
-            on.change={set(Mark { ..@mark, currency: value })}
+            value={price.currency}
+            on.change={set(Mark { ..@mark, price: Price { ..price, currency: value } })}
           />
         </div>
       }

@@ -76,7 +76,14 @@ view MoneyDialog(chosen: Task, sale: ShownSale, seen: Seen<Revision>, on.close) 
         <p>{say(:owed(words.amount(sale.owed, sale.terms.currency)))}</p>
       }
       if chosen is :paying {
-        <Field label={translate("Amount paid")} name="amount" inputmode="numeric" required/>
+        // An amount that was typed in one currency mustn't be sent in another.
+        <Field
+          key={sale.terms.currency}
+          label={translate("Amount paid")}
+          name="amount"
+          inputmode="numeric"
+          required
+        />
       }
       <Field label={translate("Note for members (optional)")} name="note"/>
       <FormButtons on.cancel={on.close()}/>

@@ -87,21 +87,25 @@ pub view SettleDialog(page: WorkPage, seen: Seen<Revision>, on.close) {
   </FormDialog>
 }
 
+// The fields follow the offer only until one of them is typed in.
 pub view TermsFields(offer: Offer) {
-  <div class="field-pair">
+  var begun_from: Offer? = none
+  live shown = @begun_from else offer
+
+  <div class="field-pair" on.input={@begun_from = @shown}>
     <Field
       label={translate("Sale price")}
       name="price"
       inputmode="numeric"
-      value={offer.price}
+      value={@shown.price}
       required
     />
-    <CurrencyField name="currency" value={offer.currency}/>
+    <CurrencyField name="currency" value={@shown.currency}/>
     <Field
       label={translate("Commission (%)")}
       name="commission"
       inputmode="numeric"
-      value={offer.commission}
+      value={@shown.commission}
       required
     />
   </div>

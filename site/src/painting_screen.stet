@@ -124,7 +124,7 @@ view PainterButtons(page: WorkPage) {
   </div>
   if @open is some(chosen) {
     match chosen {
-      :editing => <EditPaintingDialog work={page.work} on.close={@open = none}/>
+      :editing => <EditPaintingDialog key={page.work.id} work={page.work} on.close={@open = none}/>
       :leaving => <LeaveDialog page={page} on.close={@open = none}/>
       :settling => <SettleDialog page={page} seen={@decision.seen} on.close={@open = none}/>
     }
