@@ -1,4 +1,5 @@
 // What becomes of a checklist's answers between being given and being saved.
+import test_server
 import test_tabs { BrowserTab, css, in_row }
 import server/scenarios { TestClient, checkpoint, wait }
 import ./confirmations { Cast, market_at_hotel }
@@ -89,6 +90,55 @@ test "a visit isn't dated by an answer that has gone with its stay" {
   })
 }
 
+const told_of_saving = "The answers that you sent earlier were saved."
+
+// Market is marked as on the wall and sent, but the tab is reloaded before any reply comes.
+fn sent_and_reloaded(cast: Cast, is_visit: Bool, fault: test_server.NetworkMode) -> BrowserTab {
+  tab = if is_visit {
+    invited("Bo").open_tab("/venues/{cast.hotel}/visit")
+  } else {
+    cast.hal.open_tab("/")
+  }
+
+  tab.set_allowed(:dialogs, true)
+  tab.click(in_row("Market", "On the wall"))
+  tab.set_network(fault)
+  submit(tab)
+  tab.reload()
+  tab
+}
+
+fn submit(tab: BrowserTab) { tab.click(css(".checklist-footer button")) }
+
+test "a checklist whose reply was lost isn't saved again after a reload, however long after" {
+  set_time_limit(2m)
+  play(() => {
+    (cast, is_visit) = (market_at_hotel(), each(false, true))
+    _ = hang(cast.ann, "Drums", cast.hotel, 10)
+    tab = sent_and_reloaded(cast, is_visit, :lost_reply(1))
+    wait(each(1m, 24h))
+    submit(tab)
+    expect reports(cast.ann, cast.market).size == 1
+    expect tab.is_visible(told_of_saving) and tab.is_visible("0 of 2 answered")
+
+    tab.click(in_row("Market", "On the wall"))
+    expect not tab.is_visible(told_of_saving)
+    submit(tab)
+    expect reports(cast.ann, cast.market).size == 2
+  })
+}
+
+test "an answer whose request was lost outlasts a reload, and is then saved once" {
+  play(() => {
+    (cast, is_visit) = (market_at_hotel(), each(false, true))
+    tab = sent_and_reloaded(cast, is_visit, :lost_request(1))
+    wait(1m)
+    expect tab.is_visible("1 of 1 answered") and not tab.is_visible(told_of_saving)
+    submit(tab)
+    expect reports(cast.ann, cast.market).size == 1
+  })
+}
+
 type Row = Int where 0 <= it <= 1
 type Button = Int where 0 <= it <= 3
 type Ending = Outcome where it is not :accounted_for
@@ -134,8 +184,6 @@ fn Round.new(is_visit: Bool) -> Round {
   Round { cast, ids, is_visit, tab }
 }
 
-fn Round.submit(self) { @tab.click(css(".checklist-footer button")) }
-
 fn Round.regain_signal(edit self) {
   @tab.set_network(:ok)
   @has_signal = true
@@ -165,11 +213,11 @@ fn Round.leave_again(edit self, row: Row, ending: Ending) {
 
 fn Round.send(edit self) {
   @regain_signal()
-  @submit()
+  submit(@tab)
   if @said.all(it => it.button is none) { return }
   if @tab.count(css(".form-error")) > 0 {
     wait(1s)
-    @submit()
+    submit(@tab)
   }
 
   @expect_saved()
