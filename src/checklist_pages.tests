@@ -139,9 +139,27 @@ test "an answer whose request was lost outlasts a reload, and is then saved once
   })
 }
 
+test "whenever a late request lands, its answer is saved once, and the next isn't lost" {
+  set_time_limit(2m)
+  (is_visit, delay, pause) = (each(false, true), each(1s, 8s, 40s), each(0s, 5s, 1m))
+  play(() => {
+    cast = market_at_hotel()
+    drums = hang(cast.ann, "Drums", cast.hotel, 10)
+    tab = sent_and_reloaded(cast, is_visit, :late_request(delay))
+    tab.click(in_row("Drums", "In storage"))
+    wait(pause)
+    submit(tab)
+    if tab.count(css(".form-error")) > 0 { submit(tab) }
+    wait(1m)
+    expect reports(cast.ann, cast.market).size == 1 and reports(cast.ann, drums).size == 1
+  })
+}
+
 type Row = Int where 0 <= it <= 1
 type Button = Int where 0 <= it <= 3
 type Ending = Outcome where it is not :accounted_for
+
+type Fault = lost_reply | lost_request | late_request
 
 type Step =
   | press(Row, Button)
@@ -150,6 +168,7 @@ type Step =
   | lose_signal
   | reload
   | send
+  | send_and_reload(Fault)
 
 type Steps = List<Step> where 8 <= it.size <= 16
 
@@ -224,6 +243,25 @@ fn Round.send(edit self) {
   if @is_visit { @tab.click("Record a visit") }
 }
 
+// Whether or not the answers arrive, the page has to agree with the server afterwards.
+fn Round.send_and_reload(edit self, fault: Fault) {
+  @regain_signal()
+  mode: test_server.NetworkMode = match fault {
+    :lost_reply => :lost_reply(1)
+    :lost_request => :lost_request(1)
+    :late_request => :late_request(3s)
+  }
+
+  @tab.set_network(mode)
+  submit(@tab)
+  @tab.reload()
+  wait(1m)
+  if @ids.sum(id => reports(@cast.ann, id).size) > @saved.sum(entries => entries.size) {
+    expect @tab.is_visible(told_of_saving)
+    @expect_saved()
+  }
+}
+
 fn Round.expect_saved(edit self) {
   for row, said in @said {
     spot = [Spot.on_wall, :in_storage, :gone, sold_for(500)][said.button else continue]
@@ -251,6 +289,7 @@ fn Round.take(edit self, step: Step, number: Int) {
       @tab.reload()
     }
     :send => @send()
+    :send_and_reload(fault) => @send_and_reload(fault)
   }
 
   wait(3s)
@@ -261,7 +300,7 @@ fn Round.take(edit self, step: Step, number: Int) {
   }
 }
 
-test "a checklist saves just what was said of each work's present stay" (
+test "a checklist saves just what was said of each work's present stay, and just once" (
   is_visit: Bool,
   steps: Steps,
 ) {
