@@ -31,7 +31,7 @@ What always holds:
 17. Only a work's painter corrects its sale.
 18. A correction never changes a sale's venue, its day, or its order among other sales.
 19. A venue never shows as overpaid, and a sale keeps its currency while a payment or a write-off stands.
-20. A checklist's answer is saved only in the stay that it was given for.
+20. A checklist's answer is saved at most once, and only in the stay that it was given for.
 21. A "sold" that a sighting or a closing has answered never makes a later flag read as a reported sale.
 22. A price is saved with the currency and any commission that stood beside it when it was typed, unless the person typing changes them.
 
@@ -71,6 +71,7 @@ What always holds:
 - A confirmation or a visit may leave works out, and those stay as they were. If any of its answers is refused, none is saved.
 - A checklist's unsaved answers outlast a reload in their tab. They go when the person leaves the screen, closes the tab or signs out.
 - An unsaved answer goes, with its note and price, when its work's stay ends, even if the work is left there again that day. A page that hadn't heard is stopped once, and keeps its other answers.
+- Answers that were saved with no reply come off the checklist as soon as the page finds that out. It says so until more are sent, or the person leaves the screen. Changing an answer in any way, even its note, makes it a new one.
 - Venues that tie are ranked in the order that they were added, and one with no paintings isn't ranked. A missing flag alone doesn't move a venue up.
 - The page shrinks a photo to 1,200 pixels, which also drops where it was taken. The server takes any picture of up to 3 MB as it comes.
 - A contact is mailed at 9 each Monday while a confirmation is due, or when the server next starts if it's off then.

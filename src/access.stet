@@ -182,6 +182,11 @@ pub fn is_confirmation_due(db: State, venue_id: Str, today: Date) -> Bool {
 
 // ## Both
 
+// Whether the answer that they gave that id has been saved.
+pub fn has_receipt(db: State, user: User, answer_id: Int) -> Bool {
+  db.receipts.has((user.id, answer_id))
+}
+
 pub fn photo(db: State, user: User, id: Str) -> Photo? {
   if roles.is_member(user.role) {
     work(db, member(user), id).painting.photo

@@ -1,12 +1,48 @@
 // What someone says after going round a venue, whether they're its contact or a member.
 import calls
 import time { Date }
+import server/backend { User }
+import ./access
 import ./painting { Event, Note }
 import ./placement
 import ./state { State, opened }
 import ./stay { Spot }
 
-pub data Answer { painting_id: Text, stay_id: Text, spot: Spot, note: Note = "" }
+// The page picks `id` at random as the answer is given, and keeps it through a reload.
+pub data Answer { id: Int, painting_id: Text, stay_id: Text, spot: Spot, note: Note = "" }
+
+// Which of these answers of the user's have been saved. A page asks when it has had no reply.
+export query saved(user: User, db: State, ids: List<Int>) -> List<Int> {
+  claim succeeds and result == ids.filter(id => db.receipts.row((user.id, id)) is not none)
+
+  ids.filter(id => access.has_receipt(db, user, id))
+}
+
+// Refuses answers that have been saved before, and otherwise notes that these now are.
+pub fn take_once(edit db: State, user: User, given: [Answer]) {
+  claim succeeds == are_new(old db, user, given)
+  claim if fails refusal { refusal == saved_before() }
+  claim if succeeds { are_receipted(old db, db, user, given) }
+
+  if given.any(it => access.has_receipt(db, user, it.id)) { fail saved_before() }
+  for answer in given { db.receipts.put((user.id, answer.id), ()) }
+}
+
+pub fn saved_before() -> calls.CallError {
+  calls.invalid("Some of those answers had already been saved. Check the list, and try again.")
+}
+
+pub spec fn are_new(db: State, user: User, given: [Answer]) -> Bool {
+  every it in given { db.receipts.row((user.id, it.id)) is none }
+}
+
+// There's a new receipt for each of these answers, and for nothing else.
+pub spec fn are_receipted(before: State, after: State, user: User, given: [Answer]) -> Bool {
+  every key: (Text, Int) {
+    (after.receipts.row(key) is not none)
+      == (before.receipts.row(key) is not none or given.any(it => key == (user.id, it.id)))
+  }
+}
 
 pub fn check_any(given: [Answer]) {
   if given.is_empty() { fail none_given() }

@@ -1,4 +1,6 @@
-import server/scenarios { TestClient }
+import tasks
+import server/scenarios { TestClient, kill, start }
+import ./answers
 import ./confirmations { Cast, market_at_hotel }
 import ./main { play }
 import ./studio { days_ago, hang, page_of, settle_as }
@@ -14,7 +16,7 @@ pub fn answer_by(someone: TestClient, painting_id: Str, spot: Spot, note: Str = 
     consigned.first_where(it => it.id == painting_id)?.stay_id
   }
 
-  Answer { painting_id, stay_id: stay_id else "", spot, note }
+  Answer { id: Random.below(1 << 53), painting_id, stay_id: stay_id else "", spot, note }
 }
 
 fn Cast.send(self, answers: List<Answer>, is_visit: Bool) {
@@ -35,5 +37,36 @@ test "an answer about a stay that has ended is refused, and so are those beside 
     ann.send(Server.studio.leave(market, hotel, days_ago(10)))
     expect cast.send(answers, is_visit) fails e and e.message == stay_has_ended().message
     expect page_of(ann, drums).history.size == 1 and page_of(ann, market).history.size == 3
+  })
+}
+
+test "an answer that has been saved is refused for good, and only its giver can ask about it" {
+  play(() => {
+    (cast, is_visit) = (market_at_hotel(), each(true, false))
+    Cast { ann, hal, hotel, market } = cast
+    drums = hang(ann, "Drums", hotel, 10)
+    (first, second) = (answer_by(ann, market, :on_wall), answer_by(ann, drums, :on_wall))
+    cast.send([first], is_visit)
+    scenarios.move_clock(72h)
+    kill()
+    start([])
+    expect cast.send([second, first], is_visit) fails e and e.message == saved_before().message
+    expect page_of(ann, market).history.size == 2 and page_of(ann, drums).history.size == 1
+
+    (giver, other) = if is_visit { (ann, hal) } else { (hal, ann) }
+    expect giver.send(Server.answers.saved([first.id, second.id])) == [first.id]
+    expect other.send(Server.answers.saved([first.id, second.id])).is_empty()
+  })
+}
+
+test "an answer that two tabs send at once is saved once" {
+  play(() => {
+    Cast { ann, hal, market, .. } = market_at_hotel()
+    sending = Server.confirmations.send([answer_by(hal, market, :on_wall)])
+    simulate(only: [], () => {
+      both = [hal.new_call(sending), hal.new_call(sending)]
+      statuses = tasks.map_index(2, i => both[i].send().status())
+      expect statuses.sorted() == [200, 400] and page_of(ann, market).history.size == 2
+    })
   })
 }

@@ -120,11 +120,49 @@ test "a checklist whose reply was lost isn't saved again after a reload, however
     submit(tab)
     expect reports(cast.ann, cast.market).size == 1
     expect tab.is_visible(told_of_saving) and tab.is_visible("0 of 2 answered")
+    expect not tab.screen().contains("may not have been saved")
 
     tab.click(in_row("Market", "On the wall"))
-    expect not tab.is_visible(told_of_saving)
     submit(tab)
-    expect reports(cast.ann, cast.market).size == 2
+    expect reports(cast.ann, cast.market).size == 2 and not tab.is_visible(told_of_saving)
+  })
+}
+
+test "someone who isn't looking is still told, after another reload and with no works left" {
+  play(() => {
+    cast = market_at_hotel()
+    tab = sent_and_reloaded(cast, is_visit: each(false, true), :lost_reply(1))
+    settle_as(cast.ann, cast.market, :returned)
+    tab.reload()
+    expect tab.is_visible(told_of_saving) and tab.count(css(".empty")) == 1
+  })
+}
+
+test "a page that never gets a reply finds out that its visit was saved, and forgets its day" {
+  play(() => {
+    Cast { ann, hotel, market, .. } = market_at_hotel()
+    tab = ann.open_tab("/venues/{hotel}/visit")
+    tab.type("Day of your visit", "2027-02-27")
+    tab.click("On the wall")
+    tab.set_network(:lost_reply(test_server.every_time))
+    submit(tab)
+    wait(2m)
+    expect tab.is_visible(told_of_saving) and tab.is_visible("0 of 1 answered")
+    tab.set_allowed(:dialogs, true)
+    tab.reload()
+    expect tab.value("Day of your visit") == "2027-03-01" and reports(ann, market).size == 1
+  })
+}
+
+test "an answer that's changed while the first is on its way is a new one, and is kept" {
+  play(() => {
+    cast = market_at_hotel()
+    tab = sent_and_reloaded(cast, is_visit: false, :late_request(1s))
+    tab.click("Gone")
+    wait(1m)
+    expect tab.is_visible(told_of_saving) and tab.is_visible("1 of 1 answered")
+    submit(tab)
+    expect reports(cast.ann, cast.market) == [:confirmed(:gone), :confirmed(:on_wall)]
   })
 }
 
@@ -255,7 +293,7 @@ fn Round.send_and_reload(edit self, fault: Fault) {
   @tab.set_network(mode)
   submit(@tab)
   @tab.reload()
-  wait(1m)
+  wait(12s)
   if @ids.sum(id => reports(@cast.ann, id).size) > @saved.sum(entries => entries.size) {
     expect @tab.is_visible(told_of_saving)
     @expect_saved()
@@ -292,7 +330,7 @@ fn Round.take(edit self, step: Step, number: Int) {
     :send_and_reload(fault) => @send_and_reload(fault)
   }
 
-  wait(3s)
+  wait(1s)
   expect @tab.is_visible("{@said.count(it => it.button is not none)} of 2 answered")
   for row, id in @ids {
     entries = page_of(@cast.ann, id).history.filter(it => it.event is :confirmed(_) | :observed(_))

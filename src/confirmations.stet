@@ -6,7 +6,8 @@ import server/backend { Now, Tx, User }
 import ./access { Contact }
 import ./account
 import ./answers {
-  Answer, are_fair, check_any, check_unanswered, given_twice, none_given, stay_has_ended,
+  Answer, are_fair, are_new, are_receipted, saved_before, take_once, check_any, check_unanswered,
+  given_twice, none_given, stay_has_ended,
 }
 import ./debts { Unpaid }
 import ./haiti
@@ -77,10 +78,12 @@ export mutation send(user: User, edit db: State, edit tx: Tx, answers: List<Answ
     }
   }
 
+  claim if succeeds { are_receipted(old db, db, user, answers) }
   claim if succeeds and round_proof.is_for(tx, user) { round_proof.follows_rules(old db, db, tx) }
 
   (contact, today) = (access.contact(db, user), haiti.today(tx.now))
   check_any(answers)
+  take_once(edit db, user, answers)
 
   original = copy db
   var news = List<Notice>()
@@ -112,6 +115,7 @@ pub spec fn is_right_reply(
   venue_id = db.contacts.row(user.id) else return refusal == access.not_a_contact()
   if roles.is_member(user.role) { return refusal == access.not_a_contact() }
   if answers.is_empty() { return refusal == none_given() }
+  if not are_new(db, user, answers) { return refusal == saved_before() }
   if refusal is none { return are_fair(db, venue_id, answers, answers.size) }
   any at in 0..answers.size {
     are_fair(db, venue_id, answers, at)
@@ -142,7 +146,7 @@ fn confirm(edit db: State, tx: Tx, contact: Contact, answer: Answer, day: Date) 
     refusal == if is_there { stay_has_ended() } else { access.not_at_venue() }
   }
 
-  Answer { painting_id, stay_id, spot, note } = answer
+  Answer { painting_id, stay_id, spot, note, .. } = answer
   (author_id, venue_id) = (tx.user_id, contact.venue_id)
   var placed = access.consigned_work(db, contact, painting_id)
   if placed.stay.id != stay_id { fail stay_has_ended() }

@@ -76,8 +76,8 @@ test "the server refuses a “sold” that lacks a price or a currency, and the 
     (drums_stay, market_stay) = (stay_of(ann, drums).id, stay_of(ann, market).id)
     body = """
       \{"answers": [
-        \{"painting_id": "{drums}", "stay_id": "{drums_stay}", "spot": "on_wall"},
-        \{"painting_id": "{market}", "stay_id": "{market_stay}", "spot": {sold}}
+        \{"id": 1, "painting_id": "{drums}", "stay_id": "{drums_stay}", "spot": "on_wall"},
+        \{"id": 2, "painting_id": "{market}", "stay_id": "{market_stay}", "spot": {sold}}
       ]}
       """
     reply = hal.with_header("idempotency-key", "first").post("/_calls/confirmations/send", body)

@@ -50,6 +50,9 @@ spec fn known(db: State, venue_id: Text, id: Text) -> Known? {
 pub spec fn look_alike(user: User, one: State, other: State) -> Bool {
   not roles.is_member(user.role)
     and identical(one.names, other.names)
+    and (every id: Int {
+      one.receipts.row((user.id, id)) == other.receipts.row((user.id, id))
+    })
     and one.contacts.row(user.id) == other.contacts.row(user.id)
     and if one.contacts.row(user.id) is some(venue_id) {
       identical(one.venues.row(venue_id), other.venues.row(venue_id)) and every id: Text {
@@ -96,6 +99,19 @@ pub fn answering_tells_no_more(
   first = reply_to(() => confirmations.send(user, edit one, edit tx, answers))
   second = reply_to(() => confirmations.send(user, edit other, edit other_tx, answers))
   proof_only(if look_alike(user, old one, old other) { identical(first, second) })
+}
+
+pub fn receipts_tell_no_more(
+  user: User,
+  one: State,
+  other: State,
+  ids: List<Int>,
+) -> ProofOnly<Bool> fails nothing {
+  claim result
+
+  first = reply_to(() => answers.saved(user, one, ids))
+  second = reply_to(() => answers.saved(user, other, ids))
+  proof_only(if look_alike(user, one, other) { identical(first, second) })
 }
 
 proof fn same_works(user: User, one: State, other: State) {

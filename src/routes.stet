@@ -4,6 +4,7 @@ import server/http
 import server/verbs { Verbs }
 import ./account
 import ./account_mail
+import ./answers
 import ./confirmations
 import ./debts
 import ./notices
@@ -27,6 +28,7 @@ pub fn config() -> http.Config {
 // A file's add_routes serves its queries and mutations.
 pub fn add(edit router: backend.Router) {
   account.add_routes(edit router)
+  answers.add_routes(edit router)
   confirmations.add_routes(edit router)
   debts.add_routes(edit router)
   people.add_routes(edit router)

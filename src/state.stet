@@ -52,6 +52,9 @@ pub type State {
   // By painting, and then in the order that they were recorded, from 0.
   pub history: store.Table<(Text, Int), Private<Entry>> = store.Table(),
 
+  // The id of each checklist's answer that has been saved, under the id of whoever gave it.
+  pub receipts: store.Table<(Text, Int), ()> = store.Table(),
+
   // The Monday of the last week whose reminders have been seen to.
   pub reminded_week: Date? = none,
 }
@@ -79,7 +82,7 @@ pub State is saved_state.Stored {
   // This runs after every change, and nothing is saved if a rule is broken. Each `proved require`
   // has `stet prove` show that no mutation can break that rule.
   fn rules(before: State, after: State, edit tx: saved_state.Tx) {
-    State { names, venues, contacts, paintings, history, reminded_week: _ } = after
+    State { names, venues, contacts, paintings, history, receipts, reminded_week: _ } = after
     is_coordinator = tx.role >= Role.coordinator.rank()
 
     only_own_name =
@@ -112,6 +115,14 @@ pub State is saved_state.Stored {
 
     kept_history = tx.keeps_rule("history is only added to, and in one's own name", only_grows)
     proved require kept_history
+
+    only_own_receipts = receipts.all_changes(before.receipts, (key, _, later) => {
+      key.0 == tx.user_id and later is not none
+    })
+
+    kept_receipts =
+      tx.keeps_rule("an answer's receipt is its giver's, and is kept for good", only_own_receipts)
+    proved require kept_receipts
 
     today = haiti.today(tx.now)
     truly_dated = history.all_changes(before.history, (_, _, later) => {

@@ -116,6 +116,16 @@ test "history is only added to, and in one's own name" {
   expect refusal(each("ann", "hal", "coordinator"), db => db.history.remove(("market", 0))) == rule
 }
 
+test "an answer's receipt is its giver's, and is kept for good" {
+  rule = "an answer's receipt is its giver's, and is kept for good"
+  var before = sample_state()
+  before.receipts.insert(("hal", 1), ())
+  expect refusal_from(before, "hal", db => db.receipts.put(("hal", 2), ())) is none
+  expect refusal_from(before, "sam", db => db.receipts.put(("hal", 2), ())) == rule
+  expect refusal_from(before, each("hal", "coordinator"), db => db.receipts.remove(("hal", 1)))
+    == rule
+}
+
 test "an entry is recorded today, and isn't about a later day" {
   rule = "an entry is recorded today, and isn't about a later day"
   expect refusal_of_dates(each(1, 9), recorded_on: 9) is none

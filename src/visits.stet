@@ -3,7 +3,9 @@ import calls { Seen }
 import time { Date }
 import server/backend { Now, Tx, User }
 import ./access { Member }
-import ./answers { Answer, are_fair, check_any, check_unanswered, stay_has_ended }
+import ./answers {
+  Answer, are_fair, are_new, are_receipted, take_once, check_any, check_unanswered, stay_has_ended,
+}
 import ./haiti
 import ./history
 import ./notices { Notice }
@@ -58,6 +60,7 @@ export mutation record(
 ) {
   claim if roles.is_member(user.role)
       and day <= haiti.today(tx.now)
+      and are_new(old db, user, answers)
       and is_valid(old db, venue_id, seen.value, answers, day) {
     succeeds
   }
@@ -71,11 +74,16 @@ export mutation record(
   }
 
   claim if succeeds { are_fair(old db, venue_id, answers, answers.size) }
+  claim if succeeds {
+    are_new(old db, user, answers) and are_receipted(old db, db, user, answers)
+  }
+
   claim if succeeds { seen.value == saved_flags(old db, venue_id) }
   claim if succeeds and round_proof.is_for(tx, user) { round_proof.follows_rules(old db, db, tx) }
 
   (member, today) = (access.member(user), haiti.today(tx.now))
   check_any(answers)
+  take_once(edit db, user, answers)
   haiti.check_has_come(day, today)
   seen.check_unchanged(flags_at(db, member, venue_id))
 
@@ -140,7 +148,7 @@ fn observe(
   claim if succeeds { round_proof.is_one_step(answer.painting_id, old db, db) }
   claim if succeeds { answer.is_saved(:observed(answer.spot), day, old db, db) }
 
-  Answer { painting_id, stay_id, spot, note } = answer
+  Answer { painting_id, stay_id, spot, note, .. } = answer
   if spot is :sold(_) { fail calls.invalid("Only a venue can report a sale.") }
 
   var placed = access.work_at(db, member, venue_id, painting_id)

@@ -302,8 +302,9 @@ test "a visit is saved once, even if the server crashes or its disk fails" {
   play(() => {
     cast = market_at_hotel()
     same_call = cast.ann.with_header("idempotency-key", "first-visit")
-    _ = simulate(() => same_call.post_call(sighting(cast)))
-    same_call.send(sighting(cast))
+    visit = sighting(cast)
+    _ = simulate(() => same_call.post_call(visit))
+    same_call.send(visit)
     expect page_of(cast.ann, cast.market).history.map(it => it.event)
       == [:observed(:on_wall), :left]
   })

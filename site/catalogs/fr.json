@@ -141,6 +141,7 @@
   "text: Your account": "Votre compte",
   "text: Go to the start": "Aller à l’accueil",
   "text: Your answers haven't been saved. Leave anyway?": "Vos réponses ne sont pas enregistrées. Quitter quand même ?",
+  "text: The answers that you sent earlier were saved.": "Les réponses que vous aviez envoyées sont bien enregistrées.",
   "text: Note": "Note",
   "text: Add a note, if you like": "Ajoutez une note, si vous voulez",
   "text: Thank you. The painters can see your answers now.": "Merci. Les peintres peuvent voir vos réponses.",
@@ -313,6 +314,7 @@
   "text: Give just one answer for each work.": "Donnez une seule réponse par œuvre.",
   "text: One of those works is no longer at this venue. Check the list, and try again.": "Une de ces œuvres n’est plus dans ce lieu. Vérifiez la liste, puis réessayez.",
   "text: One of those works was taken away, and has been left here again. Check the list, and try again.": "Une de ces œuvres a été reprise, puis déposée ici à nouveau. Vérifiez la liste, puis réessayez.",
+  "text: Some of those answers had already been saved. Check the list, and try again.": "Certaines de ces réponses étaient déjà enregistrées. Vérifiez la liste, puis réessayez.",
   "text: Only its painter can do that.": "Seul son peintre peut faire cela.",
   "text: Say where at least one work is.": "Indiquez où se trouve au moins une œuvre.",
   "text: Sign in again first.": "Reconnectez-vous d’abord.",

@@ -141,6 +141,7 @@
   "text: Your account": "Kont ou",
   "text: Go to the start": "Ale nan premye paj la",
   "text: Your answers haven't been saved. Leave anyway?": "Repons ou yo poko anrejistre. Ale kanmenm?",
+  "text: The answers that you sent earlier were saved.": "Repons ou te voye anvan yo anrejistre.",
   "text: Note": "Nòt",
   "text: Add a note, if you like": "Ajoute yon nòt, si ou vle",
   "text: Thank you. The painters can see your answers now.": "Mèsi. Pent yo ka wè repons ou yo kounye a.",
@@ -313,6 +314,7 @@
   "text: Give just one answer for each work.": "Bay yon sèl repons pou chak tablo.",
   "text: One of those works is no longer at this venue. Check the list, and try again.": "Youn nan tablo sa yo pa nan etablisman an ankò. Verifye lis la, epi eseye ankò.",
   "text: One of those works was taken away, and has been left here again. Check the list, and try again.": "Yo te pran youn nan tablo sa yo, epi yo kite l isit la ankò. Verifye lis la, epi eseye ankò.",
+  "text: Some of those answers had already been saved. Check the list, and try again.": "Gen nan repons sa yo ki te deja anrejistre. Verifye lis la, epi eseye ankò.",
   "text: Only its painter can do that.": "Se pent lan sèlman ki ka fè sa.",
   "text: Say where at least one work is.": "Di ki kote omwen yon tablo ye.",
   "text: Sign in again first.": "Konekte ankò anvan.",

@@ -32,15 +32,15 @@ table Choice.spot(self) -> Spot? {
 // from then on only the person changes it.
 pub data Price { amount: Text = "", currency: Currency }
 
-// With no spot, there's no answer yet, or it has been taken back.
+// With no spot, there's no answer yet, or it has been taken back. Each change makes it another
+// answer, with a new `id`, so that it's never taken for one that was saved before.
 pub data Mark {
+  id: Int = 0,
   spot: Choice? = none,
   answered_at: Moment? = none,
   note: Note = "",
   price: Price? = none,
 }
-
-Mark is Json
 
 // A work on the list, in the stay that it's listed for.
 pub data Listed { painting_id: Text, stay_id: Text }
@@ -49,6 +49,47 @@ pub fn Listed.mark_key(self) -> Text { "{@painting_id} {@stay_id}" }
 
 // By `mark_key`, so a mark is never shown or sent once its stay has ended.
 pub type Marks = Map<Text, Mark>
+
+// All that a checklist keeps through a reload. `sent` has the ids of the last answers to be sent,
+// until they're known to be saved. `was_saved` says that this had to be found out afterwards.
+pub data Sheet { marks: Marks = Map(), sent: List<Int> = [], was_saved: Bool = false }
+
+pub Sheet is Json
+
+pub fn Sheet.note_sending(edit self, given: [Answer]) {
+  if given.is_empty() { return }
+  @sent = given.map(it => it.id)
+  @was_saved = false
+}
+
+// Finds out what became of answers whose reply never came, and takes those that were saved off the
+// sheet. What it says stays until more are sent, since nobody may be looking.
+pub view EarlierAnswers(edit sheet: Sheet, on.saved) {
+  fn take_off(ids: List<Int>) {
+    saved = Set.of(ids)
+    @sheet.marks.retain((_, mark) => not saved.has(mark.id))
+    @sheet.sent.retain(id => not saved.has(id))
+    @sheet.was_saved = true
+    on.saved()
+  }
+
+  if not @sheet.sent.is_empty() { <Receipts ids={@sheet.sent} on.found={take_off(value)}/> }
+  if @sheet.was_saved {
+    <p class="alert success" role="status">
+      {translate("The answers that you sent earlier were saved.")}
+    </p>
+  }
+}
+
+view Receipts(ids: List<Int>, on.found: List<Int>) {
+  live saved = Server.answers.saved(ids)
+
+  task report {
+    restart on @saved
+
+    if @saved is some(found) and not found.is_empty() { on.found(found) }
+  }
+}
 
 // The form's `prices` have one of these for each work that's marked as sold.
 pub data TypedPrice { id: Text, amount: Amount, currency: Currency }
@@ -63,7 +104,7 @@ pub fn answers_for(works: [Listed], marks: Marks, prices: [TypedPrice] = []) -> 
     choice = try mark.spot
     spot =
       choice.spot() else sales.get(painting_id) else panic("the form isn't sent without each price")
-    some(Answer { painting_id, stay_id, spot, note: mark.note })
+    some(Answer { id: mark.id, painting_id, stay_id, spot, note: mark.note })
   })
 }
 
@@ -80,7 +121,9 @@ pub view ChecklistRow(
 ) {
   live mark = @marks.get(work.mark_key()) else Mark {}
 
-  fn set(changed: Mark) { @marks[work.mark_key()] = changed }
+  fn set(changed: Mark) {
+    @marks[work.mark_key()] = Mark { ..changed, id: Random.below(1 << 53) }
+  }
 
   // Pressing the chosen spot again takes the answer back.
   fn choose(spot: Choice) {

@@ -3,7 +3,9 @@ import messages { translate }
 import widgets/toasts
 import ../../src/answers { Answer }
 import ../../src/confirmations { Consigned }
-import ./checklist { ChecklistFooter, ChecklistRow, Listed, Marks, TypedPrice, answers_for }
+import ./checklist {
+  ChecklistFooter, ChecklistRow, EarlierAnswers, Listed, Sheet, TypedPrice, answers_for,
+}
 import ./layout { Shell }
 import ./unpaid_sales { UnpaidSales }
 import ./unsaved
@@ -32,19 +34,22 @@ view ConfirmScreen() at "/confirm" in Shell {
     </p>
   </hgroup>
   if @due > 0 { <p class="alert warning">{say(:due(@due))}</p> }
-  if @consignment.works.is_empty() {
-    <p class="empty">{translate("The cooperative has no works with you at the moment.")}</p>
-  } else {
-    <ConfirmForm works={@consignment.works}/>
-  }
+  <ConfirmForm works={@consignment.works}/>
   <UnpaidSales unpaid={@unpaid} audience={:contact}/>
 }
 
 view ConfirmForm(works: List<Consigned>) {
-  var marks = unsaved.restored<Marks>("confirmation") else Map()
+  var sheet = unsaved.restored<Sheet>("confirmation") else Sheet {}
 
   fn answers(prices: List<TypedPrice>) -> List<Answer> {
-    answers_for(works.map(listed), @marks, prices)
+    answers_for(works.map(listed), @sheet.marks, prices)
+  }
+
+  <unsaved.Keep name="confirmation" value={@sheet}/>
+  <EarlierAnswers sheet={edit @sheet}/>
+  if works.is_empty() {
+    <p class="empty">{translate("The cooperative has no works with you at the moment.")}</p>
+    return
   }
 
   <form
@@ -52,12 +57,13 @@ view ConfirmForm(works: List<Consigned>) {
     data-never-store=""
     on.submit={
       // allow(unchecked-edit): A price is a new answer, and starts from nothing that's saved.
-      await Server.confirmations.send(answers(form))
-      @marks = Map()
+      given = answers(form)
+      @sheet.note_sending(given)
+      await Server.confirmations.send(given)
+      @sheet = Sheet {}
       toasts.show(translate("Thank you. The painters can see your answers now."), kind: :success)
     }
   >
-    <unsaved.Keep name="confirmation" value={@marks}/>
     <ul class="cards">
       for row, work in works {
         <ChecklistRow
@@ -65,7 +71,7 @@ view ConfirmForm(works: List<Consigned>) {
           painter={work.painter}
           details={work.details}
           photo_version={work.photo_version}
-          marks={edit @marks}
+          marks={edit @sheet.marks}
           price_row={row}
         >
           view label(spot) { {words.assurance(spot)} }
@@ -77,7 +83,7 @@ view ConfirmForm(works: List<Consigned>) {
       }
     </ul>
     <ChecklistFooter
-      answered={works.count(work => @marks.get(listed(work).mark_key())?.spot is not none)}
+      answered={works.count(work => @sheet.marks.get(listed(work).mark_key())?.spot is not none)}
       total={works.size}
       submit={translate("Send the answers")}
     />

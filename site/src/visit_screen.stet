@@ -8,7 +8,7 @@ import time { Date }
 import widgets/toasts
 import ../../src/visits { Checklist }
 import ../../src/works { Revision, ShownStay, ShownWork }
-import ./checklist { ChecklistFooter, ChecklistRow, Listed, Marks, answers_for }
+import ./checklist { ChecklistFooter, ChecklistRow, EarlierAnswers, Listed, Sheet, answers_for }
 import ./forms { Field }
 import ./layout { Shell }
 import ./unsaved
@@ -36,33 +36,29 @@ view VisitScreen(id: Text) at "/venues/{id}/visit" in Shell {
       )}
     </p>
   </hgroup>
-  if @list.works.is_empty() {
-    <p class="empty">{translate("There are no paintings here at the moment.")}</p>
-  } else {
-    <VisitForm venue_id={id} list={@list}/>
-  }
+  <VisitForm venue_id={id} list={@list}/>
 }
 
 // A checklist may be opened the night before a visit, and saved the morning after it. So the visit
 // goes by how things stood at its first answer.
 data Start { day: Date, flags: List<Revision> }
 
-data Visit { marks: Marks = Map(), typed_day: Date? = none, start: Start? = none }
+data Visit { sheet: Sheet = Sheet {}, typed_day: Date? = none, start: Start? = none }
 
 Visit is Json
 
 // If an answer has gone with its stay, those that are left may be from a later day.
 fn Visit.first_day(self, works: [Listed]) -> Date? {
   start = try @start
-  times = works.filter_map(work => @marks.get(work.mark_key())?.answered_at)
-  if times.size == @marks.count((_, mark) => mark.spot is not none) { return start.day }
+  times = works.filter_map(work => @sheet.marks.get(work.mark_key())?.answered_at)
+  if times.size == @sheet.marks.count((_, mark) => mark.spot is not none) { return start.day }
   day_at(try times.min(), start.day)
 }
 
 view VisitForm(venue_id: Text, list: Checklist) {
   var visit = unsaved.restored<Visit>("visit {venue_id}") else Visit {}
   live works = list.works.map(listed)
-  live answers = answers_for(@works, @visit.marks)
+  live answers = answers_for(@works, @visit.sheet.marks)
   live flags = list.flags
 
   task note_start {
@@ -75,12 +71,30 @@ view VisitForm(venue_id: Text, list: Checklist) {
     }
   }
 
+  // A day that was typed for one visit isn't the next one's.
+  task forget_day {
+    run while list.works.is_empty()
+
+    @visit.typed_day = none
+  }
+
+  <unsaved.Keep name="visit {venue_id}" value={@visit}/>
+  <EarlierAnswers
+    sheet={edit @visit.sheet}
+    on.saved={if @answers.is_empty() { @visit.typed_day = none }}
+  />
+  if list.works.is_empty() {
+    <p class="empty">{translate("There are no paintings here at the moment.")}</p>
+    return
+  }
+
   <form
     class="checklist"
     data-never-store=""
     on.submit={
       // allow(unchecked-edit): The start's flags outlast a reload, and `deciding_on`'s wouldn't.
       seen = Seen.of(@visit.start?.flags else @flags)
+      @visit.sheet.note_sending(@answers)
       await Server.visits.record(venue_id, seen, @answers, form) catch e {
         // They're being told of the change, so the next press goes through.
         if e.code == "changed_elsewhere" and edit @visit.start is some(start) {
@@ -95,7 +109,6 @@ view VisitForm(venue_id: Text, list: Checklist) {
       router.push("/venues/{venue_id}")
     }
   >
-    <unsaved.Keep name="visit {venue_id}" value={@visit}/>
     <div class="row">
       <Field
         label={translate("Day of your visit")}
@@ -113,7 +126,7 @@ view VisitForm(venue_id: Text, list: Checklist) {
           painter={work.painter}
           details={work.details}
           photo_version={work.photo_version}
-          marks={edit @visit.marks}
+          marks={edit @visit.sheet.marks}
         >
           view label(spot) { {words.finding(spot)} }
           if work.stay is some(stay) { <WhatIsKnown stay={stay}/> }
