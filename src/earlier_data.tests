@@ -7,6 +7,7 @@
 //   Auberge        Harbor  Jan 1    gone
 //                  Rara    Jan 1    gone, accounted for
 //                  Konbit  Jan 1    gone, accounted for, and then not found on January 2
+import test_tabs
 import time { Date }
 import server/scenarios { TestClient, anonymous, checkpoint, kill, start }
 import ./account { mailed_code, signed_in }
@@ -15,7 +16,7 @@ import ./debts
 import ./main { play_with_files }
 import ./money { Money }
 import ./reset
-import ./sales { correct_as, gourdes, sale_of }
+import ./sales { correct_as, gourdes, sale_of, set_price }
 import ./stay { Spot, march, sold_for }
 import ./studio { page_of, settle_as, stay_of }
 import ./venues { add_venue, correct_venue, twin_refusal }
@@ -175,5 +176,18 @@ test "a “sold” that was answered in earlier data doesn't make a later flag a
 
     confirm_as(returning("hal"), ids[0], sold_for(500))
     expect stay_of(ann, ids[0]).missing?.sale?.amount == 500
+  })
+}
+
+test "a work whose title has a control character opens, changes and can be renamed" with test_tabs {
+  play_on(files_before_stay_ids, ann => {
+    id = id_of(ann, each("a\nb", "\0"))
+    observe_as(ann, id, :on_wall)
+    set_price(ann, id, 500)
+    tab = ann.open_tab("/paintings/{id}")
+    tab.click("Edit")
+    tab.type("Title", "Rara")
+    tab.click("Save")
+    expect tab.is_visible("Ann · 500 HTG") and id_of(ann, "Rara") == id
   })
 }

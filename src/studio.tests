@@ -2,6 +2,7 @@ import server/scenarios { TestClient, kill, start }
 import ./account { signed_in }
 import ./confirmations { Cast, confirm_as, market_at_hotel }
 import ./main { play }
+import ./painting { Title }
 import ./people { invited }
 import ./sale { Terms }
 import ./sales
@@ -214,5 +215,21 @@ test "a work is added once, even if it's sent again after a restart" {
     start([])
     _ = same_call.send(Server.studio.add(Details { title: "Market" }))
     expect ann.send(Server.works.mine()).map(work => work.id) == [id]
+  })
+}
+
+fn rename(painter: TestClient, id: Str, title: Title) -> Details {
+  was = page_of(painter, id).work.details
+  painter.send(Server.studio.describe(id, Edit.of(was, Details { ..was, title })))
+}
+
+test "a title with a line break or a NUL is refused, and any other is saved as it's typed" {
+  play(() => {
+    ann = invited("Ann")
+    id = ann.send(Server.studio.add(Details { title: "L’Été à Jacmel, nº 2" }))
+    title = Title(each("a\nb", "a\0b", "\0"))
+    expect ann.send(Server.studio.add(Details { title })) fails e and e.kind is :invalid
+    expect rename(ann, id, title) fails e and e.kind is :invalid
+    expect ann.send(Server.works.mine()).map(it => it.details.title) == ["L’Été à Jacmel, nº 2"]
   })
 }
