@@ -8,6 +8,16 @@ import ./stay { Spot, Stay }
 pub type Title = Text
   where not it.is_blank() and it.char_count() <= 120, "Enter a title of up to 120 characters."
 
+// A title mustn't be given one. Title can't say so, since saved works may have them. The last two
+// are Unicode's own line breaks.
+pub fn has_control_character(text: Str) -> Bool {
+  for c in text.chars {
+    if c is '\0'..='\u{1f}' | '\u{7f}'..='\u{9f}' | '\u{2028}' | '\u{2029}' { return true }
+  }
+
+  false
+}
+
 pub type Medium = Text where it.char_count() <= 80, "Keep the medium to 80 characters."
 pub type Dimensions = Text where it.char_count() <= 40, "Keep the size to 40 characters."
 pub type Note = Text where it.char_count() <= 500, "Keep the note to 500 characters."

@@ -2,7 +2,7 @@
 // change touches. They don't call the code that makes the changes, so a slip there can't bend them.
 import time { Date }
 import ./money { Currency }
-import ./painting { Entry, Painting }
+import ./painting { Entry, Painting, has_control_character }
 import ./sale { CreditKind, Sale }
 import ./stay { Report, Stay }
 
@@ -33,6 +33,11 @@ pub fn PaintingChange.respects_painter(self) -> Bool {
     and @before?.photo == @after?.photo
     and earlier.venue_id == later.venue_id
     and earlier.left_on == later.left_on
+}
+
+pub fn PaintingChange.keeps_title_readable(self) -> Bool {
+  later = @after else return true
+  @before?.details.title == later.details.title or not has_control_character(later.details.title)
 }
 
 pub fn PaintingChange.keeps_days_unseen(self) -> Bool {

@@ -51,6 +51,7 @@ spec fn obeys(change: PaintingChange, closed_on: Date?) -> Bool {
   opaque
 
   change.respects_painter()
+    and change.keeps_title_readable()
     and change.keeps_days_unseen()
     and change.keeps_accounts_apart()
     and change.leaves_sold_to_venue()

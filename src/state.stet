@@ -152,6 +152,12 @@ pub State is saved_state.Stored {
     )
     proved require kept_painter
 
+    kept_title = tx.keeps_rule(
+      "no work is given a title that has a control character",
+      all_paintings(before, after, tx, change => change.keeps_title_readable()),
+    )
+    proved require kept_title
+
     kept_days = tx.keeps_rule(
       "only a member's sighting resets the days unseen",
       all_paintings(before, after, tx, change => change.keeps_days_unseen()),

@@ -4,7 +4,7 @@
 import server/attachments
 import server/backend_uploads { SavedFile }
 import ./money { Amount, Money }
-import ./painting { Details, Event, Photo, Whereabouts }
+import ./painting { Details, Event, Photo, Title, Whereabouts }
 import ./sale { CreditKind, Sale, Terms }
 import ./sales { dollars, gourdes }
 import ./stay { Missing, Stay, march, report, sold_for }
@@ -146,6 +146,20 @@ test "a work never passes to another painter" {
     each("ann", "bo", "hal", "coordinator"),
     db => db.paintings.put("market", passed_on),
   ) == "a work never passes to another painter"
+}
+
+test "no work is given a title that has a control character" {
+  rule = "no work is given a title that has a control character"
+  var before = State {}
+  before.paintings.insert("earlier", titled("a\nb"))
+  id = each("earlier", "new")
+  expect refusal_from(before, "ann", db => db.paintings.put(id, titled("a b"))) is none
+  expect refusal_from(before, "ann", db => db.paintings.put(id, titled("a\0b"))) == rule
+  expect refusal_from(before, "ann", db => db.paintings.put("earlier", titled("a\nb", 500))) is none
+}
+
+fn titled(title: Title, price: Amount? = none) -> Private<Painting> {
+  Private("ann", Painting { details: Details { title, price } })
 }
 
 test "only its painter describes a work, or moves it" {
