@@ -1,7 +1,7 @@
 # Notes
 
 ## Open questions
-None.
+- **Should other text refuse control characters, as a title does?** A request sent straight to the server can still put a line break or a NUL in a venue's or a person's name, a medium or a note.
 
 ## Rules that must always hold
 Who may see and do what:
@@ -52,6 +52,7 @@ What always holds:
 - A history shows one stay after another, with the last to be recorded on top, whatever their days. A stay runs from "Left for sale" to the entry that the work is back, sold or lost, and what's in between goes by its day and then by when it was recorded. An entry made between two stays comes between them.
 - A painter closes a matter by saying that the work is back, sold, lost, or accounted for. The last leaves it at its venue, with its days and any contradiction as they were.
 - A sold or lost work can be marked as back. That cancels its sale for good, along with any write-off, and nothing is owed. A work can only be deleted while it has no history.
+- A new or changed title can't have a control character, such as a line break, a tab or a NUL, or Unicode's line or paragraph separator. One that's already saved may stay while the work's other details change.
 - A venue's "sold" needs a price and a currency, with the limits of a work's price. A member's visit has no such answer. The currency starts as the work's, as it is when "Sold" is first pressed.
 - Pages show a flag as a reported sale, and don't count it as missing, while the venue's latest word is a "sold" that no sighting or closing has answered.
 - A venue's commission is a whole percentage from 0 to 99, and starts at 0.

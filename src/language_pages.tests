@@ -65,6 +65,22 @@ test "a work that's gone before any visit is explained in the reader's language"
   })
 }
 
+test "a title with a tab in it is refused at its field, in the reader's language" {
+  (language, refusal) = each(
+    ("ht", "Yon tit pa ka gen chanjman liy"),
+    ("fr", "Un titre ne peut pas contenir de saut de ligne"),
+    ("en", "A title can't have line breaks"),
+  )
+
+  play(() => {
+    tab = market_at_hotel().ann.open_tab("/mine?lang={language}")
+    tab.click(css("main header .primary"))
+    tab.paste(css("dialog input[required]"), "Market\tday")
+    tab.click(css("dialog .primary"))
+    expect tab.has_text(css(".field-error"), refusal)
+  })
+}
+
 test "a visitor chooses French, and keeps it after signing in" {
   play(() => {
     (_, tab) = (market_at_hotel(), open_tab("/"))

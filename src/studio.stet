@@ -6,7 +6,7 @@ import server/private_rows { Private }
 import ./access { Member }
 import ./haiti
 import ./history
-import ./painting { Details, Entry, Note, Outcome, Painting, Work }
+import ./painting { Details, Entry, Note, Outcome, Painting, Work, has_control_character }
 import ./painting_rules { may_follow }
 import ./state { State, is_last_seen, opened }
 import ./stay { Stay }
@@ -16,16 +16,29 @@ import ./works { Revision }
 const earliest_year = 1990
 
 export mutation add(user: User, edit db: State, edit tx: Tx, details: Details) -> Text {
+  member = access.member(user)
+  check_readable(details.title)
   id = tx.new_id()
-  db.paintings.insert(id, Private(access.member(user).id, Painting { details }))
+  db.paintings.insert(id, Private(member.id, Painting { details }))
   id
 }
 
 export mutation describe(user: User, edit db: State, id: Text, change: Edit<Details>) -> Details {
   var painting = access.own_painting(db, user, id)
-  painting.details = change.over(painting.details)
+  details = change.over(painting.details)
+  if details.title != painting.details.title { check_readable(details.title) }
+  painting.details = details
   db.paintings.put(id, Private(user.id, painting))
   painting.details
+}
+
+fn check_readable(title: Str) {
+  if has_control_character(title) {
+    fail calls.invalid(
+      "A title can't have line breaks, tabs or other control characters.",
+      field: "title",
+    )
+  }
 }
 
 export mutation remove(user: User, edit db: State, id: Text) {

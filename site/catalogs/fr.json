@@ -127,6 +127,7 @@
   "text: Keep the note to 500 characters.": "Limitez la note à 500 caractères.",
   "text: Keep the size to 40 characters.": "Limitez le format à 40 caractères.",
   "text: Enter a title of up to 120 characters.": "Saisissez un titre de 120 caractères au plus.",
+  "text: A title can't have line breaks, tabs or other control characters.": "Un titre ne peut pas contenir de saut de ligne, de tabulation ou d’autre caractère de contrôle.",
   "text: Enter a name of up to 100 characters.": "Saisissez un nom de 100 caractères au plus.",
   "text: Keep the directions to 300 characters.": "Limitez l’adresse à 300 caractères.",
   "text: Keep the number to 30 characters.": "Limitez le numéro à 30 caractères.",

@@ -127,6 +127,7 @@
   "text: Keep the note to 500 characters.": "Nòt la pa ka depase 500 karaktè.",
   "text: Keep the size to 40 characters.": "Dimansyon an pa ka depase 40 karaktè.",
   "text: Enter a title of up to 120 characters.": "Mete yon tit ki pa depase 120 karaktè.",
+  "text: A title can't have line breaks, tabs or other control characters.": "Yon tit pa ka gen chanjman liy, tabilasyon oswa lòt karaktè kontwòl.",
   "text: Enter a name of up to 100 characters.": "Mete yon non ki pa depase 100 karaktè.",
   "text: Keep the directions to 300 characters.": "Adrès la pa ka depase 300 karaktè.",
   "text: Keep the number to 30 characters.": "Nimewo a pa ka depase 30 karaktè.",
