@@ -1,9 +1,15 @@
 // The page on a phone that's 320 pixels wide, in each language. These run in Chromium.
 import test_tabs { BoundingBox, BrowserTab, css }
 import server/scenarios { TestClient }
-import ./confirmations { Cast, market_at_hotel }
+import ./account { sign_in_by_form }
+import ./confirmations { Cast, confirm_as, market_at_hotel }
+import ./painting { Details }
+import ./people { invited }
+import ./stay { sold_for }
+import ./studio { hang }
+import ./venues { add_venue }
 import ./main { play }
-import ./sales { gourdes, sell }
+import ./sales { gourdes, pay_as, sell }
 
 with scenarios, test_tabs
 
@@ -51,4 +57,107 @@ test "a correction's currency can be read in full" {
     tab.type(css("[name=currency]"), "dollars")
     expect tab.bounding_box(css("select")).width >= currency_width
   })
+}
+
+const controls = "button, .button, select, input, nav a, [role=menuitem]"
+
+fn boxes(tab: BrowserTab, selector: Str) -> List<BoundingBox> {
+  if tab.is_visible(css(selector)) { tab.bounding_boxes(css(selector)) } else { [] }
+}
+
+// Only a table may scroll sideways, and no control or currency is cut off.
+fn expect_fit(tab: BrowserTab) {
+  expect not tab.overflows_horizontally(
+    css("html, dialog, form, .card, .brand, button, .button, nav a")
+  )
+  for box in boxes(tab, ":is({controls}):not(table *)") {
+    expect box.x >= 0.0 and box.x + box.width <= 320.0
+  }
+
+  for bar in boxes(tab, ".shell > header") {
+    expect is_inside(tab.bounding_box(css(".brand")), bar)
+  }
+
+  for bar in boxes(tab, ".shell nav") {
+    expect boxes(tab, ".shell nav a").all(link => is_inside(link, bar))
+  }
+
+  expect boxes(tab, "select:has([value=dollars])").all(box => box.width >= currency_width)
+}
+
+// Each step is the selector of something to click, or a select's selector, " = " and its choice.
+fn expect_fit_after(tab: BrowserTab, path: Str, steps: [Str]) {
+  tab.visit(path)
+  for step in steps {
+    match step.cut_text(" = ") {
+      (select, some(choice)) => tab.type(css(select), choice)
+      _ => tab.click(css(step))
+    }
+  }
+
+  expect_fit(tab)
+}
+
+test "every screen and form fits a narrow phone, with long names and the largest sums" {
+  set_time_limit(5m)
+  (language, is_touched) = (each(languages), each(true, false))
+  play(() => {
+    ann = invited("Ann", :coordinator)
+    hotel = add_venue(ann, "Hôtellerie Internationale du Débarcadère", "Saint-Michel-de-l’Attalaye")
+    hal = invited("Hal", :contact, hotel)
+    [market, drums, rara] = ["Market", "Drums", "Anticonstitutionnellement".repeat(4)].map(
+      title => hang(ann, title, hotel, 400)
+    ) else panic("there are three")
+    confirm_as(hal, market, sold_for(1_000_000_000, :dollars))
+    confirm_as(hal, rara, :gone)
+    sell(ann, drums, gourdes(1_000_000_000, 30))
+    pay_as(ann, drums, 600_000_000)
+    harbor = ann.send(Server.studio.add(Details { title: "Harbor" }))
+
+    tab = test_tabs.open_blank_tab()
+    if is_touched { tab.add_touch_screen() }
+    tab.set_allowed(:dialogs, true)
+    tab.resize(320, 640)
+    for path in ["/?lang={language}", "/forgot-password", "/reset#code", "/nowhere"] {
+      expect_fit_after(tab, path, [])
+    }
+
+    sign_in(tab, "ann", language)
+    for path in [
+      "/mine", "/next", "/venues", "/venues/{hotel}", "/paintings", "/paintings/{market}",
+      "/paintings/{drums}", "/paintings/{rara}", "/paintings/{harbor}", "/people", "/account",
+    ] {
+      expect_fit_after(tab, path, [])
+    }
+
+    for path in ["/mine", "/venues"] { expect_fit_after(tab, path, ["main header button"]) }
+    expect_fit_after(tab, "/venues/{hotel}", ["main header button"])
+    expect_fit_after(tab, "/venues/{hotel}/visit", [".cards li:first-child .gone"])
+    expect_fit_after(tab, "/mine", [".shell > header button"])
+    expect_fit_after(tab, "/people", ["main header button", "dialog select = contact"])
+    for n in 1..=4 {
+      expect_fit_after(tab, "/paintings/{harbor}", ["main header button:nth-child({n})"])
+    }
+
+    expect_fit_after(tab, "/paintings/{market}", ["main header .primary", "[value=sold]"])
+    for n in 1..=3 {
+      expect_fit_after(tab, "/paintings/{drums}", [".columns .row button:nth-child({n})"])
+    }
+
+    expect_fit_after(tab, "/paintings/{drums}", [".credits button"])
+
+    tab.visit("/account?lang=en")
+    for press in ["Account menu", "Sign out"] { tab.click(press) }
+    sign_in(tab, "hal", language)
+    expect_fit_after(tab, "/confirm", [
+      ".cards li:last-child button:last-child",
+      "select = dollars",
+    ])
+  })
+}
+
+fn sign_in(tab: BrowserTab, name: Str, language: Str) {
+  tab.visit("/?lang=en")
+  sign_in_by_form(tab, name, "a-password")
+  tab.visit("/account?lang={language}")
 }
