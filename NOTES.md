@@ -66,6 +66,7 @@ What always holds:
 - A sale is unpaid while anything is owed. Lists of sales have the oldest first, and within a day the first to be recorded. They give a work's title as it is now.
 - A contact sees each unpaid sale's title, painter, day, price, commission and what's owed, but not how much of the rest was paid or written off.
 - Next visit gives each venue's totals. Those that owe but have no works come below the ranking, in the order that they were added.
+- An invitation or a link for a forgotten password works once, whatever languages are chosen on the way.
 - A contact speaks for one venue, and a venue may have several. A member who has paintings can't be made a contact.
 - Two venues are twins if their names, and their towns too, differ only in case, accents, spaces, hyphens or apostrophes, straight or curly. A dash counts as a hyphen. Adding a twin is refused, and so is renaming or moving a venue into one. Spelling is shown as typed.
 - Twins that are already saved can be corrected in any way that makes no new twin, even to the very same spelling. A venue is never deleted.
@@ -74,6 +75,7 @@ What always holds:
 - An unsaved answer goes, with its note and price, when its work's stay ends, even if the work is left there again that day. A page that hadn't heard is stopped once, and keeps its other answers.
 - Answers that were saved with no reply come off the checklist as soon as the page finds that out. It says so until more are sent, or the person leaves the screen. Changing an answer in any way, even its note, makes it a new one.
 - Venues that tie are ranked in the order that they were added, and one with no paintings isn't ranked. A missing flag alone doesn't move a venue up.
+- Every screen and form fits a phone that's 320 pixels wide, in each language, with its buttons and currencies in full. Only a table may scroll sideways.
 - The page shrinks a photo to 1,200 pixels, which also drops where it was taken. The server takes any picture of up to 3 MB as it comes.
 - A contact is mailed at 9 each Monday while a confirmation is due, or when the server next starts if it's off then.
 - A painter is mailed that a sale was reported when a venue's "sold" flags a work that wasn't flagged, or when "sold" wasn't already its latest word. A "sold" sends no other mail.

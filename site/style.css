@@ -13,7 +13,7 @@ main { overflow-wrap: anywhere }
 h1 { font-size: 2rem }
 h2 { font-size: 1.35rem }
 h2, h3 { font-family: var(--font-heading) }
-.brand { font-family: var(--font-heading); font-size: 1.15rem; color: var(--primary-text) }
+.brand { font-family: var(--font-heading); font-size: 1.15rem; line-height: 1.1; color: var(--primary-text) }
 
 /* The painted stripes of a tap-tap. */
 .shell > header {
@@ -39,6 +39,13 @@ h2, h3 { font-family: var(--font-heading) }
 .facts li { display: flex; align-items: center; gap: 0.4rem }
 .badges { display: flex; flex-wrap: wrap; gap: 0.35rem }
 .field-pair { display: grid; grid-template-columns: 1fr 1fr; gap: 1rem; align-items: start }
+
+/* A phone has no room for a currency's name beside another field, or for a long button on one line. */
+@media (max-width: 32rem) {
+  .field-pair { grid-template-columns: minmax(0, 1fr) }
+  :is(button, .button, .badge):not(footer *) { white-space: normal; overflow-wrap: break-word }
+}
+@media (max-width: 24rem) { .brand { font-size: 1rem } }
 
 .doorway { max-width: 30rem }
 .doorway hgroup { text-align: center }

@@ -1,10 +1,11 @@
 // The page on a phone that's 320 pixels wide, in each language. These run in Chromium.
 import test_tabs { BoundingBox, BrowserTab, css }
-import server/scenarios { TestClient }
+import server/scenarios { TestClient, becomes_true }
 import ./account { sign_in_by_form }
 import ./confirmations { Cast, confirm_as, market_at_hotel }
 import ./painting { Details }
-import ./people { invited }
+import ./people
+import ./people { invited, person_named }
 import ./stay { sold_for }
 import ./studio { hang }
 import ./venues { add_venue }
@@ -78,8 +79,8 @@ fn expect_fit(tab: BrowserTab) {
     expect is_inside(tab.bounding_box(css(".brand")), bar)
   }
 
-  for bar in boxes(tab, ".shell nav") {
-    expect boxes(tab, ".shell nav a").all(link => is_inside(link, bar))
+  for bar in boxes(tab, ".shell > header nav") {
+    expect boxes(tab, ".shell > header nav a").all(link => is_inside(link, bar))
   }
 
   expect boxes(tab, "select:has([value=dollars])").all(box => box.width >= currency_width)
@@ -135,6 +136,7 @@ test "every screen and form fits a narrow phone, with long names and the largest
     expect_fit_after(tab, "/venues/{hotel}/visit", [".cards li:first-child .gone"])
     expect_fit_after(tab, "/mine", [".shell > header button"])
     expect_fit_after(tab, "/people", ["main header button", "dialog select = contact"])
+    expect_fit_after(tab, "/people", ["tr:last-child button", "[role=menuitem]:first-child"])
     for n in 1..=4 {
       expect_fit_after(tab, "/paintings/{harbor}", ["main header button:nth-child({n})"])
     }
@@ -153,6 +155,10 @@ test "every screen and form fits a narrow phone, with long names and the largest
       ".cards li:last-child button:last-child",
       "select = dollars",
     ])
+
+    ann.send(Server.people.set_disabled(person_named("Hal").id, true))
+    expect becomes_true(1m, () => tab.is_visible(css(".sign-in-again")))
+    expect_fit(tab)
   })
 }
 

@@ -11,8 +11,10 @@ h3 { font-size: 1.2rem }
 
 .checklist-footer { justify-content: space-between; align-items: center }
 
-/* Four answers in a row would break their words on a small phone. */
+/* On a small phone, four answers in a row would break their words, and so would three of one width. */
 @media (max-width: 24rem) {
+  .checklist-row { grid-template-columns: 5rem minmax(0, 1fr) }
+  .spots { grid-auto-columns: auto }
   .spots:has(> :nth-child(4)) { grid-auto-flow: row; grid-template-columns: repeat(2, minmax(0, 1fr)) }
 }
 
