@@ -60,6 +60,24 @@ test "a correction's currency can be read in full" {
   })
 }
 
+test "someone at the foot of a long list can see that their earlier answers were saved" {
+  play(() => {
+    Cast { ann, hal, hotel, .. } = market_at_hotel()
+    for title in ["Drums", "Harbor", "Rara", "Tap-tap"] { _ = hang(ann, title, hotel, 1) }
+    tab = phone(hal, "/confirm", "ht")
+    tab.click(css(".cards li:last-child .gone"))
+    tab.set_network(:lost_reply(1))
+    tab.click("Voye repons yo")
+    tab.reload()
+    tab.hover("Voye repons yo")
+    window = BoundingBox { x: 0.0, y: 0.0, width: 320.0, height: 640.0 }
+    expect is_inside(
+      tab.bounding_box(css(".saved-earlier", text: "Repons ou te voye anvan yo anrejistre.")),
+      window,
+    )
+  })
+}
+
 const controls = "button, .button, select, input, nav a, [role=menuitem]"
 
 fn boxes(tab: BrowserTab, selector: Str) -> List<BoundingBox> {

@@ -11,6 +11,9 @@ h3 { font-size: 1.2rem }
 
 .checklist-footer { justify-content: space-between; align-items: center }
 
+/* A reload leaves the page scrolled to wherever it was, which is usually its foot. */
+.saved-earlier { position: sticky; top: 4rem; z-index: 1 }
+
 /* On a small phone, four answers in a row would break their words, and so would three of one width. */
 @media (max-width: 24rem) {
   .checklist-row { grid-template-columns: 5rem minmax(0, 1fr) }

@@ -75,7 +75,7 @@ pub view EarlierAnswers(edit sheet: Sheet, on.saved) {
 
   if not @sheet.sent.is_empty() { <Receipts ids={@sheet.sent} on.found={take_off(value)}/> }
   if @sheet.was_saved {
-    <p class="alert success" role="status">
+    <p class="alert success saved-earlier" role="status">
       {translate("The answers that you sent earlier were saved.")}
     </p>
   }
