@@ -33,11 +33,15 @@ pub fn saved_before() -> calls.CallError {
 }
 
 pub spec fn are_new(db: State, user: User, given: [Answer]) -> Bool {
+  opaque
+
   every it in given { db.receipts.row((user.id, it.id)) is none }
 }
 
 // There's a new receipt for each of these answers, and for nothing else.
 pub spec fn are_receipted(before: State, after: State, user: User, given: [Answer]) -> Bool {
+  opaque
+
   every key: (Text, Int) {
     (after.receipts.row(key) is not none)
       == (before.receipts.row(key) is not none or given.any(it => key == (user.id, it.id)))
@@ -73,6 +77,8 @@ pub spec fn Answer.is_current(self, db: State, venue_id: Text) -> Bool {
 
 // Whether the first `count` answers are current, and are for different works.
 pub spec fn are_fair(db: State, venue_id: Text, answers: [Answer], count: Int) -> Bool {
+  opaque
+
   every j in 0..min(count, answers.size) {
     answers[j].is_current(db, venue_id)
       and every i in 0..j { answers[i].painting_id != answers[j].painting_id }

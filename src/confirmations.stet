@@ -112,6 +112,8 @@ pub spec fn is_right_reply(
   answers: [Answer],
   refusal: calls.CallError?,
 ) -> Bool {
+  opaque
+
   venue_id = db.contacts.row(user.id) else return refusal == access.not_a_contact()
   if roles.is_member(user.role) { return refusal == access.not_a_contact() }
   if answers.is_empty() { return refusal == none_given() }

@@ -48,8 +48,6 @@ spec fn is_lawful_entry(key: (Text, Int), before: State, after: State, tx: Tx) -
 }
 
 spec fn obeys(change: PaintingChange, closed_on: Date?) -> Bool {
-  opaque
-
   change.respects_painter()
     and change.keeps_title_readable()
     and change.keeps_days_unseen()
@@ -74,17 +72,24 @@ pub spec fn is_lawful_report(
   speaks_for: Text?,
 ) -> Bool {
   every is_by_painter: Bool {
-    change = PaintingChange {
-      id: placed.id,
-      before: placed.painting,
-      after: placed.work().painting,
-      entry,
-      is_by_painter,
-      is_by_member: speaks_for is none,
-      speaks_for,
-    }
+    obeys(reporting(placed, entry, speaks_for, is_by_painter), closing_of(db, placed.id))
+  }
+}
 
-    obeys(change, closing_of(db, placed.id))
+spec fn reporting(
+  placed: PlacedWork,
+  entry: Entry,
+  speaks_for: Text?,
+  is_by_painter: Bool,
+) -> PaintingChange {
+  PaintingChange {
+    id: placed.id,
+    before: placed.painting,
+    after: placed.work().painting,
+    entry,
+    is_by_painter,
+    is_by_member: speaks_for is none,
+    speaks_for,
   }
 }
 
@@ -148,6 +153,22 @@ pub proof fn saved_report_is_lawful(
 
   claim if is_speaking_for(speaks_for, before, tx) and is_signed_and_dated(entry, tx) {
     is_lawful(placed.id, before, after, tx)
+  }
+
+  if is_speaking_for(speaks_for, before, tx) {
+    (earlier, later) = (before.paintings.row(placed.id), after.paintings.row(placed.id))
+    change = describe_change(
+      placed.id,
+      earlier,
+      later,
+      after.history.row(key),
+      before.contacts.row(tx.user_id),
+      tx,
+    )
+    reported = reporting(placed, entry, speaks_for, change.is_by_painter)
+    prove obeys(reported, closing_of(before, placed.id))
+    prove identical(change, reported)
+    prove obeys(change, closing_of(before, placed.id))
   }
 }
 

@@ -115,6 +115,8 @@ spec fn is_valid(
   answers: [Answer],
   day: Date,
 ) -> Bool {
+  opaque
+
   flags == saved_flags(db, venue_id)
     and not answers.is_empty()
     and are_fair(db, venue_id, answers, answers.size)
