@@ -11,13 +11,14 @@ The page is in Haitian Creole, French and English. No native speaker has read th
 
     ADMIN_EMAIL=you@example.com ADMIN_PASSWORD=… stet run --watch
 
-Open http://127.0.0.1:8081, and sign in with those as the first coordinator. Add a venue, and invite people from People. With no mail settings, each mail is printed. This and `stet test` need Node 22.15 or later, and one test needs Chromium.
+Open http://127.0.0.1:8081, and sign in with those as the first coordinator. Add a venue, and invite people from People. With no mail settings, each mail is printed. This and `stet test` need Node 22.15 or later, and a few tests need Chromium.
 
 ## Limits
 - A visit has a day and no hour. A sighting that's saved on the day of a report clears the flag, even if it was made earlier that day. One from the very day of a "sold" doesn't contradict it either, so the work may be left with neither a flag nor a contradiction, though the venue's word still shows.
 - A disabled coordinator's invitations work until someone withdraws them, so whoever disables one should look through People.
 - "Cœur" and "Coeur", or "St" and "St.", are different names, so both can be added in one town.
 - A correction can't bring a sale's share below what's paid and written off, or change its currency while any of that stands. Take those back first, and record them again afterwards, which dates them that day.
+- The server knows a repeated answer by an id that its page gave it. Someone who marks a work afresh, or in another tab, has given a second answer.
 - Two venues can't be merged. If one place was already listed twice, both entries go on working, and each is ranked by its own works.
 
 ## What's proved
@@ -27,10 +28,12 @@ A *stay* is a work's time at one venue. A *sighting* is a member's visit that sa
 
 **Of every change,** and checked again as each is saved. Data that an earlier release saved may not meet these rules.
 - A work's days start on the day that it's left, or on the day that a member last saw it if that's later. While it stays out, only a member's sighting changes the day that it was last seen, and never to an earlier one.
-- A venue's report that a work is gone or sold flags it. So does a member's "not found", unless the work has been seen on a later day, or its painter last closed a matter in that stay on a later day. Nothing else raises a flag, or changes the days of its first and last reports. A member's visit never reports a sale. Whether a flag reads as missing or as sold is only tested.
+- A venue's report that a work is gone or sold flags it. So does a member's "not found", unless the work has been seen on a later day, or its painter last closed a matter in that stay on a later day. Nothing else raises a flag, or changes the days of its first and last reports. A member's visit never reports a sale.
 - The flag only goes when its painter closes the matter, or with a member's sighting from after the last report. One on the very day of that report has to be recorded that day, by the server's clock.
 - Within a stay, a venue's account is its last confirmation, and the members' is their latest visit, by the day that it was made. Only a venue's own contact changes the first, and only a member the second. A sighting only replaces a "not found" of its own day if it's recorded that day.
 - Only its painter edits, moves or deletes a work. Only members change a venue, and nobody deletes one. Only a coordinator says who speaks for a venue, or changes someone else's name.
+- No work is given a title that has a control character. Which characters those are is only tested, and so is that other titles are accepted.
+- The receipt for a checklist's answer is only written by whoever gave it, and is never removed.
 - No venue is added as the twin of another, or changed into one. Which spellings make twins is only tested, and so is that other names are accepted.
 - A work isn't left on a day before a member's visit saw it at another venue.
 - No entry in a history is changed or removed. That a work with a history can't be deleted, which would hide that history, is only tested.
@@ -43,7 +46,8 @@ A *stay* is a work's time at one venue. A *sighting* is a member's visit that sa
 
 **Of what a contact is sent:**
 - Their checklist has each work that's at their venue just once, and no other.
-- The checklist, the photo that's picked for them and the reply to their answers depend on nothing saved but their venue, people's names, and these facts about each work that's there: its id, painter, details, photo, day of leaving and the venue's own last word. That goes for refusals too. So none tells what members found or wrote, or anything of a work that's elsewhere.
+- The checklist, the photo that's picked for them and the reply to their answers depend on nothing saved but their venue, people's names, which of their own answers have been saved, and these facts about each work that's there: its id, painter, details, photo, stay's id, day of leaving and the venue's own last word. That goes for refusals too. So none tells what members found or wrote, or anything of a work that's elsewhere. That a stay's id itself gives nothing away is only tested.
+- When they ask which answers were saved, they learn only of their own.
 - Their unpaid sales depend on nothing saved but their venue, people's names, and these facts about each sale that it still owes for: the work's id, painter and title, when it was recorded, its terms and what's owed. So they tell nothing of a note, of another venue's sale, or of one that's settled or cancelled.
 - If they try any of the 24 calls for members that src/privacy.stet lists, they get the same refusal, whatever is saved.
 - None of this covers what they could learn from timing, from mail, or from when an open page is told to refresh.
@@ -59,9 +63,11 @@ A *stay* is a work's time at one venue. A *sighting* is a member's visit that sa
 - A venue whose latest word on a work is "gone" comes before every venue that has no contradiction, unless the members' account is "not found".
 
 **Of a confirmation or a visit:**
-- A contact's answers are accepted if there are any, and they're for different works at their venue. So are a member's for the venue that they visited, if the day has come, each work was there by then and no answer is "sold".
+- A contact's answers are accepted if there are any, none has been saved before, and they're for different works at their venue, each in its present stay. So are a member's for the venue that they visited, if the day has come, each work was there by then and no answer is "sold".
 - But a visit is refused if its checklist is out of date: a work there has gained or lost a flag, or a flagged work has a new entry.
 - Each answer goes into its work's history as it was sent.
+- An answer is only saved if it names its work's present stay. That each new stay gets an id of its own is only tested.
+- An answer is saved at most once: it leaves a receipt under its id, and one that has a receipt is refused. Someone who asks about their answers is told just those that have one. That the page keeps each answer's id through a reload, and gives a changed answer a new one, is only tested.
 
 **Of a sale's money:**
 - The commission is the price's percentage, rounded down. The share is the rest, and is at least 1.
@@ -75,6 +81,7 @@ A *stay* is a work's time at one venue. A *sighting* is a member's visit that sa
 
 **Of single functions:**
 - A sighting brings the day last seen up to its own. It clears a flag whose last report is from an earlier day, or from the same day if the sighting is recorded that day.
+- A flag reads as a reported sale just when the venue's latest word is "sold", and nothing has answered it. It's answered by a closing that was recorded after it, by a sighting from a later day, or by one from its own day that was recorded after it that day. That this is given the work's own history, and that the pages go by it, are only tested.
 - A history's order has each entry just once. Whatever was recorded after a work was left, back, sold or lost comes above that entry, and whatever was recorded before comes below it. Between two such entries, the latest day is on top. That the page then has the work at one venue at a time, and begins where it is now, is only tested.
 - The earliest day that a work can be left comes from its latest sighting at any other venue. That the refusal names that sighting, and that its day is accepted, are only tested.
 
@@ -86,9 +93,11 @@ The compiler checks that only members, the rules, the reminders and a contact's 
 - That members are shown each work's days, flag and accounts as they're saved, the day since when it's missing, every venue in the directory, and all of their own works.
 - That a painter's valid request is accepted, and saved as it was sent. The same goes for a coordinator's, such as moving a contact to another venue.
 - Whole stays, with late visits, reported sales and closed matters, against a model that keeps every report. A sale's payments, write-offs, corrections and cancellings, against one that keeps running totals.
-- What the forms for a sale and its correction start with, the days that a sale has waited, which flags are shown as reported sales, and which venues are listed below the ranking.
-- That an earlier release's data opens, with its venues, twins, flags, sales and histories. src/earlier_data/, src/data_before_sales/ and src/data_before_corrections/ have small stores for that.
+- What the forms for a sale and its correction start with, the days that a sale has waited, and which venues are listed below the ranking.
+- That an earlier release's data opens, with its venues, twins, flags, sales, titles and histories. src/earlier_data/ and the src/data_before_*/ folders have small stores for that.
 - The day that the page gives a visit, and that it sends the flags as they were at the first answer.
+- Whole rounds of a checklist, with new stays, lost signals, lost replies and reloads, against a model of what was said.
+- That each form saves a price with the currency and commission that stood beside it, and that every screen fits 320 pixels in each language.
 - Other screens that are out of date, two people acting at once, reloads, lost replies and crashes.
 - When a confirmation is due, accounts, mail, photos, and everything on the page.
 
@@ -101,7 +110,7 @@ The page uses Stet's look, data tables, dialogs, menus, toasts, tooltips, upload
 - tabs, since a painter should see all their works at a glance.
 
 ## Putting it online
-Back up the data before upgrading from a release that couldn't correct a sale, since that one can't read what this one saves. Stet's pages are experimental, and `stet doc KNOWN.pages` lists their known bugs.
+Back up the data before upgrading from a release whose stays had no ids, since that one can't read what this one saves. A checklist that's open and unsent during that upgrade loses its answers, since they don't say which stay they were for. Stet's pages are experimental, and `stet doc KNOWN.pages` lists their known bugs.
 
 For a hosting service, run `stet release --verify --target x86_64-linux-gnu` and then `stet deploy docker`, which adds a Dockerfile and out/backup. Ship everything in out/, and give it these settings. `stet doc DEPLOY BACKUPS` has the rest.
 - HOST=0.0.0.0 serves other machines, and PORT is 8080 by default. HOSTS lists the names that people call it by, separated by commas, such as notes.example.com or a router's nas.lan or nas.fritz.box. The server refuses any other, apart from an address or a local name such as localhost.
