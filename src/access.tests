@@ -62,6 +62,8 @@ test "a contact can't tell what a member found at their venue" with scenarios {
     confirm_as(hal, market, :on_wall)
     expect post_visit(hal, hotel, market, :on_wall).status() == 403
     expect post_sale_calls(hal, market, 3) == [403, 403, 403, 403, 403]
+    seen = calls.Seen.of(Revision { painting_id: market, entry_count: 3 })
+    expect hal.post_call(Server.studio.settle(seen, :accounted_for)).status() == 403
     expect photograph(hal, market) fails _
   })
 }
