@@ -14,12 +14,27 @@ The page is in Haitian Creole, French and English. No native speaker has read th
 Open http://127.0.0.1:8081, and sign in with those as the first coordinator. Add a venue, and invite people from People. With no mail settings, each mail is printed. This and `stet test` need Node 22.15 or later, and a few tests need Chromium.
 
 ## Limits
-- A visit has a day and no hour. A sighting that's saved on the day of a report clears the flag, even if it was made earlier that day. One from the very day of a "sold" doesn't contradict it either, so the work may be left with neither a flag nor a contradiction, though the venue's word still shows.
-- A disabled coordinator's invitations work until someone withdraws them, so whoever disables one should look through People.
-- "Cœur" and "Coeur", or "St" and "St.", are different names, so both can be added in one town.
-- A correction can't bring a sale's share below what's paid and written off, or change its currency while any of that stands. Take those back first, and record them again afterwards, which dates them that day.
-- The server knows a repeated answer by an id that its page gave it. Someone who marks a work afresh, or in another tab, has given a second answer.
-- Two venues can't be merged. If one place was already listed twice, both entries go on working, and each is ranked by its own works.
+Flags and visits:
+- A visit has a day and no hour. A sighting that's saved on the day of a report clears the flag, even if it was made earlier that day. After a "sold", that may leave neither a flag nor a contradiction, though the venue's word still shows.
+- A "sold" that the venue takes back reads as missing, and one that turns into "gone" sends no mail.
+- Pressing Enter in a checklist's note saves the visit.
+- Someone who marks a work afresh, or in another tab, has given a second answer, and both are saved.
+
+Money:
+- "It's back with me" cancels a sale for good, along with its debt and any write-off, and gives no warning.
+- To correct a sale's currency, or its share to less than what's paid and written off, take those back first. Recording them again dates them that day.
+- In French, an amount that's typed as "15 000" is refused. Type "15000".
+
+People and mail:
+- Anyone can take another person's name, and the history then shows their entries under it.
+- A venue's page names a contact who was invited, even if they never joined.
+- A disabled coordinator's invitations work until someone withdraws them from People.
+- A new server that's off on its first Monday skips that week's reminders.
+
+Names and searching:
+- All paintings doesn't tell apart venues of one name, and its search doesn't find "missing".
+- "Cœur" and "Coeur", or "St" and "St.", are different names, so one place can be listed twice. Two venues can't be merged, and each is ranked by its own works.
+- Only titles refuse control characters. Names, media and notes take them.
 
 ## What's proved
 The proofs are about the server. What the page shows, and that it sends what someone filled in, are only tested. The proofs trust the store's own code, and that sign-in finds the right person and role. They say nothing of a call that panics, or that the store refuses, as when its disk is full.
@@ -102,7 +117,7 @@ The compiler checks that only members, the rules, the reminders and a contact's 
 - When a confirmation is due, accounts, mail, photos, and everything on the page.
 
 ## Reading the code
-NOTES.md has the rules and the open questions. In src/, start with stay.stet, which has the two accounts of a painting, and ranking.stet. sale.stet has a sale's sums, sales.stet records and corrects them, and debts.stet lists what's unpaid. state.stet and painting_rules.stet say how saved data may change, and access.stet who may see it. privacy.stet, placement.stet and round_proof.stet are only for proofs. The screens are in site/src/, and their tests are src/*_pages.tests.
+NOTES.md has the rules. In src/, start with stay.stet, which has the two accounts of a painting, and ranking.stet. sale.stet has a sale's sums, sales.stet records and corrects them, and debts.stet lists what's unpaid. state.stet and painting_rules.stet say how saved data may change, and access.stet who may see it. privacy.stet, placement.stet and round_proof.stet are only for proofs. The screens are in site/src/, and their tests are src/*_pages.tests.
 
 The page uses Stet's look, data tables, dialogs, menus, toasts, tooltips, uploads and zoomable. Three parts that might have fitted were left:
 - combobox, since a cooperative has a few dozen venues, and a phone's own picker suits those.
