@@ -3,7 +3,7 @@ import server/scenarios { TestClient, kill, start }
 import ./answers
 import ./confirmations { Cast, market_at_hotel }
 import ./main { play }
-import ./studio { days_ago, hang, page_of, settle_as }
+import ./studio { days_ago, hang, page_of, settle_as, stay_of }
 import ./visits { visit_as }
 import ./works
 
@@ -68,5 +68,41 @@ test "an answer that two tabs send at once is saved once" {
       statuses = tasks.map_index(2, i => both[i].send().status())
       expect statuses.sorted() == [200, 400] and page_of(ann, market).history.size == 2
     })
+  })
+}
+
+test "a second answer for a work is refused, and so are those beside it" {
+  play(() => {
+    (cast, is_visit) = (market_at_hotel(), each(false, true))
+    Cast { ann, hotel, market, .. } = cast
+    drums = hang(ann, "Drums", hotel, 10)
+    answers: List<Answer> = [
+      answer_by(ann, drums, :on_wall),
+      answer_by(ann, market, :on_wall),
+      answer_by(ann, market, :gone),
+    ]
+
+    expect cast.send(answers, is_visit) fails e
+      and e.message == "Give just one answer for each work."
+    expect page_of(ann, drums).history.size == 1 and page_of(ann, market).history.size == 1
+  })
+}
+
+test "an answer's note may have 500 characters, and no more" {
+  play(() => {
+    (Cast { ann, hal, market, .. }, length) = (market_at_hotel(), each(500, 501))
+    (stay_id, note) = (stay_of(ann, market).id, "é".repeat(length))
+    body = """
+      \{"answers": [\{
+        "id": 1, "painting_id": "{market}", "stay_id": "{stay_id}", "spot": "gone", "note": "{note}"
+      }]}
+      """
+    reply = hal.with_header("idempotency-key", "first").post("/_calls/confirmations/send", body)
+    if length == 500 {
+      expect reply.status() == 200 and page_of(ann, market).history[0].note == note
+    } else {
+      expect reply.status() == 400 and reply.contains("Keep the note to 500 characters.")
+      expect page_of(ann, market).history.size == 1
+    }
   })
 }

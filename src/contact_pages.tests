@@ -1,11 +1,12 @@
 // What a venue's contact sees and does.
 import test_tabs { css, in_row }
 import server/scenarios { becomes_true, wait }
-import ./confirmations { Cast, market_at_hotel }
+import ./confirmations { Cast, confirm_as, market_at_hotel }
 import ./cooperative { Cooperative }
 import ./main { play }
-import ./stay { sold_for }
-import ./studio { hang, page_of, settle_as, stay_of }
+import ./people { invited }
+import ./stay { march, sold_for }
+import ./studio { hang, page_of, settle_as, skip_to_march, stay_of }
 
 with scenarios, test_tabs
 
@@ -138,5 +139,46 @@ test "each price stays with its work, through a reload and a change to the list"
     tab.click("Send the answers")
     expect stay_of(ann, harbor).venue_word?.spot == sold_for(200, :dollars)
     expect stay_of(ann, market).venue_word?.spot == sold_for(9_000)
+  })
+}
+
+test "an unsent answer outlasts another contact's, and becomes the venue's word when it's sent" {
+  play(() => {
+    Cast { ann, hal, hotel, market } = market_at_hotel()
+    (ida, tab) = (invited("Ida", :contact, hotel), hal.open_tab("/"))
+    tab.click("In storage")
+    confirm_as(ida, market, :on_wall)
+    expect becomes_true(15s, () => tab.is_visible("Last answer: On the wall, Mar 1, 2027"))
+    expect tab.is_visible("1 of 1 answered")
+
+    tab.click("Send the answers")
+    stay = stay_of(ann, market)
+    expect stay.venue_word?.spot == :in_storage and stay.venue_word?.author == "Hal"
+    expect page_of(ann, market).history.map(it => it.author) == ["Hal", "Ida", "Ann"]
+    expect stay.days_unseen == 10 and stay.missing is none and not stay.is_contradicted
+  })
+}
+
+test "a contact's list is in alphabetical order, whatever the case or the accents" {
+  play(() => {
+    Cast { ann, hal, hotel, .. } = market_at_hotel()
+    for title in ["Zèb", "Été", "drums"] { _ = hang(ann, title, hotel, 10) }
+    expect hal.open_tab("/").texts(css("h3")) == ["drums", "Été", "Market", "Zèb"]
+  })
+}
+
+test "a work that was given up as lost, and is left again, starts afresh" {
+  play(() => {
+    Cast { ann, hal, hotel, market } = market_at_hotel()
+    confirm_as(hal, market, :gone)
+    settle_as(ann, market, :lost)
+    skip_to_march(5)
+    settle_as(ann, market, :returned)
+    ann.send(Server.studio.leave(market, hotel, march(5)))
+    skip_to_march(8)
+    stay = stay_of(ann, market)
+    expect stay.days_unseen == 3 and stay.missing is none and not stay.is_contradicted
+    expect stay.venue_word is none and stay.member_word is none
+    expect hal.open_tab("/").is_visible("Left with you on Mar 5, 2027")
   })
 }

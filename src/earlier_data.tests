@@ -11,6 +11,7 @@ import test_tabs
 import time { Date }
 import server/scenarios { TestClient, anonymous, checkpoint, kill, start }
 import ./account { mailed_code, signed_in }
+import ./answers { answer_by }
 import ./confirmations { confirm_as }
 import ./debts
 import ./main { play_with_files }
@@ -189,5 +190,25 @@ test "a work whose title has a control character opens, changes and can be renam
     tab.type("Title", "Rara")
     tab.click("Save")
     expect tab.is_visible("Ann · 500 HTG") and id_of(ann, "Rara") == id
+  })
+}
+
+test "an answer about a stay that has no id is refused once it has ended, and else is saved once" {
+  play_on(files_before_stay_ids, ann => {
+    (hal, market, drums) = (returning("hal"), id_of(ann, "Market"), id_of(ann, "Drums"))
+    (for_market, for_drums) = (answer_by(hal, market, :on_wall), answer_by(hal, drums, :on_wall))
+    hotel = stay_of(ann, market).venue_id
+    settle_as(ann, market, :returned)
+    ann.send(Server.studio.leave(market, hotel, march(1)))
+
+    before = [market, drums].map(id => page_of(ann, id))
+    expect hal.send(Server.confirmations.send([for_drums, for_market])) fails e
+      and e.message.contains("has been left here again")
+    expect [market, drums].map(id => page_of(ann, id)) == before
+
+    hal.send(Server.confirmations.send([for_drums]))
+    expect hal.send(Server.confirmations.send([for_drums])) fails e
+      and e.message.contains("had already been saved")
+    expect page_of(ann, drums).history.size == before[1].history.size + 1
   })
 }

@@ -425,3 +425,42 @@ test "a form that was left open never gives a payment in a currency that it wasn
     expect ledger(tab).last() == "Still owed: 70 USD" and not tab.has_text(css("dialog"), "USD")
   })
 }
+
+test "a missing work and a reported sale at one venue are each counted once, on every screen" {
+  play(() => {
+    Cast { ann, hal, hotel, market } = market_at_hotel()
+    (drums, _) = (hang(ann, "Drums", hotel, 10), hang(ann, "Rara", hotel, 10))
+    confirm_as(hal, market, sold_for(15_000))
+    confirm_as(hal, drums, :gone)
+    tab = ann.open_tab("/next")
+    expect tab.texts(css(".badge"))
+      == ["3 paintings", "1 missing", "1 reported sold", "1 contradiction"]
+    expect tab.texts(css(".bar .missing")) == ["Drums"]
+
+    figures: List<Text> = ["Missing 1", "Reported sales 1", "Contradictions 1"]
+    tab.visit("/venues/{hotel}")
+    expect tab.texts(css(".stats > *"))[2..] == figures
+    tab.visit("/mine")
+    expect tab.texts(css(".stats > *"))[1..4] == figures
+    tab.visit("/paintings")
+    expect tab.texts(css("tbody a, tbody .badge"))
+      == ["Drums", "Missing", "Market", "Reported sold", "Rara"]
+  })
+}
+
+test "a “sold” that turns into “gone” is missing since the “sold”, and sends no second mail" {
+  play(() => {
+    (Cast { ann, hal, market, .. }, since) = (market_at_hotel(), scenarios.checkpoint())
+    confirm_as(hal, market, sold_for(15_000))
+    skip_to_march(3)
+    confirm_as(hal, market, :gone)
+    tab = ann.open_tab("/paintings/{market}")
+    expect tab.is_visible("Missing since Mar 1, 2027.")
+    tab.visit("/next")
+    expect tab.texts(css(".badge")) == ["1 painting", "1 missing", "1 contradiction"]
+
+    scenarios.wait(1m)
+    mails = since.outgoing_calls("MAIL ann@example.com")
+    expect mails.size == 1 and mails[0].body.contains("has sold one of your paintings")
+  })
+}

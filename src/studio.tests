@@ -233,3 +233,30 @@ test "a title with a line break or a NUL is refused, and any other is saved as i
     expect ann.send(Server.works.mine()).map(it => it.details.title) == ["L’Été à Jacmel, nº 2"]
   })
 }
+
+test "a title, a medium and a size are limited in characters, and a refusal gives the limit" {
+  ([title, medium, size], refusal) = each(
+    ([120, 80, 40], none),
+    ([121, 80, 40], some("Enter a title of up to 120 characters.")),
+    ([120, 81, 40], some("Keep the medium to 80 characters.")),
+    ([120, 80, 41], some("Keep the size to 40 characters.")),
+  )
+
+  play(() => {
+    ann = invited("Ann")
+    body = """
+      \{"details": \{
+        "title": "{"é".repeat(title)}",
+        "medium": "{"é".repeat(medium)}",
+        "dimensions": "{"é".repeat(size)}"
+      }}
+      """
+    reply = ann.with_header("idempotency-key", "first").post("/_calls/studio/add", body)
+    saved = ann.send(Server.works.mine()).map(it => it.details.title.char_count())
+    if refusal is some(message) {
+      expect reply.status() == 400 and reply.contains(message) and saved.is_empty()
+    } else {
+      expect reply.status() == 200 and saved == [120]
+    }
+  })
+}
