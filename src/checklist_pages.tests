@@ -35,7 +35,7 @@ test "a contact's unsent answer goes when its work goes home" {
     tab.click("Send the answers")
     wait(1m)
     expect reports(ann, drums) == [:confirmed(:on_wall)]
-    expect stay_of(ann, market).venue_word is none and stay_of(ann, market).missing is none
+    expect stay_of(ann, market).venue_word is none and stay_of(ann, market).flag is none
     expect since.outgoing_calls("MAIL ann@example.com").is_empty()
   })
 }
@@ -69,7 +69,7 @@ test "a page that hasn't heard of a new stay is stopped once, and keeps its othe
     tab.click("Send the answers")
     if tab.count(css(".form-error")) > 0 { tab.click("Send the answers") }
     expect reports(ann, drums) == [:confirmed(:on_wall)]
-    expect stay_of(ann, market).venue_word is none and stay_of(ann, market).missing is none
+    expect stay_of(ann, market).venue_word is none and stay_of(ann, market).flag is none
   })
 }
 

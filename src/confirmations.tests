@@ -29,7 +29,7 @@ test "a confirmation resets no days, and clears no flag" {
     confirm_as(hal, market, :on_wall)
     shown = stay_of(ann, market)
     expect shown.venue_word == ShownReport { spot: :on_wall, day: days_ago(0), author: "Hal" }
-    expect shown.days_unseen == 10 and shown.missing is not none
+    expect shown.days_unseen == 10 and shown.flag is not none
   })
 }
 

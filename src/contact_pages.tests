@@ -155,7 +155,7 @@ test "an unsent answer outlasts another contact's, and becomes the venue's word 
     stay = stay_of(ann, market)
     expect stay.venue_word?.spot == :in_storage and stay.venue_word?.author == "Hal"
     expect page_of(ann, market).history.map(it => it.author) == ["Hal", "Ida", "Ann"]
-    expect stay.days_unseen == 10 and stay.missing is none and not stay.is_contradicted
+    expect stay.days_unseen == 10 and stay.flag is none and not stay.is_contradicted
   })
 }
 
@@ -177,7 +177,7 @@ test "a work that was given up as lost, and is left again, starts afresh" {
     ann.send(Server.studio.leave(market, hotel, march(5)))
     skip_to_march(8)
     stay = stay_of(ann, market)
-    expect stay.days_unseen == 3 and stay.missing is none and not stay.is_contradicted
+    expect stay.days_unseen == 3 and stay.flag is none and not stay.is_contradicted
     expect stay.venue_word is none and stay.member_word is none
     expect hal.open_tab("/").is_visible("Left with you on Mar 5, 2027")
   })

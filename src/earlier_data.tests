@@ -61,7 +61,7 @@ test "earlier data opens with every venue, flag and history" {
       == ["Auberge: Harbor Konbit Rara", "Hotel Florita: Drums", "Hôtel Florita: Market"]
 
     ids = ["Market", "Drums", "Harbor", "Rara", "Konbit"].map(title => id_of(ann, title))
-    expect ids.map(id => stay_of(ann, id).missing?.since)
+    expect ids.map(id => stay_of(ann, id).flag?.since)
       == [none, none, some(january(8)), none, some(january(2))]
     expect ids.map(id => page_of(ann, id).history.size) == [1, 1, 2, 3, 4]
   })
@@ -98,16 +98,16 @@ test "a closing that was saved earlier answers older news, and a flag that was s
   play_on_earlier_data(ann => {
     (rara, konbit) = (id_of(ann, "Rara"), id_of(ann, "Konbit"))
     observe_in_january(ann, rara, :gone, 7)
-    expect stay_of(ann, rara).missing is none
+    expect stay_of(ann, rara).flag is none
 
     observe_in_january(ann, konbit, :gone, 1)
-    expect stay_of(ann, konbit).missing?.since == january(2)
+    expect stay_of(ann, konbit).flag?.since == january(2)
 
     // Once a sighting has answered the first report, the day comes from the history.
     observe_in_january(ann, konbit, :gone, 9)
     observe_in_january(ann, konbit, :on_wall, 3)
     observe_in_january(ann, konbit, :gone, 4)
-    expect stay_of(ann, konbit).missing?.since == january(9)
+    expect stay_of(ann, konbit).flag?.since == january(9)
   })
 }
 
@@ -123,7 +123,7 @@ test "data from before sales had prices opens as it was, and its sold work can c
   play_on(files_before_sales, ann => {
     (market, harbor) = (id_of(ann, "Market"), id_of(ann, "Harbor"))
     gone = stay_of(ann, harbor)
-    expect gone.missing?.since == january(8) and gone.is_contradicted
+    expect gone.flag?.since == january(8) and gone.is_contradicted
     expect page_of(ann, harbor).history.map(it => it.event) == [:confirmed(:gone), :left]
     expect page_of(ann, market).history.map(it => (it.event, it.venue, it.note))
       == [(:settled(:sold), "Hotel", "To a guest"), (:left, "Hotel", "")]
@@ -172,11 +172,11 @@ const files_before_stay_ids = embed "data_before_stay_ids/"
 test "a “sold” that was answered in earlier data doesn't make a later flag a reported sale" {
   play_on(files_before_stay_ids, ann => {
     ids = ["Market", "Drums", "Harbor"].map(title => id_of(ann, title))
-    expect ids.all(id => stay_of(ann, id).missing?.since == january(8))
-    expect ids.map(id => stay_of(ann, id).missing?.sale?.amount) == [none, none, some(15_000)]
+    expect ids.all(id => stay_of(ann, id).flag?.since == january(8))
+    expect ids.map(id => stay_of(ann, id).flag?.sale?.amount) == [none, none, some(15_000)]
 
     confirm_as(returning("hal"), ids[0], sold_for(500))
-    expect stay_of(ann, ids[0]).missing?.sale?.amount == 500
+    expect stay_of(ann, ids[0]).flag?.sale?.amount == 500
   })
 }
 

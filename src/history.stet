@@ -74,9 +74,7 @@ pub fn first_open_report(entries: [Entry], earliest: Date) -> Date? {
 // The price, if the work is flagged over a "sold" that no sighting or closing has answered. The
 // entries are in the order that they were recorded.
 pub fn reported_sale(stay: Stay, entries: [Entry]) -> Money? {
-  claim if stay.missing is not none
-      and stay.venue_word is some(word)
-      and word.spot is :sold(price) {
+  claim if stay.flag is not none and stay.venue_word is some(word) and word.spot is :sold(price) {
     is_answered = stay.last_seen > word.day
       or any number in 0..entries.size { answers_last_word(entries, number, word.day) }
     if is_answered { result is none } else { result == price }
@@ -85,7 +83,7 @@ pub fn reported_sale(stay: Stay, entries: [Entry]) -> Money? {
   }
 
   (some(_), some(Report { spot: :sold(price), day, .. })) =
-    (stay.missing, stay.venue_word) else return none
+    (stay.flag, stay.venue_word) else return none
   if stay.last_seen > day { return none }
 
   // Within one day, only the history's order tells which came first.

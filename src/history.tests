@@ -131,7 +131,7 @@ test "a history has its work in one place at a time, and ends where it is now" (
             if spot is not :gone { sightings.push((stay.place, day)) }
           }
           :confirmation(spot) => confirm_as(contacts[Int(stay.place)], id, spot)
-          :accounted_for => if stay_of(ann, id).missing is not none {
+          :accounted_for => if stay_of(ann, id).flag is not none {
             settle_as(ann, id, :accounted_for)
           }
           :night | :clock_set_back => {

@@ -83,7 +83,7 @@ test "a painter is mailed once that a sale was reported, however often it's said
     expect links_mailed_to("ann", since) == ["https://app.example/paintings/{market}"]
 
     confirm_as(hal, market, sold_for(each(15_005, 16_000)))
-    expect topics_mailed_to("ann", since) == ["sold"] and stay_of(ann, market).missing is not none
+    expect topics_mailed_to("ann", since) == ["sold"] and stay_of(ann, market).flag is not none
   })
 }
 
@@ -102,11 +102,11 @@ test "a “sold” that flags a work again is mailed again" {
       settle_as(ann, market, :accounted_for)
     }
 
-    expect stay_of(ann, market).missing is none
+    expect stay_of(ann, market).flag is none
     skip_to_march(12)
     for _ in 0..2 {
       confirm_as(hal, market, sold_for(15_005))
-      expect stay_of(ann, market).missing is not none
+      expect stay_of(ann, market).flag is not none
       expect topics_mailed_to("ann", since) == ["sold", "sold"]
     }
   })
@@ -125,11 +125,11 @@ test "a sale that's reported of a missing work ends the contradiction, and is ma
     skip_to_march(6)
     confirm_as(hal, market, sold_for(8_000))
     expect not stay_of(ann, market).is_contradicted
-    expect stay_of(ann, market).missing?.since == march(5)
+    expect stay_of(ann, market).flag?.since == march(5)
     expect topics_mailed_to("ann", since) == ["missing", "sold"]
 
     confirm_as(hal, market, :on_wall)
-    expect stay_of(ann, market).is_contradicted and stay_of(ann, market).missing?.since == march(5)
+    expect stay_of(ann, market).is_contradicted and stay_of(ann, market).flag?.since == march(5)
   })
 }
 
@@ -144,7 +144,7 @@ test "a painter is mailed just of a new “sold”, and of another's new flag" (
     (Cast { ann, hal, market, .. }, bo) = (market_at_hotel(), invited("Bo"))
     var was_said_sold = false
     for turn in turns {
-      (since, was_flagged) = (checkpoint(), stay_of(ann, market).missing is not none)
+      (since, was_flagged) = (checkpoint(), stay_of(ann, market).flag is not none)
       match turn {
         :venue_says(spot) => confirm_as(hal, market, spot)
         :visit(:ann, spot, days) => observe_as(ann, market, spot, days)
@@ -152,7 +152,7 @@ test "a painter is mailed just of a new “sold”, and of another's new flag" (
         :closing => if was_flagged { settle_as(ann, market, :accounted_for) }
       }
 
-      is_news = not was_flagged and stay_of(ann, market).missing is not none
+      is_news = not was_flagged and stay_of(ann, market).flag is not none
       expected: List<Text> = match turn {
         :venue_says(:sold(_)) => if was_said_sold and not is_news { [] } else { ["sold"] }
         :visit(:ann, _, _) => []

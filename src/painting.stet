@@ -70,8 +70,8 @@ pub fn Whereabouts.settled(self, outcome: Outcome) -> Whereabouts? {
     (:at_venue(_) | :sold_at_venue(_) | :sold | :lost, :returned) => :with_painter
     (:with_painter, :sold) => :sold
     (:at_venue(_) | :with_painter, :lost) => :lost
-    (:at_venue(current), :accounted_for) if current.missing is not none =>
-      :at_venue(Stay { ..current, missing: none })
+    (:at_venue(current), :accounted_for) if current.flag is not none =>
+      :at_venue(Stay { ..current, flag: none })
     else => none
   }
 }
@@ -139,7 +139,7 @@ pub fn Work.at(self, venue_id: Str) -> PlacedWork? {
 
 // Whether the edits to the stay have flagged a work that wasn't flagged.
 pub fn PlacedWork.is_newly_flagged(self) -> Bool {
-  @painting.stay()?.missing is none and @stay.missing is not none
+  @painting.stay()?.flag is none and @stay.flag is not none
 }
 
 // Whether they've made "sold" the venue's latest word, when it wasn't already.

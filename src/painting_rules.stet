@@ -92,21 +92,21 @@ fn PaintingChange.open_report(self, closed_on: Date?) -> Date? {
 
 pub fn PaintingChange.raises_flag(self, closed_on: Date?) -> Bool {
   day = @open_report(closed_on) else return true
-  @after?.stay()?.missing is some(flag) and flag.last_reported >= day
+  @after?.stay()?.flag is some(flag) and flag.last_reported >= day
 }
 
 pub fn PaintingChange.flags_only_news(self, closed_on: Date?) -> Bool {
   (earlier, later) = @stays()
-  flag = later?.missing else return true
-  day = @open_report(closed_on) else return earlier?.missing == flag
-  flag.first_reported == min(day, earlier?.missing?.first_reported else day)
-    and flag.last_reported == max(day, earlier?.missing?.last_reported else day)
+  flag = later?.flag else return true
+  day = @open_report(closed_on) else return earlier?.flag == flag
+  flag.first_reported == min(day, earlier?.flag?.first_reported else day)
+    and flag.last_reported == max(day, earlier?.flag?.last_reported else day)
 }
 
 pub fn PaintingChange.keeps_flag(self) -> Bool {
   (earlier, later) = @stays()
-  flag = earlier?.missing else return true
-  if later?.missing is some(kept) { return kept.last_reported >= flag.last_reported }
+  flag = earlier?.flag else return true
+  if later?.flag is some(kept) { return kept.last_reported >= flag.last_reported }
 
   is_found = @sighting() is some(day)
     and (day > flag.last_reported or (day == flag.last_reported and @entry?.recorded_on == day))

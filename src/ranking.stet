@@ -1,4 +1,5 @@
 // Which venue would be the most useful to visit next.
+import json { Json }
 import time { Date }
 import ./stay { Stay }
 
@@ -7,22 +8,25 @@ pub data Tally {
   works: Int,
   days_unseen: Int,
   contradictions: Int,
-  missing: Int,
+  flags: Int,  // both the missing works and the reported sales
   confirmations_due: Int,
 }
+
+// Open pages and other callers know it by its earlier name.
+pub Tally is Json { flags as "missing" }
 
 pub fn Tally.new(stays: [Stay], today: Date) -> Tally {
   claim result.works == stays.size
   claim result.days_unseen
     == stays.sum(stay => max(0, today.day_number() - stay.last_seen.day_number()))
   claim result.contradictions == stays.count(stay => stay.is_contradicted())
-  claim result.missing == stays.count(stay => stay.missing is not none)
+  claim result.flags == stays.count(stay => stay.flag is not none)
 
   Tally {
     works: stays.size,
     days_unseen: stays.sum(stay => stay.days_unseen(today)),
     contradictions: stays.count(stay => stay.is_contradicted()),
-    missing: stays.count(stay => stay.missing is not none),
+    flags: stays.count(stay => stay.flag is not none),
     confirmations_due: stays.count(stay => stay.is_confirmation_due(today)),
   }
 }

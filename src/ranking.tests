@@ -1,7 +1,7 @@
 fn standing(venue_id: Str, days_unseen: Int, contradictions: Int = 0, works: Int = 3) -> Standing {
   Standing {
     venue_id,
-    tally: Tally { works, days_unseen, contradictions, missing: 0, confirmations_due: 0 },
+    tally: Tally { works, days_unseen, contradictions, flags: 0, confirmations_due: 0 },
   }
 }
 

@@ -7,7 +7,7 @@ import ./money { Amount, Money }
 import ./painting { Details, Event, Photo, Title, Whereabouts }
 import ./sale { CreditKind, Sale, Terms }
 import ./sales { dollars, gourdes }
-import ./stay { Missing, Stay, march, report, sold_for }
+import ./stay { Flag, Stay, march, report, sold_for }
 import ./venue { VenueDetails }
 
 const hotel = Venue { details: VenueDetails { name: "Hotel", town: "Jacmel" } }
@@ -300,13 +300,13 @@ test "a report can't go into the history and leave its painting unflagged" {
 // Otherwise a sighting from between the two reports would pass for a find.
 test "a second report brings the flag up to its own day" {
   (author, event) = each(("hal", Event.confirmed(:gone)), ("bo", Event.observed(:gone)))
-  expect refusal_to_record(author, event, 8, it => it.missing = flagged_stay().missing)
+  expect refusal_to_record(author, event, 8, it => it.flag = flagged_stay().flag)
     == "a work that's reported missing is flagged"
 }
 
 test "a “not found” flags a work just when it's from the day of its stay's last closing, or later" {
   (day, is_flagged, is_left_again) = (each(5, 6, 7), each(true, false), each(true, false))
-  closed = Stay { ..flagged_stay(), missing: none }
+  closed = Stay { ..flagged_stay(), flag: none }
   var before = after_event(:settled(:accounted_for), :at_venue(closed))
   before.history.insert(
     ("market", 2),
@@ -315,7 +315,7 @@ test "a “not found” flags a work just when it's from the day of its stay's l
 
   var searched = Stay { ..closed, member_word: report(:gone, day, "bo") }
   if is_flagged {
-    searched.missing = Missing { first_reported: march(day), last_reported: march(day) }
+    searched.flag = Flag { first_reported: march(day), last_reported: march(day) }
   }
 
   broken = refusal_from(before, "bo", db => {
@@ -334,11 +334,11 @@ test "a “not found” flags a work just when it's from the day of its stay's l
 test "a flag and its days only come from reports that nothing has answered" {
   rule = "a flag and its days only come from reports that nothing has answered"
   (first, last) = each((4, 6), (6, 6), (5, 7))
-  flag = Missing { first_reported: march(first), last_reported: march(last) }
+  flag = Flag { first_reported: march(first), last_reported: march(last) }
   event = Event.confirmed(each(:on_wall, :gone))
-  expect refusal_to_record("hal", event, 6, it => it.missing = flag) == rule
+  expect refusal_to_record("hal", event, 6, it => it.flag = flag) == rule
 
-  unreported = Stay { ..Stay("hotel", march(1)), missing: flag }
+  unreported = Stay { ..Stay("hotel", march(1)), flag: flag }
   expect refusal_to_tell(none, unreported, entry("ann", :left, 1)) == rule
 }
 
@@ -352,8 +352,8 @@ test "a work stays flagged until a member finds it or its painter closes the mat
   expect refusal_to_clear("ann", :observed(:in_storage), 4) == rule
   expect refusal("ann", db => db.paintings.remove("market")) == rule
 
-  backdated = Missing { first_reported: march(4), last_reported: march(4) }
-  expect refusal_to_record("hal", :confirmed(:on_wall), 6, it => it.missing = backdated) == rule
+  backdated = Flag { first_reported: march(4), last_reported: march(4) }
+  expect refusal_to_record("hal", :confirmed(:on_wall), 6, it => it.flag = backdated) == rule
 }
 
 test "a sighting on the day of the last report only clears the flag if it's recorded that day" {
@@ -366,7 +366,7 @@ test "a sighting on the day of the last report only clears the flag if it's reco
     ..reported_again,
     last_seen: march(day),
     member_word: report(:on_wall, day, "bo"),
-    missing: none,
+    flag: none,
   }
 
   broken = refusal_from(before, "bo", db => {
@@ -378,7 +378,7 @@ test "a sighting on the day of the last report only clears the flag if it's reco
 }
 
 fn refusal_to_clear(user_id: Str, event: Event, day: Int) -> Text? {
-  refusal_to_record(user_id, event, day, it => it.missing = none)
+  refusal_to_record(user_id, event, day, it => it.flag = none)
 }
 
 test "an account of a work only changes to the latest report from that side" {
@@ -403,8 +403,8 @@ test "the latest report becomes its side's account" {
 test "the members' account gives way to just the visits that are at least as late" {
   rule = "an account of a work only changes to the latest report from that side"
   var before = sample_state()
-  missing = Missing { first_reported: march(2), last_reported: march(5) }
-  searched = Stay { ..flagged_stay(), member_word: report(:gone, 3, "ann"), missing }
+  flag = Flag { first_reported: march(2), last_reported: march(5) }
+  searched = Stay { ..flagged_stay(), member_word: report(:gone, 3, "ann"), flag }
   before.paintings.put("market", market(:at_venue(searched)))
 
   (day, is_replaced) = (each(2, 3, 4), each(true, false))

@@ -9,11 +9,11 @@ pub type Spot = on_wall | in_storage | gone | sold(Money)
 
 pub data Report { spot: Spot, day: Date, author_id: Text }
 
-// A sighting that's recorded late may answer the first report and not the last. So it takes the
-// history to tell since when a work has been missing.
-pub data Missing { first_reported: Date, last_reported: Date }
+// A work is flagged once it's reported gone, sold or not found. It takes the history to tell
+// whether that makes it missing or a reported sale, and since when.
+pub data Flag { first_reported: Date, last_reported: Date }
 
-Missing is store.Row { first_reported as "since" }
+Flag is store.Row { first_reported as "since" }
 
 // `id` tells a work's stays apart, even two with the same venue and day. A contact is sent it, so
 // it mustn't be a count of anything. It's blank in a stay that an earlier release began.
@@ -24,8 +24,10 @@ pub data Stay {
   last_seen: Date,
   venue_word: Report? = none,
   member_word: Report? = none,
-  missing: Missing? = none,
+  flag: Flag? = none,
 }
+
+pub Stay is store.Row { flag as "missing" }
 
 pub const days_between_confirmations = 30
 
@@ -78,10 +80,10 @@ pub fn Stay.is_confirmation_due(self, today: Date) -> Bool {
 pub fn Stay.confirm(edit self, report: Report) {
   claim @venue_word == report
   claim @last_seen == old @last_seen and @member_word == old @member_word
-  claim (@missing is not none) == (report.spot is :gone | :sold(_) or (old @missing) is not none)
+  claim (@flag is not none) == (report.spot is :gone | :sold(_) or (old @flag) is not none)
 
   @venue_word = report
-  if report.spot is :gone | :sold(_) { @flag_missing(report.day) }
+  if report.spot is :gone | :sold(_) { @raise_flag(report.day) }
 }
 
 // Takes down what a member found. A visit may be recorded days later, after newer reports, or
@@ -98,28 +100,26 @@ pub fn Stay.observe(edit self, report: Report, today: Date, closed_on: Date?) {
     == if report.spot is :gone { old @last_seen } else { max(old @last_seen, report.day) }
   claim if report.spot is :gone {
     is_answered = report.day < @last_seen or (closed_on is some(closing) and report.day < closing)
-    if is_answered { @missing == old @missing } else { @missing is not none }
+    if is_answered { @flag == old @flag } else { @flag is not none }
   }
 
-  claim if (old @missing) is some(flag) {
+  claim if (old @flag) is some(flag) {
     is_after_report = report.day > flag.last_reported or flag.last_reported == report.day == today
-    (@missing is none) == (report.spot is not :gone and is_after_report)
+    (@flag is none) == (report.spot is not :gone and is_after_report)
   }
 
   // While a member's "not found" keeps the work flagged, the members don't say that it's there.
   claim if (old @member_word) is some(loss) and loss.spot is :gone and report.day <= today {
-    if @missing?.last_reported == loss.day { @member_word?.spot == :gone }
+    if @flag?.last_reported == loss.day { @member_word?.spot == :gone }
   }
 
   if @member_word?.gives_way_to(report, today) != false { @member_word = report }
   if report.spot is :gone {
     is_news = report.day >= @last_seen and report.day >= (closed_on else report.day)
-    if is_news { @flag_missing(report.day) }
+    if is_news { @raise_flag(report.day) }
   } else {
     @last_seen = max(@last_seen, report.day)
-    if @missing is some(missing) and missing.is_ended_by_sighting(report.day, today) {
-      @missing = none
-    }
+    if @flag is some(flag) and flag.is_ended_by_sighting(report.day, today) { @flag = none }
   }
 }
 
@@ -129,9 +129,9 @@ fn Report.gives_way_to(self, visit: Report, today: Date) -> Bool {
   if @spot is :gone and is_late_sighting { visit.day > @day } else { visit.day >= @day }
 }
 
-fn Stay.flag_missing(edit self, day: Date) {
-  earlier = @missing else Missing { first_reported: day, last_reported: day }
-  @missing = Missing {
+fn Stay.raise_flag(edit self, day: Date) {
+  earlier = @flag else Flag { first_reported: day, last_reported: day }
+  @flag = Flag {
     first_reported: min(earlier.first_reported, day),
     last_reported: max(earlier.last_reported, day),
   }
@@ -139,6 +139,6 @@ fn Stay.flag_missing(edit self, day: Date) {
 
 // A sighting on the day of the report may have come before it. So it only counts if it's recorded
 // that same day, by a member who has the flag in front of them.
-fn Missing.is_ended_by_sighting(self, day: Date, today: Date) -> Bool {
+fn Flag.is_ended_by_sighting(self, day: Date, today: Date) -> Bool {
   day > @last_reported or (day == @last_reported and day == today)
 }

@@ -34,7 +34,7 @@ test "a venue can't take back a report that a work is gone" {
   var stay = new_stay()
   stay.confirm(report(:gone, 5))
   stay.confirm(report(:on_wall, 6))
-  expect stay.missing?.first_reported == march(5)
+  expect stay.flag?.first_reported == march(5)
 }
 
 test "a sighting has to follow the latest report that a work is missing" {
@@ -42,16 +42,16 @@ test "a sighting has to follow the latest report that a work is missing" {
   stay.confirm(report(:gone, 5))
   stay.observe(report(:gone, 9), march(9), none)
   stay.observe(report(:on_wall, each(4, 7, 9)), march(12), none)
-  expect stay.missing == Missing { first_reported: march(5), last_reported: march(9) }
+  expect stay.flag == Flag { first_reported: march(5), last_reported: march(9) }
   stay.observe(report(:in_storage, 10), march(12), none)
-  expect stay.missing is none
+  expect stay.flag is none
 }
 
 test "a work can be found on the day that it's reported missing" {
   var stay = new_stay()
   stay.confirm(report(:gone, 5))
   stay.observe(report(:in_storage, 5), march(5), none)
-  expect stay.missing is none
+  expect stay.flag is none
 }
 
 test "a visit that's recorded late doesn't replace a newer one" {
@@ -88,7 +88,7 @@ test "wall and storage contradict within 7 days either way, and gone does howeve
 test "“sold” flags a work, and contradicts just a sighting from a later day" {
   var stay = new_stay()
   stay.confirm(report(sold_for(500), 15))
-  expect stay.missing?.first_reported == march(15) and not stay.is_contradicted()
+  expect stay.flag?.first_reported == march(15) and not stay.is_contradicted()
 
   (found, day) = (each(findings), each(14, 15, 16, 30))
   expect with_accounts(report(sold_for(500), 15), report(found, day)).is_contradicted()
@@ -114,7 +114,7 @@ test "a flag is a reported sale until something answers the “sold”, or the v
 
   stay.observe(report(:gone, 10), march(10), none)
   entries.extend([entry(act, 10), entry(:visit(:gone, 0), 10)])
-  expect stay.missing is not none and history.reported_sale(stay, entries) is none
+  expect stay.flag is not none and history.reported_sale(stay, entries) is none
 }
 
 fn entry(act: Act, day_in_march: Int) -> Entry {
@@ -147,8 +147,8 @@ test "a report opens a new matter if it's from the day that the last was closed,
   stay = accounted_for(stay) else panic("it's flagged")
   day = each(3, 5, 6, 8)
   stay.observe(report(:gone, day), march(8), closed_on: march(6))
-  flag = Missing { first_reported: march(day), last_reported: march(day) }
-  expect stay.missing == if day < 6 { none } else { some(flag) }
+  flag = Flag { first_reported: march(day), last_reported: march(day) }
+  expect stay.flag == if day < 6 { none } else { some(flag) }
 }
 
 type FewDays = Int where 0 <= it <= 3
@@ -182,7 +182,7 @@ fn is_open_in_model(log: [Told], i: Int) -> Bool {
   not is_answered
 }
 
-fn is_missing_in_model(log: [Told]) -> Bool {
+fn is_flagged_in_model(log: [Told]) -> Bool {
   for i in 0..log.size {
     if is_open_in_model(log, i) { return true }
   }
@@ -225,7 +225,7 @@ fn expect_agreement(steps: [Step]) {
       :visit(spot, _) => stay.observe(Report { spot, day: date, author_id }, now, closed_on)
       :closing => {
         closed = accounted_for(stay)
-        expect (closed is not none) == is_missing_in_model(log)
+        expect (closed is not none) == is_flagged_in_model(log)
         stay = closed else continue
         closed_on = now
       }
@@ -235,7 +235,7 @@ fn expect_agreement(steps: [Step]) {
 
     sightings = log.filter(it => it.act is :visit(:on_wall | :in_storage, _))
     expect stay.days_unseen(now) == today - (sightings.map(it => it.day).max() else 0)
-    expect (stay.missing is not none) == is_missing_in_model(log)
+    expect (stay.flag is not none) == is_flagged_in_model(log)
     expect history.reported_sale(stay, log.map(it => it.entry())) == reported_sale_in_model(log)
     account = members_account_in_model(log)
     expect stay.member_word?.day.day_number() == account?.day

@@ -124,7 +124,7 @@ spec fn is_tally_of(db: State, venue_id: Text, today: Date, tally: Tally) -> Boo
     and tally.days_unseen
       == there.sum(work => max(0, today.day_number() - work.stay.last_seen.day_number()))
     and tally.contradictions == there.count(work => work.stay.is_contradicted())
-    and tally.missing == there.count(work => work.stay.missing is not none)
+    and tally.flags == there.count(work => work.stay.flag is not none)
 }
 
 // Whom to ask for at a venue. A contact who has been disabled has left it.

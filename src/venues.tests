@@ -184,7 +184,7 @@ fn vanished_before_any_visit() -> Cast {
   expect plan_of(cast.ann) == [("Shop", 60), ("Hotel", 9)]
 
   confirm_as(cast.hal, cast.market, :gone)
-  expect stay_of(cast.ann, cast.market).missing is not none
+  expect stay_of(cast.ann, cast.market).flag is not none
   expect plan_of(cast.ann) == [("Hotel", 9), ("Shop", 60)] and contradictions(cast.ann) == [1, 0]
   cast
 }
@@ -193,7 +193,7 @@ test "a work that vanishes before any visit puts its venue first, until a member
   play(() => {
     Cast { ann, market, .. } = vanished_before_any_visit()
     observe_on(invited("Bo"), market, :gone, 10)
-    expect stay_of(ann, market).missing is not none
+    expect stay_of(ann, market).flag is not none
     expect plan_of(ann) == [("Shop", 60), ("Hotel", 9)] and contradictions(ann) == [0, 0]
   })
 }
@@ -202,7 +202,7 @@ test "closing that matter leaves the venue first, until it takes back its word" 
   play(() => {
     Cast { ann, hal, market, .. } = vanished_before_any_visit()
     settle_as(ann, market, :accounted_for)
-    expect stay_of(ann, market).missing is none and plan_of(ann) == [("Hotel", 9), ("Shop", 60)]
+    expect stay_of(ann, market).flag is none and plan_of(ann) == [("Hotel", 9), ("Shop", 60)]
     confirm_as(hal, market, :on_wall)
     expect plan_of(ann) == [("Shop", 60), ("Hotel", 9)]
   })
@@ -222,14 +222,23 @@ pub fn reported_sold_on_march_10() -> (Cast, TestClient) {
 test "a reported sale sends nobody to its venue, until a member sees the work on a later day" {
   play(() => {
     (Cast { ann, market, .. }, bo) = reported_sold_on_march_10()
-    expect stay_of(ann, market).missing is not none
+    expect stay_of(ann, market).flag is not none
     expect plan_of(ann) == [("Shop", 60), ("Hotel", 6)] and contradictions(ann) == [0, 0]
     expect ann.send(Server.debts.debtors()).is_empty()
 
     skip_to_march(11)
     observe_on(bo, market, :on_wall, 11)
-    expect stay_of(ann, market).missing is none
+    expect stay_of(ann, market).flag is none
     expect plan_of(ann) == [("Hotel", 0), ("Shop", 61)] and contradictions(ann) == [1, 0]
+  })
+}
+
+test "a reply still calls any flag “missing”, so that a page from before a deploy can read it" {
+  play(() => {
+    Cast { ann, hal, hotel, market } = market_at_hotel()
+    confirm_as(hal, market, sold_for(500))
+    reply = ann.post_call(Server.venues.one(hotel))
+    expect reply.contains(`"missing":1`) and reply.contains(`"missing":{"since":"2027-03-01"`)
   })
 }
 

@@ -163,7 +163,7 @@ test "a member has to see a new flag before their visit can clear it" {
     confirm_as(hal, market, :gone)
     wait(5s)
     tab.click("Save the visit")
-    expect tab.has_text(css("form"), "changed since") and stay_of(ann, market).missing is not none
+    expect tab.has_text(css("form"), "changed since") and stay_of(ann, market).flag is not none
     tab.click("Save the visit")
     expect tab.texts(css(".badge")) == ["Seen today", "Contradiction"]
   })
@@ -180,7 +180,7 @@ test "a member is also stopped by a second report on the day of the first" {
     confirm_as(hal, market, :gone)
     tab.show()
     tab.click("Save the visit")
-    expect stay_of(ann, market).missing is not none and tab.has_text(css("form"), "changed since")
+    expect stay_of(ann, market).flag is not none and tab.has_text(css("form"), "changed since")
   })
 }
 
@@ -195,12 +195,12 @@ test "each new report stops a visit just once, whether or not the page had heard
       wait(5s)
       tab.set_network(:ok)
       tab.click("Save the visit")
-      expect tab.has_text(css("form"), "changed since") and stay_of(ann, market).missing is not none
+      expect tab.has_text(css("form"), "changed since") and stay_of(ann, market).flag is not none
       expect tab.has_text(css("form"), "Last reported missing")
     }
 
     tab.click("Save the visit")
-    expect stay_of(ann, market).missing is none
+    expect stay_of(ann, market).flag is none
   })
 }
 
@@ -241,7 +241,7 @@ test "a checklist that was opened the night before doesn't backdate the visit" {
     tab.show()
     tab.click("In storage")
     tab.click("Save the visit")
-    expect stay_of(ann, market).missing is none and stay_of(ann, market).days_unseen == 0
+    expect stay_of(ann, market).flag is none and stay_of(ann, market).days_unseen == 0
   })
 }
 

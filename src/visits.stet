@@ -38,13 +38,13 @@ fn flags_at(db: State, member: Member, venue_id: Str) -> List<Revision> {
   claim succeeds and result == saved_flags(db, venue_id)
 
   access.works_at(db, member, venue_id)
-    .filter(work => work.stay.missing is not none)
+    .filter(work => work.stay.flag is not none)
     .map(work => Revision(db, work.id))
 }
 
 spec fn saved_flags(db: State, venue_id: Text) -> [Revision] {
   placement.works_at(db, venue_id)
-    .filter(work => work.stay.missing is not none)
+    .filter(work => work.stay.flag is not none)
     .map(work => Revision { painting_id: work.id, entry_count: db.history.count_under(work.id) })
 }
 

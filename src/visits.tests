@@ -33,10 +33,9 @@ test "any member can find a missing work, but not with an older sighting" {
     observe_as(bo, market, :gone, 3)
     expect stay_of(bo, market).days_unseen == 10
     observe_as(bo, market, :on_wall, 4)
-    expect stay_of(bo, market).days_unseen == 4
-      and stay_of(bo, market).missing?.since == days_ago(3)
+    expect stay_of(bo, market).days_unseen == 4 and stay_of(bo, market).flag?.since == days_ago(3)
     observe_as(bo, market, :in_storage, 2)
-    expect stay_of(bo, market).days_unseen == 2 and stay_of(bo, market).missing is none
+    expect stay_of(bo, market).days_unseen == 2 and stay_of(bo, market).flag is none
   })
 }
 
@@ -47,7 +46,7 @@ test "a sighting on the day of the report is a find that day, but not if it's re
     scenarios.move_clock(24h * days_late)
     observe_as(ann, market, :on_wall)
     shown = stay_of(ann, market)
-    expect shown.days_unseen == days_late and (shown.missing is none) == (days_late == 0)
+    expect shown.days_unseen == days_late and (shown.flag is none) == (days_late == 0)
   })
 }
 
@@ -62,12 +61,12 @@ test "a sighting that's recorded late doesn't hide a “not found” of the same
     observe_on(ann, market, :on_wall, 5)
     disputed = stay_of(ann, market)
     expect disputed.member_word == ShownReport { spot: :gone, day: march(5), author: "Bo" }
-    expect disputed.missing is not none and disputed.is_contradicted and disputed.days_unseen == 2
+    expect disputed.flag is not none and disputed.is_contradicted and disputed.days_unseen == 2
     expect page_of(ann, market).history[0].event is :observed(:on_wall)
 
     observe_on(ann, market, :on_wall, 6)
     found = stay_of(ann, market)
-    expect found.missing is none and not found.is_contradicted and found.days_unseen == 1
+    expect found.flag is none and not found.is_contradicted and found.days_unseen == 1
   })
 }
 
@@ -79,7 +78,7 @@ test "only its painter closes the matter, which resets no days" {
     expect settle_as(invited("Bo"), market, :accounted_for) fails e and e.kind is :forbidden
     expect ann.send(Server.studio.settle(unread, :sold)) fails e and e.code == "changed_elsewhere"
     settle_as(ann, market, :accounted_for)
-    expect stay_of(ann, market).days_unseen == 10 and stay_of(ann, market).missing is none
+    expect stay_of(ann, market).days_unseen == 10 and stay_of(ann, market).flag is none
   })
 }
 
@@ -98,14 +97,14 @@ test "a “not found” from before the closing raises no flag, but one from its
     (Cast { ann, market, .. }, bo) = (closed_on_march_6(), invited("Bo"))
     skip_to_march(8)
     observe_on(bo, market, :gone, 3)
-    expect stay_of(ann, market).missing is none
+    expect stay_of(ann, market).flag is none
     expect stay_of(ann, market).member_word
       == ShownReport { spot: :gone, day: march(3), author: "Bo" }
     expect page_of(ann, market).history
       .any(it => it.event is :observed(:gone) and it.day == march(3))
 
     observe_on(bo, market, :gone, 6)
-    expect stay_of(ann, market).missing?.since == march(6)
+    expect stay_of(ann, market).flag?.since == march(6)
   })
 }
 
@@ -116,7 +115,7 @@ test "a “not found” from before the closing doesn't backdate a newer flag" {
     confirm_as(hal, market, :gone)
     skip_to_march(8)
     observe_on(bo, market, :gone, 3)
-    expect stay_of(ann, market).missing?.since == march(7)
+    expect stay_of(ann, market).flag?.since == march(7)
   })
 }
 
@@ -128,7 +127,7 @@ test "a reported sale is the first open report, once a late sighting has answere
     skip_to_march(3)
     observe_on(ann, market, :gone, 3)
     observe_as(ann, market, :on_wall, 2)
-    expect stay_of(ann, market).missing?.since == march(1)
+    expect stay_of(ann, market).flag?.since == march(1)
   })
 }
 
@@ -138,7 +137,7 @@ test "a closing only answers reports about its own stay" {
     settle_as(ann, market, :returned)
     ann.send(Server.studio.leave(market, hotel, march(2)))
     observe_on(ann, market, :gone, 3)
-    expect stay_of(ann, market).missing?.since == march(3)
+    expect stay_of(ann, market).flag?.since == march(3)
   })
 }
 
@@ -161,7 +160,7 @@ test "a venue contradicts a member who couldn't find a work, however long ago" {
     observe_as(ann, market, :gone, 55)
     confirm_as(hal, market, :on_wall)
     shown = stay_of(ann, market)
-    expect shown.is_contradicted and shown.missing is not none and shown.days_unseen == 90
+    expect shown.is_contradicted and shown.flag is not none and shown.days_unseen == 90
   })
 }
 
@@ -202,7 +201,7 @@ test "when a sighting races a report that the work is gone, it ends up flagged" 
       reporting = Server.confirmations.send([answer_by(cast.hal, cast.market, :gone)])
       both = [cast.ann.new_call(sighting(cast)), cast.hal.new_call(reporting)]
       _ = tasks.map_index(2, i => both[i].send())
-      expect stay_of(cast.ann, cast.market).missing is not none
+      expect stay_of(cast.ann, cast.market).flag is not none
     })
   })
 }
@@ -213,7 +212,7 @@ test "a sighting from a checklist that showed no flag can't clear one, whichever
     if is_sighting_first { cast.ann.send(sighting(cast)) }
     confirm_as(cast.hal, cast.market, :gone)
     expect cast.ann.send(sighting(cast)) fails e and e.code == "changed_elsewhere"
-    expect stay_of(cast.ann, cast.market).missing is not none
+    expect stay_of(cast.ann, cast.market).flag is not none
   })
 }
 
@@ -223,7 +222,7 @@ fn Cast.tell(self, id: Str, news: News) {
   match news {
     :venue_says(spot) => confirm_as(@hal, id, spot)
     :member_says(spot) => observe_as(@ann, id, spot)
-    :closing => if stay_of(@ann, id).missing is not none { settle_as(@ann, id, :accounted_for) }
+    :closing => if stay_of(@ann, id).flag is not none { settle_as(@ann, id, :accounted_for) }
   }
 }
 
@@ -239,15 +238,15 @@ test "whatever happens while a checklist is open, it clears no report that it di
       cast.tell(id, shown)
       seen = Seen.of(cast.ann.send(Server.visits.checklist(cast.hotel)).flags)
       for news in [first, second] { cast.tell(id, news) }
-      is_flagged = stay_of(cast.ann, id).missing is not none
+      is_flagged = stay_of(cast.ann, id).flag is not none
 
       answer = answer_by(cast.ann, id, :on_wall)
       saving = Server.visits.record(cast.hotel, seen, [answer], days_ago(0))
       if is_flagged and (reports.has(first) or reports.has(second)) {
         expect cast.ann.send(saving) fails e and e.code == "changed_elsewhere"
-        expect stay_of(cast.ann, id).missing is not none
+        expect stay_of(cast.ann, id).flag is not none
         observe_as(cast.ann, id, :on_wall)
-        expect stay_of(cast.ann, id).missing is none
+        expect stay_of(cast.ann, id).flag is none
       } else if not is_flagged and not reports.has(shown) {
         cast.ann.send(saving)
       }
@@ -293,7 +292,7 @@ test "a work is missing since its first report that nothing has answered" (entri
       }
 
       open_reports.retain(day => day >= last_seen)
-      expect stay_of(ann, market).missing?.since == open_reports.min()
+      expect stay_of(ann, market).flag?.since == open_reports.min()
     }
   })
 }

@@ -1,4 +1,5 @@
 // Paintings as members see them.
+import json { Json }
 import time { Date }
 import server/backend { Now, User }
 import ./access { Member }
@@ -10,7 +11,7 @@ import ./painting { Details, Outcome, Work }
 import ./placement
 import ./sale { Credit, Sale, Terms }
 import ./state { State }
-import ./stay { Missing, Report, Spot, Stay }
+import ./stay { Flag, Report, Spot, Stay }
 
 pub data ShownReport { spot: Spot, day: Date, author: Text }
 
@@ -26,9 +27,12 @@ pub data ShownStay {
   days_unseen: Int,
   venue_word: ShownReport?,
   member_word: ShownReport?,
-  missing: ShownFlag?,
+  flag: ShownFlag?,
   is_contradicted: Bool,
 }
+
+// Open pages and other callers know it by its earlier name.
+pub ShownStay is Json { flag as "missing" }
 
 pub type Status = with_painter | at_venue | sold | lost
 
@@ -154,7 +158,7 @@ fn most_worrying_first(db: State, member: Member, works: [Work], today: Date) ->
     .map(work => show(db, member, work, today))
     .sorted_by(
       work => (
-        work.stay?.missing is none,
+        work.stay?.flag is none,
         work.stay?.is_contradicted != true,
         -(work.stay?.days_unseen else -1),
       )
@@ -189,7 +193,7 @@ fn show_stay(db: State, member: Member, id: Text, stay: Stay, today: Date) -> Sh
     days_unseen: stay.days_unseen(today),
     venue_word: stay.venue_word.map(report => show_report(db, report)),
     member_word: stay.member_word.map(report => show_report(db, report)),
-    missing: stay.missing.map(flag => ShownFlag {
+    flag: stay.flag.map(flag => ShownFlag {
       since: missing_since(db, member, id, flag, stay.last_seen),
       last_reported: flag.last_reported,
       sale: reported_sale(db, member, id, stay),
@@ -198,7 +202,7 @@ fn show_stay(db: State, member: Member, id: Text, stay: Stay, today: Date) -> Sh
   }
 }
 
-fn missing_since(db: State, member: Member, id: Text, flag: Missing, last_seen: Date) -> Date {
+fn missing_since(db: State, member: Member, id: Text, flag: Flag, last_seen: Date) -> Date {
   if last_seen <= flag.first_reported { return flag.first_reported }
 
   // No report is that late only if the server's clock has been set back, or if an earlier release

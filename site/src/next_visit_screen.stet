@@ -108,7 +108,7 @@ view DaysBar(works: List<ShownWork>, most_days: Int) {
       if work.stay is some(stay) and stay.days_unseen > 0 {
         <span
           class.disputed={stay.is_contradicted}
-          class.missing={stay.missing is some(flag) and flag.sale is none}
+          class.missing={stay.flag is some(flag) and flag.sale is none}
           style.width="{(100.0 * F64(stay.days_unseen) / F64(most_days)).round_to(1)}%"
           data-tip={words.dotted([work.details.title, words.days(stay.days_unseen)])}
         >
@@ -137,8 +137,8 @@ view Dispute(work: ShownWork) {
 view TallyBadges(tally: Tally, reported_sold: Int) {
   <div class="badges">
     <span class="badge">{say(:paintings(tally.works))}</span>
-    if tally.missing > reported_sold {
-      <span class="badge danger">{say(:missing(tally.missing - reported_sold))}</span>
+    if tally.flags > reported_sold {
+      <span class="badge danger">{say(:missing(tally.flags - reported_sold))}</span>
     }
     if reported_sold > 0 {
       <span class="badge primary">{say(:reported_sold(reported_sold))}</span>

@@ -67,7 +67,7 @@ view StaySummary(stay: ShownStay) {
     <h2><a href="/venues/{stay.venue_id}">{stay.venue}</a></h2>
     <p>{say(:left_on(words.date(stay.left_on)))}</p>
   </hgroup>
-  if stay.missing is some(missing) {
+  if stay.flag is some(missing) {
     since = words.date(missing.since)
     <p class="alert" class.danger={missing.sale is none} class.primary={missing.sale is not none}>
       <span>
@@ -105,7 +105,7 @@ type Task = editing | leaving | settling
 
 view PainterButtons(page: WorkPage) {
   live decision = calls.deciding_on(page.revision)
-  live is_missing = page.work.stay?.missing is not none
+  live is_flagged = page.work.stay?.flag is not none
   var open: Task? = none
 
   <div class="row">
@@ -113,8 +113,8 @@ view PainterButtons(page: WorkPage) {
     <button class="ghost" on.click={@open = :editing}>
       <Icon name={icons.pencil}/>{translate("Edit")}
     </button>
-    <button class.primary={@is_missing} on.click={@open = :settling}>
-      if @is_missing { {translate("Close the matter")} } else { {translate("Change its status")} }
+    <button class.primary={@is_flagged} on.click={@open = :settling}>
+      if @is_flagged { {translate("Close the matter")} } else { {translate("Change its status")} }
     </button>
     if page.work.status is :with_painter {
       <button class="primary" on.click={@open = :leaving}>

@@ -29,8 +29,8 @@ fn Row.new(work: ShownWork) -> Row {
     found: if work.stay?.member_word is some(word) { words.finding(word.spot) } else { "" },
     said: if work.stay?.venue_word is some(word) { words.assurance(word.spot) } else { "" },
     days_unseen: work.stay?.days_unseen,
-    is_missing: work.stay?.missing is some(flag) and flag.sale is none,
-    is_reported_sold: work.stay?.missing?.sale is not none,
+    is_missing: work.stay?.flag is some(flag) and flag.sale is none,
+    is_reported_sold: work.stay?.flag?.sale is not none,
   }
 }
 

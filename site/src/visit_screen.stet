@@ -156,7 +156,7 @@ view WhatIsKnown(stay: ShownStay) {
   if stay.venue_word is some(word) {
     <small>{say(:venue_says(words.assurance(word.spot)))}</small>
   }
-  if stay.missing is some(missing) {
+  if stay.flag is some(missing) {
     date = words.date(missing.last_reported)
     if missing.sale is none {
       <small class="danger">{say(:last_reported(date))}</small>

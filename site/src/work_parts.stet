@@ -26,9 +26,9 @@ pub view Gallery(works: List<ShownWork>, caption: view(ShownWork)) {
 pub view Badges(stay: ShownStay) {
   <div class="badges">
     <span class="badge">{words.days_unseen(stay.days_unseen)}</span>
-    if stay.missing?.sale is not none {
+    if stay.flag?.sale is not none {
       <span class="badge primary">{translate("Reported sold")}</span>
-    } else if stay.missing is not none {
+    } else if stay.flag is not none {
       <span class="badge danger">{translate("Missing")}</span>
     }
     if stay.is_contradicted {
@@ -39,13 +39,13 @@ pub view Badges(stay: ShownStay) {
 
 // How many of the works' flags are shown as reported sales, and not counted as missing.
 pub fn count_reported_sold(works: [ShownWork]) -> Int {
-  works.count(work => work.stay?.missing?.sale is not none)
+  works.count(work => work.stay?.flag?.sale is not none)
 }
 
 // These go among a screen's figures.
 pub view FlagFigures(works: List<ShownWork>) {
   live sold = count_reported_sold(works)
-  live missing = works.count(work => work.stay?.missing is not none) - @sold
+  live missing = works.count(work => work.stay?.flag is not none) - @sold
 
   <div><dt>{translate("Missing")}</dt><dd class.danger={@missing > 0}>{@missing}</dd></div>
   if @sold > 0 {
