@@ -7,7 +7,7 @@ import server/private_rows { Private }
 import ./painting { Debt, Entry, Painting, Photo, PlacedWork, Work }
 import ./placement
 import ./roles
-import ./state { State, closing_of, opened }
+import ./state { State, opened }
 import ./venue { Venue }
 
 // ## Members
@@ -77,17 +77,9 @@ pub fn history(db: State, member: Member, painting_id: Text) -> List<Entry> {
   db.history.all().under(painting_id).to_list().map(((_, stored)) => member.open(stored))
 }
 
-// The day on which its painter last marked a work as accounted for, since they left it.
-pub fn last_closing(db: State, member: Member, painting_id: Text) -> Date? {
-  claim result == closing_of(db, painting_id)
-
-  for number in reverse 0..db.history.count_under(painting_id) {
-    entry = member.open(db.history.get((painting_id, number)) else continue)
-    if entry.event is :left { return none }
-    if entry.event is :settled(:accounted_for) { return entry.day }
-  }
-
-  none
+// A history's entries are numbered from 0, in the order that they were recorded.
+pub fn entry(db: State, member: Member, painting_id: Text, number: Int) -> Entry? {
+  member.open(try db.history.get((painting_id, number)))
 }
 
 pub fn works_at(db: State, member: Member, venue_id: Str) -> List<PlacedWork> {

@@ -3,12 +3,9 @@ import time { Date }
 import server/private_rows { Private }
 import ./access { Member }
 import ./account
-import ./money { Money }
 import ./painting { Entry, Event, Work }
-import ./painting_rules { day_seen }
 import ./sale { Terms }
 import ./state { State }
-import ./stay { Report, Stay }
 
 // Saves a work as an event has left it, along with that event, and any that comes `next`.
 pub fn record(edit db: State, work: Work, entry: Entry, next: Entry? = none) {
@@ -54,57 +51,6 @@ pub fn last_sighting_elsewhere(entries: [Entry], venue_id: Str) -> Entry? {
   }
 
   last_sighting(entries.filter(it => it.venue_id != venue_id))
-}
-
-// The first day, from `earliest` on, that a work was reported missing in its current matter. A
-// "not found" from before the stay's last closing is no part of that, whenever it was recorded.
-pub fn first_open_report(entries: [Entry], earliest: Date) -> Date? {
-  last_closing = entries.find_last_where(it => it.event is :settled(_)) else -1
-  closing = entries.get(last_closing)
-  closed_on = if closing?.event == :settled(:accounted_for) { closing?.day } else { none }
-  entries[last_closing + 1..]
-    .filter(
-      it => it.event is :confirmed(:gone | :sold(_)) | :observed(:gone) and it.day >= earliest
-    )
-    .filter(it => it.event is :confirmed(_) or it.day >= (closed_on else it.day))
-    .map(it => it.day)
-    .min()
-}
-
-// The price, if the work is flagged over a "sold" that no sighting or closing has answered. The
-// entries are in the order that they were recorded.
-pub fn reported_sale(stay: Stay, entries: [Entry]) -> Money? {
-  claim if stay.flag is not none and stay.venue_word is some(word) and word.spot is :sold(price) {
-    is_answered = stay.last_seen > word.day
-      or any number in 0..entries.size { answers_last_word(entries, number, word.day) }
-    if is_answered { result is none } else { result == price }
-  } else {
-    result is none
-  }
-
-  (some(_), some(Report { spot: :sold(price), day, .. })) =
-    (stay.flag, stay.venue_word) else return none
-  if stay.last_seen > day { return none }
-
-  // Within one day, only the history's order tells which came first.
-  last_word = entries.find_last_where(it => it.event is :confirmed(_)) else -1
-  is_answered = entries[last_word + 1..].any(it => {
-    it.event is :settled(_) or (day_seen(it) == day and it.recorded_on == day)
-  })
-
-  if is_answered { none } else { price }
-}
-
-// The venue last spoke on `day`. This entry came after that, and is a closing, or a sighting that
-// was made and recorded that day.
-spec fn answers_last_word(entries: [Entry], number: Int, day: Date) -> Bool {
-  (every later in number..entries.size { entries[later].event is not :confirmed(_) })
-    and match entries[number].event {
-      :settled(_) => true
-      :observed(:on_wall | :in_storage) =>
-        entries[number].day == day and entries[number].recorded_on == day
-      else => false
-    }
 }
 
 pub data ShownEntry {

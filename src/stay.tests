@@ -1,4 +1,4 @@
-import ./history
+import ./flags
 import ./money { Amount, Currency }
 import ./painting { Entry, Event, Whereabouts }
 
@@ -103,7 +103,7 @@ test "a flag is a reported sale until something answers the “sold”, or the v
   var entries: List<Entry> = [
     entry(:visit(:gone, 0), 5), entry(:confirmation(sold_for(500)), 6), entry(:visit(:gone, 0), 9),
   ]
-  expect history.reported_sale(stay, entries) == Money { amount: 500, currency: :gourdes }
+  expect flags.reported_sale(stay, entries) == Money { amount: 500, currency: :gourdes }
 
   act = each(Act.closing, :confirmation(:gone), :visit(:on_wall, 3))
   match act {
@@ -114,7 +114,7 @@ test "a flag is a reported sale until something answers the “sold”, or the v
 
   stay.observe(report(:gone, 10), march(10), none)
   entries.extend([entry(act, 10), entry(:visit(:gone, 0), 10)])
-  expect stay.flag is not none and history.reported_sale(stay, entries) is none
+  expect stay.flag is not none and flags.reported_sale(stay, entries) is none
 }
 
 fn entry(act: Act, day_in_march: Int) -> Entry {
@@ -236,7 +236,7 @@ fn expect_agreement(steps: [Step]) {
     sightings = log.filter(it => it.act is :visit(:on_wall | :in_storage, _))
     expect stay.days_unseen(now) == today - (sightings.map(it => it.day).max() else 0)
     expect (stay.flag is not none) == is_flagged_in_model(log)
-    expect history.reported_sale(stay, log.map(it => it.entry())) == reported_sale_in_model(log)
+    expect flags.reported_sale(stay, log.map(it => it.entry())) == reported_sale_in_model(log)
     account = members_account_in_model(log)
     expect stay.member_word?.day.day_number() == account?.day
     if account?.act is some(:visit(spot, _)) { expect stay.member_word?.spot == spot }

@@ -6,6 +6,7 @@ import ./access { Member }
 import ./answers {
   Answer, are_fair, are_new, are_receipted, take_once, check_any, check_unanswered, stay_has_ended,
 }
+import ./flags
 import ./haiti
 import ./history
 import ./notices { Notice }
@@ -161,7 +162,12 @@ fn observe(
   }
 
   author_id = tx.user_id
-  closed_on = if spot is :gone { access.last_closing(db, member, painting_id) } else { none }
+  closed_on = if spot is :gone {
+    flags.current_matter(db, member, painting_id).closed_on
+  } else {
+    none
+  }
+
   placed.stay.observe(Report { spot, day, author_id }, today, closed_on)
   entry = Entry { event: :observed(spot), day, recorded_on: today, author_id, venue_id, note }
   prove round_proof.is_lawful_report(db, placed, entry, none)

@@ -4,19 +4,17 @@ import time { Date }
 import server/backend { Now, User }
 import ./access { Member }
 import ./account
+import ./flags { ShownFlag }
 import ./haiti
 import ./history { ShownEntry }
-import ./money { Amount, Currency, Money, Percent }
+import ./money { Amount, Currency, Percent }
 import ./painting { Details, Outcome, Work }
 import ./placement
 import ./sale { Credit, Sale, Terms }
 import ./state { State }
-import ./stay { Flag, Report, Spot, Stay }
+import ./stay { Report, Spot, Stay }
 
 pub data ShownReport { spot: Spot, day: Date, author: Text }
-
-// With a `sale`, pages show the flag as a reported sale, and don't call the work missing.
-pub data ShownFlag { since: Date, last_reported: Date, sale: Money? }
 
 pub data ShownStay {
   id: Text,
@@ -193,27 +191,9 @@ fn show_stay(db: State, member: Member, id: Text, stay: Stay, today: Date) -> Sh
     days_unseen: stay.days_unseen(today),
     venue_word: stay.venue_word.map(report => show_report(db, report)),
     member_word: stay.member_word.map(report => show_report(db, report)),
-    flag: stay.flag.map(flag => ShownFlag {
-      since: missing_since(db, member, id, flag, stay.last_seen),
-      last_reported: flag.last_reported,
-      sale: reported_sale(db, member, id, stay),
-    }),
+    flag: flags.show(db, member, id, stay),
     is_contradicted: stay.is_contradicted(),
   }
-}
-
-fn missing_since(db: State, member: Member, id: Text, flag: Flag, last_seen: Date) -> Date {
-  if last_seen <= flag.first_reported { return flag.first_reported }
-
-  // No report is that late only if the server's clock has been set back, or if an earlier release
-  // raised the flag for one from before the closing.
-  history.first_open_report(access.history(db, member, id), last_seen) else flag.last_reported
-}
-
-// Few flags are over a "sold", and the others needn't pay for reading a history.
-fn reported_sale(db: State, member: Member, id: Text, stay: Stay) -> Money? {
-  if stay.venue_word?.spot is not some(:sold(_)) { return none }
-  history.reported_sale(stay, access.history(db, member, id))
 }
 
 pub fn show_report(db: State, report: Report) -> ShownReport {
