@@ -3,11 +3,12 @@ import icons { Icon }
 import messages { translate }
 import ../../src/debts
 import ../../src/works { ShownWork }
+import ./flag_parts { FlagFigures }
 import ./layout { Shell }
 import ./painting_forms { NewPaintingDialog }
 import ./unpaid_sales { UnpaidSales }
 import ./words
-import ./work_parts { FlagFigures, Gallery }
+import ./work_parts { Gallery }
 
 view MyPaintingsScreen() at "/mine" in Shell {
   live mine = await Server.works.mine()

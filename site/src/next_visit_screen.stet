@@ -4,13 +4,12 @@ import locale
 import messages { translate }
 import widgets/tooltips
 import ../../src/debts { Debtor, Totals }
-import ../../src/ranking { Tally }
 import ../../src/venues { VenueWithWorks }
 import ../../src/works { ShownWork }
+import ./flag_parts { is_missing, is_reported_sale }
 import ./layout { Shell }
 import ./unpaid_sales { Owed }
 import ./words
-import ./work_parts { count_reported_sold }
 
 table Say                            | text: Literal? {
   paintings(count: Int)              | `{count, plural, one {# painting} other {# paintings}}`
@@ -92,7 +91,7 @@ view Stop(stop: VenueWithWorks, place: Int, most_days: Int, owed: Totals?) {
       for work in stop.works { <Dispute work={work}/> }
       if owed is some(totals) { <Owed totals={totals}/> }
       <div class="row">
-        <TallyBadges tally={stop.tally} reported_sold={count_reported_sold(stop.works)}/>
+        <StopBadges stop={stop}/>
         <a class="button end" class.primary={place == 1} href="/venues/{stop.id}/visit">
           <Icon name={icons.eye}/>{translate("Record a visit")}
         </a>
@@ -108,7 +107,7 @@ view DaysBar(works: List<ShownWork>, most_days: Int) {
       if work.stay is some(stay) and stay.days_unseen > 0 {
         <span
           class.disputed={stay.is_contradicted}
-          class.missing={stay.flag is some(flag) and flag.sale is none}
+          class.missing={is_missing(work)}
           style.width="{(100.0 * F64(stay.days_unseen) / F64(most_days)).round_to(1)}%"
           data-tip={words.dotted([work.details.title, words.days(stay.days_unseen)])}
         >
@@ -134,17 +133,18 @@ view Dispute(work: ShownWork) {
   }
 }
 
-view TallyBadges(tally: Tally, reported_sold: Int) {
+view StopBadges(stop: VenueWithWorks) {
+  live missing = stop.works.count(is_missing)
+  live reported_sales = stop.works.count(is_reported_sale)
+
   <div class="badges">
-    <span class="badge">{say(:paintings(tally.works))}</span>
-    if tally.flags > reported_sold {
-      <span class="badge danger">{say(:missing(tally.flags - reported_sold))}</span>
+    <span class="badge">{say(:paintings(stop.tally.works))}</span>
+    if @missing > 0 { <span class="badge danger">{say(:missing(@missing))}</span> }
+    if @reported_sales > 0 {
+      <span class="badge primary">{say(:reported_sold(@reported_sales))}</span>
     }
-    if reported_sold > 0 {
-      <span class="badge primary">{say(:reported_sold(reported_sold))}</span>
-    }
-    if tally.contradictions > 0 {
-      <span class="badge warning">{say(:contradictions(tally.contradictions))}</span>
+    if stop.tally.contradictions > 0 {
+      <span class="badge warning">{say(:contradictions(stop.tally.contradictions))}</span>
     }
   </div>
 }

@@ -3,6 +3,7 @@ import calls
 import icons { Icon }
 import messages { translate }
 import ../../src/works { ShownStay, WorkPage }
+import ./flag_parts { reading_of }
 import ./layout { Shell }
 import ./money_forms { MoneyButtons }
 import ./moving_forms { LeaveDialog, SettleDialog }
@@ -67,14 +68,14 @@ view StaySummary(stay: ShownStay) {
     <h2><a href="/venues/{stay.venue_id}">{stay.venue}</a></h2>
     <p>{say(:left_on(words.date(stay.left_on)))}</p>
   </hgroup>
-  if stay.flag is some(missing) {
-    since = words.date(missing.since)
-    <p class="alert" class.danger={missing.sale is none} class.primary={missing.sale is not none}>
+  if stay.flag is some(flag) {
+    (reading, since) = (reading_of(flag), words.date(flag.since))
+    <p class="alert" class.danger={reading is :missing} class.primary={reading is not :missing}>
       <span>
         <strong>
-          match missing.sale {
-            some(price) => "{say(:reported_sold(words.money(price), since))}"
-            none => "{say(:missing_since(since))}"
+          match reading {
+            :missing => "{say(:missing_since(since))}"
+            :reported_sale(price) => "{say(:reported_sold(words.money(price), since))}"
           }
         </strong>" "
         {translate("It stays flagged until a member finds it, or its painter closes the matter.")}

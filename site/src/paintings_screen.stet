@@ -3,6 +3,7 @@ import fields
 import messages { translate }
 import extra/data_table { DataTable }
 import ../../src/works { ShownWork }
+import ./flag_parts { MissingBadge, ReportedSaleBadge, is_missing, is_reported_sale }
 import ./layout { Shell }
 import ./words
 
@@ -15,7 +16,7 @@ data Row {
   said: Text,
   days_unseen: Int?,
   is_missing: Bool,
-  is_reported_sold: Bool,
+  is_reported_sale: Bool,
 }
 
 Row is fields.Fields
@@ -29,8 +30,8 @@ fn Row.new(work: ShownWork) -> Row {
     found: if work.stay?.member_word is some(word) { words.finding(word.spot) } else { "" },
     said: if work.stay?.venue_word is some(word) { words.assurance(word.spot) } else { "" },
     days_unseen: work.stay?.days_unseen,
-    is_missing: work.stay?.flag is some(flag) and flag.sale is none,
-    is_reported_sold: work.stay?.flag?.sale is not none,
+    is_missing: is_missing(work),
+    is_reported_sale: is_reported_sale(work),
   }
 }
 
@@ -61,10 +62,8 @@ view PaintingsScreen() at "/paintings" in Shell {
       match field {
         "title" => <a class="row-link" href="/paintings/{row.id}">{row.title}</a>
         "is_missing" => {
-          if row.is_missing { <span class="badge danger">{translate("Missing")}</span> }
-          if row.is_reported_sold {
-            <span class="badge primary">{translate("Reported sold")}</span>
-          }
+          if row.is_missing { <MissingBadge/> }
+          if row.is_reported_sale { <ReportedSaleBadge/> }
         }
         else => "{@table.cell_text(row, field)}"
       }

@@ -7,11 +7,12 @@ import ../../src/ranking { Tally }
 import ../../src/venue { VenueDetails }
 import ../../src/venues
 import ../../src/works { ShownWork }
+import ./flag_parts { FlagFigures }
 import ./layout { Shell }
 import ./unpaid_sales { UnpaidSales }
 import ./venue_forms { EditVenueDialog }
 import ./words
-import ./work_parts { FlagFigures, Gallery }
+import ./work_parts { Gallery }
 
 table Say                  | text: Literal? {
   commission(percent: Int) | `Commission: {percent}%`

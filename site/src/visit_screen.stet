@@ -9,6 +9,7 @@ import widgets/toasts
 import ../../src/visits { Checklist }
 import ../../src/works { Revision, ShownStay, ShownWork }
 import ./checklist { ChecklistFooter, ChecklistRow, EarlierAnswers, Listed, Sheet, answers_for }
+import ./flag_parts { reading_of }
 import ./forms { Field }
 import ./layout { Shell }
 import ./unsaved
@@ -156,12 +157,11 @@ view WhatIsKnown(stay: ShownStay) {
   if stay.venue_word is some(word) {
     <small>{say(:venue_says(words.assurance(word.spot)))}</small>
   }
-  if stay.flag is some(missing) {
-    date = words.date(missing.last_reported)
-    if missing.sale is none {
-      <small class="danger">{say(:last_reported(date))}</small>
-    } else {
-      <small>{say(:last_flagged(date))}</small>
+  if stay.flag is some(flag) {
+    date = words.date(flag.last_reported)
+    match reading_of(flag) {
+      :missing => <small class="danger">{say(:last_reported(date))}</small>
+      :reported_sale(_) => <small>{say(:last_flagged(date))}</small>
     }
   }
 }

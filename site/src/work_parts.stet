@@ -2,6 +2,7 @@
 import icons { Icon }
 import messages { translate }
 import ../../src/works { ShownStay, ShownWork }
+import ./flag_parts { MissingBadge, ReportedSaleBadge, reading_of }
 import ./picture { Picture }
 import ./words
 
@@ -26,31 +27,16 @@ pub view Gallery(works: List<ShownWork>, caption: view(ShownWork)) {
 pub view Badges(stay: ShownStay) {
   <div class="badges">
     <span class="badge">{words.days_unseen(stay.days_unseen)}</span>
-    if stay.flag?.sale is not none {
-      <span class="badge primary">{translate("Reported sold")}</span>
-    } else if stay.flag is not none {
-      <span class="badge danger">{translate("Missing")}</span>
+    if stay.flag is some(flag) {
+      match reading_of(flag) {
+        :missing => <MissingBadge/>
+        :reported_sale(_) => <ReportedSaleBadge/>
+      }
     }
     if stay.is_contradicted {
       <span class="badge warning">{translate("Contradiction")}</span>
     }
   </div>
-}
-
-// How many of the works' flags are shown as reported sales, and not counted as missing.
-pub fn count_reported_sold(works: [ShownWork]) -> Int {
-  works.count(work => work.stay?.flag?.sale is not none)
-}
-
-// These go among a screen's figures.
-pub view FlagFigures(works: List<ShownWork>) {
-  live sold = count_reported_sold(works)
-  live missing = works.count(work => work.stay?.flag is not none) - @sold
-
-  <div><dt>{translate("Missing")}</dt><dd class.danger={@missing > 0}>{@missing}</dd></div>
-  if @sold > 0 {
-    <div><dt>{translate("Reported sales")}</dt><dd>{@sold}</dd></div>
-  }
 }
 
 // What a member found, beside what the venue says.
