@@ -7,7 +7,9 @@ import server/saved_state
 import server/store
 import ./haiti
 import ./painting { Entry, Painting }
-import ./painting_rules { PaintingChange, begun_stay, day_seen, is_truly_dated, may_follow }
+import ./rules {
+  PaintingChange, all_entries, all_paintings, begun_stay, day_seen, is_truly_dated, may_follow,
+}
 import ./roles { Role }
 import ./stay { Stay }
 import ./venue { Venue }
@@ -140,11 +142,7 @@ pub State is saved_state.Stored {
     kept_owner = tx.keeps_rule("a work never passes to another painter", same_painter)
     proved require kept_owner
 
-    kept_debt = tx.keeps_rule(
-      "only its painter changes what's owed for a work",
-      all_paintings(before, after, tx, change => change.leaves_sale_to_painter()),
-    )
-    proved require kept_debt
+    rules.about_sales(before, after, edit tx)
 
     kept_painter = tx.keeps_rule(
       "only its painter describes a work, or moves it",
@@ -244,98 +242,7 @@ pub State is saved_state.Stored {
       all_entries(before, after, tx, change => change.leaves_sold_to_venue()),
     )
     proved require only_venue_says_sold
-
-    recorded_sale = tx.keeps_rule(
-      "a sale only begins, changes or is cancelled as its history says",
-      all_paintings(before, after, tx, change => change.agrees_on_sale()),
-    )
-    proved require recorded_sale
-
-    applied_entry = tx.keeps_rule(
-      "what an entry says of a sale is saved in that sale",
-      all_entries(before, after, tx, change => change.agrees_on_sale()),
-    )
-    proved require applied_entry
-
-    began_sale = tx.keeps_rule(
-      "a sale begins with its own entry, and with no money but what the next one records",
-      all_paintings(before, after, tx, change => {
-        change.begins_sale_as_told(opened(added_entry(before, after, change.id, skipped: 1)))
-      }),
-    )
-    proved require began_sale
-
-    kept_place = tx.keeps_rule(
-      "a sale keeps its venue, its day and its order among other sales",
-      all_paintings(before, after, tx, change => change.keeps_sale_in_place()),
-    )
-    proved require kept_place
-
-    kept_currency = tx.keeps_rule(
-      "a sale keeps its currency while a payment or a write-off stands",
-      all_paintings(before, after, tx, change => change.keeps_currency_of_credits()),
-    )
-    proved require kept_currency
   }
-}
-
-// Whether `rule` holds for each painting that was added, edited or removed.
-fn all_paintings(
-  before: State,
-  after: State,
-  tx: saved_state.Tx,
-  rule: pure fn(PaintingChange) -> Bool,
-) -> Bool {
-  after.paintings.all_changes(before.paintings, (id, earlier, later) => {
-    entry = added_entry(before, after, id)
-    rule(describe_change(id, earlier, later, entry, before.contacts.get(tx.user_id), tx))
-  })
-}
-
-// Whether `rule` holds for each new entry, even one whose painting was left as it was.
-fn all_entries(
-  before: State,
-  after: State,
-  tx: saved_state.Tx,
-  rule: pure fn(PaintingChange) -> Bool,
-) -> Bool {
-  after.history.all_changes(before.history, (key, _, entry) => {
-    (earlier, later) = (before.paintings.get(key.0), after.paintings.get(key.0))
-    rule(describe_change(key.0, earlier, later, entry, before.contacts.get(tx.user_id), tx))
-  })
-}
-
-pub fn describe_change(
-  id: Text,
-  earlier: Private<Painting>?,
-  later: Private<Painting>?,
-  entry: Private<Entry>?,
-  callers_venue: Text?,
-  tx: saved_state.Tx,
-) -> PaintingChange {
-  is_by_member = roles.is_member(tx.role)
-  PaintingChange {
-    id,
-    before: opened(earlier),
-    after: opened(later),
-    entry: opened(entry),
-    is_by_painter: earlier?.owner == tx.user_id or later?.owner == tx.user_id,
-    is_by_member,
-    speaks_for: if is_by_member { none } else { callers_venue },
-  }
-}
-
-fn added_entry(before: State, after: State, painting_id: Text, skipped: u8 = 0) -> Private<Entry>? {
-  spec next = (painting_id, before.history.count_under(painting_id) + skipped)
-  claim if before.history.row(next) is none {
-    identical(result, after.history.row(next))
-  } else {
-    result is none
-  }
-
-  number = before.history.count_under(painting_id) + skipped
-  if before.history.has((painting_id, number)) { return none }
-  after.history.get((painting_id, number))
 }
 
 // The day of the last closing since the painting was left.

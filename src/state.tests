@@ -498,9 +498,15 @@ test "a work only comes to a venue, or goes from one, as its history says" {
 
 test "an entry belongs to where its work is" {
   (rule, at_hotel) = ("an entry belongs to where its work is", Stay("hotel", march(1)))
-  for event in [Event.left, :settled(:sold)] {
+  for event in [Event.left, :settled(:returned), :settled(:lost)] {
     expect refusal_to_tell(at_hotel, at_hotel, entry("ann", event, 1)) == rule
   }
+
+  // A "sold" that names a venue also lacks its sale, and the rules about sales come first.
+  expect refusal_to_tell(at_hotel, at_hotel, entry("ann", :settled(:sold), 1, venue_id: none))
+    == rule
+  expect refusal_to_tell(at_hotel, at_hotel, entry("ann", :settled(:sold), 1))
+    == "what an entry says of a sale is saved in that sale"
 
   elsewhere = entry("ann", :settled(:accounted_for), 9, venue_id: "shop")
   expect refusal_to_tell(at_hotel, at_hotel, elsewhere) == rule

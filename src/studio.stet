@@ -7,7 +7,7 @@ import ./access { Member }
 import ./haiti
 import ./history
 import ./painting { Details, Entry, Note, Outcome, Painting, Work, has_control_character }
-import ./painting_rules { may_follow }
+import ./rules { may_follow }
 import ./state { State, is_last_seen, opened }
 import ./stay { Stay }
 import ./works { Revision }

@@ -1,10 +1,16 @@
 // How a saved painting may change. `State.rules` asks each of these about every painting that any
 // change touches. They don't call the code that makes the changes, so a slip there can't bend them.
 import time { Date }
+import server/private_rows { Private }
+import server/saved_state { Tx }
 import ./money { Currency }
 import ./painting { Entry, Painting, has_control_character }
+import ./roles
 import ./sale { CreditKind, Sale }
+import ./state { State, opened }
 import ./stay { Report, Stay }
+
+part rules/sales
 
 // `before` is none for a painting that's being added, and `after` for one that's being removed.
 pub data PaintingChange {
@@ -128,66 +134,6 @@ pub fn PaintingChange.agrees_on_venue(self) -> Bool {
   }
 }
 
-pub fn PaintingChange.leaves_sale_to_painter(self) -> Bool {
-  (earlier, later) = @sales()
-  @is_by_painter or earlier == later
-}
-
-pub fn PaintingChange.agrees_on_sale(self) -> Bool {
-  (earlier, later) = @sales()
-  entry = @entry else return earlier == later
-  match entry.event {
-    :settled(:sold) => earlier is none
-      and entry.venue_id == later?.venue_id
-      and entry.terms == later?.terms
-      and entry.day == (later?.day else entry.day)
-    :settled(:returned) => later is none and (earlier?.paid() else 0) == 0
-    :credited(kind, sum) => @adds_to_sale(kind, sum.amount, sum.currency)
-    :taken_back(kind, sum) => @adds_to_sale(kind, -Int(sum.amount), sum.currency)
-    :corrected => earlier is some(was)
-      and later is some(sale)
-      and was.terms != sale.terms
-      and entry.terms == sale.terms
-      and was.credits == sale.credits
-    else => earlier == later
-  }
-}
-
-// Whether all that has changed in the sale is its total of that kind, and by just that amount.
-fn PaintingChange.adds_to_sale(self, kind: CreditKind, amount: Int, currency: Currency) -> Bool {
-  (before, some(later)) = @sales() else return false
-  is_same_sale = before is none
-    or (before?.venue_id == later.venue_id
-      and before?.terms == later.terms
-      and before?.day == later.day)
-  paid = later.paid() - (before?.paid() else 0)
-  written_off = later.written_off() - (before?.written_off() else 0)
-  is_same_sale
-    and later.terms.currency == currency
-    and (paid, written_off) == if kind is :payment { (amount, 0) } else { (0, amount) }
-}
-
-// Lists of sales are in order of `day`, and then of `recorded_at`.
-pub fn PaintingChange.keeps_sale_in_place(self) -> Bool {
-  (some(earlier), some(later)) = @sales() else return true
-  (earlier.venue_id, earlier.day, earlier.recorded_at)
-    == (later.venue_id, later.day, later.recorded_at)
-}
-
-// A credit has no currency of its own, so 4,000 gourdes would count as 4,000 dollars.
-pub fn PaintingChange.keeps_currency_of_credits(self) -> Bool {
-  (some(earlier), some(later)) = @sales() else return true
-  earlier.terms.currency == later.terms.currency
-    or (earlier.paid(), earlier.written_off()) == (0, 0)
-}
-
-// `next` is the change's second entry, which is the payment if the sale was already paid.
-pub fn PaintingChange.begins_sale_as_told(self, next: Entry?) -> Bool {
-  (none, some(sale)) = @sales() else return true
-  paid: Int = if next?.event is some(:credited(:payment, sum)) { sum.amount } else { 0 }
-  @entry?.event == :settled(:sold) and sale.paid() == paid and sale.written_off() == 0
-}
-
 // The stay that a change begins, or gives another venue or first day.
 pub fn begun_stay(before: Painting?, after: Painting?) -> Stay? {
   (earlier, later) = (before?.stay(), try after?.stay())
@@ -210,4 +156,63 @@ pub fn day_seen(entry: Entry?) -> Date? {
 // `keeps_flag` goes by both of these days, so a false one could clear a flag.
 pub fn is_truly_dated(entry: Entry, today: Date) -> Bool {
   entry.recorded_on == today and entry.day <= today
+}
+
+// Whether `rule` holds for each painting that was added, edited or removed.
+pub fn all_paintings(
+  before: State,
+  after: State,
+  tx: Tx,
+  rule: pure fn(PaintingChange) -> Bool,
+) -> Bool {
+  after.paintings.all_changes(before.paintings, (id, earlier, later) => {
+    entry = added_entry(before, after, id)
+    rule(describe_change(id, earlier, later, entry, before.contacts.get(tx.user_id), tx))
+  })
+}
+
+// Whether `rule` holds for each new entry, even one whose painting was left as it was.
+pub fn all_entries(
+  before: State,
+  after: State,
+  tx: Tx,
+  rule: pure fn(PaintingChange) -> Bool,
+) -> Bool {
+  after.history.all_changes(before.history, (key, _, entry) => {
+    (earlier, later) = (before.paintings.get(key.0), after.paintings.get(key.0))
+    rule(describe_change(key.0, earlier, later, entry, before.contacts.get(tx.user_id), tx))
+  })
+}
+
+pub fn describe_change(
+  id: Text,
+  earlier: Private<Painting>?,
+  later: Private<Painting>?,
+  entry: Private<Entry>?,
+  callers_venue: Text?,
+  tx: Tx,
+) -> PaintingChange {
+  is_by_member = roles.is_member(tx.role)
+  PaintingChange {
+    id,
+    before: opened(earlier),
+    after: opened(later),
+    entry: opened(entry),
+    is_by_painter: earlier?.owner == tx.user_id or later?.owner == tx.user_id,
+    is_by_member,
+    speaks_for: if is_by_member { none } else { callers_venue },
+  }
+}
+
+fn added_entry(before: State, after: State, painting_id: Text, skipped: u8 = 0) -> Private<Entry>? {
+  spec next = (painting_id, before.history.count_under(painting_id) + skipped)
+  claim if before.history.row(next) is none {
+    identical(result, after.history.row(next))
+  } else {
+    result is none
+  }
+
+  number = before.history.count_under(painting_id) + skipped
+  if before.history.has((painting_id, number)) { return none }
+  after.history.get((painting_id, number))
 }
