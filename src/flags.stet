@@ -4,7 +4,8 @@ import time { Date }
 import ./access { Member }
 import ./money { Money }
 import ./painting { Entry }
-import ./state { State, closing_of }
+import ./rules { closing_of }
+import ./state { State }
 import ./stay { Flag, Report, Stay }
 
 // With a `sale` it's a reported sale, and otherwise the work is missing.

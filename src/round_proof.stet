@@ -6,8 +6,8 @@ import server/private_rows { Private }
 import ./answers { Answer }
 import ./haiti
 import ./painting { Entry, PlacedWork }
-import ./rules { PaintingChange, begun_stay, describe_change, is_truly_dated }
-import ./state { State, closing_among, closing_of, opened }
+import ./rules { PaintingChange, begun_stay, closing_among, closing_of, describe_change, is_truly_dated }
+import ./state { State, opened }
 import ./roles
 
 // The server always makes this so, but a mutation's own proof isn't told.

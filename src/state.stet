@@ -7,11 +7,8 @@ import server/saved_state
 import server/store
 import ./haiti
 import ./painting { Entry, Painting }
-import ./rules {
-  PaintingChange, all_entries, all_paintings, begun_stay, day_seen, is_truly_dated, may_follow,
-}
 import ./roles { Role }
-import ./stay { Stay }
+import ./rules { all_paintings, is_truly_dated }
 import ./venue { Venue }
 
 // A form shows the message that follows each `where`.
@@ -156,172 +153,10 @@ pub State is saved_state.Stored {
     )
     proved require kept_title
 
-    kept_days = tx.keeps_rule(
-      "only a member's sighting resets the days unseen",
-      all_paintings(before, after, tx, change => change.keeps_days_unseen()),
-    )
-    proved require kept_days
-
-    kept_apart = tx.keeps_rule(
-      "only its contact speaks for a venue, and only a member for the cooperative",
-      all_paintings(before, after, tx, change => change.keeps_accounts_apart()),
-    )
-    proved require kept_apart
-
-    raised_flag = tx.keeps_rule(
-      "a work that's reported missing is flagged",
-      all_entries(before, after, tx, change => change.raises_flag(closing_for(before, change))),
-    )
-    proved require raised_flag
-
-    kept_flag = tx.keeps_rule(
-      "a work stays flagged until a member finds it or its painter closes the matter",
-      all_paintings(before, after, tx, change => change.keeps_flag()),
-    )
-    proved require kept_flag
-
-    kept_latest = tx.keeps_rule(
-      "an account of a work only changes to the latest report from that side",
-      all_paintings(before, after, tx, change => change.keeps_latest_accounts()),
-    )
-    proved require kept_latest
-
-    took_report = tx.keeps_rule(
-      "the latest report becomes its side's account",
-      all_entries(before, after, tx, change => change.keeps_latest_accounts()),
-    )
-    proved require took_report
-
-    follows_sightings = paintings.all_changes(before.paintings, (id, earlier, later) => {
-      stay = begun_stay(opened(earlier), opened(later)) else return true
-      may_begin(before, id, stay)
-    })
-
-    kept_sightings = tx.keeps_rule(
-      "a work isn't left on a day before a member saw it at another venue",
-      follows_sightings,
-    )
-    proved require kept_sightings
-
-    starts_days = paintings.all_changes(before.paintings, (id, earlier, later) => {
-      stay = begun_stay(opened(earlier), opened(later)) else return true
-      is_last_seen_right(before, id, stay)
-    })
-
-    started_days = tx.keeps_rule(
-      "a stay's days start at its leaving, or at a member's last sighting if that's later",
-      starts_days,
-    )
-    proved require started_days
-
-    recorded_move = tx.keeps_rule(
-      "a work only comes to a venue, or goes from one, as its history says",
-      all_paintings(before, after, tx, change => change.agrees_on_venue()),
-    )
-    proved require recorded_move
-
-    kept_venue = tx.keeps_rule(
-      "an entry belongs to where its work is",
-      all_entries(before, after, tx, change => change.agrees_on_venue()),
-    )
-    proved require kept_venue
-
-    only_news = tx.keeps_rule(
-      "a flag and its days only come from reports that nothing has answered",
-      all_paintings(
-        before,
-        after,
-        tx,
-        change => change.flags_only_news(closing_for(before, change)),
-      ),
-    )
-    proved require only_news
-
-    only_venue_says_sold = tx.keeps_rule(
-      "a member's visit never reports a sale",
-      all_entries(before, after, tx, change => change.leaves_sold_to_venue()),
-    )
-    proved require only_venue_says_sold
+    rules.about_flags(before, after, edit tx)
+    rules.about_stays(before, after, edit tx)
+    rules.about_accounts(before, after, edit tx)
   }
-}
-
-// The day of the last closing since the painting was left.
-pub spec fn closing_of(db: State, painting_id: Text) -> Date? {
-  opaque
-
-  closing_among(db, painting_id, db.history.count_under(painting_id))
-}
-
-// The same, going by just the first `count` entries of its history.
-pub spec fn closing_among(db: State, painting_id: Text, count: Int) -> Date? {
-  if count <= 0 { return none }
-  entry = opened(db.history.row((painting_id, count - 1)))
-  if entry?.event == :left { return none }
-  if entry?.event == :settled(:accounted_for) { return entry?.day }
-  closing_among(db, painting_id, count - 1)
-}
-
-// Only a "not found" depends on the closing, so no other change pays for the search.
-fn closing_for(db: State, change: PaintingChange) -> Date? {
-  claim if change.entry?.event == :observed(:gone) { result == closing_of(db, change.id) }
-
-  if change.entry?.event != :observed(:gone) { return none }
-  for number in reverse 0..db.history.count_under(change.id) {
-    entry = opened(db.history.get((change.id, number))) else continue
-    if entry.event is :left { return none }
-    if entry.event is :settled(:accounted_for) { return entry.day }
-  }
-
-  none
-}
-
-// Whether everything in a painting's history allows this stay.
-fn may_begin(db: State, painting_id: Text, stay: Stay) -> Bool {
-  claim result == every number: Int {
-    if opened(db.history.row((painting_id, number))) is some(entry) { may_follow(stay, entry) }
-  }
-
-  keys = db.history.all().under(painting_id).keys()
-  keys.all(key => opened(db.history.get(key)) is some(entry) and may_follow(stay, entry))
-}
-
-// Whether `day` is the latest of `left_on` and the sightings in a painting's history.
-pub spec fn is_last_seen(db: State, painting_id: Text, left_on: Date, day: Date) -> Bool {
-  opaque
-
-  left_on <= day
-    and (every number: Int {
-      if day_seen(opened(db.history.row((painting_id, number)))) is some(seen) { seen <= day }
-    })
-    and (left_on == day or any key: (Text, Int) {
-      key.0 == painting_id and day_seen(opened(db.history.row(key))) == day
-    })
-}
-
-fn is_last_seen_right(db: State, painting_id: Text, stay: Stay) -> Bool {
-  claim result == is_last_seen(db, painting_id, stay.left_on, stay.last_seen)
-
-  days = days_seen(db, painting_id)
-  stay.left_on <= stay.last_seen
-    and days.all(day => day <= stay.last_seen)
-    and (stay.left_on == stay.last_seen or days.has(stay.last_seen))
-}
-
-fn days_seen(db: State, painting_id: Text) -> List<Date> {
-  claim every number: Int {
-    if day_seen(opened(db.history.row((painting_id, number)))) is some(day) { result.has(day) }
-  }
-
-  claim every day in result {
-    any key: (Text, Int) {
-      key.0 == painting_id and day_seen(opened(db.history.row(key))) == day
-    }
-  }
-
-  db.history.all()
-    .under(painting_id)
-    .keys()
-    .filter_map(key => day_seen(opened(db.history.get(key))))
 }
 
 // The claim in main.stet keeps queries and mutations from calling this.

@@ -7,8 +7,8 @@ import ./access { Member }
 import ./haiti
 import ./history
 import ./painting { Details, Entry, Note, Outcome, Painting, Work, has_control_character }
-import ./rules { may_follow }
-import ./state { State, is_last_seen, opened }
+import ./rules { is_last_seen, may_follow }
+import ./state { State, opened }
 import ./stay { Stay }
 import ./works { Revision }
 
