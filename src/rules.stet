@@ -1,16 +1,27 @@
-// How a saved painting may change. `State.rules` asks each of these about every painting that any
-// change touches. They don't call the code that makes the changes, so a slip there can't bend them.
+// How saved data may change. Each file in rules/ has one subject's rules, and this has what they
+// share. They don't call the code that makes the changes, so a slip there can't bend them.
+//
+// Each `proved require` has `stet prove` show that no mutation can break its rule. A subject's
+// function is `inline` so that this is proved where the change is known.
 import time { Date }
 import server/private_rows { Private }
 import server/saved_state { Tx }
+import ./haiti
 import ./money { Currency }
 import ./painting { Entry, Painting, has_control_character }
-import ./roles
+import ./roles { Role }
 import ./sale { CreditKind, Sale }
 import ./state { State, opened }
 import ./stay { Report, Stay }
 
-part rules/accounts, rules/flags, rules/sales, rules/stays
+part rules/accounts
+part rules/flags
+part rules/people
+part rules/records
+part rules/sales
+part rules/stays
+part rules/venues
+part rules/works
 
 // `before` is none for a painting that's being added, and `after` for one that's being removed.
 pub data PaintingChange {
@@ -32,32 +43,13 @@ fn PaintingChange.sighting(self) -> Date? {
   if @is_by_member { day_seen(@entry) } else { none }
 }
 
-pub fn PaintingChange.respects_painter(self) -> Bool {
-  if @is_by_painter { return true }
-  (some(earlier), some(later)) = @stays() else return false
-  @before?.details == @after?.details
-    and @before?.photo == @after?.photo
-    and earlier.venue_id == later.venue_id
-    and earlier.left_on == later.left_on
-}
-
-pub fn PaintingChange.keeps_title_readable(self) -> Bool {
-  later = @after else return true
-  @before?.details.title == later.details.title or not has_control_character(later.details.title)
-}
-
 // The day on which a member's visit saw the painting, if that's what this entry says.
 pub fn day_seen(entry: Entry?) -> Date? {
   if entry?.event is some(:observed(:on_wall | :in_storage)) { entry?.day } else { none }
 }
 
-// `keeps_flag` goes by both of these days, so a false one could clear a flag.
-pub fn is_truly_dated(entry: Entry, today: Date) -> Bool {
-  entry.recorded_on == today and entry.day <= today
-}
-
 // Whether `rule` holds for each painting that was added, edited or removed.
-pub fn all_paintings(
+fn all_paintings(
   before: State,
   after: State,
   tx: Tx,

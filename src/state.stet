@@ -1,14 +1,13 @@
-// What the server saves, and the rules that it follows. Rows are held in memory, and each change is
-// synced to a log on disk before the reply is sent.
+// What the server saves. Rows are held in memory, and each change is synced to a log on disk before
+// the reply is sent. rules/ says how they may change.
 import time { Date }
 import server/members
 import server/private_rows { Private }
 import server/saved_state
 import server/store
-import ./haiti
 import ./painting { Entry, Painting }
 import ./roles { Role }
-import ./rules { all_paintings, is_truly_dated }
+import ./rules
 import ./venue { Venue }
 
 // A form shows the message that follows each `where`.
@@ -78,81 +77,25 @@ pub State is saved_state.Stored {
   keeps_files = true
   staff_role = Role.coordinator.rank()  // The lowest rank for an export that takes `Staff`.
 
-  // This runs after every change, and nothing is saved if a rule is broken. Each `proved require`
-  // has `stet prove` show that no mutation can break that rule.
+  // This runs after every change, and nothing is saved if a rule is broken. The log names the first
+  // one, going by this order.
   fn rules(before: State, after: State, edit tx: saved_state.Tx) {
-    State { names, venues, contacts, paintings, history, receipts, reminded_week: _ } = after
-    is_coordinator = tx.role >= Role.coordinator.rank()
+    // A new table won't compile until it's listed here, so give it its rules too.
+    State {
+      names: _,
+      venues: _,
+      contacts: _,
+      paintings: _,
+      history: _,
+      receipts: _,
+      reminded_week: _,
+    } = after
 
-    only_own_name =
-      names.all_changes(before.names, (id, _, _) => id == tx.user_id or is_coordinator)
-    kept_names = tx.keeps_rule("only a coordinator sets someone else's name", only_own_name)
-    proved require kept_names
-
-    by_coordinator = contacts.all_changes(before.contacts, (_, _, _) => is_coordinator)
-    kept_contacts = tx.keeps_rule("only a coordinator says who speaks for a venue", by_coordinator)
-    proved require kept_contacts
-
-    by_member = venues.all_changes(
-      before.venues,
-      (_, _, venue) => roles.is_member(tx.role) and venue is not none,
-    )
-    kept_venues = tx.keeps_rule("only members change a venue, and nobody removes one", by_member)
-    proved require kept_venues
-
-    no_new_twin = venues.all_new_values(
-      before.venues,
-      venue => venue.details.twin_key(),
-      key => venues.count_by(it => it.name_in_town, key) <= 1,
-    )
-    kept_single = tx.keeps_rule("no venue becomes the twin of another", no_new_twin)
-    proved require kept_single
-
-    only_grows = history.all_changes(before.history, (_, earlier, later) => {
-      earlier is none and opened(later)?.author_id == tx.user_id
-    })
-
-    kept_history = tx.keeps_rule("history is only added to, and in one's own name", only_grows)
-    proved require kept_history
-
-    only_own_receipts = receipts.all_changes(before.receipts, (key, _, later) => {
-      key.0 == tx.user_id and later is not none
-    })
-
-    kept_receipts =
-      tx.keeps_rule("an answer's receipt is its giver's, and is kept for good", only_own_receipts)
-    proved require kept_receipts
-
-    today = haiti.today(tx.now)
-    truly_dated = history.all_changes(before.history, (_, _, later) => {
-      opened(later) is some(entry) and is_truly_dated(entry, today)
-    })
-
-    kept_dates =
-      tx.keeps_rule("an entry is recorded today, and isn't about a later day", truly_dated)
-    proved require kept_dates
-
-    same_painter = paintings.all_changes(before.paintings, (_, earlier, later) => {
-      earlier is none or later is none or earlier?.owner == later?.owner
-    })
-
-    kept_owner = tx.keeps_rule("a work never passes to another painter", same_painter)
-    proved require kept_owner
-
+    rules.about_people(before, after, edit tx)
+    rules.about_venues(before, after, edit tx)
+    rules.about_records(before, after, edit tx)
     rules.about_sales(before, after, edit tx)
-
-    kept_painter = tx.keeps_rule(
-      "only its painter describes a work, or moves it",
-      all_paintings(before, after, tx, change => change.respects_painter()),
-    )
-    proved require kept_painter
-
-    kept_title = tx.keeps_rule(
-      "no work is given a title that has a control character",
-      all_paintings(before, after, tx, change => change.keeps_title_readable()),
-    )
-    proved require kept_title
-
+    rules.about_works(before, after, edit tx)
     rules.about_flags(before, after, edit tx)
     rules.about_stays(before, after, edit tx)
     rules.about_accounts(before, after, edit tx)
