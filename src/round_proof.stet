@@ -6,7 +6,9 @@ import server/private_rows { Private }
 import ./answers { Answer }
 import ./haiti
 import ./painting { Entry, PlacedWork }
-import ./rules { PaintingChange, begun_stay, closing_among, closing_of, describe_change, is_truly_dated }
+import ./rules {
+  PaintingChange, begun_stay, closing_among, closing_of, describe_change, is_truly_dated,
+}
 import ./state { State, opened }
 import ./roles
 

@@ -62,12 +62,7 @@ fn all_paintings(
 }
 
 // Whether `rule` holds for each new entry, even one whose painting was left as it was.
-fn all_entries(
-  before: State,
-  after: State,
-  tx: Tx,
-  rule: pure fn(PaintingChange) -> Bool,
-) -> Bool {
+fn all_entries(before: State, after: State, tx: Tx, rule: pure fn(PaintingChange) -> Bool) -> Bool {
   after.history.all_changes(before.history, (key, _, entry) => {
     (earlier, later) = (before.paintings.get(key.0), after.paintings.get(key.0))
     rule(describe_change(key.0, earlier, later, entry, before.contacts.get(tx.user_id), tx))

@@ -18,7 +18,9 @@ pub fn is_reported_sale(work: ShownWork) -> Bool {
 
 pub view MissingBadge() { <span class="badge danger">{translate("Missing")}</span> }
 
-pub view ReportedSaleBadge() { <span class="badge primary">{translate("Reported sold")}</span> }
+pub view ReportedSaleBadge() {
+  <span class="badge primary">{translate("Reported sold")}</span>
+}
 
 // These go among a screen's figures.
 pub view FlagFigures(works: List<ShownWork>) {

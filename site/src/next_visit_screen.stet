@@ -139,7 +139,9 @@ view StopBadges(stop: VenueWithWorks) {
 
   <div class="badges">
     <span class="badge">{say(:paintings(stop.tally.works))}</span>
-    if @missing > 0 { <span class="badge danger">{say(:missing(@missing))}</span> }
+    if @missing > 0 {
+      <span class="badge danger">{say(:missing(@missing))}</span>
+    }
     if @reported_sales > 0 {
       <span class="badge primary">{say(:reported_sold(@reported_sales))}</span>
     }

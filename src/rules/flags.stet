@@ -16,12 +16,7 @@ pub inline fn about_flags(before: State, after: State, edit tx: Tx) {
 
   only_news = tx.keeps_rule(
     "a flag and its days only come from reports that nothing has answered",
-    all_paintings(
-      before,
-      after,
-      tx,
-      change => change.flags_only_news(closing_for(before, change)),
-    ),
+    all_paintings(before, after, tx, change => change.flags_only_news(closing_for(before, change))),
   )
   proved require only_news
 }

@@ -14,8 +14,7 @@ pub inline fn about_records(before: State, after: State, edit tx: Tx) {
     opened(later) is some(entry) and is_truly_dated(entry, today)
   })
 
-  kept_dates =
-    tx.keeps_rule("an entry is recorded today, and isn't about a later day", truly_dated)
+  kept_dates = tx.keeps_rule("an entry is recorded today, and isn't about a later day", truly_dated)
   proved require kept_dates
 
   only_own_receipts = after.receipts.all_changes(before.receipts, (key, _, later) => {
