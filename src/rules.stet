@@ -1,8 +1,7 @@
 // How saved data may change. Each file in rules/ has one subject's rules, and this has what they
 // share. They don't call the code that makes the changes, so a slip there can't bend them.
 //
-// Each `proved require` has `stet prove` show that no mutation can break its rule. A subject's
-// function is `inline` so that this is proved where the change is known.
+// Each `proved require` has `stet prove` show that no mutation can break its rule.
 import time { Date }
 import server/private_rows { Private }
 import server/saved_state { Tx }

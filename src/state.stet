@@ -99,6 +99,10 @@ pub State is saved_state.Stored {
     rules.about_flags(before, after, edit tx)
     rules.about_stays(before, after, edit tx)
     rules.about_accounts(before, after, edit tx)
+
+    // A function only passes such lines on to its callers if it has one of its own. Without this,
+    // the rules would have to be proved here, where nothing is known of the change.
+    proved require true
   }
 }
 

@@ -1,7 +1,7 @@
 // The rules about the two accounts of a work, which are its venue's and the members'.
 part of rules
 
-pub inline fn about_accounts(before: State, after: State, edit tx: Tx) {
+pub fn about_accounts(before: State, after: State, edit tx: Tx) {
   kept_apart = tx.keeps_rule(
     "only its contact speaks for a venue, and only a member for the cooperative",
     all_paintings(before, after, tx, change => change.keeps_accounts_apart()),

@@ -1,7 +1,7 @@
 // The rules about raising a flag, and clearing one.
 part of rules
 
-pub inline fn about_flags(before: State, after: State, edit tx: Tx) {
+pub fn about_flags(before: State, after: State, edit tx: Tx) {
   raised_flag = tx.keeps_rule(
     "a work that's reported missing is flagged",
     all_entries(before, after, tx, change => change.raises_flag(closing_for(before, change))),

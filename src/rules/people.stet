@@ -1,7 +1,7 @@
 // The rules about people's names, and who speaks for a venue.
 part of rules
 
-pub inline fn about_people(before: State, after: State, edit tx: Tx) {
+pub fn about_people(before: State, after: State, edit tx: Tx) {
   is_coordinator = tx.role >= Role.coordinator.rank()
 
   only_own_name =

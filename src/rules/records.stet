@@ -1,7 +1,7 @@
 // The rules about what's kept for good, which is each work's history and each answer's receipt.
 part of rules
 
-pub inline fn about_records(before: State, after: State, edit tx: Tx) {
+pub fn about_records(before: State, after: State, edit tx: Tx) {
   only_grows = after.history.all_changes(before.history, (_, earlier, later) => {
     earlier is none and opened(later)?.author_id == tx.user_id
   })

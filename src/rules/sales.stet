@@ -1,7 +1,7 @@
 // The rules about a work's sale at a venue, and what's owed for it.
 part of rules
 
-pub inline fn about_sales(before: State, after: State, edit tx: Tx) {
+pub fn about_sales(before: State, after: State, edit tx: Tx) {
   kept_debt = tx.keeps_rule(
     "only its painter changes what's owed for a work",
     all_paintings(before, after, tx, change => change.leaves_sale_to_painter()),

@@ -1,7 +1,7 @@
 // The rules about coming to a venue and going from one, and about the days unseen in between.
 part of rules
 
-pub inline fn about_stays(before: State, after: State, edit tx: Tx) {
+pub fn about_stays(before: State, after: State, edit tx: Tx) {
   kept_days = tx.keeps_rule(
     "only a member's sighting resets the days unseen",
     all_paintings(before, after, tx, change => change.keeps_days_unseen()),

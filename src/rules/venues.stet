@@ -1,7 +1,7 @@
 // The rules about the directory of venues.
 part of rules
 
-pub inline fn about_venues(before: State, after: State, edit tx: Tx) {
+pub fn about_venues(before: State, after: State, edit tx: Tx) {
   by_member = after.venues.all_changes(
     before.venues,
     (_, _, venue) => roles.is_member(tx.role) and venue is not none,

@@ -1,7 +1,7 @@
 // The rules about whose a work is, and who describes it.
 part of rules
 
-pub inline fn about_works(before: State, after: State, edit tx: Tx) {
+pub fn about_works(before: State, after: State, edit tx: Tx) {
   same_painter = after.paintings.all_changes(before.paintings, (_, earlier, later) => {
     earlier is none or later is none or earlier?.owner == later?.owner
   })
