@@ -5,8 +5,8 @@ import server/backend { User }
 import ./access
 import ./painting { Event, Note }
 import ./placement
-import ./state { State, opened }
-import ./stay { Spot }
+import ./state { State, entry_count, opened }
+import ./stay { Spot, Stay }
 
 // The page picks `id` at random as the answer is given, and keeps it through a reload.
 pub data Answer { id: Int, painting_id: Text, stay_id: Text, spot: Spot, note: Note = "" }
@@ -54,15 +54,11 @@ pub fn check_any(given: [Answer]) {
 
 pub fn none_given() -> calls.CallError { calls.invalid("Say where at least one work is.") }
 
-// Refuses a second answer for a painting. `original` is the State from before the first.
-pub fn check_unanswered(original: State, db: State, id: Str) {
-  if db.history.count_under(id) != original.history.count_under(id)
-      or db.paintings.get(id) != original.paintings.get(id) {
-    fail given_twice()
-  }
-}
-
 pub fn given_twice() -> calls.CallError { calls.invalid("Give just one answer for each work.") }
+
+pub fn Answer.check_is_for(self, stay: Stay) {
+  if stay.id != @stay_id { fail stay_has_ended() }
+}
 
 pub fn stay_has_ended() -> calls.CallError {
   calls.invalid(
@@ -85,9 +81,30 @@ pub spec fn are_fair(db: State, venue_id: Text, answers: [Answer], count: Int) -
   }
 }
 
+// Whether that's what a contact is told of the first answer that isn't fair.
+pub spec fn is_first_refusal(
+  db: State,
+  venue_id: Text,
+  answers: [Answer],
+  refusal: calls.CallError,
+) -> Bool {
+  any at in 0..answers.size {
+    are_fair(db, venue_id, answers, at)
+      and not are_fair(db, venue_id, answers, at + 1)
+      and refusal
+        == if placement.work_at(db, venue_id, answers[at].painting_id) is none {
+          access.not_at_venue()
+        } else if answers[..at].any(it => it.painting_id == answers[at].painting_id) {
+          given_twice()
+        } else {
+          stay_has_ended()
+        }
+  }
+}
+
 // Whether this answer is the entry that its work's history has gained since `original`.
 pub spec fn Answer.is_saved(self, event: Event, day: Date, original: State, db: State) -> Bool {
-  number = original.history.count_under(@painting_id)
+  number = entry_count(original, @painting_id)
   entry = opened(db.history.row((@painting_id, number))) else return false
   entry.event == event and entry.day == day and entry.note == @note
 }

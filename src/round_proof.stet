@@ -9,7 +9,7 @@ import ./painting { Entry, PlacedWork }
 import ./rules {
   PaintingChange, begun_stay, closing_among, closing_of, describe_change, is_truly_dated,
 }
-import ./state { State, opened }
+import ./state { State, entry_count, opened }
 import ./roles
 
 // The server always makes this so, but a mutation's own proof isn't told.
@@ -26,7 +26,7 @@ pub spec fn follows_rules(before: State, after: State, tx: Tx) -> Bool {
 }
 
 spec fn is_added_by_caller(key: (Text, Int), before: State, after: State, tx: Tx) -> Bool {
-  key.1 == before.history.count_under(key.0)
+  key.1 == entry_count(before, key.0)
     and before.history.row(key) is none
     and opened(after.history.row(key)) is some(entry)
     and is_signed_and_dated(entry, tx)
@@ -37,7 +37,7 @@ spec fn is_signed_and_dated(entry: Entry, tx: Tx) -> Bool {
 }
 
 spec fn is_lawful(id: Text, before: State, after: State, tx: Tx) -> Bool {
-  is_lawful_entry((id, before.history.count_under(id)), before, after, tx)
+  is_lawful_entry((id, entry_count(before, id)), before, after, tx)
 }
 
 spec fn is_lawful_entry(key: (Text, Int), before: State, after: State, tx: Tx) -> Bool {
@@ -64,6 +64,11 @@ spec fn obeys(change: PaintingChange, closed_on: Date?) -> Bool {
     and change.after?.sale() is none
     and change.agrees_on_sale()
     and begun_stay(change.before, change.after) is none
+}
+
+// `placed` is the work as it's saved, but for any edits to its stay.
+pub spec fn is_from_row(db: State, placed: PlacedWork) -> Bool {
+  identical(db.paintings.row(placed.id), some(Private(placed.painter_id, placed.painting)))
 }
 
 // Saving `placed`, whose stay has been edited, along with `entry` would obey the rules.
@@ -97,7 +102,7 @@ spec fn reporting(
 
 // All that changed is this painting, and one new entry in its history.
 pub spec fn is_one_step(id: Text, before: State, after: State) -> Bool {
-  key = (id, before.history.count_under(id))
+  key = (id, entry_count(before, id))
   after.paintings.differs_only_at(before.paintings, id)
     and after.history.differs_only_at(before.history, key)
     and before.history.row(key) is none
@@ -111,13 +116,13 @@ pub spec fn is_lawful_step(id: Text, before: State, after: State, tx: Tx) -> Boo
 pub proof fn step_follows_rules(id: Text, original: State, before: State, after: State, tx: Tx) {
   require identical(before.contacts, original.contacts)
   require before.paintings.row(id) == original.paintings.row(id)
-  require before.history.count_under(id) == original.history.count_under(id)
+  require entry_count(before, id) == entry_count(original, id)
   claim if follows_rules(original, before, tx) and is_lawful_step(id, before, after, tx) {
     follows_rules(original, after, tx)
   }
 
   if follows_rules(original, before, tx) {
-    same_closing(id, original, before, original.history.count_under(id))
+    same_closing(id, original, before, entry_count(original, id))
   }
 }
 
@@ -139,13 +144,10 @@ pub proof fn saved_report_is_lawful(
   after: State,
   tx: Tx,
 ) {
-  spec key = (placed.id, before.history.count_under(placed.id))
+  spec key = (placed.id, entry_count(before, placed.id))
 
   require is_lawful_report(before, placed, entry, speaks_for)
-  require identical(
-    before.paintings.row(placed.id),
-    some(Private(placed.painter_id, placed.painting)),
-  )
+  require is_from_row(before, placed)
   require identical(
     after.paintings.row(placed.id),
     some(Private(placed.painter_id, placed.work().painting)),

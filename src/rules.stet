@@ -10,7 +10,7 @@ import ./money { Currency }
 import ./painting { Entry, Painting, has_control_character }
 import ./roles { Role }
 import ./sale { CreditKind, Sale }
-import ./state { State, opened }
+import ./state { State, entry_count, opened }
 import ./stay { Report, Stay }
 
 part rules/accounts
@@ -89,7 +89,7 @@ pub fn describe_change(
 }
 
 fn added_entry(before: State, after: State, painting_id: Text, skipped: u8 = 0) -> Private<Entry>? {
-  spec next = (painting_id, before.history.count_under(painting_id) + skipped)
+  spec next = (painting_id, entry_count(before, painting_id) + skipped)
   claim if before.history.row(next) is none {
     identical(result, after.history.row(next))
   } else {

@@ -106,6 +106,12 @@ pub State is saved_state.Stored {
   }
 }
 
+// How long a painting's history is. Unlike `count_under`, a proof can use this without knowing that
+// some code made the call and returned.
+pub spec fn entry_count(db: State, painting_id: Text) -> Int {
+  min(db.history.count_in(:under(painting_id)), Int.max_value())
+}
+
 // The claim in main.stet keeps queries and mutations from calling this.
 pub fn opened<T: Copy + Owned>(row: Private<T>?) -> T? {
   stored = try row

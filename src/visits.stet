@@ -3,16 +3,13 @@ import calls { Seen }
 import time { Date }
 import server/backend { Now, Tx, User }
 import ./access { Member }
-import ./answers {
-  Answer, are_fair, are_new, are_receipted, take_once, check_any, check_unanswered, stay_has_ended,
-}
+import ./answers { Answer, are_fair, are_new, are_receipted, check_any, take_once }
 import ./flags
 import ./haiti
-import ./history
-import ./notices { Notice }
-import ./painting { Entry }
+import ./painting { PlacedWork }
 import ./placement
 import ./roles
+import ./round { Round }
 import ./round_proof
 import ./state { State }
 import ./stay { Report }
@@ -87,25 +84,34 @@ export mutation record(
   take_once(edit db, user, answers)
   haiti.check_has_come(day, today)
   seen.check_unchanged(flags_at(db, member, venue_id))
+  round.save(edit db, edit tx, Visit { member, venue_id, day }, answers)
+}
 
-  original = copy db
-  var news = List<Notice>()
-  for done, answer in answers {
-    invariant are_fair(original, venue_id, answers, done)
-    invariant every it in answers[..done] { it.is_saved(:observed(it.spot), day, original, db) }
-    invariant round_proof.has_saved(answers[..done], original, db)
-    invariant if round_proof.is_for(tx, user) { round_proof.follows_rules(original, db, tx) }
+data Visit { member: Member, venue_id: Text, day: Date }
 
-    proof round_proof.tells_if_answered(answer.painting_id, answers[..done], original, db)
-    check_unanswered(original, db, answer.painting_id)
-    spec before = db
-    notice = observe(edit db, tx, member, venue_id, answer, day, today)
-    proof round_proof.step_saves_answer(answers, done, original, before, db)
-    proof round_proof.step_follows_rules(answer.painting_id, original, before, db, tx)
-    if notice is some(it) { news.push(it) }
+Visit is round.Speaker {
+  fn round(self) -> Round { Round { kind: :visit, venue_id: @venue_id, day: @day } }
+
+  fn take_down(self, db: State, answer: Answer, author_id: Text, today: Date) -> PlacedWork {
+    report = Report { spot: answer.spot, day: @day, author_id }
+    if report.spot is :sold(_) { fail calls.invalid("Only a venue can report a sale.") }
+
+    var placed = access.work_at(db, @member, @venue_id, answer.painting_id)
+    answer.check_is_for(placed.stay)
+    if report.day < placed.stay.left_on {
+      fail calls.invalid("“\{title}” hadn't been left here by that day.", field: "day")
+        .with_value("title", placed.painting.details.title)
+    }
+
+    closed_on = if report.spot is :gone {
+      flags.current_matter(db, @member, placed.id).closed_on
+    } else {
+      none
+    }
+
+    placed.stay.observe(report, today, closed_on)
+    placed
   }
-
-  notices.tell_painters(edit tx, news)
 }
 
 // `flags` are those that the member was shown.
@@ -126,53 +132,4 @@ spec fn is_valid(
         and work.stay.left_on <= day
         and it.spot is not :sold(_)
     }
-}
-
-// Returns what the work's painter should hear of it.
-fn observe(
-  edit db: State,
-  tx: Tx,
-  member: Member,
-  venue_id: Str,
-  answer: Answer,
-  day: Date,
-  today: Date,
-) -> Notice? {
-  proved require day <= today and today == haiti.today(tx.now)
-  claim if succeeds and round_proof.is_speaking_for(none, db, tx) {
-    round_proof.is_lawful_step(answer.painting_id, old db, db, tx)
-  }
-
-  claim succeeds
-    == (placement.work_at(old db, venue_id, answer.painting_id) is some(work)
-      and work.stay.id == answer.stay_id
-      and work.stay.left_on <= day
-      and answer.spot is not :sold(_))
-  claim if succeeds { round_proof.is_one_step(answer.painting_id, old db, db) }
-  claim if succeeds { answer.is_saved(:observed(answer.spot), day, old db, db) }
-
-  Answer { painting_id, stay_id, spot, note, .. } = answer
-  if spot is :sold(_) { fail calls.invalid("Only a venue can report a sale.") }
-
-  var placed = access.work_at(db, member, venue_id, painting_id)
-  if placed.stay.id != stay_id { fail stay_has_ended() }
-  if day < placed.stay.left_on {
-    fail calls.invalid("“\{title}” hadn't been left here by that day.", field: "day")
-      .with_value("title", placed.painting.details.title)
-  }
-
-  author_id = tx.user_id
-  closed_on = if spot is :gone {
-    flags.current_matter(db, member, painting_id).closed_on
-  } else {
-    none
-  }
-
-  placed.stay.observe(Report { spot, day, author_id }, today, closed_on)
-  entry = Entry { event: :observed(spot), day, recorded_on: today, author_id, venue_id, note }
-  prove round_proof.is_lawful_report(db, placed, entry, none)
-  spec before = db
-  history.record(edit db, placed.work(), entry)
-  proof round_proof.saved_report_is_lawful(placed, entry, none, before, db, tx)
-  notices.news_of(placed, spot)
 }

@@ -62,7 +62,7 @@ fn PaintingChange.open_report(self, closed_on: Date?) -> Date? {
 pub spec fn closing_of(db: State, painting_id: Text) -> Date? {
   opaque
 
-  closing_among(db, painting_id, db.history.count_under(painting_id))
+  closing_among(db, painting_id, entry_count(db, painting_id))
 }
 
 // The same, going by just the first `count` entries of its history.
