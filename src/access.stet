@@ -9,6 +9,7 @@ import ./placement
 import ./roles
 import ./state { State, opened }
 import ./venue { Venue }
+import ./owing
 
 // ## Members
 
@@ -104,7 +105,7 @@ fn ids_at(db: State, venue_id: Str) -> List<Text> {
 }
 
 pub fn debts_of(db: State, _member: Member, venue_id: Str) -> List<Debt> {
-  claim placement.are_debts_at(db, venue_id, result)
+  claim owing.are_debts_at(db, venue_id, result)
 
   debts_at(db, venue_id)
 }
@@ -161,7 +162,7 @@ pub fn consigned_work(db: State, contact: Contact, id: Str) -> PlacedWork {
 }
 
 pub fn own_debts(db: State, contact: Contact) -> List<Debt> {
-  claim placement.are_debts_at(db, contact.venue_id, result)
+  claim owing.are_debts_at(db, contact.venue_id, result)
   claim every debt in result { debt.venue_id == contact.venue_id }
 
   debts_at(db, contact.venue_id)
@@ -188,15 +189,15 @@ pub fn photo(db: State, user: User, id: Str) -> Photo? {
 }
 
 fn debts_at(db: State, venue_id: Text) -> List<Debt> {
-  claim placement.are_debts_at(db, venue_id, result)
+  claim owing.are_debts_at(db, venue_id, result)
 
   ids = db.paintings.all_with_key(it => it.debtor, venue_id).keys()
-  proof placement.are_the_debt_ids_at(db, venue_id, ids)
+  proof owing.are_the_debt_ids_at(db, venue_id, ids)
   ids.map(id => indexed_debt(db, venue_id, id))
 }
 
 fn indexed_debt(db: State, venue_id: Text, id: Text) -> Debt {
-  claim result.painting_id == id and identical(placement.debt_at(db, venue_id, id), some(result))
+  claim result.painting_id == id and identical(owing.debt_at(db, venue_id, id), some(result))
 
   stored = db.paintings.get(id) else panic("the index has it")
   debt = Work { id, painter_id: stored.owner, painting: unlock(stored) }.debt()

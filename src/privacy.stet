@@ -21,6 +21,7 @@ import ./venue { VenueDetails }
 import ./venues
 import ./visits
 import ./works { Revision }
+import ./owing
 
 // All that a contact may know of a work at their venue. The members' account, the day last seen and
 // the flag aren't here.
@@ -133,7 +134,7 @@ pub spec fn owe_alike(user: User, one: State, other: State) -> Bool {
     and one.contacts.row(user.id) == other.contacts.row(user.id)
     and if one.contacts.row(user.id) is some(venue_id) {
       identical(one.venues.row(venue_id), other.venues.row(venue_id)) and every id: Text {
-        identical(placement.debt_at(one, venue_id, id), placement.debt_at(other, venue_id, id))
+        identical(owing.debt_at(one, venue_id, id), owing.debt_at(other, venue_id, id))
       }
     }
 }
@@ -164,12 +165,11 @@ pub fn unpaid_sales_tell_no_more(user: User, one: State, other: State, now: Now)
 
 proof fn same_debts(user: User, one: State, other: State) {
   claim if owe_alike(user, one, other) and one.contacts.row(user.id) is some(venue_id) {
-    identical(placement.debt_ids_at(one, venue_id), placement.debt_ids_at(other, venue_id))
+    identical(owing.debt_ids_at(one, venue_id), owing.debt_ids_at(other, venue_id))
   }
 
   if owe_alike(user, one, other) and one.contacts.row(user.id) is some(venue_id) {
-    (ids, other_ids) =
-      (placement.debt_ids_at(one, venue_id), placement.debt_ids_at(other, venue_id))
+    (ids, other_ids) = (owing.debt_ids_at(one, venue_id), owing.debt_ids_at(other, venue_id))
     prove every id: Text { ids.has(id) == other_ids.has(id) }
     same_members_sorted(ids, other_ids, (a, b) => a < b)
   }
