@@ -1,11 +1,19 @@
 // Writing a painting's history, and reading it back.
 import time { Date }
+import server/backend { Tx }
 import server/private_rows { Private }
 import ./access { Member }
 import ./account
-import ./painting { Entry, Event, Work }
+import ./haiti
+import ./painting { Entry, Event, Note, Work }
 import ./sale { Terms }
 import ./state { State }
+
+// An entry in the caller's name, about something that happened today and at no venue.
+pub fn new_entry(tx: Tx, event: Event, note: Note) -> Entry {
+  day = haiti.today(tx.now)
+  Entry { event, day, recorded_on: day, author_id: tx.user_id, venue_id: none, note }
+}
 
 // Saves a work as an event has left it, along with that event, and any that comes `next`.
 pub fn record(edit db: State, work: Work, entry: Entry, next: Entry? = none) {

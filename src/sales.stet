@@ -1,14 +1,13 @@
 // What a painter records of a sale at a venue, and of the money that's owed for it.
 import calls { Seen }
 import server/backend { Tx, User }
-import ./access
 import ./haiti
-import ./history
+import ./history { new_entry }
 import ./money { Amount, Money }
-import ./painting { Entry, Event, Note, Painting, Work }
+import ./painting { Entry, Note, Painting, Work }
 import ./sale { CreditKind, Objection, Sale, Terms }
 import ./state { State }
-import ./studio
+import ./studio { own_work }
 import ./works { Revision }
 
 export mutation record(
@@ -101,14 +100,6 @@ export mutation take_back(
   history.record(edit db, with_sale(work, sale), new_entry(tx, :taken_back(undone.kind, sum), note))
 }
 
-// `seen` keeps the same money from being recorded from two screens.
-fn own_work(db: State, user: User, seen: Seen<Revision>) -> Work {
-  id = seen.value.painting_id
-  painting = access.own_painting(db, user, id)
-  seen.check_unchanged(Revision(db, id))
-  Work { id, painter_id: user.id, painting }
-}
-
 fn credit(edit db: State, tx: Tx, work: Work, kind: CreditKind, amount: Amount, note: Note) {
   earlier = work.painting.sale() else fail nothing_owed()
   sale = earlier.with_credit(kind, amount, haiti.today(tx.now))
@@ -118,11 +109,6 @@ fn credit(edit db: State, tx: Tx, work: Work, kind: CreditKind, amount: Amount, 
 }
 
 fn nothing_owed() -> calls.CallError { calls.invalid("Nothing is owed for this work.") }
-
-fn new_entry(tx: Tx, event: Event, note: Note) -> Entry {
-  day = haiti.today(tx.now)
-  Entry { event, day, recorded_on: day, author_id: tx.user_id, venue_id: none, note }
-}
 
 fn with_sale(work: Work, sale: Sale) -> Work {
   Work { ..work, painting: Painting { ..work.painting, whereabouts: :sold_at_venue(sale) } }

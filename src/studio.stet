@@ -107,7 +107,6 @@ fn check_not_seen_elsewhere(db: State, member: Member, id: Text, stay: Stay) {
   }
 }
 
-// `seen` keeps a painter from closing a matter over a report that they haven't read.
 export mutation settle(
   user: User,
   edit db: State,
@@ -116,29 +115,28 @@ export mutation settle(
   outcome: Outcome,
   note: Note = "",
 ) {
-  id = seen.value.painting_id
-  var painting = access.own_painting(db, user, id)
-  seen.check_unchanged(Revision(db, id))
-  if painting.whereabouts.needs_terms(outcome) {
+  var work = own_work(db, user, seen)
+  if work.painting.whereabouts.needs_terms(outcome) {
     fail calls.invalid("A sale at a venue needs a price, a currency and a commission.")
   }
 
-  if outcome is :returned and painting.sale() is some(sale) and sale.paid() > 0 {
+  if outcome is :returned and work.painting.sale() is some(sale) and sale.paid() > 0 {
     fail calls.invalid("A payment for this sale stands. Take it back first.")
   }
 
-  (day, venue_id) = (haiti.today(tx.now), painting.stay()?.venue_id)
-  entry = Entry {
-    event: :settled(outcome),
-    day,
-    recorded_on: day,
-    author_id: user.id,
-    venue_id,
-    note,
-  }
+  venue_id = work.painting.stay()?.venue_id
+  entry = Entry { ..history.new_entry(tx, :settled(outcome), note), venue_id }
+  work.painting.whereabouts = work.painting.whereabouts.settled(outcome) else fail does_not_fit()
+  history.record(edit db, work, entry)
+}
 
-  painting.whereabouts = painting.whereabouts.settled(outcome) else fail does_not_fit()
-  history.record(edit db, Work { id, painter_id: user.id, painting }, entry)
+// `seen` keeps a painter from closing a matter over a report that they haven't read, and from
+// recording the same money on two screens.
+pub fn own_work(db: State, user: User, seen: Seen<Revision>) -> Work {
+  id = seen.value.painting_id
+  painting = access.own_painting(db, user, id)
+  seen.check_unchanged(Revision(db, id))
+  Work { id, painter_id: user.id, painting }
 }
 
 pub fn does_not_fit() -> calls.CallError {
