@@ -348,3 +348,37 @@ test "a checklist saves just what was said of each work's present stay, and just
     for number, step in steps + [Step.send] { round.take(step, number) }
   })
 }
+
+test "a visit keeps its first answer's day if that's taken back, but not if its stay ends" {
+  play(() => {
+    (Cast { ann, hotel, market, .. }, is_taken_back) = (market_at_hotel(), each(true, false))
+    _ = hang(ann, "Drums", hotel, 10)
+    tab = ann.open_tab("/venues/{hotel}/visit")
+    tab.click(in_row("Market", "On the wall"))
+    tab.hide()
+    wait(24h)
+    tab.show()
+    tab.click(in_row("Drums", "On the wall"))
+    if is_taken_back {
+      tab.click(in_row("Market", "On the wall"))
+    } else {
+      settle_as(ann, market, :returned)
+    }
+
+    wait(5s)
+    expect tab.value("Day of your visit") == "{march(if is_taken_back { 1 } else { 2 })}"
+  })
+}
+
+test "a typed day is forgotten once no work is left at the venue" {
+  play(() => {
+    Cast { ann, hotel, market, .. } = market_at_hotel()
+    tab = ann.open_tab("/venues/{hotel}/visit")
+    tab.type("Day of your visit", "2027-02-27")
+    settle_as(ann, market, :returned)
+    wait(5s)
+    ann.send(Server.studio.leave(market, hotel, march(1)))
+    wait(5s)
+    expect tab.value("Day of your visit") == "2027-03-01"
+  })
+}
