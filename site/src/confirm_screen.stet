@@ -3,10 +3,9 @@ import messages { translate }
 import widgets/toasts
 import ../../src/answers { Answer }
 import ../../src/confirmations { Consigned }
-import ./checklist {
-  ChecklistFooter, ChecklistRow, EarlierAnswers, Listed, Sheet, TypedPrice, answers_for,
-}
+import ./checklist { ChecklistFooter, ChecklistRow, EarlierAnswers }
 import ./layout { Shell }
+import ./sheet { Listed, Sheet, TypedPrice }
 import ./unpaid_sales { UnpaidSales }
 import ./unsaved
 import ./words
@@ -40,13 +39,12 @@ view ConfirmScreen() at "/confirm" in Shell {
 
 view ConfirmForm(works: List<Consigned>) {
   var sheet = unsaved.restored<Sheet>("confirmation") else Sheet {}
+  live listed_works = works.map(listed)
 
-  fn answers(prices: List<TypedPrice>) -> List<Answer> {
-    answers_for(works.map(listed), @sheet.marks, prices)
-  }
+  fn hand_in(prices: List<TypedPrice>) -> List<Answer> { @sheet.hand_in(@listed_works, prices) }
 
   <unsaved.Keep name="confirmation" value={@sheet}/>
-  <EarlierAnswers sheet={edit @sheet}/>
+  <EarlierAnswers sheet={@sheet} on.found={@sheet.take_off(value)}/>
   if works.is_empty() {
     <p class="empty">{translate("The cooperative has no works with you at the moment.")}</p>
     return
@@ -57,8 +55,7 @@ view ConfirmForm(works: List<Consigned>) {
     data-never-store=""
     on.submit={
       // allow(unchecked-edit): A price is a new answer, and starts from nothing that's saved.
-      given = answers(form)
-      @sheet.note_sending(given)
+      given = hand_in(form)
       await Server.confirmations.send(given)
       @sheet = Sheet {}
       toasts.show(translate("Thank you. The painters can see your answers now."), kind: :success)
@@ -71,7 +68,7 @@ view ConfirmForm(works: List<Consigned>) {
           painter={work.painter}
           details={work.details}
           photo_version={work.photo_version}
-          marks={edit @sheet.marks}
+          sheet={edit @sheet}
           price_row={row}
         >
           view label(spot) { {words.assurance(spot)} }
@@ -82,11 +79,7 @@ view ConfirmForm(works: List<Consigned>) {
         </ChecklistRow>
       }
     </ul>
-    <ChecklistFooter
-      answered={works.count(work => @sheet.marks.get(listed(work).mark_key())?.spot is not none)}
-      total={works.size}
-      submit={translate("Send the answers")}
-    />
+    <ChecklistFooter sheet={@sheet} works={@listed_works} submit={translate("Send the answers")}/>
   </form>
 }
 

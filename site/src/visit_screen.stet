@@ -8,10 +8,11 @@ import time { Date }
 import widgets/toasts
 import ../../src/visits { Checklist }
 import ../../src/works { Revision, ShownStay, ShownWork }
-import ./checklist { ChecklistFooter, ChecklistRow, EarlierAnswers, Listed, Sheet, answers_for }
+import ./checklist { ChecklistFooter, ChecklistRow, EarlierAnswers }
 import ./flag_parts { reading_of }
 import ./forms { Field }
 import ./layout { Shell }
+import ./sheet { Listed, Sheet }
 import ./unsaved
 import ./words
 import ./work_parts { Badges }
@@ -51,21 +52,20 @@ Visit is Json
 // If an answer has gone with its stay, those that are left may be from a later day.
 fn Visit.first_day(self, works: [Listed]) -> Date? {
   start = try @start
-  times = works.filter_map(work => @sheet.marks.get(work.mark_key())?.answered_at)
-  if times.size == @sheet.marks.count((_, mark) => mark.spot is not none) { return start.day }
-  day_at(try times.min(), start.day)
+  if not @sheet.has_lapsed_answer(works) { return start.day }
+  day_at(try @sheet.first_answered_at(works), start.day)
 }
 
 view VisitForm(venue_id: Text, list: Checklist) {
   var visit = unsaved.restored<Visit>("visit {venue_id}") else Visit {}
   live works = list.works.map(listed)
-  live answers = answers_for(@works, @visit.sheet.marks)
+  live is_blank = @visit.sheet.count_answered(@works) == 0
   live flags = list.flags
 
   task note_start {
-    restart on @answers.is_empty()
+    restart on @is_blank
 
-    if @answers.is_empty() {
+    if @is_blank {
       @visit.start = none
     } else if @visit.start is none {
       @visit.start = Start { day: day_at(Clock.now(), list.today), flags: @flags }
@@ -81,8 +81,11 @@ view VisitForm(venue_id: Text, list: Checklist) {
 
   <unsaved.Keep name="visit {venue_id}" value={@visit}/>
   <EarlierAnswers
-    sheet={edit @visit.sheet}
-    on.saved={if @answers.is_empty() { @visit.typed_day = none }}
+    sheet={@visit.sheet}
+    on.found={
+      @visit.sheet.take_off(value)
+      if @is_blank { @visit.typed_day = none }
+    }
   />
   if list.works.is_empty() {
     <p class="empty">{translate("There are no paintings here at the moment.")}</p>
@@ -95,8 +98,8 @@ view VisitForm(venue_id: Text, list: Checklist) {
     on.submit={
       // allow(unchecked-edit): The start's flags outlast a reload, and `deciding_on`'s wouldn't.
       seen = Seen.of(@visit.start?.flags else @flags)
-      @visit.sheet.note_sending(@answers)
-      await Server.visits.record(venue_id, seen, @answers, form) catch e {
+      given = @visit.sheet.hand_in(@works)
+      await Server.visits.record(venue_id, seen, given, form) catch e {
         // They're being told of the change, so the next press goes through.
         if e.code == "changed_elsewhere" and edit @visit.start is some(start) {
           start.flags = @flags
@@ -127,18 +130,14 @@ view VisitForm(venue_id: Text, list: Checklist) {
           painter={work.painter}
           details={work.details}
           photo_version={work.photo_version}
-          marks={edit @visit.sheet.marks}
+          sheet={edit @visit.sheet}
         >
           view label(spot) { {words.finding(spot)} }
           if work.stay is some(stay) { <WhatIsKnown stay={stay}/> }
         </ChecklistRow>
       }
     </ul>
-    <ChecklistFooter
-      answered={@answers.size}
-      total={list.works.size}
-      submit={translate("Save the visit")}
-    />
+    <ChecklistFooter sheet={@visit.sheet} works={@works} submit={translate("Save the visit")}/>
   </form>
 }
 
