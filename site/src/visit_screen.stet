@@ -1,19 +1,17 @@
 // Where a member records what they saw at a venue.
 import calls { Seen }
-import json { Json }
-import locale
 import messages { translate }
 import router
-import time { Date }
 import widgets/toasts
 import ../../src/visits { Checklist }
-import ../../src/works { Revision, ShownStay, ShownWork }
+import ../../src/works { ShownStay, ShownWork }
 import ./checklist { ChecklistFooter, ChecklistRow, EarlierAnswers }
 import ./flag_parts { reading_of }
 import ./forms { Field }
 import ./layout { Shell }
-import ./sheet { Listed, Sheet }
+import ./sheet { Listed }
 import ./unsaved
+import ./visit { Visit }
 import ./words
 import ./work_parts { Badges }
 
@@ -41,52 +39,20 @@ view VisitScreen(id: Text) at "/venues/{id}/visit" in Shell {
   <VisitForm venue_id={id} list={@list}/>
 }
 
-// A checklist may be opened the night before a visit, and saved the morning after it. So the visit
-// goes by how things stood at its first answer.
-data Start { day: Date, flags: List<Revision> }
-
-data Visit { sheet: Sheet = Sheet {}, typed_day: Date? = none, start: Start? = none }
-
-Visit is Json
-
-// If an answer has gone with its stay, those that are left may be from a later day.
-fn Visit.first_day(self, works: [Listed]) -> Date? {
-  start = try @start
-  if not @sheet.has_lapsed_answer(works) { return start.day }
-  day_at(try @sheet.first_answered_at(works), start.day)
-}
-
 view VisitForm(venue_id: Text, list: Checklist) {
   var visit = unsaved.restored<Visit>("visit {venue_id}") else Visit {}
   live works = list.works.map(listed)
   live is_blank = @visit.sheet.count_answered(@works) == 0
   live flags = list.flags
 
-  task note_start {
-    restart on @is_blank
+  task follow_list {
+    restart on @is_blank, @works.is_empty()
 
-    if @is_blank {
-      @visit.start = none
-    } else if @visit.start is none {
-      @visit.start = Start { day: day_at(Clock.now(), list.today), flags: @flags }
-    }
-  }
-
-  // A day that was typed for one visit isn't the next one's.
-  task forget_day {
-    run while list.works.is_empty()
-
-    @visit.typed_day = none
+    @visit.follow(@works, list, Clock.now())
   }
 
   <unsaved.Keep name="visit {venue_id}" value={@visit}/>
-  <EarlierAnswers
-    sheet={@visit.sheet}
-    on.found={
-      @visit.sheet.take_off(value)
-      if @is_blank { @visit.typed_day = none }
-    }
-  />
+  <EarlierAnswers sheet={@visit.sheet} on.found={@visit.take_off(value, @works)}/>
   if list.works.is_empty() {
     <p class="empty">{translate("There are no paintings here at the moment.")}</p>
     return
@@ -100,11 +66,7 @@ view VisitForm(venue_id: Text, list: Checklist) {
       seen = Seen.of(@visit.start?.flags else @flags)
       given = @visit.sheet.hand_in(@works)
       await Server.visits.record(venue_id, seen, given, form) catch e {
-        // They're being told of the change, so the next press goes through.
-        if e.code == "changed_elsewhere" and edit @visit.start is some(start) {
-          start.flags = @flags
-        }
-
+        if e.code == "changed_elsewhere" { @visit.accept_flags(@flags) }
         fail e
       }
 
@@ -118,7 +80,7 @@ view VisitForm(venue_id: Text, list: Checklist) {
         label={translate("Day of your visit")}
         name="day"
         type="date"
-        value={@visit.typed_day else @visit.first_day(@works) else list.today}
+        value={@visit.day(@works, list.today)}
         on.input={@visit.typed_day = value}
         required
       />
@@ -139,11 +101,6 @@ view VisitForm(venue_id: Text, list: Checklist) {
     </ul>
     <ChecklistFooter sheet={@visit.sheet} works={@works} submit={translate("Save the visit")}/>
   </form>
-}
-
-// With no signal, the server's last word on the day may be out of date.
-fn day_at(moment: Moment, last_heard: Date) -> Date {
-  max(last_heard, locale.local_date(moment, "America/Port-au-Prince") else last_heard)
 }
 
 fn listed(work: ShownWork) -> Listed {
