@@ -3,9 +3,9 @@ import calls { Seen }
 import messages { translate }
 import ../../src/money { Money }
 import ../../src/sales
-import ../../src/works { Offer, Revision, ShownSale }
+import ../../src/works { Revision, ShownSale }
 import ./forms { Field, FormButtons, FormDialog }
-import ./moving_forms { TermsFields }
+import ./terms_fields { TermsFields }
 import ./words
 
 table Say         | text: Literal? {
@@ -65,13 +65,7 @@ view MoneyDialog(chosen: Task, sale: ShownSale, seen: Seen<Revision>, on.close) 
         <p>{credit_name(sale, number)}</p>
       } else if chosen is :correcting {
         terms = sale.terms
-        <TermsFields
-          offer={Offer {
-            price: terms.price,
-            currency: terms.currency,
-            commission: terms.commission,
-          }}
-        />
+        <TermsFields price={terms.price} currency={terms.currency} commission={terms.commission}/>
       } else {
         <p>{say(:owed(words.amount(sale.owed, sale.terms.currency)))}</p>
       }

@@ -6,8 +6,9 @@ import ../../src/painting { Outcome }
 import ../../src/sales
 import ../../src/studio
 import ../../src/venues
-import ../../src/works { Offer, Revision, WorkPage }
-import ./forms { CurrencyField, Field, FormButtons, FormDialog }
+import ../../src/works { Revision, WorkPage }
+import ./forms { Field, FormButtons, FormDialog }
+import ./terms_fields { TermsFields }
 import ./venue_forms { VenueOptions }
 import ./words
 
@@ -78,37 +79,13 @@ pub view SettleDialog(page: WorkPage, seen: Seen<Revision>, on.close) {
         }
       </fieldset>
       if @offer is some(offer) {
-        <TermsFields offer={offer}/>
+        <TermsFields price={offer.price} currency={offer.currency} commission={offer.commission}/>
         <label><input type="checkbox" name="is_paid"/>{translate("Already paid")}</label>
       }
       <Field label={translate("Note for members (optional)")} name="note"/>
       <FormButtons on.cancel={on.close()}/>
     </form>
   </FormDialog>
-}
-
-// The fields follow the offer only until one of them is typed in.
-pub view TermsFields(offer: Offer) {
-  var begun_from: Offer? = none
-  live shown = @begun_from else offer
-
-  <div class="field-pair" on.input={@begun_from = @shown}>
-    <Field
-      label={translate("Sale price")}
-      name="price"
-      inputmode="numeric"
-      value={@shown.price}
-      required
-    />
-    <CurrencyField name="currency" value={@shown.currency}/>
-    <Field
-      label={translate("Commission (%)")}
-      name="commission"
-      inputmode="numeric"
-      value={@shown.commission}
-      required
-    />
-  </div>
 }
 
 fn choice(outcome: Outcome) -> Text {
