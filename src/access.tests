@@ -1,18 +1,21 @@
 import server/access_test { Customer }
 import server/scenarios { Reply, TestClient, anonymous }
 import server/two_worlds
-import ./account { signed_in }
-import ./answers { answer_by }
-import ./confirmations { Cast, confirm_as, market_at_hotel }
 import ./main { play }
-import ./people { Position, invited, person_named }
-import ./photos { photograph, stripes }
-import ./sales { correct_as, gourdes, pay_as, sell, take_back_as, write_off_as }
-import ./stay { Spot, findings }
-import ./studio { days_ago, hang, settle_as }
-import ./venues { add_venue }
-import ./visits { observe_as }
+import ./people { Position }
+import ./sales
+import ./stay { Spot }
+import ./studio
+import ./visits
 import ./works { Revision }
+import ./helpers/acts {
+  add_venue, answer_by, confirm_as, correct_as, hang, observe_as, pay_as, photograph, sell,
+  settle_as, take_back_as, write_off_as,
+}
+import ./helpers/casts { Cast, market_at_hotel }
+import ./helpers/days { days_ago }
+import ./helpers/samples { findings, gourdes, stripes }
+import ./helpers/users { invited, person_named, signed_in }
 
 // This fails if one venue's contact can see or change what's at another, or use what's only for
 // members, or if a member can use what's only for coordinators. It finds each export by itself.

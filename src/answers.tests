@@ -1,23 +1,14 @@
 import tasks
-import server/scenarios { TestClient, kill, start }
+import server/scenarios { kill, start }
 import ./answers
-import ./confirmations { Cast, market_at_hotel }
+import ./confirmations
 import ./main { play }
-import ./studio { days_ago, hang, page_of, settle_as, stay_of }
-import ./visits { visit_as }
-import ./works
+import ./studio
+import ./helpers/acts { answer_by, hang, page_of, settle_as, stay_of, visit_as }
+import ./helpers/casts { Cast, market_at_hotel }
+import ./helpers/days { days_ago }
 
 with scenarios
-
-// A new answer about the work's present stay, if that's one that this member or contact can see.
-pub fn answer_by(someone: TestClient, painting_id: Str, spot: Spot, note: Str = "") -> Answer {
-  stay_id = someone.send(Server.works.one(painting_id)).work.stay?.id catch _ {
-    consigned = someone.send(Server.confirmations.consignment()).works catch _ { [] }
-    consigned.first_where(it => it.id == painting_id)?.stay_id
-  }
-
-  Answer { id: Random.below(1 << 53), painting_id, stay_id: stay_id else "", spot, note }
-}
 
 fn Cast.send(self, answers: List<Answer>, is_visit: Bool) {
   if is_visit {

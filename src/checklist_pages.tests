@@ -2,12 +2,15 @@
 import test_server
 import test_tabs { BrowserTab, css, in_row }
 import server/scenarios { TestClient, checkpoint, wait }
-import ./confirmations { Cast, market_at_hotel }
 import ./main { play }
 import ./painting { Event, Outcome }
-import ./people { invited }
-import ./stay { Spot, march, sold_for }
-import ./studio { days_ago, hang, page_of, settle_as, skip_to_march, stay_of }
+import ./stay { Spot }
+import ./studio
+import ./helpers/acts { hang, page_of, settle_as, stay_of }
+import ./helpers/casts { Cast, market_at_hotel }
+import ./helpers/days { days_ago, march, skip_to_march }
+import ./helpers/samples { sold_for }
+import ./helpers/users { invited }
 
 with scenarios, test_tabs
 

@@ -1,26 +1,10 @@
-import server/scenarios { TestClient }
-import ./answers { answer_by }
+import server/scenarios
 import ./main { play }
-import ./people { invited }
-import ./stay { Spot }
-import ./studio { days_ago, hang, settle_as, stay_of }
-import ./venues { add_venue }
+import ./helpers/acts { add_venue, answer_by, confirm_as, hang, settle_as, stay_of }
+import ./helpers/casts { Cast, market_at_hotel }
+import ./helpers/days { days_ago }
 
 with scenarios
-
-pub fn confirm_as(contact: TestClient, painting_id: Str, spot: Spot) {
-  contact.send(Server.confirmations.send([answer_by(contact, painting_id, spot)]))
-}
-
-// Ann has left "Market" at the hotel, whose contact is Hal.
-pub data Cast { ann: TestClient, hal: TestClient, hotel: Text, market: Text }
-
-pub fn market_at_hotel(days_there: Int = 10) -> Cast {
-  ann = invited("Ann")
-  hotel = add_venue(ann, "Hotel")
-  market = hang(ann, "Market", hotel, days_there)
-  Cast { ann, hal: invited("Hal", :contact, hotel), hotel, market }
-}
 
 test "a confirmation resets no days, and clears no flag" {
   play(() => {

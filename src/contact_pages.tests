@@ -1,12 +1,14 @@
 // What a venue's contact sees and does.
 import test_tabs { css, in_row }
 import server/scenarios { becomes_true, wait }
-import ./confirmations { Cast, confirm_as, market_at_hotel }
-import ./cooperative { Cooperative }
 import ./main { play }
-import ./people { invited }
-import ./stay { march, sold_for }
-import ./studio { hang, page_of, settle_as, skip_to_march, stay_of }
+import ./studio
+import ./helpers/acts { confirm_as, hang, page_of, settle_as, stay_of }
+import ./helpers/casts { Cast, market_at_hotel }
+import ./helpers/cooperative { Cooperative }
+import ./helpers/days { march, skip_to_march }
+import ./helpers/samples { sold_for }
+import ./helpers/users { invited }
 
 with scenarios, test_tabs
 

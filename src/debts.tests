@@ -1,31 +1,18 @@
 import calls { Seen }
 import server/scenarios { TestClient }
-import ./confirmations { Cast, market_at_hotel }
+import ./confirmations
 import ./main { play }
-import ./people { invited }
-import ./sales {
-  correct_as, dollars, gourdes, pay_as, sell, sold_at_hotel, take_back_as, write_off_as,
+import ./sales
+import ./studio
+import ./helpers/acts {
+  add_venue, correct_as, hang, page_of, pay_as, sell, settle_as, take_back_as, write_off_as,
 }
-import ./stay { march }
-import ./studio { days_ago, hang, page_of, settle_as, skip_to_march }
-import ./venues { add_venue }
+import ./helpers/casts { Cast, market_at_hotel, sold_at_hotel, three_sales }
+import ./helpers/days { days_ago, march, skip_to_march }
+import ./helpers/samples { dollars, gourdes }
+import ./helpers/users { invited }
 
 with scenarios
-
-// On March 12 the hotel has three unpaid sales, which weren't made in the order of their titles, or
-// of when their works were added. Returns Bo too.
-pub fn three_sales() -> (Cast, TestClient) {
-  (cast, bo) = (market_at_hotel(), invited("Bo"))
-  (drums, rara) = (hang(bo, "Drums", cast.hotel, 1), hang(cast.ann, "Rara", cast.hotel, 1))
-  skip_to_march(2)
-  sell(cast.ann, rara, gourdes(10_000, 30), "The manager is slow")
-  skip_to_march(3)
-  sell(bo, drums, gourdes(999, 10))
-  skip_to_march(4)
-  sell(cast.ann, cast.market, dollars(300, 30))
-  skip_to_march(12)
-  (cast, bo)
-}
 
 fn debtors_of(member: TestClient) -> List<(Text, Int, Int)> {
   member.send(Server.debts.debtors())

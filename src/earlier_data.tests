@@ -10,19 +10,22 @@
 import test_tabs
 import time { Date }
 import server/scenarios { TestClient, anonymous, checkpoint, kill, start }
-import ./account { mailed_code, signed_in }
-import ./answers { answer_by }
-import ./confirmations { confirm_as }
+import ./confirmations
 import ./debts
 import ./main { play_with_files }
 import ./money { Money }
 import ./reset
-import ./sales { correct_as, gourdes, sale_of, set_price }
-import ./stay { Spot, march, sold_for }
-import ./studio { page_of, settle_as, stay_of }
-import ./venues { add_venue, correct_venue, twin_refusal }
-import ./visits { observe_as }
+import ./stay { Spot }
+import ./studio
+import ./venues
 import ./works
+import ./helpers/acts {
+  add_venue, answer_by, confirm_as, correct_as, correct_venue, observe_as, page_of, sale_of,
+  set_price, settle_as, stay_of,
+}
+import ./helpers/days { march }
+import ./helpers/samples { gourdes, sold_for, twin_refusal }
+import ./helpers/users { mailed_code, signed_in }
 
 with scenarios
 

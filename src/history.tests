@@ -1,14 +1,15 @@
 import test_tabs { css }
 import server/scenarios { TestClient }
-import ./confirmations { Cast, confirm_as, market_at_hotel }
 import ./main { play }
 import ./painting { Details, Outcome }
-import ./people { invited }
-import ./stay { Finding, Spot }
-import ./studio { days_ago, page_of, seen_elsewhere, settle_as, stay_of }
-import ./venues { add_venue }
-import ./visits { observe_as }
+import ./stay { Spot }
+import ./studio
 import ./works { WorkPage }
+import ./helpers/acts { add_venue, confirm_as, observe_as, page_of, settle_as, stay_of }
+import ./helpers/casts { Cast, market_at_hotel }
+import ./helpers/days { days_ago }
+import ./helpers/samples { Finding, seen_elsewhere }
+import ./helpers/users { invited }
 
 with scenarios
 

@@ -1,11 +1,8 @@
 import test_tabs { css, open_tab }
 import server/scenarios
-import ./confirmations { Cast, confirm_as, market_at_hotel }
 import ./main { play }
-import ./sales { pay_as, sold_at_hotel }
-import ./studio { settle_as }
-import ./venues { add_venue }
-import ./visits { observe_as }
+import ./helpers/acts { add_venue, confirm_as, observe_as, pay_as, settle_as }
+import ./helpers/casts { Cast, market_at_hotel, sold_at_hotel }
 
 with scenarios, test_tabs
 

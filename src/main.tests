@@ -1,6 +1,6 @@
 // Scenes run the real main on a simulated network, disk and clock.
 import server/scenarios
-import ./cooperative { Cooperative }  // so that stet eval has it
+import ./helpers/cooperative { Cooperative }  // so that stet eval has it
 
 // Starts the server and runs a scene. stet eval looks for a function with just this parameter.
 pub fn play(scene: fn()) { play_with_files([], scene) }

@@ -1,15 +1,18 @@
 import calls { Seen }
 import tasks
 import server/scenarios { Checkpoint, checkpoint, kill, start, wait }
-import ./account { signed_in }
-import ./answers { answer_by }
-import ./confirmations { Cast, confirm_as, market_at_hotel }
+import ./confirmations
 import ./main { play }
-import ./people { Position, invited, person_named }
-import ./stay { Finding, Spot, march, sold_for }
-import ./studio { days_ago, hang, settle_as, skip_to_march, stay_of }
-import ./venues { add_venue }
-import ./visits { closed_on_march_6, observe_as, observe_on }
+import ./people { Position }
+import ./stay { Spot }
+import ./visits
+import ./helpers/acts {
+  add_venue, answer_by, confirm_as, hang, observe_as, observe_on, settle_as, stay_of,
+}
+import ./helpers/casts { Cast, closed_on_march_6, market_at_hotel }
+import ./helpers/days { days_ago, march, skip_to_march }
+import ./helpers/samples { Finding, sold_for }
+import ./helpers/users { invited, person_named, signed_in }
 
 with scenarios
 

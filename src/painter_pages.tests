@@ -1,13 +1,11 @@
 // What painters see and do. cooperative.tests has the data that the figures were worked out from.
 import test_tabs { css, in_row }
 import server/scenarios { becomes_true, wait }
-import ./confirmations { Cast, confirm_as, market_at_hotel }
-import ./cooperative { Cooperative }
 import ./main { play }
-import ./people { invited }
-import ./studio { settle_as }
-import ./venues { add_venue }
-import ./visits { observe_as }
+import ./helpers/acts { add_venue, confirm_as, observe_as, settle_as }
+import ./helpers/casts { Cast, market_at_hotel }
+import ./helpers/cooperative { Cooperative }
+import ./helpers/users { invited }
 
 with scenarios, test_tabs
 

@@ -1,32 +1,16 @@
 import test_tabs { css }
-import server/scenarios { TestClient, anonymous, checkpoint }
-import ./account { mailed_code, signed_in }
-import ./confirmations { Cast, confirm_as, market_at_hotel }
+import server/scenarios { anonymous, checkpoint }
+import ./confirmations
 import ./main { play }
 import ./people
 import ./reset
-import ./studio { hang }
-import ./venues { add_venue }
+import ./venues
 import ./works
+import ./helpers/acts { add_venue, confirm_as, hang }
+import ./helpers/casts { Cast, market_at_hotel }
+import ./helpers/users { invited, mailed_code, person_named, signed_in }
 
 with scenarios
-
-// Returns someone whom the first coordinator has invited.
-pub fn invited(name: Str, role: Role = :member, venue_id: Text? = none) -> TestClient {
-  (admin, since) = (signed_in("admin"), checkpoint())
-  admin.send(Server.people.invite(name, "{name.lower_ascii()}@example.com", Position {
-    role,
-    venue_id,
-  }))
-
-  anonymous().send(Server.reset.set_password(mailed_code(name, since), "a-password"))
-  signed_in(name)
-}
-
-pub fn person_named(name: Str) -> Person {
-  everyone = signed_in("admin").send(Server.people.list())
-  everyone.first_where(it => it.name == name) else panic("not listed")
-}
 
 test "a coordinator invites a contact, makes them a member, and disables them" with test_tabs {
   play(() => {

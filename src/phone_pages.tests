@@ -1,16 +1,14 @@
 // The page on a phone that's 320 pixels wide, in each language. These run in Chromium.
 import test_tabs { BoundingBox, BrowserTab, css }
 import server/scenarios { TestClient, becomes_true }
-import ./account { sign_in_by_form }
-import ./confirmations { Cast, confirm_as, market_at_hotel }
+import ./main { play }
 import ./painting { Details }
 import ./people
-import ./people { invited, person_named }
-import ./stay { sold_for }
-import ./studio { hang }
-import ./venues { add_venue }
-import ./main { play }
-import ./sales { gourdes, pay_as, sell }
+import ./studio
+import ./helpers/acts { add_venue, confirm_as, hang, pay_as, sell }
+import ./helpers/casts { Cast, market_at_hotel }
+import ./helpers/samples { gourdes, sold_for }
+import ./helpers/users { invited, person_named, sign_in_by_form }
 
 with scenarios, test_tabs
 

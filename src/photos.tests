@@ -1,24 +1,12 @@
 import test_tabs { css }
-import server/scenarios { TestClient, anonymous, becomes_true }
-import ./confirmations { Cast, market_at_hotel }
+import server/scenarios { anonymous, becomes_true }
 import ./main { play }
-import ./people { invited }
-import ./studio { settle_as }
-import ./venues { add_venue }
+import ./helpers/acts { add_venue, photograph, settle_as }
+import ./helpers/casts { Cast, market_at_hotel }
+import ./helpers/samples { stripes }
+import ./helpers/users { invited }
 
 with scenarios
-
-pub const stripes: [u8] = embed "../test/stripes.png"
-
-pub fn photograph(painter: TestClient, id: Str, bytes: [u8] = stripes) {
-  upload = calls.Upload<3_000_000> {
-    client_file_name: "a.png",
-    client_content_type: "image/png",
-    bytes,
-  }
-
-  painter.send(Server.photos.set(id, upload))
-}
 
 test "a photo is for members, and for the venue while the work is there" {
   play(() => {

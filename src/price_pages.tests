@@ -1,17 +1,16 @@
 // A price that's typed keeps what stood beside it, whatever changes elsewhere meanwhile.
 import calls { Edit }
-import test_tabs { BrowserTab, css, in_row }
+import test_tabs { BrowserTab, css }
 import server/scenarios { TestClient, wait }
-import ./confirmations { Cast, confirm_as, market_at_hotel }
 import ./main { play }
 import ./money { Amount, Currency }
 import ./painting { Details }
-import ./people { invited }
 import ./sale { Terms }
-import ./sales { correct_as, dollars, gourdes, sale_of, sell, sold_for_10_000 }
-import ./stay { sold_for }
-import ./studio { page_of, stay_of }
-import ./venues { correct_venue }
+import ./studio
+import ./helpers/acts { confirm_as, correct_as, correct_venue, page_of, sale_of, sell }
+import ./helpers/casts { Cast, market_at_hotel, sold_for_10_000 }
+import ./helpers/samples { dollars, gourdes, sold_for }
+import ./helpers/users { invited }
 
 with scenarios, test_tabs
 

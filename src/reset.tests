@@ -1,8 +1,9 @@
 import test_tabs { css, open_tab }
 import server/scenarios { anonymous, checkpoint }
-import ./account { mailed_code, sign_in_by_form, signed_in }
+import ./account
 import ./main { play }
-import ./people { Position, invited }
+import ./people { Position }
+import ./helpers/users { invited, mailed_code, sign_in_by_form, signed_in }
 
 test "a mailed link replaces a forgotten password, and works once" with scenarios, test_tabs {
   play(() => {

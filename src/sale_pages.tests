@@ -1,19 +1,18 @@
 // Sales on the page, from a venue's report to the last payment.
 import test_tabs { css, in_row }
 import server/scenarios
-import ./confirmations { Cast, confirm_as, market_at_hotel }
-import ./debts { three_sales }
 import ./main { play }
 import ./painting { Outcome }
-import ./people { invited }
-import ./sales {
-  correct_as, dollars, gourdes, pay_as, sale_of, sell, set_price, sold_at_hotel, sold_for_10_000,
-  take_back_as,
+import ./helpers/acts {
+  add_venue, confirm_as, correct_as, correct_venue, hang, observe_on, page_of, pay_as, sale_of,
+  sell, set_price, settle_as, take_back_as,
 }
-import ./stay { sold_for }
-import ./studio { hang, page_of, settle_as, skip_to_march }
-import ./venues { add_venue, correct_venue, reported_sold_on_march_10 }
-import ./visits { observe_on }
+import ./helpers/casts {
+  Cast, market_at_hotel, reported_sold_on_march_10, sold_at_hotel, sold_for_10_000, three_sales,
+}
+import ./helpers/days { skip_to_march }
+import ./helpers/samples { dollars, gourdes, sold_for }
+import ./helpers/users { invited }
 
 with scenarios, test_tabs
 

@@ -1,57 +1,19 @@
-import calls { Edit }
+import calls
 import tasks
 import server/scenarios { TestClient }
-import ./account { signed_in }
-import ./confirmations { Cast, confirm_as, market_at_hotel }
 import ./main { play }
-import ./money { Percent }
-import ./painting { Details }
-import ./people { invited }
-import ./stay { march, sold_for }
-import ./studio { days_ago, page_of, settle_as, skip_to_march }
-import ./venues { correct_venue }
-import ./works { Offer, ShownSale }
+import ./venues
+import ./works { Offer }
+import ./helpers/acts {
+  confirm_as, correct_as, correct_venue, page_of, pay_as, revision, sale_of, sell, set_price,
+  settle_as, take_back_as, write_off_as,
+}
+import ./helpers/casts { Cast, market_at_hotel, sold_at_hotel, sold_for_10_000 }
+import ./helpers/days { days_ago, march, skip_to_march }
+import ./helpers/samples { dollars, gourdes, sold_for }
+import ./helpers/users { invited, signed_in }
 
 with scenarios
-
-pub fn gourdes(price: Amount, commission: Percent) -> Terms {
-  Terms { price, currency: :gourdes, commission }
-}
-
-pub fn dollars(price: Amount, commission: Percent) -> Terms {
-  Terms { price, currency: :dollars, commission }
-}
-
-fn revision(member: TestClient, id: Str) -> Seen<Revision> { Seen.of(page_of(member, id).revision) }
-
-pub fn sell(painter: TestClient, id: Str, terms: Terms, note: Str = "") {
-  painter.send(Server.sales.record(revision(painter, id), terms, note: note))
-}
-
-pub fn correct_as(member: TestClient, id: Str, terms: Terms, note: Str = "") {
-  member.send(Server.sales.correct(revision(member, id), terms, note))
-}
-
-pub fn pay_as(member: TestClient, id: Str, amount: Amount, note: Str = "") {
-  member.send(Server.sales.pay(revision(member, id), amount, note))
-}
-
-pub fn write_off_as(member: TestClient, id: Str) {
-  member.send(Server.sales.write_off(revision(member, id)))
-}
-
-pub fn take_back_as(member: TestClient, id: Str, number: Int) {
-  member.send(Server.sales.take_back(revision(member, id), number))
-}
-
-pub fn sale_of(member: TestClient, id: Str) -> ShownSale {
-  page_of(member, id).sale else panic("it has no sale")
-}
-
-pub fn set_price(painter: TestClient, id: Str, price: Amount) {
-  details = page_of(painter, id).work.details
-  _ = painter.send(Server.studio.describe(id, Edit.of(details, Details { ..details, price })))
-}
 
 test "the form offers the venue's price only while “sold” is its latest word" {
   play(() => {
@@ -103,13 +65,6 @@ test "a sale at a venue needs its terms and its painter, and one from home has n
     settle_as(ann, market, :sold)
     expect page_of(ann, market).work.status is :sold and page_of(ann, market).sale is none
   })
-}
-
-// The hotel owes Ann 10,504 gourdes for Market.
-pub fn sold_at_hotel() -> Cast {
-  cast = market_at_hotel()
-  sell(cast.ann, cast.market, gourdes(15_005, 30))
-  cast
 }
 
 // What's paid, written off and owed.
@@ -218,14 +173,6 @@ test "a paid sale is saved whole and once, even if the server crashes or its dis
     same_call.send(selling)
     expect page_of(ann, market).history.size == 3 and balance(ann, market) == (3_500, 0, 0)
   })
-}
-
-// The hotel's commission is 30%, and it owes Ann 7,000 gourdes for Market.
-pub fn sold_for_10_000() -> Cast {
-  cast = market_at_hotel()
-  _ = correct_venue(cast.ann, cast.hotel, it => it.commission = 30)
-  sell(cast.ann, cast.market, gourdes(10_000, 30))
-  cast
 }
 
 test "a correction works the share out again, and leaves the payments and the venue as they were" {

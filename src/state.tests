@@ -6,9 +6,10 @@ import server/backend_uploads { SavedFile }
 import ./money { Amount, Money }
 import ./painting { Details, Event, Photo, Title, Whereabouts }
 import ./sale { CreditKind, Sale, Terms }
-import ./sales { dollars, gourdes }
-import ./stay { Flag, Stay, march, report, sold_for }
+import ./stay { Flag, Stay }
 import ./venue { VenueDetails }
+import ./helpers/days { march }
+import ./helpers/samples { dollars, gourdes, report, sold_for }
 
 const hotel = Venue { details: VenueDetails { name: "Hotel", town: "Jacmel" } }
 

@@ -1,21 +1,7 @@
 import ./flags
-import ./money { Amount, Currency }
 import ./painting { Entry, Event, Whereabouts }
-
-pub fn march(day: Int) -> Date { Date.of(2027, 3, day) else panic("March has no such day") }
-
-pub fn report(spot: Spot, day: Int, author_id: Str = "someone") -> Report {
-  Report { spot, day: march(day), author_id }
-}
-
-// What a member can answer. Their "sold" is refused, which visits.tests has a test of.
-pub type Finding = Spot where it is not :sold(_)
-
-pub const findings: List<Spot> = [:on_wall, :in_storage, :gone]
-
-pub fn sold_for(amount: Amount, currency: Currency = :gourdes) -> Spot {
-  :sold(Money { amount, currency })
-}
+import ./helpers/days { march }
+import ./helpers/samples { Finding, findings, report, sold_for }
 
 fn new_stay() -> Stay { Stay("hotel", march(1)) }
 

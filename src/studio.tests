@@ -1,51 +1,13 @@
 import server/scenarios { TestClient, kill, start }
-import ./account { signed_in }
-import ./confirmations { Cast, confirm_as, market_at_hotel }
 import ./main { play }
 import ./painting { Title }
-import ./people { invited }
-import ./sale { Terms }
-import ./sales
-import ./stay { march }
-import ./venues { add_venue }
-import ./visits { observe_as }
-import ./works { ShownStay, WorkPage }
+import ./helpers/acts { add_venue, confirm_as, hang, observe_as, page_of, settle_as, stay_of }
+import ./helpers/casts { Cast, market_at_hotel }
+import ./helpers/days { days_ago }
+import ./helpers/samples { seen_elsewhere }
+import ./helpers/users { invited, signed_in }
 
 with scenarios
-
-// Every scene starts on March 1, 2027.
-pub fn days_ago(count: Int) -> Date {
-  Date.of(2027, 3, 1)?.plus_days(-count) else panic("out of range")
-}
-
-pub fn skip_to_march(day: Int) {
-  today = haiti.today(Clock.now())
-  scenarios.move_clock(24h * (march(day).day_number() - today.day_number()))
-}
-
-// Adds a painting that was left at a venue `days` ago, and returns its id.
-pub fn hang(painter: TestClient, title: Str, venue_id: Str, days: Int) -> Text {
-  id = painter.send(Server.studio.add(Details { title }))
-  painter.send(Server.studio.leave(id, venue_id, days_ago(days)))
-  id
-}
-
-pub fn page_of(member: TestClient, id: Str) -> WorkPage { member.send(Server.works.one(id)) }
-
-pub fn stay_of(member: TestClient, id: Str) -> ShownStay {
-  page_of(member, id).work.stay else panic("it isn't at a venue")
-}
-
-// A sale at a venue is for 1,000 gourdes, at 10%.
-pub fn settle_as(member: TestClient, id: Str, outcome: Outcome, note: Str = "") {
-  page = page_of(member, id)
-  if outcome is :sold and page.work.status is :at_venue {
-    terms = Terms { price: 1_000, currency: :gourdes, commission: 10 }
-    member.send(Server.sales.record(Seen.of(page.revision), terms, note: note))
-  } else {
-    member.send(Server.studio.settle(Seen.of(page.revision), outcome, note))
-  }
-}
 
 test "a work is at one venue at a time, and keeps its history when it moves" {
   play(() => {
@@ -88,10 +50,6 @@ test "a work can be left from the first day of 1990" {
     ann.send(Server.studio.leave(id, hotel, Date { year: 1990, month: 1, day: 1 }))
     expect stay_of(ann, id).days_unseen == 13_573
   })
-}
-
-pub fn seen_elsewhere(venue: Str, day: Date) -> Text {
-  "A member saw this work at {venue} on {day}. Choose that day or a later one."
 }
 
 test "a work can't be left on a day before a member saw it at another venue" {

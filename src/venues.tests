@@ -1,34 +1,17 @@
 import test_tabs { css }
 import unicode
 import server/scenarios { TestClient }
-import ./confirmations { Cast, confirm_as, market_at_hotel }
 import ./debts
-import ./stay { sold_for }
-import ./studio { hang, settle_as, skip_to_march, stay_of }
-import ./visits { observe_as, observe_on }
 import ./main { play }
-import ./people { invited }
+import ./helpers/acts {
+  add_venue, confirm_as, correct_venue, hang, observe_as, observe_on, settle_as, stay_of,
+}
+import ./helpers/casts { Cast, market_at_hotel, reported_sold_on_march_10 }
+import ./helpers/days { skip_to_march }
+import ./helpers/samples { sold_for, twin_refusal }
+import ./helpers/users { invited }
 
 with scenarios
-
-pub fn add_venue(member: TestClient, name: Str, town: Str = "Jacmel") -> Text {
-  member.send(Server.venues.add(VenueDetails { name, town }))
-}
-
-// Returns the venue's details as they're shown afterwards.
-pub fn correct_venue(
-  member: TestClient,
-  id: Str,
-  make_edit: fn(edit VenueDetails),
-) -> VenueDetails {
-  shown = member.send(Server.venues.one(id)).details
-  var typed = copy shown
-  make_edit(edit typed)
-  _ = member.send(Server.venues.correct(id, Edit.of(shown, typed)))
-  member.send(Server.venues.one(id)).details
-}
-
-pub const twin_refusal = "That town already has a venue with this name."
 
 test "a member adds a venue, but not the same one twice" with test_tabs {
   play(() => {
@@ -206,17 +189,6 @@ test "closing that matter leaves the venue first, until it takes back its word" 
     confirm_as(hal, market, :on_wall)
     expect plan_of(ann) == [("Shop", 60), ("Hotel", 9)]
   })
-}
-
-// On March 10 the shop's work has 60 days unseen, and the hotel says that Market is sold. Ann left
-// it there on March 1, and Bo saw it on March 4.
-pub fn reported_sold_on_march_10() -> (Cast, TestClient) {
-  (cast, bo) = (market_at_hotel(days_there: 0), invited("Bo"))
-  _ = hang(cast.ann, "Harbor", add_venue(cast.ann, "Shop"), 51)
-  skip_to_march(10)
-  observe_on(bo, cast.market, :on_wall, 4)
-  confirm_as(cast.hal, cast.market, sold_for(15_005))
-  (cast, bo)
 }
 
 test "a reported sale sends nobody to its venue, until a member sees the work on a later day" {

@@ -1,14 +1,13 @@
 // Choosing a venue and visiting it. cooperative.tests has the data behind the figures.
 import test_tabs { css, in_row }
 import server/scenarios { wait }
-import ./account { sign_in_by_form, signed_in }
-import ./confirmations { Cast, confirm_as, market_at_hotel }
-import ./cooperative { Cooperative }
 import ./main { play }
-import ./people { invited, person_named }
-import ./studio { days_ago, hang, page_of, stay_of }
-import ./venues { add_venue }
-import ./visits { observe_as }
+import ./people
+import ./helpers/acts { add_venue, confirm_as, hang, observe_as, page_of, stay_of }
+import ./helpers/casts { Cast, market_at_hotel }
+import ./helpers/cooperative { Cooperative }
+import ./helpers/days { days_ago }
+import ./helpers/users { invited, person_named, sign_in_by_form, signed_in }
 
 with scenarios, test_tabs
 

@@ -1,31 +1,19 @@
 import tasks
-import server/scenarios { TestClient }
-import ./answers { answer_by }
-import ./confirmations { Cast, confirm_as, market_at_hotel }
+import server/scenarios
+import ./confirmations
 import ./main { play }
-import ./people { invited }
-import ./stay { Spot, march, sold_for }
-import ./studio { days_ago, hang, page_of, settle_as, skip_to_march, stay_of }
+import ./stay { Spot }
+import ./studio
 import ./works { ShownReport }
+import ./helpers/acts {
+  answer_by, confirm_as, hang, observe_as, observe_on, page_of, settle_as, stay_of,
+}
+import ./helpers/casts { Cast, closed_on_march_6, market_at_hotel }
+import ./helpers/days { days_ago, march, skip_to_march }
+import ./helpers/samples { sold_for }
+import ./helpers/users { invited }
 
 with scenarios
-
-// Records a visit that was made `days` before the scene began.
-pub fn visit_as(member: TestClient, venue_id: Str, answers: List<Answer>, days: Int = 0) {
-  seen = Seen.of(member.send(Server.visits.checklist(venue_id)).flags)
-  member.send(Server.visits.record(venue_id, seen, answers, days_ago(days)))
-}
-
-// The same, with just one answer.
-pub fn observe_as(member: TestClient, painting_id: Str, spot: Spot, days: Int = 0, note: Str = "") {
-  venue_id = stay_of(member, painting_id).venue_id
-  visit_as(member, venue_id, [answer_by(member, painting_id, spot, note)], days)
-}
-
-// The same, for a visit on a day in March.
-pub fn observe_on(member: TestClient, painting_id: Str, spot: Spot, day: Int) {
-  observe_as(member, painting_id, spot, 1 - day)
-}
 
 test "any member can find a missing work, but not with an older sighting" {
   play(() => {
@@ -80,16 +68,6 @@ test "only its painter closes the matter, which resets no days" {
     settle_as(ann, market, :accounted_for)
     expect stay_of(ann, market).days_unseen == 10 and stay_of(ann, market).flag is none
   })
-}
-
-// The work was left on March 1, and the hotel said on March 5 that it's gone.
-pub fn closed_on_march_6() -> Cast {
-  cast = market_at_hotel(days_there: 0)
-  skip_to_march(5)
-  confirm_as(cast.hal, cast.market, :gone)
-  skip_to_march(6)
-  settle_as(cast.ann, cast.market, :accounted_for)
-  cast
 }
 
 test "a “not found” from before the closing raises no flag, but one from its day does" {

@@ -13,14 +13,14 @@
 // Mirlande also has "Arbre de vie" at home, and has sold "Les pêcheurs" at the hotel, which
 // still owes her for it.
 import server/scenarios { TestClient }
-import ./confirmations { confirm_as }
-import ./money { Amount }
-import ./painting { Details }
-import ./people { invited }
-import ./studio { days_ago, settle_as }
-import ./venue { VenueDetails }
-import ./venues
-import ./visits { observe_as }
+import ../money { Amount }
+import ../painting { Details }
+import ../studio
+import ../venue { VenueDetails }
+import ../venues
+import ./acts { confirm_as, observe_as, settle_as }
+import ./days { days_ago }
+import ./users { invited }
 
 pub data Cooperative {
   mirlande: TestClient,
