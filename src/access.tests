@@ -13,7 +13,7 @@ import ./helpers/acts {
   settle_as, take_back_as, write_off_as,
 }
 import ./helpers/casts { Cast, market_at_hotel }
-import ./helpers/days { days_ago }
+import ./helpers/days { days_ago, today }
 import ./helpers/samples { findings, gourdes, stripes }
 import ./helpers/users { invited, person_named, signed_in }
 
@@ -95,7 +95,7 @@ test "a contact can't tell whether a work has been left at another venue" with s
     Cast { ann, hal, market, .. } = market_at_hotel()
     shop = add_venue(ann, "Shop")
     settle_as(ann, market, :returned)
-    leaving = Server.studio.leave(market, shop, days_ago(0))
+    leaving = Server.studio.leave(market, shop, today())
     _ = worlds.secretly(owner: ann, outsiders: [copy hal], () => ann.post_call(leaving))
     expect confirm_as(hal, market, :on_wall) fails _
     expect post_visit(hal, shop, market, :on_wall).status() == 403
@@ -129,7 +129,7 @@ test "a contact can't tell a sale's notes, how it was settled, or what another v
 
 fn post_visit(client: TestClient, venue_id: Str, painting_id: Str, spot: Spot) -> Reply {
   (seen, answer) = (calls.Seen.of(List<Revision>()), answer_by(client, painting_id, spot))
-  client.post_call(Server.visits.record(venue_id, seen, [answer], days_ago(0)))
+  client.post_call(Server.visits.record(venue_id, seen, [answer], today()))
 }
 
 // Tries each call about a sale, and returns their statuses.

@@ -2,7 +2,7 @@ import server/scenarios
 import ./main { play }
 import ./helpers/acts { add_venue, answer_by, confirm_as, hang, settle_as, stay_of }
 import ./helpers/casts { Cast, market_at_hotel }
-import ./helpers/days { days_ago }
+import ./helpers/days { today }
 
 with scenarios
 
@@ -12,7 +12,7 @@ test "a confirmation resets no days, and clears no flag" {
     confirm_as(hal, market, :gone)
     confirm_as(hal, market, :on_wall)
     shown = stay_of(ann, market)
-    expect shown.venue_word == ShownReport { spot: :on_wall, day: days_ago(0), author: "Hal" }
+    expect shown.venue_word == ShownReport { spot: :on_wall, day: today(), author: "Hal" }
     expect shown.days_unseen == 10 and shown.flag is not none
   })
 }

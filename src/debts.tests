@@ -8,7 +8,7 @@ import ./helpers/acts {
   add_venue, correct_as, hang, page_of, pay_as, sell, settle_as, take_back_as, write_off_as,
 }
 import ./helpers/casts { Cast, market_at_hotel, sold_at_hotel, three_sales }
-import ./helpers/days { days_ago, march, skip_to_march }
+import ./helpers/days { march, skip_to_march, today }
 import ./helpers/samples { dollars, gourdes }
 import ./helpers/users { invited }
 
@@ -94,7 +94,7 @@ test "a cancelled sale's venue owes nothing, and sees nothing of the work's next
     settle_as(ann, market, :returned)
     expect cast.listed().all(owed => owed.is_empty())
 
-    ann.send(Server.studio.leave(market, add_venue(ann, "Shop"), days_ago(0)))
+    ann.send(Server.studio.leave(market, add_venue(ann, "Shop"), today()))
     sell(ann, market, dollars(200, 25))
     expect debtors_of(ann) == [("Shop", 0, 150)]
     expect ann.send(Server.debts.owed_by(hotel)).sales.is_empty()
@@ -106,11 +106,12 @@ test "a cancelled sale's venue owes nothing, and sees nothing of the work's next
 test "a paid sale that's corrected upward is listed again, in its old place and with its old day" {
   play(() => {
     (Cast { ann, hotel, market, .. }, bo) = (market_at_hotel(), invited("Bo"))
+    drums = hang(bo, "Drums", hotel, 1)
     skip_to_march(2)
     seen = Seen.of(page_of(ann, market).revision)
     ann.send(Server.sales.record(seen, gourdes(5_000, 0), is_paid: true))
     skip_to_march(3)
-    sell(bo, hang(bo, "Drums", hotel, 1), gourdes(999, 10))
+    sell(bo, drums, gourdes(999, 10))
     skip_to_march(12)
     correct_as(ann, market, gourdes(6_000, 0))
     expect page_of(ann, market).sale?.paid == 5_000

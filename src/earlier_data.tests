@@ -8,14 +8,12 @@
 //                  Rara    Jan 1    gone, accounted for
 //                  Konbit  Jan 1    gone, accounted for, and then not found on January 2
 import test_tabs
-import time { Date }
 import server/scenarios { TestClient, anonymous, checkpoint, kill, start }
 import ./confirmations
 import ./debts
 import ./main { play_with_files }
 import ./money { Money }
 import ./reset
-import ./stay { Spot }
 import ./studio
 import ./venues
 import ./works
@@ -23,7 +21,7 @@ import ./helpers/acts {
   add_venue, answer_by, confirm_as, correct_as, correct_venue, observe_as, page_of, sale_of,
   set_price, settle_as, stay_of,
 }
-import ./helpers/days { march }
+import ./helpers/days { january, march }
 import ./helpers/samples { gourdes, sold_for, twin_refusal }
 import ./helpers/users { mailed_code, signed_in }
 
@@ -47,8 +45,6 @@ fn returning(name: Str) -> TestClient {
   anonymous().send(Server.reset.set_password(mailed_code(name, since), "a-password"))
   signed_in(name)
 }
-
-fn january(day: Int) -> Date { Date.of(2027, 1, day) else panic("January has no such day") }
 
 fn id_of(member: TestClient, title: Str) -> Text {
   member.send(Server.works.all()).first_where(it => it.details.title == title)?.id
@@ -100,22 +96,18 @@ test "twins that were saved earlier can be corrected in any way that makes no ne
 test "a closing that was saved earlier answers older news, and a flag that was saved stays" {
   play_on_earlier_data(ann => {
     (rara, konbit) = (id_of(ann, "Rara"), id_of(ann, "Konbit"))
-    observe_in_january(ann, rara, :gone, 7)
+    observe_as(ann, rara, :gone, january(7))
     expect stay_of(ann, rara).flag is none
 
-    observe_in_january(ann, konbit, :gone, 1)
+    observe_as(ann, konbit, :gone, january(1))
     expect stay_of(ann, konbit).flag?.since == january(2)
 
     // Once a sighting has answered the first report, the day comes from the history.
-    observe_in_january(ann, konbit, :gone, 9)
-    observe_in_january(ann, konbit, :on_wall, 3)
-    observe_in_january(ann, konbit, :gone, 4)
+    observe_as(ann, konbit, :gone, january(9))
+    observe_as(ann, konbit, :on_wall, january(3))
+    observe_as(ann, konbit, :gone, january(4))
     expect stay_of(ann, konbit).flag?.since == january(9)
   })
-}
-
-fn observe_in_january(member: TestClient, id: Str, spot: Spot, day: Int) {
-  observe_as(member, id, spot, march(1).day_number() - january(day).day_number())
 }
 
 // The last release without sales wrote this. Ann left Market and Harbor at the hotel on January 1.

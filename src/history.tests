@@ -7,7 +7,7 @@ import ./studio
 import ./works { WorkPage }
 import ./helpers/acts { add_venue, confirm_as, observe_as, page_of, settle_as, stay_of }
 import ./helpers/casts { Cast, market_at_hotel }
-import ./helpers/days { days_ago }
+import ./helpers/days { days_ago, today }
 import ./helpers/samples { Finding, seen_elsewhere }
 import ./helpers/users { invited }
 
@@ -16,7 +16,7 @@ with scenarios
 test "a move that's recorded late is shown above the whole stay before it" with test_tabs {
   play(() => {
     Cast { ann, hal, market, .. } = market_at_hotel(days_there: 90)
-    observe_as(ann, market, :on_wall, 41)
+    observe_as(ann, market, :on_wall, days_ago(41))
     confirm_as(hal, market, :on_wall)
     settle_as(ann, market, :returned)
     ann.send(Server.studio.leave(market, add_venue(ann, "Restaurant"), days_ago(5)))
@@ -33,7 +33,7 @@ test "a move that's recorded late is shown above the whole stay before it" with 
     expect timeline(tab) == after_the_move and tab.is_visible("5 days unseen")
     expect tab.texts(css(".timeline small"))[0] == "Ann · Restaurant · recorded on Mar 1, 2027"
 
-    observe_as(ann, market, :on_wall, 3)
+    observe_as(ann, market, :on_wall, days_ago(3))
     tab.reload()
     expect timeline(tab)[0] == "Feb 26, 2027: Seen on the wall"
     expect timeline(tab)[1..] == after_the_move and tab.is_visible("3 days unseen")
@@ -44,10 +44,10 @@ fn timeline(tab: test_tabs.BrowserTab) -> List<Text> {
   tab.texts(css(".timeline time, .timeline strong")).chunks(2).map(entry => entry.join(": "))
 }
 
-// Each entry's event, its venue, and how many days before the scene began it happened.
+// Each entry's event, its venue, and how many days ago it happened.
 fn history_of(member: TestClient, id: Str) -> List<(Event, Text, Int)> {
   page_of(member, id).history
-    .map(it => (it.event, it.venue, days_ago(0).day_number() - it.day.day_number()))
+    .map(it => (it.event, it.venue, today().day_number() - it.day.day_number()))
 }
 
 test "the latest stay is on top, even if it's dated before the one that it puts right" {
@@ -64,9 +64,9 @@ test "the latest stay is on top, even if it's dated before the one that it puts 
 test "what's said between two stays comes between them, and “accounted for” ends no stay" {
   play(() => {
     Cast { ann, hotel, market, .. } = market_at_hotel()
-    observe_as(ann, market, :gone, 2)
+    observe_as(ann, market, :gone, days_ago(2))
     settle_as(ann, market, :accounted_for)
-    observe_as(ann, market, :on_wall, 4)
+    observe_as(ann, market, :on_wall, days_ago(4))
     ending = each(Outcome.sold, Outcome.lost)
     settle_as(ann, market, ending)
     settle_as(ann, market, :returned)
@@ -110,9 +110,9 @@ test "a history has its work in one place at a time, and ends where it is now" (
     venue_ids = [add_venue(ann, "Hotel"), add_venue(ann, "Shop")]
     contacts = [invited("Hal", :contact, venue_ids[0]), invited("Sam", :contact, venue_ids[1])]
     id = ann.send(Server.studio.add(Details { title: "Market" }))
-    var days_passed = 0, sightings = List<(Place, Date)>()
+    var sightings = List<(Place, Date)>()
     for stay in stays {
-      left_on = days_ago(stay.days_late - days_passed)
+      left_on = days_ago(stay.days_late)
       leaving = Server.studio.leave(id, venue_ids[Int(stay.place)], left_on)
       clashes = sightings.filter(((place, day)) => place != stay.place and day > left_on)
       if clashes.max_by(it => it.1) is some((place, day)) {
@@ -126,20 +126,17 @@ test "a history has its work in one place at a time, and ends where it is now" (
       for happening in stay.happenings {
         match happening {
           :visit(spot, days_late) => {
-            day = days_ago(days_late - days_passed)
+            day = days_ago(days_late)
             if day < left_on { continue }
-            observe_as(ann, id, spot, days_late - days_passed)
+            observe_as(ann, id, spot, day)
             if spot is not :gone { sightings.push((stay.place, day)) }
           }
           :confirmation(spot) => confirm_as(contacts[Int(stay.place)], id, spot)
           :accounted_for => if stay_of(ann, id).flag is not none {
             settle_as(ann, id, :accounted_for)
           }
-          :night | :clock_set_back => {
-            days = if happening is :night { 1 } else { -1 }
-            scenarios.move_clock(24h * days)
-            days_passed += days
-          }
+          :night => scenarios.move_clock(24h)
+          :clock_set_back => scenarios.move_clock(-24h)
         }
       }
 

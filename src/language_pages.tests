@@ -3,6 +3,7 @@ import server/scenarios
 import ./main { play }
 import ./helpers/acts { add_venue, confirm_as, observe_as, pay_as, settle_as }
 import ./helpers/casts { Cast, market_at_hotel, sold_at_hotel }
+import ./helpers/days { days_ago }
 
 with scenarios, test_tabs
 
@@ -30,7 +31,7 @@ test "the day in a refusal is in the reader's language" {
 
   play(() => {
     Cast { ann, market, .. } = market_at_hotel()
-    observe_as(ann, market, :on_wall, 1)
+    observe_as(ann, market, :on_wall, days_ago(1))
     settle_as(ann, market, :returned)
     _ = add_venue(ann, "Shop")
     tab = ann.open_tab("/paintings/{market}")

@@ -6,11 +6,9 @@ import ./main { play }
 import ./people { Position }
 import ./stay { Spot }
 import ./visits
-import ./helpers/acts {
-  add_venue, answer_by, confirm_as, hang, observe_as, observe_on, settle_as, stay_of,
-}
+import ./helpers/acts { add_venue, answer_by, confirm_as, hang, observe_as, settle_as, stay_of }
 import ./helpers/casts { Cast, closed_on_march_6, market_at_hotel }
-import ./helpers/days { days_ago, march, skip_to_march }
+import ./helpers/days { days_ago, march, skip_to_march, today }
 import ./helpers/samples { Finding, sold_for }
 import ./helpers/users { invited, person_named, signed_in }
 
@@ -46,11 +44,11 @@ test "a painter is mailed once for a flag, and again for the next" {
     (Cast { hal, market, .. }, bo, since) = (market_at_hotel(), invited("Bo"), checkpoint())
     skip_to_march(5)
     for _ in 0..3 { confirm_as(hal, market, :gone) }
-    observe_on(bo, market, :gone, 5)
+    observe_as(bo, market, :gone, march(5))
     expect mails_to("ann", since) == 1
 
     skip_to_march(6)
-    observe_on(bo, market, :on_wall, 6)
+    observe_as(bo, market, :on_wall, march(6))
     skip_to_march(7)
     confirm_as(hal, market, :gone)
     expect mails_to("ann", since) == 2
@@ -63,9 +61,9 @@ test "a painter isn't mailed about a “not found” from before they closed the
     wait(1m)
     skip_to_march(8)
     since = checkpoint()
-    observe_on(bo, market, :gone, 3)
+    observe_as(bo, market, :gone, march(3))
     expect mails_to("ann", since) == 0
-    observe_on(bo, market, :gone, 6)
+    observe_as(bo, market, :gone, march(6))
     expect mails_to("ann", since) == 1
   })
 }
@@ -100,7 +98,7 @@ test "a “sold” that flags a work again is mailed again" {
 
     skip_to_march(11)
     if each(true, false) {
-      observe_on(bo, market, :on_wall, 11)
+      observe_as(bo, market, :on_wall, march(11))
     } else {
       settle_as(ann, market, :accounted_for)
     }
@@ -122,7 +120,7 @@ test "a sale that's reported of a missing work ends the contradiction, and is ma
     skip_to_march(4)
     confirm_as(hal, market, :on_wall)
     skip_to_march(5)
-    observe_on(bo, market, :gone, 5)
+    observe_as(bo, market, :gone, march(5))
     expect stay_of(ann, market).is_contradicted and topics_mailed_to("ann", since) == ["missing"]
 
     skip_to_march(6)
@@ -150,8 +148,8 @@ test "a painter is mailed just of a new “sold”, and of another's new flag" (
       (since, was_flagged) = (checkpoint(), stay_of(ann, market).flag is not none)
       match turn {
         :venue_says(spot) => confirm_as(hal, market, spot)
-        :visit(:ann, spot, days) => observe_as(ann, market, spot, days)
-        :visit(:bo, spot, days) => observe_as(bo, market, spot, days)
+        :visit(:ann, spot, days) => observe_as(ann, market, spot, days_ago(days))
+        :visit(:bo, spot, days) => observe_as(bo, market, spot, days_ago(days))
         :closing => if was_flagged { settle_as(ann, market, :accounted_for) }
       }
 
@@ -178,7 +176,7 @@ test "when several people report a work missing at once, its painter gets one ma
       reports = [
         hal.new_call(Server.confirmations.send([gone])),
         lee.new_call(Server.confirmations.send([gone])),
-        bo.new_call(Server.visits.record(hotel, seen, [gone], days_ago(0))),
+        bo.new_call(Server.visits.record(hotel, seen, [gone], today())),
       ]
 
       _ = tasks.map_index(3, i => reports[i].send())

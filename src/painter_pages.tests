@@ -5,6 +5,7 @@ import ./main { play }
 import ./helpers/acts { add_venue, confirm_as, observe_as, settle_as }
 import ./helpers/casts { Cast, market_at_hotel }
 import ./helpers/cooperative { Cooperative }
+import ./helpers/days { days_ago }
 import ./helpers/users { invited }
 
 with scenarios, test_tabs
@@ -80,7 +81,7 @@ test "a painter adds a work, leaves it at a venue, and edits it" {
 test "a painter who gives too early a day is told where the work was seen, and corrects it" {
   play(() => {
     Cast { ann, market, .. } = market_at_hotel(days_there: 90)
-    observe_as(ann, market, :in_storage, 1)
+    observe_as(ann, market, :in_storage, days_ago(1))
     settle_as(ann, market, :returned)
     _ = add_venue(ann, "Shop")
     tab = ann.open_tab("/paintings/{market}")

@@ -4,13 +4,13 @@ import server/scenarios
 import ./main { play }
 import ./painting { Outcome }
 import ./helpers/acts {
-  add_venue, confirm_as, correct_as, correct_venue, hang, observe_on, page_of, pay_as, sale_of,
+  add_venue, confirm_as, correct_as, correct_venue, hang, observe_as, page_of, pay_as, sale_of,
   sell, set_price, settle_as, take_back_as,
 }
 import ./helpers/casts {
   Cast, market_at_hotel, reported_sold_on_march_10, sold_at_hotel, sold_for_10_000, three_sales,
 }
-import ./helpers/days { skip_to_march }
+import ./helpers/days { march, skip_to_march }
 import ./helpers/samples { dollars, gourdes, sold_for }
 import ./helpers/users { invited }
 
@@ -40,7 +40,7 @@ test "every screen shows a venue's “sold” as a reported sale, and none calls
     expect tab.texts(in_row("Hotel", css(".badge"))) == ["1 painting", "1 reported sold"]
 
     skip_to_march(11)
-    observe_on(bo, market, :on_wall, 11)
+    observe_as(bo, market, :on_wall, march(11))
     tab.reload()
     expect tab.texts(css(".first .badge, .dispute")) == [
       "Market. The venue says “Sold for 15,005 HTG”, and a member says “On the wall”.",
@@ -56,12 +56,12 @@ test "a work that isn't found after its “sold” was answered is missing, even
     skip_to_march(10)
     confirm_as(hal, market, sold_for(15_000))
     if each(true, false) {
-      observe_on(bo, market, :on_wall, 10)
+      observe_as(bo, market, :on_wall, march(10))
     } else {
       settle_as(ann, market, :accounted_for)
     }
 
-    observe_on(bo, market, :gone, 10)
+    observe_as(bo, market, :gone, march(10))
     tab = ann.open_tab("/paintings/{market}")
     expect tab.is_visible("Missing since Mar 10, 2027.")
     tab.visit("/mine")

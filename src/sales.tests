@@ -9,7 +9,7 @@ import ./helpers/acts {
   settle_as, take_back_as, write_off_as,
 }
 import ./helpers/casts { Cast, market_at_hotel, sold_at_hotel, sold_for_10_000 }
-import ./helpers/days { days_ago, march, skip_to_march }
+import ./helpers/days { march, skip_to_march, today }
 import ./helpers/samples { dollars, gourdes, sold_for }
 import ./helpers/users { invited, signed_in }
 
@@ -255,7 +255,7 @@ test "a cancelled sale, one from home and a work that's still out have nothing t
     if each(true, false) {
       settle_as(ann, market, :sold)
     } else if each(true, false) {
-      ann.send(Server.studio.leave(market, hotel, days_ago(0)))
+      ann.send(Server.studio.leave(market, hotel, today()))
     }
 
     expect correct_as(ann, market, gourdes(11_000, 30)) fails e
@@ -314,7 +314,7 @@ test "a sale's money agrees with a model, through corrections, cancellings and n
           settle_as(ann, market, :returned)
           expect take_back_as(ann, market, 0) fails e and e.kind is :invalid
           expect pay_as(ann, market, 1) fails e and e.kind is :invalid
-          ann.send(Server.studio.leave(market, hotel, days_ago(0)))
+          ann.send(Server.studio.leave(market, hotel, today()))
           ann.send(Server.sales.record(revision(ann, market), dollars(price, 0), is_paid: is_paid))
           (paid, written_off, owed) = if is_paid { (Int(price), 0, 0) } else { (0, 0, Int(price)) }
           terms = dollars(price, 0)

@@ -3,7 +3,7 @@ import ./main { play }
 import ./painting { Title }
 import ./helpers/acts { add_venue, confirm_as, hang, observe_as, page_of, settle_as, stay_of }
 import ./helpers/casts { Cast, market_at_hotel }
-import ./helpers/days { days_ago }
+import ./helpers/days { days_ago, today }
 import ./helpers/samples { seen_elsewhere }
 import ./helpers/users { invited, signed_in }
 
@@ -16,7 +16,7 @@ test "a work is at one venue at a time, and keeps its history when it moves" {
     id = hang(ann, "Market", hotel, 12)
     expect stay_of(ann, id).days_unseen == 12
 
-    moving = Server.studio.leave(id, shop, days_ago(0))
+    moving = Server.studio.leave(id, shop, today())
     expect ann.send(moving) fails e and e.message.starts_with("This work isn't with you.")
     settle_as(ann, id, :returned)
     ann.send(moving)
@@ -55,7 +55,7 @@ test "a work can be left from the first day of 1990" {
 test "a work can't be left on a day before a member saw it at another venue" {
   play(() => {
     Cast { ann, market, .. } = market_at_hotel(days_there: 90)
-    observe_as(invited("Bo"), market, each(:in_storage, :on_wall), 1)
+    observe_as(invited("Bo"), market, each(:in_storage, :on_wall), days_ago(1))
     settle_as(ann, market, :returned)
     (shop, before) = (add_venue(ann, "Shop"), page_of(ann, market))
     expect ann.send(Server.studio.leave(market, shop, days_ago(each(2, 50)))) fails e
@@ -71,10 +71,10 @@ test "the limit is the latest sighting at any other venue, in any earlier stay" 
   play(() => {
     Cast { ann, market, .. } = market_at_hotel(days_there: 90)
     (shop, cafe) = (add_venue(ann, "Shop"), add_venue(ann, "Café"))
-    for days in [20, 30] { observe_as(ann, market, :on_wall, days) }
+    for days in [20, 30] { observe_as(ann, market, :on_wall, days_ago(days)) }
     settle_as(ann, market, :returned)
     ann.send(Server.studio.leave(market, shop, days_ago(15)))
-    observe_as(ann, market, :on_wall, 10)
+    observe_as(ann, market, :on_wall, days_ago(10))
     settle_as(ann, market, :returned)
 
     expect ann.send(Server.studio.leave(market, cafe, days_ago(40))) fails e
@@ -89,10 +89,10 @@ test "the limit is the latest sighting at any other venue, in any earlier stay" 
 test "if a work was seen at two venues on the day that it moved, the refusal names the later" {
   play(() => {
     Cast { ann, market, .. } = market_at_hotel()
-    observe_as(ann, market, :on_wall, 3)
+    observe_as(ann, market, :on_wall, days_ago(3))
     settle_as(ann, market, :returned)
     ann.send(Server.studio.leave(market, add_venue(ann, "Shop"), days_ago(3)))
-    observe_as(ann, market, :on_wall, 3)
+    observe_as(ann, market, :on_wall, days_ago(3))
     settle_as(ann, market, :returned)
     expect ann.send(Server.studio.leave(market, add_venue(ann, "Café"), days_ago(4))) fails e
       and e.message == seen_elsewhere("Shop", days_ago(3))
@@ -102,7 +102,7 @@ test "if a work was seen at two venues on the day that it moved, the refusal nam
 test "putting right the day that a work was left doesn't forget that a member has seen it since" {
   play(() => {
     Cast { ann, hotel, market, .. } = market_at_hotel(days_there: 90)
-    observe_as(invited("Bo"), market, :on_wall, 1)
+    observe_as(invited("Bo"), market, :on_wall, days_ago(1))
     settle_as(ann, market, :returned)
     ann.send(Server.studio.leave(market, hotel, days_ago(50)))
     expect stay_of(ann, market).left_on == days_ago(50) and stay_of(ann, market).days_unseen == 1
@@ -113,7 +113,7 @@ test "a venue's word, a “not found” and an earlier leaving set no limit on t
   play(() => {
     Cast { ann, hal, market, .. } = market_at_hotel()
     confirm_as(hal, market, :on_wall)
-    observe_as(ann, market, :gone, 1)
+    observe_as(ann, market, :gone, days_ago(1))
     settle_as(ann, market, :returned)
     ann.send(Server.studio.leave(market, add_venue(ann, "Shop"), days_ago(20)))
     expect stay_of(ann, market).days_unseen == 20

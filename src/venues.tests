@@ -3,11 +3,9 @@ import unicode
 import server/scenarios { TestClient }
 import ./debts
 import ./main { play }
-import ./helpers/acts {
-  add_venue, confirm_as, correct_venue, hang, observe_as, observe_on, settle_as, stay_of,
-}
+import ./helpers/acts { add_venue, confirm_as, correct_venue, hang, observe_as, settle_as, stay_of }
 import ./helpers/casts { Cast, market_at_hotel, reported_sold_on_march_10 }
-import ./helpers/days { skip_to_march }
+import ./helpers/days { march, skip_to_march }
 import ./helpers/samples { sold_for, twin_refusal }
 import ./helpers/users { invited }
 
@@ -175,7 +173,7 @@ fn vanished_before_any_visit() -> Cast {
 test "a work that vanishes before any visit puts its venue first, until a member agrees" {
   play(() => {
     Cast { ann, market, .. } = vanished_before_any_visit()
-    observe_on(invited("Bo"), market, :gone, 10)
+    observe_as(invited("Bo"), market, :gone, march(10))
     expect stay_of(ann, market).flag is not none
     expect plan_of(ann) == [("Shop", 60), ("Hotel", 9)] and contradictions(ann) == [0, 0]
   })
@@ -199,7 +197,7 @@ test "a reported sale sends nobody to its venue, until a member sees the work on
     expect ann.send(Server.debts.debtors()).is_empty()
 
     skip_to_march(11)
-    observe_on(bo, market, :on_wall, 11)
+    observe_as(bo, market, :on_wall, march(11))
     expect stay_of(ann, market).flag is none
     expect plan_of(ann) == [("Hotel", 0), ("Shop", 61)] and contradictions(ann) == [1, 0]
   })

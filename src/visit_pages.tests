@@ -6,7 +6,7 @@ import ./people
 import ./helpers/acts { add_venue, confirm_as, hang, observe_as, page_of, stay_of }
 import ./helpers/casts { Cast, market_at_hotel }
 import ./helpers/cooperative { Cooperative }
-import ./helpers/days { days_ago }
+import ./helpers/days { days_ago, february, march }
 import ./helpers/users { invited, person_named, sign_in_by_form, signed_in }
 
 with scenarios, test_tabs
@@ -40,7 +40,7 @@ test "the next visit goes by contradictions and then days, which grow overnight"
 fn market_in_storage(days_since_on_wall: Int) -> Cast {
   cast = market_at_hotel(days_there: 90)
   _ = hang(cast.ann, "Harbor", add_venue(cast.ann, "Shop"), 300)
-  observe_as(cast.ann, cast.market, :on_wall, days_since_on_wall)
+  observe_as(cast.ann, cast.market, :on_wall, days_ago(days_since_on_wall))
   confirm_as(cast.hal, cast.market, :in_storage)
   cast
 }
@@ -87,7 +87,7 @@ test "a work that's gone before any visit is said to contradict its leaving" {
       "It was left there, but the venue says that it's gone. That moves the venue up for a visit.",
     ]
 
-    observe_as(ann, market, :on_wall, 1)
+    observe_as(ann, market, :on_wall, days_ago(1))
     tab.reload()
     expect tab.texts(css(".alert.warning"))
       == ["These accounts contradict each other, which moves the venue up for a visit."]
@@ -125,7 +125,7 @@ test "a work that was reported missing twice is shown with each report in its pl
   play(() => {
     Cast { ann, hal, hotel, market } = market_at_hotel()
     confirm_as(hal, market, :in_storage)
-    for days in [2, 5] { observe_as(ann, market, :gone, days) }
+    for days in [2, 5] { observe_as(ann, market, :gone, days_ago(days)) }
     tab = ann.open_tab("/venues/{hotel}/visit")
     expect tab.is_visible("Venue says: In storage")
     expect tab.has_text(css("form"), "Last reported missing on Feb 27, 2027.")
@@ -145,9 +145,9 @@ test "a work that was reported missing twice is shown with each report in its pl
 test "a work isn't said to be missing since before a member saw it" {
   play(() => {
     Cast { ann, hal, market, .. } = market_at_hotel(days_there: 90)
-    observe_as(ann, market, :gone, 40)
+    observe_as(ann, market, :gone, days_ago(40))
     confirm_as(hal, market, :gone)
-    observe_as(ann, market, :in_storage, 3)
+    observe_as(ann, market, :in_storage, days_ago(3))
     tab = ann.open_tab("/paintings/{market}")
     expect tab.is_visible("A member last saw it on Feb 26, 2027.")
     expect tab.texts(css(".alert strong")) == ["Missing since Mar 1, 2027."]
@@ -271,7 +271,7 @@ test "wherever midnight falls, a visit has the day that was typed, or that of it
     tab.set_network(:ok)
 
     is_begun = moves[..before_midnight].has(:first_answer)
-    day = days_ago(if moves.has(:typed_day) { 4 } else if is_begun { 0 } else { -1 })
+    day = if moves.has(:typed_day) { february(25) } else if is_begun { march(1) } else { march(2) }
     expect tab.value("Day of your visit") == "{day}"
     tab.click("Save the visit")
     expect stay_of(ann, market).member_word?.day == day
@@ -283,7 +283,7 @@ fn make(tab: test_tabs.BrowserTab, move: Move) {
     :first_answer => tab.click(in_row("Market", "On the wall"))
     :second_answer => tab.click(in_row("Drums", "Not found"))
     :stray_tap => for _ in 0..2 { tab.click(in_row("Drums", "In storage")) }
-    :typed_day => tab.type("Day of your visit", "{days_ago(4)}")
+    :typed_day => tab.type("Day of your visit", "{february(25)}")
   }
 }
 
@@ -313,7 +313,7 @@ test "a visit that's reloaded at any point is saved, or stopped, just as if it w
     tab.click("Save the visit")
     expect tab.has_text(css("form"), "changed since") and stay_of(ann, market).member_word is none
     tab.click("Save the visit")
-    day = days_ago(if is_day_typed { 4 } else { 0 })
+    day = if is_day_typed { february(25) } else { march(1) }
     expect [market, drums]
         .map(id => page_of(ann, id).history.filter(it => it.event is :observed(_)))
         .flat_map(entries => entries.map(it => (it.event, it.day, it.note)))

@@ -5,11 +5,9 @@ import ./main { play }
 import ./stay { Spot }
 import ./studio
 import ./works { ShownReport }
-import ./helpers/acts {
-  answer_by, confirm_as, hang, observe_as, observe_on, page_of, settle_as, stay_of,
-}
+import ./helpers/acts { answer_by, confirm_as, hang, observe_as, page_of, settle_as, stay_of }
 import ./helpers/casts { Cast, closed_on_march_6, market_at_hotel }
-import ./helpers/days { days_ago, march, skip_to_march }
+import ./helpers/days { days_ago, february, march, skip_to_march, today }
 import ./helpers/samples { sold_for }
 import ./helpers/users { invited }
 
@@ -18,11 +16,11 @@ with scenarios
 test "any member can find a missing work, but not with an older sighting" {
   play(() => {
     (market, bo) = (market_at_hotel().market, invited("Bo"))
-    observe_as(bo, market, :gone, 3)
+    observe_as(bo, market, :gone, days_ago(3))
     expect stay_of(bo, market).days_unseen == 10
-    observe_as(bo, market, :on_wall, 4)
+    observe_as(bo, market, :on_wall, days_ago(4))
     expect stay_of(bo, market).days_unseen == 4 and stay_of(bo, market).flag?.since == days_ago(3)
-    observe_as(bo, market, :in_storage, 2)
+    observe_as(bo, market, :in_storage, days_ago(2))
     expect stay_of(bo, market).days_unseen == 2 and stay_of(bo, market).flag is none
   })
 }
@@ -32,7 +30,7 @@ test "a sighting on the day of the report is a find that day, but not if it's re
     (Cast { ann, hal, market, .. }, days_late) = (market_at_hotel(), each(0, 1))
     confirm_as(hal, market, :gone)
     scenarios.move_clock(24h * days_late)
-    observe_as(ann, market, :on_wall)
+    observe_as(ann, market, :on_wall, march(1))
     shown = stay_of(ann, market)
     expect shown.days_unseen == days_late and (shown.flag is none) == (days_late == 0)
   })
@@ -44,15 +42,15 @@ test "a sighting that's recorded late doesn't hide a “not found” of the same
     skip_to_march(4)
     confirm_as(hal, market, :on_wall)
     skip_to_march(5)
-    observe_on(bo, market, :gone, 5)
+    observe_as(bo, market, :gone, march(5))
     skip_to_march(7)
-    observe_on(ann, market, :on_wall, 5)
+    observe_as(ann, market, :on_wall, march(5))
     disputed = stay_of(ann, market)
     expect disputed.member_word == ShownReport { spot: :gone, day: march(5), author: "Bo" }
     expect disputed.flag is not none and disputed.is_contradicted and disputed.days_unseen == 2
     expect page_of(ann, market).history[0].event is :observed(:on_wall)
 
-    observe_on(ann, market, :on_wall, 6)
+    observe_as(ann, market, :on_wall, march(6))
     found = stay_of(ann, market)
     expect found.flag is none and not found.is_contradicted and found.days_unseen == 1
   })
@@ -74,14 +72,14 @@ test "a “not found” from before the closing raises no flag, but one from its
   play(() => {
     (Cast { ann, market, .. }, bo) = (closed_on_march_6(), invited("Bo"))
     skip_to_march(8)
-    observe_on(bo, market, :gone, 3)
+    observe_as(bo, market, :gone, march(3))
     expect stay_of(ann, market).flag is none
     expect stay_of(ann, market).member_word
       == ShownReport { spot: :gone, day: march(3), author: "Bo" }
     expect page_of(ann, market).history
       .any(it => it.event is :observed(:gone) and it.day == march(3))
 
-    observe_on(bo, market, :gone, 6)
+    observe_as(bo, market, :gone, march(6))
     expect stay_of(ann, market).flag?.since == march(6)
   })
 }
@@ -92,7 +90,7 @@ test "a “not found” from before the closing doesn't backdate a newer flag" {
     skip_to_march(7)
     confirm_as(hal, market, :gone)
     skip_to_march(8)
-    observe_on(bo, market, :gone, 3)
+    observe_as(bo, market, :gone, march(3))
     expect stay_of(ann, market).flag?.since == march(7)
   })
 }
@@ -100,11 +98,11 @@ test "a “not found” from before the closing doesn't backdate a newer flag" {
 test "a reported sale is the first open report, once a late sighting has answered an older one" {
   play(() => {
     Cast { ann, hal, market, .. } = market_at_hotel()
-    observe_as(ann, market, :gone, 5)
+    observe_as(ann, market, :gone, days_ago(5))
     confirm_as(hal, market, sold_for(500))
     skip_to_march(3)
-    observe_on(ann, market, :gone, 3)
-    observe_as(ann, market, :on_wall, 2)
+    observe_as(ann, market, :gone, march(3))
+    observe_as(ann, market, :on_wall, february(27))
     expect stay_of(ann, market).flag?.since == march(1)
   })
 }
@@ -114,7 +112,7 @@ test "a closing only answers reports about its own stay" {
     Cast { ann, hotel, market, .. } = closed_on_march_6()
     settle_as(ann, market, :returned)
     ann.send(Server.studio.leave(market, hotel, march(2)))
-    observe_on(ann, market, :gone, 3)
+    observe_as(ann, market, :gone, march(3))
     expect stay_of(ann, market).flag?.since == march(3)
   })
 }
@@ -125,7 +123,7 @@ test "wall against storage goes by the day of the visit, and not the day that it
     scenarios.move_clock(24h * -19)  // to February 10
     confirm_as(hal, market, :on_wall)
     scenarios.move_clock(24h * 19)
-    observe_as(ann, market, :in_storage, 14)
+    observe_as(ann, market, :in_storage, days_ago(14))
     expect stay_of(ann, market).is_contradicted
     observe_as(bo, market, :in_storage)
     expect not stay_of(ann, market).is_contradicted and stay_of(ann, market).days_unseen == 0
@@ -135,7 +133,7 @@ test "wall against storage goes by the day of the visit, and not the day that it
 test "a venue contradicts a member who couldn't find a work, however long ago" {
   play(() => {
     Cast { ann, hal, market, .. } = market_at_hotel(days_there: 90)
-    observe_as(ann, market, :gone, 55)
+    observe_as(ann, market, :gone, days_ago(55))
     confirm_as(hal, market, :on_wall)
     shown = stay_of(ann, market)
     expect shown.is_contradicted and shown.flag is not none and shown.days_unseen == 90
@@ -145,15 +143,15 @@ test "a venue contradicts a member who couldn't find a work, however long ago" {
 test "a visit's mistakes are explained" {
   play(() => {
     Cast { ann, hotel, market, .. } = market_at_hotel()
-    expect observe_as(ann, market, :on_wall, -1) fails e
+    expect observe_as(ann, market, :on_wall, days_ago(-1)) fails e
       and e.message == "That day hasn't come yet."
-    expect observe_as(ann, market, :on_wall, 11) fails e
+    expect observe_as(ann, market, :on_wall, days_ago(11)) fails e
       and e.message == "“Market” hadn't been left here by that day."
     expect observe_as(ann, market, sold_for(500)) fails e
       and e.message == "Only a venue can report a sale."
 
     twice = [Spot.gone, Spot.on_wall].map(spot => answer_by(ann, market, spot))
-    expect ann.send(Server.visits.record(hotel, no_flags(), twice, days_ago(0))) fails e
+    expect ann.send(Server.visits.record(hotel, no_flags(), twice, today())) fails e
       and e.message == "Give just one answer for each work."
   })
 }
@@ -162,7 +160,7 @@ fn no_flags() -> Seen<List<Revision>> { Seen.of(List<Revision>()) }
 
 fn sighting(cast: Cast) -> calls.ExportCall<()> {
   answer = answer_by(cast.ann, cast.market, :on_wall)
-  Server.visits.record(cast.hotel, no_flags(), [answer], days_ago(0))
+  Server.visits.record(cast.hotel, no_flags(), [answer], today())
 }
 
 test "a contact can't pass their word off as a sighting" {
@@ -219,7 +217,7 @@ test "whatever happens while a checklist is open, it clears no report that it di
       is_flagged = stay_of(cast.ann, id).flag is not none
 
       answer = answer_by(cast.ann, id, :on_wall)
-      saving = Server.visits.record(cast.hotel, seen, [answer], days_ago(0))
+      saving = Server.visits.record(cast.hotel, seen, [answer], today())
       if is_flagged and (reports.has(first) or reports.has(second)) {
         expect cast.ann.send(saving) fails e and e.code == "changed_elsewhere"
         expect stay_of(cast.ann, id).flag is not none
@@ -245,15 +243,15 @@ test "a work is missing since its first report that nothing has answered" (entri
     for entry in entries {
       match entry {
         :not_found(days) => {
-          observe_as(ann, market, :gone, days)
+          observe_as(ann, market, :gone, days_ago(days))
           if not is_closed { open_reports.push(days_ago(days)) }
         }
         :not_found_today => {
           observe_as(ann, market, :gone)
-          open_reports.push(days_ago(0))
+          open_reports.push(today())
         }
         :seen(days) => {
-          observe_as(ann, market, :on_wall, days)
+          observe_as(ann, market, :on_wall, days_ago(days))
           last_seen = max(last_seen, days_ago(days))
         }
         :closing => {

@@ -1,5 +1,6 @@
 // What people do in a scene, and what they then read, by the calls that the page would make.
 import calls { Edit, Seen }
+import time { Date }
 import server/scenarios { TestClient }
 import ../answers { Answer }
 import ../confirmations
@@ -14,7 +15,7 @@ import ../venue { VenueDetails }
 import ../venues
 import ../visits
 import ../works { Revision, ShownSale, ShownStay, WorkPage }
-import ./days { days_ago }
+import ./days { days_ago, today }
 import ./samples { stripes }
 
 // ## Reading
@@ -101,21 +102,15 @@ pub fn confirm_as(contact: TestClient, painting_id: Str, spot: Spot) {
   contact.send(Server.confirmations.send([answer_by(contact, painting_id, spot)]))
 }
 
-// Records a visit that was made `days` before the scene began.
-pub fn visit_as(member: TestClient, venue_id: Str, answers: List<Answer>, days: Int = 0) {
+// With no `day`, the visit is today's.
+pub fn visit_as(member: TestClient, venue_id: Str, answers: List<Answer>, day: Date? = none) {
   seen = Seen.of(member.send(Server.visits.checklist(venue_id)).flags)
-  member.send(Server.visits.record(venue_id, seen, answers, days_ago(days)))
+  member.send(Server.visits.record(venue_id, seen, answers, day else today()))
 }
 
-// The same, with just one answer.
-pub fn observe_as(member: TestClient, painting_id: Str, spot: Spot, days: Int = 0, note: Str = "") {
-  venue_id = stay_of(member, painting_id).venue_id
-  visit_as(member, venue_id, [answer_by(member, painting_id, spot, note)], days)
-}
-
-// The same, for a visit on a day in March.
-pub fn observe_on(member: TestClient, painting_id: Str, spot: Spot, day: Int) {
-  observe_as(member, painting_id, spot, 1 - day)
+// Records a visit that has just one answer.
+pub fn observe_as(member: TestClient, id: Str, spot: Spot, day: Date? = none, note: Str = "") {
+  visit_as(member, stay_of(member, id).venue_id, [answer_by(member, id, spot, note)], day)
 }
 
 // ## Sales

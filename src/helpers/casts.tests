@@ -1,7 +1,7 @@
 // The situations that many scenes begin from. cooperative.tests has a larger one.
 import server/scenarios { TestClient }
-import ./acts { add_venue, confirm_as, correct_venue, hang, observe_on, sell, settle_as }
-import ./days { skip_to_march }
+import ./acts { add_venue, confirm_as, correct_venue, hang, observe_as, sell, settle_as }
+import ./days { march, skip_to_march }
 import ./samples { dollars, gourdes, sold_for }
 import ./users { invited }
 
@@ -31,7 +31,7 @@ pub fn reported_sold_on_march_10() -> (Cast, TestClient) {
   (cast, bo) = (market_at_hotel(days_there: 0), invited("Bo"))
   _ = hang(cast.ann, "Harbor", add_venue(cast.ann, "Shop"), 51)
   skip_to_march(10)
-  observe_on(bo, cast.market, :on_wall, 4)
+  observe_as(bo, cast.market, :on_wall, march(4))
   confirm_as(cast.hal, cast.market, sold_for(15_005))
   (cast, bo)
 }

@@ -56,19 +56,19 @@ pub fn Cooperative.new() -> Cooperative {
 
   sirene = consign(mirlande, "La Sirène", 60_000, restaurant, 50)
   konbit = consign(jean, "Konbit", 38_000, restaurant, 50)
-  observe_as(mirlande, sirene, :on_wall, 20)
-  observe_as(jean, sirene, :gone, 6, "There's a mirror where it used to hang.")
-  observe_as(jean, konbit, :on_wall, 6)
+  observe_as(mirlande, sirene, :on_wall, days_ago(20))
+  observe_as(jean, sirene, :gone, days_ago(6), "There's a mirror where it used to hang.")
+  observe_as(jean, konbit, :on_wall, days_ago(6))
   confirm_as(wilner, sirene, :on_wall)
   confirm_as(wilner, konbit, :on_wall)
 
   _ = consign(jean, "La Citadelle", 90_000, shop, 120)
-  observe_as(jean, consign(mirlande, "Tap-tap", 22_000, shop, 70), :in_storage, 12)
+  observe_as(jean, consign(mirlande, "Tap-tap", 22_000, shop, 70), :in_storage, days_ago(12))
 
   market = consign(mirlande, "Marché de Jacmel", 45_000, hotel, 90)
   rara = consign(jean, "Rara la nuit", 52_000, hotel, 60)
-  observe_as(jean, market, :on_wall, 41)
-  observe_as(jean, rara, :on_wall, 40)
+  observe_as(jean, market, :on_wall, days_ago(41))
+  observe_as(jean, rara, :on_wall, days_ago(40))
   confirm_as(carline, market, :on_wall)
   confirm_as(carline, rara, :on_wall)
   confirm_as(carline, consign(mirlande, "Bassin Bleu", 30_000, hotel, 25), :in_storage)
