@@ -159,7 +159,7 @@ fn set_up_users(name: Str) -> Customer {
   confirm_as(contact, market, :gone)
   settle_as(painter, market, :accounted_for)
   drums = hang(painter, "Drums {name}", venue_id, 3)
-  settle_as(painter, drums, :sold)
+  sell(painter, drums, gourdes(1_000, 10))
   pay_as(painter, drums, 100, "Paid by {name}")
   write_off_as(painter, drums)
   take_back_as(painter, drums, 1)

@@ -3,13 +3,13 @@ import test_server
 import test_tabs { BrowserTab, css, in_row }
 import server/scenarios { TestClient, checkpoint, wait }
 import ./main { play }
-import ./painting { Event, Outcome }
+import ./painting { Event }
 import ./stay { Spot }
 import ./studio
-import ./helpers/acts { hang, page_of, settle_as, stay_of }
+import ./helpers/acts { end_stay, hang, page_of, settle_as, stay_of }
 import ./helpers/casts { Cast, market_at_hotel }
 import ./helpers/days { days_ago, march, skip_to_march }
-import ./helpers/samples { sold_for }
+import ./helpers/samples { Ending, gourdes, sold_for }
 import ./helpers/users { invited }
 
 with scenarios, test_tabs
@@ -198,7 +198,6 @@ test "whenever a late request lands, its answer is saved once, and the next isn'
 
 type Row = Int where 0 <= it <= 1
 type Button = Int where 0 <= it <= 3
-type Ending = Outcome where it is not :accounted_for
 
 type Fault = lost_reply | lost_request | late_request
 
@@ -265,7 +264,7 @@ fn Round.press(edit self, row: Row, button: Button) {
 
 fn Round.leave_again(edit self, row: Row, ending: Ending) {
   (ann, id) = (@cast.ann, @ids[row])
-  settle_as(ann, id, ending)
+  end_stay(ann, id, ending, if_sold: gourdes(1_000, 10))
   if ending is not :returned { settle_as(ann, id, :returned) }
   ann.send(Server.studio.leave(id, @cast.hotel, days_ago(10)))
   if @has_signal { @said[row] = Said {} } else { @outdated.add(row) }

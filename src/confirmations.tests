@@ -1,8 +1,9 @@
 import server/scenarios
 import ./main { play }
-import ./helpers/acts { add_venue, answer_by, confirm_as, hang, settle_as, stay_of }
+import ./helpers/acts { add_venue, answer_by, confirm_as, end_stay, hang, stay_of }
 import ./helpers/casts { Cast, market_at_hotel }
 import ./helpers/days { today }
+import ./helpers/samples { gourdes }
 
 with scenarios
 
@@ -32,7 +33,7 @@ test "a contact can't confirm a work that's elsewhere, and then none of their an
 test "a contact loses sight of a work once it has left" {
   play(() => {
     Cast { ann, hal, market, .. } = market_at_hotel()
-    settle_as(ann, market, each(:returned, :sold, :lost))
+    end_stay(ann, market, each(:returned, :sold, :lost), if_sold: gourdes(1_000, 10))
     expect hal.send(Server.confirmations.consignment()).works.is_empty()
     expect confirm_as(hal, market, :on_wall) fails e and e.kind is :not_found
   })

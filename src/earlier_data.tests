@@ -18,8 +18,8 @@ import ./studio
 import ./venues
 import ./works
 import ./helpers/acts {
-  add_venue, answer_by, confirm_as, correct_as, correct_venue, observe_as, page_of, sale_of,
-  set_price, settle_as, stay_of,
+  add_venue, answer_by, confirm_as, correct_as, correct_venue, edit_work, observe_as, page_of,
+  sale_of, settle_as, stay_of,
 }
 import ./helpers/days { january, march }
 import ./helpers/samples { gourdes, sold_for, twin_refusal }
@@ -179,7 +179,7 @@ test "a work whose title has a control character opens, changes and can be renam
   play_on(files_before_stay_ids, ann => {
     id = id_of(ann, each("a\nb", "\0"))
     observe_as(ann, id, :on_wall)
-    set_price(ann, id, 500)
+    edit_work(ann, id, it => it.price = 500)
     tab = ann.open_tab("/paintings/{id}")
     tab.click("Edit")
     tab.type("Title", "Rara")

@@ -5,10 +5,10 @@ import ./painting { Details, Outcome }
 import ./stay { Spot }
 import ./studio
 import ./works { WorkPage }
-import ./helpers/acts { add_venue, confirm_as, observe_as, page_of, settle_as, stay_of }
+import ./helpers/acts { add_venue, confirm_as, end_stay, observe_as, page_of, settle_as, stay_of }
 import ./helpers/casts { Cast, market_at_hotel }
 import ./helpers/days { days_ago, today }
-import ./helpers/samples { Finding, seen_elsewhere }
+import ./helpers/samples { Ending, Finding, gourdes, seen_elsewhere }
 import ./helpers/users { invited }
 
 with scenarios
@@ -68,7 +68,7 @@ test "what's said between two stays comes between them, and “accounted for” 
     settle_as(ann, market, :accounted_for)
     observe_as(ann, market, :on_wall, days_ago(4))
     ending = each(Outcome.sold, Outcome.lost)
-    settle_as(ann, market, ending)
+    end_stay(ann, market, ending, if_sold: gourdes(1_000, 10))
     settle_as(ann, market, :returned)
     ann.send(Server.studio.leave(market, hotel, days_ago(3)))
     expect history_of(ann, market) == [
@@ -89,8 +89,6 @@ table Place | label: Str {
   hotel     | "Hotel"
   shop      | "Shop"
 }
-
-type Ending = Outcome where it is not :accounted_for
 
 type Happening =
   | visit(spot: Finding, days_late: FewDays)
@@ -141,7 +139,7 @@ test "a history has its work in one place at a time, and ends where it is now" (
       }
 
       expect_one_place_at_a_time(page_of(ann, id))
-      settle_as(ann, id, stay.ending)
+      end_stay(ann, id, stay.ending, if_sold: gourdes(1_000, 10))
       if stay.ending is not :returned { settle_as(ann, id, :returned) }
       expect_one_place_at_a_time(page_of(ann, id))
     }

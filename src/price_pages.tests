@@ -1,23 +1,15 @@
 // A price that's typed keeps what stood beside it, whatever changes elsewhere meanwhile.
-import calls { Edit }
 import test_tabs { BrowserTab, css }
-import server/scenarios { TestClient, wait }
+import server/scenarios { wait }
 import ./main { play }
 import ./money { Amount, Currency }
-import ./painting { Details }
 import ./sale { Terms }
-import ./studio
-import ./helpers/acts { confirm_as, correct_as, correct_venue, page_of, sale_of, sell }
+import ./helpers/acts { confirm_as, correct_as, correct_venue, edit_work, page_of, sale_of, sell }
 import ./helpers/casts { Cast, market_at_hotel, sold_for_10_000 }
 import ./helpers/samples { dollars, gourdes, sold_for }
 import ./helpers/users { invited }
 
 with scenarios, test_tabs
-
-fn ask(painter: TestClient, id: Str, price: Amount?, currency: Currency) {
-  was = page_of(painter, id).work.details
-  _ = painter.send(Server.studio.describe(id, Edit.of(was, Details { ..was, price, currency })))
-}
 
 test "a contact's price stays in gourdes when the painter starts asking dollars" {
   play(() => {
@@ -26,7 +18,7 @@ test "a contact's price stays in gourdes when the painter starts asking dollars"
     tab.set_allowed(:dialogs, true)
     tab.click("Sold")
     tab.type("Sale price", "15000")
-    ask(ann, market, 120, :dollars)
+    edit_work(ann, market, it => (it.price, it.currency) = (120, :dollars))
     wait(5s)
     if each(false, true) { tab.reload() }
     expect tab.is_visible("Ann · 120 USD") and tab.value("Currency") == "gourdes"
@@ -102,7 +94,7 @@ type Change = asking_currency | venue_commission | reported_or_corrected_sale
 fn Change.make(self, cast: Cast) {
   Cast { ann, hal, hotel, market } = cast
   match self {
-    :asking_currency => ask(ann, market, page_of(ann, market).work.details.price, :dollars)
+    :asking_currency => edit_work(ann, market, it => it.currency = :dollars)
     :venue_commission => _ = correct_venue(ann, hotel, it => it.commission = 50)
     :reported_or_corrected_sale => if page_of(ann, market).sale is none {
       confirm_as(hal, market, sold_for(120, :dollars))

@@ -4,8 +4,8 @@ import server/scenarios
 import ./main { play }
 import ./painting { Outcome }
 import ./helpers/acts {
-  add_venue, confirm_as, correct_as, correct_venue, hang, observe_as, page_of, pay_as, sale_of,
-  sell, set_price, settle_as, take_back_as,
+  add_venue, confirm_as, correct_as, correct_venue, edit_work, hang, observe_as, page_of, pay_as,
+  sale_of, sell, settle_as, take_back_as,
 }
 import ./helpers/casts {
   Cast, market_at_hotel, reported_sold_on_march_10, sold_at_hotel, sold_for_10_000, three_sales,
@@ -104,7 +104,7 @@ test "a painter records the sale that a venue reported, as the form offers it" {
     expect tab.is_visible("15,005 HTG, with 30% commission")
 
     _ = correct_venue(bo, hotel, it => it.commission = 40)
-    set_price(ann, market, 20_000)
+    edit_work(ann, market, it => it.price = 20_000)
     tab.visit("/next")
     expect tab.texts(css(".stop h2")) == ["Shop"]
     expect tab.texts(css(".debtor h3, .owed strong")) == ["Hotel", "10,504 HTG"]

@@ -5,7 +5,7 @@ import ./main { play }
 import ./venues
 import ./works { Offer }
 import ./helpers/acts {
-  confirm_as, correct_as, correct_venue, page_of, pay_as, revision, sale_of, sell, set_price,
+  confirm_as, correct_as, correct_venue, edit_work, page_of, pay_as, revision, sale_of, sell,
   settle_as, take_back_as, write_off_as,
 }
 import ./helpers/casts { Cast, market_at_hotel, sold_at_hotel, sold_for_10_000 }
@@ -20,7 +20,7 @@ test "the form offers the venue's price only while “sold” is its latest word
     Cast { ann, hal, hotel, market } = market_at_hotel()
     expect page_of(ann, market).offer == Offer { price: none, currency: :gourdes, commission: 0 }
     _ = correct_venue(ann, hotel, it => it.commission = 30)
-    set_price(ann, market, 9_000)
+    edit_work(ann, market, it => it.price = 9_000)
     confirm_as(hal, market, sold_for(80, :dollars))
     expect page_of(ann, market).offer == Offer { price: 80, currency: :dollars, commission: 30 }
     expect page_of(ann, market).sale is none
@@ -40,7 +40,7 @@ test "the commission is rounded down, and no later change to the venue or the wo
     Cast { ann, hotel, market, .. } = market_at_hotel()
     sell(ann, market, terms)
     _ = correct_venue(invited("Bo"), hotel, it => it.commission = 40)
-    set_price(ann, market, 20_000)
+    edit_work(ann, market, it => it.price = 20_000)
     sale = sale_of(ann, market)
     expect sale.terms == terms and sale.venue == "Hotel"
     expect sale.commission_amount == commission and sale.share == share and sale.owed == share

@@ -1,10 +1,12 @@
-import server/scenarios { TestClient, kill, start }
+import server/scenarios { kill, start }
 import ./main { play }
 import ./painting { Title }
-import ./helpers/acts { add_venue, confirm_as, hang, observe_as, page_of, settle_as, stay_of }
+import ./helpers/acts {
+  add_venue, confirm_as, edit_work, end_stay, hang, observe_as, page_of, sell, settle_as, stay_of,
+}
 import ./helpers/casts { Cast, market_at_hotel }
 import ./helpers/days { days_ago, today }
-import ./helpers/samples { seen_elsewhere }
+import ./helpers/samples { gourdes, seen_elsewhere }
 import ./helpers/users { invited, signed_in }
 
 with scenarios
@@ -145,7 +147,12 @@ test "a work is sold or lost as its painter says, from a venue or from home, and
     }
 
     outcome = each(Outcome.sold, Outcome.lost)
-    settle_as(ann, id, outcome, "On Friday")
+    if is_at_venue {
+      end_stay(ann, id, outcome, if_sold: gourdes(1_000, 10), note: "On Friday")
+    } else {
+      settle_as(ann, id, outcome, "On Friday")
+    }
+
     page = page_of(ann, id)
     expect page.work.status.name == outcome.name and page.outcomes == [:returned]
     expect page.history[0].event == :settled(outcome) and page.history[0].note == "On Friday"
@@ -157,7 +164,7 @@ test "a sale can be taken back, but a work that has a history can't be removed" 
     ann = invited("Ann")
     id = hang(ann, "Market", add_venue(ann, "Hotel"), 1)
     expect settle_as(ann, id, :accounted_for) fails e and e.kind is :invalid
-    settle_as(ann, id, :sold)
+    sell(ann, id, gourdes(1_000, 10))
     expect page_of(ann, id).outcomes == [:returned]
     settle_as(ann, id, :returned)
     expect ann.send(Server.studio.remove(id)) fails e and e.message.contains("stays on record")
@@ -176,18 +183,13 @@ test "a work is added once, even if it's sent again after a restart" {
   })
 }
 
-fn rename(painter: TestClient, id: Str, title: Title) -> Details {
-  was = page_of(painter, id).work.details
-  painter.send(Server.studio.describe(id, Edit.of(was, Details { ..was, title })))
-}
-
 test "a title with a line break or a NUL is refused, and any other is saved as it's typed" {
   play(() => {
     ann = invited("Ann")
     id = ann.send(Server.studio.add(Details { title: "L’Été à Jacmel, nº 2" }))
     title = Title(each("a\nb", "a\0b", "\0"))
     expect ann.send(Server.studio.add(Details { title })) fails e and e.kind is :invalid
-    expect rename(ann, id, title) fails e and e.kind is :invalid
+    expect edit_work(ann, id, it => it.title = title) fails e and e.kind is :invalid
     expect ann.send(Server.works.mine()).map(it => it.details.title) == ["L’Été à Jacmel, nº 2"]
   })
 }

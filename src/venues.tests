@@ -3,10 +3,12 @@ import unicode
 import server/scenarios { TestClient }
 import ./debts
 import ./main { play }
-import ./helpers/acts { add_venue, confirm_as, correct_venue, hang, observe_as, settle_as, stay_of }
+import ./helpers/acts {
+  add_venue, confirm_as, correct_venue, hang, observe_as, sell, settle_as, stay_of,
+}
 import ./helpers/casts { Cast, market_at_hotel, reported_sold_on_march_10 }
 import ./helpers/days { march, skip_to_march }
-import ./helpers/samples { sold_for, twin_refusal }
+import ./helpers/samples { gourdes, sold_for, twin_refusal }
 import ./helpers/users { invited }
 
 with scenarios
@@ -131,7 +133,7 @@ test "the days of every painter's works add up, and only a visit takes them off"
     (Cast { ann, hal, hotel, market }, bo) = (market_at_hotel(), invited("Bo"))
     _ = hang(bo, "Drums", hotel, 8)
     _ = hang(bo, "Harbor", add_venue(bo, "Shop"), 15)
-    settle_as(bo, hang(bo, "Sold", add_venue(bo, "Café"), 99), :sold)
+    sell(bo, hang(bo, "Sold", add_venue(bo, "Café"), 99), gourdes(1_000, 10))
     confirm_as(hal, market, :on_wall)
     expect plan_of(ann) == [("Hotel", 18), ("Shop", 15)]
 

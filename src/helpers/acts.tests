@@ -16,7 +16,7 @@ import ../venues
 import ../visits
 import ../works { Revision, ShownSale, ShownStay, WorkPage }
 import ./days { days_ago, today }
-import ./samples { stripes }
+import ./samples { Ending, stripes }
 
 // ## Reading
 
@@ -54,15 +54,22 @@ pub fn correct_venue(
 }
 
 // Adds a painting that was left at a venue `days` ago, and returns its id.
-pub fn hang(painter: TestClient, title: Str, venue_id: Str, days: Int) -> Text {
-  id = painter.send(Server.studio.add(Details { title }))
+pub fn hang_work(painter: TestClient, details: Details, venue_id: Str, days: Int) -> Text {
+  id = painter.send(Server.studio.add(details))
   painter.send(Server.studio.leave(id, venue_id, days_ago(days)))
   id
 }
 
-pub fn set_price(painter: TestClient, id: Str, price: Amount) {
-  details = page_of(painter, id).work.details
-  _ = painter.send(Server.studio.describe(id, Edit.of(details, Details { ..details, price })))
+// The same, for one that has only a title.
+pub fn hang(painter: TestClient, title: Str, venue_id: Str, days: Int) -> Text {
+  hang_work(painter, Details { title }, venue_id, days)
+}
+
+pub fn edit_work(painter: TestClient, id: Str, make_edit: fn(edit Details)) {
+  shown = page_of(painter, id).work.details
+  var typed = copy shown
+  make_edit(edit typed)
+  _ = painter.send(Server.studio.describe(id, Edit.of(shown, typed)))
 }
 
 pub fn photograph(painter: TestClient, id: Str, bytes: [u8] = stripes) {
@@ -75,14 +82,16 @@ pub fn photograph(painter: TestClient, id: Str, bytes: [u8] = stripes) {
   painter.send(Server.photos.set(id, upload))
 }
 
-// A sale at a venue is for 1,000 gourdes, at 10%.
+// A sale at a venue needs its terms, so use `sell` or `end_stay` for that.
 pub fn settle_as(member: TestClient, id: Str, outcome: Outcome, note: Str = "") {
-  page = page_of(member, id)
-  if outcome is :sold and page.work.status is :at_venue {
-    terms = Terms { price: 1_000, currency: :gourdes, commission: 10 }
-    member.send(Server.sales.record(Seen.of(page.revision), terms, note: note))
+  member.send(Server.studio.settle(revision(member, id), outcome, note))
+}
+
+pub fn end_stay(painter: TestClient, id: Str, ending: Ending, if_sold: Terms, note: Str = "") {
+  if ending is :sold {
+    sell(painter, id, if_sold, note)
   } else {
-    member.send(Server.studio.settle(Seen.of(page.revision), outcome, note))
+    settle_as(painter, id, ending, note)
   }
 }
 

@@ -11,15 +11,16 @@
 //                     Bassin Bleu       Mirlande     25                       in storage
 //
 // Mirlande also has "Arbre de vie" at home, and has sold "Les pêcheurs" at the hotel, which
-// still owes her for it.
+// still owes her its whole price of 40,000 gourdes.
 import server/scenarios { TestClient }
 import ../money { Amount }
 import ../painting { Details }
 import ../studio
 import ../venue { VenueDetails }
 import ../venues
-import ./acts { confirm_as, observe_as, settle_as }
+import ./acts { confirm_as, hang_work, observe_as, sell }
 import ./days { days_ago }
+import ./samples { gourdes }
 import ./users { invited }
 
 pub data Cooperative {
@@ -54,33 +55,36 @@ pub fn Cooperative.new() -> Cooperative {
   shop = jean.send(Server.venues.add(shop_details))
   (carline, wilner) = (invited("Carline", :contact, hotel), invited("Wilner", :contact, restaurant))
 
-  sirene = consign(mirlande, "La Sirène", 60_000, restaurant, 50)
-  konbit = consign(jean, "Konbit", 38_000, restaurant, 50)
+  sirene = hang_work(mirlande, canvas("La Sirène", 60_000), restaurant, 50)
+  konbit = hang_work(jean, canvas("Konbit", 38_000), restaurant, 50)
   observe_as(mirlande, sirene, :on_wall, days_ago(20))
   observe_as(jean, sirene, :gone, days_ago(6), "There's a mirror where it used to hang.")
   observe_as(jean, konbit, :on_wall, days_ago(6))
   confirm_as(wilner, sirene, :on_wall)
   confirm_as(wilner, konbit, :on_wall)
 
-  _ = consign(jean, "La Citadelle", 90_000, shop, 120)
-  observe_as(jean, consign(mirlande, "Tap-tap", 22_000, shop, 70), :in_storage, days_ago(12))
+  _ = hang_work(jean, canvas("La Citadelle", 90_000), shop, 120)
+  observe_as(
+    jean,
+    hang_work(mirlande, canvas("Tap-tap", 22_000), shop, 70),
+    :in_storage,
+    days_ago(12),
+  )
 
-  market = consign(mirlande, "Marché de Jacmel", 45_000, hotel, 90)
-  rara = consign(jean, "Rara la nuit", 52_000, hotel, 60)
+  market = hang_work(mirlande, canvas("Marché de Jacmel", 45_000), hotel, 90)
+  rara = hang_work(jean, canvas("Rara la nuit", 52_000), hotel, 60)
   observe_as(jean, market, :on_wall, days_ago(41))
   observe_as(jean, rara, :on_wall, days_ago(40))
   confirm_as(carline, market, :on_wall)
   confirm_as(carline, rara, :on_wall)
-  confirm_as(carline, consign(mirlande, "Bassin Bleu", 30_000, hotel, 25), :in_storage)
+  confirm_as(carline, hang_work(mirlande, canvas("Bassin Bleu", 30_000), hotel, 25), :in_storage)
 
   _ = mirlande.send(Server.studio.add(Details { title: "Arbre de vie" }))
-  settle_as(mirlande, consign(mirlande, "Les pêcheurs", 40_000, hotel, 200), :sold)
+  fishermen = hang_work(mirlande, canvas("Les pêcheurs", 40_000), hotel, 200)
+  sell(mirlande, fishermen, gourdes(40_000, 0))
   Cooperative { mirlande, jean, carline, hotel, restaurant, sirene, market }
 }
 
-fn consign(painter: TestClient, title: Str, price: Amount, venue_id: Str, days: Int) -> Text {
-  details = Details { title, medium: "Acrylic on canvas", dimensions: "24 × 30 in", price }
-  id = painter.send(Server.studio.add(details))
-  painter.send(Server.studio.leave(id, venue_id, days_ago(days)))
-  id
+fn canvas(title: Str, price: Amount) -> Details {
+  Details { title, medium: "Acrylic on canvas", dimensions: "24 × 30 in", price }
 }

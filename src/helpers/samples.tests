@@ -1,6 +1,7 @@
 // Plain values for tests, which need no scene.
 import time { Date }
 import ../money { Amount, Currency, Money, Percent }
+import ../painting { Outcome }
 import ../sale { Terms }
 import ../stay { Report, Spot }
 import ./days { march }
@@ -13,6 +14,9 @@ pub fn report(spot: Spot, day: Int, author_id: Str = "someone") -> Report {
 pub type Finding = Spot where it is not :sold(_)
 
 pub const findings: List<Spot> = [:on_wall, :in_storage, :gone]
+
+// The ways in which a stay can end.
+pub type Ending = Outcome where it is not :accounted_for
 
 pub fn sold_for(amount: Amount, currency: Currency = :gourdes) -> Spot {
   :sold(Money { amount, currency })
