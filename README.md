@@ -109,7 +109,7 @@ The compiler checks that only members, the rules, the reminders and a contact's 
 - That a painter's valid request is accepted, and saved as it was sent. The same goes for a coordinator's, such as moving a contact to another venue.
 - Whole stays, with late visits, reported sales and closed matters, against a model that keeps every report. A sale's payments, write-offs, corrections and cancellings, against one that keeps running totals.
 - What the forms for a sale and its correction start with, the days that a sale has waited, and which venues are listed below the ranking.
-- That an earlier release's data opens, with its venues, twins, flags, sales, titles and histories. src/earlier_data/ and the src/data_before_*/ folders have small stores for that.
+- That an earlier release's data opens, with its venues, twins, flags, sales, titles and histories. The src/data_before_*/ folders have small stores for that.
 - The day that the page gives a visit, and that it sends the flags as they were at the first answer.
 - Whole rounds of a checklist, with new stays, lost signals, lost replies and reloads, against a model of what was said.
 - That each form saves a price with the currency and commission that stood beside it, and that every screen fits 320 pixels in each language.

@@ -1,12 +1,4 @@
-// earlier_data/ is a store that the release of January 2027 wrote. Its works are all Ann's, and Hal
-// is the contact at the Auberge. Every venue is in Jacmel.
-//
-//   Venue          Work    Left on  What was recorded on January 8
-//   Hôtel Florita  Market  June 1
-//   Hotel Florita  Drums   July 1
-//   Auberge        Harbor  Jan 1    gone
-//                  Rara    Jan 1    gone, accounted for
-//                  Konbit  Jan 1    gone, accounted for, and then not found on January 2
+// Stores that earlier releases wrote. Each folder is named for what its release lacked.
 import test_tabs
 import server/scenarios { TestClient, anonymous, checkpoint, kill, start }
 import ./confirmations
@@ -27,11 +19,7 @@ import ./helpers/users { mailed_code, signed_in }
 
 with scenarios
 
-const saved_files = embed "earlier_data/"
-
-// Runs a scene on that data, and passes it Ann.
-fn play_on_earlier_data(scene: fn(TestClient)) { play_on(saved_files, scene) }
-
+// Runs a scene on a saved store, and passes it Ann.
 fn play_on(store: [(Str, [u8])], scene: fn(TestClient)) {
   paths: List<Text> = store.map(((name, _)) => "data/{name}")
   files = List.filled_by(paths.size, i => (paths[i][..], store[i].1))
@@ -51,8 +39,20 @@ fn id_of(member: TestClient, title: Str) -> Text {
     else panic("not listed")
 }
 
+// The last release that let a venue be added as another's twin wrote this. It also let old news
+// flag a work again. Its works are all Ann's, and Hal is the contact at the Auberge. Every venue is
+// in Jacmel.
+//
+//   Venue          Work    Left on  What was recorded on January 8
+//   Hôtel Florita  Market  June 1
+//   Hotel Florita  Drums   July 1
+//   Auberge        Harbor  Jan 1    gone
+//                  Rara    Jan 1    gone, accounted for
+//                  Konbit  Jan 1    gone, accounted for, and then not found on January 2
+const files_before_twin_rule = embed "data_before_twin_rule/"
+
 test "earlier data opens with every venue, flag and history" {
-  play_on_earlier_data(ann => {
+  play_on(files_before_twin_rule, ann => {
     ranked = ann.send(Server.venues.to_visit()).map(
       stop => "{stop.details.name}: {stop.works.map(it => it.details.title).sorted().join(" ")}"
     )
@@ -67,14 +67,14 @@ test "earlier data opens with every venue, flag and history" {
 }
 
 test "a “gone” that was saved earlier contradicts its leaving" {
-  play_on_earlier_data(ann => {
+  play_on(files_before_twin_rule, ann => {
     expect ann.send(Server.venues.to_visit()).map(it => (it.details.name, it.tally.contradictions))
       == [("Auberge", 2), ("Hôtel Florita", 0), ("Hotel Florita", 0)]
   })
 }
 
 test "twins that were saved earlier can be corrected in any way that makes no new twin" {
-  play_on_earlier_data(ann => {
+  play_on(files_before_twin_rule, ann => {
     twins = ["Market", "Drums"].map(title => stay_of(ann, id_of(ann, title)).venue_id)
     for id in twins {
       expect correct_venue(ann, id, it => it.phone = "5550").phone == "5550"
@@ -94,7 +94,7 @@ test "twins that were saved earlier can be corrected in any way that makes no ne
 }
 
 test "a closing that was saved earlier answers older news, and a flag that was saved stays" {
-  play_on_earlier_data(ann => {
+  play_on(files_before_twin_rule, ann => {
     (rara, konbit) = (id_of(ann, "Rara"), id_of(ann, "Konbit"))
     observe_as(ann, rara, :gone, january(7))
     expect stay_of(ann, rara).flag is none
