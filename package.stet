@@ -7,7 +7,7 @@ limits src/main.stet
   may read $BACKUP_SENT
   // `including` lets an operator link a subfolder to another disk, which they name in MORE_DATA.
   may edit ($DATA or data) including $MORE_DATA
-  // Every change has to be proved to keep the rules in src/state.stet.
+  // Every change has to be proved to keep the rules in src/rules/.
   nobody may use saved_state.Tx.skip_proof
 
 // The sites that the page may load from or send to. It checks each address against this as it runs (stet doc NEEDS, Pages).

@@ -1,4 +1,3 @@
-import calls
 import tasks
 import server/scenarios { TestClient }
 import ./main { play }

@@ -17,7 +17,7 @@ pub type UserName = Text
 pub data VenueIndexes { name_in_town: store.Index<(Text, Text)> }
 
 pub VenueIndexes is store.Indexes<Text, Venue> {
-  // This can't be unique, since saved data may have twins. `State.rules` refuses a new one.
+  // This can't be unique, since saved data may have twins. rules/venues.stet refuses a new one.
   fn add_keys(edit self, _id: Text, venue: Venue) { @name_in_town.add(venue.details.twin_key()) }
 }
 
