@@ -3,7 +3,7 @@
 import time { Date }
 import ./access { Member }
 import ./money { Money }
-import ./painting { Entry }
+import ./painting { Entry, Event }
 import ./rules { closing_of }
 import ./state { State }
 import ./stay { Flag, Report, Stay }
@@ -30,38 +30,49 @@ fn flagged_since(db: State, member: Member, id: Text, flag: Flag, last_seen: Dat
 
   // No report is that late only if the server's clock has been set back, or if an earlier release
   // raised the flag for one from before the closing.
-  current_matter(db, member, id).first_report(earliest: last_seen) else flag.last_reported
-}
-
-// What has happened in a work's stay since its painter last marked it as accounted for. That was on
-// `closed_on`, and if they never did, the matter goes back to the leaving.
-pub data Matter { closed_on: Date?, entries: List<Entry> }
-
-pub fn current_matter(db: State, member: Member, id: Text) -> Matter {
-  claim result.closed_on == closing_of(db, id)
-
-  var entries = List<Entry>()
-  for number in reverse 0..db.history.count_under(id) {
-    entry = access.entry(db, member, id, number) else continue
-    if entry.event is :left { return Matter { closed_on: none, entries } }
-    if entry.event is :settled(:accounted_for) { return Matter { closed_on: entry.day, entries } }
-    entries.push(entry)
-  }
-
-  Matter { closed_on: none, entries }
+  first_open_report(access.history(db, member, id), earliest: last_seen) else flag.last_reported
 }
 
 // A "not found" from before the closing is no part of the matter, whenever it was recorded.
-fn Matter.first_report(self, earliest: Date) -> Date? {
-  @entries
-    .filter(it => match it.event {
-      :confirmed(:gone | :sold(_)) => true
-      :observed(:gone) => it.day >= (@closed_on else it.day)
-      else => false
-    })
+fn first_open_report(entries: [Entry], earliest: Date) -> Date? {
+  matter = current_matter(entries.size, number => (entries[number].event, entries[number].day))
+  entries[matter.first_entry..]
+    .filter(
+      it => it.day >= earliest and match it.event {
+        :confirmed(:gone | :sold(_)) => true
+        :observed(:gone) => it.day >= (matter.closed_on else it.day)
+        else => false
+      }
+    )
     .map(it => it.day)
-    .filter(day => day >= earliest)
     .min()
+}
+
+// The day on which its painter last marked a work as accounted for, since they left it.
+pub fn last_closing(db: State, member: Member, id: Text) -> Date? {
+  claim result == closing_of(db, id)
+
+  current_matter(db.history.count_under(id), number => {
+    entry = try access.entry(db, member, id, number)
+    (entry.event, entry.day)
+  }).closed_on
+}
+
+// The end of a history, from just after the stay's last closing, or else from just after its
+// leaving.
+data Matter { first_entry: Int, closed_on: Date? }
+
+// This reads back from the end, so that a visit needn't load a whole history.
+inline fn current_matter(entry_count: Int, event_at: fn(Int) -> (Event, Date)?) -> Matter {
+  for number in reverse 0..entry_count {
+    (event, day) = event_at(number) else continue
+    if event is :left { return Matter { first_entry: number + 1, closed_on: none } }
+    if event is :settled(:accounted_for) {
+      return Matter { first_entry: number + 1, closed_on: day }
+    }
+  }
+
+  Matter { first_entry: 0, closed_on: none }
 }
 
 // The price, if the work is flagged over a "sold" that no sighting or closing has answered. The

@@ -103,12 +103,7 @@ Visit is round.Speaker {
         .with_value("title", placed.painting.details.title)
     }
 
-    closed_on = if report.spot is :gone {
-      flags.current_matter(db, @member, placed.id).closed_on
-    } else {
-      none
-    }
-
+    closed_on = if report.spot is :gone { flags.last_closing(db, @member, placed.id) } else { none }
     placed.stay.observe(report, today, closed_on)
     placed
   }
